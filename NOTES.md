@@ -1,0 +1,19 @@
+# Notes
+
+## Open questions about the spec
+- **Which half does the half-open rule keep?** The spec doesn't say. We keep left and bottom edges,
+  judged by the caller's x and y and not by the grid's rows, so that describing the same grid by
+  other steps never moves a point from one polygon to its neighbor.
+- **May a polygon cross or touch itself?** We refuse one that does, since "inside" and "border" then
+  have several meanings. So a polygon has no holes.
+- **What overflows?** We take it to be an answer that doesn't fit an Int: a count, a row or a column.
+  The working in between has no limit.
+
+## Rules that always hold
+1. A count is what I'd get by listing the points, or else I'm told of an overflow. It's never
+   rounded or wrapped.
+2. Under the half-open rule, two polygons that share an edge never both claim a point on it.
+3. If I find a point by its position and ask for its position, I get the same one back, and the other
+   way around.
+4. The runs have each of the shape's points once, in row order, and no other point.
+5. Counting a polygon takes about as long when it's huge as when it's small.

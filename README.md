@@ -1,0 +1,2 @@
+# gridpoints
+Counts, lists and indexes the grid points inside huge polygons and disks, exactly.

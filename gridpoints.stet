@@ -1,0 +1,3 @@
+// Counts, lists and indexes the grid points inside huge polygons and disks, exactly.
+
+pub module
