@@ -1,0 +1,131 @@
+// Counts the grid points under a sloping line without visiting them.
+
+import ./whole { Whole }
+
+// The sum that `floor_sum` stands for, with one term added at a time.
+pub spec fn plain_sum(count: Int, slope: Int, offset: Int, divisor: Int) -> Int {
+  decreases count
+
+  if count <= 0 or divisor <= 0 { return 0 }
+  plain_sum(count - 1, slope, offset, divisor) + (slope * (count - 1) + offset).floor_div(divisor)
+}
+
+// Adds up (slope * i + offset) / divisor, rounded down, for each i in 0..count. The slope and the
+// divisor shrink as in Euclid's algorithm, so the time depends only on how many digits they have.
+pub fn floor_sum(
+  take count: Whole,
+  take slope: Whole,
+  take offset: Whole,
+  take divisor: Whole,
+) -> Whole {
+  proved require count.value() >= 0, divisor.value() > 0
+  claim result.value() == plain_sum(
+    (old count).value(),
+    (old slope).value(),
+    (old offset).value(),
+    (old divisor).value(),
+  )
+
+  spec wanted = plain_sum(count.value(), slope.value(), offset.value(), divisor.value())
+  var total = Whole(0)
+  loop {
+    invariant count.value() >= 0 and divisor.value() > 0
+    invariant total.value()
+        + plain_sum(count.value(), slope.value(), offset.value(), divisor.value())
+      == wanted
+    decreases divisor.value()
+
+    // The whole parts of the slope and the offset make a staircase, whose area has a formula.
+    rise = slope.floor_div(divisor)
+    base = offset.floor_div(divisor)
+    slope = slope.sub(rise.mul(divisor))
+    offset = offset.sub(base.mul(divisor))
+    total = total.add(rise.mul(sum_below(count))).add(base.mul(count))
+    proof staircase_comes_off(
+      count.value(),
+      slope.value(),
+      offset.value(),
+      divisor.value(),
+      rise.value(),
+      base.value(),
+    )
+
+    // What's left is under a shallow line. Seen from the side, the same points are under a steep
+    // one, which has whole parts again.
+    top = slope.mul(count).add(offset)
+    proof same_from_the_side(count.value(), slope.value(), offset.value(), divisor.value())
+    if top.compare(divisor) < 0 { return total }
+    count = top.floor_div(divisor)
+    offset = top.sub(count.mul(divisor))
+    swap(edit slope, edit divisor)
+  }
+}
+
+// Adds up the numbers in 0..n.
+pub fn sum_below(n: Whole) -> Whole {
+  claim result.value() == (n.value() * (n.value() - 1)).floor_div(2)
+
+  n.mul(n.sub(Whole(1))).floor_div(Whole(2))
+}
+
+proof fn staircase_comes_off(
+  count: Int,
+  slope: Int,
+  offset: Int,
+  divisor: Int,
+  rise: Int,
+  base: Int,
+) {
+  require count >= 0, divisor > 0
+  decreases count
+  claim plain_sum(count, slope + rise * divisor, offset + base * divisor, divisor)
+    == plain_sum(count, slope, offset, divisor)
+      + rise * (count * (count - 1)).floor_div(2)
+      + base * count
+
+  if count > 0 {
+    last = count - 1
+    staircase_comes_off(last, slope, offset, divisor, rise, base)
+    multiples_come_off(slope * last + offset, rise * last + base, divisor)
+    multiples_come_off(last * (last - 1), last, 2)
+  }
+}
+
+proof fn multiples_come_off(n: Int, times: Int, divisor: Int) {
+  require divisor > 0
+  claim (n + times * divisor).floor_div(divisor) == n.floor_div(divisor) + times
+}
+
+proof fn first_term_comes_off(count: Int, slope: Int, offset: Int, divisor: Int) {
+  require count >= 0, divisor > 0
+  decreases count
+  claim plain_sum(count + 1, slope, offset, divisor)
+    == offset.floor_div(divisor) + plain_sum(count, slope, offset + slope, divisor)
+
+  if count > 0 { first_term_comes_off(count - 1, slope, offset, divisor) }
+}
+
+proof fn same_from_the_side(count: Int, slope: Int, offset: Int, divisor: Int) {
+  require count >= 0, 0 <= slope < divisor, 0 <= offset < divisor
+  decreases count
+
+  spec top = slope * count + offset
+  claim plain_sum(count, slope, offset, divisor)
+    == plain_sum(top.floor_div(divisor), divisor, top.floor_mod(divisor), slope)
+
+  if count > 0 {
+    same_from_the_side(count - 1, slope, offset, divisor)
+    if slope > 0 {
+      height = (top - slope).floor_div(divisor)
+      rest = (top - slope).floor_mod(divisor)
+      staircase_comes_off(height, divisor, rest, slope, 0, 1)
+      if rest + slope >= divisor {
+        prove top.floor_div(divisor) == height + 1
+          and top.floor_mod(divisor) == rest + slope - divisor
+        first_term_comes_off(height, divisor, rest + slope - divisor, slope)
+      } else {
+        prove top.floor_div(divisor) == height and top.floor_mod(divisor) == rest + slope
+      }
+    }
+  }
+}
