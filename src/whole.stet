@@ -133,6 +133,13 @@ pub fn Whole.ceil_div(self, divisor: Whole) -> Whole {
   @neg().floor_div(divisor).neg()
 }
 
+// Divides by a number that's known to be a factor, such as one that `gcd` found.
+pub fn Whole.without_factor(self, factor: Whole) -> Whole {
+  require factor.sign() != 0
+
+  if factor.sign() > 0 { @floor_div(factor) } else { @neg().floor_div(factor.neg()) }
+}
+
 // Returns the greatest common divisor, which is 0 only if both numbers are.
 pub fn Whole.gcd(self, other: Whole) -> Whole {
   if @abs().to_int() is some(a) and other.abs().to_int() is some(b) { return Whole(a.gcd(b)) }
