@@ -1,0 +1,47 @@
+// Points and lines, with no rounding.
+
+import ./fraction { Fraction, common_denominator }
+import ./whole { Whole }
+
+// A place in the caller's own coordinates, or a step between two places.
+pub data Point { x: Fraction, y: Fraction }
+
+Point is Shown {
+  fn text(self) -> Text { "({@x}, {@y})" }
+}
+
+// `Point(3, 4)` has whole coordinates, and `Point(3, 4, 10)` is (0.3, 0.4).
+pub fn Point.new(x: Int, y: Int, denominator: Int = 1) -> Point {
+  require denominator != 0
+
+  Point { x: Fraction(x, denominator), y: Fraction(y, denominator) }
+}
+
+internal fn Point.scaled(self, scale: Whole) -> Vector {
+  Vector { x: @x.numerator_over(scale), y: @y.numerator_over(scale) }
+}
+
+internal fn Point.vertex(self) -> Vertex {
+  scale = common_denominator([@x, @y])
+  Vertex { x: @x.numerator_over(scale), y: @y.numerator_over(scale), scale }
+}
+
+internal data Vector { x: Whole, y: Whole }
+
+internal fn Vector.add(self, other: Vector) -> Vector {
+  Vector { x: @x.add(other.x), y: @y.add(other.y) }
+}
+
+internal fn Vector.sub(self, other: Vector) -> Vector {
+  Vector { x: @x.sub(other.x), y: @y.sub(other.y) }
+}
+
+internal fn Vector.times(self, factor: Whole) -> Vector {
+  Vector { x: @x.mul(factor), y: @y.mul(factor) }
+}
+
+// This is positive if the other vector points to the left of this one.
+internal fn Vector.cross(self, other: Vector) -> Whole { @x.mul(other.y).sub(@y.mul(other.x)) }
+
+// The point (x / scale, y / scale). With one denominator, geometry needs no division.
+internal data Vertex { x: Whole, y: Whole, scale: Whole } where scale.sign() > 0
