@@ -45,3 +45,26 @@ internal fn Vector.cross(self, other: Vector) -> Whole { @x.mul(other.y).sub(@y.
 
 // The point (x / scale, y / scale). With one denominator, geometry needs no division.
 internal data Vertex { x: Whole, y: Whole, scale: Whole } where scale.sign() > 0
+
+// Orders vertices from the bottom up, and from left to right at the same height.
+internal fn Vertex.compare(self, other: Vertex) -> Int {
+  by_height = @y.mul(other.scale).compare(other.y.mul(@scale))
+  if by_height != 0 { by_height } else { @x.mul(other.scale).compare(other.x.mul(@scale)) }
+}
+
+// A line with a direction. Where a * x + b * y + c is 0 is on it, and where that's positive is on
+// its left.
+internal data Line { a: Whole, b: Whole, c: Whole }
+
+internal fn Line.through(start: Vertex, end: Vertex) -> Line {
+  Line {
+    a: start.y.mul(end.scale).sub(end.y.mul(start.scale)),
+    b: end.x.mul(start.scale).sub(start.x.mul(end.scale)),
+    c: start.x.mul(end.y).sub(start.y.mul(end.x)),
+  }
+}
+
+// Returns 1 for a vertex on the line's left, -1 for one on its right, and 0 for one that's on it.
+internal fn Line.side(self, vertex: Vertex) -> Int {
+  @a.mul(vertex.x).add(@b.mul(vertex.y)).add(@c.mul(vertex.scale)).sign()
+}

@@ -1,0 +1,46 @@
+// Slow, plain geometry to compare the package with. It calls none of the package's code. Callers
+// scale their fractions up, so that every coordinate here is whole.
+
+pub data Spot { x: i128, y: i128 }
+
+// This is positive if going from a to b to c turns left.
+fn turn(a: Spot, b: Spot, c: Spot) -> i128 {
+  ((b.x - a.x) * (c.y - a.y) - (b.y - a.y) * (c.x - a.x)).sign()
+}
+
+fn is_on_segment(spot: Spot, a: Spot, b: Spot) -> Bool {
+  turn(a, b, spot) == 0
+    and min(a.x, b.x) <= spot.x <= max(a.x, b.x)
+    and min(a.y, b.y) <= spot.y <= max(a.y, b.y)
+}
+
+// Whether the edges that start at two corners have any point in common, apart from a corner at
+// which one follows the other. No corner may be the same as the next.
+pub fn edges_meet(corners: [Spot], first: Int, second: Int) -> Bool {
+  (a, b) = (corners[first], corners[(first + 1) % corners.size])
+  (c, d) = (corners[second], corners[(second + 1) % corners.size])
+  if (first + 1) % corners.size == second {
+    return is_on_segment(a, c, d) or is_on_segment(d, a, b)
+  }
+
+  if (second + 1) % corners.size == first {
+    return is_on_segment(b, c, d) or is_on_segment(c, a, b)
+  }
+
+  (turn(a, b, c) * turn(a, b, d) < 0 and turn(c, d, a) * turn(c, d, b) < 0)
+    or is_on_segment(a, c, d)
+    or is_on_segment(b, c, d)
+    or is_on_segment(c, a, b)
+    or is_on_segment(d, a, b)
+}
+
+pub fn is_simple(corners: [Spot]) -> Bool {
+  for second in 0..corners.size {
+    if corners[second] == corners[(second + 1) % corners.size] { return false }
+    for first in 0..second {
+      if edges_meet(corners, first, second) { return false }
+    }
+  }
+
+  corners.size >= 3
+}
