@@ -5,6 +5,9 @@ pub module
 import ./src/fraction
 import ./src/grid
 import ./src/plane
+import ./src/polygon
+import ./src/shape
+import ./src/terms
 
 pub type Fraction = fraction.Fraction
 pub type Point = plane.Point
@@ -12,3 +15,8 @@ pub type Point = plane.Point
 pub type Grid = grid.Grid
 pub type GridPoint = grid.GridPoint
 pub type FlatGrid = grid.FlatGrid
+
+pub type Shape = shape.Shape
+pub type BadPolygon = polygon.BadPolygon
+pub type Counts = shape.Counts
+pub type Overflow = terms.Overflow

@@ -68,3 +68,17 @@ internal fn Line.through(start: Vertex, end: Vertex) -> Line {
 internal fn Line.side(self, vertex: Vertex) -> Int {
   @a.mul(vertex.x).add(@b.mul(vertex.y)).add(@c.mul(vertex.scale)).sign()
 }
+
+// The half-open rule, for an edge that has its polygon on its left. The edge keeps its points if
+// a tiny step to the right leads inside, or if it's level and a tiny step up does.
+internal fn Line.keeps_its_points(self) -> Bool {
+  @a.sign() > 0 or (@a.sign() == 0 and @b.sign() > 0)
+}
+
+// Polygons on opposite sides of one line run along it in opposite directions, whether or not their
+// corners are the same. Just one of them keeps the points on the stretch that they share.
+pub proof fn one_neighbor_keeps_an_edge(mine: Line, yours: Line) {
+  require mine.a.value() * yours.b.value() == mine.b.value() * yours.a.value()
+  require mine.a.value() * yours.a.value() + mine.b.value() * yours.b.value() < 0
+  claim mine.keeps_its_points() != yours.keeps_its_points()
+}

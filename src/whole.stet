@@ -50,6 +50,9 @@ pub fn Whole.to_int(self) -> Int? {
   }
 }
 
+// For a row, a column or a count that has been checked against the limits already.
+pub fn Whole.expect_int(self) -> Int { @to_int() else panic("the shape was checked for overflow") }
+
 // Returns -1, 0 or 1, as this number is less than, equal to or greater than the other.
 pub inline fn Whole.compare(self, other: Whole) -> Int {
   claim result == if @value() < other.value() { -1 } else { Int(@value() > other.value()) }

@@ -44,3 +44,42 @@ pub fn is_simple(corners: [Spot]) -> Bool {
 
   corners.size >= 3
 }
+
+pub type Place = inside | on_border | outside
+
+// Counts the edges that a ray to the right crosses.
+pub fn place_in_polygon(spot: Spot, corners: [Spot]) -> Place {
+  var is_inside = false
+  for at, a in corners {
+    b = corners[(at + 1) % corners.size]
+    if is_on_segment(spot, a, b) { return :on_border }
+    if (a.y > spot.y) != (b.y > spot.y) and (turn(a, b, spot) > 0) == (b.y > a.y) {
+      is_inside = not is_inside
+    }
+  }
+
+  if is_inside { :inside } else { :outside }
+}
+
+pub data Lattice { origin: Spot, across: Spot, up: Spot }
+
+pub fn Lattice.area(self) -> i128 { (@across.x * @up.y - @across.y * @up.x).abs() }
+
+pub data Site { column: Int, row: Int, spot: Spot }
+
+// Lists, in row order, the lattice's points whose x and y are both within `reach` of 0.
+pub fn Lattice.sites(self, reach: Int) -> List<Site> {
+  far = reach + max(@origin.x.abs(), @origin.y.abs())
+  columns = Int(far * (@up.x.abs() + @up.y.abs()) / @area())
+  rows = Int(far * (@across.x.abs() + @across.y.abs()) / @area())
+  var sites = List<Site>()
+  for row in -rows..=rows {
+    for column in -columns..=columns {
+      x = @origin.x + @across.x * column + @up.x * row
+      y = @origin.y + @across.y * column + @up.y * row
+      if max(x.abs(), y.abs()) <= reach { sites.push(Site { column, row, spot: Spot { x, y } }) }
+    }
+  }
+
+  sites
+}
