@@ -5,7 +5,9 @@ pub module
 import ./src/fraction
 import ./src/grid
 import ./src/plane
+import ./src/point_set
 import ./src/polygon
+import ./src/run
 import ./src/shape
 import ./src/terms
 
@@ -20,3 +22,7 @@ pub type Shape = shape.Shape
 pub type BadPolygon = polygon.BadPolygon
 pub type Counts = shape.Counts
 pub type Overflow = terms.Overflow
+
+pub type Part = terms.Part
+pub type PointSet = point_set.PointSet
+pub type Run = run.Run

@@ -70,10 +70,10 @@ internal fn Path.sum(self, first: Int, last: Int) -> Whole {
 internal data Cut { path: Path, first_row: Int, last_row: Int, weight: Int }
   where first_row <= last_row
 
-// Returns the cut's share of the number of points in its rows up to `last_row`. In each row the
+// Returns the cut's share of the number of points in its rows from this one on. In each row the
 // weights add up to 0, so the count is the columns where runs end less those where they start.
-internal fn Cut.count_through(self, last_row: Int) -> Whole {
-  @path.sum(@first_row, min(last_row, @last_row)).mul(Whole(-@weight))
+internal fn Cut.count_from(self, row: Int) -> Whole {
+  @path.sum(row, @last_row).mul(Whole(-@weight))
 }
 
 // Adds a cut through the rows from `first` to `last`, unless it would change nothing.
@@ -91,7 +91,7 @@ internal fn add_span(edit cuts: List<Cut>, row: Whole, first: Whole, last: Whole
 
 internal fn count_all(cuts: [Cut]) -> Whole {
   var total = Whole(0)
-  for cut in cuts { total = total.add(cut.count_through(cut.last_row)) }
+  for cut in cuts { total = total.add(cut.count_from(cut.first_row)) }
   total
 }
 

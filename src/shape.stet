@@ -3,9 +3,10 @@
 import ./cut { count_all }
 import ./grid { Grid }
 import ./plane { Point }
+import ./point_set { PointSet }
 import ./polygon { BadPolygon, Polygon }
 import ./polygon_cuts { polygon_cuts }
-import ./terms { Overflow, checked_count }
+import ./terms { Overflow, Part, checked_count }
 
 // A shape, which can be laid on any number of grids.
 pub type Shape { polygon: Polygon }
@@ -25,4 +26,10 @@ pub fn Shape.count(self, grid: Grid) -> Counts fails Overflow {
     interior: checked_count(count_all(polygon_cuts(@polygon, grid, :interior))),
     border: checked_count(count_all(polygon_cuts(@polygon, grid, :border))),
   }
+}
+
+// Returns one part of the grid's points in the shape, to be listed or indexed. It doesn't visit or
+// store the points.
+pub fn Shape.points(self, grid: Grid, part: Part) -> PointSet fails Overflow {
+  PointSet.of_cuts(polygon_cuts(@polygon, grid, part))
 }

@@ -53,6 +53,11 @@ pub fn Whole.to_int(self) -> Int? {
 // For a row, a column or a count that has been checked against the limits already.
 pub fn Whole.expect_int(self) -> Int { @to_int() else panic("the shape was checked for overflow") }
 
+// The same, for a column that may be just past a limit.
+pub fn Whole.expect_i128(self) -> i128 {
+  if self is :small(n) { n } else { panic("the shape was checked for overflow") }
+}
+
 // Returns -1, 0 or 1, as this number is less than, equal to or greater than the other.
 pub inline fn Whole.compare(self, other: Whole) -> Int {
   claim result == if @value() < other.value() { -1 } else { Int(@value() > other.value()) }

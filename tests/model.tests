@@ -83,3 +83,14 @@ pub fn Lattice.sites(self, reach: Int) -> List<Site> {
 
   sites
 }
+
+// The half-open rule takes a point to be inside if it is once it's nudged a little to the right,
+// and far less than that upward. To keep the nudge whole, everything else is magnified.
+const zoom = 1_000_000
+
+pub fn Spot.magnified(self) -> Spot { Spot { x: @x * zoom, y: @y * zoom } }
+pub fn Spot.nudged(self) -> Spot { Spot { x: @x * zoom + 1_000, y: @y * zoom + 1 } }
+
+pub fn nudge_is_in_polygon(spot: Spot, corners: [Spot]) -> Bool {
+  place_in_polygon(spot.nudged(), corners.map(corner => corner.magnified())) is :inside
+}

@@ -1,4 +1,4 @@
-import gridpoints { Counts, Fraction, Grid, Point, Shape }
+import gridpoints { Counts, Fraction, Grid, GridPoint, Part, Point, Run, Shape }
 import random
 import ./model
 import ./scenes
@@ -41,4 +41,61 @@ test "a shape may reach the last row and column, but no further" {
   expect box(low, low, low + 2, low + 2).count(Grid.integers()) == Counts { interior: 1, border: 8 }
   expect box(high - 2, 0, high, 2).count(Grid.square(Fraction(1), Point(-1, 0))) fails :too_far
   expect box(0, low, 2, low + 2).count(Grid.square(Fraction(1), Point(0, 1))) fails :too_far
+}
+
+test "each part of a polygon has the points that testing each one finds" (seed: Int) {
+  var rng = random.new(seed)
+  scene = scenes.random_scene(edit rng)
+  corners = scenes.random_corners(edit rng)
+  sites = scene.lattice.sites(scenes.reach)
+  for part in Part.all {
+    scenes.expect_same_points(scene.polygon(corners).points(scene.grid(), part), sites, spot => {
+      scenes.is_in_part(
+        part,
+        model.place_in_polygon(spot, corners),
+        model.nudge_is_in_polygon(spot, corners),
+      )
+    })
+  }
+}
+
+test "a half-open box keeps its left and bottom edges, whichever way the grid's steps go" {
+  grid = Grid(Point(0, 0), Point(each(1, -1), 0), Point(each(0, 5), each(1, -1)))
+  set = box(0, 0, 2, 2).points(grid, :half_open)
+  var places = List<Text>()
+  for row in -3..=3 {
+    for run in set.runs_in_row(row) {
+      for column in run.first_column..=run.last_column {
+        places.push("{grid.locate(GridPoint { column, row })}")
+      }
+    }
+  }
+
+  expect places.sorted() == ["(0, 0)", "(0, 1)", "(1, 0)", "(1, 1)"]
+}
+
+// Jittering a mesh of squares gives triangles that tile the same box, and share edges and corners.
+test "half-open polygons that tile a box claim each of its points once" (seed: Int) {
+  var rng = random.new(seed), mesh = List<model.Spot>()
+  scene = scenes.random_scene(edit rng)
+  for at in 0..16 {
+    (across, up) = (at % 4, at / 4)
+    x = 6 * across - 9 + if across is 1 | 2 { rng.below(3) - 1 } else { 0 }
+    y = 6 * up - 9 + if up is 1 | 2 { rng.below(3) - 1 } else { 0 }
+    mesh.push(model.Spot { x, y })
+  }
+
+  tiles = [0, 1, 2, 4, 5, 6, 8, 9, 10]
+    .flat_map(at => [[at, at + 1, at + 5], [at, at + 4, at + 5]])
+    .map(tile => scene.polygon(tile.map(at => mesh[at])).points(scene.grid(), :half_open))
+  for site in scene.lattice.sites(scenes.reach) {
+    claims = tiles.count(tile => tile.has(GridPoint { column: site.column, row: site.row }))
+    expect claims == Int(site.spot.x < 9 and site.spot.y < 9)
+  }
+}
+
+test "a run can end in the last column" {
+  last = Int.max_value()
+  set = box(last - 2, last - 2, last, last).points(Grid.integers(), :closed)
+  expect set.runs_in_row(last) == [Run { row: last, first_column: last - 2, last_column: last }]
 }

@@ -1,8 +1,8 @@
 // Small random scenes, in the model's form and the package's.
 
-import gridpoints { Grid, Point, Shape }
+import gridpoints { Grid, GridPoint, Part, Point, PointSet, Run, Shape }
 import random { Rng }
-import ./model { Lattice, Spot }
+import ./model { Lattice, Place, Site, Spot }
 
 // Every shape is within this distance of 0, on both axes. It's small, so that corners and edges
 // often fall exactly on points.
@@ -53,4 +53,43 @@ pub fn Scene.grid(self) -> Grid {
 
 pub fn Scene.polygon(self, corners: [Spot]) -> Shape {
   Shape.polygon(corners.map(spot => @point(spot)))
+}
+
+pub fn is_in_part(part: Part, place: Place, nudge_is_inside: Bool) -> Bool {
+  match part {
+    :interior => place is :inside
+    :border => place is :on_border
+    :closed => place is not :outside
+    :half_open => nudge_is_inside
+  }
+}
+
+fn runs_of(points: [GridPoint]) -> List<Run> {
+  var runs = List<Run>()
+  for point in points {
+    if runs.last() is some(run) and run.row == point.row and run.last_column + 1 == point.column {
+      runs[runs.size - 1] = Run { ..run, last_column: point.column }
+    } else {
+      runs.push(Run { row: point.row, first_column: point.column, last_column: point.column })
+    }
+  }
+
+  runs
+}
+
+// Checks all that a set can be asked against the sites, which are in row order and cover it.
+pub fn expect_same_points(set: PointSet, sites: [Site], is_wanted: fn(Spot) -> Bool) {
+  var points = List<GridPoint>()
+  for site in sites {
+    point = GridPoint { column: site.column, row: site.row }
+    is_in = is_wanted(site.spot)
+    expect set.has(point) == is_in
+    if is_in { points.push(point) }
+  }
+
+  expect set.count == points.size
+  runs = runs_of(points)
+  for row in (sites.first()?.row else 0) - 2..=(sites.last()?.row else 0) + 2 {
+    expect set.runs_in_row(row) == runs.filter(run => run.row == row)
+  }
 }
