@@ -49,6 +49,18 @@ fn each_through(cuts: [Cut], reaches: [Int], row: Int, visit: fn(Cut)) {
 
 internal fn CutIndex.count(self) -> Whole { @totals[@cuts.size] }
 
+// Returns the count in the rows that come before this one.
+internal fn CutIndex.count_before(self, row: Int) -> Whole {
+  var total = copy @totals[@cuts.partition_point(cut => cut.first_row <= row)]
+  each_through(@cuts, @reaches, row, cut => { total = total.sub(cut.count_from(row)) })
+  total
+}
+
+// Returns the first and last rows that have a cut.
+internal fn CutIndex.rows(self) -> (Int, Int)? {
+  ((try @cuts.first()).first_row, @reaches[@cuts.size / 2])
+}
+
 internal fn CutIndex.add_steps(self, edit steps: List<Step>, row: Int) {
   each_through(@cuts, @reaches, row, cut => {
     steps.push(Step { column: cut.path.column(row).expect_i128(), weight: cut.weight })

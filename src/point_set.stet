@@ -3,7 +3,8 @@
 import ./cut { Cut }
 import ./cut_index { CutIndex }
 import ./grid { GridPoint }
-import ./run { Run, Step, runs_from_steps }
+import ./run { Run, Step, column_at, offset_of, runs_from_steps }
+import ./search { bisect }
 import ./terms { Overflow, checked_count }
 
 // A set of grid points. Row order is by rising row, and by rising column within a row.
@@ -22,5 +23,25 @@ pub fn PointSet.runs_in_row(self, row: Int) -> List<Run> {
 }
 
 pub fn PointSet.has(self, point: GridPoint) -> Bool {
-  @runs_in_row(point.row).any(run => run.first_column <= point.column <= run.last_column)
+  offset_of(@runs_in_row(point.row), point.column) is not none
 }
+
+// Returns the point that has this many before it in row order, so the first is at position 0.
+// Returns none unless the position is in 0..count.
+pub fn PointSet.point_at(self, position: Int) -> GridPoint? {
+  if not (0 <= position < @count) { return none }
+  (first, last) = @cuts.rows() else panic("a set that has points has rows")
+  row = Int(bisect(first, i128(last) + 1, row => @count_before(Int(row)) > position) - 1)
+  column = column_at(@runs_in_row(row), position - @count_before(row))
+    else panic("a row's runs agree with its count")
+  GridPoint { column, row }
+}
+
+// Returns how many points come before this one in row order, or none if it isn't in the set.
+pub fn PointSet.position_of(self, point: GridPoint) -> Int? {
+  offset = try offset_of(@runs_in_row(point.row), point.column)
+  @count_before(point.row) + offset
+}
+
+// Returns how many points are in the rows before this one.
+pub fn PointSet.count_before(self, row: Int) -> Int { @cuts.count_before(row).expect_int() }

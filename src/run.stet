@@ -32,3 +32,27 @@ internal fn runs_from_steps(row: Int, take steps: List<Step>) -> List<Run> {
 
   runs
 }
+
+// Returns the column that has `offset` of the runs' points before it.
+internal fn column_at(runs: [Run], offset: Int) -> Int? {
+  require offset >= 0
+
+  var left = offset
+  for run in runs {
+    if left < run.size() { return run.first_column + left }
+    left -= run.size()
+  }
+
+  none
+}
+
+// Returns how many of the runs' points come before a column, if it's one of theirs.
+internal fn offset_of(runs: [Run], column: Int) -> Int? {
+  var before = 0
+  for run in runs {
+    if run.first_column <= column <= run.last_column { return before + (column - run.first_column) }
+    before += run.size()
+  }
+
+  none
+}

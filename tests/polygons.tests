@@ -99,3 +99,25 @@ test "a run can end in the last column" {
   set = box(last - 2, last - 2, last, last).points(Grid.integers(), :closed)
   expect set.runs_in_row(last) == [Run { row: last, first_column: last - 2, last_column: last }]
 }
+
+test "a position in a huge box is found by division" (position: Int) {
+  width = 3_000_000_019
+  set = box(0, 0, width, 3_000_000_000).points(Grid.integers(), :half_open)
+  if not (0 <= position < set.count) {
+    expect set.point_at(position) is none
+    return
+  }
+
+  point = GridPoint { column: position % width, row: position / width }
+  expect set.point_at(position) == point and set.position_of(point) == position
+}
+
+// Its long edges pass through every row that an Int can name, and never reach a point in between.
+test "a sliver that spans all the rows is indexed" {
+  (low, high) = (Int.min_value(), Int.max_value())
+  sliver = Shape.polygon([Point(0, low), Point(1, high), Point(1, 0, 3)])
+  set = sliver.points(Grid.integers(), :closed)
+  expect set.count == 2 and set.point_at(0) == GridPoint { column: 0, row: low }
+  expect set.point_at(1) == GridPoint { column: 1, row: high }
+  expect set.position_of(GridPoint { column: 1, row: high }) == 1
+}

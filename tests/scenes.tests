@@ -84,12 +84,15 @@ pub fn expect_same_points(set: PointSet, sites: [Site], is_wanted: fn(Spot) -> B
     point = GridPoint { column: site.column, row: site.row }
     is_in = is_wanted(site.spot)
     expect set.has(point) == is_in
+    expect set.position_of(point) == if is_in { points.size } else { none }
     if is_in { points.push(point) }
   }
 
   expect set.count == points.size
+  for position in -1..=points.size { expect set.point_at(position) == points.get(position) }
   runs = runs_of(points)
   for row in (sites.first()?.row else 0) - 2..=(sites.last()?.row else 0) + 2 {
     expect set.runs_in_row(row) == runs.filter(run => run.row == row)
+    expect set.count_before(row) == points.count(point => point.row < row)
   }
 }

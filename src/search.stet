@@ -1,0 +1,31 @@
+// Searches for where a test turns true. The test has to stay true from there on.
+
+// Returns the first number after `low` that passes, given that `high` does.
+internal inline fn bisect(low: i128, high: i128, passes: fn(i128) -> Bool) -> i128 {
+  require low < high
+
+  var failing = low, passing = high
+  while passing - failing > 1 {
+    invariant low <= failing < passing <= high
+    decreases passing - failing
+
+    middle = failing + ((passing - failing) >> 1)
+    if passes(middle) { passing = middle } else { failing = middle }
+  }
+
+  passing
+}
+
+// Returns the first positive number that passes. There has to be one, and the closer it is, the
+// sooner it's found.
+internal inline fn gallop(passes: fn(i128) -> Bool) -> i128 {
+  var low: i128 = 0, high: i128 = 1
+  while not passes(high) {
+    invariant 0 <= low < high
+    decreases i128.max_value() - high
+
+    (low, high) = (high, high + high)
+  }
+
+  bisect(low, high, passes)
+}
