@@ -4,6 +4,7 @@ pub module
 
 import ./src/fraction
 import ./src/grid
+import ./src/listing
 import ./src/plane
 import ./src/point_set
 import ./src/polygon
@@ -26,3 +27,5 @@ pub type Overflow = terms.Overflow
 pub type Part = terms.Part
 pub type PointSet = point_set.PointSet
 pub type Run = run.Run
+pub type Runs = listing.Runs
+pub type Points = listing.Points

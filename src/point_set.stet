@@ -3,6 +3,7 @@
 import ./cut { Cut }
 import ./cut_index { CutIndex }
 import ./grid { GridPoint }
+import ./listing { Points, Runs }
 import ./run { Run, Step, column_at, offset_of, runs_from_steps }
 import ./search { bisect }
 import ./terms { Overflow, checked_count }
@@ -21,6 +22,12 @@ pub fn PointSet.runs_in_row(self, row: Int) -> List<Run> {
   @cuts.add_steps(edit steps, row)
   runs_from_steps(row, steps)
 }
+
+// Goes through all the runs, in row order.
+pub fn PointSet.runs(self) -> Runs { Runs(self) }
+
+// Goes through all the points, in row order.
+pub fn PointSet.iter(self) -> Points { Points(self) }
 
 pub fn PointSet.has(self, point: GridPoint) -> Bool {
   offset_of(@runs_in_row(point.row), point.column) is not none

@@ -98,6 +98,7 @@ test "a run can end in the last column" {
   last = Int.max_value()
   set = box(last - 2, last - 2, last, last).points(Grid.integers(), :closed)
   expect set.runs_in_row(last) == [Run { row: last, first_column: last - 2, last_column: last }]
+  expect set.iter().last() == GridPoint { column: last, row: last }
 }
 
 test "a position in a huge box is found by division" (position: Int) {
@@ -113,11 +114,12 @@ test "a position in a huge box is found by division" (position: Int) {
 }
 
 // Its long edges pass through every row that an Int can name, and never reach a point in between.
-test "a sliver that spans all the rows is indexed" {
+test "a sliver that spans all the rows is indexed and listed" {
   (low, high) = (Int.min_value(), Int.max_value())
   sliver = Shape.polygon([Point(0, low), Point(1, high), Point(1, 0, 3)])
   set = sliver.points(Grid.integers(), :closed)
   expect set.count == 2 and set.point_at(0) == GridPoint { column: 0, row: low }
   expect set.point_at(1) == GridPoint { column: 1, row: high }
   expect set.position_of(GridPoint { column: 1, row: high }) == 1
+  expect set.runs().map(run => run.row) == [low, high]
 }

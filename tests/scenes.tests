@@ -91,6 +91,7 @@ pub fn expect_same_points(set: PointSet, sites: [Site], is_wanted: fn(Spot) -> B
   expect set.count == points.size
   for position in -1..=points.size { expect set.point_at(position) == points.get(position) }
   runs = runs_of(points)
+  expect set.iter().list() == points and set.runs().list() == runs
   for row in (sites.first()?.row else 0) - 2..=(sites.last()?.row else 0) + 2 {
     expect set.runs_in_row(row) == runs.filter(run => run.row == row)
     expect set.count_before(row) == points.count(point => point.row < row)
