@@ -40,6 +40,8 @@ internal fn Vector.times(self, factor: Whole) -> Vector {
   Vector { x: @x.mul(factor), y: @y.mul(factor) }
 }
 
+internal fn Vector.dot(self, other: Vector) -> Whole { @x.mul(other.x).add(@y.mul(other.y)) }
+
 // This is positive if the other vector points to the left of this one.
 internal fn Vector.cross(self, other: Vector) -> Whole { @x.mul(other.y).sub(@y.mul(other.x)) }
 
