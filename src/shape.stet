@@ -1,6 +1,8 @@
 // The shapes that callers make, and what they can ask of one on a grid.
 
 import ./cut { count_all }
+import ./disk { ClosedDisk, Disk }
+import ./fraction { Fraction }
 import ./grid { Grid }
 import ./plane { Point }
 import ./point_set { PointSet }
@@ -8,28 +10,59 @@ import ./polygon { BadPolygon, Polygon }
 import ./polygon_cuts { polygon_cuts }
 import ./terms { Overflow, Part, checked_count }
 
-// A shape, which can be laid on any number of grids.
-pub type Shape { polygon: Polygon }
+// A polygon or a disk, which can be laid on any number of grids.
+pub type Shape { kind: Kind }
+
+type Kind = polygon(Polygon) | disk(Disk)
 
 // How many points are strictly inside a shape, and how many are exactly on its outline.
 pub data Counts { interior: Int, border: Int }
 
+pub data NegativeRadius {}
+
+NegativeRadius is Shown {
+  fn text(self) -> Text { "a disk's radius can't be negative" }
+}
+
 // Makes a polygon from its corners, in either direction. It needn't be convex, but it can't cross
 // or touch itself. A corner may be repeated at once, and the first may be repeated at the end.
 pub fn Shape.polygon(corners: [Point]) -> Shape fails BadPolygon {
-  Shape { polygon: Polygon(corners) }
+  Shape { kind: :polygon(Polygon(corners)) }
 }
 
-// Counts the grid's points in the shape, without visiting them.
+// Makes a disk. If its radius is 0, it's one point of border.
+pub fn Shape.disk(take center: Point, take radius: Fraction) -> Shape fails NegativeRadius {
+  if radius.top.sign() < 0 { fail NegativeRadius {} }
+  Shape { kind: :disk(Disk { center, radius }) }
+}
+
+// Counts the grid's points in the shape, without visiting them. A disk overflows if its interior
+// and border together do.
 pub fn Shape.count(self, grid: Grid) -> Counts fails Overflow {
-  Counts {
-    interior: checked_count(count_all(polygon_cuts(@polygon, grid, :interior))),
-    border: checked_count(count_all(polygon_cuts(@polygon, grid, :border))),
+  match @kind {
+    :polygon(polygon) => Counts {
+      interior: checked_count(count_all(polygon_cuts(polygon, grid, :interior))),
+      border: checked_count(count_all(polygon_cuts(polygon, grid, :border))),
+    }
+    :disk(disk) => {
+      closed = ClosedDisk.of(disk, grid) else return Counts { interior: 0, border: 0 }
+      Counts {
+        interior: closed.count().expect_int() - closed.border.size,
+        border: closed.border.size,
+      }
+    }
   }
 }
 
 // Returns one part of the grid's points in the shape, to be listed or indexed. It doesn't visit or
-// store the points.
+// store the points. Any part of a disk overflows if its interior and border together do.
 pub fn Shape.points(self, grid: Grid, part: Part) -> PointSet fails Overflow {
-  PointSet.of_cuts(polygon_cuts(@polygon, grid, part))
+  match @kind {
+    :polygon(polygon) => PointSet.of(polygon_cuts(polygon, grid, part), none)
+    :disk(disk) => {
+      closed = ClosedDisk.of(disk, grid) else return PointSet.of([], none)
+      cuts = closed.border_cuts(part)
+      PointSet.of(cuts, if part is :border { none } else { closed })
+    }
+  }
 }

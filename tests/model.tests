@@ -94,3 +94,16 @@ pub fn Spot.nudged(self) -> Spot { Spot { x: @x * zoom + 1_000, y: @y * zoom + 1
 pub fn nudge_is_in_polygon(spot: Spot, corners: [Spot]) -> Bool {
   place_in_polygon(spot.nudged(), corners.map(corner => corner.magnified())) is :inside
 }
+
+pub fn place_in_disk(spot: Spot, center: Spot, radius: i128) -> Place {
+  (x, y) = (spot.x - center.x, spot.y - center.y)
+  match (x * x + y * y - radius * radius).sign() {
+    -1 => :inside
+    0 => :on_border
+    else => :outside
+  }
+}
+
+pub fn nudge_is_in_disk(spot: Spot, center: Spot, radius: i128) -> Bool {
+  place_in_disk(spot.nudged(), center.magnified(), radius * zoom) is :inside
+}
