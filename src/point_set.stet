@@ -5,7 +5,7 @@ import ./cut_index { CutIndex }
 import ./disk { ClosedDisk }
 import ./grid { GridPoint }
 import ./listing { Points, Runs }
-import ./run { Run, Step, column_at, offset_of, runs_from_steps }
+import ./run { Run, Step, are_apart, column_at, has_one_offset, is_at, offset_of, runs_from_steps }
 import ./search { bisect }
 import ./terms { Overflow, checked_count }
 import ./whole { Whole }
@@ -22,6 +22,9 @@ internal fn PointSet.of(take cuts: List<Cut>, take disk: ClosedDisk?) -> PointSe
 
 // Returns the points of one row, from its lowest column to its highest. No two runs touch.
 pub fn PointSet.runs_in_row(self, row: Int) -> List<Run> {
+  claim are_apart(result)
+  claim every run in result { run.row == row }
+
   var steps = List<Step>()
   @cuts.add_steps(edit steps, row)
   if @disk is some(disk) { disk.add_steps(edit steps, row) }
@@ -41,6 +44,9 @@ pub fn PointSet.has(self, point: GridPoint) -> Bool {
 // Returns the point that has this many before it in row order, so the first is at position 0.
 // Returns none unless the position is in 0..count.
 pub fn PointSet.point_at(self, position: Int) -> GridPoint? {
+  claim (result is not none) == (0 <= position < @count)
+  claim if result is some(point) { @is_at_position(point, position) }
+
   if not (0 <= position < @count) { return none }
   (first, last) = @rows()
   row = Int(bisect(first, i128(last) + 1, row => @count_before(Int(row)) > position) - 1)
@@ -51,6 +57,10 @@ pub fn PointSet.point_at(self, position: Int) -> GridPoint? {
 
 // Returns how many points come before this one in row order, or none if it isn't in the set.
 pub fn PointSet.position_of(self, point: GridPoint) -> Int? {
+  claim if result is some(position) { @is_at_position(point, position) }
+  claim (result is not none)
+    == any run in @runs_in_row(point.row) { run.first_column <= point.column <= run.last_column }
+
   offset = try offset_of(@runs_in_row(point.row), point.column)
   @count_before(point.row) + offset
 }
@@ -64,4 +74,21 @@ pub fn PointSet.count_before(self, row: Int) -> Int {
 fn PointSet.rows(self) -> (Int, Int) {
   if @disk is some(disk) { return (disk.first_row, disk.last_row) }
   @cuts.rows() else panic("a set that has points has rows")
+}
+
+spec fn PointSet.is_at_position(self, point: GridPoint, position: Int) -> Bool {
+  is_at(@runs_in_row(point.row), point.column, position - @count_before(point.row))
+}
+
+// A point that was found by its position is in the set, and has that position.
+pub proof fn position_comes_back(set: PointSet, position: Int) {
+  claim if set.point_at(position) returns some(point) and set.position_of(point) returns found {
+    found == position
+  }
+
+  if set.point_at(position) returns some(point)
+      and set.runs_in_row(point.row) returns runs
+      and set.count_before(point.row) returns before {
+    has_one_offset(runs, point.column, position - before)
+  }
 }

@@ -3,20 +3,29 @@
 // Points that are side by side in a row. Both columns are included.
 pub data Run { row: Int, first_column: Int, last_column: Int } where first_column <= last_column
 
-pub fn Run.size(self) -> Int {
-  claim result == @last_column - @first_column + 1
-
-  @last_column - @first_column + 1
-}
+pub fn Run.size(self) -> Int { @last_column - @first_column + 1 }
 
 // Where a cut crosses a row. A run that ends in the last column steps down just past it.
 internal data Step { column: i128, weight: Int }
 
 // Returns the runs in which the weights add up to 1, from left to right and as long as they can be.
 internal fn runs_from_steps(row: Int, take steps: List<Step>) -> List<Run> {
+  claim are_apart(result)
+  claim every run in result { run.row == row }
+
   steps.sort_by(step => step.column)
   var runs = List<Run>(), total = 0, start: i128? = none
   for at, step in steps {
+    invariant are_apart(runs)
+    invariant if start is some(first) {
+      every run in runs { run.last_column + 1 < first }
+    }
+
+    invariant if at < steps.size {
+      (every run in runs { run.last_column + 1 < steps[at].column })
+        and if start is some(first) { first < steps[at].column }
+    }
+
     total += step.weight
     if steps.get(at + 1)?.column == step.column { continue }
     match (total, start) {
@@ -36,9 +45,12 @@ internal fn runs_from_steps(row: Int, take steps: List<Step>) -> List<Run> {
 // Returns the column that has `offset` of the runs' points before it.
 internal fn column_at(runs: [Run], offset: Int) -> Int? {
   require offset >= 0
+  claim if result is some(column) { is_at(runs, column, offset) }
 
   var left = offset
-  for run in runs {
+  for at, run in runs {
+    invariant left >= 0 and left == offset - points_in(runs[..at])
+
     if left < run.size() { return run.first_column + left }
     left -= run.size()
   }
@@ -48,11 +60,43 @@ internal fn column_at(runs: [Run], offset: Int) -> Int? {
 
 // Returns how many of the runs' points come before a column, if it's one of theirs.
 internal fn offset_of(runs: [Run], column: Int) -> Int? {
+  claim (result is not none) == any run in runs { run.first_column <= column <= run.last_column }
+  claim if result is some(offset) { is_at(runs, column, offset) }
+
   var before = 0
-  for run in runs {
+  for at, run in runs {
+    invariant before == points_in(runs[..at])
+
     if run.first_column <= column <= run.last_column { return before + (column - run.first_column) }
     before += run.size()
   }
 
   none
+}
+
+// The runs go from left to right, with a gap between any two.
+internal spec fn are_apart(runs: [Run]) -> Bool {
+  every later in 0..runs.size {
+    every earlier in 0..later { runs[earlier].last_column + 1 < runs[later].first_column }
+  }
+}
+
+internal spec fn points_in(runs: [Run]) -> Int {
+  runs.sum(run => run.last_column - run.first_column + 1)
+}
+
+// A listing of the runs' points has this column at this offset.
+internal spec fn is_at(runs: [Run], column: Int, offset: Int) -> Bool {
+  any at in 0..runs.size {
+    runs[at].first_column <= column <= runs[at].last_column
+      and offset == points_in(runs[..at]) + column - runs[at].first_column
+  }
+}
+
+internal proof fn has_one_offset(runs: [Run], column: Int, offset: Int) {
+  require are_apart(runs), is_at(runs, column, offset)
+  claim any run in runs { run.first_column <= column <= run.last_column }
+  claim every other: Int {
+    if is_at(runs, column, other) { other == offset }
+  }
 }
