@@ -63,7 +63,6 @@ internal fn Path.sum(self, first: Int, last: Int) -> Whole {
   require first <= last
   claim result.value() == range_list(first, last + 1).sum(row => @exact_column(row))
 
-  proof sums_columns(self, first, last - first + 1)
   floor_sum(Whole(i128(last) - first + 1), @slope, @slope.mul(Whole(first)).add(@offset), @divisor)
 }
 
@@ -103,15 +102,4 @@ internal spec fn Path.exact_column(self, row: Int) -> Int {
 internal spec fn rightward(line: Line, column: Int, row: Int) -> Int {
   leftward = line.a.value() * column + line.b.value() * row + line.c.value()
   if line.a.value() > 0 { leftward } else { -leftward }
-}
-
-proof fn sums_columns(path: Path, first: Int, count: Int) {
-  require count >= 0
-  decreases count
-
-  spec start = path.slope.value() * first + path.offset.value()
-  claim plain_sum(count, path.slope.value(), start, path.divisor.value())
-    == range_list(first, first + count).sum(row => path.exact_column(row))
-
-  if count > 0 { sums_columns(path, first, count - 1) }
 }

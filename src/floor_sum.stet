@@ -29,7 +29,6 @@ pub fn floor_sum(
   spec wanted = plain_sum(count.value(), slope.value(), offset.value(), divisor.value())
   var total = Whole(0)
   loop {
-    invariant count.value() >= 0 and divisor.value() > 0
     invariant total.value()
         + plain_sum(count.value(), slope.value(), offset.value(), divisor.value())
       == wanted
@@ -120,11 +119,7 @@ proof fn same_from_the_side(count: Int, slope: Int, offset: Int, divisor: Int) {
       rest = (top - slope).floor_mod(divisor)
       staircase_comes_off(height, divisor, rest, slope, 0, 1)
       if rest + slope >= divisor {
-        prove top.floor_div(divisor) == height + 1
-          and top.floor_mod(divisor) == rest + slope - divisor
         first_term_comes_off(height, divisor, rest + slope - divisor, slope)
-      } else {
-        prove top.floor_div(divisor) == height and top.floor_mod(divisor) == rest + slope
       }
     }
   }

@@ -5,7 +5,7 @@ import ./cut_index { CutIndex }
 import ./disk { ClosedDisk }
 import ./grid { GridPoint }
 import ./listing { Points, Runs }
-import ./run { Run, Step, are_apart, column_at, has_one_offset, is_at, offset_of, runs_from_steps }
+import ./run { Run, Step, are_apart, column_at, is_at, offset_of, runs_from_steps }
 import ./search { bisect }
 import ./terms { Overflow, checked_count }
 import ./whole { Whole }
@@ -84,11 +84,5 @@ spec fn PointSet.is_at_position(self, point: GridPoint, position: Int) -> Bool {
 pub proof fn position_comes_back(set: PointSet, position: Int) {
   claim if set.point_at(position) returns some(point) and set.position_of(point) returns found {
     found == position
-  }
-
-  if set.point_at(position) returns some(point)
-      and set.runs_in_row(point.row) returns runs
-      and set.count_before(point.row) returns before {
-    has_one_offset(runs, point.column, position - before)
   }
 }

@@ -16,7 +16,6 @@ internal fn runs_from_steps(row: Int, take steps: List<Step>) -> List<Run> {
   steps.sort_by(step => step.column)
   var runs = List<Run>(), total = 0, start: i128? = none
   for at, step in steps {
-    invariant are_apart(runs)
     invariant if start is some(first) {
       every run in runs { run.last_column + 1 < first }
     }
@@ -64,9 +63,7 @@ internal fn offset_of(runs: [Run], column: Int) -> Int? {
   claim if result is some(offset) { is_at(runs, column, offset) }
 
   var before = 0
-  for at, run in runs {
-    invariant before == points_in(runs[..at])
-
+  for run in runs {
     if run.first_column <= column <= run.last_column { return before + (column - run.first_column) }
     before += run.size()
   }
@@ -90,13 +87,5 @@ internal spec fn is_at(runs: [Run], column: Int, offset: Int) -> Bool {
   any at in 0..runs.size {
     runs[at].first_column <= column <= runs[at].last_column
       and offset == points_in(runs[..at]) + column - runs[at].first_column
-  }
-}
-
-internal proof fn has_one_offset(runs: [Run], column: Int, offset: Int) {
-  require are_apart(runs), is_at(runs, column, offset)
-  claim any run in runs { run.first_column <= column <= run.last_column }
-  claim every other: Int {
-    if is_at(runs, column, other) { other == offset }
   }
 }

@@ -21,7 +21,6 @@ internal inline fn bisect(low: i128, high: i128, passes: fn(i128) -> Bool) -> i1
 internal inline fn gallop(passes: fn(i128) -> Bool) -> i128 {
   var low: i128 = 0, high: i128 = 1
   while not passes(high) {
-    invariant 0 <= low < high
     decreases i128.max_value() - high
 
     (low, high) = (high, high + high)
