@@ -7,7 +7,8 @@
 - **May a polygon cross or touch itself?** We refuse one that does, since "inside" and "border" then
   have several meanings. So a polygon has no holes.
 - **What overflows?** We take it to be an answer that doesn't fit an Int: a count, a row or a column.
-  The working in between has no limit.
+  The working in between has no limit. A disk with too many points overflows even if only its border
+  is asked for, since finding that border could take days.
 
 ## Rules that always hold
 1. A count is what I'd get by listing the points, or else I'm told of an overflow. It's never
@@ -17,3 +18,12 @@
    way around.
 4. The runs have each of the shape's points once, in row order, and no other point.
 5. Counting a polygon takes about as long when it's huge as when it's small.
+
+## Other rules
+- Rows and columns are the grid's own, so row order goes down the page if `row_step` does.
+- A corner may repeat the one before it, the first may be repeated at the end, and a corner may lie
+  on a straight stretch. A polygon with no area is refused.
+- `edges_meet` names one pair of edges that meet, even if there are more.
+- A disk of radius 0 is one point of border, which the half-open rule leaves out.
+- `Fraction.parse` takes no exponent or spaces, and at most 5,000 digits unless it's given another
+  limit.
