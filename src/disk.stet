@@ -3,10 +3,11 @@
 
 import ./arc { Arc }
 import ./cut { Cut, add_span }
-import ./fraction { Fraction, common_denominator }
+import ./fraction { Fraction }
 import ./grid { Grid, GridPoint }
 import ./hull { Hull }
 import ./plane { Point, Vector }
+import ./ratio { over_one_denominator }
 import ./run { Step }
 import ./terms { Overflow, Part, check_reach, checked_count }
 import ./whole { Whole }
@@ -28,10 +29,11 @@ internal data BorderPoint { point: GridPoint, is_kept_half_open: Bool }
 data Centered { radius: Whole, origin: Vector, column_step: Vector, row_step: Vector }
 
 fn Centered.new(disk: Disk, grid: Grid) -> Centered {
-  scale = common_denominator([disk.center.x, disk.center.y, disk.radius])
+  ([x, y, radius], scale) =
+    over_one_denominator([disk.center.x.ratio(), disk.center.y.ratio(), disk.radius.ratio()])
   Centered {
-    radius: disk.radius.numerator_over(scale).mul(grid.scale),
-    origin: grid.origin.times(scale).sub(disk.center.scaled(scale).times(grid.scale)),
+    radius: radius.mul(grid.scale),
+    origin: grid.origin.times(scale).sub(Vector { x, y }.times(grid.scale)),
     column_step: grid.column_step.times(scale),
     row_step: grid.row_step.times(scale),
   }

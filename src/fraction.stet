@@ -1,25 +1,57 @@
 // Exact fractions, which is how callers give lengths and coordinates.
+//
+// Most are decimals of a few places, floats, or sums of those. They're kept as a number of
+// billionths, which takes no division to make and no memory beyond the Fraction's own 16 bytes.
 
 import big
+import hint
+import ./ratio { Ratio }
 import ./whole { Whole }
 
-// A fraction of any size. It's kept in its lowest terms, so `==` compares values.
-pub type Fraction { internal readonly top: Whole, internal readonly bottom: Whole }
-  where bottom.sign() > 0
+internal const billion = 1_000_000_000
+
+// A billion is 2^9 times this.
+const fives = 1_953_125
+
+// How many times a number of billionths is halved. A billion times 2^96 still fits an i128.
+internal type Halvings = Int where 0 <= it <= 96
+
+// A number always takes the first of these forms that it fits, so `==` compares values.
+type Form =
+  // A whole number of billionths.
+  | decimal(Int)
+  // Some halvings of an odd number of billionths, whose 112 bits are given from the highest down.
+  | binary(u8, i16, u32, u64)
+  | other(Box<Ratio>)
+
+// A fraction of any size. `==` compares values.
+pub type Fraction { form: Form }
 
 pub Fraction is Equal
 
 // Prints as "5" or "-7/2", which `parse` reads back.
 Fraction is Shown {
   fn text(self) -> Text {
-    if @bottom == Whole(1) { "{@top}" } else { "{@top}/{@bottom}" }
+    Ratio { top, bottom } = @ratio()
+    if bottom == Whole(1) { "{top}" } else { "{top}/{bottom}" }
   }
 }
 
 // `Fraction(5)` is five, and `Fraction(7, 2)` is three and a half.
-pub fn Fraction.new(numerator: Int, denominator: Int = 1) -> Fraction {
+pub inline fn Fraction.new(numerator: Int, denominator: Int = 1) -> Fraction {
   require denominator != 0
 
+  if billion % denominator == 0 and numerator.checked_mul(billion / denominator) is some(count) {
+    return Fraction { form: :decimal(count) }
+  }
+
+  Fraction.from_ints(numerator, denominator)
+}
+
+fn Fraction.from_ints(numerator: Int, denominator: Int) -> Fraction {
+  require denominator != 0
+
+  hint.no_inline()
   Fraction.reduced(Whole(numerator), Whole(denominator))
 }
 
@@ -30,16 +62,65 @@ pub fn Fraction.from_big(numerator: big.Integer, denominator: big.Integer) -> Fr
   Fraction.reduced(Whole.from_big(numerator), Whole.from_big(denominator))
 }
 
-internal fn Fraction.reduced(top: Whole, bottom: Whole) -> Fraction {
+internal inline fn Fraction.reduced(top: Whole, bottom: Whole) -> Fraction {
   require bottom.sign() != 0
 
-  common = top.gcd(bottom).mul(Whole(bottom.sign()))
-  Fraction { top: top.without_factor(common), bottom: bottom.without_factor(common) }
+  ratio = Ratio.reduced(top, bottom)
+  if in_billionths(ratio.top, ratio.bottom) is some((count, halvings))
+      and Fraction.from_billionths(count, halvings) is some(fraction) {
+    return fraction
+  }
+
+  Fraction { form: :other(Box.of(ratio)) }
+}
+
+// Returns top / bottom as a number of billionths and its halvings, if it can be written so. The
+// halvings depend only on `bottom`.
+internal inline fn in_billionths(top: Whole, bottom: Whole) -> (i128, Halvings)? {
+  require bottom.sign() > 0
+
+  (:small(numerator), :small(denominator)) = (top, bottom) else return none
+  twos = trailing_zeros(denominator)
+  odd = try Int.of(denominator >> twos)
+  if fives % odd != 0 { return none }
+  (try numerator.checked_mul((fives / odd) << max(9 - twos, 0)), try Halvings.of(max(twos - 9, 0)))
+}
+
+// Returns none if the number has too many bits to be kept in billionths.
+internal inline fn Fraction.from_billionths(count: i128, halvings: Halvings) -> Fraction? {
+  twos = min(trailing_zeros(count), halvings)
+  rest = count >> twos
+  if twos == halvings { return Fraction { form: :decimal(try Int.of(rest)) } }
+  high = try i16.of(rest >> 96)
+  Fraction { form: :binary(u8(halvings - twos), high, u32.wrap(rest >> 64), u64.wrap(rest)) }
+}
+
+inline fn trailing_zeros(n: i128) -> Int {
+  low = u64.wrap(n)
+  if low != 0 { low.trailing_zeros() } else { 64 + u64.wrap(n >> 64).trailing_zeros() }
 }
 
 // Reads a number such as "12", "-0.125" or "22/7", with no rounding. Returns none for anything
 // else, or if a numerator or a denominator has more than `max_digits` digits.
 pub fn Fraction.parse(text: Str, max_digits: Size = big.max_decimal_digits) -> Fraction? {
+  if text.size <= max_digits and parse_billionths(text) is some(count) {
+    return Fraction { form: :decimal(count) }
+  }
+
+  parse_any_size(text, max_digits)
+}
+
+// Reads just the numbers that have up to nine digits on each side of the point.
+fn parse_billionths(text: Str) -> Int? {
+  is_negative = text.starts_with("-")
+  (units, after_point) = text.bytes[Int(is_negative)..].cut('.')
+  places = after_point else "0".bytes
+  if units.size > 9 or places.size > 9 { return none }
+  count = Int(try units.to_u64()) * billion + Int(try places.to_u64()) * 10.pow(9 - places.size)
+  if is_negative { -count } else { count }
+}
+
+fn parse_any_size(text: Str, max_digits: Size) -> Fraction? {
   (above, below) = text.cut('/')
   if below is some(digits) {
     denominator = (try big.Nat.parse_decimal(digits, max_digits)).to_integer()
@@ -58,31 +139,61 @@ pub fn Fraction.parse(text: Str, max_digits: Size = big.max_decimal_digits) -> F
 // tenth, so use `parse` for a number that was written in decimal.
 pub fn Fraction.from_float(number: F64) -> Fraction? {
   (mantissa, exponent) = number.frexp()
-  digits = try big.Integer.from_float(mantissa * F64(1 << 53))
+  digits = try (mantissa * F64(1 << 53)).to_int()
   shift = exponent - 53
-  Fraction.from_big(digits.shl(max(shift, 0)), big.Integer.from_int(1).shl(max(-shift, 0)))
-}
-
-pub fn Fraction.numerator(self) -> big.Integer { @top.to_big() }
-
-// This is always positive.
-pub fn Fraction.denominator(self) -> big.Integer { @bottom.to_big() }
-
-// Returns the nearest float, or none if the number is too large for one.
-pub fn Fraction.to_float(self) -> F64? { @numerator().divide_to_float(@denominator()) }
-
-// Returns the smallest positive number that makes each of the fractions whole when it's multiplied
-// by it.
-internal fn common_denominator(fractions: [Fraction]) -> Whole {
-  var common = Whole(1)
-  for fraction in fractions {
-    common = common.mul(fraction.bottom.without_factor(common.gcd(fraction.bottom)))
+  if Halvings.of(-shift - 9) is some(halvings)
+      and Fraction.from_billionths(i128(digits) * fives, halvings) is some(fraction) {
+    return fraction
   }
 
-  common
+  Fraction.from_big(
+    big.Integer.from_int(digits).shl(max(shift, 0)),
+    big.Integer.from_int(1).shl(max(-shift, 0)),
+  )
 }
 
-// Returns what the numerator would be over a multiple of the denominator.
-internal fn Fraction.numerator_over(self, denominator: Whole) -> Whole {
-  @top.mul(denominator.without_factor(@bottom))
+// Returns the fraction in its lowest terms.
+internal fn Fraction.ratio(self) -> Ratio {
+  match @form {
+    :decimal(count) => {
+      if count % billion == 0 {
+        return Ratio { top: Whole(count / billion), bottom: Whole(1) }
+      }
+
+      twos = min(count.trailing_zeros(), 9)
+      var top = count >> twos, bottom = billion >> twos
+      while top % 5 == 0 and bottom % 5 == 0 {
+        decreases bottom
+
+        (top, bottom) = (top / 5, bottom / 5)
+      }
+
+      Ratio { top: Whole(top), bottom: Whole(bottom) }
+    }
+    :binary(halvings, high, middle, low) => {
+      count = (i128(high) << 96) + (i128(middle) << 64) + low
+      common = Int(count % fives).gcd(fives)
+      Ratio { top: Whole(count / common), bottom: Whole(i128(billion / common) << halvings) }
+    }
+    :other(ratio) => ratio.value
+  }
+}
+
+internal fn Fraction.is_negative(self) -> Bool {
+  match @form {
+    :decimal(count) => count < 0
+    :binary(_, high, _, _) => high < 0
+    :other(ratio) => ratio.top.sign() < 0
+  }
+}
+
+pub fn Fraction.numerator(self) -> big.Integer { @ratio().top.to_big() }
+
+// This is always positive.
+pub fn Fraction.denominator(self) -> big.Integer { @ratio().bottom.to_big() }
+
+// Returns the nearest float, or none if the number is too large for one.
+pub fn Fraction.to_float(self) -> F64? {
+  Ratio { top, bottom } = @ratio()
+  top.to_big().divide_to_float(bottom.to_big())
 }

@@ -1,7 +1,8 @@
 // Grids, and the change of coordinates that makes any of them square.
 
-import ./fraction { Fraction, common_denominator }
+import ./fraction { Fraction, Halvings, in_billionths }
 import ./plane { Point, Vector, Vertex }
+import ./ratio { over_one_denominator }
 import ./whole { Whole }
 
 // Names the point at `origin + column * column_step + row * row_step`.
@@ -13,6 +14,8 @@ pub type Grid {
   internal readonly column_step: Vector,
   internal readonly row_step: Vector,
   internal readonly scale: Whole,
+  along_x: Locator?,
+  along_y: Locator?,
 } where scale.sign() > 0 and column_step.cross(row_step).sign() != 0
 
 // The steps are parallel, or one is zero, so all the points would be on one line.
@@ -25,12 +28,26 @@ FlatGrid is Shown {
 // Makes a grid that has a point at `origin`. `column_step` goes from any point to the next in its
 // row, and `row_step` goes to the same column of the next row. They may point in any direction.
 pub fn Grid.new(origin: Point, column_step: Point, row_step: Point) -> Grid fails FlatGrid {
-  scale =
-    common_denominator([origin.x, origin.y, column_step.x, column_step.y, row_step.x, row_step.y])
-  along = column_step.scaled(scale)
-  across = row_step.scaled(scale)
+  ([x, y, along_x, along_y, across_x, across_y], scale) = over_one_denominator([
+    origin.x.ratio(),
+    origin.y.ratio(),
+    column_step.x.ratio(),
+    column_step.y.ratio(),
+    row_step.x.ratio(),
+    row_step.y.ratio(),
+  ])
+
+  along = Vector { x: along_x, y: along_y }
+  across = Vector { x: across_x, y: across_y }
   if along.cross(across).sign() == 0 { fail FlatGrid {} }
-  Grid { origin: origin.scaled(scale), column_step: along, row_step: across, scale }
+  Grid {
+    along_x: Locator.of(x, along.x, across.x, scale),
+    along_y: Locator.of(y, along.y, across.y, scale),
+    origin: Vector { x, y },
+    column_step: along,
+    row_step: across,
+    scale,
+  }
 }
 
 // Makes a grid whose columns go along x and whose rows go along y, `spacing` apart.
@@ -39,20 +56,47 @@ pub fn Grid.square(spacing: Fraction, origin: Point = Point(0, 0)) -> Grid fails
 }
 
 // Returns the grid of integer points, where a point's column is its x and its row is its y.
-pub fn Grid.integers() -> Grid {
-  Grid {
-    origin: Vector { x: Whole(0), y: Whole(0) },
-    column_step: Vector { x: Whole(1), y: Whole(0) },
-    row_step: Vector { x: Whole(0), y: Whole(1) },
-    scale: Whole(1),
-  }
-}
+pub fn Grid.integers() -> Grid { integer_grid }
+
+const integer_grid = Grid.square(Fraction(1)) catch _ { panic("its steps are at right angles") }
 
 // Returns exactly where a grid point is.
 pub fn Grid.locate(self, point: GridPoint) -> Point {
+  if @along_x?.coordinate(point) is some(x) and @along_y?.coordinate(point) is some(y) {
+    return Point { x, y }
+  }
+
+  @plain_locate(point)
+}
+
+fn Grid.plain_locate(self, point: GridPoint) -> Point {
   place =
     @origin.add(@column_step.times(Whole(point.column))).add(@row_step.times(Whole(point.row)))
   Point { x: Fraction.reduced(place.x, @scale), y: Fraction.reduced(place.y, @scale) }
+}
+
+// Gives the x or the y of a grid's points in machine arithmetic. Its numbers are billionths, before
+// their halvings, and their ranges leave room for any column and row that fit an i32.
+data Locator { origin: Offset, per_column: Stride, per_row: Stride, halvings: Halvings }
+
+type Offset = i128 where -(1 << 125) <= it <= 1 << 125
+type Stride = i128 where -(1 << 94) <= it <= 1 << 94
+
+fn Locator.of(origin: Whole, per_column: Whole, per_row: Whole, scale: Whole) -> Locator? {
+  require scale.sign() > 0
+
+  (start, halvings) = try in_billionths(origin, scale)
+  Locator {
+    origin: try Offset.of(start),
+    per_column: try Stride.of((try in_billionths(per_column, scale)).0),
+    per_row: try Stride.of((try in_billionths(per_row, scale)).0),
+    halvings,
+  }
+}
+
+inline fn Locator.coordinate(self, point: GridPoint) -> Fraction? {
+  (column, row) = (try i32.of(point.column), try i32.of(point.row))
+  Fraction.from_billionths(@origin + @per_column * column + @per_row * row, @halvings)
 }
 
 // Whether the change to columns and rows swaps clockwise and counterclockwise.

@@ -1,3 +1,5 @@
+import random { Rng }
+
 test "a point is found from the origin by its steps" {
   grid = Grid(Point(1, 1, 3), Point(2, 0), Point(2, 3, 2))
   expect "{grid.locate(GridPoint { column: 5, row: -1 })}" == "(28/3, -7/6)"
@@ -16,4 +18,21 @@ test "the change of coordinates undoes locate" (numbers: [Int; 6], point: GridPo
   found = grid.coordinates_of(grid.locate(point).vertex())
   expect found.x == found.scale.mul(Whole(point.column))
   expect found.y == found.scale.mul(Whole(point.row))
+}
+
+fn decimal_or_float(edit rng: Rng) -> Fraction {
+  digits = rng.below(1 << rng.below(53)) * rng.between(-1, 1)
+  if rng.chance(0.5) { return Fraction(digits, 10.pow(rng.below(11))) }
+  Fraction.from_float(F64(digits).ldexp(-rng.below(110))) else panic("finite")
+}
+
+test "machine arithmetic locates a point where plain arithmetic does" (seed: Int) {
+  var rng = random.new(seed)
+  points =
+    List.filled_by(3, _ => Point { x: decimal_or_float(edit rng), y: decimal_or_float(edit rng) })
+  grid = Grid(points[0], points[1], points[2]) catch _ { return }
+  for bits in 0..40 {
+    point = GridPoint { column: rng.between(-1 << bits, 1 << bits), row: -rng.below(1 << bits) }
+    expect grid.locate(point) == grid.plain_locate(point)
+  }
 }

@@ -1,6 +1,7 @@
 // Points and lines, with no rounding.
 
-import ./fraction { Fraction, common_denominator }
+import ./fraction { Fraction }
+import ./ratio { over_one_denominator }
 import ./whole { Whole }
 
 // A place in the caller's own coordinates, or a step between two places.
@@ -11,19 +12,15 @@ Point is Shown {
 }
 
 // `Point(3, 4)` has whole coordinates, and `Point(3, 4, 10)` is (0.3, 0.4).
-pub fn Point.new(x: Int, y: Int, denominator: Int = 1) -> Point {
+pub inline fn Point.new(x: Int, y: Int, denominator: Int = 1) -> Point {
   require denominator != 0
 
   Point { x: Fraction(x, denominator), y: Fraction(y, denominator) }
 }
 
-internal fn Point.scaled(self, scale: Whole) -> Vector {
-  Vector { x: @x.numerator_over(scale), y: @y.numerator_over(scale) }
-}
-
 internal fn Point.vertex(self) -> Vertex {
-  scale = common_denominator([@x, @y])
-  Vertex { x: @x.numerator_over(scale), y: @y.numerator_over(scale), scale }
+  ([x, y], scale) = over_one_denominator([@x.ratio(), @y.ratio()])
+  Vertex { x, y, scale }
 }
 
 internal data Vector { x: Whole, y: Whole }

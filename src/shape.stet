@@ -32,7 +32,7 @@ pub fn Shape.polygon(corners: [Point]) -> Shape fails BadPolygon {
 
 // Makes a disk. If its radius is 0, it's one point of border.
 pub fn Shape.disk(take center: Point, take radius: Fraction) -> Shape fails NegativeRadius {
-  if radius.top.sign() < 0 { fail NegativeRadius {} }
+  if radius.is_negative() { fail NegativeRadius {} }
   Shape { kind: :disk(Disk { center, radius }) }
 }
 
