@@ -22,7 +22,7 @@ pub type FlatGrid = grid.FlatGrid
 pub type Shape = shape.Shape
 pub type BadPolygon = polygon.BadPolygon
 pub type NegativeRadius = shape.NegativeRadius
-pub type Counts = shape.Counts
+pub type Counts = terms.Counts
 pub type Overflow = terms.Overflow
 
 pub type Part = terms.Part

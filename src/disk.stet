@@ -1,145 +1,107 @@
-// A disk on a grid. Its closed part is the rows between two arcs. Its other parts differ from that
-// only by the few points that are exactly on the circle, which are kept as cuts.
+// A disk on a grid. Its other parts differ from its closed one only by the few points that are
+// exactly on the circle, which are kept as cuts.
 
-import ./arc { Arc }
+import ./bands { Bands }
+import ./circle { Circle }
 import ./cut { Cut, add_span }
+import ./ellipse { Ellipse }
 import ./fraction { Fraction }
 import ./grid { Grid, GridPoint }
-import ./hull { Hull }
-import ./plane { Point, Vector }
-import ./ratio { over_one_denominator }
+import ./hulls { Hulls }
+import ./plane { Point }
 import ./run { Step }
-import ./terms { Overflow, Part, check_reach, checked_count }
+import ./terms { Counts, Overflow, Part, checked_count }
 import ./whole { Whole }
 
 internal data Disk { center: Point, radius: Fraction }
 
-// The points that are inside or on a circle. `left` is mirrored, so its columns are negated.
+fn Disk.ellipse(self, grid: Grid) -> Ellipse? {
+  Ellipse.of(try grid.frame, try @center.rough(), try @radius.rough())
+}
+
+// With no more rows than this, a disk is tried in floats alone before anything exact is set up.
+const few_rows = 2_048
+
+internal fn Disk.count(self, grid: Grid) -> Counts fails Overflow {
+  if @ellipse(grid) is some(ellipse) {
+    (first, end) = ellipse.rows()
+    if end - first <= few_rows {
+      tally = ellipse.tally(first, end)
+      if tally.unclear.is_empty() { return Counts { interior: tally.count, border: 0 } }
+    }
+  }
+
+  closed = ClosedDisk.of(self, grid) else return Counts { interior: 0, border: 0 }
+  Counts { interior: closed.count - closed.border.size, border: closed.border.size }
+}
+
+type Outline = bands(Bands) | hulls(Box<Hulls>)
+
+// The points that are inside or on a circle. They're all within the first and last rows.
 internal type ClosedDisk {
-  left: Hull,
-  right: Hull,
+  circle: Circle,
+  outline: Outline,
+  border: List<GridPoint>,
+  internal readonly count: Int,
   internal readonly first_row: Int,
   internal readonly last_row: Int,
-  internal readonly border: List<BorderPoint>,
-}
-
-internal data BorderPoint { point: GridPoint, is_kept_half_open: Bool }
-
-// A disk and a grid in whole numbers, with the disk's center at 0.
-data Centered { radius: Whole, origin: Vector, column_step: Vector, row_step: Vector }
-
-fn Centered.new(disk: Disk, grid: Grid) -> Centered {
-  ([x, y, radius], scale) =
-    over_one_denominator([disk.center.x.ratio(), disk.center.y.ratio(), disk.radius.ratio()])
-  Centered {
-    radius: radius.mul(grid.scale),
-    origin: grid.origin.times(scale).sub(Vector { x, y }.times(grid.scale)),
-    column_step: grid.column_step.times(scale),
-    row_step: grid.row_step.times(scale),
-  }
-}
-
-fn Centered.transposed(self) -> Centered {
-  Centered { ..self, column_step: @row_step, row_step: @column_step }
-}
-
-// Turns the plane so that the rows are level, and flips it if they'd go downward. It's also
-// magnified by the column step's length, which keeps the numbers whole.
-fn Centered.arc(self) -> Arc {
-  spacing = @column_step.dot(@column_step)
-  rise = @column_step.cross(@row_step)
-  height = @column_step.cross(@origin).mul(Whole(rise.sign()))
-  Arc {
-    radius_squared: @radius.mul(@radius).mul(spacing),
-    origin: Vector { x: @column_step.dot(@origin), y: height },
-    spacing,
-    skew: @column_step.dot(@row_step),
-    rise: rise.abs(),
-  }
-}
-
-// The half-open rule keeps the circle's left half, and its lowest point.
-fn Centered.border_point(self, point: GridPoint) -> BorderPoint {
-  place =
-    @origin.add(@column_step.times(Whole(point.column))).add(@row_step.times(Whole(point.row)))
-  BorderPoint { point, is_kept_half_open: (place.x.sign(), place.y.sign()) < (0, 0) }
 }
 
 // Returns none if the disk lies between two rows.
 internal fn ClosedDisk.of(disk: Disk, grid: Grid) -> ClosedDisk? fails Overflow {
-  centered = Centered(disk, grid)
-  arc = centered.arc()
-  (first, last) = arc.rows()
-  (first_column, last_column) = centered.transposed().arc().rows()
-  check_reach(first, last)
-  check_reach(first_column, last_column)
-  if first.compare(last) > 0 { return none }
-
-  // Walking a disk that has far too many points could take years, so that's ruled out first.
-  _ = checked_count(count_in_inner_square(arc))
-
-  (first_row, last_row) = (first.expect_int(), last.expect_int())
-  var border = List<BorderPoint>()
-  left = Hull(arc.mirrored(), first_row, last_row, (column, row, place) => {
-    // The top and the bottom are on both arcs.
-    if place.x.sign() > 0 {
-      border.push(centered.border_point(GridPoint { column: Int(-column), row }))
-    }
-  })
-
-  right = Hull(arc, first_row, last_row, (column, row, _) => {
-    border.push(centered.border_point(GridPoint { column: Int(column), row }))
-  })
-
-  closed = ClosedDisk { left, right, first_row, last_row, border }
-  _ = checked_count(closed.count())
-  closed
+  circle = Circle(disk.center, disk.radius, grid)
+  ellipse = disk.ellipse(grid) else return ClosedDisk.by_hulls(circle)
+  (first_row, end) = ellipse.rows()
+  if first_row == end { return none }
+  (bands, border) = Bands.of(ellipse, circle)
+  count = bands.count()
+  ClosedDisk { circle, outline: :bands(bands), border, count, first_row, last_row: end - 1 }
 }
 
-fn count_in_inner_square(arc: Arc) -> Whole {
-  half_side = arc.radius_squared.floor_div(Whole(2)).isqrt()
-  (first, last) = arc.rows_within(half_side)
-  if first.compare(last) > 0 { return Whole(0) }
-  (first_row, last_row) = (first.expect_int(), last.expect_int())
-  left = arc.mirrored().path_to(half_side).sum(first_row, last_row)
-  right = arc.path_to(half_side).sum(first_row, last_row)
-  count_between(left, right, i128(last_row) - first_row + 1)
+fn ClosedDisk.by_hulls(take circle: Circle) -> ClosedDisk? fails Overflow {
+  (hulls, border) = try Hulls.of(circle)
+  (count, first_row, last_row) = (checked_count(hulls.count()), hulls.first_row, hulls.last_row)
+  ClosedDisk { circle, outline: :hulls(Box.of(hulls)), border, count, first_row, last_row }
 }
 
-// A row from column -left to column right has left + right + 1 points.
-fn count_between(left_sum: Whole, right_sum: Whole, rows: i128) -> Whole {
-  left_sum.add(right_sum).add(Whole(rows))
+internal fn ClosedDisk.count_before(self, row: Int) -> Int {
+  if row <= @first_row { return 0 }
+  if row > @last_row { return @count }
+  match @outline {
+    :bands(bands) => bands.count_before(@circle, row)
+    :hulls(hulls) => hulls.count_before(row).expect_int()
+  }
 }
 
-internal fn ClosedDisk.count(self) -> Whole {
-  count_between(@left.sum, @right.sum, i128(@last_row) - @first_row + 1)
-}
-
-internal fn ClosedDisk.count_before(self, row: Int) -> Whole {
-  if row <= @first_row { return Whole(0) }
-  if row > @last_row { return @count() }
-  count_between(@left.sum_before(row), @right.sum_before(row), i128(row) - @first_row)
+// Guesses the row of a position that's in 0..count.
+internal fn ClosedDisk.likely_row(self, position: Int) -> Int? {
+  if @outline is :bands(bands) { bands.likely_row(position) } else { none }
 }
 
 internal fn ClosedDisk.add_steps(self, edit steps: List<Step>, row: Int) {
   if not (@first_row <= row <= @last_row) { return }
-  steps.push(Step { column: -@left.arc.last_column(row), weight: 1 })
-  steps.push(Step { column: @right.arc.last_column(row) + 1, weight: -1 })
+  (first, end): (i128, i128) = match @outline {
+    :bands(bands) => bands.columns(@circle, row)
+    :hulls(hulls) => hulls.columns(row)
+  }
+
+  steps.push(Step { column: first, weight: 1 })
+  steps.push(Step { column: end, weight: -1 })
 }
 
 // Returns the cuts that take the closed disk to this part of it. For the border, they're all of it.
 internal fn ClosedDisk.border_cuts(self, part: Part) -> List<Cut> {
   var cuts = List<Cut>()
-  for each in @border {
+  for point in @border {
     weight = match part {
       :interior => -1
       :border => 1
       :closed => 0
-      :half_open => Int(each.is_kept_half_open) - 1
+      :half_open => Int(@circle.keeps(point)) - 1
     }
 
-    column = Whole(each.point.column)
-    add_span(edit cuts, Whole(each.point.row), column, column, weight)
+    column = Whole(point.column)
+    add_span(edit cuts, Whole(point.row), column, column, weight)
   }
 
   cuts

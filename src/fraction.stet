@@ -197,3 +197,12 @@ pub fn Fraction.to_float(self) -> F64? {
   Ratio { top, bottom } = @ratio()
   top.to_big().divide_to_float(bottom.to_big())
 }
+
+// Returns a float that's within three roundings of the number, unless it has too many digits.
+internal fn Fraction.rough(self) -> F64? {
+  if @form is :decimal(count) { return rough_billionths(count) }
+  Ratio { top, bottom } = @ratio()
+  (try top.rough()) / (try bottom.rough())
+}
+
+internal inline fn rough_billionths(count: Int) -> F64 { F64(count) * 1e-9 }

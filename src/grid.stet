@@ -1,6 +1,7 @@
 // Grids, and the change of coordinates that makes any of them square.
 
 import ./fraction { Fraction, Halvings, in_billionths }
+import ./frame { Frame }
 import ./plane { Point, Vector, Vertex }
 import ./ratio { over_one_denominator }
 import ./whole { Whole }
@@ -8,12 +9,17 @@ import ./whole { Whole }
 // Names the point at `origin + column * column_step + row * row_step`.
 pub data GridPoint { column: Int, row: Int }
 
+internal inline fn GridPoint.plus(self, times: Int, step: GridPoint) -> GridPoint {
+  GridPoint { column: @column + times * step.column, row: @row + times * step.row }
+}
+
 // An endless grid. Its three vectors have been multiplied by `scale`, to make them whole.
 pub type Grid {
   internal readonly origin: Vector,
   internal readonly column_step: Vector,
   internal readonly row_step: Vector,
   internal readonly scale: Whole,
+  internal readonly frame: Frame?,
   along_x: Locator?,
   along_y: Locator?,
 } where scale.sign() > 0 and column_step.cross(row_step).sign() != 0
@@ -41,6 +47,7 @@ pub fn Grid.new(origin: Point, column_step: Point, row_step: Point) -> Grid fail
   across = Vector { x: across_x, y: across_y }
   if along.cross(across).sign() == 0 { fail FlatGrid {} }
   Grid {
+    frame: Frame.of(Vector { x, y }, along, across, scale),
     along_x: Locator.of(x, along.x, across.x, scale),
     along_y: Locator.of(y, along.y, across.y, scale),
     origin: Vector { x, y },

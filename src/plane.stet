@@ -1,6 +1,7 @@
 // Points and lines, with no rounding.
 
 import ./fraction { Fraction }
+import ./frame { Rough }
 import ./ratio { over_one_denominator }
 import ./whole { Whole }
 
@@ -17,6 +18,8 @@ pub inline fn Point.new(x: Int, y: Int, denominator: Int = 1) -> Point {
 
   Point { x: Fraction(x, denominator), y: Fraction(y, denominator) }
 }
+
+internal fn Point.rough(self) -> Rough? { Rough { x: try @x.rough(), y: try @y.rough() } }
 
 internal fn Point.vertex(self) -> Vertex {
   ([x, y], scale) = over_one_denominator([@x.ratio(), @y.ratio()])

@@ -16,7 +16,7 @@ pub type PointSet { cuts: CutIndex, disk: ClosedDisk?, pub readonly count: Int }
 // The set is the sum of the cuts and the disk.
 internal fn PointSet.of(take cuts: List<Cut>, take disk: ClosedDisk?) -> PointSet fails Overflow {
   index = CutIndex(cuts)
-  count = checked_count(index.count().add(disk?.count() else Whole(0)))
+  count = checked_count(index.count().add(Whole(disk?.count else 0)))
   PointSet { cuts: index, disk, count }
 }
 
@@ -48,11 +48,22 @@ pub fn PointSet.point_at(self, position: Int) -> GridPoint? {
   claim if result is some(point) { @is_at_position(point, position) }
 
   if not (0 <= position < @count) { return none }
+  if @disk?.likely_row(position) is some(row) and @point_in_row(row, position) is some(point) {
+    return point
+  }
+
   (first, last) = @rows()
   row = Int(bisect(first, i128(last) + 1, row => @count_before(Int(row)) > position) - 1)
-  column = column_at(@runs_in_row(row), position - @count_before(row))
-    else panic("a row's runs agree with its count")
-  GridPoint { column, row }
+  @point_in_row(row, position) else panic("a row's runs agree with its count")
+}
+
+// Returns the point at a position, if it's in this row.
+fn PointSet.point_in_row(self, row: Int, position: Int) -> GridPoint? {
+  claim if result is some(point) { @is_at_position(point, position) }
+
+  before = @count_before(row)
+  if position < before { return none }
+  GridPoint { column: try column_at(@runs_in_row(row), position - before), row }
 }
 
 // Returns how many points come before this one in row order, or none if it isn't in the set.
@@ -67,7 +78,7 @@ pub fn PointSet.position_of(self, point: GridPoint) -> Int? {
 
 // Returns how many points are in the rows before this one.
 pub fn PointSet.count_before(self, row: Int) -> Int {
-  @cuts.count_before(row).add(@disk?.count_before(row) else Whole(0)).expect_int()
+  @cuts.count_before(row).add(Whole(@disk?.count_before(row) else 0)).expect_int()
 }
 
 // Returns a first and a last row that all the points are within. The set mustn't be empty.

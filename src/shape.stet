@@ -8,15 +8,12 @@ import ./plane { Point }
 import ./point_set { PointSet }
 import ./polygon { BadPolygon, Polygon }
 import ./polygon_cuts { polygon_cuts }
-import ./terms { Overflow, Part, checked_count }
+import ./terms { Counts, Overflow, Part, checked_count }
 
 // A polygon or a disk, which can be laid on any number of grids.
 pub type Shape { kind: Kind }
 
 type Kind = polygon(Polygon) | disk(Disk)
-
-// How many points are strictly inside a shape, and how many are exactly on its outline.
-pub data Counts { interior: Int, border: Int }
 
 pub data NegativeRadius {}
 
@@ -44,13 +41,7 @@ pub fn Shape.count(self, grid: Grid) -> Counts fails Overflow {
       interior: checked_count(count_all(polygon_cuts(polygon, grid, :interior))),
       border: checked_count(count_all(polygon_cuts(polygon, grid, :border))),
     }
-    :disk(disk) => {
-      closed = ClosedDisk.of(disk, grid) else return Counts { interior: 0, border: 0 }
-      Counts {
-        interior: closed.count().expect_int() - closed.border.size,
-        border: closed.border.size,
-      }
-    }
+    :disk(disk) => disk.count(grid)
   }
 }
 

@@ -14,6 +14,9 @@ pub type Part =
   // never share a point, and polygons that tile an area leave none of it out.
   | half_open
 
+// How many points are strictly inside a shape, and how many are exactly on its outline.
+pub data Counts { interior: Int, border: Int }
+
 // The answer doesn't fit in an Int.
 pub type Overflow =
   // The count is too large.

@@ -58,6 +58,15 @@ pub fn Whole.expect_i128(self) -> i128 {
   if self is :small(n) { n } else { panic("the shape was checked for overflow") }
 }
 
+// Returns the nearest float. Returns none for a number so large that products and quotients of a
+// few such floats might overflow or underflow.
+pub fn Whole.rough(self) -> F64? {
+  match self {
+    :small(n) => if Int.of(n) is some(short) { F64(short) } else { F64(n) }
+    :large(n) => if n.magnitude.bit_length() <= 300 { n.to_float() } else { none }
+  }
+}
+
 // Returns -1, 0 or 1, as this number is less than, equal to or greater than the other.
 pub inline fn Whole.compare(self, other: Whole) -> Int {
   claim result == if @value() < other.value() { -1 } else { Int(@value() > other.value()) }

@@ -1,0 +1,61 @@
+import random { Rng }
+
+fn any_length(edit rng: Rng, limit: F64) -> Fraction {
+  length = limit * (2.0 * rng.float() - 1.0)
+  match rng.below(3) {
+    0 => Fraction(Int(length))
+    1 => Fraction(Int(length * 1_000.0), 1_000)
+    else => Fraction.from_float(length) else panic("finite")
+  }
+}
+
+fn any_point(edit rng: Rng, limit: F64) -> Point {
+  Point { x: any_length(edit rng, limit), y: any_length(edit rng, limit) }
+}
+
+fn expect_same_as_hulls(edit rng: Rng, disk: Disk, grid: Grid) {
+  plain = ClosedDisk.by_hulls(Circle(disk.center, disk.radius, grid)) else {
+    expect disk.count(grid) == Counts { interior: 0, border: 0 }
+    return
+  }
+
+  fast = ClosedDisk.of(disk, grid) else panic("the disk meets a row")
+  expect fast.count == plain.count and Set.of(fast.border) == Set.of(plain.border)
+  expect disk.count(grid)
+    == Counts { interior: plain.count - plain.border.size, border: plain.border.size }
+  for _ in 0..5 {
+    row = rng.between(plain.first_row, plain.last_row)
+    expect fast.count_before(row) == plain.count_before(row)
+    var steps = List<Step>()
+    fast.add_steps(edit steps, row)
+    plain.add_steps(edit steps, row)
+    expect steps[1].column - steps[0].column == steps[3].column - steps[2].column
+    expect steps[0] == steps[2] or steps[0].column == steps[1].column
+  }
+}
+
+test "floats give the hulls' answers, on any grid and far from its origin" (seed: Int) {
+  var rng = random.new(seed)
+  far = F64(1 << rng.below(30))
+  grid = Grid(
+    any_point(edit rng, far),
+    any_point(edit rng, F64(1 << rng.below(6))),
+    any_point(edit rng, F64(1 << rng.below(6))),
+  ) catch _ {
+    return
+  }
+
+  radius = Fraction(rng.below(1 << rng.below(22)), 1_000)
+  expect_same_as_hulls(edit rng, Disk { center: any_point(edit rng, far), radius }, grid)
+}
+
+// A radius of 5^n has 8n + 4 points on its circle. A hair's change moves them in or out, by about
+// as much as floats can or can't see.
+test "points on the circle, or a hair from it, are put on the right side" (seed: Int) {
+  var rng = random.new(seed)
+  (x, y) = (rng.below(1 << rng.below(30)), -rng.below(1 << rng.below(30)))
+  grid = Grid(Point(0, 0), Point(1, 0, 3), Point(rng.between(-2, 2), 1, 3))
+  hairs = 1 << rng.between(20, 48)
+  radius = Fraction(5.pow(rng.below(6)) * hairs + rng.between(-1, 1), 3 * hairs)
+  expect_same_as_hulls(edit rng, Disk { center: Point(x, y, 3), radius }, grid)
+}

@@ -1,0 +1,87 @@
+// A disk as it looks in columns and rows, in floats.
+
+import ./chords { Chords, Ramp, Tally }
+import ./frame { Frame, Rough, float_reach, rounding }
+import ./grid { GridPoint }
+
+// A place is inside if ((x - lean * y) / half_width)^2 + (y / half_height)^2 is at most 1, where x
+// and y are its column and row less the center's.
+internal data Ellipse {
+  column: F64,
+  row: F64,
+  half_width: F64,
+  half_height: F64,
+  lean: F64,
+  // Bounds the error of that sum near the outline, including what working out a chord adds.
+  error: F64,
+}
+
+// A disk with more rows than this on each side of its center isn't counted row by row.
+const most_rows = 4_096.0
+
+// Returns none if floats would leave too much in doubt.
+internal fn Ellipse.of(frame: Frame, center: Rough, radius: F64) -> Ellipse? {
+  (half_width, half_height) = (radius * frame.columns_per_unit, radius * frame.rows_per_unit)
+  sway = frame.lean.abs() * half_height
+  (column_error, row_error) = (frame.column.error(center), frame.row.error(center))
+
+  // How far the outline may be out, as a share of the radius. The sizes have 10 roundings, and a
+  // chord adds up to 20, as well as 8 that are in proportion to the sway.
+  shift = row_error / half_height + (column_error + frame.lean.abs() * row_error) / half_width
+  doubt = shift + rounding * (40.0 + 16.0 * sway / half_width)
+  is_suitable = [half_width, half_height, sway].all(size => size <= float_reach)
+    and frame.column.reach(center) <= float_reach
+    and frame.row.reach(center) <= float_reach
+    and doubt * max(max(half_width, half_height), 1.0) <= 1.0 / 4_096.0
+    and half_height <= most_rows
+  if not is_suitable { return none }
+  Ellipse {
+    column: frame.column.at(center.x, center.y),
+    row: frame.row.at(center.x, center.y),
+    half_width,
+    half_height,
+    lean: frame.lean,
+    error: 2.1 * doubt,
+  }
+}
+
+// Returns a range of rows that has all of the disk's, without its end.
+internal fn Ellipse.rows(self) -> (Int, Int) {
+  reach = @half_height * (1.0 + @error)
+  (Int((@row - reach).ceil()), Int((@row + reach).floor()) + 1)
+}
+
+// Returns the chords along the rows from `first` up to `end`.
+internal fn Ellipse.row_chords(self, first: Int, end: Int) -> Chords {
+  height = F64(first) - @row
+  aspect = @half_width / @half_height
+  Chords {
+    lines: end - first,
+    origin: GridPoint { column: 0, row: first },
+    across: GridPoint { column: 0, row: 1 },
+    along: GridPoint { column: 1, row: 0 },
+    radius: @half_width,
+    offset: Ramp { first: height * aspect, step: aspect },
+    middle: Ramp { first: @column + @lean * height, step: @lean },
+    start: Ramp { first: -8.0 * float_reach, step: 0.0 },
+    length: 16.0 * float_reach,
+    middle_error: 16.0 * rounding * (@column.abs() + @lean.abs() * @half_height + @half_width),
+    square_error: @error * @half_width * @half_width,
+  }
+}
+
+// Counts the points in the rows from `first` up to `end`.
+internal fn Ellipse.tally(self, first: Int, end: Int) -> Tally {
+  var tally = Tally {}
+  @row_chords(first, end).add_to(edit tally)
+  tally
+}
+
+// Returns about how many points there are in a row, which needn't be a whole one.
+internal fn Ellipse.width_at(self, row: F64) -> F64 {
+  height = (row - @row) / @half_height
+  2.0 * @half_width * max(1.0 - height * height, 0.0).sqrt()
+}
+
+// Returns how many rows from this one on are best counted together.
+internal fn Ellipse.band_from(self, _row: Int) -> Int { 512 }

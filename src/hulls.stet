@@ -1,0 +1,73 @@
+// A disk that's counted wholly in exact arithmetic, as the rows between two arcs. It's for those
+// whose numbers don't suit floats.
+
+import ./arc { Arc }
+import ./circle { Circle }
+import ./grid { GridPoint }
+import ./hull { Hull }
+import ./terms { Overflow, check_reach, checked_count }
+import ./whole { Whole }
+
+// `left` is mirrored, so its columns are negated.
+internal type Hulls {
+  left: Hull,
+  right: Hull,
+  internal readonly first_row: Int,
+  internal readonly last_row: Int,
+}
+
+// Also returns the points that are exactly on the circle. Returns none if the disk lies between two
+// rows.
+internal fn Hulls.of(circle: Circle) -> (Hulls, List<GridPoint>)? fails Overflow {
+  arc = circle.arc()
+  (first, last) = arc.rows()
+  (first_column, last_column) = circle.transposed().arc().rows()
+  check_reach(first, last)
+  check_reach(first_column, last_column)
+  if first.compare(last) > 0 { return none }
+
+  // Walking a disk that has far too many points could take years, so that's ruled out first.
+  _ = checked_count(count_in_inner_square(arc))
+
+  (first_row, last_row) = (first.expect_int(), last.expect_int())
+  var border = List<GridPoint>()
+  left = Hull(arc.mirrored(), first_row, last_row, (column, row, place) => {
+    // The top and the bottom are on both arcs.
+    if place.x.sign() > 0 { border.push(GridPoint { column: Int(-column), row }) }
+  })
+
+  right = Hull(arc, first_row, last_row, (column, row, _) => {
+    border.push(GridPoint { column: Int(column), row })
+  })
+
+  (Hulls { left, right, first_row, last_row }, border)
+}
+
+fn count_in_inner_square(arc: Arc) -> Whole {
+  half_side = arc.radius_squared.floor_div(Whole(2)).isqrt()
+  (first, last) = arc.rows_within(half_side)
+  if first.compare(last) > 0 { return Whole(0) }
+  (first_row, last_row) = (first.expect_int(), last.expect_int())
+  left = arc.mirrored().path_to(half_side).sum(first_row, last_row)
+  right = arc.path_to(half_side).sum(first_row, last_row)
+  count_between(left, right, i128(last_row) - first_row + 1)
+}
+
+// A row from column -left to column right has left + right + 1 points.
+fn count_between(left_sum: Whole, right_sum: Whole, rows: i128) -> Whole {
+  left_sum.add(right_sum).add(Whole(rows))
+}
+
+internal fn Hulls.count(self) -> Whole {
+  count_between(@left.sum, @right.sum, i128(@last_row) - @first_row + 1)
+}
+
+// The row has to meet the circle.
+internal fn Hulls.count_before(self, row: Int) -> Whole {
+  count_between(@left.sum_before(row), @right.sum_before(row), i128(row) - @first_row)
+}
+
+// Returns the first column of a row that meets the circle, and the column after its last.
+internal fn Hulls.columns(self, row: Int) -> (i128, i128) {
+  (-@left.arc.last_column(row), @right.arc.last_column(row) + 1)
+}
