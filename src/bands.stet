@@ -11,17 +11,27 @@ data Mark { row: Int, before: Int }
 // The last mark is at the end of the last band.
 internal type Bands { ellipse: Ellipse, marks: List<Mark> } where marks.size > 0
 
+data Band { count: Int = 0, border: List<GridPoint> = [] }
+
+// Fewer bands than this aren't worth handing to another core.
+const bands_per_core = 256
+
 // Also returns the points that are exactly on the circle.
 internal fn Bands.of(ellipse: Ellipse, circle: Circle) -> (Bands, List<GridPoint>) fails Overflow {
-  (first, end) = ellipse.rows()
-  var marks: List<Mark> = [Mark { row: first, before: 0 }], border = List<GridPoint>()
-  var row = first, total = 0
-  while row < end {
-    next = min(row + ellipse.band_from(row), end)
-    count = count_rows(ellipse, circle, row, next, point => border.push(point))
-    total = total.checked_add(count) else fail :too_many_points
-    row = next
-    marks.push(Mark { row, before: total })
+  starts = ellipse.band_starts()
+  var bands = List.filled(starts.size - 1, Band {})
+  bands.parallel_chunks(bands_per_core, (first, edit chunk) => {
+    for at, edit band in chunk {
+      (row, end) = (starts[first + at], starts[first + at + 1])
+      band.count = count_rows(ellipse, circle, row, end, point => band.border.push(point))
+    }
+  })
+
+  var marks: List<Mark> = [Mark { row: starts[0], before: 0 }], border = List<GridPoint>()
+  for at, band in bands {
+    before = marks[at].before.checked_add(band.count) else fail :too_many_points
+    marks.push(Mark { row: starts[at + 1], before })
+    border.extend(band.border)
   }
 
   (Bands { ellipse, marks }, border)
@@ -56,8 +66,11 @@ internal fn Bands.columns(self, circle: Circle, row: Int) -> (Int, Int) {
 internal fn Bands.likely_row(self, position: Int) -> Int {
   after = @marks.partition_point(mark => mark.before <= position)
   (low, high) = (@marks[after - 1], @marks[after])
-  (start, rest) = (F64(low.row) - 0.5, F64(position - low.before))
+  (start, rest) = (F64(low.row) - 0.5 - @ellipse.row, F64(position - low.before))
   var rows = rest * F64(high.row - low.row) / F64(high.before - low.before)
-  for _ in 0..3 { rows = rest / @ellipse.width_at(start + rows / 2.0) }
+  for _ in 0..3 {
+    rows = rest / (2.0 * @ellipse.reach_at(start + rows / 2.0, :estimate))
+  }
+
   low.row + rows.to_int_clamped(0, high.row - low.row - 1)
 }

@@ -45,7 +45,7 @@ test "floats give the hulls' answers, on any grid and far from its origin" (seed
     return
   }
 
-  radius = Fraction(rng.below(1 << rng.below(22)), 1_000)
+  radius = Fraction(rng.below(1 << rng.below(27)), 1_000)
   expect_same_as_hulls(edit rng, Disk { center: any_point(edit rng, far), radius }, grid)
 }
 
@@ -55,7 +55,8 @@ test "points on the circle, or a hair from it, are put on the right side" (seed:
   var rng = random.new(seed)
   (x, y) = (rng.below(1 << rng.below(30)), -rng.below(1 << rng.below(30)))
   grid = Grid(Point(0, 0), Point(1, 0, 3), Point(rng.between(-2, 2), 1, 3))
+  power = rng.below(7)
   hairs = 1 << rng.between(20, 48)
-  radius = Fraction(5.pow(rng.below(6)) * hairs + rng.between(-1, 1), 3 * hairs)
+  radius = Fraction(5.pow(power) * hairs + rng.between(-1, 1), 3 * hairs)
   expect_same_as_hulls(edit rng, Disk { center: Point(x, y, 3), radius }, grid)
 }

@@ -1,6 +1,7 @@
 // A disk as it looks in columns and rows, in floats.
 
 import ./chords { Chords, Ramp, Tally }
+import ./flank { Flank }
 import ./frame { Frame, Rough, float_reach, rounding }
 import ./grid { GridPoint }
 
@@ -16,8 +17,12 @@ internal data Ellipse {
   error: F64,
 }
 
-// A disk with more rows than this on each side of its center isn't counted row by row.
-const most_rows = 4_096.0
+// A disk that's narrower than this has to be counted row by row, so it can't have many rows.
+const narrow_half_width = 64.0
+const narrow_half_height = 4_096.0
+
+// Fewer rows than this are quicker to count one by one than by their flanks.
+const rows_worth_flanks = 192
 
 // Returns none if floats would leave too much in doubt.
 internal fn Ellipse.of(frame: Frame, center: Rough, radius: F64) -> Ellipse? {
@@ -33,7 +38,7 @@ internal fn Ellipse.of(frame: Frame, center: Rough, radius: F64) -> Ellipse? {
     and frame.column.reach(center) <= float_reach
     and frame.row.reach(center) <= float_reach
     and doubt * max(max(half_width, half_height), 1.0) <= 1.0 / 4_096.0
-    and half_height <= most_rows
+    and (half_width >= narrow_half_width or half_height <= narrow_half_height)
   if not is_suitable { return none }
   Ellipse {
     column: frame.column.at(center.x, center.y),
@@ -70,18 +75,49 @@ internal fn Ellipse.row_chords(self, first: Int, end: Int) -> Chords {
   }
 }
 
-// Counts the points in the rows from `first` up to `end`.
+// Counts the points in the rows from `first` up to `end`, which are within one band.
 internal fn Ellipse.tally(self, first: Int, end: Int) -> Tally {
   var tally = Tally {}
+  rows = end - first
+  if rows >= rows_worth_flanks
+      and Flank.left(self, first, end) is some(left)
+      and Flank.right(self, first, end) is some(right)
+      and left.chords.lines + right.chords.lines < rows {
+    tally.count = left.base + right.base + rows
+    left.chords.add_to(edit tally)
+    right.chords.add_to(edit tally)
+    return tally
+  }
+
   @row_chords(first, end).add_to(edit tally)
   tally
 }
 
-// Returns about how many points there are in a row, which needn't be a whole one.
-internal fn Ellipse.width_at(self, row: F64) -> F64 {
-  height = (row - @row) / @half_height
-  2.0 * @half_width * max(1.0 - height * height, 0.0).sqrt()
+internal table Bound | errors: F64 {
+  inside             | -2.0
+  estimate           | 0.0
+  outside            | 2.0
 }
 
-// Returns how many rows from this one on are best counted together.
-internal fn Ellipse.band_from(self, _row: Int) -> Int { 512 }
+// Returns how many columns the disk reaches to each side, this many rows from its center. A bound
+// leaves room for the roundings of a few more steps.
+internal inline fn Ellipse.reach_at(self, height: F64, bound: Bound) -> F64 {
+  share = height / @half_height
+  @half_width * max(1.0 + bound.errors * @error - share * share, 0.0).sqrt()
+}
+
+// Returns the first row of each band, and the end of the last. Short bands take longer to set up,
+// and long ones have more chords, so they're shorter where the outline bends more. None has as many
+// as 2^53 points.
+internal fn Ellipse.band_starts(self) -> List<Int> {
+  (first, end) = @rows()
+  rows_per_column = 60.0 * @half_height / @half_width / (@half_width * @half_height).cbrt()
+  var starts: List<Int> = [first], row = first
+  while row < end {
+    rows = rows_per_column * @reach_at(F64(row) - @row, :estimate)
+    row = min(row + rows.to_int_clamped(512, 1 << 20), end)
+    starts.push(row)
+  }
+
+  starts
+}
