@@ -179,6 +179,10 @@ internal fn Fraction.ratio(self) -> Ratio {
   }
 }
 
+internal inline fn Fraction.billionths(self) -> Int? {
+  if @form is :decimal(count) { count } else { none }
+}
+
 internal fn Fraction.is_negative(self) -> Bool {
   match @form {
     :decimal(count) => count < 0

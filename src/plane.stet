@@ -26,6 +26,9 @@ internal fn Point.vertex(self) -> Vertex {
   Vertex { x, y, scale }
 }
 
+// Which way a polygon's corners go around it.
+internal type Direction = clockwise | counterclockwise
+
 internal data Vector { x: Whole, y: Whole }
 
 internal fn Vector.add(self, other: Vector) -> Vector {
@@ -47,6 +50,11 @@ internal fn Vector.cross(self, other: Vector) -> Whole { @x.mul(other.y).sub(@y.
 
 // The point (x / scale, y / scale). With one denominator, geometry needs no division.
 internal data Vertex { x: Whole, y: Whole, scale: Whole } where scale.sign() > 0
+
+internal fn Vertex.rough(self) -> Rough? {
+  scale = try @scale.rough()
+  Rough { x: (try @x.rough()) / scale, y: (try @y.rough()) / scale }
+}
 
 // Orders vertices from the bottom up, and from left to right at the same height.
 internal fn Vertex.compare(self, other: Vertex) -> Int {

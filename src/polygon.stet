@@ -1,7 +1,10 @@
 // Checks that a list of corners is a simple polygon, since only then do its edges enclose each
 // point once.
 
-import ./plane { Line, Point, Vertex }
+import ./edge_pairs { direction_if_clear }
+import ./plane { Direction, Point, Vertex }
+import ./spots { Spots }
+import ./sweep { direction_by_sweep }
 
 pub type BadPolygon =
   // There are fewer than three corners, not counting one that repeats the one before.
@@ -20,79 +23,55 @@ BadPolygon is Shown {
 }
 
 // The corners go counterclockwise, so the inside is on the left of each edge.
-internal type Polygon { internal readonly corners: List<Vertex> } where corners.size >= 3
-
-// An edge as the sweep meets it, with its line going from its bottom corner to its top one. `name`
-// is its position in the caller's list.
-data Edge { name: Int, bottom: Int, top: Int, line: Line }
+internal type Polygon {
+  // The corners in billionths, if they're in range.
+  internal readonly spots: Spots?,
+  // This is empty if the spots are exact.
+  vertices: List<Vertex>,
+}
 
 internal fn Polygon.new(points: [Point]) -> Polygon fails BadPolygon {
-  var corners = List<Vertex>(), names = List<Int>()
+  var spots = Spots.exact(points) else return Polygon.of_any_size(points)
+  direction = direction_if_clear(spots) else plain_direction(points)
+  if direction is :clockwise { spots.reverse() }
+  Polygon { spots, vertices: [] }
+}
+
+fn Polygon.of_any_size(points: [Point]) -> Polygon fails BadPolygon {
+  names = distinct_corners(points)
+  var vertices = names.map(at => points[at].vertex())
+  var spots = Spots.rounded(vertices)
+  quick = if spots is some(rounded) { direction_if_clear(rounded) } else { none }
+  if (quick else direction_by_sweep(vertices, names)) is :clockwise {
+    vertices.reverse()
+    if edit spots is some(rounded) { rounded.reverse() }
+  }
+
+  Polygon { spots, vertices }
+}
+
+fn plain_direction(points: [Point]) -> Direction fails BadPolygon {
+  names = distinct_corners(points)
+  direction_by_sweep(names.map(at => points[at].vertex()), names)
+}
+
+// Returns the positions of the corners that differ from the next.
+fn distinct_corners(points: [Point]) -> List<Int> fails BadPolygon {
+  var names = List<Int>()
   for at, point in points {
-    if point == points[(at + 1) % points.size] { continue }
-    corners.push(point.vertex())
-    names.push(at)
+    if point != points[(at + 1) % points.size] { names.push(at) }
   }
 
-  if corners.size < 3 { fail :too_few_corners }
-  var upward = List.filled_by(corners.size, at => at)
-  upward.sort_with((a, b) => corners[a].compare(corners[b]) < 0)
-  for at in 1..upward.size {
-    (a, b) = (upward[at - 1], upward[at])
-    if corners[a].compare(corners[b]) == 0 { fail meeting(names[a], names[b]) }
-  }
-
-  sweep(corners, List.filled_by(corners.size, at => edge_from(corners, at, names[at])), upward)
-
-  // The outline can't bend inward at its lowest corner, so the turn there gives its direction.
-  if turn_at(corners, upward[0]) < 0 { corners.reverse() }
-  Polygon { corners }
+  if names.size < 3 { fail :too_few_corners }
+  names
 }
 
-// Returns 1 if the outline turns left at this corner, -1 if it turns right, and otherwise 0.
-internal fn turn_at(corners: [Vertex], at: Int) -> Int {
-  arriving = Line.through(corners[(at - 1).floor_mod(corners.size)], corners[at])
-  arriving.side(corners[(at + 1) % corners.size])
+internal fn Polygon.size(self) -> Int { @spots?.size() else @vertices.size }
+
+// The position goes on around the polygon, in either direction.
+internal fn Polygon.vertex(self, position: Int) -> Vertex {
+  at = position.floor_mod(@size())
+  if @vertices.is_empty() and @spots is some(spots) { return spots.ring[at].point().vertex() }
+
+  @vertices[at]
 }
-
-fn edge_from(corners: [Vertex], at: Int, name: Int) -> Edge {
-  next = (at + 1) % corners.size
-  (bottom, top) = if corners[at].compare(corners[next]) < 0 { (at, next) } else { (next, at) }
-  Edge { name, bottom, top, line: Line.through(corners[bottom], corners[top]) }
-}
-
-// Shamos and Hoey's sweep. It goes up through the corners, and keeps the edges at that height in
-// order from left to right. The first two that cross have to be neighbors just before they do, so
-// no other pairs are tested.
-fn sweep(corners: [Vertex], edges: [Edge], upward: [Int]) fails BadPolygon {
-  var active = List<Int>()
-  for at in upward {
-    corner = corners[at]
-    place = active.partition_point(edge => edges[edge].line.side(corner) < 0)
-    while active.get(place) is some(edge) and edges[edge].line.side(corner) == 0 {
-      if edges[edge].top != at { fail meeting(edges[edge].name, edges[at].name) }
-      _ = active.remove(place)
-    }
-
-    var starting = [(at - 1).floor_mod(edges.size), at].filter(edge => edges[edge].bottom == at)
-    if starting is [first, second] {
-      side = edges[first].line.side(corners[edges[second].top])
-      if side == 0 { fail meeting(edges[first].name, edges[second].name) }
-      if side > 0 { starting.reverse() }
-    }
-
-    for offset, edge in starting { active.insert(place + offset, edge) }
-    for right in max(place, 1)..min(place + starting.size + 1, active.size) {
-      (a, b) = (edges[active[right - 1]], edges[active[right]])
-      if a.separates_ends(b, corners) and b.separates_ends(a, corners) {
-        fail meeting(a.name, b.name)
-      }
-    }
-  }
-}
-
-fn Edge.separates_ends(self, other: Edge, corners: [Vertex]) -> Bool {
-  @line.side(corners[other.bottom]) * @line.side(corners[other.top]) < 0
-}
-
-fn meeting(a: Int, b: Int) -> BadPolygon { :edges_meet(min(a, b), max(a, b)) }

@@ -1,12 +1,14 @@
-import random
+import math { tau }
+import random { Rng }
+import ./sweep { turn_at }
 import /tests/model { Spot }
 
 fn polygon_of(corners: [(Int, Int)]) -> Polygon { Polygon(corners.map(((x, y)) => Point(x, y))) }
 
 test "a repeated corner counts once, and either direction will do" {
   square = polygon_of([(0, 0), (0, 1), (0, 1), (1, 1), (1, 0), (0, 0)])
-  expect square.corners.size == 4
-  expect turn_at(square.corners, each(0..4)) == 1
+  expect square.size() == 4
+  expect turn_at(List.filled_by(4, at => square.vertex(at)), each(0..4)) == 1
 }
 
 test "a polygon needs three corners" {
@@ -42,5 +44,53 @@ test "the sweep refuses just what testing each pair of edges does" (seed: Int) {
 
     expect model.is_simple(spots)
     kept = spots
+  }
+}
+
+// Makes a star, and then moves one corner onto the middle of some edge, or a hair from it. The
+// units are billionths, or else thirds, which have to be rounded.
+fn nearly_touching(edit rng: Rng, size: Int) -> List<Point> {
+  radius = F64(1 << rng.between(8, 58))
+  (far, turn) = (rng.below(1 << rng.below(60)), if rng.chance(0.5) { tau } else { -tau })
+  var corners = List.filled_by(size, at => {
+    (angle, reach) = (turn * F64(at) / F64(size), radius * (0.3 + 0.7 * rng.float()))
+    (2 * Int(reach * angle.cos()) + far, 2 * Int(reach * angle.sin()) - far)
+  })
+
+  at = rng.below(size)
+  (start, end) = (corners[at], corners[(at + 1) % size])
+  hair = rng.between(-1, 1) * (1 << rng.below(1 + rng.below(40)))
+  if rng.chance(0.8) {
+    moved = (at + size + one_of(edit rng, [-2, -1, 2, 3, size / 2])) % size
+    corners[moved] = ((start.0 + end.0) / 2 + hair, (start.1 + end.1) / 2)
+  }
+
+  unit = if rng.chance(0.7) { 1_000_000_000 } else { 3 * 10.pow(rng.below(12)) }
+  corners.map(((x, y)) => Point(x, y, unit))
+}
+
+fn one_of(edit rng: Rng, choices: [Int]) -> Int { choices[rng.below(choices.size)] }
+
+fn expect_same_as_sweep(points: [Point]) {
+  direction = plain_direction(points) catch refusal {
+    _ = Polygon(points) catch e {
+      expect e == refusal
+      return
+    }
+
+    panic("a polygon that the sweep refuses was accepted")
+  }
+
+  polygon = Polygon(points)
+  var vertices = distinct_corners(points).map(at => points[at].vertex())
+  if direction is :clockwise { vertices.reverse() }
+  expect List.filled_by(polygon.size(), at => polygon.vertex(at)) == vertices
+}
+
+test "the quick checks accept just what the plain sweep does" (seed: Int) {
+  var rng = random.new(seed)
+  for _ in 0..5 {
+    size = 3 + rng.below(1 << rng.below(9))
+    expect_same_as_sweep(nearly_touching(edit rng, size))
   }
 }

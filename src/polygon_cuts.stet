@@ -7,7 +7,8 @@
 import ./cut { Cut, Path, add_cut, add_span }
 import ./grid { Grid }
 import ./plane { Line, Vertex }
-import ./polygon { Polygon, turn_at }
+import ./polygon { Polygon }
+import ./sweep { turn_at }
 import ./terms { Overflow, Part, check_reach }
 import ./whole { Whole }
 
@@ -68,7 +69,8 @@ fn Kept.at_corner(before: Kept, after: Kept, bends_inward: Bool) -> Kept {
 }
 
 internal fn polygon_cuts(polygon: Polygon, grid: Grid, part: Part) -> List<Cut> fails Overflow {
-  corners = polygon.corners.map(corner => Corner(grid.coordinates_of(corner)))
+  vertices = List.filled_by(polygon.size(), at => polygon.vertex(at))
+  corners = vertices.map(corner => Corner(grid.coordinates_of(corner)))
   is_mirrored = grid.is_mirrored()
   var cuts = List<Cut>(), edges = List<Kept>()
   for at in 0..corners.size {
@@ -76,7 +78,7 @@ internal fn polygon_cuts(polygon: Polygon, grid: Grid, part: Part) -> List<Cut> 
     (start, end) = if is_mirrored { (next, at) } else { (at, next) }
     line = Line.through(corners[start].vertex, corners[end].vertex)
     kept = Kept {
-      by_caller: Line.through(polygon.corners[at], polygon.corners[next]).keeps_its_points(),
+      by_caller: Line.through(vertices[at], vertices[next]).keeps_its_points(),
       by_grid: line.keeps_its_points(),
     }
 
@@ -90,7 +92,7 @@ internal fn polygon_cuts(polygon: Polygon, grid: Grid, part: Part) -> List<Cut> 
   for at, corner in corners {
     if not (corner.column.is_whole() and corner.row.is_whole()) { continue }
     before = edges[(at - 1).floor_mod(edges.size)]
-    kept = Kept.at_corner(before, edges[at], turn_at(polygon.corners, at) < 0)
+    kept = Kept.at_corner(before, edges[at], turn_at(vertices, at) < 0)
     add_span(
       edit cuts,
       corner.row.floor,
