@@ -3,6 +3,7 @@
 
 import ./edge_pairs { direction_if_clear }
 import ./plane { Direction, Point, Vertex }
+import ./quick_sweep { direction_if_simple }
 import ./spots { Spots }
 import ./sweep { direction_by_sweep }
 
@@ -32,7 +33,9 @@ internal type Polygon {
 
 internal fn Polygon.new(points: [Point]) -> Polygon fails BadPolygon {
   var spots = Spots.exact(points) else return Polygon.of_any_size(points)
-  direction = direction_if_clear(spots) else plain_direction(points)
+
+  // The quick checks can only accept a polygon. The plain sweep says what's wrong with one.
+  direction = direction_if_clear(spots) else direction_if_simple(spots) else plain_direction(points)
   if direction is :clockwise { spots.reverse() }
   Polygon { spots, vertices: [] }
 }

@@ -1,5 +1,6 @@
 import math { tau }
 import random { Rng }
+import ./quick_sweep { direction_by_strips }
 import ./sweep { turn_at }
 import /tests/model { Spot }
 
@@ -35,6 +36,7 @@ test "the sweep refuses just what testing each pair of edges does" (seed: Int) {
       continue
     }
 
+    expect_same_as_sweep(spots.map(corner => Point(Int(corner.x), Int(corner.y))))
     _ = polygon_of(spots.map(corner => (Int(corner.x), Int(corner.y)))) catch e {
       expect e is :edges_meet(first, second)
         and first < second
@@ -72,6 +74,11 @@ fn nearly_touching(edit rng: Rng, size: Int) -> List<Point> {
 fn one_of(edit rng: Rng, choices: [Int]) -> Int { choices[rng.below(choices.size)] }
 
 fn expect_same_as_sweep(points: [Point]) {
+  if Spots.exact(points) is some(spots) {
+    expected: Direction? = plain_direction(points) catch _ { none }
+    for strips in [1, 2, 5] { expect direction_by_strips(spots.ring, strips) == expected }
+  }
+
   direction = plain_direction(points) catch refusal {
     _ = Polygon(points) catch e {
       expect e == refusal
