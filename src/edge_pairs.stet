@@ -22,7 +22,7 @@ const error_per_blur = 128.0
 // many corners, or if two edges come close to meeting.
 internal simd fn direction_if_clear(spots: Spots) -> Direction? {
   simd512.enable()
-  size = spots.size()
+  size = spots.size
   if size > most_corners { return none }
 
   (low, high) = (spots.low, spots.high)
@@ -33,7 +33,7 @@ internal simd fn direction_if_clear(spots: Spots) -> Direction? {
   error = F32(float_error + error_per_blur * blur)
 
   var xs = [F32(0); room], ys = [F32(0); room]
-  for at, spot in spots.ring {
+  for at, spot in spots.ring() {
     xs[at] = F32(F64(spot.x - center_x) * scale)
     ys[at] = F32(F64(spot.y - center_y) * scale)
   }

@@ -21,6 +21,12 @@ internal data Axis { per_x: F64, per_y: F64, at_zero: F64 }
 
 internal inline fn Axis.at(self, x: F64, y: F64) -> F64 { @per_x * x + @per_y * y + @at_zero }
 
+// Returns the axis for places that are whole numbers of billionths. Those have only one rounding,
+// which leaves room for the two that this adds.
+internal fn Axis.per_billionth(self) -> Axis {
+  Axis { ..self, per_x: @per_x * 1e-9, per_y: @per_y * 1e-9 }
+}
+
 // Bounds what `at` gives, for any place that's no further out along x or y than this one.
 internal fn Axis.reach(self, furthest: Rough) -> F64 {
   (@per_x * furthest.x).abs() + (@per_y * furthest.y).abs() + @at_zero.abs()

@@ -19,6 +19,8 @@ pub type Grid {
   internal readonly column_step: Vector,
   internal readonly row_step: Vector,
   internal readonly scale: Whole,
+  // Whether the change to columns and rows swaps clockwise and counterclockwise.
+  internal readonly is_mirrored: Bool,
   internal readonly frame: Frame?,
   along_x: Locator?,
   along_y: Locator?,
@@ -45,8 +47,10 @@ pub fn Grid.new(origin: Point, column_step: Point, row_step: Point) -> Grid fail
 
   along = Vector { x: along_x, y: along_y }
   across = Vector { x: across_x, y: across_y }
-  if along.cross(across).sign() == 0 { fail FlatGrid {} }
+  turn = along.cross(across).sign()
+  if turn == 0 { fail FlatGrid {} }
   Grid {
+    is_mirrored: turn < 0,
     frame: Frame.of(Vector { x, y }, along, across, scale),
     along_x: Locator.of(x, along.x, across.x, scale),
     along_y: Locator.of(y, along.y, across.y, scale),
@@ -106,9 +110,6 @@ inline fn Locator.coordinate(self, point: GridPoint) -> Fraction? {
   Fraction.from_billionths(@origin + @per_column * column + @per_row * row, @halvings)
 }
 
-// Whether the change to columns and rows swaps clockwise and counterclockwise.
-internal fn Grid.is_mirrored(self) -> Bool { @column_step.cross(@row_step).sign() < 0 }
-
 // Returns the same place with its column as x and its row as y, neither of which need be whole.
 internal fn Grid.coordinates_of(self, place: Vertex) -> Vertex {
   claim @leads_to(result, place)
@@ -117,7 +118,7 @@ internal fn Grid.coordinates_of(self, place: Vertex) -> Vertex {
   x = offset.cross(@row_step)
   y = @column_step.cross(offset)
   scale = @column_step.cross(@row_step).mul(place.scale)
-  if @is_mirrored() {
+  if scale.sign() < 0 {
     Vertex { x: x.neg(), y: y.neg(), scale: scale.neg() }
   } else {
     Vertex { x, y, scale }

@@ -46,7 +46,7 @@ fn Polygon.of_any_size(points: [Point]) -> Polygon fails BadPolygon {
   var spots = Spots.rounded(vertices)
   quick = if spots is some(rounded) { direction_if_clear(rounded) } else { none }
   if (quick else direction_by_sweep(vertices, names)) is :clockwise {
-    vertices.reverse()
+    vertices[1..].reverse()
     if edit spots is some(rounded) { rounded.reverse() }
   }
 
@@ -69,12 +69,12 @@ fn distinct_corners(points: [Point]) -> List<Int> fails BadPolygon {
   names
 }
 
-internal fn Polygon.size(self) -> Int { @spots?.size() else @vertices.size }
+internal fn Polygon.size(self) -> Int { @spots?.size else @vertices.size }
 
 // The position goes on around the polygon, in either direction.
 internal fn Polygon.vertex(self, position: Int) -> Vertex {
   at = position.floor_mod(@size())
-  if @vertices.is_empty() and @spots is some(spots) { return spots.ring[at].point().vertex() }
+  if @vertices.is_empty() and @spots is some(spots) { return spots.padded[at].point().vertex() }
 
   @vertices[at]
 }

@@ -76,7 +76,7 @@ fn one_of(edit rng: Rng, choices: [Int]) -> Int { choices[rng.below(choices.size
 fn expect_same_as_sweep(points: [Point]) {
   if Spots.exact(points) is some(spots) {
     expected: Direction? = plain_direction(points) catch _ { none }
-    for strips in [1, 2, 5] { expect direction_by_strips(spots.ring, strips) == expected }
+    for strips in [1, 2, 5] { expect direction_by_strips(spots.ring(), strips) == expected }
   }
 
   direction = plain_direction(points) catch refusal {
@@ -90,7 +90,7 @@ fn expect_same_as_sweep(points: [Point]) {
 
   polygon = Polygon(points)
   var vertices = distinct_corners(points).map(at => points[at].vertex())
-  if direction is :clockwise { vertices.reverse() }
+  if direction is :clockwise { vertices[1..].reverse() }
   expect List.filled_by(polygon.size(), at => polygon.vertex(at)) == vertices
 }
 

@@ -8,7 +8,6 @@ import ./cut { Cut, Path, add_cut, add_span }
 import ./grid { Grid }
 import ./plane { Line, Vertex }
 import ./polygon { Polygon }
-import ./sweep { turn_at }
 import ./terms { Overflow, Part, check_reach }
 import ./whole { Whole }
 
@@ -31,11 +30,13 @@ fn Rounded.is_whole(self) -> Bool { @floor == @ceiling }
 fn Rounded.next(self) -> Whole { @floor.add(Whole(1)) }
 fn Rounded.previous(self) -> Whole { @ceiling.sub(Whole(1)) }
 
-// A corner, in the grid's coordinates.
-data Corner { vertex: Vertex, column: Rounded, row: Rounded }
+// A corner, as a `place` in the caller's coordinates and a `vertex` in the grid's.
+data Corner { place: Vertex, vertex: Vertex, column: Rounded, row: Rounded }
 
-fn Corner.new(take vertex: Vertex) -> Corner fails Overflow {
-  Corner { column: Rounded(vertex.x, vertex.scale), row: Rounded(vertex.y, vertex.scale), vertex }
+fn Corner.new(take place: Vertex, grid: Grid) -> Corner fails Overflow {
+  vertex = grid.coordinates_of(place)
+  (column, row) = (Rounded(vertex.x, vertex.scale), Rounded(vertex.y, vertex.scale))
+  Corner { place, vertex, column, row }
 }
 
 // Whether the half-open rule keeps an edge or a corner, by the caller's x and y, and by columns
@@ -68,41 +69,70 @@ fn Kept.at_corner(before: Kept, after: Kept, bends_inward: Bool) -> Kept {
   }
 }
 
-internal fn polygon_cuts(polygon: Polygon, grid: Grid, part: Part) -> List<Cut> fails Overflow {
-  vertices = List.filled_by(polygon.size(), at => polygon.vertex(at))
-  corners = vertices.map(corner => Corner(grid.coordinates_of(corner)))
-  is_mirrored = grid.is_mirrored()
-  var cuts = List<Cut>(), edges = List<Kept>()
-  for at in 0..corners.size {
-    next = (at + 1) % corners.size
-    (start, end) = if is_mirrored { (next, at) } else { (at, next) }
-    line = Line.through(corners[start].vertex, corners[end].vertex)
-    kept = Kept {
-      by_caller: Line.through(vertices[at], vertices[next]).keeps_its_points(),
-      by_grid: line.keeps_its_points(),
+// An edge, and the corner that it starts at. Its lines have the inside on their left, by the
+// caller's x and y and by columns and rows.
+internal type Edge {
+  start: Corner,
+  end: Corner,
+  by_caller: Line,
+  by_grid: Line,
+  // This is none unless the corner is a grid point.
+  start_kept: Kept? = none,
+}
+
+fn Edge.new(take start: Corner, take end: Corner, grid: Grid) -> Edge {
+  by_grid = if grid.is_mirrored {
+    Line.through(end.vertex, start.vertex)
+  } else {
+    Line.through(start.vertex, end.vertex)
+  }
+
+  Edge { by_caller: Line.through(start.place, end.place), by_grid, start, end }
+}
+
+fn Edge.kept(self) -> Kept {
+  Kept { by_caller: @by_caller.keeps_its_points(), by_grid: @by_grid.keeps_its_points() }
+}
+
+// Visits the edges whose positions are given, which is quickest if they're in order.
+internal fn each_edge(polygon: Polygon, grid: Grid, positions: [Int], visit: fn(Edge))
+    fails Overflow {
+  var done = 0
+  while done < positions.size {
+    decreases positions.size - done
+
+    var at = positions[done]
+    var edge = Edge(Corner(polygon.vertex(at - 1), grid), Corner(polygon.vertex(at), grid), grid)
+    while positions.get(done) == at {
+      decreases positions.size - done
+
+      kept_before = edge.kept()
+      Edge { end: start, by_caller: arriving, .. } = take edge
+      edge = Edge(start, Corner(polygon.vertex(at + 1), grid), grid)
+      if edge.start.column.is_whole() and edge.start.row.is_whole() {
+        bends_inward = arriving.side(edge.end.place) < 0
+        edge.start_kept = Kept.at_corner(kept_before, edge.kept(), bends_inward)
+      }
+
+      visit(edge)
+      (done, at) = (done + 1, at + 1)
     }
+  }
+}
 
-    is_rising = corners[start].vertex.compare(corners[end].vertex) < 0
-    (low, high) = if is_rising { (start, end) } else { (end, start) }
-    weight = if part is :border { 0 } else { line.a.sign() }
-    add_edge(edit cuts, line, corners[low], corners[high], weight, kept.correction(part))
-    edges.push(kept)
+// Adds the edge's own cut, and the corrections for its start and for the points between its ends.
+internal fn Edge.add_cuts(self, edit cuts: List<Cut>, part: Part) {
+  if @start_kept is some(kept) {
+    column = @start.column.floor
+    add_span(edit cuts, @start.row.floor, column, column, kept.correction(part))
   }
 
-  for at, corner in corners {
-    if not (corner.column.is_whole() and corner.row.is_whole()) { continue }
-    before = edges[(at - 1).floor_mod(edges.size)]
-    kept = Kept.at_corner(before, edges[at], turn_at(vertices, at) < 0)
-    add_span(
-      edit cuts,
-      corner.row.floor,
-      corner.column.floor,
-      corner.column.floor,
-      kept.correction(part),
-    )
+  weight = if part is :border { 0 } else { @by_grid.a.sign() }
+  if @start.vertex.compare(@end.vertex) < 0 {
+    add_edge(edit cuts, @by_grid, @start, @end, weight, @kept().correction(part))
+  } else {
+    add_edge(edit cuts, @by_grid, @end, @start, weight, @kept().correction(part))
   }
-
-  cuts
 }
 
 // Adds an edge's own cut, which has this weight, and the correction for the points between its

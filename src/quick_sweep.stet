@@ -13,8 +13,8 @@ const samples_per_strip = 32
 
 // Returns which way the corners go if the polygon is simple. The spots have to be exact.
 internal fn direction_if_simple(spots: Spots) -> Direction? {
-  if spots.size() > i32.max_value() { return none }
-  direction_by_strips(spots.ring, (spots.size() / corners_per_strip).clamp(1, most_strips))
+  if spots.size > i32.max_value() { return none }
+  direction_by_strips(spots.ring(), (spots.size / corners_per_strip).clamp(1, most_strips))
 }
 
 internal fn direction_by_strips(ring: [Spot], strips: Int) -> Direction? {

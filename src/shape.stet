@@ -1,14 +1,13 @@
 // The shapes that callers make, and what they can ask of one on a grid.
 
-import ./cut { count_all }
 import ./disk { ClosedDisk, Disk }
 import ./fraction { Fraction }
 import ./grid { Grid }
 import ./plane { Point }
 import ./point_set { PointSet }
 import ./polygon { BadPolygon, Polygon }
-import ./polygon_cuts { polygon_cuts }
-import ./terms { Counts, Overflow, Part, checked_count }
+import ./polygon_count { all_cuts, count_polygon }
+import ./terms { Counts, Overflow, Part }
 
 // A polygon or a disk, which can be laid on any number of grids.
 pub type Shape { kind: Kind }
@@ -37,10 +36,7 @@ pub fn Shape.disk(take center: Point, take radius: Fraction) -> Shape fails Nega
 // and border together do.
 pub fn Shape.count(self, grid: Grid) -> Counts fails Overflow {
   match @kind {
-    :polygon(polygon) => Counts {
-      interior: checked_count(count_all(polygon_cuts(polygon, grid, :interior))),
-      border: checked_count(count_all(polygon_cuts(polygon, grid, :border))),
-    }
+    :polygon(polygon) => count_polygon(polygon, grid)
     :disk(disk) => disk.count(grid)
   }
 }
@@ -49,7 +45,7 @@ pub fn Shape.count(self, grid: Grid) -> Counts fails Overflow {
 // store the points. Any part of a disk overflows if its interior and border together do.
 pub fn Shape.points(self, grid: Grid, part: Part) -> PointSet fails Overflow {
   match @kind {
-    :polygon(polygon) => PointSet.of(polygon_cuts(polygon, grid, part), none)
+    :polygon(polygon) => PointSet.of(all_cuts(polygon, grid, part), none)
     :disk(disk) => {
       closed = ClosedDisk.of(disk, grid) else return PointSet.of([], none)
       cuts = closed.border_cuts(part)

@@ -9,14 +9,27 @@ internal type Billionths = Int where -(1 << 62) < it < 1 << 62
 
 internal data Spot { x: Billionths, y: Billionths }
 
-// The corners, and then the first again. They're all in the box from `low` to `high`, and none is
-// more than `blur` billionths from the true corner along x or y.
+// Vector code takes this many edges at a time.
+internal const block = 16
+
+// The corners are all in the box from `low` to `high`, and none is more than `blur` billionths from
+// the true one along x or y.
 internal type Spots {
-  internal readonly ring: List<Spot>,
+  // The corners, and then the first again, as many times as it takes to have a block of edges.
+  internal readonly padded: List<Spot>,
+  internal readonly size: Size,
   internal readonly low: Spot,
   internal readonly high: Spot,
   internal readonly blur: F64,
-} where ring.size >= 4
+} where size >= 3 and padded.size == max(size, block) + 1
+
+inline fn Spots.new(take corners: List<Spot>, low: Spot, high: Spot, blur: F64) -> Spots {
+  require corners.size >= 3
+
+  size = corners.size
+  corners.grow_to(max(size, block) + 1, corners[0])
+  Spots { padded: corners, size, low, high, blur }
+}
 
 inline fn exact_spot(point: Point) -> Spot? {
   Spot {
@@ -38,7 +51,7 @@ fn rounded_spot(corner: Vertex) -> Spot? {
 internal fn Spots.exact(points: [Point]) -> Spots? {
   first = try exact_spot(try points.first())
   var ring = List<Spot>(), previous = first, low = first, high = first
-  ring.reserve_exact(points.size + 1)
+  ring.reserve_exact(max(points.size, block) + 1)
   for point in points[1..] {
     spot = try exact_spot(point)
     if spot != previous { ring.push(previous) }
@@ -49,8 +62,7 @@ internal fn Spots.exact(points: [Point]) -> Spots? {
 
   if previous != first { ring.push(previous) }
   if ring.size < 3 { return none }
-  ring.push(first)
-  Spots { ring, low, high, blur: 0.0 }
+  Spots(ring, low, high, blur: 0.0)
 }
 
 // Rounds each of three or more corners. Returns none if one is out of range.
@@ -58,7 +70,7 @@ internal fn Spots.rounded(corners: [Vertex]) -> Spots? {
   require corners.size >= 3
 
   var ring = List<Spot>(), low = try rounded_spot(corners[0]), high = low
-  ring.reserve_exact(corners.size + 1)
+  ring.reserve_exact(max(corners.size, block) + 1)
   for corner in corners {
     spot = try rounded_spot(corner)
     ring.push(spot)
@@ -66,18 +78,15 @@ internal fn Spots.rounded(corners: [Vertex]) -> Spots? {
     high = Spot { x: max(high.x, spot.x), y: max(high.y, spot.y) }
   }
 
-  ring.push(ring[0])
-
   // A corner has four roundings, and then loses its part of a billionth.
   furthest = F64(max(max(-low.x, high.x), max(-low.y, high.y)))
-  Spots { ring, low, high, blur: 1.0 + 5.0 * rounding * furthest }
+  Spots(ring, low, high, blur: 1.0 + 5.0 * rounding * furthest)
 }
 
-internal fn Spots.size(self) -> Int { @ring.size - 1 }
+// Returns the corners, and then the first again.
+internal fn Spots.ring(self) -> [Spot] { @padded[..=@size] }
 
-internal fn Spots.reverse(edit self) {
-  @ring[..@size()].reverse()
-  @ring[@size()] = @ring[0]
-}
+// The first corner stays first.
+internal fn Spots.reverse(edit self) { @padded[1..@size].reverse() }
 
 internal fn Spot.point(self) -> Point { Point(@x, @y, billion) }
