@@ -1,13 +1,35 @@
 // Goes through a set in row order, one row at a time, so that it may be far larger than memory.
 
+import ./cut_set { CutSet }
 import ./grid { GridPoint }
 import ./point_set { PointSet }
 import ./run { Run }
+import ./run_table { TableRuns }
 import ./search { gallop }
 
 // A set's runs, in row order. It borrows the set.
-pub type Runs {
-  set: read PointSet,
+pub type Runs { source: Source }
+
+type Source = table(TableRuns) | cuts(Box<CutRuns>)
+
+internal inline fn Runs.new(set: PointSet) -> Runs {
+  match set.layout {
+    :table(table) => Runs { source: :table(TableRuns(table)) }
+    :cuts(cuts) => Runs { source: :cuts(Box.of(CutRuns(cuts))) }
+  }
+}
+
+pub Runs is Iterator {
+  inline fn next(edit self) -> Run? {
+    match edit @source {
+      :table(runs) => runs.next()
+      :cuts(runs) => runs.next()
+    }
+  }
+}
+
+type CutRuns {
+  set: read CutSet,
   // The rest of the current row, with the next run last.
   waiting: List<Run>,
   row: Int,
@@ -15,23 +37,21 @@ pub type Runs {
   position: Int,
 }
 
-internal fn Runs.new(set: PointSet) -> Runs {
-  first = set.point_at(0) else return Runs { set, waiting: [], row: 0, position: 0 }
-  Runs { set, waiting: set.runs_in_row(first.row).reversed(), row: first.row, position: 0 }
+fn CutRuns.new(set: CutSet) -> CutRuns {
+  first = set.point_at(0) else return CutRuns { set, waiting: [], row: 0, position: 0 }
+  CutRuns { set, waiting: set.runs_in_row(first.row).reversed(), row: first.row, position: 0 }
 }
 
-pub Runs is Iterator {
-  fn next(edit self) -> Run? {
-    if @position == @set.count { return none }
-    if @waiting.is_empty() { @go_to_next_row() }
-    run = @waiting.pop() else panic("a row's runs agree with its count")
-    @position += run.size()
-    run
-  }
+fn CutRuns.next(edit self) -> Run? {
+  if @position == @set.count { return none }
+  if @waiting.is_empty() { @go_to_next_row() }
+  run = @waiting.pop() else panic("a row's runs agree with its count")
+  @position += run.size()
+  run
 }
 
 // A thin shape may have billions of empty rows between two points, so those are searched past.
-fn Runs.go_to_next_row(edit self) {
+fn CutRuns.go_to_next_row(edit self) {
   @row += 1
   @waiting = @set.runs_in_row(@row)
   if @waiting.is_empty() {

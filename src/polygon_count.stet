@@ -2,11 +2,15 @@
 
 import ./crossings { Placing }
 import ./cut { Cut, count_all }
+import ./cut_set { CutSet }
 import ./edge_sums { EdgeSums }
 import ./grid { Grid }
+import ./point_set { PointSet }
 import ./polygon { Polygon }
 import ./polygon_cuts { each_edge }
+import ./run_table { RunTable }
 import ./terms { Counts, Overflow, Part, checked_count }
+import ./tracks { Tracks, tracks_needed }
 import ./whole { Whole }
 
 internal fn count_polygon(polygon: Polygon, grid: Grid) -> Counts fails Overflow {
@@ -41,8 +45,54 @@ fn count_edges(polygon: Polygon, grid: Grid, edges: [Int], others: i128) -> Coun
 
 fn all_edges(polygon: Polygon) -> List<Int> { List.filled_by(polygon.size(), at => at) }
 
-internal fn all_cuts(polygon: Polygon, grid: Grid, part: Part) -> List<Cut> fails Overflow {
+// A table is only made if it takes no more work than this many crossings for each edge, so a huge
+// polygon's set takes no longer to make than a small one's can. A row and an exact track are each
+// as much work as several crossings.
+const work_per_edge = 2_048
+const work_per_row = 8
+const work_per_exact_track = 64
+
+// A table numbers its spans in 32 bits.
+const most_work = 1 << 32
+
+internal fn polygon_points(polygon: Polygon, grid: Grid, part: Part) -> PointSet fails Overflow {
+  if part is not :border
+      and polygon.spots is some(spots)
+      and grid.frame is some(frame)
+      and Placing.of(spots, frame) is some(placing)
+      and Tracks.of(spots, placing) is some(found) {
+    var tracks = found
+    crossings = tracks.crossings()
+    spare =
+      min(work_per_edge * spots.size, most_work) - crossings - work_per_row * tracks.extent.rows
+    if spare >= 0 {
+      sums = EdgeSums.of(spots, placing, grid.is_mirrored)
+      var cuts = cuts_along(polygon, grid, part, sums.unclear)
+      if tracks_needed(cuts) <= spare / work_per_exact_track {
+        count = checked_count(count_all(cuts).add(Whole(sums.total)))
+        tracks.replace(sums.unclear, cuts)
+        table = RunTable.of(tracks, crossings)
+        if table.count() != count { panic("the runs add up to the floor sums") }
+        return PointSet.of_table(table)
+      }
+
+      unclear = Set.of(sums.unclear)
+      cuts.append(
+        cuts_along(polygon, grid, part, all_edges(polygon).filter(at => not unclear.has(at)))
+      )
+      return PointSet.of_cuts(CutSet.of(cuts, none))
+    }
+  }
+
+  points_by_cuts(polygon, grid, part)
+}
+
+fn points_by_cuts(polygon: Polygon, grid: Grid, part: Part) -> PointSet fails Overflow {
+  PointSet.of_cuts(CutSet.of(cuts_along(polygon, grid, part, all_edges(polygon)), none))
+}
+
+fn cuts_along(polygon: Polygon, grid: Grid, part: Part, edges: [Int]) -> List<Cut> fails Overflow {
   var cuts = List<Cut>()
-  each_edge(polygon, grid, all_edges(polygon), edge => edge.add_cuts(edit cuts, part))
+  each_edge(polygon, grid, edges, edge => edge.add_cuts(edit cuts, part))
   cuts
 }

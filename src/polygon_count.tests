@@ -1,4 +1,5 @@
-import random
+import random { Rng }
+import ./grid { GridPoint }
 import /tests/surveys { random_survey }
 import ./plane { Point }
 
@@ -20,4 +21,59 @@ test "a point on a long edge, or a billionth from it, is noticed" (width: u16, h
   polygon = Polygon(corners.map(((east, north)) => Point(far + east, far + north, 1_000_000_000)))
   expect count_polygon(polygon, Grid.integers())
     == count_edges(polygon, Grid.integers(), all_edges(polygon), 0)
+}
+
+fn expect_same_answers(edit rng: Rng, fast: PointSet, plain: PointSet) {
+  runs = plain.runs().list()
+  expect fast.count == plain.count and fast.runs().list() == runs
+  for _ in 0..10 {
+    position = rng.between(-1, plain.count)
+    expect fast.point_at(position) == plain.point_at(position)
+    run = rng.choice(runs) else return
+    row = run.row + rng.between(-1, 1)
+    expect fast.runs_in_row(row) == plain.runs_in_row(row)
+    expect fast.count_before(row) == plain.count_before(row)
+    for column in [run.first_column - 1, run.first_column, run.last_column, run.last_column + 1] {
+      point = GridPoint { column, row }
+      expect fast.position_of(point) == plain.position_of(point)
+      expect fast.has(point) == plain.has(point)
+    }
+  }
+}
+
+test "a table gives the answers that exact cuts do" (seed: Int) {
+  var rng = random.new(seed)
+  survey = random_survey(edit rng, most_corners: 40, radius_bits: 8) else return
+  polygon = Polygon(survey.corners) catch _ { return }
+  part = try rng.choice(Part.all)
+  plain = points_by_cuts(polygon, survey.grid, part)
+  expect_same_answers(edit rng, polygon_points(polygon, survey.grid, part), plain)
+}
+
+// The columns are packed closely enough to be on either side of 2^16, and the rows of 1,024.
+test "so does one that's wide or tall, in any number of strips" (seed: Int) {
+  var rng = random.new(seed)
+  corners = List.filled_by(12, at => {
+    height = 100_001 * (if at < 6 { at } else { 11 - at }) + rng.below(50_000)
+    Point(if at < 6 { rng.below(240_000) } else { 250_000 + rng.below(250_000) }, height, 1_000)
+  })
+
+  row_step = Point(rng.below(9), if rng.chance(0.1) { 450 } else { 9_000 }, 1_000)
+  grid = Grid(Point(1, 1, 7), Point(rng.between(1, 12), 0, 1_000), row_step)
+  polygon = Polygon(corners)
+  spots = try polygon.spots
+  placing = try Placing.of(spots, try grid.frame)
+  var tracks = try Tracks.of(spots, placing)
+  unclear = EdgeSums.of(spots, placing, grid.is_mirrored).unclear
+  tracks.replace(unclear, cuts_along(polygon, grid, :closed, unclear))
+  table = PointSet.of_table(RunTable.in_strips(tracks, rng.between(1, 16)))
+  expect_same_answers(edit rng, table, points_by_cuts(polygon, grid, :closed))
+}
+
+test "a table has nothing in the furthest rows and columns" {
+  set = polygon_points(Polygon([Point(-3, -3), Point(5, 0), Point(0, 5)]), Grid.integers(), :closed)
+  far = each(Int.min_value(), Int.max_value())
+  expect set.layout is :table(_) and set.runs_in_row(far) == []
+  expect set.count_before(far) == if far < 0 { 0 } else { set.count }
+  expect not set.has(GridPoint { column: far, row: each(0, far) })
 }

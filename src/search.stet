@@ -28,3 +28,18 @@ internal inline fn gallop(passes: fn(i128) -> Bool) -> i128 {
 
   bisect(low, high, passes)
 }
+
+// Returns the last number from `first` up to `end` that passes, given that `first` does. Here the
+// test turns false, and has to stay so. No branch depends on its answers.
+internal inline fn last_passing(first: Int, end: Int, passes: fn(Int) -> Bool) -> Int {
+  var found = first, size = end - first
+  while size > 1 {
+    decreases size
+
+    half = size >> 1
+    found += half * Int(passes(found + half))
+    size -= half
+  }
+
+  found
+}

@@ -1,12 +1,13 @@
 // The shapes that callers make, and what they can ask of one on a grid.
 
+import ./cut_set { CutSet }
 import ./disk { ClosedDisk, Disk }
 import ./fraction { Fraction }
 import ./grid { Grid }
 import ./plane { Point }
 import ./point_set { PointSet }
 import ./polygon { BadPolygon, Polygon }
-import ./polygon_count { all_cuts, count_polygon }
+import ./polygon_count { count_polygon, polygon_points }
 import ./terms { Counts, Overflow, Part }
 
 // A polygon or a disk, which can be laid on any number of grids.
@@ -41,15 +42,15 @@ pub fn Shape.count(self, grid: Grid) -> Counts fails Overflow {
   }
 }
 
-// Returns one part of the grid's points in the shape, to be listed or indexed. It doesn't visit or
-// store the points. Any part of a disk overflows if its interior and border together do.
+// Returns one part of the grid's points in the shape, to be listed or indexed. It doesn't visit
+// the points. Any part of a disk overflows if its interior and border together do.
 pub fn Shape.points(self, grid: Grid, part: Part) -> PointSet fails Overflow {
   match @kind {
-    :polygon(polygon) => PointSet.of(all_cuts(polygon, grid, part), none)
+    :polygon(polygon) => polygon_points(polygon, grid, part)
     :disk(disk) => {
-      closed = ClosedDisk.of(disk, grid) else return PointSet.of([], none)
+      closed = ClosedDisk.of(disk, grid) else return PointSet.of_cuts(CutSet.of([], none))
       cuts = closed.border_cuts(part)
-      PointSet.of(cuts, if part is :border { none } else { closed })
+      PointSet.of_cuts(CutSet.of(cuts, if part is :border { none } else { closed }))
     }
   }
 }

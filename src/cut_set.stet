@@ -1,0 +1,87 @@
+// A set of points of any size, whose runs are worked out as they're asked for.
+
+import ./cut { Cut }
+import ./cut_index { CutIndex }
+import ./disk { ClosedDisk }
+import ./grid { GridPoint }
+import ./run { Run, Step, are_apart, column_at, is_at, offset_of, runs_from_steps }
+import ./search { bisect }
+import ./terms { Overflow, checked_count }
+import ./whole { Whole }
+
+// Its methods are described at PointSet.
+internal type CutSet { cuts: CutIndex, disk: ClosedDisk?, internal readonly count: Int }
+
+// The set is the sum of the cuts and the disk.
+internal fn CutSet.of(take cuts: List<Cut>, take disk: ClosedDisk?) -> CutSet fails Overflow {
+  index = CutIndex(cuts)
+  count = checked_count(index.count().add(Whole(disk?.count else 0)))
+  CutSet { cuts: index, disk, count }
+}
+
+internal fn CutSet.runs_in_row(self, row: Int) -> List<Run> {
+  claim are_apart(result)
+  claim every run in result { run.row == row }
+
+  var steps = List<Step>()
+  @cuts.add_steps(edit steps, row)
+  if @disk is some(disk) { disk.add_steps(edit steps, row) }
+  runs_from_steps(row, steps)
+}
+
+internal fn CutSet.has(self, point: GridPoint) -> Bool {
+  offset_of(@runs_in_row(point.row), point.column) is not none
+}
+
+internal fn CutSet.point_at(self, position: Int) -> GridPoint? {
+  claim (result is not none) == (0 <= position < @count)
+  claim if result is some(point) { @is_at_position(point, position) }
+
+  if not (0 <= position < @count) { return none }
+  if @disk?.likely_row(position) is some(row) and @point_in_row(row, position) is some(point) {
+    return point
+  }
+
+  (first, last) = @rows()
+  row = Int(bisect(first, i128(last) + 1, row => @count_before(Int(row)) > position) - 1)
+  @point_in_row(row, position) else panic("a row's runs agree with its count")
+}
+
+// Returns the point at a position, if it's in this row.
+fn CutSet.point_in_row(self, row: Int, position: Int) -> GridPoint? {
+  claim if result is some(point) { @is_at_position(point, position) }
+
+  before = @count_before(row)
+  if position < before { return none }
+  GridPoint { column: try column_at(@runs_in_row(row), position - before), row }
+}
+
+internal fn CutSet.position_of(self, point: GridPoint) -> Int? {
+  claim if result is some(position) { @is_at_position(point, position) }
+  claim (result is not none)
+    == any run in @runs_in_row(point.row) { run.first_column <= point.column <= run.last_column }
+
+  offset = try offset_of(@runs_in_row(point.row), point.column)
+  @count_before(point.row) + offset
+}
+
+internal fn CutSet.count_before(self, row: Int) -> Int {
+  @cuts.count_before(row).add(Whole(@disk?.count_before(row) else 0)).expect_int()
+}
+
+// Returns a first and a last row that all the points are within. The set mustn't be empty.
+fn CutSet.rows(self) -> (Int, Int) {
+  if @disk is some(disk) { return (disk.first_row, disk.last_row) }
+  @cuts.rows() else panic("a set that has points has rows")
+}
+
+spec fn CutSet.is_at_position(self, point: GridPoint, position: Int) -> Bool {
+  is_at(@runs_in_row(point.row), point.column, position - @count_before(point.row))
+}
+
+// A point that was found by its position is in the set, and has that position.
+pub proof fn position_comes_back(set: CutSet, position: Int) {
+  claim if set.point_at(position) returns some(point) and set.position_of(point) returns found {
+    found == position
+  }
+}
