@@ -2,6 +2,7 @@
 
 import hint
 import cpu/simd512
+import ./frame { larger, smaller }
 import ./grid { GridPoint }
 
 // A number that goes up by the same step from each line to the next.
@@ -39,14 +40,6 @@ internal data Tally { count: Int = 0, unclear: List<Stretch> = [] }
 // The chord has the points after `before`, up to and including `last`. That's only certain if the
 // `margin` is more than the square's error.
 data Chord { before: F64, last: F64, margin: F64 }
-
-inline fn larger(a: F64, b: F64) -> F64 {
-  if a > b { a } else { b }
-}
-
-inline fn smaller(a: F64, b: F64) -> F64 {
-  if a < b { a } else { b }
-}
 
 // `extra` is added to the square of the chord's reach.
 inline fn Chords.reach(self, line: F64, extra: F64) -> F64 {

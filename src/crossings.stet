@@ -33,17 +33,15 @@ internal fn Placing.of(spots: Spots, frame: Frame) -> Placing? {
 }
 
 // Numbering an edge's rows from 0, it crosses row i at a column that's between
-// `column + rise * i + (offset + slope * i) / parts` and `spread / parts` more than that. All of
-// these are whole numbers, and the offset and the slope are in 0..parts.
+// `column + (offset + slope * i) / parts` and `spread / parts` more than that. All of these are
+// whole numbers, and the offset is within `parts` of 0.
 internal data Crossings {
-  // This is false if an end may be on a row, or if there are too many rows. Nothing else then
-  // holds.
+  // If this is false, nothing else holds. An end may be on a row, or the errors are too large.
   is_usable: Bool,
   goes_down: Bool,
   first_row: F64,
   rows: F64,
   column: F64,
-  rise: F64,
   offset: F64,
   slope: F64,
   spread: F64,
@@ -58,28 +56,26 @@ internal inline fn Placing.crossings(self, start: Spot, end: Spot) -> Crossings 
   first_row = if goes_down { end_above } else { start_above }
   rows = (end_above - start_above).abs()
   lean = if rows > 0.0 { (end_column - start_column) / (end_row - start_row) } else { 0.0 }
-  first_column = start_column + (first_row - start_row) * lean
+  first_column = (first_row - start_row).mul_add(lean, start_column)
+  column = first_column.floor()
 
   // Each point of the true edge is within the ends' errors of a point of this one. Finding the
-  // first column adds less than the columns' error again, and the slope is rounded to a part.
-  error = ((2.0 * @column_error + lean.abs() * @row_error) * parts + 0.5 * rows).ceil() + 1.0
-  lowest = (first_column * parts).floor()
-  step = if rows > 1.0 { (lean * parts).round_half_even() } else { 0.0 }
-  (column, rise) = ((lowest / parts).floor(), (step / parts).floor())
-  offset = (lowest - column * parts) - error
+  // first column adds less than the columns' error again. Then the offset is rounded to a part, and
+  // so is the slope, which is out by half a part more in each row.
+  ends_error = lean.abs().mul_add(@row_error * parts, 2.0 * @column_error * parts + 2.0)
+  error = rows.mul_add(0.5, ends_error).floor()
   room = 0.5 - 2.0 * @row_error
   Crossings {
     is_usable: ((start_above - start_row - 0.5).abs() < room)
       & ((end_above - end_row - 0.5).abs() < room)
       & (rows < too_many_rows)
-      & ((offset >= 0.0) | (rows == 0.0)),
+      & (error < parts),
     goes_down,
     first_row,
     rows,
     column,
-    rise,
-    offset,
-    slope: step - rise * parts,
-    spread: 2.0 * error,
+    offset: ((first_column - column) * parts).round_half_even() - error,
+    slope: if rows > 1.0 { (lean * parts).round_half_even() } else { 0.0 },
+    spread: error + error,
   }
 }

@@ -8,6 +8,7 @@
 import hint
 import cpu/simd512
 import ./crossings { Placing, parts }
+import ./frame { larger }
 import ./spots { Spots, block }
 
 // An edge is clear if it's sure to pass through no point, and to end on no row.
@@ -22,9 +23,14 @@ type Lanes = [F64; block]
 
 const zeros = [0.0; block]
 
+const lane_numbers: Lanes = [
+  0.0, 1.0, 2.0, 3.0, 4.0, 5.0, 6.0, 7.0, 8.0, 9.0, 10.0, 11.0, 12.0, 13.0, 14.0, 15.0,
+]
+
 // The polygon's inside is on the left of each edge, or on its right if the grid is mirrored.
 internal simd fn EdgeSums.of(spots: Spots, take placing: Placing, is_mirrored: Bool) -> EdgeSums {
   simd512.enable()
+  turn = if is_mirrored { -1.0 } else { 1.0 }
   var sums = EdgeSums {}
   for done in 0..spots.size by block {
     // The last block starts early enough to be whole, and skips the edges that are done.
@@ -32,29 +38,28 @@ internal simd fn EdgeSums.of(spots: Spots, take placing: Placing, is_mirrored: B
     corners = spots.padded[first..first + block + 1]
 
     var count = zeros, slope = zeros, offset = zeros, total = zeros
-    var spread = zeros, slack = zeros, weight = zeros
+    var spread = zeros, weight = zeros, slack = [F64.infinity(); block]
     for lane in 0..block {
       edge = placing.crossings(corners[lane], corners[lane + 1])
-      is_wanted = (done <= first + lane) & (first + lane < spots.size)
-      rows = if is_wanted & edge.is_usable { edge.rows } else { 0.0 }
-      count[lane] = rows
-      slope[lane] = if rows > 0.0 { edge.slope } else { 0.0 }
+      count[lane] = if edge.is_usable { edge.rows } else { 0.0 }
+      slope[lane] = if edge.is_usable { edge.slope } else { 0.0 }
 
       // The extra half changes no quotient, and keeps rounding from changing one.
-      offset[lane] = if rows > 0.0 { edge.offset + 0.5 } else { 0.5 }
-      total[lane] = rows * ((rows - 1.0) * 0.5).mul_add(edge.rise, edge.column + 1.0)
-      spread[lane] = if rows > 0.0 { edge.spread } else { 0.0 }
-      slack[lane] = if is_wanted & (not edge.is_usable) { 0.0 } else { parts - offset[lane] }
-      weight[lane] = if edge.goes_down == is_mirrored { 1.0 } else { -1.0 }
+      offset[lane] = if edge.is_usable { edge.offset + 0.5 } else { 0.5 }
+      spread[lane] = if edge.is_usable { edge.spread } else { F64.infinity() }
+      total[lane] = edge.rows.mul_add(edge.column, edge.rows)
+      weight[lane] = if edge.goes_down { -turn } else { turn }
     }
 
     add_floor_sums(count, slope, offset, edit total, edit slack)
 
     var unclear: u32 = 0
+    (skipped, end) = (F64(done - first), F64(spots.size - first))
     for lane in 0..block {
+      is_wanted = (skipped <= lane_numbers[lane]) & (lane_numbers[lane] < end)
       is_clear = slack[lane] > spread[lane]
-      unclear |= if is_clear { 0 } else { u32(1) << lane }
-      total[lane] = if is_clear { total[lane] * weight[lane] } else { 0.0 }
+      unclear |= if is_wanted & (not is_clear) { u32(1) << lane } else { 0 }
+      total[lane] = if is_wanted & is_clear { total[lane] * weight[lane] } else { 0.0 }
     }
 
     sums.total += Int(add_up(total))
@@ -77,32 +82,32 @@ inline fn add_floor_sums(
   loop {
     var unfinished: u32 = 0
     for lane in 0..block {
-      // Seen from the side, the points are under a steep line, whose divisor is this one's slope.
-      top = slope[lane].mul_add(count[lane], offset[lane])
-      height = (top * inverse[lane]).floor()
-      rest = (-height).mul_add(divisor[lane], top)
-      slack[lane] = lowered(slack[lane], divisor[lane] - rest, count[lane])
+      // The whole parts of the slope and the offset make a staircase, whose area has a formula. The
+      // slope is taken to the nearest, and a line that then goes down is summed from its other end.
+      (terms, last, unit) = (count[lane], count[lane] - 1.0, divisor[lane])
+      rise = (slope[lane] * inverse[lane]).round_half_even()
+      lean = (-rise).mul_add(unit, slope[lane])
+      lowest = if lean < 0.0 { lean.mul_add(last, offset[lane]) } else { offset[lane] }
+      base = (lowest * inverse[lane]).floor()
+      start = (-base).mul_add(unit, lowest)
+      total[lane] = terms.mul_add((0.5 * last).mul_add(rise, base), total[lane])
 
-      // That line's whole parts make a staircase, whose area has a formula.
-      next_divisor = if slope[lane] > 1.0 { slope[lane] } else { 1.0 }
-      inverse[lane] = 1.0 / next_divisor
-      rise = ((divisor[lane] + 0.5) * inverse[lane]).floor()
-      base = (rest * inverse[lane]).floor()
-      slope[lane] = (-rise).mul_add(next_divisor, divisor[lane])
-      offset[lane] = (-base).mul_add(next_divisor, rest)
-      total[lane] = height.mul_add(height.mul_add(0.5, -0.5).mul_add(rise, base), total[lane])
-      slack[lane] = lowered(slack[lane], next_divisor - offset[lane], height)
-      (count[lane], divisor[lane]) = (height, next_divisor)
-      unfinished |= if height > 0.0 { u32(1) << lane } else { 0 }
+      // What's left is under a shallow line. Seen from the side, the same points are under a steep
+      // one, which has at most about half as many terms.
+      top = lean.abs().mul_add(terms, start)
+      count[lane] = (top * inverse[lane]).floor()
+      offset[lane] = (-count[lane]).mul_add(unit, top)
+      (slope[lane], divisor[lane]) = (unit, larger(lean.abs(), 1.0))
+      inverse[lane] = 1.0 / divisor[lane]
+
+      // A lane that had no terms has finished, and its remainders mean nothing.
+      room = unit - larger(start, offset[lane])
+      slack[lane] = if (terms > 0.0) & (room < slack[lane]) { room } else { slack[lane] }
+      unfinished |= if count[lane] > 0.0 { u32(1) << lane } else { 0 }
     }
 
     if unfinished == 0 { return }
   }
-}
-
-// A lane whose count is 0 has finished, and its remainders mean nothing.
-inline fn lowered(slack: F64, room: F64, count: F64) -> F64 {
-  if (count > 0.0) & (room < slack) { room } else { slack }
 }
 
 // The lanes are whole numbers of less than 2^48, so they can be added in any order.

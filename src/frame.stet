@@ -13,13 +13,24 @@ internal const rounding = F64.epsilon() / 2.0
 // Floats aren't used for a shape whose columns or rows go beyond this.
 internal const float_reach = F64(1 << 31)
 
+// Unlike `max` and `min`, these make no promise about NaN, which lets each be one instruction.
+internal inline fn larger(a: F64, b: F64) -> F64 {
+  if a > b { a } else { b }
+}
+
+internal inline fn smaller(a: F64, b: F64) -> F64 {
+  if a < b { a } else { b }
+}
+
 // A place in the caller's coordinates. Each is within three roundings of the true one.
 internal data Rough { x: F64, y: F64 }
 
 // Gives a place's column, or its row. Each number is within three roundings of the true one.
 internal data Axis { per_x: F64, per_y: F64, at_zero: F64 }
 
-internal inline fn Axis.at(self, x: F64, y: F64) -> F64 { @per_x * x + @per_y * y + @at_zero }
+internal inline fn Axis.at(self, x: F64, y: F64) -> F64 {
+  @per_x.mul_add(x, @per_y.mul_add(y, @at_zero))
+}
 
 // Returns the axis for places that are whole numbers of billionths. Those have only one rounding,
 // which leaves room for the two that this adds.
@@ -33,7 +44,7 @@ internal fn Axis.reach(self, furthest: Rough) -> F64 {
 }
 
 // Bounds the error of `at` for those places. Each term has six roundings from its factors, and
-// three from being multiplied and added.
+// at most three from being multiplied and added.
 internal fn Axis.error(self, furthest: Rough) -> F64 { 12.0 * rounding * @reach(furthest) }
 
 internal data Frame {

@@ -135,7 +135,7 @@ fn Tracks.along_edge(self, at: Int) -> Track {
   first_row = Int(edge.first_row) - @extent.first_row
   Track {
     column: ((Int(edge.column) + 1 - @extent.first_column) << part_bits) + Int(edge.offset),
-    slope: (Int(edge.rise) << part_bits) + Int(edge.slope),
+    slope: Int(edge.slope),
     first_row: i32(first_row),
     end_row: i32(first_row + Int(edge.rows)),
   }
