@@ -2,8 +2,8 @@
 
 import hint
 import cpu/simd512
-import ./frame { larger, smaller }
 import ./grid { GridPoint }
+import ./lanes { larger, smaller }
 
 // A number that goes up by the same step from each line to the next.
 internal data Ramp { first: F64, step: F64 }
@@ -76,17 +76,17 @@ internal fn Chords.candidates_on(self, line: Int) -> Stretch {
   @stretch(line, @chord(F64(line), @reach(F64(line), @square_error) + @middle_error))
 }
 
-const lanes = 8
+const lines_at_once = 8
 const lane_numbers = [0.0, 1.0, 2.0, 3.0, 4.0, 5.0, 6.0, 7.0]
 
 // The count has to be less than 2^53.
 internal simd fn Chords.add_to(self, edit tally: Tally) {
   simd512.enable()
   chords = copy self
-  var totals = [0.0; lanes]
-  for block in 0..@lines by lanes {
+  var totals = [0.0; lines_at_once]
+  for block in 0..@lines by lines_at_once {
     var unclear: u64 = 0
-    for lane in 0..lanes {
+    for lane in 0..lines_at_once {
       line = F64(block) + lane_numbers[lane]
       chord = chords.chord(line, chords.reach(line, 0.0))
       (is_wanted, is_clear) = (line < F64(@lines), chord.margin > chords.square_error)
@@ -107,7 +107,7 @@ internal simd fn Chords.add_to(self, edit tally: Tally) {
 
 fn Chords.note_unclear(self, block: Int, unclear: u64, edit tally: Tally) {
   hint.no_inline()
-  for lane in 0..lanes {
+  for lane in 0..lines_at_once {
     if (unclear >> lane) & 1 == 1 { tally.unclear.push(@candidates_on(block + lane)) }
   }
 }

@@ -2,8 +2,9 @@
 // 16 pairs at a time and nothing to sort, that's quicker than a sweep.
 
 import cpu/simd512
+import ./lanes { block }
 import ./plane { Direction }
-import ./spots { Spots, block }
+import ./spots { Spots }
 
 const most_corners = 128
 
@@ -35,9 +36,8 @@ internal simd fn direction_if_clear(spots: Spots) -> Direction? {
   error = F32(float_error + error_per_blur * blur)
 
   var xs = [F32(0); room], ys = [F32(0); room]
-  for done in 0..size by block {
-    first = min(done, spots.padded.size - block - 1)
-    corners = spots.padded[first..first + block]
+  for first in 0..size by block {
+    corners = spots.block_from(first)
     for lane in 0..block {
       xs[first + lane] = F32(F64(corners[lane].x - center_x) * scale)
       ys[first + lane] = F32(F64(corners[lane].y - center_y) * scale)

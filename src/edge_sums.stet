@@ -8,8 +8,8 @@
 import hint
 import cpu/simd512
 import ./crossings { Placing, parts }
-import ./frame { larger }
-import ./spots { Spots, block }
+import ./lanes { Lanes, block, fold_lanes, larger, zeros }
+import ./spots { Spots }
 
 // An edge is clear if it's sure to pass through no point, and to end on no row.
 internal data EdgeSums {
@@ -19,24 +19,13 @@ internal data EdgeSums {
   unclear: List<Int> = [],
 }
 
-type Lanes = [F64; block]
-
-const zeros = [0.0; block]
-
-const lane_numbers: Lanes = [
-  0.0, 1.0, 2.0, 3.0, 4.0, 5.0, 6.0, 7.0, 8.0, 9.0, 10.0, 11.0, 12.0, 13.0, 14.0, 15.0,
-]
-
 // The polygon's inside is on the left of each edge, or on its right if the grid is mirrored.
 internal simd fn EdgeSums.of(spots: Spots, take placing: Placing, is_mirrored: Bool) -> EdgeSums {
   simd512.enable()
   turn = if is_mirrored { -1.0 } else { 1.0 }
   var sums = EdgeSums {}
-  for done in 0..spots.size by block {
-    // The last block starts early enough to be whole, and skips the edges that are done.
-    first = min(done, spots.padded.size - block - 1)
-    corners = spots.padded[first..first + block + 1]
-
+  for first in 0..spots.size by block {
+    corners = spots.block_from(first)
     var count = zeros, slope = zeros, offset = zeros, total = zeros
     var spread = zeros, weight = zeros, slack = [F64.infinity(); block]
     for lane in 0..block {
@@ -54,16 +43,15 @@ internal simd fn EdgeSums.of(spots: Spots, take placing: Placing, is_mirrored: B
     add_floor_sums(count, slope, offset, edit total, edit slack)
 
     var unclear: u32 = 0
-    (skipped, end) = (F64(done - first), F64(spots.size - first))
     for lane in 0..block {
-      is_wanted = (skipped <= lane_numbers[lane]) & (lane_numbers[lane] < end)
       is_clear = slack[lane] > spread[lane]
-      unclear |= if is_wanted & (not is_clear) { u32(1) << lane } else { 0 }
-      total[lane] = if is_wanted & is_clear { total[lane] * weight[lane] } else { 0.0 }
+      unclear |= if is_clear { 0 } else { u32(1) << lane }
+      total[lane] = if is_clear { total[lane] * weight[lane] } else { 0.0 }
     }
 
-    sums.total += Int(add_up(total))
-    if unclear != 0 { sums.note_unclear(first, unclear) }
+    // They're whole numbers of less than 2^48, so they add up exactly.
+    sums.total += Int(fold_lanes(total, (a, b) => a + b))
+    if unclear != 0 { sums.note_unclear(first, spots.size, unclear) }
   }
 
   sums
@@ -110,17 +98,9 @@ inline fn add_floor_sums(
   }
 }
 
-// The lanes are whole numbers of less than 2^48, so they can be added in any order.
-inline fn add_up(lanes: Lanes) -> F64 {
-  var halves = [0.0; block / 2], quarters = [0.0; block / 4]
-  for at in 0..block / 2 { halves[at] = lanes[at] + lanes[at + block / 2] }
-  for at in 0..block / 4 { quarters[at] = halves[at] + halves[at + block / 4] }
-  quarters.sum()
-}
-
-fn EdgeSums.note_unclear(edit self, first: Int, unclear: u32) {
+fn EdgeSums.note_unclear(edit self, first: Int, edges: Int, unclear: u32) {
   hint.no_inline()
-  for lane in 0..block {
+  for lane in 0..min(block, edges - first) {
     if (unclear >> lane) & 1 == 1 { @unclear.push(first + lane) }
   }
 }

@@ -13,15 +13,6 @@ internal const rounding = F64.epsilon() / 2.0
 // Floats aren't used for a shape whose columns or rows go beyond this.
 internal const float_reach = F64(1 << 31)
 
-// Unlike `max` and `min`, these make no promise about NaN, which lets each be one instruction.
-internal inline fn larger(a: F64, b: F64) -> F64 {
-  if a > b { a } else { b }
-}
-
-internal inline fn smaller(a: F64, b: F64) -> F64 {
-  if a < b { a } else { b }
-}
-
 // A place in the caller's coordinates. Each is within three roundings of the true one.
 internal data Rough { x: F64, y: F64 }
 

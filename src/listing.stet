@@ -1,35 +1,57 @@
 // Goes through a set in row order, one row at a time, so that it may be far larger than memory.
 
-import ./cut_set { CutSet }
 import ./grid { GridPoint }
 import ./point_set { PointSet }
 import ./run { Run }
-import ./run_table { TableRuns }
 import ./search { gallop }
+import ./spans { Span, Spans, before_of, column_of }
+import ./tracks { Extent }
 
 // A set's runs, in row order. It borrows the set.
-pub type Runs { source: Source }
-
-type Source = table(TableRuns) | cuts(Box<CutRuns>)
+pub type Runs {
+  // A narrow table is read with no calls, from the rest of one strip and then from the others.
+  spans: [Span] = [],
+  strips: [Spans] = [],
+  row: Int = 0,
+  first_column: Int = 0,
+  // Any other set is asked for one row at a time.
+  by_rows: Box<RowByRow>? = none,
+}
 
 internal inline fn Runs.new(set: PointSet) -> Runs {
-  match set.layout {
-    :table(table) => Runs { source: :table(TableRuns(table)) }
-    :cuts(cuts) => Runs { source: :cuts(Box.of(CutRuns(cuts))) }
+  if set.layout is :table(table) and table.strips[0].high.is_empty() {
+    Extent { first_row, first_column, .. } = table.extent
+    return Runs { strips: table.strips, row: first_row - 1, first_column }
   }
+
+  Runs { by_rows: Box.of(RowByRow(set)) }
 }
 
 pub Runs is Iterator {
   inline fn next(edit self) -> Run? {
-    match edit @source {
-      :table(runs) => runs.next()
-      :cuts(runs) => runs.next()
+    loop {
+      if @spans.size >= 2 {
+        // A row's last span is the only kind whose count the next one doesn't add to.
+        (span, size) = (@spans[0], before_of(@spans[1]) - before_of(@spans[0]))
+        @spans = @spans[1..]
+        if size > 0 {
+          return Run.of_size(@row, @first_column + column_of(span), size)
+        }
+      } else if @strips.size > 0 {
+        @spans = @strips[0].low[..@strips[0].size]
+        @strips = @strips[1..]
+      } else {
+        edit rows = @by_rows else return none
+        return rows.next()
+      }
+
+      @row += 1
     }
   }
 }
 
-type CutRuns {
-  set: read CutSet,
+type RowByRow {
+  set: read PointSet,
   // The rest of the current row, with the next run last.
   waiting: List<Run>,
   row: Int,
@@ -37,12 +59,12 @@ type CutRuns {
   position: Int,
 }
 
-fn CutRuns.new(set: CutSet) -> CutRuns {
-  first = set.point_at(0) else return CutRuns { set, waiting: [], row: 0, position: 0 }
-  CutRuns { set, waiting: set.runs_in_row(first.row).reversed(), row: first.row, position: 0 }
+fn RowByRow.new(set: PointSet) -> RowByRow {
+  first = set.point_at(0) else return RowByRow { set, waiting: [], row: 0, position: 0 }
+  RowByRow { set, waiting: set.runs_in_row(first.row).reversed(), row: first.row, position: 0 }
 }
 
-fn CutRuns.next(edit self) -> Run? {
+fn RowByRow.next(edit self) -> Run? {
   if @position == @set.count { return none }
   if @waiting.is_empty() { @go_to_next_row() }
   run = @waiting.pop() else panic("a row's runs agree with its count")
@@ -51,7 +73,7 @@ fn CutRuns.next(edit self) -> Run? {
 }
 
 // A thin shape may have billions of empty rows between two points, so those are searched past.
-fn CutRuns.go_to_next_row(edit self) {
+fn RowByRow.go_to_next_row(edit self) {
   @row += 1
   @waiting = @set.runs_in_row(@row)
   if @waiting.is_empty() {

@@ -52,9 +52,6 @@ const work_per_edge = 2_048
 const work_per_row = 8
 const work_per_exact_track = 64
 
-// A table numbers its spans in 32 bits.
-const most_work = 1 << 32
-
 internal fn polygon_points(polygon: Polygon, grid: Grid, part: Part) -> PointSet fails Overflow {
   if part is not :border
       and polygon.spots is some(spots)
@@ -62,16 +59,14 @@ internal fn polygon_points(polygon: Polygon, grid: Grid, part: Part) -> PointSet
       and Placing.of(spots, frame) is some(placing)
       and Tracks.of(spots, placing) is some(found) {
     var tracks = found
-    crossings = tracks.crossings()
-    spare =
-      min(work_per_edge * spots.size, most_work) - crossings - work_per_row * tracks.extent.rows
+    spare = work_per_edge * spots.size - tracks.crossings - work_per_row * tracks.extent.rows
     if spare >= 0 {
       sums = EdgeSums.of(spots, placing, grid.is_mirrored)
       var cuts = cuts_along(polygon, grid, part, sums.unclear)
       if tracks_needed(cuts) <= spare / work_per_exact_track {
         count = checked_count(count_all(cuts).add(Whole(sums.total)))
         tracks.replace(sums.unclear, cuts)
-        table = RunTable.of(tracks, crossings)
+        table = RunTable.of(tracks)
         if table.count() != count { panic("the runs add up to the floor sums") }
         return PointSet.of_table(table)
       }

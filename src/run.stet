@@ -3,6 +3,10 @@
 // Points that are side by side in a row. Both columns are included.
 pub data Run { row: Int, first_column: Int, last_column: Int } where first_column <= last_column
 
+internal inline fn Run.of_size(row: Int, first_column: Int, size: Int) -> Run {
+  Run { row, first_column, last_column: first_column + (size - 1) }
+}
+
 pub fn Run.size(self) -> Int { @last_column - @first_column + 1 }
 
 // Where a cut crosses a row. A run that ends in the last column steps down just past it.

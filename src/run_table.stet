@@ -5,15 +5,16 @@ import parallel
 import ./grid { GridPoint }
 import ./run { Run }
 import ./search { last_passing }
-import ./spans { Row, Spans }
+import ./span_writer { write_spans }
+import ./spans { Row, Spans, before_of, column_of }
 import ./tracks { Extent, Tracks }
 
 internal type RunTable {
-  extent: Extent,
+  internal readonly extent: Extent,
   // After the last row is an empty one.
   rows: List<Row>,
   // Each strip has the spans of 2^strip_bits rows.
-  strips: List<Spans>,
+  internal readonly strips: List<Spans>,
   strip_bits: Bits,
   // The row of each position that's a multiple of 2^guide_bits, and then the last row.
   guide: List<u32>,
@@ -28,8 +29,8 @@ const most_strips = 16
 // With fewer rows than this, a guide would cost more to make than it saves.
 const rows_worth_a_guide = 1_024
 
-internal fn RunTable.of(tracks: Tracks, crossings: Int) -> RunTable {
-  RunTable.in_strips(tracks, (crossings / crossings_per_strip).clamp(1, most_strips))
+internal fn RunTable.of(tracks: Tracks) -> RunTable {
+  RunTable.in_strips(tracks, (tracks.crossings / crossings_per_strip).clamp(1, most_strips))
 }
 
 // The strips are written side by side. There are between half this many and all of them.
@@ -40,14 +41,14 @@ internal fn RunTable.in_strips(tracks: Tracks, most: Int) -> RunTable {
   var rows = List.filled(extent.rows + 1, Row {})
   var strips = List.filled(((extent.rows - 1) >> strip_bits) + 1, Spans {})
   if strips.size == 1 {
-    strips[0] = Spans.of(tracks.within(0, extent.rows), 0, edit rows[..extent.rows], is_wide)
+    strips[0] = write_spans(tracks.within(0, extent.rows), 0, edit rows[..extent.rows], is_wide)
   } else {
     edit filled = rows[..extent.rows]
     height = 1 << strip_bits
     parallel.each_index(strips.size, at => {
       edit strip = filled.chunk_up_to(at, height)
       first = at * height
-      strips[at] = Spans.of(tracks.within(first, first + strip.size), first, edit strip, is_wide)
+      strips[at] = write_spans(tracks.within(first, first + strip.size), first, edit strip, is_wide)
     })
   }
 
@@ -55,7 +56,7 @@ internal fn RunTable.in_strips(tracks: Tracks, most: Int) -> RunTable {
   for edit row in rows { count += replace(edit row.before, count) }
 
   guide_size = if extent.rows < rows_worth_a_guide { 1 } else { extent.rows }
-  guide_bits = (count / guide_size).bit_width()
+  guide_bits = max((count / guide_size).bit_width() - 1, 0)
   var guide = List<u32>(), row = 0
   guide.reserve_exact((count >> guide_bits) + 2)
   for position in 0..count by 1 << guide_bits {
@@ -83,71 +84,48 @@ internal fn RunTable.count_before(self, row: Int) -> Int {
   if row < @extent.first_row { 0 } else { @count() }
 }
 
-// The runs that are left in one row.
-internal type RowRuns { spans: read Spans, row: Int, first_column: Int, at: Int, end: Int }
-
-internal inline fn RowRuns.is_empty(self) -> Bool { @at >= @end }
-
-internal inline fn RowRuns.take_first(edit self) -> Run {
-  first_column = @first_column + @spans.column(@at)
-  size = @spans.before(@at + 1) - @spans.before(@at)
-  @at += 1
-  Run { row: @row, first_column, last_column: first_column + size - 1 }
-}
-
-inline fn RunTable.runs_at(self, at: Int) -> RowRuns {
-  RowRuns {
-    spans: @strips[at >> @strip_bits],
-    row: @extent.first_row + at,
-    first_column: @extent.first_column,
-    at: @rows[at].first,
-    end: @rows[at].end,
-  }
-}
-
 internal fn RunTable.runs_in_row(self, row: Int) -> List<Run> {
-  var runs = @runs_at(@place_of(row) else return [])
-  List.filled_by(runs.end - runs.at, _ => runs.take_first())
-}
-
-// Goes through all of a table's runs.
-internal type TableRuns { table: read RunTable, place: Int, rest: RowRuns }
-
-internal fn TableRuns.new(table: RunTable) -> TableRuns {
-  TableRuns { table, place: 0, rest: table.runs_at(0) }
-}
-
-internal inline fn TableRuns.next(edit self) -> Run? {
-  while @rest.is_empty() {
-    decreases @table.extent.rows - @place
-
-    if @place + 1 >= @table.extent.rows { return none }
-    @place += 1
-    @rest = @table.runs_at(@place)
-  }
-
-  @rest.take_first()
+  place = @place_of(row) else return []
+  spans = @strips[place >> @strip_bits]
+  first = Int(@rows[place].first)
+  List.filled_by(@rows[place].end - first, number => {
+    at = first + number
+    Run.of_size(
+      row,
+      @extent.first_column + spans.column(at),
+      spans.before(at + 1) - spans.before(at),
+    )
+  })
 }
 
 // The position has to be in 0..count.
-internal fn RunTable.point_at(self, position: Int) -> GridPoint {
+internal simd fn RunTable.point_at(self, position: Int) -> GridPoint {
+  // Most positions are in rows that are at least as long as the guide's steps.
   entry = position >> @guide_bits
-  place =
-    last_passing(@guide[entry], Int(@guide[entry + 1]) + 1, at => @rows[at].before <= position)
-  runs = @runs_at(place)
-  offset = position - @rows[place].before
-  span = last_passing(runs.at, runs.end, at => runs.spans.before(at) <= offset)
-  column = runs.first_column + runs.spans.column(span) + offset - runs.spans.before(span)
-  GridPoint { column, row: runs.row }
+  var place = Int(@guide[entry])
+  place += Int(@rows[place + 1].before <= position)
+  if @rows[place + 1].before <= position {
+    place = last_passing(place, Int(@guide[entry + 1]) + 1, at => @rows[at].before <= position)
+  }
+
+  row = @rows[place]
+  spans = @strips[place >> @strip_bits]
+  offset = position - row.before
+  at = spans.search(row.first, row.end, offset, before_of)
+  GridPoint {
+    column: @extent.first_column + spans.column(at) + offset - spans.before(at),
+    row: @extent.first_row + place,
+  }
 }
 
-internal fn RunTable.position_of(self, point: GridPoint) -> Int? {
+internal simd fn RunTable.position_of(self, point: GridPoint) -> Int? {
   place = try @place_of(point.row)
-  runs = @runs_at(place)
-  column = try point.column.checked_sub(runs.first_column)
-  if runs.is_empty() or column < runs.spans.column(runs.at) { return none }
-  span = last_passing(runs.at, runs.end, at => runs.spans.column(at) <= column)
-  (along, before) = (column - runs.spans.column(span), runs.spans.before(span))
-  if along >= runs.spans.before(span + 1) - before { return none }
-  @rows[place].before + before + along
+  row = @rows[place]
+  spans = @strips[place >> @strip_bits]
+  column = try point.column.checked_sub(@extent.first_column)
+  if row.first == row.end or column < spans.column(row.first) { return none }
+  at = spans.search(row.first, row.end, column, column_of)
+  (along, before) = (column - spans.column(at), spans.before(at))
+  if along >= spans.before(at + 1) - before { return none }
+  row.before + before + along
 }

@@ -2,6 +2,7 @@
 
 import ./fraction { billion }
 import ./frame { rounding }
+import ./lanes { block }
 import ./plane { Point, Vertex }
 
 // The range keeps the difference of two within an Int.
@@ -9,25 +10,22 @@ internal type Billionths = Int where -(1 << 62) < it < 1 << 62
 
 internal data Spot { x: Billionths, y: Billionths }
 
-// Vector code takes this many edges at a time.
-internal const block = 16
-
 // The corners are all in the box from `low` to `high`, and none is more than `blur` billionths from
 // the true one along x or y.
 internal type Spots {
-  // The corners, and then the first again, as many times as it takes to have a block of edges.
+  // The corners, and then the first again, as many times as it takes to fill the last block.
   internal readonly padded: List<Spot>,
   internal readonly size: Size,
   internal readonly low: Spot,
   internal readonly high: Spot,
   internal readonly blur: F64,
-} where size >= 3 and padded.size == max(size, block) + 1
+} where size >= 3 and padded.size == size.round_up(block) + 1
 
 inline fn Spots.new(take corners: List<Spot>, low: Spot, high: Spot, blur: F64) -> Spots {
   require corners.size >= 3
 
   size = corners.size
-  corners.grow_to(max(size, block) + 1, corners[0])
+  corners.grow_to(size.round_up(block) + 1, corners[0])
   Spots { padded: corners, size, low, high, blur }
 }
 
@@ -51,7 +49,7 @@ fn rounded_spot(corner: Vertex) -> Spot? {
 internal fn Spots.exact(points: [Point]) -> Spots? {
   first = try exact_spot(try points.first())
   var ring = List<Spot>(), previous = first, low = first, high = first
-  ring.reserve_exact(max(points.size, block) + 1)
+  ring.reserve_exact(points.size.round_up(block) + 1)
   for point in points[1..] {
     spot = try exact_spot(point)
     if spot != previous { ring.push(previous) }
@@ -70,7 +68,7 @@ internal fn Spots.rounded(corners: [Vertex]) -> Spots? {
   require corners.size >= 3
 
   var ring = List<Spot>(), low = try rounded_spot(corners[0]), high = low
-  ring.reserve_exact(max(corners.size, block) + 1)
+  ring.reserve_exact(corners.size.round_up(block) + 1)
   for corner in corners {
     spot = try rounded_spot(corner)
     ring.push(spot)
@@ -85,6 +83,11 @@ internal fn Spots.rounded(corners: [Vertex]) -> Spots? {
 
 // Returns the corners, and then the first again.
 internal fn Spots.ring(self) -> [Spot] { @padded[..=@size] }
+
+// Returns the corners at the ends of a block's edges. Those past the last edge have no length.
+internal inline fn Spots.block_from(self, first: Int) -> [Spot] {
+  @padded[first..first + block + 1]
+}
 
 // The first corner stays first.
 internal fn Spots.reverse(edit self) { @padded[1..@size].reverse() }

@@ -1,14 +1,29 @@
 // A polygon's edges as tracks, which give the column of each crossing by one addition.
 
+import masks
+import cpu/simd512
 import ./crossings { Placing, part_bits }
 import ./cut { Cut }
+import ./lanes { block, fold_lanes, larger, smaller, zeros }
 import ./spots { Spots }
 import ./whole { Whole }
 
 // From its column to the right, each row changes from outside the set to inside, or back. The
 // column is in the first row, and it and the slope are in parts. Rows and columns are counted from
 // the first of the polygon's Extent.
-internal data Track { column: Int, slope: Int, first_row: i32, end_row: i32 }
+internal data Track {
+  column: Int,
+  slope: Int,
+  first_row: i32,
+  end_row: i32,
+  // In a list, the position of the neighbor that would carry on upward from this one's end.
+  next: i32,
+}
+
+inline fn Track.from_row(self, row: Int) -> Track {
+  skipped = max(row - @first_row, 0)
+  Track { ..self, column: @column + skipped * @slope, first_row: i32(@first_row + skipped) }
+}
 
 // A box of rows and columns, with room to spare around a polygon.
 internal data Extent { first_row: Int, rows: Int, first_column: Int, columns: Int }
@@ -16,12 +31,17 @@ internal data Extent { first_row: Int, rows: Int, first_column: Int, columns: In
 // A track's column and slope have to fit an Int together.
 const most_columns = 1 << (61 - part_bits)
 
+// Rows, tracks and runs are numbered in 32 bits.
+const most_crossings = 1 << 29
+
 internal type Tracks {
   spots: read Spots,
   placing: Placing,
   internal readonly extent: Extent,
-  // For each corner, and then the first again, the row above it.
-  rows_above: List<i32>,
+  // About how many times the edges cross a row.
+  internal readonly crossings: Int,
+  // For each block of edges, the rows above its lowest and highest corners.
+  block_rows: List<(F64, F64)>,
   // The edges that are replaced by the exact tracks, in order.
   replaced: List<Int> = [],
   exact: List<Track> = [],
@@ -29,35 +49,39 @@ internal type Tracks {
 
 // Returns none if the polygon is too large for tracks.
 internal simd fn Tracks.of(spots: Spots, take placing: Placing) -> Tracks? {
-  ring = spots.ring()
-  var rows_above = List.filled(ring.size, i32(0))
-  var left = i32.max_value(), right = i32.min_value(), low = left, high = right
-  for at, spot in ring {
-    (x, y) = (F64(spot.x), F64(spot.y))
-    (column, row) = (to_i32(placing.column.at(x, y).ceil()), to_i32(placing.row.at(x, y).ceil()))
-    rows_above[at] = row
-    (left, right, low, high) =
-      (min(left, column), max(right, column), min(low, row), max(high, row))
+  simd512.enable()
+  var block_rows = List<(F64, F64)>(), crossed = zeros
+  var lefts = [F64.infinity(); block], rights = [-F64.infinity(); block]
+  var bottom = F64.infinity(), top = -F64.infinity()
+  block_rows.reserve_exact(spots.size.ceil_div(block))
+  for first in 0..spots.size by block {
+    corners = spots.block_from(first)
+    var lows = zeros, highs = zeros
+    for lane in 0..block {
+      (x, y) = (F64(corners[lane].x), F64(corners[lane].y))
+      (column, row) = (placing.column.at(x, y), placing.row.at(x, y).ceil())
+      next_row = placing.row.at(F64(corners[lane + 1].x), F64(corners[lane + 1].y)).ceil()
+      (lefts[lane], rights[lane]) = (smaller(lefts[lane], column), larger(rights[lane], column))
+      (lows[lane], highs[lane]) = (smaller(row, next_row), larger(row, next_row))
+      crossed[lane] += highs[lane] - lows[lane]
+    }
+
+    rows = (fold_lanes(lows, smaller), fold_lanes(highs, larger))
+    (bottom, top) = (smaller(bottom, rows.0), larger(top, rows.1))
+    block_rows.push(rows)
   }
 
+  (left, right) = (Int(fold_lanes(lefts, smaller).ceil()), Int(fold_lanes(rights, larger).ceil()))
   extent = Extent {
-    first_row: Int(low) - 1,
-    rows: Int(high) - low + 2,
-    first_column: Int(left) - 1,
-    columns: Int(right) - left + 3,
+    first_row: Int(bottom) - 1,
+    rows: Int(top - bottom) + 2,
+    first_column: left - 1,
+    columns: right - left + 3,
   }
 
-  if extent.columns > most_columns or extent.rows > i32.max_value() { return none }
-  Tracks { spots, placing, extent, rows_above }
-}
-
-inline fn to_i32(whole: F64) -> i32 { i32(whole) }
-
-// Returns about how many times the edges cross a row.
-internal simd fn Tracks.crossings(self) -> Int {
-  var total = 0
-  for at in 1..@rows_above.size { total += (Int(@rows_above[at]) - @rows_above[at - 1]).abs() }
-  total
+  crossings = try fold_lanes(crossed, (a, b) => a + b).to_int()
+  if extent.columns > most_columns or max(extent.rows, crossings) > most_crossings { return none }
+  Tracks { spots, placing, extent, crossings, block_rows }
 }
 
 // Rounding a cut's column and slope up to a part adds less than a part in each row. That can't
@@ -96,6 +120,7 @@ internal fn Tracks.replace(edit self, take edges: List<Int>, cuts: [Cut]) {
         slope: if has_slope { in_parts(path.slope, path.divisor) } else { 0 },
         first_row: i32(row - @extent.first_row),
         end_row: i32(end - @extent.first_row),
+        next: 0,
       })
     }
   }
@@ -108,40 +133,56 @@ fn in_parts(top: Whole, bottom: Whole) -> Int {
 }
 
 // Returns the tracks that cross the rows from `first` up to `end`, with none starting sooner.
-internal fn Tracks.within(self, first: Int, end: Int) -> List<Track> {
+internal simd fn Tracks.within(self, first: Int, end: Int) -> List<Track> {
+  simd512.enable()
+  (placing, extent) = (copy @placing, copy @extent)
+  (low, high) = (F64(extent.first_row + first), F64(extent.first_row + end))
   var tracks = List<Track>()
-  (low, high) = (@extent.first_row + first, @extent.first_row + end)
-  for at in 0..@spots.size {
-    (here, next) = (@rows_above[at], @rows_above[at + 1])
-    if max(low, min(here, next)) < min(high, max(here, next)) and not @is_replaced(at) {
-      tracks.push(@along_edge(at).from_row(first))
+  tracks.reserve_exact(block * @block_rows.count(rows => rows.0 < high and low < rows.1))
+  for number, rows in @block_rows {
+    if not (rows.0 < high and low < rows.1) { continue }
+    corners = @spots.block_from(number * block)
+    var columns = zeros, offsets = zeros, slopes = zeros, firsts = zeros, ends = zeros
+    var wanted: u64 = 0, downward: u64 = 0
+    for lane in 0..block {
+      edge = placing.crossings(corners[lane], corners[lane + 1])
+      (columns[lane], offsets[lane], slopes[lane]) = (edge.column, edge.offset, edge.slope)
+      (firsts[lane], ends[lane]) = (edge.first_row, edge.first_row + edge.rows)
+      is_within = larger(low, firsts[lane]) < smaller(high, ends[lane])
+      wanted |= if is_within { u64(1) << lane } else { 0 }
+      downward |= if edge.goes_down { u64(1) << lane } else { 0 }
+    }
+
+    while wanted != 0 {
+      decreases wanted
+
+      lane = masks.first_set_bit(wanted)
+      wanted = masks.clear_first_set_bit(wanted)
+      if @is_replaced(number * block + lane) { continue }
+
+      // A clear edge has no point on it, so the change is in the column after the one it crosses.
+      track = Track {
+        column: (Int(columns[lane]) + 1 - extent.first_column) * (1 << part_bits)
+          + Int(offsets[lane]),
+        slope: Int(slopes[lane]),
+        first_row: i32(Int(firsts[lane]) - extent.first_row),
+        end_row: i32(Int(ends[lane]) - extent.first_row),
+        next: i32(tracks.size + 1 - 2 * Int((downward >> lane) & 1)),
+      }
+
+      tracks.push(track.from_row(first))
     }
   }
 
   for track in @exact {
-    if track.first_row < end and first < track.end_row { tracks.push(track.from_row(first)) }
+    if track.first_row < end and first < track.end_row {
+      tracks.push(Track { ..track.from_row(first), next: i32(tracks.size + 1) })
+    }
   }
 
   tracks
 }
 
-fn Tracks.is_replaced(self, edge: Int) -> Bool {
-  @replaced.get(@replaced.partition_point(at => at < edge)) == edge
-}
-
-// A clear edge has no point on it, so the change is in the column after the one that it crosses.
-fn Tracks.along_edge(self, at: Int) -> Track {
-  edge = @placing.crossings(@spots.padded[at], @spots.padded[at + 1])
-  first_row = Int(edge.first_row) - @extent.first_row
-  Track {
-    column: ((Int(edge.column) + 1 - @extent.first_column) << part_bits) + Int(edge.offset),
-    slope: Int(edge.slope),
-    first_row: i32(first_row),
-    end_row: i32(first_row + Int(edge.rows)),
-  }
-}
-
-fn Track.from_row(self, row: Int) -> Track {
-  skipped = max(row - @first_row, 0)
-  Track { ..self, column: @column + skipped * @slope, first_row: i32(@first_row + skipped) }
+inline fn Tracks.is_replaced(self, edge: Int) -> Bool {
+  not @replaced.is_empty() and @replaced.get(@replaced.partition_point(at => at < edge)) == edge
 }
