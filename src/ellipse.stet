@@ -111,7 +111,7 @@ internal inline fn Ellipse.reach_at(self, height: F64, bound: Bound) -> F64 {
 // as 2^53 points.
 internal fn Ellipse.band_starts(self) -> List<Int> {
   (first, end) = @rows()
-  rows_per_column = 60.0 * @half_height / @half_width / (@half_width * @half_height).cbrt()
+  rows_per_column = 80.0 * @half_height / @half_width / (@half_width * @half_height).cbrt()
   var starts: List<Int> = [first], row = first
   while row < end {
     rows = rows_per_column * @reach_at(F64(row) - @row, :estimate)

@@ -1,4 +1,5 @@
 import random { Rng }
+import ./fraction { Fraction }
 import ./grid { GridPoint }
 import /tests/surveys { random_survey }
 import ./plane { Point }
@@ -76,4 +77,16 @@ test "a table has nothing in the furthest rows and columns" {
   expect set.layout is :table(_) and set.runs_in_row(far) == []
   expect set.count_before(far) == if far < 0 { 0 } else { set.count }
   expect not set.has(GridPoint { column: far, row: each(0, far) })
+}
+
+test "a comb with hundreds of edges that start in one row is put in order" {
+  var corners = [Point(1_000, -1), Point(0, -1)].list(), rng = random.new(1)
+  for tooth in 0..200 {
+    corners.extend([Point(5 * tooth, 20 + tooth % 7), Point(15 * tooth + 7, 1, 3)])
+  }
+
+  (polygon, grid) = (Polygon(corners), Grid.square(Fraction(1), Point(1, 1, each(1, 11))))
+  set = polygon_points(polygon, grid, :half_open)
+  expect set.layout is :table(_)
+  expect_same_answers(edit rng, set, points_by_cuts(polygon, grid, :half_open))
 }

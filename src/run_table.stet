@@ -23,8 +23,8 @@ internal type RunTable {
 
 type Bits = Int where 0 <= it < 63
 
-const crossings_per_strip = 1 << 16
-const most_strips = 16
+const crossings_per_strip = 1 << 14
+const most_strips = 64
 
 // With fewer rows than this, a guide would cost more to make than it saves.
 const rows_worth_a_guide = 1_024

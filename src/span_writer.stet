@@ -8,6 +8,9 @@ import ./tracks { Track }
 // The lists of spans are made longer by at least this many at a time.
 const spans_per_growth = 256
 
+// If more tracks than this start in one row, it's quicker to leave the rest to be sorted.
+const most_insertions = 64
+
 // The first row is row `first` of the tracks, and none of them starts sooner. Each Row's `before`
 // is set to its own count, for the caller to add up.
 internal fn write_spans(
@@ -28,13 +31,18 @@ internal fn write_spans(
     decreases rows.size - at
 
     if first + at == soonest_end { soonest_end = carry_on(edit active, tracks, first + at) }
-    var link = rows[at].first
+    var link = rows[at].first, added = 0
     while link != 0 {
       decreases link
 
       track = tracks[link - 1]
-      active.insert(active.partition_point(other => other.column < track.column), track)
-      (soonest_end, link) = (min(soonest_end, track.end_row), links[link - 1])
+      if added < most_insertions {
+        active.insert(active.partition_point(other => other.column < track.column), track)
+      } else {
+        active.push(track)
+      }
+
+      (soonest_end, link, added) = (min(soonest_end, track.end_row), links[link - 1], added + 1)
     }
 
     needed = spans.size + active.size / 2 + 1 + window

@@ -42,6 +42,9 @@ internal inline fn Spans.search(
     return last_passing(first, end, at => field(@low[at]) + (field(@high[at]) << 16) <= limit)
   }
 
+  // These are seldom in the cache, so their loads are started together.
+  for line in 0..4 { @low.prefetch(first + 16 * line) }
+
   // The first halving isn't needed in a short row, but a branch to skip it couldn't be predicted.
   var found = first, size = end - first
   loop {
