@@ -34,6 +34,19 @@ pub fn floor_sum(
       == wanted
     decreases divisor.value()
 
+    if is_within(count, 31)
+        and is_within(slope, 31)
+        and is_within(offset, 62)
+        and is_within(divisor, 31) {
+      short = short_floor_sum(
+        count.expect_int(),
+        slope.expect_int(),
+        offset.expect_int(),
+        divisor.expect_int(),
+      )
+      return total.add(Whole(short))
+    }
+
     // The whole parts of the slope and the offset make a staircase, whose area has a formula.
     rise = slope.floor_div(divisor)
     base = offset.floor_div(divisor)
@@ -56,6 +69,35 @@ pub fn floor_sum(
     if top.compare(divisor) < 0 { return total }
     count = top.floor_div(divisor)
     offset = top.sub(count.mul(divisor))
+    swap(edit slope, edit divisor)
+  }
+}
+
+inline fn is_within(n: Whole, bits: Int) -> Bool {
+  n is :small(small) and -(i128(1) << bits) < small < i128(1) << bits
+}
+
+// The same steps in machine integers, for numbers that are small enough not to overflow.
+fn short_floor_sum(take count: Int, take slope: Int, take offset: Int, take divisor: Int) -> i128 {
+  require count >= 0, divisor > 0
+  claim result == plain_sum(old count, old slope, old offset, old divisor)
+
+  spec wanted = plain_sum(count, slope, offset, divisor)
+  var total: i128 = 0
+  loop {
+    invariant count >= 0 and divisor > 0
+    invariant total + plain_sum(count, slope, offset, divisor) == wanted
+    decreases divisor
+
+    (rise, base) = (slope.floor_div(divisor), offset.floor_div(divisor))
+    (slope, offset) = (slope - rise * divisor, offset - base * divisor)
+    total += i128(rise) * (count * (count - 1)).floor_div(2) + i128(base) * count
+    proof staircase_comes_off(count, slope, offset, divisor, rise, base)
+
+    top = slope * count + offset
+    proof same_from_the_side(count, slope, offset, divisor)
+    if top < divisor { return total }
+    (count, offset) = (top / divisor, top % divisor)
     swap(edit slope, edit divisor)
   }
 }

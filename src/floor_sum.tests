@@ -1,3 +1,5 @@
+import arrays
+
 test "a floor sum is the sum of its terms" (count: u8, slope: Int, offset: Int, divisor: Int) {
   positive = i128(divisor).abs() + 1
   var total: i128 = 0
@@ -11,4 +13,14 @@ test "a sum with 10^36 terms is exact" {
   q = p.mul(Whole(618_033_988_749_894_848)).add(Whole(7_777_777_777_777_777_777))
   expect p.gcd(q) == Whole(1)
   expect floor_sum(p, q, Whole(0), p).mul(Whole(2)) == p.sub(Whole(1)).mul(q.sub(Whole(1)))
+}
+
+test "it doesn't overflow on either side of the limits of machine integers" {
+  (count, divisor) = (each((1 << 31) - 1, 1 << 31), each(1, (1 << 31) - 1, 1 << 31))
+  (slope, offset) = (each(1 - (1 << 31), (1 << 31) - 2), each(1 - (1 << 62), (1 << 62) - 1))
+
+  // Scaling the line up changes no term, but takes the sum through the arithmetic of any size.
+  [a, b, d] = arrays.map([slope, offset, divisor], n => Whole(i128(n) << 64))
+  expect floor_sum(Whole(count), Whole(slope), Whole(offset), Whole(divisor))
+    == floor_sum(Whole(count), a, b, d)
 }

@@ -74,7 +74,7 @@ internal fn Polygon.size(self) -> Int { @spots?.size else @vertices.size }
 // The position goes on around the polygon, in either direction.
 internal fn Polygon.vertex(self, position: Int) -> Vertex {
   at = position.floor_mod(@size())
-  if @vertices.is_empty() and @spots is some(spots) { return spots.padded[at].point().vertex() }
+  if @vertices.is_empty() and @spots is some(spots) { return spots.padded[at].vertex() }
 
   @vertices[at]
 }

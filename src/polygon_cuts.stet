@@ -17,11 +17,9 @@ data Rounded { floor: Whole, ceiling: Whole }
 fn Rounded.new(numerator: Whole, denominator: Whole) -> Rounded fails Overflow {
   require denominator.sign() > 0
 
-  rounded = Rounded {
-    floor: numerator.floor_div(denominator),
-    ceiling: numerator.ceil_div(denominator),
-  }
-
+  floor = numerator.floor_div(denominator)
+  is_whole = floor.mul(denominator) == numerator
+  rounded = Rounded { ceiling: floor.add(Whole(Int(not is_whole))), floor }
   check_reach(rounded.ceiling, rounded.floor)
   rounded
 }

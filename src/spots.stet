@@ -4,6 +4,7 @@ import ./fraction { billion }
 import ./frame { rounding }
 import ./lanes { block }
 import ./plane { Point, Vertex }
+import ./whole { Whole }
 
 // The range keeps the difference of two within an Int.
 internal type Billionths = Int where -(1 << 62) < it < 1 << 62
@@ -92,4 +93,19 @@ internal inline fn Spots.block_from(self, first: Int) -> [Spot] {
 // The first corner stays first.
 internal fn Spots.reverse(edit self) { @padded[1..@size].reverse() }
 
-internal fn Spot.point(self) -> Point { Point(@x, @y, billion) }
+// Returns the same place, with the least scale that it can have.
+internal fn Spot.vertex(self) -> Vertex {
+  if @x % billion == 0 and @y % billion == 0 {
+    return Vertex { x: Whole(@x / billion), y: Whole(@y / billion), scale: Whole(1) }
+  }
+
+  twos = min((@x | @y).trailing_zeros(), 9)
+  var x: Int = @x >> twos, y: Int = @y >> twos, scale = billion >> twos
+  while x % 5 == 0 and y % 5 == 0 and scale % 5 == 0 {
+    decreases scale
+
+    (x, y, scale) = (x / 5, y / 5, scale / 5)
+  }
+
+  Vertex { x: Whole(x), y: Whole(y), scale: Whole(scale) }
+}

@@ -5,7 +5,7 @@ import big
 
 // Make these with the functions below. They use `large` only for what doesn't fit in `small`, which
 // is what lets `==` compare values.
-pub type Whole = small(i128) | large(big.Integer)
+pub type Whole = small(i128) | large(Box<big.Integer>)
 
 Whole is Shown {
   fn text(self) -> Text { @to_big().decimal() }
@@ -14,7 +14,7 @@ Whole is Shown {
 pub spec fn Whole.value(self) -> Int {
   match self {
     :small(n) => n
-    :large(n) => n.value()
+    :large(n) => n.value.value()
   }
 }
 
@@ -27,7 +27,7 @@ pub inline fn Whole.new(n: i128) -> Whole {
 pub fn Whole.from_big(take n: big.Integer) -> Whole {
   claim result.value() == (old n).value()
 
-  if n.to_i128() is some(small) { :small(small) } else { :large(n) }
+  if n.to_i128() is some(small) { :small(small) } else { :large(Box.of(n)) }
 }
 
 pub fn Whole.to_big(self) -> big.Integer {
@@ -35,7 +35,7 @@ pub fn Whole.to_big(self) -> big.Integer {
 
   match self {
     :small(n) => big.Integer.from_i128(n)
-    :large(n) => n
+    :large(n) => n.value
   }
 }
 
