@@ -20,7 +20,7 @@ internal data EdgeSums {
 }
 
 // The polygon's inside is on the left of each edge, or on its right if the grid is mirrored.
-internal simd fn EdgeSums.of(spots: Spots, take placing: Placing, is_mirrored: Bool) -> EdgeSums {
+internal simd fn EdgeSums.of(spots: Spots, placing: Placing, is_mirrored: Bool) -> EdgeSums {
   simd512.enable()
   turn = if is_mirrored { -1.0 } else { 1.0 }
   var sums = EdgeSums {}

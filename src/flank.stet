@@ -7,10 +7,9 @@
 
 import ./chords { Chords, Ramp }
 import ./ellipse { Ellipse }
-import ./floor_sum { floor_sum }
+import ./floor_sum { short_floor_sum }
 import ./frame { rounding }
 import ./grid { GridPoint }
-import ./whole { Whole }
 
 // `base` adds up each row's last column that's on or behind the base line, and `chords` has the
 // points beyond it. The base line is inside the disk, and well to one side of its middle.
@@ -69,8 +68,8 @@ internal fn Flank.right(ellipse: Ellipse, first: Int, end: Int) -> Flank? {
     square_error: ellipse.error * radius * radius,
   }
 
-  behind = floor_sum(Whole(rows), Whole(along.column), Whole(Int(base_line)), Whole(along.row))
-  Flank { base: rows * Int(start) + behind.expect_int(), chords }
+  behind = short_floor_sum(rows, along.column, Int(base_line), along.row)
+  Flank { base: rows * Int(start) + Int(behind), chords }
 }
 
 // The same for the left side, whose `base` adds up negated columns.

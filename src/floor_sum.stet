@@ -34,17 +34,11 @@ pub fn floor_sum(
       == wanted
     decreases divisor.value()
 
-    if is_within(count, 31)
-        and is_within(slope, 31)
-        and is_within(offset, 62)
-        and is_within(divisor, 31) {
-      short = short_floor_sum(
-        count.expect_int(),
-        slope.expect_int(),
-        offset.expect_int(),
-        divisor.expect_int(),
-      )
-      return total.add(Whole(short))
+    if within(count, 1 << 31) is some(terms)
+        and within(slope, 1 << 31) is some(step)
+        and within(offset, 1 << 62) is some(start)
+        and within(divisor, 1 << 31) is some(unit) {
+      return total.add(Whole(short_floor_sum(terms, step, start, unit)))
     }
 
     // The whole parts of the slope and the offset make a staircase, whose area has a formula.
@@ -73,12 +67,20 @@ pub fn floor_sum(
   }
 }
 
-inline fn is_within(n: Whole, bits: Int) -> Bool {
-  n is :small(small) and -(i128(1) << bits) < small < i128(1) << bits
+inline fn within(n: Whole, limit: Int) -> Int? {
+  claim if result is some(short) { short == n.value() }
+
+  if n is :small(small) and -i128(limit) < small < limit { Int(small) } else { none }
 }
 
-// The same steps in machine integers, for numbers that are small enough not to overflow.
-fn short_floor_sum(take count: Int, take slope: Int, take offset: Int, take divisor: Int) -> i128 {
+// The same steps in machine integers. The count times the divisor has to be less than 2^62, and so
+// do the count's square, the slope and the offset, in either direction.
+pub fn short_floor_sum(
+  take count: Int,
+  take slope: Int,
+  take offset: Int,
+  take divisor: Int,
+) -> i128 {
   require count >= 0, divisor > 0
   claim result == plain_sum(old count, old slope, old offset, old divisor)
 

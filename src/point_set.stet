@@ -3,7 +3,7 @@
 import ./cut_set { CutSet }
 import ./grid { GridPoint }
 import ./listing { Points, Runs }
-import ./run { Run, are_apart, is_at }
+import ./run { Run }
 import ./run_table { RunTable }
 
 // The runs are either written down, or worked out as they're asked for.
@@ -11,6 +11,7 @@ internal type Layout = table(RunTable) | cuts(Box<CutSet>)
 
 // A set of grid points. Row order is by rising row, and by rising column within a row.
 pub type PointSet { internal readonly layout: Layout, pub readonly count: Int }
+  claim if @layout is :cuts(cuts) { @count == cuts.count }
 
 internal fn PointSet.of_table(take table: RunTable) -> PointSet {
   PointSet { count: table.count(), layout: :table(table) }
@@ -22,6 +23,8 @@ internal fn PointSet.of_cuts(take cuts: CutSet) -> PointSet {
 
 // Returns the points of one row, from its lowest column to its highest. No two runs touch.
 pub fn PointSet.runs_in_row(self, row: Int) -> List<Run> {
+  claim every run in result { run.row == row }
+
   match @layout {
     :table(table) => table.runs_in_row(row)
     :cuts(cuts) => cuts.runs_in_row(row)
@@ -44,6 +47,8 @@ pub fn PointSet.has(self, point: GridPoint) -> Bool {
 // Returns the point that has this many before it in row order, so the first is at position 0.
 // Returns none unless the position is in 0..count.
 pub fn PointSet.point_at(self, position: Int) -> GridPoint? {
+  claim (result is not none) == (0 <= position < @count)
+
   if not (0 <= position < @count) { return none }
   match @layout {
     :table(table) => table.point_at(position)

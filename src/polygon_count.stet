@@ -49,7 +49,7 @@ fn all_edges(polygon: Polygon) -> List<Int> { List.filled_by(polygon.size(), at 
 // polygon's set takes no longer to make than a small one's can. A row and an exact track are each
 // as much work as several crossings.
 const work_per_edge = 2_048
-const work_per_row = 8
+const work_per_row = 4
 const work_per_exact_track = 64
 
 internal fn polygon_points(polygon: Polygon, grid: Grid, part: Part) -> PointSet fails Overflow {

@@ -85,6 +85,8 @@ internal fn RunTable.count_before(self, row: Int) -> Int {
 }
 
 internal fn RunTable.runs_in_row(self, row: Int) -> List<Run> {
+  claim every run in result { run.row == row }
+
   place = @place_of(row) else return []
   spans = @strips[place >> @strip_bits]
   first = Int(@rows[place].first)

@@ -48,7 +48,7 @@ internal type Tracks {
 }
 
 // Returns none if the polygon is too large for tracks.
-internal simd fn Tracks.of(spots: Spots, take placing: Placing) -> Tracks? {
+internal simd fn Tracks.of(spots: Spots, placing: Placing) -> Tracks? {
   simd512.enable()
   var block_rows = List<(F64, F64)>(), crossed = zeros
   var lefts = [F64.infinity(); block], rights = [-F64.infinity(); block]
