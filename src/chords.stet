@@ -1,6 +1,5 @@
 // Counts the points of a disk that are on some parallel lines of the grid, many lines at a time.
 
-import hint
 import cpu/simd512
 import ./grid { GridPoint }
 import ./lanes { larger, smaller }
@@ -106,7 +105,6 @@ internal simd fn Chords.add_to(self, edit tally: Tally) {
 }
 
 fn Chords.note_unclear(self, block: Int, unclear: u64, edit tally: Tally) {
-  hint.no_inline()
   for lane in 0..lines_at_once {
     if (unclear >> lane) & 1 == 1 { tally.unclear.push(@candidates_on(block + lane)) }
   }

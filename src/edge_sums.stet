@@ -5,7 +5,6 @@
 // divisor, a line that's just to the right has the same quotients, and so the same sum. Then no
 // grid point lies between the two, so the sum is exact, and the edge has no points on its border.
 
-import hint
 import cpu/simd512
 import ./crossings { Placing, parts }
 import ./lanes { Lanes, block, fold_lanes, larger, zeros }
@@ -99,7 +98,6 @@ inline fn add_floor_sums(
 }
 
 fn EdgeSums.note_unclear(edit self, first: Int, edges: Int, unclear: u32) {
-  hint.no_inline()
   for lane in 0..min(block, edges - first) {
     if (unclear >> lane) & 1 == 1 { @unclear.push(first + lane) }
   }

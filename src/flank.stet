@@ -90,8 +90,6 @@ fn best_steps(slope: F64, bulge: F64, rows: Int) -> (GridPoint, GridPoint) {
   var earlier = GridPoint { column: 1, row: 0 }, earlier_miss = 1.0
   var best = (step, earlier), fewest = F64.infinity()
   loop {
-    decreases 2 * rows - step.row - earlier.row
-
     miss = (F64(step.row) * slope - F64(step.column)).abs()
     lines = max(miss * F64(rows), miss * F64(rows) / 2.0 + F64(step.row) * bulge)
     if lines < fewest { (best, fewest) = ((step, earlier), lines) }

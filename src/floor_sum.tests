@@ -1,5 +1,3 @@
-import arrays
-
 test "a floor sum is the sum of its terms" (count: u8, slope: Int, offset: Int, divisor: Int) {
   positive = i128(divisor).abs() + 1
   var total: i128 = 0
@@ -20,7 +18,7 @@ test "it doesn't overflow on either side of the limits of machine integers" {
   (slope, offset) = (each(1 - (1 << 31), (1 << 31) - 2), each(1 - (1 << 62), (1 << 62) - 1))
 
   // Scaling the line up changes no term, but takes the sum through the arithmetic of any size.
-  [a, b, d] = arrays.map([slope, offset, divisor], n => Whole(i128(n) << 64))
+  (a, b, d) = (Whole(i128(slope) << 64), Whole(i128(offset) << 64), Whole(i128(divisor) << 64))
   expect floor_sum(Whole(count), Whole(slope), Whole(offset), Whole(divisor))
     == floor_sum(Whole(count), a, b, d)
 }

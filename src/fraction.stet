@@ -4,7 +4,6 @@
 // billionths, which takes no division to make and no memory beyond the Fraction's own 16 bytes.
 
 import big
-import hint
 import ./ratio { Ratio }
 import ./whole { Whole }
 
@@ -51,7 +50,6 @@ pub inline fn Fraction.new(numerator: Int, denominator: Int = 1) -> Fraction {
 fn Fraction.from_ints(numerator: Int, denominator: Int) -> Fraction {
   require denominator != 0
 
-  hint.no_inline()
   Fraction.reduced(Whole(numerator), Whole(denominator))
 }
 

@@ -1,4 +1,4 @@
-// Goes through a set in row order, one row at a time, so that it may be far larger than memory.
+// Goes through a set in row order, a little at a time, so that it may be far larger than memory.
 
 import ./grid { GridPoint }
 import ./point_set { PointSet }

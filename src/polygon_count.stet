@@ -1,4 +1,5 @@
-// Counts a polygon's points, with floats for its clear edges and exact cuts for the rest.
+// Counts a polygon's points and makes sets of them, with floats for its clear edges and exact cuts
+// for the rest.
 
 import ./crossings { Placing }
 import ./cut { Cut, count_all }
@@ -45,9 +46,9 @@ fn count_edges(polygon: Polygon, grid: Grid, edges: [Int], others: i128) -> Coun
 
 fn all_edges(polygon: Polygon) -> List<Int> { List.filled_by(polygon.size(), at => at) }
 
-// A table is only made if it takes no more work than this many crossings for each edge, so a huge
-// polygon's set takes no longer to make than a small one's can. A row and an exact track are each
-// as much work as several crossings.
+// A table is only made if it takes no more work than this many crossings for each edge, so the
+// time to make a set has a bound that doesn't depend on the polygon's size. A row and an exact
+// track are each as much work as several crossings.
 const work_per_edge = 2_048
 const work_per_row = 4
 const work_per_exact_track = 64
@@ -57,29 +58,36 @@ internal fn polygon_points(polygon: Polygon, grid: Grid, part: Part) -> PointSet
       and polygon.spots is some(spots)
       and grid.frame is some(frame)
       and Placing.of(spots, frame) is some(placing)
-      and Tracks.of(spots, placing) is some(found) {
-    var tracks = found
-    spare = work_per_edge * spots.size - tracks.crossings - work_per_row * tracks.extent.rows
-    if spare >= 0 {
-      sums = EdgeSums.of(spots, placing, grid.is_mirrored)
-      var cuts = cuts_along(polygon, grid, part, sums.unclear)
-      if tracks_needed(cuts) <= spare / work_per_exact_track {
-        count = checked_count(count_all(cuts).add(Whole(sums.total)))
-        tracks.replace(sums.unclear, cuts)
-        table = RunTable.of(tracks)
-        if table.count() != count { panic("the runs add up to the floor sums") }
-        return PointSet.of_table(table)
-      }
-
-      unclear = Set.of(sums.unclear)
-      cuts.append(
-        cuts_along(polygon, grid, part, all_edges(polygon).filter(at => not unclear.has(at)))
-      )
-      return PointSet.of_cuts(CutSet.of(cuts, none))
+      and Tracks.of(spots, placing) is some(tracks)
+      and spare_work(tracks, spots.size) is some(spare) {
+    sums = EdgeSums.of(spots, placing, grid.is_mirrored)
+    var cuts = cuts_along(polygon, grid, part, sums.unclear)
+    if tracks_needed(cuts) <= spare / work_per_exact_track {
+      return points_by_table(tracks, sums, cuts)
     }
+
+    unclear = Set.of(sums.unclear)
+    others = all_edges(polygon).filter(at => not unclear.has(at))
+    cuts.append(cuts_along(polygon, grid, part, others))
+    return PointSet.of_cuts(CutSet.of(cuts, none))
   }
 
   points_by_cuts(polygon, grid, part)
+}
+
+// Returns the work that's left for exact tracks, unless there's too much without any.
+fn spare_work(tracks: Tracks, edges: Int) -> Size? {
+  Size.of(work_per_edge * edges - tracks.crossings - work_per_row * tracks.extent.rows)
+}
+
+// The cuts are those of the unclear edges.
+fn points_by_table(take tracks: Tracks, take sums: EdgeSums, cuts: [Cut]) -> PointSet
+    fails Overflow {
+  count = checked_count(count_all(cuts).add(Whole(sums.total)))
+  tracks.replace(sums.unclear, cuts)
+  table = RunTable.of(tracks)
+  if table.count() != count { panic("the runs add up to the floor sums") }
+  PointSet.of_table(table)
 }
 
 fn points_by_cuts(polygon: Polygon, grid: Grid, part: Part) -> PointSet fails Overflow {

@@ -1,7 +1,6 @@
 // A numerator over a denominator, of any size. It's the plain form of a fraction, which the exact
 // geometry works in.
 
-import arrays
 import ./whole { Whole }
 
 // Make these with `reduced`, unless they're known to be in their lowest terms.
@@ -27,5 +26,10 @@ internal fn over_one_denominator<n>(ratios: [Ratio; n]) -> ([Whole; n], Whole) {
     common = common.mul(ratio.bottom.without_factor(common.gcd(ratio.bottom)))
   }
 
-  (arrays.map(ratios, ratio => ratio.top.mul(common.without_factor(ratio.bottom))), common)
+  var numerators = [Whole(0); n]
+  for at, ratio in ratios {
+    numerators[at] = ratio.top.mul(common.without_factor(ratio.bottom))
+  }
+
+  (numerators, common)
 }

@@ -33,7 +33,7 @@ internal fn RunTable.of(tracks: Tracks) -> RunTable {
   RunTable.in_strips(tracks, (tracks.crossings / crossings_per_strip).clamp(1, most_strips))
 }
 
-// The strips are written side by side. There are between half this many and all of them.
+// The strips are written side by side. There are at most this many, and usually over half as many.
 internal fn RunTable.in_strips(tracks: Tracks, most: Int) -> RunTable {
   extent = tracks.extent
   strip_bits = ((extent.rows - 1) / most).bit_width()

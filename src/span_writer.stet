@@ -1,6 +1,5 @@
 // Follows a polygon's tracks up through some rows, and writes down their runs.
 
-import hint
 import ./crossings { part_bits }
 import ./spans { Row, Span, Spans, span_of, window }
 import ./tracks { Track }
@@ -105,7 +104,6 @@ fn carry_on(edit active: List<Track>, tracks: [Track], row: Int) -> Int {
 // Writes rows until another track starts, the tracks are out of order or the spans are full, and
 // returns how many.
 fn write_quiet_rows(edit active: [Track], edit rows: [Row], edit spans: Spans) -> Int {
-  hint.no_inline()
   edit low = spans.low[..]
   var size = spans.size, written = 0
   last_start = low.size - window - active.size / 2 - 1
