@@ -17,7 +17,8 @@
 3. If I find a point by its position and ask for its position, I get the same one back, and the other
    way around.
 4. The runs have each of the shape's points once, in row order, and no other point.
-5. Counting a polygon takes about as long when it's huge as when it's small.
+5. Counting a polygon never visits its points or its rows, so a huge one takes only microseconds for
+   each edge.
 
 ## Other rules
 - Rows and columns are the grid's own, so row order goes down the page if `row_step` does.
