@@ -37,18 +37,18 @@ internal fn RunTable.of(tracks: Tracks) -> RunTable {
 internal fn RunTable.in_strips(tracks: Tracks, most: Int) -> RunTable {
   extent = tracks.extent
   strip_bits = ((extent.rows - 1) / most).bit_width()
-  is_wide = extent.columns > u16.max_value()
+  columns = u32(extent.columns)
   var rows = List.filled(extent.rows + 1, Row {})
   var strips = List.filled(((extent.rows - 1) >> strip_bits) + 1, Spans {})
   if strips.size == 1 {
-    strips[0] = write_spans(tracks.within(0, extent.rows), 0, edit rows[..extent.rows], is_wide)
+    strips[0] = write_spans(tracks.within(0, extent.rows), 0, edit rows[..extent.rows], columns)
   } else {
     edit filled = rows[..extent.rows]
     height = 1 << strip_bits
     parallel.each_index(strips.size, at => {
       edit strip = filled.chunk_up_to(at, height)
       first = at * height
-      strips[at] = write_spans(tracks.within(first, first + strip.size), first, edit strip, is_wide)
+      strips[at] = write_spans(tracks.within(first, first + strip.size), first, edit strip, columns)
     })
   }
 

@@ -8,6 +8,8 @@ import ./search { last_passing }
 internal type Span = u32
 
 internal inline fn span_of(column: Int, before: Int) -> Span {
+  claim keeps_16_bits(result, column, before)
+
   u32(u16.wrap(column)) | (u32.wrap(before) <<% 16)
 }
 
@@ -19,13 +21,18 @@ internal const window = 32
 
 // `low` has a window of spare spans after the first `size`. `high` has the next 16 bits of each
 // number, and is empty if the polygon is too narrow to need them.
-internal data Spans { size: Int = 0, low: List<Span> = [], high: List<Span> = [] }
+internal data Spans { size: Size = 0, low: List<Span> = [], high: List<Span> = [] }
+  where size <= low.size
 
 internal inline fn Spans.column(self, at: Int) -> Int {
+  claim result == @mark(at).column
+
   column_of(@low[at]) + if @high.is_empty() { 0 } else { column_of(@high[at]) << 16 }
 }
 
 internal inline fn Spans.before(self, at: Int) -> Int {
+  claim result == @mark(at).before
+
   before_of(@low[at]) + if @high.is_empty() { 0 } else { before_of(@high[at]) << 16 }
 }
 
@@ -63,3 +70,65 @@ internal inline fn Spans.search(
 
 // A row's runs are its spans from `first` up to `end`. `before` counts the points in earlier rows.
 internal data Row { before: Int = 0, first: u32 = 0, end: u32 = 0 }
+
+// A span's two numbers in full.
+internal spec data Mark { column: Int, before: Int }
+
+internal spec fn keeps_16_bits(span: Span, column: Int, before: Int) -> Bool {
+  Int(span) % 0x1_0000 == column.floor_mod(0x1_0000)
+    and Int(span) / 0x1_0000 == before.floor_mod(0x1_0000)
+}
+
+internal spec fn Spans.mark(self, at: Int) -> Mark {
+  (low, high) = (Int(@low.get(at) else 0), Int(@high.get(at) else 0))
+  Mark {
+    column: low % 0x1_0000 + high % 0x1_0000 * 0x1_0000,
+    before: low / 0x1_0000 + high / 0x1_0000 * 0x1_0000,
+  }
+}
+
+internal spec fn Spans.marks(self) -> [Mark] {
+  claim result.size == @size
+  claim every at in 0..@size { result[at] == @mark(at) }
+
+  range_list(0, @size).map(at => @mark(at))
+}
+
+// The marks are one row's. Each of its runs has a point, and they go from left to right, with a gap
+// between any two.
+internal spec fn is_row(marks: [Mark]) -> Bool {
+  marks.size > 0
+    and marks[0].before == 0
+    and (every later in 0..marks.size {
+      every earlier in 0..later { marks[earlier].before < marks[later].before }
+    })
+    and every later in 0..marks.size - 1 {
+      every earlier in 0..later { end_of(marks, earlier) < marks[later].column }
+    }
+}
+
+// The column after a run's last.
+internal spec fn end_of(marks: [Mark], at: Int) -> Int {
+  require 0 <= at < marks.size - 1
+
+  marks[at].column + marks[at + 1].before - marks[at].before
+}
+
+internal spec fn has_row(marks: [Mark], first: Int, end: Int) -> Bool {
+  0 <= first <= end < marks.size and is_row(marks[first..end + 1])
+}
+
+// The marks are just those of the rows, one after another, and each `before` is the row's own
+// count.
+internal spec fn are_written(rows: [Row], marks: [Mark]) -> Bool {
+  marks.size == start_of(rows, rows.size) and every at, row in rows {
+    row.first == start_of(rows, at)
+      and has_row(marks, row.first, row.end)
+      and row.before == marks[row.end].before
+  }
+}
+
+// Where the spans of the rows before this one end.
+internal spec fn start_of(rows: [Row], at: Int) -> Int {
+  if rows.get(at - 1) is some(row) { row.end + 1 } else { 0 }
+}
