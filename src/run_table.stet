@@ -1,12 +1,14 @@
 // All of a polygon's runs, for one whose edges are short enough that listing them is about as quick
 // as indexing the edges. Every question is then a search.
 
+part proofs/run_table
+
 import parallel
 import ./grid { GridPoint }
 import ./run { Run }
 import ./search { last_passing }
 import ./span_writer { write_spans }
-import ./spans { Row, Spans, before_of, column_of }
+import ./spans { Row, Spans, are_written, before_of, column_of, has_row }
 import ./tracks { Extent, Tracks }
 
 internal type RunTable {
@@ -20,6 +22,14 @@ internal type RunTable {
   guide: List<u32>,
   guide_bits: Bits,
 }
+  claim @extent.rows > 0 and @rows.size == @extent.rows + 1 and @rows[0].before == 0
+  claim @strips.size == strip_of(@extent.rows - 1, @strip_bits) + 1 and are_alike(@strips)
+  claim every place in 0..@rows.size - 1 {
+    is_stored(@rows[..@rows.size - 1], @strips, @strip_bits, place)
+      and @rows[place + 1].before
+        == @rows[place].before + count_in(@rows, @strips, @strip_bits, place)
+  }
+  claim is_guide(@guide, @rows, @guide_bits)
 
 type Bits = Int where 0 <= it < 63
 
@@ -37,35 +47,110 @@ internal fn RunTable.of(tracks: Tracks) -> RunTable {
 internal fn RunTable.in_strips(tracks: Tracks, most: Int) -> RunTable {
   extent = tracks.extent
   strip_bits = ((extent.rows - 1) / most).bit_width()
-  columns = u32(extent.columns)
   var rows = List.filled(extent.rows + 1, Row {})
-  var strips = List.filled(((extent.rows - 1) >> strip_bits) + 1, Spans {})
+  strips = write_strips(tracks, edit rows[..extent.rows], strip_bits)
+  spec written = rows[..extent.rows]
+  count = add_up(edit rows)
+  prove every place in 0..extent.rows {
+    is_stored(rows[..extent.rows], strips, strip_bits, place)
+      and rows[place + 1].before
+        == rows[place].before + count_in(written, strips, strip_bits, place)
+      and count_in(written, strips, strip_bits, place) >= 0
+  }
+
+  guide_size = if extent.rows < rows_worth_a_guide { 1 } else { extent.rows }
+  guide_bits = max((count / guide_size).bit_width() - 1, 0)
+  RunTable { extent, guide: guide_to(rows, guide_bits), rows, strips, strip_bits, guide_bits }
+}
+
+// Leaves each row's own count in its `before`.
+fn write_strips(tracks: Tracks, edit rows: [Row], bits: Bits) -> List<Spans> {
+  require rows.size > 0
+  claim result.size == strip_of(rows.size - 1, bits) + 1 and are_alike(result)
+  claim every place, row in rows {
+    is_stored(rows, result, bits, place) and row.before == count_in(rows, result, bits, place)
+  }
+
+  columns = u32(tracks.extent.columns)
+  height = 1 << bits
+  var strips = List.filled(((rows.size - 1) >> bits) + 1, Spans {})
+  proof strips_cover(rows.size - 1, bits)
   if strips.size == 1 {
-    strips[0] = write_spans(tracks.within(0, extent.rows), 0, edit rows[..extent.rows], columns)
+    strips[0] = write_spans(tracks.within(0, rows.size), 0, edit rows, columns)
+    prove strip_rows(rows, 0, height) == rows
   } else {
-    edit filled = rows[..extent.rows]
-    height = 1 << strip_bits
     parallel.each_index(strips.size, at => {
-      edit strip = filled.chunk_up_to(at, height)
+      invariant every done in 0..at {
+        are_written(strip_rows(rows, done, height), strips[done].marks())
+          and strips[done].high.is_empty() == (columns <= 0xffff)
+      }
+
+      spec earlier = rows
+      edit strip = rows.chunk_up_to(at, height)
       first = at * height
       strips[at] = write_spans(tracks.within(first, first + strip.size), first, edit strip, columns)
     })
   }
 
-  var count = 0
-  for edit row in rows { count += replace(edit row.before, count) }
-
-  guide_size = if extent.rows < rows_worth_a_guide { 1 } else { extent.rows }
-  guide_bits = max((count / guide_size).bit_width() - 1, 0)
-  var guide = List<u32>(), row = 0
-  guide.reserve_exact((count >> guide_bits) + 2)
-  for position in 0..count by 1 << guide_bits {
-    while rows[row + 1].before <= position { row += 1 }
-    guide.push(u32(row))
+  prove every place, row in rows {
+    is_stored(rows, strips, bits, place) and row.before == count_in(rows, strips, bits, place)
+  } by {
+    written_row_is_stored(rows, strips, bits, place)
   }
 
-  guide.push(u32(extent.rows - 1))
-  RunTable { extent, rows, strips, strip_bits, guide, guide_bits }
+  strips
+}
+
+// Changes each row's own count to that of the rows before it, and returns the count of them all.
+fn add_up(edit rows: [Row]) -> Int {
+  claim if rows.size > 0 { rows[0].before == 0 }
+  claim every at in 1..rows.size {
+    rows[at].before == rows[at - 1].before + (old rows)[at - 1].before
+  }
+
+  claim every at, row in rows {
+    row.first == (old rows)[at].first and row.end == (old rows)[at].end
+  }
+
+  var count = 0
+  for edit row in rows { count += replace(edit row.before, count) }
+  count
+}
+
+// The last of the rows is the empty one.
+fn guide_to(rows: [Row], bits: Bits) -> List<u32> {
+  require rows.size >= 2
+  proved require rows[0].before == 0
+  claim is_guide(result, rows, bits)
+
+  count = rows[rows.size - 1].before
+  step = 1 << bits
+  var guide = List<u32>(), row = 0
+  guide.reserve_exact((count >> bits) + 2)
+  var position = 0
+  while position < count {
+    invariant position == guide.size * step
+      and 0 <= row < rows.size - 1
+      and rows[row].before <= position
+    invariant every entry, place in guide { has_position(rows, place, entry * step) }
+    decreases count - position
+
+    while rows[row + 1].before <= position {
+      invariant 0 <= row < rows.size - 1 and rows[row].before <= position
+
+      row += 1
+    }
+
+    guide.push(u32(row))
+    position += step
+  }
+
+  guide.push(u32(rows.size - 2))
+  prove every wanted in 0..count { is_guided(guide, rows, bits, wanted) } by {
+    strips_cover(wanted, bits)
+  }
+
+  guide
 }
 
 internal fn RunTable.count(self) -> Int { @rows[@extent.rows].before }
