@@ -4,7 +4,7 @@ import ./cut { Cut }
 import ./cut_index { CutIndex }
 import ./disk { ClosedDisk }
 import ./grid { GridPoint }
-import ./run { Run, Step, are_apart, column_at, is_at, offset_of, runs_from_steps }
+import ./run { Run, Step, are_apart, column_at, has_column, is_at, offset_of, runs_from_steps }
 import ./search { bisect }
 import ./terms { Overflow, checked_count }
 import ./whole { Whole }
@@ -58,8 +58,7 @@ fn CutSet.point_in_row(self, row: Int, position: Int) -> GridPoint? {
 
 internal fn CutSet.position_of(self, point: GridPoint) -> Int? {
   claim if result is some(position) { @is_at_position(point, position) }
-  claim (result is not none)
-    == any run in @runs_in_row(point.row) { run.first_column <= point.column <= run.last_column }
+  claim (result is not none) == has_column(@runs_in_row(point.row), point.column)
 
   offset = try offset_of(@runs_in_row(point.row), point.column)
   @count_before(point.row) + offset
@@ -77,11 +76,4 @@ fn CutSet.rows(self) -> (Int, Int) {
 
 spec fn CutSet.is_at_position(self, point: GridPoint, position: Int) -> Bool {
   is_at(@runs_in_row(point.row), point.column, position - @count_before(point.row))
-}
-
-// A point that was found by its position is in the set, and has that position.
-pub proof fn position_comes_back(set: CutSet, position: Int) {
-  claim if set.point_at(position) returns some(point) and set.position_of(point) returns found {
-    found == position
-  }
 }

@@ -3,7 +3,7 @@
 import ./cut_set { CutSet }
 import ./grid { GridPoint }
 import ./listing { Points, Runs }
-import ./run { Run }
+import ./run { Run, are_apart, has_column, is_at }
 import ./run_table { RunTable }
 
 // The runs are either written down, or worked out as they're asked for.
@@ -11,7 +11,10 @@ internal type Layout = table(RunTable) | cuts(Box<CutSet>)
 
 // A set of grid points. Row order is by rising row, and by rising column within a row.
 pub type PointSet { internal readonly layout: Layout, pub readonly count: Int }
-  claim if @layout is :cuts(cuts) { @count == cuts.count }
+  claim match @layout {
+    :table(table) => @count == table.count()
+    :cuts(cuts) => @count == cuts.count
+  }
 
 internal fn PointSet.of_table(take table: RunTable) -> PointSet {
   PointSet { count: table.count(), layout: :table(table) }
@@ -23,6 +26,7 @@ internal fn PointSet.of_cuts(take cuts: CutSet) -> PointSet {
 
 // Returns the points of one row, from its lowest column to its highest. No two runs touch.
 pub fn PointSet.runs_in_row(self, row: Int) -> List<Run> {
+  claim are_apart(result)
   claim every run in result { run.row == row }
 
   match @layout {
@@ -38,6 +42,8 @@ pub inline fn PointSet.runs(self) -> Runs { Runs(self) }
 pub fn PointSet.iter(self) -> Points { Points(self) }
 
 pub fn PointSet.has(self, point: GridPoint) -> Bool {
+  claim result == has_column(@runs_in_row(point.row), point.column)
+
   match @layout {
     :table(table) => table.position_of(point) is not none
     :cuts(cuts) => cuts.has(point)
@@ -48,6 +54,7 @@ pub fn PointSet.has(self, point: GridPoint) -> Bool {
 // Returns none unless the position is in 0..count.
 pub fn PointSet.point_at(self, position: Int) -> GridPoint? {
   claim (result is not none) == (0 <= position < @count)
+  claim if result is some(point) { @is_at_position(point, position) }
 
   if not (0 <= position < @count) { return none }
   match @layout {
@@ -58,6 +65,9 @@ pub fn PointSet.point_at(self, position: Int) -> GridPoint? {
 
 // Returns how many points come before this one in row order, or none if it isn't in the set.
 pub fn PointSet.position_of(self, point: GridPoint) -> Int? {
+  claim (result is not none) == has_column(@runs_in_row(point.row), point.column)
+  claim if result is some(position) { @is_at_position(point, position) }
+
   match @layout {
     :table(table) => table.position_of(point)
     :cuts(cuts) => cuts.position_of(point)
@@ -69,5 +79,17 @@ pub fn PointSet.count_before(self, row: Int) -> Int {
   match @layout {
     :table(table) => table.count_before(row)
     :cuts(cuts) => cuts.count_before(row)
+  }
+}
+
+// The point is in one of its row's runs, and the position counts the rows and the points before it.
+internal spec fn PointSet.is_at_position(self, point: GridPoint, position: Int) -> Bool {
+  is_at(@runs_in_row(point.row), point.column, position - @count_before(point.row))
+}
+
+// A point that was found by its position is in the set, and has that position.
+pub proof fn position_comes_back(set: PointSet, position: Int) {
+  claim if set.point_at(position) returns some(point) and set.position_of(point) returns found {
+    found == position
   }
 }

@@ -63,7 +63,7 @@ internal fn column_at(runs: [Run], offset: Int) -> Int? {
 
 // Returns how many of the runs' points come before a column, if it's one of theirs.
 internal fn offset_of(runs: [Run], column: Int) -> Int? {
-  claim (result is not none) == any run in runs { run.first_column <= column <= run.last_column }
+  claim (result is not none) == has_column(runs, column)
   claim if result is some(offset) { is_at(runs, column, offset) }
 
   var before = 0
@@ -80,6 +80,10 @@ internal spec fn are_apart(runs: [Run]) -> Bool {
   every later in 0..runs.size {
     every earlier in 0..later { runs[earlier].last_column + 1 < runs[later].first_column }
   }
+}
+
+internal spec fn has_column(runs: [Run], column: Int) -> Bool {
+  any run in runs { run.first_column <= column <= run.last_column }
 }
 
 internal spec fn points_in(runs: [Run]) -> Int {

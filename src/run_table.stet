@@ -5,10 +5,10 @@ part proofs/run_table
 
 import parallel
 import ./grid { GridPoint }
-import ./run { Run }
+import ./run { Run, are_apart, points_in }
 import ./search { last_passing }
 import ./span_writer { write_spans }
-import ./spans { Row, Spans, are_written, before_of, column_of, has_row }
+import ./spans { Mark, Row, Spans, are_written, end_of, has_row, is_row }
 import ./tracks { Extent, Tracks }
 
 internal type RunTable {
@@ -82,7 +82,7 @@ fn write_strips(tracks: Tracks, edit rows: [Row], bits: Bits) -> List<Spans> {
     parallel.each_index(strips.size, at => {
       invariant every done in 0..at {
         are_written(strip_rows(rows, done, height), strips[done].marks())
-          and strips[done].high.is_empty() == (columns <= 0xffff)
+          and strips[done].has_bits_for(columns)
       }
 
       spec earlier = rows
@@ -165,17 +165,26 @@ inline fn RunTable.place_of(self, row: Int) -> Int? {
 }
 
 internal fn RunTable.count_before(self, row: Int) -> Int {
+  claim never panics
+  claim result == @points_before(row)
+
   if @place_of(row) is some(at) { return @rows[at].before }
   if row < @extent.first_row { 0 } else { @count() }
 }
 
 internal fn RunTable.runs_in_row(self, row: Int) -> List<Run> {
+  claim never panics
+  claim @are_runs_of(result, row)
+  claim every at in 0..=result.size { points_in(result[..at]) == @marks_in(row)[at].before }
+  claim points_in(result) == @points_before(row + 1) - @points_before(row)
+  claim are_apart(result)
   claim every run in result { run.row == row }
 
   place = @place_of(row) else return []
+  proof row_is_stored(self, place)
   spans = @strips[place >> @strip_bits]
   first = Int(@rows[place].first)
-  List.filled_by(@rows[place].end - first, number => {
+  runs = List.filled_by(@rows[place].end - first, number => {
     at = first + number
     Run.of_size(
       row,
@@ -183,10 +192,21 @@ internal fn RunTable.runs_in_row(self, row: Int) -> List<Run> {
       spans.before(at + 1) - spans.before(at),
     )
   })
+
+  prove @are_runs_of(runs, row)
+  prove every at in 0..=runs.size { points_in(runs[..at]) == @marks_in(row)[at].before }
+  runs
 }
 
 // The position has to be in 0..count.
 internal simd fn RunTable.point_at(self, position: Int) -> GridPoint {
+  proved require 0 <= position < @count()
+  claim @is_at_position(result, position)
+
+  proof strips_cover(position, @guide_bits)
+  proof counts_rise(self)
+  prove is_guided(@guide, @rows, @guide_bits, position)
+
   // Most positions are in rows that are at least as long as the guide's steps.
   entry = position >> @guide_bits
   var place = Int(@guide[entry])
@@ -195,10 +215,18 @@ internal simd fn RunTable.point_at(self, position: Int) -> GridPoint {
     place = last_passing(place, Int(@guide[entry + 1]) + 1, at => @rows[at].before <= position)
   }
 
+  prove has_position(@rows, place, position)
+  proof row_is_stored(self, place)
   row = @rows[place]
   spans = @strips[place >> @strip_bits]
   offset = position - row.before
-  at = spans.search(row.first, row.end, offset, before_of)
+  at = spans.search(row.first, row.end, offset, :before)
+  prove is_in_run(
+    @marks_in(@extent.first_row + place),
+    at - row.first,
+    spans.mark(at).column + offset - spans.mark(at).before,
+    offset,
+  )
   GridPoint {
     column: @extent.first_column + spans.column(at) + offset - spans.before(at),
     row: @extent.first_row + place,
@@ -206,13 +234,64 @@ internal simd fn RunTable.point_at(self, position: Int) -> GridPoint {
 }
 
 internal simd fn RunTable.position_of(self, point: GridPoint) -> Int? {
+  claim if result is some(position) { @is_at_position(point, position) }
+  claim if result is none { not @is_in_a_run(point) }
+
   place = try @place_of(point.row)
+  proof row_is_stored(self, place)
+  spec marks = @marks_in(point.row)
   row = @rows[place]
   spans = @strips[place >> @strip_bits]
   column = try point.column.checked_sub(@extent.first_column)
   if row.first == row.end or column < spans.column(row.first) { return none }
-  at = spans.search(row.first, row.end, column, column_of)
+  at = spans.search(row.first, row.end, column, :column)
+  spec number = at - row.first
+  prove every other in 0..marks.size - 1 {
+    if marks[other].column <= column < end_of(marks, other) { other == number }
+  }
+
   (along, before) = (column - spans.column(at), spans.before(at))
   if along >= spans.before(at + 1) - before { return none }
+  prove is_in_run(marks, number, column, before + along)
   row.before + before + along
+}
+
+// A row's marks, whose columns are counted from the extent's first.
+internal spec fn RunTable.marks_in(self, row: Int) -> [Mark] {
+  place = row - @extent.first_row
+  if not (0 <= place < @extent.rows) { return [Mark { column: 0, before: 0 }] }
+  spans = @strips.get(strip_of(place, @strip_bits)) else return []
+  stored = @rows.get(place) else return []
+  if stored.first <= stored.end < spans.size {
+    spans.marks()[stored.first..stored.end + 1]
+  } else {
+    []
+  }
+}
+
+internal spec fn RunTable.points_before(self, row: Int) -> Int {
+  @rows.get(max(min(row - @extent.first_row, @extent.rows), 0))?.before else 0
+}
+
+// The runs are the ones that the row's marks stand for.
+internal spec fn RunTable.are_runs_of(self, runs: [Run], row: Int) -> Bool {
+  marks = @marks_in(row)
+  runs.size == marks.size - 1 and every at, run in runs {
+    run.first_column == @extent.first_column + marks[at].column
+      and run.last_column == @extent.first_column + end_of(marks, at) - 1
+  }
+}
+
+internal spec fn RunTable.is_in_a_run(self, point: GridPoint) -> Bool {
+  marks = @marks_in(point.row)
+  any at in 0..marks.size - 1 {
+    marks[at].column <= point.column - @extent.first_column < end_of(marks, at)
+  }
+}
+
+internal spec fn RunTable.is_at_position(self, point: GridPoint, position: Int) -> Bool {
+  marks = @marks_in(point.row)
+  any at in 0..marks.size - 1 {
+    is_in_run(marks, at, point.column - @extent.first_column, position - @points_before(point.row))
+  }
 }

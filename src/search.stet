@@ -3,10 +3,13 @@
 // Returns the first number after `low` that passes, given that `high` does.
 internal inline fn bisect(low: i128, high: i128, passes: fn(i128) -> Bool) -> i128 {
   require low < high
+  claim low < result <= high
+  claim (result == high or passes(result)) and (result == low + 1 or not passes(result - 1))
 
   var failing = low, passing = high
   while passing - failing > 1 {
     invariant low <= failing < passing <= high
+    invariant (passing == high or passes(passing)) and (failing == low or not passes(failing))
     decreases passing - failing
 
     middle = failing + ((passing - failing) >> 1)
@@ -32,8 +35,16 @@ internal inline fn gallop(passes: fn(i128) -> Bool) -> i128 {
 // Returns the last number from `first` up to `end` that passes, given that `first` does. Here the
 // test turns false, and has to stay so. No branch depends on its answers.
 internal inline fn last_passing(first: Int, end: Int, passes: fn(Int) -> Bool) -> Int {
+  proved require first < end
+  claim first <= result < end
+  claim (result == first or passes(result)) and (result == end - 1 or not passes(result + 1))
+
   var found = first, size = end - first
   while size > 1 {
+    invariant first <= found < found + size <= end and (found == first or passes(found))
+    invariant found + size == end
+      or (size > 1 and not passes(found + size - 1))
+      or not passes(found + size)
     decreases size
 
     half = size >> 1

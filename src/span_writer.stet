@@ -23,7 +23,7 @@ internal fn write_spans(
   columns: u32,
 ) -> Spans {
   claim are_written(rows, result.marks())
-  claim if rows.size > 0 { result.high.is_empty() == (columns <= 0xffff) }
+  claim if rows.size > 0 { result.has_bits_for(columns) }
 
   is_wide = columns > u16.max_value()
   var spans = Spans {}

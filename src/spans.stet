@@ -16,6 +16,13 @@ internal inline fn span_of(column: Int, before: Int) -> Span {
 internal inline fn column_of(span: Span) -> Int { span & 0xffff }
 internal inline fn before_of(span: Span) -> Int { span >> 16 }
 
+// One of a span's two numbers.
+internal type Field = column | before
+
+inline fn Field.of(self, span: Span) -> Int {
+  if self is :column { column_of(span) } else { before_of(span) }
+}
+
 // A search ends by testing this many spans at once.
 internal const window = 32
 
@@ -38,15 +45,17 @@ internal inline fn Spans.before(self, at: Int) -> Int {
 
 // Returns the last span from `first` up to `end` whose `field` is at most `limit`, given that the
 // first one's is.
-internal inline fn Spans.search(
-  self,
-  first: Int,
-  end: Int,
-  limit: Int,
-  field: fn(Span) -> Int,
-) -> Int {
+internal inline fn Spans.search(self, first: Int, end: Int, limit: Int, field: Field) -> Int {
+  proved require 0 <= first < end <= @size, @mark(first).get(field) <= limit
+  proved require every later in first..end {
+    every earlier in first..later { @mark(earlier).get(field) <= @mark(later).get(field) }
+  }
+
+  claim first <= result < end and @mark(result).get(field) <= limit
+  claim result + 1 == end or limit < @mark(result + 1).get(field)
+
   if not @high.is_empty() {
-    return last_passing(first, end, at => field(@low[at]) + (field(@high[at]) << 16) <= limit)
+    return last_passing(first, end, at => field.of(@low[at]) + (field.of(@high[at]) << 16) <= limit)
   }
 
   // These are seldom in the cache, so their loads are started together.
@@ -55,17 +64,41 @@ internal inline fn Spans.search(
   // The first halving isn't needed in a short row, but a branch to skip it couldn't be predicted.
   var found = first, size = end - first
   loop {
+    invariant first <= found
+      and size >= 1
+      and found + size <= end
+      and @mark(found).get(field) <= limit
+    invariant every later in found + size..end { limit < @mark(later).get(field) }
     decreases size
 
     half = size >> 1
-    found += if field(@low[found + half]) <= limit { half } else { 0 }
+    found += if field.of(@low[found + half]) <= limit { half } else { 0 }
     size -= half
     if size <= window { break }
   }
 
   (near, short_limit) = (@low[found..found + window], i32(min(limit, 0xffff)))
-  passing = masks.bitmask_x32(lane => i32(field(near[lane])) <= short_limit)
-  found + (u64(passing) & ((u64(1) << size) - 1)).count_ones() - 1
+  passing = masks.bitmask_x32(lane => i32(field.of(near[lane])) <= short_limit)
+  prove every lane in 0..size {
+    has_bit(u64(passing), lane) == (@mark(found + lane).get(field) <= limit)
+  }
+
+  found + ones_at_bottom(passing, size) - 1
+}
+
+// Counts the ones in the lowest few bits, which all have to be below any zeros there.
+inline fn ones_at_bottom(mask: u32, bits: Int) -> Int {
+  proved require 0 <= bits <= 32
+  proved require every bit in 1..32 {
+    if bit < bits and has_bit(u64(mask), bit) { has_bit(u64(mask), bit - 1) }
+  }
+
+  claim 0 <= result <= bits
+  claim every bit in 0..32 {
+    if bit < bits { has_bit(u64(mask), bit) == (bit < result) }
+  } by bits
+
+  (u64(mask) & ((u64(1) << bits) - 1)).count_ones()
 }
 
 // A row's runs are its spans from `first` up to `end`. `before` counts the points in earlier rows.
@@ -74,9 +107,17 @@ internal data Row { before: Int = 0, first: u32 = 0, end: u32 = 0 }
 // A span's two numbers in full.
 internal spec data Mark { column: Int, before: Int }
 
+internal spec fn Mark.get(self, field: Field) -> Int {
+  if field is :column { @column } else { @before }
+}
+
 internal spec fn keeps_16_bits(span: Span, column: Int, before: Int) -> Bool {
   Int(span) % 0x1_0000 == column.floor_mod(0x1_0000)
     and Int(span) / 0x1_0000 == before.floor_mod(0x1_0000)
+}
+
+internal spec fn Spans.has_bits_for(self, columns: Int) -> Bool {
+  @low.size > 0 and @high.size == if columns <= 0xffff { 0 } else { @low.size }
 }
 
 internal spec fn Spans.mark(self, at: Int) -> Mark {

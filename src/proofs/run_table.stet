@@ -21,7 +21,9 @@ spec fn strip_rows(rows: [Row], strip: Int, height: Int) -> [Row] {
 
 // The strips are all narrow, or all wide.
 spec fn are_alike(strips: [Spans]) -> Bool {
-  every strip in strips { strip.high.is_empty() == strips[0].high.is_empty() }
+  every strip in strips {
+    strip.high.size == if strips[0].high.is_empty() { 0 } else { strip.low.size }
+  }
 }
 
 // The row's spans are in its strip, which has those of its rows one after another and no others.
@@ -80,4 +82,39 @@ spec fn is_guided(guide: [u32], rows: [Row], bits: Bits, position: Int) -> Bool 
     and guide[entry] < rows.size - 1
     and guide[entry + 1] < rows.size - 1
     and rows[guide[entry]].before <= position < rows[guide[entry + 1] + 1].before
+}
+
+// The column is in this one of a row's runs, and has `offset` of the row's points before it.
+spec fn is_in_run(marks: [Mark], at: Int, column: Int, offset: Int) -> Bool {
+  0 <= at < marks.size - 1
+    and marks[at].column <= column < end_of(marks, at)
+    and offset == marks[at].before + column - marks[at].column
+}
+
+proof fn row_is_stored(table: RunTable, place: Int) {
+  require 0 <= place < table.extent.rows
+
+  spec (row, marks) = (table.rows[place], table.marks_in(table.extent.first_row + place))
+  spec strip = strip_of(place, table.strip_bits)
+  claim strip == place >> table.strip_bits and 0 <= strip < table.strips.size
+  claim row.first <= row.end < table.strips[strip].size
+  claim is_row(marks) and marks.size == row.end - row.first + 1
+  claim every at in 0..marks.size { marks[at] == table.strips[strip].mark(row.first + at) }
+  claim every at in row.first..row.end + 1 { table.strips[strip].mark(at) == marks[at - row.first] }
+  claim table.rows[place + 1].before == row.before + marks[marks.size - 1].before
+
+  strips_cover(place, table.strip_bits)
+  prove is_stored(table.rows[..table.rows.size - 1], table.strips, table.strip_bits, place)
+}
+
+proof fn counts_rise(table: RunTable) {
+  claim every later in 0..table.rows.size {
+    every earlier in 0..later { table.rows[earlier].before <= table.rows[later].before }
+  }
+
+  prove every place in 0..table.extent.rows {
+    table.rows[place].before <= table.rows[place + 1].before
+  } by {
+    row_is_stored(table, place)
+  }
 }
