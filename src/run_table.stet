@@ -8,7 +8,7 @@ import ./grid { GridPoint }
 import ./run { Run, are_apart, points_in }
 import ./search { last_passing }
 import ./span_writer { write_spans }
-import ./spans { Mark, Row, Spans, are_written, end_of, has_row, is_row }
+import ./spans { Mark, Row, Spans, are_written, end_of, has_row, is_row, window }
 import ./tracks { Extent, Tracks }
 
 internal type RunTable {
@@ -82,7 +82,7 @@ fn write_strips(tracks: Tracks, edit rows: [Row], bits: Bits) -> List<Spans> {
     parallel.each_index(strips.size, at => {
       invariant every done in 0..at {
         are_written(strip_rows(rows, done, height), strips[done].marks())
-          and strips[done].has_bits_for(columns)
+          and strips[done].is_ready_for(columns)
       }
 
       spec earlier = rows
@@ -201,6 +201,7 @@ internal fn RunTable.runs_in_row(self, row: Int) -> List<Run> {
 // The position has to be in 0..count.
 internal simd fn RunTable.point_at(self, position: Int) -> GridPoint {
   proved require 0 <= position < @count()
+  claim never panics
   claim @is_at_position(result, position)
 
   proof strips_cover(position, @guide_bits)
@@ -234,6 +235,7 @@ internal simd fn RunTable.point_at(self, position: Int) -> GridPoint {
 }
 
 internal simd fn RunTable.position_of(self, point: GridPoint) -> Int? {
+  claim never panics
   claim if result is some(position) { @is_at_position(point, position) }
   claim if result is none { not @is_in_a_run(point) }
 
@@ -253,6 +255,13 @@ internal simd fn RunTable.position_of(self, point: GridPoint) -> Int? {
   (along, before) = (column - spans.column(at), spans.before(at))
   if along >= spans.before(at + 1) - before { return none }
   prove is_in_run(marks, number, column, before + along)
+  proof counts_rise(self)
+  prove 0
+    <= row.before
+    <= row.before + before
+    <= row.before + before + along
+    < @rows[place + 1].before
+    <= Int.max_value()
   row.before + before + along
 }
 

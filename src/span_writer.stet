@@ -23,7 +23,7 @@ internal fn write_spans(
   columns: u32,
 ) -> Spans {
   claim are_written(rows, result.marks())
-  claim if rows.size > 0 { result.has_bits_for(columns) }
+  claim if rows.size > 0 { result.is_ready_for(columns) }
 
   is_wide = columns > u16.max_value()
   var spans = Spans {}
@@ -37,7 +37,7 @@ internal fn write_spans(
   while at < rows.size {
     invariant 0 <= at <= rows.size and are_written(rows[..at], spans.marks())
     invariant spans.high.size == if is_wide { spans.low.size } else { 0 }
-    invariant if at > 0 { spans.low.size > 0 }
+    invariant if at > 0 { spans.size + window <= spans.low.size }
     decreases rows.size - at
 
     spec (done, marks) = (rows[..at], spans.marks())
@@ -135,8 +135,10 @@ fn write_quiet_rows(
 ) -> Int {
   require 0 <= first <= rows.size
   proved require columns <= 0xffff, spans.high.is_empty()
+  proved require spans.size + active.size / 2 + 1 + window <= spans.low.size
   proved require if 0 <= first <= rows.size { are_written(rows[..first], spans.marks()) }
   claim 0 <= result <= rows.size - first and are_written(rows[..first + result], spans.marks())
+  claim spans.size + window <= spans.low.size and if result == 0 { spans.size == old spans.size }
   claim spans.high.is_empty() and spans.low.size == old spans.low.size
 
   edit low = spans.low[..]
@@ -145,6 +147,7 @@ fn write_quiet_rows(
   spec var marks = spans.marks()
   while at < rows.size {
     invariant first <= at <= rows.size and size == marks.size <= low.size
+    invariant size <= last_start and if at == first { size == (old spans).size }
     invariant are_written(rows[..at], marks) and are_narrow(low, marks)
 
     spec (done, crossed) = (rows[..at], columns_of(active))
@@ -172,6 +175,7 @@ fn write_quiet_rows(
 fn write_any_row(edit active: [Track], edit spans: Spans, columns: u32) -> Row {
   proved require columns <= 0xffff or not spans.high.is_empty()
   claim is_next_row((old spans).marks(), result, spans.marks())
+  claim spans.size <= old spans.size + active.size / 2 + 1
   claim spans.low.size == old spans.low.size and spans.high.size == old spans.high.size
 
   if not active.is_sorted_by(track => track.column) { active.sort_by(track => track.column) }

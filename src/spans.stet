@@ -116,8 +116,8 @@ internal spec fn keeps_16_bits(span: Span, column: Int, before: Int) -> Bool {
     and Int(span) / 0x1_0000 == before.floor_mod(0x1_0000)
 }
 
-internal spec fn Spans.has_bits_for(self, columns: Int) -> Bool {
-  @low.size > 0 and @high.size == if columns <= 0xffff { 0 } else { @low.size }
+internal spec fn Spans.is_ready_for(self, columns: Int) -> Bool {
+  @size + window <= @low.size and @high.size == if columns <= 0xffff { 0 } else { @low.size }
 }
 
 internal spec fn Spans.mark(self, at: Int) -> Mark {

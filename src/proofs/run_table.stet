@@ -19,10 +19,11 @@ spec fn strip_rows(rows: [Row], strip: Int, height: Int) -> [Row] {
   rows[first..(first + height).clamp(first, rows.size)]
 }
 
-// The strips are all narrow, or all wide.
+// The strips are all narrow or all wide, and each has its spare spans.
 spec fn are_alike(strips: [Spans]) -> Bool {
   every strip in strips {
-    strip.high.size == if strips[0].high.is_empty() { 0 } else { strip.low.size }
+    strip.size + window <= strip.low.size
+      and strip.high.size == if strips[0].high.is_empty() { 0 } else { strip.low.size }
   }
 }
 

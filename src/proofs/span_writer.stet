@@ -17,6 +17,7 @@ spec data Progress { marks: List<Mark>, points: Int, run_end: Int }
 // The runs between the first few pairs of columns. A pair that touches the last run adds to it.
 spec fn progress(columns: [Int], pairs: Int) -> Progress {
   decreases pairs
+  claim result.marks.size <= max(pairs, 0)
 
   if not (0 < 2 * pairs <= columns.size) { return Progress { marks: [], points: 0, run_end: -1 } }
   done = progress(columns, pairs - 1)
