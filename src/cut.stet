@@ -72,6 +72,10 @@ internal data Cut { path: Path, first_row: Int, last_row: Int, weight: Int }
 // Returns the cut's share of the number of points in its rows from this one on. In each row the
 // weights add up to 0, so the count is the columns where runs end less those where they start.
 internal fn Cut.count_from(self, row: Int) -> Whole {
+  require row <= @last_row
+  claim result.value() == @share_of(row, @last_row + 1)
+
+  proof share_is_a_sum(self, row, @last_row + 1)
   @path.sum(row, @last_row).mul(Whole(-@weight))
 }
 
@@ -89,6 +93,8 @@ internal fn add_span(edit cuts: List<Cut>, row: Whole, first: Whole, last: Whole
 }
 
 internal fn count_all(cuts: [Cut]) -> Whole {
+  claim result.value() == total_of(cuts)
+
   var total = Whole(0)
   for cut in cuts { total = total.add(cut.count_from(cut.first_row)) }
   total
@@ -102,4 +108,99 @@ internal spec fn Path.exact_column(self, row: Int) -> Int {
 internal spec fn rightward(line: Line, column: Int, row: Int) -> Int {
   leftward = line.a.value() * column + line.b.value() * row + line.c.value()
   if line.a.value() > 0 { leftward } else { -leftward }
+}
+
+// The cut's share of the number of points in the rows from `first` up to `end`, which are its own.
+internal spec fn Cut.share_of(self, first: Int, end: Int) -> Int {
+  decreases end - first
+
+  if end <= first {
+    0
+  } else {
+    @share_of(first, end - 1) - @weight * @path.exact_column(end - 1)
+  }
+}
+
+internal spec fn Cut.is_through(self, row: Int) -> Bool { @first_row <= row <= @last_row }
+
+// What the cut adds to one point.
+internal spec fn Cut.weight_at(self, column: Int, row: Int) -> Int {
+  if @is_through(row) and @path.exact_column(row) <= column { @weight } else { 0 }
+}
+
+internal spec fn Cut.share_in(self, row: Int) -> Int {
+  if @is_through(row) { -@weight * @path.exact_column(row) } else { 0 }
+}
+
+internal spec fn Cut.share_before(self, row: Int) -> Int {
+  @share_of(@first_row, min(row, @last_row + 1))
+}
+
+internal spec fn Cut.share(self) -> Int { @share_of(@first_row, @last_row + 1) }
+
+// The share of the rows from this one on, if the cut goes through it.
+internal spec fn Cut.share_from(self, row: Int) -> Int {
+  if @is_through(row) { @share_of(row, @last_row + 1) } else { 0 }
+}
+
+internal spec fn total_of(cuts: [Cut]) -> Int { cuts.sum(cut => cut.share()) }
+internal spec fn total_in(cuts: [Cut], row: Int) -> Int { cuts.sum(cut => cut.share_in(row)) }
+
+internal spec fn total_before(cuts: [Cut], row: Int) -> Int {
+  cuts.sum(cut => cut.share_before(row))
+}
+
+internal spec fn total_from(cuts: [Cut], row: Int) -> Int { cuts.sum(cut => cut.share_from(row)) }
+
+internal spec fn total_weight(cuts: [Cut], column: Int, row: Int) -> Int {
+  cuts.sum(cut => cut.weight_at(column, row))
+}
+
+proof fn share_is_a_sum(cut: Cut, first: Int, end: Int) {
+  require first <= end
+  decreases end - first
+  claim cut.share_of(first, end)
+    == -cut.weight * range_list(first, end).sum(row => cut.path.exact_column(row))
+
+  if first < end { share_is_a_sum(cut, first, end - 1) }
+}
+
+proof fn shares_join(cut: Cut, first: Int, middle: Int, end: Int) {
+  require first <= middle <= end
+  decreases end - middle
+  claim cut.share_of(first, end) == cut.share_of(first, middle) + cut.share_of(middle, end)
+
+  if middle < end { shares_join(cut, first, middle, end - 1) }
+}
+
+// The first few cuts are those that start in the row or before it.
+internal proof fn started_cuts_give_the_total(cuts: [Cut], started: Int, row: Int) {
+  require 0 <= started <= cuts.size
+  require every at, cut in cuts { (cut.first_row <= row) == (at < started) }
+  claim total_before(cuts, row) == total_of(cuts[..started]) - total_from(cuts, row)
+
+  prove every cut in cuts[..started] {
+    cut.share_before(row) == cut.share() - cut.share_from(row)
+  } by {
+    if cut.is_through(row) { shares_join(cut, cut.first_row, row, cut.last_row + 1) }
+  }
+
+  prove cuts == cuts[..started] + cuts[started..]
+  prove total_before(cuts[started..], row) == 0 and total_from(cuts[started..], row) == 0
+  prove total_before(cuts[..started], row)
+    == total_of(cuts[..started]) - total_from(cuts[..started], row)
+}
+
+internal proof fn totals_add_up(cuts: [Cut], row: Int) {
+  claim total_before(cuts, row + 1) == total_before(cuts, row) + total_in(cuts, row)
+  claim total_before(cuts, Int.min_value()) == 0
+  claim total_before(cuts, Int.max_value() + 1) == total_of(cuts)
+
+  prove every cut in cuts {
+    cut.share_before(row + 1) == cut.share_before(row) + cut.share_in(row)
+  }
+
+  prove every cut in cuts {
+    cut.share_before(Int.min_value()) == 0 and cut.share_before(Int.max_value() + 1) == cut.share()
+  }
 }

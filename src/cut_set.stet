@@ -1,19 +1,26 @@
 // A set of points of any size, whose runs are worked out as they're asked for.
 
-import ./cut { Cut }
+import ./cut { Cut, total_before, total_of, total_weight, totals_add_up }
 import ./cut_index { CutIndex }
 import ./disk { ClosedDisk }
 import ./grid { GridPoint }
-import ./run { Run, Step, are_apart, column_at, has_column, is_at, offset_of, runs_from_steps }
+import ./run { Run, are_apart, column_at, has_column, is_at, offset_of, points_in, runs_from_steps }
 import ./search { bisect }
 import ./terms { Overflow, checked_count }
 import ./whole { Whole }
 
 // Its methods are described at PointSet.
 internal type CutSet { cuts: CutIndex, disk: ClosedDisk?, internal readonly count: Int }
+  claim if @disk is none { @count == total_of(@cuts.cuts) }
 
 // The set is the sum of the cuts and the disk.
 internal fn CutSet.of(take cuts: List<Cut>, take disk: ClosedDisk?) -> CutSet fails Overflow {
+  claim if succeeds and old disk is none {
+    not result.has_disk() and result.count == total_of(old cuts) and every point: GridPoint {
+      result.weight_at(point.column, point.row) == total_weight(old cuts, point.column, point.row)
+    }
+  }
+
   index = CutIndex(cuts)
   count = checked_count(index.count().add(Whole(disk?.count else 0)))
   CutSet { cuts: index, disk, count }
@@ -22,10 +29,14 @@ internal fn CutSet.of(take cuts: List<Cut>, take disk: ClosedDisk?) -> CutSet fa
 internal fn CutSet.runs_in_row(self, row: Int) -> List<Run> {
   claim are_apart(result)
   claim every run in result { run.row == row }
+  claim if not @has_disk() {
+    points_in(result) == @points_before(row + 1) - @points_before(row)
+      and every column: Int { Int(has_column(result, column)) == @weight_at(column, row) }
+  }
 
-  var steps = List<Step>()
-  @cuts.add_steps(edit steps, row)
+  var steps = @cuts.steps(row)
   if @disk is some(disk) { disk.add_steps(edit steps, row) }
+  proof totals_add_up(@cuts.cuts, row)
   runs_from_steps(row, steps)
 }
 
@@ -65,6 +76,8 @@ internal fn CutSet.position_of(self, point: GridPoint) -> Int? {
 }
 
 internal fn CutSet.count_before(self, row: Int) -> Int {
+  claim if not @has_disk() { result == @points_before(row) }
+
   @cuts.count_before(row).add(Whole(@disk?.count_before(row) else 0)).expect_int()
 }
 
@@ -76,4 +89,22 @@ fn CutSet.rows(self) -> (Int, Int) {
 
 spec fn CutSet.is_at_position(self, point: GridPoint, position: Int) -> Bool {
   is_at(@runs_in_row(point.row), point.column, position - @count_before(point.row))
+}
+
+// A disk's rows are counted by a way of their own, which no proof covers.
+internal spec fn CutSet.has_disk(self) -> Bool { @disk is not none }
+
+// These two leave out any disk.
+internal spec fn CutSet.points_before(self, row: Int) -> Int { total_before(@cuts.cuts, row) }
+
+internal spec fn CutSet.weight_at(self, column: Int, row: Int) -> Int {
+  total_weight(@cuts.cuts, column, row)
+}
+
+internal proof fn cuts_count_from_zero(set: CutSet) {
+  require not set.has_disk()
+  claim set.points_before(Int.min_value()) == 0
+    and set.points_before(Int.max_value() + 1) == set.count
+
+  totals_add_up(set.cuts.cuts, 0)
 }

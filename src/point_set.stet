@@ -1,9 +1,9 @@
 // The points of one shape on one grid.
 
-import ./cut_set { CutSet }
+import ./cut_set { CutSet, cuts_count_from_zero }
 import ./grid { GridPoint }
 import ./listing { Points, Runs }
-import ./run { Run, are_apart, has_column, is_at }
+import ./run { Run, are_apart, has_column, is_at, points_in }
 import ./run_table { RunTable }
 
 // The runs are either written down, or worked out as they're asked for.
@@ -28,6 +28,9 @@ internal fn PointSet.of_cuts(take cuts: CutSet) -> PointSet {
 pub fn PointSet.runs_in_row(self, row: Int) -> List<Run> {
   claim are_apart(result)
   claim every run in result { run.row == row }
+  claim if not @has_disk() {
+    points_in(result) == @points_before(row + 1) - @points_before(row)
+  }
 
   match @layout {
     :table(table) => table.runs_in_row(row)
@@ -76,6 +79,8 @@ pub fn PointSet.position_of(self, point: GridPoint) -> Int? {
 
 // Returns how many points are in the rows before this one.
 pub fn PointSet.count_before(self, row: Int) -> Int {
+  claim if not @has_disk() { result == @points_before(row) }
+
   match @layout {
     :table(table) => table.count_before(row)
     :cuts(cuts) => cuts.count_before(row)
@@ -92,4 +97,30 @@ pub proof fn position_comes_back(set: PointSet, position: Int) {
   claim if set.point_at(position) returns some(point) and set.position_of(point) returns found {
     found == position
   }
+}
+
+// The set has a disk's interior.
+internal spec fn PointSet.has_disk(self) -> Bool { @layout is :cuts(cuts) and cuts.has_disk() }
+
+spec fn PointSet.points_before(self, row: Int) -> Int {
+  match @layout {
+    :table(table) => table.points_before(row)
+    :cuts(cuts) => cuts.points_before(row)
+  }
+}
+
+// In any set but a disk's, `count_before` starts at 0 and goes up by the points in each row's runs,
+// and it ends at `count`.
+pub proof fn counts_are_those_of_the_runs(set: PointSet, row: Int) {
+  require not set.has_disk()
+  claim if set.count_before(row) returns before and set.runs_in_row(row) returns runs {
+    (if row == Int.min_value() { before == 0 })
+      and if row == Int.max_value() {
+        set.count == before + points_in(runs)
+      } else {
+        if set.count_before(row + 1) returns after { after == before + points_in(runs) }
+      }
+  }
+
+  if set.layout is :cuts(cuts) { cuts_count_from_zero(cuts) }
 }

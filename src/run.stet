@@ -16,8 +16,16 @@ internal data Step { column: i128, weight: Int }
 internal fn runs_from_steps(row: Int, take steps: List<Step>) -> List<Run> {
   claim are_apart(result)
   claim every run in result { run.row == row }
+  claim every column: Int {
+    weight_at(old steps, column) == Int(has_column(result, column))
+  }
 
+  claim points_in(result) == moment_of(old steps)
+
+  spec unsorted = steps
   steps.sort_by(step => step.column)
+  prove moment_of(steps) == moment_of(unsorted)
+  prove every column: Int { weight_at(steps, column) == weight_at(unsorted, column) }
   var runs = List<Run>(), total = 0, start: i128? = none
   for at, step in steps {
     invariant if start is some(first) {
@@ -29,8 +37,32 @@ internal fn runs_from_steps(row: Int, take steps: List<Step>) -> List<Run> {
         and if start is some(first) { first < steps[at].column }
     }
 
+    invariant total == steps[..at].sum(done => done.weight)
+    invariant if at == 0 or at == steps.size or steps[at - 1].column < steps[at].column {
+      total == Int(start is not none)
+    }
+
+    invariant moment_of(steps[..at])
+      == points_in(runs)
+        - (start else 0)
+        + if at < steps.size { (Int(start is not none) - total) * steps[at].column } else { 0 }
+    invariant every column: Int {
+      if at == steps.size or column < steps[at].column {
+        weight_at(steps, column)
+          == Int(has_column(runs, column) or (start is some(first) and first <= column))
+      }
+    }
+
     total += step.weight
     if steps.get(at + 1)?.column == step.column { continue }
+    prove every column: Int {
+      if step.column <= column and (at + 1 == steps.size or column < steps[at + 1].column) {
+        weight_at(steps, column) == total
+      }
+    } by {
+      weight_between_steps(steps, at + 1, column)
+    }
+
     match (total, start) {
       (1, none) => start = step.column
       (0, some(first)) => {
@@ -42,6 +74,7 @@ internal fn runs_from_steps(row: Int, take steps: List<Step>) -> List<Run> {
     }
   }
 
+  if start is not none { panic("each run has an end") }
   runs
 }
 
@@ -96,4 +129,22 @@ internal spec fn is_at(runs: [Run], column: Int, offset: Int) -> Bool {
     runs[at].first_column <= column <= runs[at].last_column
       and offset == points_in(runs[..at]) + column - runs[at].first_column
   }
+}
+
+// Adds up the weights of the steps that are at this column or left of it.
+internal spec fn weight_at(steps: [Step], column: Int) -> Int {
+  steps.sum(step => if step.column <= column { step.weight } else { 0 })
+}
+
+// The columns where runs end, less those where they start.
+internal spec fn moment_of(steps: [Step]) -> Int { steps.sum(step => -step.weight * step.column) }
+
+proof fn weight_between_steps(steps: [Step], split: Int, column: Int) {
+  require 0 <= split <= steps.size
+  require every at, step in steps { (step.column <= column) == (at < split) }
+  claim weight_at(steps, column) == steps[..split].sum(done => done.weight)
+
+  prove steps == steps[..split] + steps[split..]
+  prove weight_at(steps[split..], column) == 0
+  prove weight_at(steps[..split], column) == steps[..split].sum(done => done.weight)
 }
