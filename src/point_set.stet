@@ -1,9 +1,13 @@
 // The points of one shape on one grid.
 
+part proofs/point_set
+
 import ./cut_set { CutSet, cuts_count_from_zero }
 import ./grid { GridPoint }
 import ./listing { Points, Runs }
-import ./run { Run, are_apart, has_column, is_at, points_in }
+import ./run {
+  Run, are_apart, has_column, is_at, offset_has_one_column, offset_is_in_range, points_in,
+}
 import ./run_table { RunTable }
 
 // The runs are either written down, or worked out as they're asked for.
@@ -109,6 +113,28 @@ spec fn PointSet.points_before(self, row: Int) -> Int {
   }
 }
 
+// Each row can be counted and listed. `count_before` starts at 0 and goes up by the points in each
+// row's runs, and it ends at `count`.
+internal spec fn PointSet.adds_up(self) -> Bool {
+  @has_every_row() and @count_before(Int.min_value()) == 0 and every row: Int { @row_adds_up(row) }
+}
+
+spec fn PointSet.has_every_row(self) -> Bool {
+  every row: Int { @count_before(row) returns _ and @runs_in_row(row) returns _ }
+}
+
+internal spec fn PointSet.row_adds_up(self, row: Int) -> Bool {
+  require Int.min_value() <= row <= Int.max_value()
+
+  @count_through(row) == @count_before(row) + points_in(@runs_in_row(row))
+}
+
+internal spec fn PointSet.count_through(self, row: Int) -> Int {
+  require Int.min_value() <= row <= Int.max_value()
+
+  if row == Int.max_value() { @count } else { @count_before(row + 1) }
+}
+
 // In any set but a disk's, `count_before` starts at 0 and goes up by the points in each row's runs,
 // and it ends at `count`.
 pub proof fn counts_are_those_of_the_runs(set: PointSet, row: Int) {
@@ -123,4 +149,35 @@ pub proof fn counts_are_those_of_the_runs(set: PointSet, row: Int) {
   }
 
   if set.layout is :cuts(cuts) { cuts_count_from_zero(cuts) }
+}
+
+// A table always adds up. Any other polygon's set does unless a row panics, as it would if its cuts
+// gave it a point twice.
+pub proof fn polygons_add_up(set: PointSet) {
+  require set.layout is :table(_) or (not set.has_disk() and set.has_every_row())
+  claim set.adds_up()
+
+  prove set.has_every_row()
+
+  counts_are_those_of_the_runs(set, Int.min_value())
+  prove every row: Int { set.row_adds_up(row) } by {
+    row_is_there(set, row)
+    if row < Int.max_value() { row_is_there(set, row + 1) }
+    counts_are_those_of_the_runs(set, row)
+  }
+}
+
+// A point is found again by its position.
+pub proof fn point_comes_back(set: PointSet, point: GridPoint) {
+  require set.adds_up()
+  claim if set.position_of(point) returns some(position) and set.point_at(position) returns found {
+    found == point
+  }
+
+  if set.position_of(point) returns some(position) {
+    position_is_in_its_row(set, point, position)
+    if set.point_at(position) returns some(found) {
+      position_has_one_point(set, position, point, found)
+    }
+  }
 }

@@ -148,3 +148,27 @@ proof fn weight_between_steps(steps: [Step], split: Int, column: Int) {
   prove weight_at(steps[split..], column) == 0
   prove weight_at(steps[..split], column) == steps[..split].sum(done => done.weight)
 }
+
+internal proof fn offset_is_in_range(runs: [Run], offset: Int, column: Int) {
+  claim if is_at(runs, column, offset) { 0 <= offset < points_in(runs) }
+
+  prove every at in 0..runs.size {
+    0 <= points_in(runs[..at]) and points_in(runs[..at + 1]) <= points_in(runs)
+  } by {
+    points_rise(runs, 0, at)
+    points_rise(runs, at + 1, runs.size)
+  }
+}
+
+internal proof fn offset_has_one_column(runs: [Run], offset: Int, a: Int, b: Int) {
+  claim if is_at(runs, a, offset) and is_at(runs, b, offset) { a == b }
+
+  prove every later in 0..runs.size {
+    every earlier in 0..later { points_in(runs[..earlier + 1]) <= points_in(runs[..later]) }
+  }
+}
+
+internal proof fn points_rise(runs: [Run], earlier: Int, later: Int) {
+  require 0 <= earlier <= later <= runs.size
+  claim points_in(runs[..earlier]) <= points_in(runs[..later])
+}
