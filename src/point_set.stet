@@ -43,10 +43,18 @@ pub fn PointSet.runs_in_row(self, row: Int) -> List<Run> {
 }
 
 // Goes through all the runs, in row order.
-pub inline fn PointSet.runs(self) -> Runs { Runs(self) }
+pub inline fn PointSet.runs(self) -> Runs {
+  claim identical(result.set(), self) and result.position() == 0
+
+  Runs(self)
+}
 
 // Goes through all the points, in row order.
-pub fn PointSet.iter(self) -> Points { Points(self) }
+pub fn PointSet.iter(self) -> Points {
+  claim identical(result.set(), self) and result.position() == 0
+
+  Points(self)
+}
 
 pub fn PointSet.has(self, point: GridPoint) -> Bool {
   claim result == has_column(@runs_in_row(point.row), point.column)
@@ -94,6 +102,14 @@ pub fn PointSet.count_before(self, row: Int) -> Int {
 // The point is in one of its row's runs, and the position counts the rows and the points before it.
 internal spec fn PointSet.is_at_position(self, point: GridPoint, position: Int) -> Bool {
   is_at(@runs_in_row(point.row), point.column, position - @count_before(point.row))
+}
+
+// The run is one of its row's, and its first point has this position.
+internal spec fn PointSet.has_run_at(self, run: Run, position: Int) -> Bool {
+  runs = @runs_in_row(run.row)
+  any at in 0..runs.size {
+    runs[at] == run and position == @count_before(run.row) + points_in(runs[..at])
+  }
 }
 
 // A point that was found by its position is in the set, and has that position.

@@ -1,27 +1,29 @@
 // All of a polygon's runs, for one whose edges are short enough that listing them is about as quick
 // as indexing the edges. Every question is then a search.
 
-part proofs/run_table
+part table_runs, proofs/run_table
 
 import parallel
 import ./grid { GridPoint }
 import ./run { Run, are_apart, points_in }
 import ./search { last_passing }
 import ./span_writer { write_spans }
-import ./spans { Mark, Row, Spans, are_written, end_of, has_row, is_row, window }
+import ./spans {
+  Mark, Row, Span, Spans, are_written, before_of, column_of, end_of, has_row, is_row, window,
+}
 import ./tracks { Extent, Tracks }
 
 internal type RunTable {
-  internal readonly extent: Extent,
+  extent: Extent,
   // After the last row is an empty one.
   rows: List<Row>,
   // Each strip has the spans of 2^strip_bits rows.
-  internal readonly strips: List<Spans>,
+  strips: List<Spans>,
   strip_bits: Bits,
   // The row of each position that's a multiple of 2^guide_bits, and then the last row.
   guide: List<u32>,
   guide_bits: Bits,
-}
+} where strips.size > 0
   claim @extent.rows > 0 and @rows.size == @extent.rows + 1 and @rows[0].before == 0
   claim @strips.size == strip_of(@extent.rows - 1, @strip_bits) + 1 and are_alike(@strips)
   claim every place in 0..@rows.size - 1 {
@@ -302,5 +304,19 @@ internal spec fn RunTable.is_at_position(self, point: GridPoint, position: Int) 
   marks = @marks_in(point.row)
   any at in 0..marks.size - 1 {
     is_in_run(marks, at, point.column - @extent.first_column, position - @points_before(point.row))
+  }
+}
+
+// The run is one of its row's, and its first point has this position.
+internal spec fn RunTable.has_run_at(self, run: Run, position: Int) -> Bool {
+  @has_marks_at(run.row, run.first_column, run.last_column - run.first_column + 1, position)
+}
+
+spec fn RunTable.has_marks_at(self, row: Int, column: Int, size: Int, position: Int) -> Bool {
+  marks = @marks_in(row)
+  any at in 0..marks.size - 1 {
+    column == @extent.first_column + marks[at].column
+      and size == marks[at + 1].before - marks[at].before
+      and position == @points_before(row) + marks[at].before
   }
 }

@@ -22,8 +22,11 @@ internal inline fn bisect(low: i128, high: i128, passes: fn(i128) -> Bool) -> i1
 // Returns the first positive number that passes. There has to be one, and the closer it is, the
 // sooner it's found.
 internal inline fn gallop(passes: fn(i128) -> Bool) -> i128 {
+  claim result > 0 and passes(result) and (result == 1 or not passes(result - 1))
+
   var low: i128 = 0, high: i128 = 1
   while not passes(high) {
+    invariant 0 <= low < high and (low == 0 or not passes(low))
     decreases i128.max_value() - high
 
     (low, high) = (high, high + high)
