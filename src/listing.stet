@@ -1,11 +1,13 @@
 // Goes through a set in row order, a little at a time, so that it may be far larger than memory.
 
+must only panic explicitly
+
 import ./grid { GridPoint }
 import ./point_set {
   PointSet, counts_rise, position_is_in_its_row, row_is_there, run_has_its_points,
   table_has_the_sets_runs,
 }
-import ./run { Run, points_in }
+import ./run { Run, as_count, points_in }
 import ./run_table { TableRuns }
 import ./search { gallop }
 
@@ -116,7 +118,7 @@ fn RowByRow.next(edit self) -> Run? {
   }
 
   run = @waiting.pop() else panic("a row's runs agree with its count")
-  @position += run.size()
+  @position = as_count(i128(@position) + run.size())
   run
 }
 

@@ -1,16 +1,30 @@
 // The points of one row.
 
+must only panic explicitly
+
 // Points that are side by side in a row. Both columns are included.
 pub data Run { row: Int, first_column: Int, last_column: Int } where first_column <= last_column
 
 internal inline fn Run.of_size(row: Int, first_column: Int, size: Int) -> Run {
+  require size > 0, first_column <= Int.max_value() - (size - 1)
+
   Run { row, first_column, last_column: first_column + (size - 1) }
 }
 
-pub fn Run.size(self) -> Int { @last_column - @first_column + 1 }
+pub fn Run.size(self) -> Int {
+  @last_column.checked_sub(@first_column)?.checked_add(1) else panic("a run's size fits an Int")
+}
 
-// Where a cut crosses a row. A run that ends in the last column steps down just past it.
-internal data Step { column: i128, weight: Int }
+// For a number of points that are all in one set.
+internal inline fn as_count(points: i128) -> Int {
+  Int.of(points) else panic("a set's count fits an Int")
+}
+
+// A run that ends in the last column steps down just past it.
+internal type StepColumn = i128 where Int.min_value() <= it <= 1 << 63
+
+// Where a cut crosses a row.
+internal data Step { column: StepColumn, weight: Int }
 
 // Returns the runs in which the weights add up to 1, from left to right and as long as they can be.
 internal fn runs_from_steps(row: Int, take steps: List<Step>) -> List<Run> {
@@ -26,7 +40,7 @@ internal fn runs_from_steps(row: Int, take steps: List<Step>) -> List<Run> {
   steps.sort_by(step => step.column)
   prove moment_of(steps) == moment_of(unsorted)
   prove every column: Int { weight_at(steps, column) == weight_at(unsorted, column) }
-  var runs = List<Run>(), total = 0, start: i128? = none
+  var runs = List<Run>(), total: i128 = 0, start: StepColumn? = none
   for at, step in steps {
     invariant if start is some(first) {
       every run in runs { run.last_column + 1 < first }
@@ -37,6 +51,7 @@ internal fn runs_from_steps(row: Int, take steps: List<Step>) -> List<Run> {
         and if start is some(first) { first < steps[at].column }
     }
 
+    invariant -at * (1 << 63) <= total <= at * (1 << 63)
     invariant total == steps[..at].sum(done => done.weight)
     invariant if at == 0 or at == steps.size or steps[at - 1].column < steps[at].column {
       total == Int(start is not none)
@@ -101,8 +116,11 @@ internal fn offset_of(runs: [Run], column: Int) -> Int? {
 
   var before = 0
   for run in runs {
-    if run.first_column <= column <= run.last_column { return before + (column - run.first_column) }
-    before += run.size()
+    if run.first_column <= column <= run.last_column {
+      return as_count(i128(before) + column - run.first_column)
+    }
+
+    before = as_count(i128(before) + run.size())
   }
 
   none

@@ -11,7 +11,7 @@ import ./span_writer { write_spans }
 import ./spans {
   Mark, Row, Span, Spans, are_written, before_of, column_of, end_of, has_row, is_row, window,
 }
-import ./tracks { Extent, Tracks }
+import ./tracks { Extent, Near, Tracks }
 
 internal type RunTable {
   extent: Extent,

@@ -6,7 +6,7 @@ internal type TableRuns {
   spans: [Span],
   strips: [Spans],
   row: Int,
-  first_column: Int,
+  first_column: Near,
   internal readonly table: ProofOnly<RunTable>,
 }
   claim @table.strips[0].high.is_empty() and @first_column == @table.extent.first_column
@@ -28,6 +28,8 @@ internal inline fn TableRuns.of(table: RunTable) -> TableRuns? {
 }
 
 internal inline fn TableRuns.next(edit self) -> Run? {
+  claim never panics
+  claim terminates
   claim identical(@table, old @table)
   claim match result {
     some(run) => @table.has_run_at(run, (old self).position())

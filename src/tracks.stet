@@ -29,7 +29,7 @@ inline fn Track.from_row(self, row: Int) -> Track {
 internal data Extent { first_row: Near, rows: Int, first_column: Near, columns: Int }
 
 // Floats aren't used any further from the origin.
-type Near = Int where -(1 << 32) <= it <= 1 << 32
+internal type Near = Int where -(1 << 32) <= it <= 1 << 32
 
 // A track's column and slope have to fit an Int together.
 const most_columns = 1 << (61 - part_bits)
