@@ -60,3 +60,27 @@ test "points on the circle, or a hair from it, are put on the right side" (seed:
   radius = Fraction(5.pow(power) * hairs + rng.between(-1, 1), 3 * hairs)
   expect_same_as_hulls(edit rng, Disk { center: Point(x, y, 3), radius }, grid)
 }
+
+// These have about 192 rows, 512, 2,048 and 8,192, and are about 128 columns wide.
+test "floats give the hulls' answers on both sides of each limit on rows and columns" {
+  var rng = random.new(1)
+  for rows in [190, 193, 510, 514, 2_046, 2_050, 8_190, 8_194] {
+    for columns in [1, 127, 129, 5_000] {
+      grid = Grid(Point(1, 2, 7), Point(2, 0, columns), Point(1, 2, rows))
+      expect_same_as_hulls(edit rng, Disk { center: Point(0, 0), radius: Fraction(1) }, grid)
+    }
+  }
+}
+
+test "floats give the hulls' answers at any distance, and at any width" {
+  var rng = random.new(2)
+  for bits in 24..=56 {
+    far = (1 << bits) - 30
+    for center in [Point(far, 0), Point(0, -far)] {
+      expect_same_as_hulls(edit rng, Disk { center, radius: Fraction(25) }, Grid.integers())
+    }
+
+    flat = Grid(Point(0, 0), Point(1, 0, far), Point(0, 1, 5))
+    expect_same_as_hulls(edit rng, Disk { center: Point(0, 0), radius: Fraction(1) }, flat)
+  }
+}

@@ -90,3 +90,36 @@ test "a comb with hundreds of edges that start in one row is put in order" {
   expect set.layout is :table(_)
   expect_same_answers(edit rng, set, points_by_cuts(polygon, grid, :half_open))
 }
+
+// Rule 5: the time and the memory for a table are bounded by the number of edges.
+test "a table is made just when it's little work for each edge" {
+  for bits in 2..=40 {
+    size = 1 << bits
+    loose = Polygon([Point(1, 1, 3), Point(29, 2, 3), Point(2, 3 * size + 1, 3)])
+    is_table = polygon_points(loose, Grid.integers(), :closed).layout is :table(_)
+    expect is_table == (size <= 512)
+  }
+}
+
+// An exact track only covers a row or so when its cut has a large divisor.
+test "exact tracks count toward that work" {
+  (odd, rows) = (999_999_937, each(20, 500))
+  corners = [Point(0, 0), Point(9, 0), Point(1, rows * odd + 1, odd)]
+  is_table = polygon_points(Polygon(corners), Grid.integers(), :closed).layout is :table(_)
+  expect is_table == (rows == 20)
+}
+
+// Each long edge starts at a point, and passes as close as its divisor allows to the left of
+// others.
+test "exact tracks don't drift over a column, whatever their divisor" (seed: Int) {
+  var rng = random.new(seed)
+  bottom = 3 + rng.below(1 << rng.between(4, 40))
+  (rows, lean) = (rng.between(2, 400), rng.between(-3, 3))
+  top = Point(rows * (lean * bottom - 1), rows * bottom, bottom)
+  var corners = [Point(0, 0), top, Point(-2_000, rows)].list()
+  for step in 1..20 { corners.push(Point(-40_000, rows * (20 - step), 20)) }
+  polygon = Polygon(corners)
+  part = try rng.choice([Part.interior, :closed, :half_open])
+  plain = points_by_cuts(polygon, Grid.integers(), part)
+  expect_same_answers(edit rng, polygon_points(polygon, Grid.integers(), part), plain)
+}

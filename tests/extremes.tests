@@ -1,7 +1,7 @@
 // Shapes and grids whose numbers are of any size, so that the working outgrows an i128.
 
 import big
-import gridpoints { Fraction, Grid, GridPoint, Part, Point, Shape }
+import gridpoints { Fraction, Grid, GridPoint, Overflow, Part, Point, Shape }
 import random { Rng }
 import ./model { Spot }
 import ./scenes
@@ -23,31 +23,58 @@ fn modest_radius(column_step: Point, row_step: Point) -> Fraction? {
 test "swapping rows with columns keeps the same points" (seed: Int) {
   var rng = random.new(seed)
   (origin, along, across) = (any_point(edit rng), any_point(edit rng), any_point(edit rng))
-  grid = Grid(origin, along, across) catch _ { return }
+  _ = Grid(origin, along, across) catch _ { return }
   shape = if rng.below(2) == 0 {
     Shape.disk(any_point(edit rng), try modest_radius(along, across))
   } else {
     Shape.polygon(List.filled_by(4, _ => any_point(edit rng))) catch _ { return }
   }
 
-  part = try rng.choice(Part.all)
+  _ = expect_same_when_swapped(edit rng, shape, try rng.choice(Part.all), origin, along, across)
+}
+
+// Random shapes seldom have too many points without also reaching too far.
+test "swapping rows with columns keeps the same overflow" {
+  var rng = random.new(1)
+  shape = each(
+    Shape.disk(Point(1, 2, 3), Fraction(1 << 40)),
+    Shape.polygon([Point(0, 0), Point(1 << 40, 5), Point(7, 1 << 40)]),
+  )
+
+  for (denominator, overflow) in [(1, Overflow.too_many_points), (1 << 30, :too_far)] {
+    (along, across) = (Point(3, 1, denominator), Point(-1, 2))
+    expect expect_same_when_swapped(edit rng, shape, :closed, Point(0, 0), along, across)
+      == overflow
+  }
+}
+
+// Returns the overflow that both grids gave, if any.
+fn expect_same_when_swapped(
+  edit rng: Rng,
+  shape: Shape,
+  part: Part,
+  origin: Point,
+  along: Point,
+  across: Point,
+) -> Overflow? {
+  (grid, other) = (Grid(origin, along, across), Grid(origin, across, along))
   set = shape.points(grid, part) catch overflow {
     match overflow {
-      :too_far => expect shape.points(Grid(origin, across, along), part) fails :too_far
-      :too_many_points =>
-        expect shape.points(Grid(origin, across, along), part) fails :too_many_points
+      :too_far => expect shape.points(other, part) fails :too_far
+      :too_many_points => expect shape.points(other, part) fails :too_many_points
     }
 
-    return
+    return overflow
   }
 
-  swapped = shape.points(Grid(origin, across, along), part)
+  swapped = shape.points(other, part)
   expect swapped.count == set.count
-  if set.count == 0 { return }
+  if set.count == 0 { return none }
   position = rng.below(set.count)
-  point = try set.point_at(position)
+  point = set.point_at(position) else panic("the position is in range")
   expect set.position_of(point) == position
   expect swapped.has(GridPoint { column: point.row, row: point.column })
+  none
 }
 
 // The same scene in other units has the same points, so the model still applies.
