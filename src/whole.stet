@@ -2,10 +2,15 @@
 // only allocate beyond that, so ordinary shapes are fast and extreme ones are still exact.
 
 import big
+import ./divisors { common_divisor, machine_gcd_is_the_same }
 
-// Make these with the functions below. They use `large` only for what doesn't fit in `small`, which
-// is what lets `==` compare values.
-pub type Whole = small(i128) | large(Box<big.Integer>)
+// `==` compares values, since a number is only ever in one of these forms.
+pub type Whole = small(i128) | large(Box<Large>)
+
+pub type Large { number: big.Integer }
+  claim not (i128.min_value() <= @number.value() <= i128.max_value())
+
+pub Large is Equal
 
 Whole is Shown {
   fn text(self) -> Text { @to_big().decimal() }
@@ -14,7 +19,7 @@ Whole is Shown {
 pub spec fn Whole.value(self) -> Int {
   match self {
     :small(n) => n
-    :large(n) => n.value.value()
+    :large(n) => n.number.value()
   }
 }
 
@@ -27,7 +32,7 @@ pub inline fn Whole.new(n: i128) -> Whole {
 pub fn Whole.from_big(take n: big.Integer) -> Whole {
   claim result.value() == (old n).value()
 
-  if n.to_i128() is some(small) { :small(small) } else { :large(Box.of(n)) }
+  if n.to_i128() is some(small) { :small(small) } else { :large(Box.of(Large { number: n })) }
 }
 
 pub fn Whole.to_big(self) -> big.Integer {
@@ -35,7 +40,7 @@ pub fn Whole.to_big(self) -> big.Integer {
 
   match self {
     :small(n) => big.Integer.from_i128(n)
-    :large(n) => n.value
+    :large(n) => n.number
   }
 }
 
@@ -46,7 +51,7 @@ pub fn Whole.to_int(self) -> Int? {
 
   match self {
     :small(n) => Int.of(n)
-    :large(n) => n.to_int()
+    :large(n) => n.number.to_int()
   }
 }
 
@@ -63,7 +68,7 @@ pub fn Whole.expect_i128(self) -> i128 {
 pub fn Whole.rough(self) -> F64? {
   match self {
     :small(n) => if Int.of(n) is some(short) { F64(short) } else { F64(n) }
-    :large(n) => if n.magnitude.bit_length() <= 300 { n.to_float() } else { none }
+    :large(n) => if n.number.magnitude.bit_length() <= 300 { n.number.to_float() } else { none }
   }
 }
 
@@ -153,14 +158,37 @@ pub fn Whole.ceil_div(self, divisor: Whole) -> Whole {
 // Divides by a number that's known to be a factor, such as one that `gcd` found.
 pub fn Whole.without_factor(self, factor: Whole) -> Whole {
   require factor.sign() != 0
+  claim result.value()
+    == if factor.value() > 0 {
+      @value().floor_div(factor.value())
+    } else {
+      (-@value()).floor_div(-factor.value())
+    }
 
   if factor.sign() > 0 { @floor_div(factor) } else { @neg().floor_div(factor.neg()) }
 }
 
 // Returns the greatest common divisor, which is 0 only if both numbers are.
 pub fn Whole.gcd(self, other: Whole) -> Whole {
-  if @abs().to_int() is some(a) and other.abs().to_int() is some(b) { return Whole(a.gcd(b)) }
+  claim if big_gcd_is_right() {
+    result.value() == common_divisor(max(@value(), -@value()), max(other.value(), -other.value()))
+  }
+
+  if @abs().to_int() is some(a) and other.abs().to_int() is some(b) {
+    proof machine_gcd_is_the_same(a, b)
+    return Whole(a.gcd(b))
+  }
+
   Whole.from_big(@to_big().magnitude.gcd(other.to_big().magnitude).to_integer())
+}
+
+// The package `big` only tests its gcd, so the claims that rest on it say so.
+pub spec fn big_gcd_is_right() -> Bool {
+  every a: big.Nat {
+    every b: big.Nat {
+      if a.gcd(b) returns found { found.value() == common_divisor(a.value(), b.value()) }
+    }
+  }
 }
 
 // Returns the square root, rounded down.
@@ -169,4 +197,10 @@ pub fn Whole.isqrt(self) -> Whole {
 
   if @to_int() is some(n) { return Whole(n.isqrt()) }
   Whole.from_big(@to_big().magnitude.sqrt().to_integer())
+}
+
+pub proof fn equal_by_value(a: Whole, b: Whole) {
+  claim (a == b) == (a.value() == b.value())
+
+  if a is :large(x) and b is :large(y) { x.number.equals_by_value(y.number) }
 }
