@@ -3,9 +3,14 @@
 // Most are decimals of a few places, floats, or sums of those. They're kept as a number of
 // billionths, which takes no division to make and no memory beyond the Fraction's own 16 bytes.
 
+part proofs/fraction
+
 import big
+import ./divisors {
+  are_coprime, lowest_terms_are_unique, multiple_divides_evenly, terms_are_a_multiple,
+}
 import ./ratio { Ratio }
-import ./whole { Whole }
+import ./whole { Whole, big_gcd_is_right, equal_by_value }
 
 internal const billion = 1_000_000_000
 
@@ -25,6 +30,14 @@ type Form =
 
 // A fraction of any size. `==` compares values.
 pub type Fraction { form: Form }
+  claim match @form {
+    :decimal(_) => true
+    :binary(halvings, _, _, low) => 1 <= halvings <= 96 and low % 2 == 1
+    :other(ratio) => if big_gcd_is_right() {
+      ratio.value.is_lowest()
+        and not fits_billionths(ratio.value.top.value(), ratio.value.bottom.value())
+    }
+  }
 
 pub Fraction is Equal
 
@@ -39,6 +52,7 @@ Fraction is Shown {
 // `Fraction(5)` is five, and `Fraction(7, 2)` is three and a half.
 pub inline fn Fraction.new(numerator: Int, denominator: Int = 1) -> Fraction {
   require denominator != 0
+  claim if big_gcd_is_right() { result.equals(numerator, denominator) }
 
   if billion % denominator == 0 and numerator.checked_mul(billion / denominator) is some(count) {
     return Fraction { form: :decimal(count) }
@@ -49,6 +63,7 @@ pub inline fn Fraction.new(numerator: Int, denominator: Int = 1) -> Fraction {
 
 fn Fraction.from_ints(numerator: Int, denominator: Int) -> Fraction {
   require denominator != 0
+  claim if big_gcd_is_right() { result.equals(numerator, denominator) }
 
   Fraction.reduced(Whole(numerator), Whole(denominator))
 }
@@ -56,17 +71,32 @@ fn Fraction.from_ints(numerator: Int, denominator: Int) -> Fraction {
 // The same as `new`, for numbers that don't fit an Int.
 pub fn Fraction.from_big(numerator: big.Integer, denominator: big.Integer) -> Fraction {
   require not denominator.is_zero()
+  claim if big_gcd_is_right() { result.equals(numerator.value(), denominator.value()) }
 
   Fraction.reduced(Whole.from_big(numerator), Whole.from_big(denominator))
 }
 
 internal inline fn Fraction.reduced(top: Whole, bottom: Whole) -> Fraction {
   require bottom.sign() != 0
+  claim if big_gcd_is_right() { result.equals(top.value(), bottom.value()) }
 
   ratio = Ratio.reduced(top, bottom)
-  if in_billionths(ratio.top, ratio.bottom) is some((count, halvings))
-      and Fraction.from_billionths(count, halvings) is some(fraction) {
-    return fraction
+  spec (above, below) = (ratio.top.value(), ratio.bottom.value())
+  if in_billionths(ratio.top, ratio.bottom) is some((count, halvings)) {
+    if Fraction.from_billionths(count, halvings) is some(fraction) {
+      proof same_number(fraction.top(), fraction.bottom(), count, billion << halvings, above, below)
+      proof same_number(
+        fraction.top(),
+        fraction.bottom(),
+        above,
+        below,
+        top.value(),
+        bottom.value(),
+      )
+      return fraction
+    }
+
+    proof same_number_fits(above, below, count, billion << halvings)
   }
 
   Fraction { form: :other(Box.of(ratio)) }
@@ -76,25 +106,50 @@ internal inline fn Fraction.reduced(top: Whole, bottom: Whole) -> Fraction {
 // halvings depend only on `bottom`.
 internal inline fn in_billionths(top: Whole, bottom: Whole) -> (i128, Halvings)? {
   require bottom.sign() > 0
+  claim match result {
+    some((count, halvings)) => count * bottom.value() == top.value() * (billion << halvings)
+    none => not (are_coprime(top.value(), bottom.value())
+      and fits_billionths(top.value(), bottom.value()))
+  }
 
+  spec fits =
+    are_coprime(top.value(), bottom.value()) and fits_billionths(top.value(), bottom.value())
+  proof short_terms_are_small(top.value(), bottom.value())
   (:small(numerator), :small(denominator)) = (top, bottom) else return none
   twos = trailing_zeros(denominator)
+  proof short_terms_are_billionths(numerator, denominator, denominator >> twos, twos)
   odd = try Int.of(denominator >> twos)
   if fives % odd != 0 { return none }
+  proof billionths_are_right(numerator, odd, twos)
   (try numerator.checked_mul((fives / odd) << max(9 - twos, 0)), try Halvings.of(max(twos - 9, 0)))
 }
 
 // Returns none if the number has too many bits to be kept in billionths.
 internal inline fn Fraction.from_billionths(count: i128, halvings: Halvings) -> Fraction? {
-  twos = min(trailing_zeros(count), halvings)
+  claim match result {
+    some(fraction) => fraction.equals(count, billion << halvings)
+    none => not fits_billionths(count, billion << halvings)
+  }
+
+  zeros = trailing_zeros(count)
+  twos = min(zeros, halvings)
   rest = count >> twos
+  proof fewer_twos_come_off(count, zeros, twos)
+  proof halvings_come_off(count, halvings, rest, twos)
   if twos == halvings { return Fraction { form: :decimal(try Int.of(rest)) } }
   high = try i16.of(rest >> 96)
+  prove (i128(high) << 96) + (i128(u32.wrap(rest >> 64)) << 64) + u64.wrap(rest) == rest
   Fraction { form: :binary(u8(halvings - twos), high, u32.wrap(rest >> 64), u64.wrap(rest)) }
 }
 
 inline fn trailing_zeros(n: i128) -> Int {
+  claim 0 <= result <= 128 and (result == 128) == (n == 0)
+  claim if n != 0 { (n >> result) << result == n and (n >> result) & 1 == 1 }
+
   low = u64.wrap(n)
+  proof zeros_come_off(low)
+  proof zeros_come_off(u64.wrap(n >> 64))
+  proof low_zeros_come_off(n)
   if low != 0 { low.trailing_zeros() } else { 64 + u64.wrap(n >> 64).trailing_zeros() }
 }
 
@@ -152,6 +207,8 @@ pub fn Fraction.from_float(number: F64) -> Fraction? {
 
 // Returns the fraction in its lowest terms.
 internal fn Fraction.ratio(self) -> Ratio {
+  claim result.equals(@top(), @bottom())
+
   match @form {
     :decimal(count) => {
       if count % billion == 0 {
@@ -160,7 +217,10 @@ internal fn Fraction.ratio(self) -> Ratio {
 
       twos = min(count.trailing_zeros(), 9)
       var top = count >> twos, bottom = billion >> twos
+      prove top << twos == count by bits
+      prove top * billion == count * bottom by { cases twos }
       while top % 5 == 0 and bottom % 5 == 0 {
+        invariant top * billion == count * bottom
         decreases bottom
 
         (top, bottom) = (top / 5, bottom / 5)
@@ -171,6 +231,7 @@ internal fn Fraction.ratio(self) -> Ratio {
     :binary(halvings, high, middle, low) => {
       count = (i128(high) << 96) + (i128(middle) << 64) + low
       common = Int(count % fives).gcd(fives)
+      proof common_fives_come_off(count, common, halvings)
       Ratio { top: Whole(count / common), bottom: Whole(i128(billion / common) << halvings) }
     }
     :other(ratio) => ratio.value
@@ -182,6 +243,8 @@ internal inline fn Fraction.billionths(self) -> Int? {
 }
 
 internal fn Fraction.is_negative(self) -> Bool {
+  claim result == (@top() < 0)
+
   match @form {
     :decimal(count) => count < 0
     :binary(_, high, _, _) => high < 0
@@ -191,8 +254,11 @@ internal fn Fraction.is_negative(self) -> Bool {
 
 pub fn Fraction.numerator(self) -> big.Integer { @ratio().top.to_big() }
 
-// This is always positive.
-pub fn Fraction.denominator(self) -> big.Integer { @ratio().bottom.to_big() }
+pub fn Fraction.denominator(self) -> big.Integer {
+  claim result.value() > 0
+
+  @ratio().bottom.to_big()
+}
 
 // Returns the nearest float, or none if the number is too large for one.
 pub fn Fraction.to_float(self) -> F64? {
@@ -208,3 +274,53 @@ internal fn Fraction.rough(self) -> F64? {
 }
 
 internal inline fn rough_billionths(count: Int) -> F64 { F64(count) * 1e-9 }
+
+// The fraction is `top()` over `bottom()`, though not in its lowest terms.
+pub spec fn Fraction.top(self) -> Int {
+  match @form {
+    :decimal(count) => count
+    :binary(_, high, middle, low) => (Int(high) << 96) + (Int(middle) << 64) + low
+    :other(ratio) => ratio.value.top.value()
+  }
+}
+
+pub spec fn Fraction.bottom(self) -> Int {
+  claim result > 0
+
+  match @form {
+    :decimal(_) => billion
+    :binary(halvings, _, _, _) => billion << halvings
+    :other(ratio) => ratio.value.bottom.value()
+  }
+}
+
+pub spec fn Fraction.equals(self, top: Int, bottom: Int) -> Bool {
+  @top() * bottom == top * @bottom()
+}
+
+// Two fractions are `==` just when they're the same number.
+pub proof fn equal_fractions_are_one_number(a: Fraction, b: Fraction) {
+  require big_gcd_is_right()
+  claim (a == b) == a.equals(b.top(), b.bottom())
+
+  if a.form is :other(mine) and b.form is :other(yours) {
+    equal_by_value(mine.value.top, yours.value.top)
+    equal_by_value(mine.value.bottom, yours.value.bottom)
+    if a.equals(b.top(), b.bottom()) {
+      lowest_terms_are_unique(a.top(), a.bottom(), b.top(), b.bottom())
+    }
+  } else if a.equals(b.top(), b.bottom()) {
+    if a.form is :other(_) {
+      billionths_fit(a.top(), a.bottom(), b.billionths_form())
+    } else if b.form is :other(_) {
+      billionths_fit(b.top(), b.bottom(), a.billionths_form())
+    } else {
+      billionths_are_unique(a.billionths_form(), b.billionths_form())
+    }
+  }
+}
+
+// `numerator` over `denominator` is the fraction.
+pub proof fn terms_are_the_fractions(fraction: Fraction) {
+  claim fraction.equals(fraction.numerator().value(), fraction.denominator().value())
+}
