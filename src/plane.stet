@@ -2,6 +2,7 @@
 
 import ./fraction { Fraction }
 import ./frame { Rough }
+import ./geometry { Place, advance, is_before, is_same, rise, turn }
 import ./ratio { over_one_denominator }
 import ./whole { Whole }
 
@@ -58,6 +59,10 @@ internal fn Vertex.rough(self) -> Rough? {
 
 // Orders vertices from the bottom up, and from left to right at the same height.
 internal fn Vertex.compare(self, other: Vertex) -> Int {
+  claim (result < 0) == is_before(@place(), other.place())
+  claim (result > 0) == is_before(other.place(), @place())
+  claim (result == 0) == is_same(@place(), other.place())
+
   by_height = @y.mul(other.scale).compare(other.y.mul(@scale))
   if by_height != 0 { by_height } else { @x.mul(other.scale).compare(other.x.mul(@scale)) }
 }
@@ -67,6 +72,8 @@ internal fn Vertex.compare(self, other: Vertex) -> Int {
 internal data Line { a: Whole, b: Whole, c: Whole }
 
 internal fn Line.through(start: Vertex, end: Vertex) -> Line {
+  claim result.is_through(start.place(), end.place())
+
   Line {
     a: start.y.mul(end.scale).sub(end.y.mul(start.scale)),
     b: end.x.mul(start.scale).sub(start.x.mul(end.scale)),
@@ -76,6 +83,9 @@ internal fn Line.through(start: Vertex, end: Vertex) -> Line {
 
 // Returns 1 for a vertex on the line's left, -1 for one on its right, and 0 for one that's on it.
 internal fn Line.side(self, vertex: Vertex) -> Int {
+  spec height = @height_of(vertex.place())
+  claim result == if height < 0 { -1 } else { Int(height > 0) }
+
   @a.mul(vertex.x).add(@b.mul(vertex.y)).add(@c.mul(vertex.scale)).sign()
 }
 
@@ -83,6 +93,25 @@ internal fn Line.side(self, vertex: Vertex) -> Int {
 // a tiny step to the right leads inside, or if it's level and a tiny step up does.
 internal fn Line.keeps_its_points(self) -> Bool {
   @a.sign() > 0 or (@a.sign() == 0 and @b.sign() > 0)
+}
+
+internal spec fn Vertex.place(self) -> Place {
+  Place { x: @x.value(), y: @y.value(), scale: @scale.value() }
+}
+
+internal spec fn Line.height_of(self, place: Place) -> Int {
+  @a.value() * place.x + @b.value() * place.y + @c.value() * place.scale
+}
+
+internal spec fn Line.is_through(self, start: Place, end: Place) -> Bool {
+  @a.value() == -rise(start, end)
+    and @b.value() == advance(start, end)
+    and @c.value() == start.x * end.y - start.y * end.x
+}
+
+internal proof fn height_is_the_turn(line: Line, start: Place, end: Place, place: Place) {
+  require line.is_through(start, end)
+  claim line.height_of(place) == turn(start, end, place) == -turn(end, start, place)
 }
 
 // Polygons on opposite sides of one line run along it in opposite directions, whether or not their

@@ -2,6 +2,7 @@
 // point once.
 
 import ./edge_pairs { direction_if_clear }
+import ./geometry { following, is_simple }
 import ./plane { Direction, Point, Vertex }
 import ./quick_sweep { direction_if_simple }
 import ./spots { Spots }
@@ -30,8 +31,15 @@ internal type Polygon {
   // This is empty if the spots are exact.
   vertices: List<Vertex>,
 }
+  claim @size() >= 3
+    and (@vertices.size == @size() or (@vertices.is_empty() and @spots is not none))
 
 internal fn Polygon.new(points: [Point]) -> Polygon fails BadPolygon {
+  // This tries every pair of edges, so it's only tried on small polygons.
+  tested claim if succeeds and result.size() <= 24 {
+    is_simple(range_list(0, result.size()).map(at => result.vertex(at).place()))
+  }
+
   var spots = Spots.exact(points) else return Polygon.of_any_size(points)
 
   // The quick checks can only accept a polygon. The plain sweep says what's wrong with one.
@@ -60,6 +68,10 @@ fn plain_direction(points: [Point]) -> Direction fails BadPolygon {
 
 // Returns the positions of the corners that differ from the next.
 fn distinct_corners(points: [Point]) -> List<Int> fails BadPolygon {
+  spec wanted =
+    range_list(0, points.size).filter(at => points[at] != points[following(at, points.size)])
+  claim if wanted.size < 3 { fails :too_few_corners } else { succeeds and result == wanted }
+
   var names = List<Int>()
   for at, point in points {
     if point != points[(at + 1) % points.size] { names.push(at) }

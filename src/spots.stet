@@ -67,6 +67,7 @@ internal fn Spots.exact(points: [Point]) -> Spots? {
 // Rounds each of three or more corners. Returns none if one is out of range.
 internal fn Spots.rounded(corners: [Vertex]) -> Spots? {
   require corners.size >= 3
+  claim if result is some(spots) { spots.size == corners.size }
 
   var ring = List<Spot>(), low = try rounded_spot(corners[0]), high = low
   ring.reserve_exact(corners.size.round_up(block) + 1)

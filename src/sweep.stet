@@ -1,23 +1,38 @@
 // Checks that a polygon is simple, in exact arithmetic of any size, and names two edges if it
 // isn't.
 
-import ./plane { Direction, Line, Vertex }
+part proofs/sweep
+
+import ./geometry { Place, edges_meet, following, is_before, is_simple, separates, turn }
+import ./plane { Direction, Line, Vertex, height_is_the_turn }
 import ./polygon { BadPolygon }
 
-// An edge as the sweep meets it, with its line going from its bottom corner to its top one. `name`
-// is its position in the caller's list.
-data Edge { name: Int, bottom: Int, top: Int, line: Line }
+// An edge as the sweep meets it, with its line going from its bottom corner to its top one.
+data Edge { bottom: Int, top: Int, line: Line }
 
 // No corner may be the same as the next. `names` has their positions in the caller's list.
 internal fn direction_by_sweep(corners: [Vertex], names: [Int]) -> Direction fails BadPolygon {
-  var upward = List.filled_by(corners.size, at => at)
-  upward.sort_with((a, b) => corners[a].compare(corners[b]) < 0)
-  for at in 1..upward.size {
-    (a, b) = (upward[at - 1], upward[at])
-    if corners[a].compare(corners[b]) == 0 { fail meeting(names[a], names[b]) }
+  require corners.size >= 3, names.size == corners.size
+
+  // A refusal names two edges that do meet, so a simple polygon is never refused.
+  spec places = places_of(corners)
+  claim if fails { not is_simple(places) }
+  claim if fails :edges_meet(low, high) {
+    any a in 0..names.size {
+      any b in 0..names.size {
+        names[a] == low and names[b] == high and edges_meet(places, a, b)
+      }
+    }
   }
 
-  sweep(corners, List.filled_by(corners.size, at => edge_from(corners, at, names[at])), upward)
+  claim never fails :too_few_corners
+
+  var upward = List.filled_by(corners.size, at => at)
+  upward.sort_with((a, b) => corners[a].compare(corners[b]) < 0)
+  if (same_corners(corners, upward) else sweep(corners, upward)) is some((a, b)) {
+    prove edges_meet(places, b, a)
+    fail :edges_meet(min(names[a], names[b]), max(names[a], names[b]))
+  }
 
   // The outline can't bend inward at its lowest corner, so the turn there gives its direction.
   if turn_at(corners, upward[0]) < 0 { :clockwise } else { :counterclockwise }
@@ -29,44 +44,84 @@ internal fn turn_at(corners: [Vertex], at: Int) -> Int {
   arriving.side(corners[(at + 1) % corners.size])
 }
 
-fn edge_from(corners: [Vertex], at: Int, name: Int) -> Edge {
-  next = (at + 1) % corners.size
-  (bottom, top) = if corners[at].compare(corners[next]) < 0 { (at, next) } else { (next, at) }
-  Edge { name, bottom, top, line: Line.through(corners[bottom], corners[top]) }
+// Returns two corners that are in the same place, if there are any.
+fn same_corners(corners: [Vertex], upward: [Int]) -> (Int, Int)? {
+  proved require corners.size >= 3, are_distinct(upward)
+  claim if result is some((a, b)) { edges_meet(places_of(corners), a, b) }
+
+  for at in 1..upward.size {
+    (a, b) = (upward[at - 1], upward[at])
+    if corners[a].compare(corners[b]) == 0 { return (a, b) }
+  }
+
+  none
 }
 
-// Shamos and Hoey's sweep. It goes up through the corners, and keeps the edges at that height in
-// order from left to right. The first two that cross have to be neighbors just before they do, so
-// no other pairs are tested.
-fn sweep(corners: [Vertex], edges: [Edge], upward: [Int]) fails BadPolygon {
+fn edge_from(corners: [Vertex], at: Int) -> Edge {
+  claim result.is_from(places_of(corners), at)
+
+  next = (at + 1) % corners.size
+  (bottom, top) = if corners[at].compare(corners[next]) < 0 { (at, next) } else { (next, at) }
+  Edge { bottom, top, line: Line.through(corners[bottom], corners[top]) }
+}
+
+// Shamos and Hoey's sweep, which returns two edges that meet, if there are any. It goes up through
+// the corners, and keeps the edges at that height in order from left to right. The first two that
+// cross have to be neighbors just before they do, so no other pairs are tested.
+fn sweep(corners: [Vertex], upward: [Int]) -> (Int, Int)? {
+  proved require corners.size >= 3
+  spec places = places_of(corners)
+  claim if result is some((a, b)) { edges_meet(places, a, b) }
+
+  edges = List.filled_by(corners.size, at => edge_from(corners, at))
+  prove every at, edge in edges { edge.is_from(places, at) }
   var active = List<Int>()
   for at in upward {
     corner = corners[at]
     place = active.partition_point(edge => edges[edge].line.side(corner) < 0)
     while active.get(place) is some(edge) and edges[edge].line.side(corner) == 0 {
-      if edges[edge].top != at { fail meeting(edges[edge].name, edges[at].name) }
+      if edges[edge].top != at {
+        if not edges[edge].spans(corner, corners) { panic("an edge is dropped at its top") }
+        proof corner_on_an_edge(places, edges[edge], edge, at)
+        return (edge, at)
+      }
+
       _ = active.remove(place)
     }
 
     var starting = [(at - 1).floor_mod(edges.size), at].filter(edge => edges[edge].bottom == at)
     if starting is [first, second] {
       side = edges[first].line.side(corners[edges[second].top])
-      if side == 0 { fail meeting(edges[first].name, edges[second].name) }
+      if side == 0 {
+        proof edges_start_together(places, edges[first], edges[second], first, at)
+        return (first, second)
+      }
+
       if side > 0 { starting.reverse() }
     }
 
     for offset, edge in starting { active.insert(place + offset, edge) }
     for right in max(place, 1)..min(place + starting.size + 1, active.size) {
-      (a, b) = (edges[active[right - 1]], edges[active[right]])
-      if a.separates_ends(b, corners) and b.separates_ends(a, corners) {
-        fail meeting(a.name, b.name)
+      (a, b) = (active[right - 1], active[right])
+      if edges[a].separates_ends(edges[b], corners) and edges[b].separates_ends(edges[a], corners) {
+        proof edges_cross(places, edges[a], edges[b], a, b)
+        return (a, b)
       }
     }
   }
+
+  none
+}
+
+// Whether the sweep comes to a corner after the edge's bottom and before its top.
+fn Edge.spans(self, corner: Vertex, corners: [Vertex]) -> Bool {
+  corners[@bottom].compare(corner) < 0 and corner.compare(corners[@top]) < 0
 }
 
 fn Edge.separates_ends(self, other: Edge, corners: [Vertex]) -> Bool {
+  claim result == @has_ends_apart(other, places_of(corners))
+
   @line.side(corners[other.bottom]) * @line.side(corners[other.top]) < 0
 }
 
-fn meeting(a: Int, b: Int) -> BadPolygon { :edges_meet(min(a, b), max(a, b)) }
+internal spec fn places_of(corners: [Vertex]) -> [Place] { corners.map(corner => corner.place()) }
