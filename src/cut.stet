@@ -4,6 +4,7 @@
 // Counts and runs are both read from the same cuts, which is what keeps them in agreement.
 
 import ./floor_sum { floor_sum, plain_sum }
+import ./grid { GridPoint }
 import ./plane { Line }
 import ./whole { Whole }
 
@@ -49,6 +50,8 @@ fn Path.beside(line: Line, gap: Int) -> Path {
 }
 
 internal fn Path.upright(column: Whole) -> Path {
+  claim every row: Int { result.exact_column(row) == column.value() }
+
   Path { slope: Whole(0), offset: column, divisor: Whole(1) }
 }
 
@@ -81,12 +84,23 @@ internal fn Cut.count_from(self, row: Int) -> Whole {
 
 // Adds a cut through the rows from `first` to `last`, unless it would change nothing.
 internal fn add_cut(edit cuts: List<Cut>, take path: Path, first: Whole, last: Whole, weight: Int) {
+  claim every point: GridPoint {
+    is_beyond = first.value() <= point.row <= last.value()
+      and (old path).exact_column(point.row) <= point.column
+    weight_of(cuts, point) == weight_of(old cuts, point) + if is_beyond { weight } else { 0 }
+  }
+
   if weight == 0 or first.compare(last) > 0 { return }
   cuts.push(Cut { path, first_row: first.expect_int(), last_row: last.expect_int(), weight })
 }
 
 // Adds the weight to the points of one row, in the columns from `first` to `last`.
 internal fn add_span(edit cuts: List<Cut>, row: Whole, first: Whole, last: Whole, weight: Int) {
+  claim every point: GridPoint {
+    is_in_span = point.row == row.value() and first.value() <= point.column <= last.value()
+    weight_of(cuts, point) == weight_of(old cuts, point) + if is_in_span { weight } else { 0 }
+  }
+
   if first.compare(last) > 0 { return }
   add_cut(edit cuts, Path.upright(first), row, row, weight)
   add_cut(edit cuts, Path.upright(last.add(Whole(1))), row, row, -weight)
@@ -154,6 +168,10 @@ internal spec fn total_from(cuts: [Cut], row: Int) -> Int { cuts.sum(cut => cut.
 
 internal spec fn total_weight(cuts: [Cut], column: Int, row: Int) -> Int {
   cuts.sum(cut => cut.weight_at(column, row))
+}
+
+internal spec fn weight_of(cuts: [Cut], point: GridPoint) -> Int {
+  total_weight(cuts, point.column, point.row)
 }
 
 proof fn share_is_a_sum(cut: Cut, first: Int, end: Int) {

@@ -2,6 +2,7 @@
 
 import ./fraction { Fraction, Halvings, in_billionths }
 import ./frame { Frame }
+import ./geometry { Place }
 import ./plane { Point, Vector, Vertex }
 import ./ratio { over_one_denominator }
 import ./whole { Whole }
@@ -113,6 +114,7 @@ inline fn Locator.coordinate(self, point: GridPoint) -> Fraction? {
 // Returns the same place with its column as x and its row as y, neither of which need be whole.
 internal fn Grid.coordinates_of(self, place: Vertex) -> Vertex {
   claim @leads_to(result, place)
+  claim result.place() == @place_of(place.place())
 
   offset = Vector { x: place.x, y: place.y }.times(@scale).sub(@origin.times(place.scale))
   x = offset.cross(@row_step)
@@ -132,4 +134,19 @@ internal spec fn Grid.leads_to(self, steps: Vertex, place: Vertex) -> Bool {
   y = @origin.y.value() * parts + @column_step.y.value() * columns + @row_step.y.value() * rows
   x * place.scale.value() == place.x.value() * @scale.value() * parts
     and y * place.scale.value() == place.y.value() * @scale.value() * parts
+}
+
+// The same change of coordinates, for claims.
+internal spec fn Grid.place_of(self, place: Place) -> Place {
+  (along_x, along_y) = (@column_step.x.value(), @column_step.y.value())
+  (across_x, across_y) = (@row_step.x.value(), @row_step.y.value())
+  x = place.x * @scale.value() - @origin.x.value() * place.scale
+  y = place.y * @scale.value() - @origin.y.value() * place.scale
+  (column, row) = (x * across_y - y * across_x, along_x * y - along_y * x)
+  scale = (along_x * across_y - along_y * across_x) * place.scale
+  if scale < 0 {
+    Place { x: -column, y: -row, scale: -scale }
+  } else {
+    Place { x: column, y: row, scale }
+  }
 }

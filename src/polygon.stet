@@ -2,7 +2,7 @@
 // point once.
 
 import ./edge_pairs { direction_if_clear }
-import ./geometry { following, is_simple }
+import ./geometry { Place, following, is_simple }
 import ./plane { Direction, Point, Vertex }
 import ./quick_sweep { direction_if_simple }
 import ./spots { Spots }
@@ -37,7 +37,7 @@ internal type Polygon {
 internal fn Polygon.new(points: [Point]) -> Polygon fails BadPolygon {
   // This tries every pair of edges, so it's only tried on small polygons.
   tested claim if succeeds and result.size() <= 24 {
-    is_simple(range_list(0, result.size()).map(at => result.vertex(at).place()))
+    is_simple(range_list(0, result.size()).map(at => result.place(at)))
   }
 
   var spots = Spots.exact(points) else return Polygon.of_any_size(points)
@@ -85,8 +85,16 @@ internal fn Polygon.size(self) -> Int { @spots?.size else @vertices.size }
 
 // The position goes on around the polygon, in either direction.
 internal fn Polygon.vertex(self, position: Int) -> Vertex {
+  claim result.place() == @place(position)
+
   at = position.floor_mod(@size())
   if @vertices.is_empty() and @spots is some(spots) { return spots.padded[at].vertex() }
 
   @vertices[at]
+}
+
+internal spec fn Polygon.place(self, position: Int) -> Place {
+  at = position.floor_mod(@size())
+  if @vertices.is_empty() and @spots is some(spots) { return spots.padded[at].vertex().place() }
+  @vertices[at].place()
 }

@@ -8,7 +8,7 @@ import ./edge_sums { EdgeSums }
 import ./grid { Grid }
 import ./point_set { PointSet }
 import ./polygon { Polygon }
-import ./polygon_cuts { each_edge }
+import ./polygon_cuts { Stop, cuts_along }
 import ./run_table { RunTable }
 import ./terms { Counts, Overflow, Part, checked_count }
 import ./tracks { Tracks, tracks_needed }
@@ -32,14 +32,19 @@ internal fn count_polygon(polygon: Polygon, grid: Grid) -> Counts fails Overflow
 // Counts exactly along these edges, given what all the others add to the interior.
 fn count_edges(polygon: Polygon, grid: Grid, edges: [Int], others: i128) -> Counts fails Overflow {
   var interior = Whole(others), border = Whole(0), cuts = List<Cut>()
-  each_edge(polygon, grid, edges, edge => {
-    edge.add_cuts(edit cuts, :interior)
+  var last: Stop? = none
+  for at in edges {
+    invariant if last is some(stop) { stop.is_on(polygon, grid) }
+
+    stop = Stop(last, polygon, grid, at)
+    stop.edge.add_cuts(edit cuts, :interior)
     interior = interior.add(count_all(cuts))
     cuts.clear()
-    edge.add_cuts(edit cuts, :border)
+    stop.edge.add_cuts(edit cuts, :border)
     border = border.add(count_all(cuts))
     cuts.clear()
-  })
+    last = stop
+  }
 
   Counts { interior: checked_count(interior), border: checked_count(border) }
 }
@@ -92,10 +97,4 @@ fn points_by_table(take tracks: Tracks, take sums: EdgeSums, cuts: [Cut]) -> Poi
 
 fn points_by_cuts(polygon: Polygon, grid: Grid, part: Part) -> PointSet fails Overflow {
   PointSet.of_cuts(CutSet.of(cuts_along(polygon, grid, part, all_edges(polygon)), none))
-}
-
-fn cuts_along(polygon: Polygon, grid: Grid, part: Part, edges: [Int]) -> List<Cut> fails Overflow {
-  var cuts = List<Cut>()
-  each_edge(polygon, grid, edges, edge => edge.add_cuts(edit cuts, part))
-  cuts
 }

@@ -4,27 +4,39 @@
 // points under the half-open rule as it applies to columns and rows. Each part that a caller can
 // ask for differs from that only on the border, so each edge and corner then gets a correction.
 
-import ./cut { Cut, Path, add_cut, add_span }
-import ./grid { Grid }
-import ./plane { Line, Vertex }
+part proofs/polygon_cuts
+
+import ./cut { Cut, Path, add_cut, add_span, rightward, weight_of }
+import ./geometry { Place, is_before, is_between, is_same, rise, advance, turn }
+import ./grid { Grid, GridPoint }
+import ./outline { Bend, bend_at, crosses_up_to, is_kept, is_kept_on, place_of, weight_along }
+import ./plane { Line, Vertex, height_is_the_turn }
 import ./polygon { Polygon }
 import ./terms { Overflow, Part, check_reach }
-import ./whole { Whole }
+import ./whole { Whole, equal_by_value }
 
 // A coordinate, rounded both ways.
 data Rounded { floor: Whole, ceiling: Whole }
 
 fn Rounded.new(numerator: Whole, denominator: Whole) -> Rounded fails Overflow {
   require denominator.sign() > 0
+  claim if succeeds { result.is_of(numerator.value(), denominator.value()) }
 
   floor = numerator.floor_div(denominator)
+  proof equal_by_value(floor.mul(denominator), numerator)
   is_whole = floor.mul(denominator) == numerator
   rounded = Rounded { ceiling: floor.add(Whole(Int(not is_whole))), floor }
   check_reach(rounded.ceiling, rounded.floor)
   rounded
 }
 
-fn Rounded.is_whole(self) -> Bool { @floor == @ceiling }
+fn Rounded.is_whole(self) -> Bool {
+  claim result == (@floor.value() == @ceiling.value())
+
+  proof equal_by_value(@floor, @ceiling)
+  @floor == @ceiling
+}
+
 fn Rounded.next(self) -> Whole { @floor.add(Whole(1)) }
 fn Rounded.previous(self) -> Whole { @ceiling.sub(Whole(1)) }
 
@@ -32,6 +44,8 @@ fn Rounded.previous(self) -> Whole { @ceiling.sub(Whole(1)) }
 data Corner { place: Vertex, vertex: Vertex, column: Rounded, row: Rounded }
 
 fn Corner.new(take place: Vertex, grid: Grid) -> Corner fails Overflow {
+  claim if succeeds { result.is_at((old place).place(), grid) }
+
   vertex = grid.coordinates_of(place)
   (column, row) = (Rounded(vertex.x, vertex.scale), Rounded(vertex.y, vertex.scale))
   Corner { place, vertex, column, row }
@@ -79,6 +93,11 @@ internal type Edge {
 }
 
 fn Edge.new(take start: Corner, take end: Corner, grid: Grid) -> Edge {
+  claim result.start == old start
+    and result.end == old end
+    and result.has_lines(grid)
+    and result.start_kept is none
+
   by_grid = if grid.is_mirrored {
     Line.through(end.vertex, start.vertex)
   } else {
@@ -92,34 +111,84 @@ fn Edge.kept(self) -> Kept {
   Kept { by_caller: @by_caller.keeps_its_points(), by_grid: @by_grid.keeps_its_points() }
 }
 
-// Visits the edges whose positions are given, which is quickest if they're in order.
-internal fn each_edge(polygon: Polygon, grid: Grid, positions: [Int], visit: fn(Edge))
+// Returns the next edge, which ends at this corner.
+inline fn Edge.on_to(take self, take end: Corner, grid: Grid) -> Edge {
+  spec bend = Bend {
+    before: (old self).start.place.place(),
+    start: (old self).end.place.place(),
+    end: (old end).place.place(),
+  }
+
+  proved require @joins(@start.place.place(), @end.place.place(), grid),
+    end.is_at(end.place.place(), grid)
+  claim result.is_of(bend, grid)
+
+  proof height_is_the_turn(@by_caller, bend.before, bend.start, bend.end)
+  kept_before = @kept()
+  Edge { end: start, by_caller: arriving, .. } = take self
+  var edge = Edge(start, end, grid)
+  if edge.start.column.is_whole() and edge.start.row.is_whole() {
+    bends_inward = arriving.side(edge.end.place) < 0
+    edge.start_kept = Kept.at_corner(kept_before, edge.kept(), bends_inward)
+  }
+
+  edge
+}
+
+// An edge and its position in the polygon.
+internal type Stop { internal readonly edge: Edge, at: Int }
+
+// Goes to the edge at a position, which is quickest from the one before it.
+internal inline fn Stop.new(take last: Stop?, polygon: Polygon, grid: Grid, at: Int) -> Stop
     fails Overflow {
-  var done = 0
-  while done < positions.size {
-    decreases positions.size - done
+  proved require if last is some(stop) { stop.is_on(polygon, grid) }
+  claim if succeeds { result.at == at and result.is_on(polygon, grid) }
 
-    var at = positions[done]
-    var edge = Edge(Corner(polygon.vertex(at - 1), grid), Corner(polygon.vertex(at), grid), grid)
-    while positions.get(done) == at {
-      decreases positions.size - done
+  before = if take last is some(stop) and stop.at == at - 1 {
+    stop.edge
+  } else {
+    Edge(Corner(polygon.vertex(at - 1), grid), Corner(polygon.vertex(at), grid), grid)
+  }
 
-      kept_before = edge.kept()
-      Edge { end: start, by_caller: arriving, .. } = take edge
-      edge = Edge(start, Corner(polygon.vertex(at + 1), grid), grid)
-      if edge.start.column.is_whole() and edge.start.row.is_whole() {
-        bends_inward = arriving.side(edge.end.place) < 0
-        edge.start_kept = Kept.at_corner(kept_before, edge.kept(), bends_inward)
-      }
+  Stop { edge: before.on_to(Corner(polygon.vertex(at + 1), grid), grid), at }
+}
 
-      visit(edge)
-      (done, at) = (done + 1, at + 1)
+// Returns the cuts of the edges whose positions are given, which is quickest if they're in order.
+internal fn cuts_along(polygon: Polygon, grid: Grid, part: Part, edges: [Int]) -> List<Cut>
+    fails Overflow {
+  claim if succeeds {
+    every point: GridPoint {
+      weight_of(result, point) == weight_along(polygon, edges, grid, part, point)
     }
   }
+
+  var cuts = List<Cut>(), last: Stop? = none
+  for done, at in edges {
+    invariant if last is some(stop) { stop.is_on(polygon, grid) }
+    invariant every point: GridPoint {
+      weight_of(cuts, point) == weight_along(polygon, edges[..done], grid, part, point)
+    }
+
+    stop = Stop(last, polygon, grid, at)
+    prove every point: GridPoint {
+      stop.edge.weight_at(part, point) == bend_at(polygon, at).weight(grid, part, point)
+    } by {
+      edge_has_its_weight(stop.edge, bend_at(polygon, at), grid, part, point)
+    }
+
+    stop.edge.add_cuts(edit cuts, part)
+    last = stop
+  }
+
+  cuts
 }
 
 // Adds the edge's own cut, and the corrections for its start and for the points between its ends.
 internal fn Edge.add_cuts(self, edit cuts: List<Cut>, part: Part) {
+  claim every point: GridPoint {
+    weight_of(cuts, point) == weight_of(old cuts, point) + @weight_at(part, point)
+  }
+
   if @start_kept is some(kept) {
     column = @start.column.floor
     add_span(edit cuts, @start.row.floor, column, column, kept.correction(part))
@@ -143,6 +212,13 @@ fn add_edge(
   weight: Int,
   correction: Int,
 ) {
+  claim every point: GridPoint {
+    weight_of(cuts, point)
+      == weight_of(old cuts, point)
+        + (if is_beyond(line, low, high, point) { weight } else { 0 })
+        + if is_along(line, low, high, point) { correction } else { 0 }
+  }
+
   if line.a.sign() == 0 {
     if low.row.is_whole() {
       add_span(edit cuts, low.row.floor, low.column.next(), high.column.previous(), correction)

@@ -96,13 +96,21 @@ internal fn Spots.reverse(edit self) { @padded[1..@size].reverse() }
 
 // Returns the same place, with the least scale that it can have.
 internal fn Spot.vertex(self) -> Vertex {
+  claim never panics
+  claim terminates
+  claim result.x.value() * billion == @x * result.scale.value()
+    and result.y.value() * billion == @y * result.scale.value()
+
   if @x % billion == 0 and @y % billion == 0 {
     return Vertex { x: Whole(@x / billion), y: Whole(@y / billion), scale: Whole(1) }
   }
 
   twos = min((@x | @y).trailing_zeros(), 9)
   var x: Int = @x >> twos, y: Int = @y >> twos, scale = billion >> twos
+  prove x << twos == @x and y << twos == @y by bits
+  prove x * billion == @x * scale and y * billion == @y * scale by { cases twos }
   while x % 5 == 0 and y % 5 == 0 and scale % 5 == 0 {
+    invariant scale > 0 and x * billion == @x * scale and y * billion == @y * scale
     decreases scale
 
     (x, y, scale) = (x / 5, y / 5, scale / 5)

@@ -1,0 +1,106 @@
+// What a polygon's edges mean for one grid point, in exact numbers. The claims about a polygon's
+// cuts are stated in these terms, and so is the half-open rule.
+
+import ./geometry { Place, advance, is_before, is_between, is_same, rise, turn }
+import ./grid { Grid, GridPoint }
+import ./polygon { Polygon }
+import ./terms { Part }
+
+// An edge from `start` to `end` that has the polygon on its left, and the corner before it.
+internal spec data Bend { before: Place, start: Place, end: Place }
+
+internal spec fn bend_at(polygon: Polygon, at: Int) -> Bend {
+  Bend { before: polygon.place(at - 1), start: polygon.place(at), end: polygon.place(at + 1) }
+}
+
+internal spec fn Bend.turns_inward(self) -> Bool { turn(@before, @start, @end) < 0 }
+
+// The half-open rule keeps an edge that goes down, or one that's level and goes to the right.
+internal spec fn is_kept(start: Place, end: Place) -> Bool {
+  rise(start, end) < 0 or (rise(start, end) == 0 and advance(start, end) > 0)
+}
+
+// The same by columns and rows, where the inside is on the right if the grid is mirrored.
+internal spec fn is_kept_on(grid: Grid, start: Place, end: Place) -> Bool {
+  if grid.is_mirrored {
+    is_kept(grid.place_of(end), grid.place_of(start))
+  } else {
+    is_kept(grid.place_of(start), grid.place_of(end))
+  }
+}
+
+internal spec fn place_of(point: GridPoint) -> Place {
+  Place { x: point.column, y: point.row, scale: 1 }
+}
+
+internal spec fn Bend.starts_at(self, grid: Grid, point: GridPoint) -> Bool {
+  is_same(place_of(point), grid.place_of(@start))
+}
+
+internal spec fn Bend.passes(self, grid: Grid, point: GridPoint) -> Bool {
+  is_between(place_of(point), grid.place_of(@start), grid.place_of(@end))
+}
+
+// The edge crosses the point's row, at the point or left of it. Its top doesn't count.
+internal spec fn crosses_up_to(low: Place, high: Place, point: Place) -> Bool {
+  rise(low, point) >= 0 and rise(point, high) > 0 and turn(low, high, point) <= 0
+}
+
+// 1 if the point's row has entered the polygon across this edge, and -1 if it has left it.
+internal spec fn Bend.crossing(self, grid: Grid, point: GridPoint) -> Int {
+  (start, end) = (grid.place_of(@start), grid.place_of(@end))
+  entered = Int(crosses_up_to(end, start, place_of(point)))
+    - Int(crosses_up_to(start, end, place_of(point)))
+  if grid.is_mirrored { -entered } else { entered }
+}
+
+// Whether the point is on the edge or at its start, and is kept there, given which edges are.
+internal spec fn Bend.keeps(
+  self,
+  grid: Grid,
+  point: GridPoint,
+  arriving: Bool,
+  leaving: Bool,
+) -> Bool {
+  at_start = if @turns_inward() { arriving or leaving } else { arriving and leaving }
+  (@passes(grid, point) and leaving) or (@starts_at(grid, point) and at_start)
+}
+
+// Over all the edges, this adds up to 1 for a point that's strictly inside. The crossings alone
+// would also count the points that the half-open rule keeps by columns and rows.
+internal spec fn Bend.depth(self, grid: Grid, point: GridPoint) -> Int {
+  @crossing(grid, point)
+    - Int(@keeps(grid, point, is_kept_on(grid, @before, @start), is_kept_on(grid, @start, @end)))
+}
+
+internal spec fn Bend.touches(self, grid: Grid, point: GridPoint) -> Bool {
+  @passes(grid, point) or @starts_at(grid, point)
+}
+
+internal spec fn Bend.claims(self, grid: Grid, point: GridPoint) -> Bool {
+  @keeps(grid, point, is_kept(@before, @start), is_kept(@start, @end))
+}
+
+internal spec fn Bend.weight(self, grid: Grid, part: Part, point: GridPoint) -> Int {
+  match part {
+    :interior => @depth(grid, point)
+    :border => Int(@touches(grid, point))
+    :closed => @depth(grid, point) + Int(@touches(grid, point))
+    :half_open => @depth(grid, point) + Int(@claims(grid, point))
+  }
+}
+
+internal spec fn weight_along(
+  polygon: Polygon,
+  edges: [Int],
+  grid: Grid,
+  part: Part,
+  point: GridPoint,
+) -> Int {
+  edges.sum(at => bend_at(polygon, at).weight(grid, part, point))
+}
+
+// This is 1 if the point is in that part of the polygon, and otherwise 0.
+internal spec fn weight_in(polygon: Polygon, grid: Grid, part: Part, point: GridPoint) -> Int {
+  weight_along(polygon, range_list(0, polygon.size()), grid, part, point)
+}
