@@ -2,7 +2,7 @@
 // point once.
 
 import ./edge_pairs { direction_if_clear }
-import ./geometry { Place, following, is_simple }
+import ./geometry { Place, following }
 import ./plane { Direction, Point, Vertex }
 import ./quick_sweep { direction_if_simple }
 import ./spots { Spots }
@@ -35,11 +35,6 @@ internal type Polygon {
     and (@vertices.size == @size() or (@vertices.is_empty() and @spots is not none))
 
 internal fn Polygon.new(points: [Point]) -> Polygon fails BadPolygon {
-  // This tries every pair of edges, so it's only tried on small polygons.
-  tested claim if succeeds and result.size() <= 24 {
-    is_simple(range_list(0, result.size()).map(at => result.place(at)))
-  }
-
   var spots = Spots.exact(points) else return Polygon.of_any_size(points)
 
   // The quick checks can only accept a polygon. The plain sweep says what's wrong with one.

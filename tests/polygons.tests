@@ -123,3 +123,31 @@ test "a sliver that spans all the rows is indexed and listed" {
   expect set.position_of(GridPoint { column: 1, row: high }) == 1
   expect set.runs().map(run => run.row) == [low, high]
 }
+
+test "every outline of up to five corners on a small board is accepted just if it's simple" {
+  size = each(3, 4, 5)
+  for code in 0..9.pow(size) {
+    corners = List.filled_by(size, at => model.Spot {
+      x: code / 9.pow(at) % 3,
+      y: code / 9.pow(at) / 3 % 3,
+    })
+
+    distinct = List.filled_by(size, at => at).filter(at => corners[at] != corners[(at + 1) % size])
+    outline = distinct.map(at => corners[at])
+
+    // Thirds have to be rounded, so they're checked by other code than whole numbers are.
+    _ = Shape.polygon(
+      corners.map(spot => Point(Int(spot.x), Int(spot.y), 1 + code % 2 * 2))
+    ) catch refusal {
+      match refusal {
+        :too_few_corners => expect outline.size < 3
+        :edges_meet(first, second) =>
+          expect model.edges_meet(outline, try distinct.find(first), try distinct.find(second))
+      }
+
+      continue
+    }
+
+    expect model.is_simple(outline)
+  }
+}
