@@ -20,10 +20,14 @@ internal data EdgeSums {
 
 // The polygon's inside is on the left of each edge, or on its right if the grid is mirrored.
 internal simd fn EdgeSums.of(spots: Spots, placing: Placing, is_mirrored: Bool) -> EdgeSums {
+  claim are_rising(result.unclear, spots.size)
+
   simd512.enable()
   turn = if is_mirrored { -1.0 } else { 1.0 }
   var sums = EdgeSums {}
   for first in 0..spots.size by block {
+    invariant are_rising(sums.unclear, min(first, spots.size))
+
     corners = spots.block_from(first)
     var count = zeros, slope = zeros, offset = zeros, total = zeros
     var spread = zeros, weight = zeros, slack = [F64.infinity(); block]
@@ -98,7 +102,19 @@ inline fn add_floor_sums(
 }
 
 fn EdgeSums.note_unclear(edit self, first: Int, edges: Int, unclear: u32) {
+  proved require 0 <= first <= edges, are_rising(@unclear, first)
+  claim are_rising(@unclear, min(first + block, edges))
+
   for lane in 0..min(block, edges - first) {
+    invariant are_rising(@unclear, first + lane)
+
     if (unclear >> lane) & 1 == 1 { @unclear.push(first + lane) }
+  }
+}
+
+// The positions are in order, with none twice, and are all in 0..end.
+internal spec fn are_rising(positions: [Int], end: Int) -> Bool {
+  every later, position in positions {
+    0 <= position < end and every earlier in 0..later { positions[earlier] < position }
   }
 }

@@ -104,3 +104,109 @@ internal spec fn weight_along(
 internal spec fn weight_in(polygon: Polygon, grid: Grid, part: Part, point: GridPoint) -> Int {
   weight_along(polygon, range_list(0, polygon.size()), grid, part, point)
 }
+
+// A direction in the caller's x and y.
+internal spec data Heading { x: Int, y: Int }
+
+spec fn Heading.is_left_of(self, start: Place, end: Place) -> Bool {
+  advance(start, end) * @y - rise(start, end) * @x > 0
+}
+
+// The point is on this edge or at its start, and a short step from there in this direction leads
+// inside the polygon.
+spec fn Bend.opens_toward(self, grid: Grid, point: GridPoint, heading: Heading) -> Bool {
+  (arriving, leaving) = (heading.is_left_of(@before, @start), heading.is_left_of(@start, @end))
+  (@passes(grid, point) and leaving)
+    or (@starts_at(grid, point)
+      and if @turns_inward() { arriving or leaving } else { arriving and leaving })
+}
+
+// The point is on both outlines, and some one step from it leads inside both polygons.
+internal spec fn overlap_at(mine: Polygon, yours: Polygon, grid: Grid, point: GridPoint) -> Bool {
+  any my_edge in 0..mine.size() {
+    any your_edge in 0..yours.size() {
+      bend_at(mine, my_edge).overlaps(bend_at(yours, your_edge), grid, point)
+    }
+  }
+}
+
+spec fn Bend.overlaps(self, other: Bend, grid: Grid, point: GridPoint) -> Bool {
+  any heading: Heading {
+    @opens_toward(grid, point, heading) and other.opens_toward(grid, point, heading)
+  }
+}
+
+// The half-open rule keeps a point just if a step to the right, and a far smaller one up, leads
+// inside. It's far enough smaller once `flatness` is more than both edges' widths.
+pub proof fn kept_points_open_to_the_right(
+  bend: Bend,
+  grid: Grid,
+  point: GridPoint,
+  flatness: Int,
+) {
+  require flatness > bend.width()
+  claim bend.claims(grid, point) == bend.opens_toward(grid, point, Heading { x: flatness, y: 1 })
+
+  kept_edge_opens_to_the_right(bend.before, bend.start, flatness)
+  kept_edge_opens_to_the_right(bend.start, bend.end, flatness)
+}
+
+internal spec fn Bend.width(self) -> Int {
+  (arriving, leaving) = (advance(@before, @start), advance(@start, @end))
+  max(max(arriving, -arriving), max(leaving, -leaving))
+}
+
+proof fn kept_edge_opens_to_the_right(start: Place, end: Place, flatness: Int) {
+  require -flatness < advance(start, end) < flatness
+  claim is_kept(start, end) == Heading { x: flatness, y: 1 }.is_left_of(start, end)
+
+  prove if rise(start, end) > 0 { rise(start, end) * flatness >= flatness }
+  prove if rise(start, end) < 0 { rise(start, end) * flatness <= -flatness }
+}
+
+internal proof fn claimed_points_overlap(
+  mine: Polygon,
+  yours: Polygon,
+  grid: Grid,
+  point: GridPoint,
+) {
+  claim if is_claimed(mine, grid, point) and is_claimed(yours, grid, point) {
+    overlap_at(mine, yours, grid, point)
+  }
+
+  some_edge_claims(mine, grid, point)
+  some_edge_claims(yours, grid, point)
+  if claiming_edge(mine, grid, point) is some(my_edge)
+      and claiming_edge(yours, grid, point) is some(your_edge) {
+    claimed_bends_overlap(bend_at(mine, my_edge), bend_at(yours, your_edge), grid, point)
+  }
+}
+
+// The half-open set has the point, and the interior hasn't.
+internal spec fn is_claimed(polygon: Polygon, grid: Grid, point: GridPoint) -> Bool {
+  weight_in(polygon, grid, :half_open, point) != weight_in(polygon, grid, :interior, point)
+}
+
+spec fn claiming_edge(polygon: Polygon, grid: Grid, point: GridPoint) -> Int? {
+  range_list(0, polygon.size()).find_where(at => bend_at(polygon, at).claims(grid, point))
+}
+
+proof fn some_edge_claims(polygon: Polygon, grid: Grid, point: GridPoint) {
+  claim if is_claimed(polygon, grid, point) { claiming_edge(polygon, grid, point) is not none }
+
+  if claiming_edge(polygon, grid, point) is none {
+    prove every at in range_list(0, polygon.size()) {
+      bend_at(polygon, at).weight(grid, :half_open, point)
+        == bend_at(polygon, at).weight(grid, :interior, point)
+    }
+  }
+}
+
+proof fn claimed_bends_overlap(mine: Bend, yours: Bend, grid: Grid, point: GridPoint) {
+  require mine.claims(grid, point), yours.claims(grid, point)
+  claim mine.overlaps(yours, grid, point)
+
+  flatness = max(mine.width(), yours.width()) + 1
+  kept_points_open_to_the_right(mine, grid, point, flatness)
+  kept_points_open_to_the_right(yours, grid, point, flatness)
+}

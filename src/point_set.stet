@@ -58,6 +58,9 @@ pub fn PointSet.iter(self) -> Points {
 
 pub fn PointSet.has(self, point: GridPoint) -> Bool {
   claim result == has_column(@runs_in_row(point.row), point.column)
+  claim if @layout is :cuts(cuts) and not cuts.has_disk() {
+    Int(result) == cuts.weight_at(point.column, point.row)
+  }
 
   match @layout {
     :table(table) => table.position_of(point) is not none

@@ -2,10 +2,11 @@
 // for the rest.
 
 import ./crossings { Placing }
-import ./cut { Cut, count_all }
+import ./cut { Cut, count_all, weight_of }
 import ./cut_set { CutSet }
-import ./edge_sums { EdgeSums }
-import ./grid { Grid }
+import ./edge_sums { EdgeSums, are_rising }
+import ./grid { Grid, GridPoint }
+import ./outline { weight_along, weight_in }
 import ./point_set { PointSet }
 import ./polygon { Polygon }
 import ./polygon_cuts { Stop, cuts_along }
@@ -49,7 +50,11 @@ fn count_edges(polygon: Polygon, grid: Grid, edges: [Int], others: i128) -> Coun
   Counts { interior: checked_count(interior), border: checked_count(border) }
 }
 
-fn all_edges(polygon: Polygon) -> List<Int> { List.filled_by(polygon.size(), at => at) }
+fn all_edges(polygon: Polygon) -> List<Int> {
+  claim result == range_list(0, polygon.size())
+
+  List.filled_by(polygon.size(), at => at)
+}
 
 // A table is only made if it takes no more work than this many crossings for each edge, so the
 // time to make a set has a bound that doesn't depend on the polygon's size. A row and an exact
@@ -59,6 +64,8 @@ const work_per_row = 4
 const work_per_exact_track = 64
 
 internal fn polygon_points(polygon: Polygon, grid: Grid, part: Part) -> PointSet fails Overflow {
+  claim if succeeds { is_set_of(result, polygon, grid, part) }
+
   if part is not :border
       and polygon.spots is some(spots)
       and grid.frame is some(frame)
@@ -74,6 +81,13 @@ internal fn polygon_points(polygon: Polygon, grid: Grid, part: Part) -> PointSet
     unclear = Set.of(sums.unclear)
     others = all_edges(polygon).filter(at => not unclear.has(at))
     cuts.append(cuts_along(polygon, grid, part, others))
+    prove others == range_list(0, polygon.size()).filter(at => not sums.unclear.has(at))
+    prove every point: GridPoint {
+      weight_of(cuts, point) == weight_in(polygon, grid, part, point)
+    } by {
+      other_edges_are_the_rest(polygon, sums.unclear, polygon.size(), grid, part, point)
+    }
+
     return PointSet.of_cuts(CutSet.of(cuts, none))
   }
 
@@ -88,6 +102,8 @@ fn spare_work(tracks: Tracks, edges: Int) -> Size? {
 // The cuts are those of the unclear edges.
 fn points_by_table(take tracks: Tracks, take sums: EdgeSums, cuts: [Cut]) -> PointSet
     fails Overflow {
+  claim if succeeds { result.layout is :table(_) }
+
   count = checked_count(count_all(cuts).add(Whole(sums.total)))
   tracks.replace(sums.unclear, cuts)
   table = RunTable.of(tracks)
@@ -96,5 +112,45 @@ fn points_by_table(take tracks: Tracks, take sums: EdgeSums, cuts: [Cut]) -> Poi
 }
 
 fn points_by_cuts(polygon: Polygon, grid: Grid, part: Part) -> PointSet fails Overflow {
+  claim if succeeds { is_set_of(result, polygon, grid, part) }
+
   PointSet.of_cuts(CutSet.of(cuts_along(polygon, grid, part, all_edges(polygon)), none))
+}
+
+// Unless it's a table, whose runs come from floats, the set gives each point the weight that the
+// polygon's outline does.
+internal spec fn is_set_of(set: PointSet, polygon: Polygon, grid: Grid, part: Part) -> Bool {
+  if set.layout is :cuts(cuts) {
+    not cuts.has_disk() and every point: GridPoint {
+      cuts.weight_at(point.column, point.row) == weight_in(polygon, grid, part, point)
+    }
+  } else {
+    true
+  }
+}
+
+proof fn other_edges_are_the_rest(
+  polygon: Polygon,
+  edges: [Int],
+  end: Int,
+  grid: Grid,
+  part: Part,
+  point: GridPoint,
+) {
+  require end >= 0, are_rising(edges, end)
+  decreases end
+
+  spec others = range_list(0, end).filter(at => not edges.has(at))
+  claim weight_along(polygon, edges, grid, part, point)
+      + weight_along(polygon, others, grid, part, point)
+    == weight_along(polygon, range_list(0, end), grid, part, point)
+
+  if end > 0 {
+    earlier = if edges.last() == end - 1 { edges[..edges.size - 1] } else { edges }
+    other_edges_are_the_rest(polygon, earlier, end - 1, grid, part, point)
+    prove range_list(0, end) == range_list(0, end - 1) + [end - 1]
+    prove edges.has(end - 1) == (edges.last() == end - 1)
+    prove every at in 0..end - 1 { edges.has(at) == earlier.has(at) }
+    filter_same(range_list(0, end - 1), at => not edges.has(at), at => not earlier.has(at))
+  }
 }

@@ -1,6 +1,5 @@
 import random { Rng }
 import ./fraction { Fraction }
-import ./grid { GridPoint }
 import /tests/surveys { random_survey }
 import ./plane { Point }
 

@@ -3,11 +3,12 @@
 import ./cut_set { CutSet }
 import ./disk { ClosedDisk, Disk }
 import ./fraction { Fraction }
-import ./grid { Grid }
+import ./grid { Grid, GridPoint }
+import ./outline { claimed_points_overlap, overlap_at, weight_in }
 import ./plane { Point }
 import ./point_set { PointSet }
 import ./polygon { BadPolygon, Polygon }
-import ./polygon_count { count_polygon, polygon_points }
+import ./polygon_count { count_polygon, is_set_of, polygon_points }
 import ./terms { Counts, Overflow, Part }
 
 // A polygon or a disk, which can be laid on any number of grids.
@@ -45,6 +46,10 @@ pub fn Shape.count(self, grid: Grid) -> Counts fails Overflow {
 // Returns one part of the grid's points in the shape, to be listed or indexed. It doesn't visit
 // the points. Any part of a disk overflows if its interior and border together do.
 pub fn Shape.points(self, grid: Grid, part: Part) -> PointSet fails Overflow {
+  claim if succeeds and @kind is :polygon(polygon) {
+    is_set_of(result, polygon, grid, part) and not result.has_disk()
+  }
+
   match @kind {
     :polygon(polygon) => polygon_points(polygon, grid, part)
     :disk(disk) => {
@@ -52,5 +57,32 @@ pub fn Shape.points(self, grid: Grid, part: Part) -> PointSet fails Overflow {
       cuts = closed.border_cuts(part)
       PointSet.of_cuts(CutSet.of(cuts, if part is :border { none } else { closed }))
     }
+  }
+}
+
+// If the half-open sets of two polygons both have a point, then the point is in the interior of
+// one of them, or they overlap right beside it. So neighbors never both claim a point of an edge or
+// a corner that they share. This leaves out tables, whose runs come from floats.
+pub proof fn neighbors_never_share_a_point(
+  mine: Shape,
+  yours: Shape,
+  grid: Grid,
+  point: GridPoint,
+) {
+  claim if mine.kind is :polygon(first)
+      and yours.kind is :polygon(second)
+      and mine.points(grid, :half_open) returns my_set
+      and yours.points(grid, :half_open) returns your_set
+      and my_set.layout is :cuts(_)
+      and your_set.layout is :cuts(_)
+      and my_set.has(point) returns true
+      and your_set.has(point) returns true {
+    weight_in(first, grid, :interior, point) != 0
+      or weight_in(second, grid, :interior, point) != 0
+      or overlap_at(first, second, grid, point)
+  }
+
+  if mine.kind is :polygon(first) and yours.kind is :polygon(second) {
+    claimed_points_overlap(first, second, grid, point)
   }
 }

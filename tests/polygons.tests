@@ -2,6 +2,7 @@ import gridpoints { Counts, Fraction, Grid, GridPoint, Part, Point, Run, Shape }
 import random
 import ./model
 import ./scenes
+import ./surveys { random_survey }
 
 fn box(left: Int, bottom: Int, right: Int, top: Int) -> Shape {
   Shape.polygon([Point(left, bottom), Point(right, bottom), Point(right, top), Point(left, top)])
@@ -91,6 +92,30 @@ test "half-open polygons that tile a box claim each of its points once" (seed: I
   for site in scene.lattice.sites(scenes.reach) {
     claims = tiles.count(tile => tile.has(GridPoint { column: site.column, row: site.row }))
     expect claims == Int(site.spot.x < 9 and site.spot.y < 9)
+  }
+}
+
+// A line between two corners makes three outlines, and the largest is the other two put together.
+test "half-open neighbors in map coordinates share out their points" (seed: Int) {
+  var rng = random.new(seed)
+  survey = random_survey(edit rng, most_corners: 12, radius_bits: 8) else return
+  corners = survey.corners
+  if corners.size < 4 { return }
+  split = rng.between(2, corners.size - 2)
+  shapes = [copy corners, copy corners[..=split], corners[split..].list() + [corners[0]]].map(
+    outline => Shape.polygon(outline)
+  ) catch _ {
+    return
+  }
+
+  [mine, yours, both] = shapes
+      .map(shape => shape.points(survey.grid, :half_open))
+      .sorted_by(set => set.count)
+    else panic("there are three")
+  expect mine.count + yours.count == both.count
+  for run in mine.runs() {
+    expect yours.runs_in_row(run.row)
+      .all(other => other.last_column < run.first_column or run.last_column < other.first_column)
   }
 }
 
