@@ -1,8 +1,10 @@
 // The right half of a circle, on a grid whose rows are level.
 
+part proofs/arc
+
 import ./cut { Path }
 import ./plane { Vector }
-import ./whole { Whole }
+import ./whole { Whole, is_root }
 
 // The circle is centered on 0. A grid point is at x = origin.x + column * spacing + row * skew,
 // and y = origin.y + row * rise.
@@ -20,6 +22,8 @@ internal fn Arc.mirrored(self) -> Arc {
 }
 
 internal fn Arc.step(self, columns: i128, rows: i128) -> Vector {
+  claim @is_step(result, Cell { column: columns, row: rows })
+
   Vector { x: @spacing.mul(Whole(columns)).add(@skew.mul(Whole(rows))), y: @rise.mul(Whole(rows)) }
 }
 
@@ -29,7 +33,23 @@ internal fn Arc.rows_within(self, distance: Whole) -> (Whole, Whole) {
 }
 
 // Returns the first and last rows that meet the circle.
-internal fn Arc.rows(self) -> (Whole, Whole) { @rows_within(@radius_squared.isqrt()) }
+internal fn Arc.rows(self) -> (Whole, Whole) {
+  claim every cell: Cell {
+    @meets(cell.row) == (result.0.value() <= cell.row <= result.1.value())
+  }
+
+  reach = @radius_squared.isqrt()
+  rows = @rows_within(reach)
+  prove every cell: Cell {
+    @meets(cell.row) == (rows.0.value() <= cell.row <= rows.1.value())
+  } by {
+    root_is_the_limit(reach.value(), @radius_squared.value(), max(@y_of(cell), -@y_of(cell)))
+    quotient_is_the_limit(reach.value() - @origin.y.value(), @rise.value(), cell.row)
+    quotient_is_the_limit(reach.value() + @origin.y.value(), @rise.value(), -cell.row)
+  }
+
+  rows
+}
 
 // Follows the last point of each row that isn't to the right of x.
 internal fn Arc.path_to(self, x: Whole) -> Path {
@@ -38,19 +58,98 @@ internal fn Arc.path_to(self, x: Whole) -> Path {
 
 // Returns the last column that isn't to the right of the arc, in a row that meets the circle.
 internal fn Arc.last_column(self, row: Int) -> i128 {
+  claim @meets(row) and result == @edge(row)
+
   y = @origin.y.add(@rise.mul(Whole(row)))
-  @path_to(@radius_squared.sub(y.mul(y)).isqrt()).column(row).expect_i128()
+  reach = @radius_squared.sub(y.mul(y)).isqrt()
+  proof root_is_unique(reach.value(), @room(row))
+  @path_to(reach).column(row).expect_i128()
 }
 
 // Whether a place is in the disk, or directly to the left of it. That region is convex, and unlike
 // the disk it has a point in each row that meets the circle.
 internal fn Arc.holds(self, place: Vector) -> Bool {
+  claim result == (level(place.x.value(), place.y.value()) <= @radius_squared.value())
+
   distance_squared = if place.x.sign() > 0 { place.dot(place) } else { place.y.mul(place.y) }
   distance_squared.compare(@radius_squared) <= 0
 }
 
 // Whether going on from a place outside that region would bring it no closer.
 internal fn is_leaving(place: Vector, direction: Vector) -> Bool {
-  growth = if place.x.sign() > 0 { place.dot(direction) } else { place.y.mul(direction.y) }
-  growth.sign() >= 0
+  claim result
+    == (growth(place.x.value(), place.y.value(), direction.x.value(), direction.y.value()) >= 0)
+
+  change = if place.x.sign() > 0 { place.dot(direction) } else { place.y.mul(direction.y) }
+  change.sign() >= 0
+}
+
+// A grid point of any size, or a step between two.
+internal spec data Cell { column: Int, row: Int }
+
+internal spec fn Cell.plus(self, times: Int, step: Cell) -> Cell {
+  Cell { column: @column + times * step.column, row: @row + times * step.row }
+}
+
+internal spec fn Arc.x_step(self, step: Cell) -> Int {
+  @spacing.value() * step.column + @skew.value() * step.row
+}
+
+internal spec fn Arc.y_step(self, step: Cell) -> Int { @rise.value() * step.row }
+internal spec fn Arc.x_of(self, cell: Cell) -> Int { @origin.x.value() + @x_step(cell) }
+internal spec fn Arc.y_of(self, cell: Cell) -> Int { @origin.y.value() + @y_step(cell) }
+
+internal spec fn Arc.is_step(self, vector: Vector, step: Cell) -> Bool {
+  vector.x.value() == @x_step(step) and vector.y.value() == @y_step(step)
+}
+
+internal spec fn Arc.is_place(self, vector: Vector, cell: Cell) -> Bool {
+  vector.x.value() == @x_of(cell) and vector.y.value() == @y_of(cell)
+}
+
+// The square of a place's distance from the center, or from the y axis if it's left of that.
+internal spec fn level(x: Int, y: Int) -> Int { max(x, 0) * max(x, 0) + y * y }
+
+// Half the rate at which the level grows in a direction.
+internal spec fn growth(x: Int, y: Int, along_x: Int, along_y: Int) -> Int {
+  max(x, 0) * along_x + y * along_y
+}
+
+internal spec fn Arc.has(self, cell: Cell) -> Bool {
+  level(@x_of(cell), @y_of(cell)) <= @radius_squared.value()
+}
+
+internal spec fn Arc.leaves(self, cell: Cell, step: Cell) -> Bool {
+  growth(@x_of(cell), @y_of(cell), @x_step(step), @y_step(step)) >= 0
+}
+
+// The square of the x at which a row meets the arc.
+internal spec fn Arc.room(self, row: Int) -> Int {
+  y = @origin.y.value() + @rise.value() * row
+  @radius_squared.value() - y * y
+}
+
+internal spec fn Arc.meets(self, row: Int) -> Bool { @room(row) >= 0 }
+
+// A row's last column that the arc holds.
+internal spec fn Arc.edge(self, row: Int) -> Int {
+  opaque
+
+  (root_of(@room(row)) - @origin.x.value() - @skew.value() * row).floor_div(@spacing.value())
+}
+
+// Adds up the last columns of the rows from `first` up to `end`, one by one.
+internal spec fn Arc.edges(self, first: Int, end: Int) -> Int {
+  decreases end - first
+
+  if end <= first { 0 } else { @edges(first, end - 1) + @edge(end - 1) }
+}
+
+spec fn root_of(n: Int) -> Int {
+  decreases n
+  claim if n >= 0 { is_root(result, n) }
+
+  if n <= 0 { return 0 }
+  lower = root_of(n - 1)
+  if (lower + 1) * (lower + 1) <= n { lower + 1 } else { lower }
 }

@@ -194,9 +194,19 @@ pub spec fn big_gcd_is_right() -> Bool {
 // Returns the square root, rounded down.
 pub fn Whole.isqrt(self) -> Whole {
   require @sign() >= 0
+  claim is_root(result.value(), @value())
 
   if @to_int() is some(n) { return Whole(n.isqrt()) }
-  Whole.from_big(@to_big().magnitude.sqrt().to_integer())
+
+  // The package `big` only tests its square roots, and one is quick to check.
+  root = Whole.from_big(@to_big().magnitude.sqrt().to_integer())
+  rest = @sub(root.mul(root))
+  if rest.sign() < 0 or rest.compare(root.add(root)) > 0 { panic("big's square root is right") }
+  root
+}
+
+pub spec fn is_root(root: Int, n: Int) -> Bool {
+  root >= 0 and root * root <= n < (root + 1) * (root + 1)
 }
 
 pub proof fn equal_by_value(a: Whole, b: Whole) {

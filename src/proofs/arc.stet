@@ -1,0 +1,122 @@
+// The region that an arc holds is convex, and ends at each row's last column.
+
+part of arc
+
+proof fn root_is_the_limit(root: Int, n: Int, other: Int) {
+  require is_root(root, n), other >= 0
+  claim (other * other <= n) == (other <= root)
+
+  prove if other <= root { other * other <= root * root }
+  prove if other > root { other * other >= (root + 1) * (root + 1) }
+}
+
+proof fn root_is_unique(root: Int, n: Int) {
+  require is_root(root, n)
+  claim root == root_of(n)
+
+  root_is_the_limit(root, n, root_of(n))
+  root_is_the_limit(root_of(n), n, root)
+}
+
+internal proof fn quotient_is_the_limit(n: Int, divisor: Int, times: Int) {
+  require divisor > 0
+  claim (times * divisor <= n) == (times <= n.floor_div(divisor))
+}
+
+internal proof fn edge_is_the_limit(arc: Arc, cell: Cell) {
+  claim arc.has(cell) == (arc.meets(cell.row) and cell.column <= arc.edge(cell.row))
+
+  x = max(arc.x_of(cell), 0)
+  prove x * x >= 0
+  if arc.meets(cell.row) {
+    root = root_of(arc.room(cell.row))
+    root_is_the_limit(root, arc.room(cell.row), x)
+    quotient_is_the_limit(
+      root - arc.origin.x.value() - arc.skew.value() * cell.row,
+      arc.spacing.value(),
+      cell.column,
+    )
+  }
+}
+
+internal proof fn steps_add_up(arc: Arc, cell: Cell, times: Int, step: Cell) {
+  claim arc.x_step(cell.plus(times, step)) == arc.x_step(cell) + times * arc.x_step(step)
+  claim arc.y_step(cell.plus(times, step)) == arc.y_step(cell) + times * arc.y_step(step)
+}
+
+// The level is never below its tangent.
+proof fn level_is_convex(x: Int, y: Int, along_x: Int, along_y: Int) {
+  claim level(x + along_x, y + along_y) >= level(x, y) + 2 * growth(x, y, along_x, along_y)
+
+  (from, to) = (max(x, 0), max(x + along_x, 0))
+  prove (to - from) * (to - from) >= 0 and along_y * along_y >= 0
+  prove from * (to - from) >= from * along_x
+}
+
+// From a point outside, a line never comes inside in the direction in which it's leaving.
+internal proof fn line_stays_outside(arc: Arc, cell: Cell, times: Int, step: Cell) {
+  require not arc.has(cell), if arc.leaves(cell, step) { times >= 0 } else { times <= 0 }
+  claim not arc.has(cell.plus(times, step))
+
+  (x, y, along_x, along_y) = (arc.x_of(cell), arc.y_of(cell), arc.x_step(step), arc.y_step(step))
+  steps_add_up(arc, cell, times, step)
+  level_is_convex(x, y, times * along_x, times * along_y)
+  prove growth(x, y, times * along_x, times * along_y) == times * growth(x, y, along_x, along_y)
+  prove times * growth(x, y, along_x, along_y) >= 0
+}
+
+// How far a point is from another, in the direction in which that one's level grows.
+spec fn Arc.gain(self, from: Cell, to: Cell) -> Int {
+  growth(@x_of(from), @y_of(from), @x_of(to) - @x_of(from), @y_of(to) - @y_of(from))
+}
+
+proof fn inside_is_behind(arc: Arc, outside: Cell, inside: Cell) {
+  require not arc.has(outside), arc.has(inside)
+  claim arc.gain(outside, inside) < 0
+
+  (x, y) = (arc.x_of(outside), arc.y_of(outside))
+  level_is_convex(x, y, arc.x_of(inside) - x, arc.y_of(inside) - y)
+}
+
+// The cell is a weighted mean of three points that the arc holds, or left of that in its row.
+internal proof fn mean_is_held(
+  arc: Arc,
+  cell: Cell,
+  a: Cell,
+  of_a: Int,
+  b: Cell,
+  of_b: Int,
+  c: Cell,
+  of_c: Int,
+) {
+  spec whole = of_a + of_b + of_c
+
+  require arc.has(a), arc.has(b), arc.has(c), of_a >= 0, of_b >= 0, of_c >= 0, whole > 0
+  require whole * cell.row == of_a * a.row + of_b * b.row + of_c * c.row
+  require whole * cell.column <= of_a * a.column + of_b * b.column + of_c * c.column
+
+  claim arc.has(cell)
+
+  if not arc.has(cell) {
+    inside_is_behind(arc, cell, a)
+    inside_is_behind(arc, cell, b)
+    inside_is_behind(arc, cell, c)
+    (x, y) = (arc.x_of(cell), arc.y_of(cell))
+    spare = of_a * a.column + of_b * b.column + of_c * c.column - whole * cell.column
+    climb = of_a * a.row + of_b * b.row + of_c * c.row - whole * cell.row
+    across = of_a * (arc.x_of(a) - x) + of_b * (arc.x_of(b) - x) + of_c * (arc.x_of(c) - x)
+    up = of_a * (arc.y_of(a) - y) + of_b * (arc.y_of(b) - y) + of_c * (arc.y_of(c) - y)
+    prove across == arc.spacing.value() * spare + arc.skew.value() * climb
+    prove up == arc.rise.value() * climb
+    prove across >= 0 and up == 0
+    prove of_a * arc.gain(cell, a) + of_b * arc.gain(cell, b) + of_c * arc.gain(cell, c)
+      == max(x, 0) * across + y * up
+    prove max(x, 0) * across + y * up >= 0
+    mean_is_negative(arc.gain(cell, a), of_a, arc.gain(cell, b), of_b, arc.gain(cell, c), of_c)
+  }
+}
+
+proof fn mean_is_negative(a: Int, of_a: Int, b: Int, of_b: Int, c: Int, of_c: Int) {
+  require a < 0, b < 0, c < 0, of_a >= 0, of_b >= 0, of_c >= 0, of_a + of_b + of_c > 0
+  claim of_a * a + of_b * b + of_c * c < 0
+}
