@@ -69,7 +69,9 @@ internal fn Arc.last_column(self, row: Int) -> i128 {
 // Whether a place is in the disk, or directly to the left of it. That region is convex, and unlike
 // the disk it has a point in each row that meets the circle.
 internal fn Arc.holds(self, place: Vector) -> Bool {
-  claim result == (level(place.x.value(), place.y.value()) <= @radius_squared.value())
+  claim every cell: Cell {
+    if @is_place(place, cell) { result == @has(cell) }
+  }
 
   distance_squared = if place.x.sign() > 0 { place.dot(place) } else { place.y.mul(place.y) }
   distance_squared.compare(@radius_squared) <= 0
@@ -92,10 +94,17 @@ internal spec fn Cell.plus(self, times: Int, step: Cell) -> Cell {
 }
 
 internal spec fn Arc.x_step(self, step: Cell) -> Int {
+  opaque
+
   @spacing.value() * step.column + @skew.value() * step.row
 }
 
-internal spec fn Arc.y_step(self, step: Cell) -> Int { @rise.value() * step.row }
+internal spec fn Arc.y_step(self, step: Cell) -> Int {
+  opaque
+
+  @rise.value() * step.row
+}
+
 internal spec fn Arc.x_of(self, cell: Cell) -> Int { @origin.x.value() + @x_step(cell) }
 internal spec fn Arc.y_of(self, cell: Cell) -> Int { @origin.y.value() + @y_step(cell) }
 
@@ -116,10 +125,14 @@ internal spec fn growth(x: Int, y: Int, along_x: Int, along_y: Int) -> Int {
 }
 
 internal spec fn Arc.has(self, cell: Cell) -> Bool {
+  opaque
+
   level(@x_of(cell), @y_of(cell)) <= @radius_squared.value()
 }
 
 internal spec fn Arc.leaves(self, cell: Cell, step: Cell) -> Bool {
+  opaque
+
   growth(@x_of(cell), @y_of(cell), @x_step(step), @y_step(step)) >= 0
 }
 

@@ -44,7 +44,7 @@ internal proof fn multiple_divides_evenly(n: Int, times: Int, divisor: Int) {
   claim n.floor_div(divisor) == times and n / divisor == times and n % divisor == 0
 }
 
-proof fn mix_makes_one(a: Int, b: Int, mix: Mix) {
+internal proof fn mix_makes_one(a: Int, b: Int, mix: Mix) {
   require mix.first * a + mix.second * b == 1
   claim are_coprime(a, b)
 }

@@ -1,5 +1,6 @@
 // Counts the grid points under a sloping line without visiting them.
 
+import ./divisors { are_coprime, terms_are_a_multiple }
 import ./whole { Whole }
 
 // The sum that `floor_sum` stands for, with one term added at a time.
@@ -167,4 +168,49 @@ proof fn same_from_the_side(count: Int, slope: Int, offset: Int, divisor: Int) {
       }
     }
   }
+}
+
+// Pick's theorem, for a line from one grid point to another. It takes a step that has no common
+// factor so many times.
+internal proof fn whole_steps_have_a_formula(times: Int, slope: Int, divisor: Int) {
+  require times >= 0, divisor > 0, are_coprime(slope, divisor)
+
+  spec count = times * divisor
+  claim 2 * plain_sum(count, slope, 0, divisor) == (count - 1) * (times * slope - 1) + times - 1
+
+  terms_pair_up(times, slope, divisor, count)
+  multiples_come_off(0, times * slope, divisor)
+  multiples_come_off(divisor - 1, times, divisor)
+}
+
+// Each of the first terms goes with one of the last. A pair is 1 short, unless it's on the line.
+proof fn terms_pair_up(times: Int, slope: Int, divisor: Int, pairs: Int) {
+  require divisor > 0, are_coprime(slope, divisor), 0 <= pairs <= times * divisor
+  decreases pairs
+
+  spec end = times * divisor + 1
+  claim plain_sum(pairs, slope, 0, divisor)
+      + plain_sum(end, slope, 0, divisor)
+      - plain_sum(end - pairs, slope, 0, divisor)
+    == pairs * (times * slope - 1) + (pairs + divisor - 1).floor_div(divisor)
+
+  if pairs > 0 {
+    terms_pair_up(times, slope, divisor, pairs - 1)
+    one_pair_adds_up(times, slope, divisor, pairs - 1)
+  }
+}
+
+proof fn one_pair_adds_up(times: Int, slope: Int, divisor: Int, at: Int) {
+  require divisor > 0, are_coprime(slope, divisor), at >= 0
+  claim (slope * at).floor_div(divisor) + (slope * (times * divisor - at)).floor_div(divisor)
+    == times * slope - 1 + (at + divisor).floor_div(divisor) - (at + divisor - 1).floor_div(divisor)
+
+  (height, rest) = ((slope * at).floor_div(divisor), (slope * at).floor_mod(divisor))
+  (steps, beyond) = (at.floor_div(divisor), at.floor_mod(divisor))
+  if rest == 0 and at > 0 { terms_are_a_multiple(slope, divisor, height, at) }
+  if beyond == 0 { multiples_come_off(0, slope * steps, divisor) }
+  prove (rest == 0) == (beyond == 0)
+  multiples_come_off(-rest, times * slope - height, divisor)
+  multiples_come_off(beyond, steps + 1, divisor)
+  multiples_come_off(beyond - 1, steps + 1, divisor)
 }

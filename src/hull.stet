@@ -4,8 +4,14 @@
 // within that hull. For a radius of r the hull has only about r^(2/3) edges, and the rows along a
 // straight edge add up by a formula.
 
-import ./arc { Arc, is_leaving }
-import ./floor_sum { floor_sum }
+part proofs/hull
+
+import ./arc {
+  Arc, Cell, edge_is_the_limit, edges_join, is_leaving, line_stays_outside, mean_is_held,
+  steps_add_up,
+}
+import ./divisors { Mix, mix_makes_one }
+import ./floor_sum { floor_sum, plain_sum, whole_steps_have_a_formula }
 import ./plane { Vector }
 import ./search { gallop }
 import ./whole { Whole }
@@ -18,6 +24,16 @@ fn Move.new(arc: Arc, columns: i128, rows: i128) -> Move {
 }
 
 fn Move.plus(self, times: i128, other: Move) -> Move {
+  claim result.cell() == @cell().plus(times, other.cell())
+  claim cross(result.cell(), other.cell()) == cross(@cell(), other.cell())
+  claim every arc: Arc {
+    if arc.is_step(@shift, @cell()) and arc.is_step(other.shift, other.cell()) {
+      arc.is_step(result.shift, result.cell())
+    }
+  } by {
+    steps_add_up(arc, @cell(), times, other.cell())
+  }
+
   Move {
     columns: @columns + times * other.columns,
     rows: @rows + times * other.rows,
@@ -29,50 +45,99 @@ fn Move.repeated_from(self, place: Vector, times: i128) -> Vector {
   place.add(@shift.times(Whole(times)))
 }
 
+// Returns how many times the move can be made from a place that the arc holds, without leaving it.
+inline fn Move.times_within(self, arc: Arc, place: Vector) -> i128 {
+  claim result >= 0
+  claim every cell: Cell {
+    if arc.is_place(place, cell) and arc.is_step(@shift, @cell()) and arc.has(cell) {
+      arc.has(cell.plus(result, @cell())) and not arc.has(cell.plus(result + 1, @cell()))
+    }
+  }
+
+  past = gallop(times => not arc.holds(@repeated_from(place, times)))
+  prove every cell: Cell {
+    if arc.is_place(place, cell) and arc.is_step(@shift, @cell()) and arc.has(cell) {
+      arc.has(cell.plus(past - 1, @cell())) and not arc.has(cell.plus(past, @cell()))
+    }
+  } by {
+    steps_add_up(arc, cell, past - 1, @cell())
+    steps_add_up(arc, cell, past, @cell())
+  }
+
+  past - 1
+}
+
 // Stands on a corner of the hull. Nothing that the arc holds lies in the direction of `outer` or
 // further right. `inner` and `outer` span one cell of the grid, so each move that's between them is
 // a sum of some of each, as in the Stern-Brocot tree.
 type Walk { row: Int, column: i128, place: Vector, inner: Move, outer: Move }
 
 fn Walk.new(arc: Arc, row: Int) -> Walk {
+  claim result.row == row and result.is_on(arc)
+
   column = arc.last_column(row)
   place = arc.origin.add(arc.step(column, row))
+  proof edge_is_the_limit(arc, Cell { column, row })
+  proof later_rows_are_left(arc, Cell { column, row })
   Walk { row, column, place, inner: Move(arc, 0, 1), outer: Move(arc, 1, 0) }
 }
 
 // Points `inner` along the next edge, and returns how many times it fits there. The walk mustn't be
 // in the last row.
 fn Walk.aim(edit self, arc: Arc) -> i128 {
+  proved require @is_on(arc)
+  claim @is_on(arc) and @cell() == (old self).cell()
+  claim is_edge(arc, @cell(), @inner.cell(), result)
+
   @widen(arc)
   @narrow(arc)
-  gallop(times => not arc.holds(@inner.repeated_from(@place, times))) - 1
+  @inner.times_within(arc, @place)
 }
 
 // Undoes the narrowing for earlier edges, by Euclid's algorithm, until `inner` stays within the
 // arc. Neighboring edges have nearly the same direction, so most of it is usually kept.
 fn Walk.widen(edit self, arc: Arc) {
+  proved require @is_on(arc)
+  claim @is_on(arc) and @cell() == (old self).cell() and @can_step(arc)
+
   while not arc.holds(@place.add(@inner.shift)) {
+    invariant @is_on(arc) and @cell() == (old self).cell()
     decreases @inner.rows + @outer.rows
 
     if @outer.rows == 0 {
+      proof level_step_is_one_column(@inner.cell(), @outer.cell())
       @inner = Move(arc, arc.last_column(@row + 1) - @column, 1)
+      proof edge_is_the_limit(arc, @cell().plus(1, @inner.cell()))
       return
     }
 
     if @outer.rows >= @inner.rows {
+      proof outer_widens(arc, @cell(), @inner.cell(), @outer.cell())
       @outer = @outer.plus(-(@outer.rows / @inner.rows), @inner)
     } else {
       @inner = @inner.plus(-((@inner.rows - 1) / @outer.rows), @outer)
     }
   }
+
+  proof steps_add_up(arc, @cell(), 1, @inner.cell())
 }
 
 // Closes the two moves in on each other, until the arc holds nothing that's between them.
 fn Walk.narrow(edit self, arc: Arc) {
+  proved require @is_on(arc), @can_step(arc)
+  claim @is_on(arc) and @cell() == (old self).cell() and @can_step(arc)
+  claim is_all_left(arc, @cell(), @inner.cell(), 0)
+
   loop {
+    invariant @is_on(arc) and @cell() == (old self).cell() and @can_step(arc)
+
     inside = @place.add(@inner.shift)
-    turns = gallop(times => not arc.holds(@outer.repeated_from(inside, times))) - 1
+    turns = @outer.times_within(arc, inside)
+    proof steps_add_up(arc, @cell(), 1, @inner.cell())
+    prove arc.is_place(inside, @cell().plus(1, @inner.cell()))
     if turns > 0 { @inner = @inner.plus(turns, @outer) }
+    spec (from, inner, outer) = (@cell(), @inner.cell(), @outer.cell())
+    prove @is_on(arc) and @can_step(arc) and not arc.has(from.plus(1, outer).plus(1, inner))
 
     // If the arc holds any point between the moves, then by convexity it holds one on this line.
     outside = @place.add(@outer.shift)
@@ -81,7 +146,15 @@ fn Walk.narrow(edit self, arc: Arc) {
       is_leaving(place, @inner.shift) or arc.holds(place)
     })
 
-    if not arc.holds(@inner.repeated_from(outside, steps)) { return }
+    proof steps_add_up(arc, from, 1, outer)
+    proof steps_add_up(arc, from.plus(1, outer), steps, inner)
+    proof steps_add_up(arc, from.plus(1, outer), steps - 1, inner)
+    if not arc.holds(@inner.repeated_from(outside, steps)) {
+      proof inner_is_an_edge(arc, from, inner, outer, steps)
+      return
+    }
+
+    proof outer_closes_in(arc, from, inner, outer, steps - 1)
     @outer = @outer.plus(steps - 1, @inner)
     @inner = @inner.plus(1, @outer)
   }
@@ -90,6 +163,16 @@ fn Walk.narrow(edit self, arc: Arc) {
 // Goes to the other end of the edge, and returns the sum of the last columns in the rows that it
 // leaves behind. The formula is Pick's theorem.
 fn Walk.advance(edit self, times: i128) -> Whole {
+  proved require times > 0, span_a_cell(@inner.cell(), @outer.cell())
+  claim result.value() == (old self).sum_along(times * old @inner.rows)
+  claim @cell() == (old self).cell().plus(times, @inner.cell())
+
+  proof mix_makes_one(@inner.columns, @inner.rows, Mix {
+    first: -@outer.rows,
+    second: @outer.columns,
+  })
+
+  proof whole_steps_have_a_formula(times, @inner.columns, @inner.rows)
   (columns, rows) = (@inner.columns * times, @inner.rows * times)
   doubled = Whole(rows - 1).mul(Whole(columns - 1)).add(Whole(times - 1))
   sum = doubled.floor_div(Whole(2)).add(Whole(rows).mul(Whole(@column)))
@@ -102,6 +185,7 @@ fn Walk.advance(edit self, times: i128) -> Whole {
 // Returns that sum for only the first few rows of the edge.
 fn Walk.sum_part_way(self, rows: i128) -> Whole {
   require rows >= 0, @inner.rows > 0
+  claim result.value() == @sum_along(rows)
 
   sum = floor_sum(Whole(rows), Whole(@inner.columns), Whole(0), Whole(@inner.rows))
   sum.add(Whole(rows).mul(Whole(@column)))
@@ -119,6 +203,7 @@ internal type Hull {
   // The sum of the last columns of all the rows.
   internal readonly sum: Whole,
 }
+  claim @marks.size > 0 and every mark in @marks { mark.is_on(@arc, @marks[0].row) }
 
 // Walks the hull between the first and last rows that meet the circle. It calls `touch` with the
 // column, row and place of each point that's exactly on the arc, since those are all corners.
@@ -128,8 +213,20 @@ internal fn Hull.new(
   last_row: Int,
   touch: fn(i128, Int, Vector),
 ) -> Hull {
+  claim identical(result.arc, old arc) and result.first_row() == first_row
+  claim result.sum.value() == result.arc.edges(first_row, last_row + 1)
+
   var walk = Walk(arc, first_row), marks = List<Mark>(), sum = Whole(0), edges = 0
   loop {
+    invariant walk.is_on(arc) and walk.row >= first_row
+    invariant sum.value() == arc.edges(first_row, walk.row)
+    invariant every mark in marks { mark.is_on(arc, first_row) }
+    invariant if marks.size == 0 {
+      edges == 0 and walk.row == first_row
+    } else {
+      marks[0].row == first_row
+    }
+
     if edges % edges_per_mark == 0 { marks.push(Mark { row: walk.row, sum }) }
     if walk.place.x.sign() >= 0 and walk.place.dot(walk.place) == arc.radius_squared {
       touch(walk.column, walk.row, walk.place)
@@ -137,6 +234,8 @@ internal fn Hull.new(
 
     if walk.row == last_row { return Hull { arc, marks, sum: sum.add(Whole(walk.column)) } }
     times = walk.aim(arc)
+    proof walk_goes_on(arc, walk, first_row, times, times * walk.inner.rows)
+    proof steps_add_up(arc, walk.cell(), times, walk.inner.cell())
     sum = sum.add(walk.advance(times))
     edges += 1
   }
@@ -144,14 +243,23 @@ internal fn Hull.new(
 
 // Adds up the last columns of the rows before this one, which has to meet the circle.
 internal fn Hull.sum_before(self, row: Int) -> Whole {
+  claim result.value() == @arc.edges(@first_row(), row)
+
   mark = @marks[@marks.partition_point(each => each.row <= row) - 1]
   var walk = Walk(@arc, mark.row), sum = copy mark.sum
   while walk.row < row {
+    invariant walk.is_on(@arc) and @first_row() <= walk.row <= row
+    invariant sum.value() == @arc.edges(@first_row(), walk.row)
+
     times = walk.aim(@arc)
     rows_left = i128(row) - walk.row
+    proof walk_goes_on(@arc, walk, @first_row(), times, min(rows_left, times * walk.inner.rows))
+    proof steps_add_up(@arc, walk.cell(), times, walk.inner.cell())
     if rows_left < walk.inner.rows * times { return sum.add(walk.sum_part_way(rows_left)) }
     sum = sum.add(walk.advance(times))
   }
 
   sum
 }
+
+internal spec fn Hull.first_row(self) -> Int { @marks[0].row }

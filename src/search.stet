@@ -5,11 +5,15 @@ internal inline fn bisect(low: i128, high: i128, passes: fn(i128) -> Bool) -> i1
   require low < high
   claim low < result <= high
   claim (result == high or passes(result)) and (result == low + 1 or not passes(result - 1))
+  claim result == high or answer(passes, result) returns _
+  claim result == low + 1 or answer(passes, result - 1) returns _
 
   var failing = low, passing = high
   while passing - failing > 1 {
     invariant low <= failing < passing <= high
     invariant (passing == high or passes(passing)) and (failing == low or not passes(failing))
+    invariant passing == high or answer(passes, passing) returns _
+    invariant failing == low or answer(passes, failing) returns _
     decreases passing - failing
 
     middle = failing + ((passing - failing) >> 1)
@@ -23,10 +27,12 @@ internal inline fn bisect(low: i128, high: i128, passes: fn(i128) -> Bool) -> i1
 // sooner it's found.
 internal inline fn gallop(passes: fn(i128) -> Bool) -> i128 {
   claim result > 0 and passes(result) and (result == 1 or not passes(result - 1))
+  claim answer(passes, result) returns _ and (result == 1 or answer(passes, result - 1) returns _)
 
   var low: i128 = 0, high: i128 = 1
   while not passes(high) {
     invariant 0 <= low < high and (low == 0 or not passes(low))
+    invariant low == 0 or answer(passes, low) returns _
     decreases i128.max_value() - high
 
     (low, high) = (high, high + high)
@@ -57,3 +63,6 @@ internal inline fn last_passing(first: Int, end: Int, passes: fn(Int) -> Bool) -
 
   found
 }
+
+// This lets a claim say that a test was made and didn't panic, which it can't say of a closure.
+fn answer(passes: fn(i128) -> Bool, number: i128) -> Bool { passes(number) }

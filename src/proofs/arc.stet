@@ -120,3 +120,11 @@ proof fn mean_is_negative(a: Int, of_a: Int, b: Int, of_b: Int, c: Int, of_c: In
   require a < 0, b < 0, c < 0, of_a >= 0, of_b >= 0, of_c >= 0, of_a + of_b + of_c > 0
   claim of_a * a + of_b * b + of_c * c < 0
 }
+
+internal proof fn edges_join(arc: Arc, first: Int, middle: Int, end: Int) {
+  require first <= middle <= end
+  decreases end - middle
+  claim arc.edges(first, end) == arc.edges(first, middle) + arc.edges(middle, end)
+
+  if middle < end { edges_join(arc, first, middle, end - 1) }
+}
