@@ -18,6 +18,8 @@ internal data Arc {
 
 // Returns the left half, flipped to be a right one. Its columns are the negatives of this one's.
 internal fn Arc.mirrored(self) -> Arc {
+  claim result.mirrors(self)
+
   Arc { ..self, origin: Vector { x: @origin.x.neg(), y: @origin.y }, skew: @skew.neg() }
 }
 
@@ -114,6 +116,22 @@ internal spec fn Arc.is_step(self, vector: Vector, step: Cell) -> Bool {
 
 internal spec fn Arc.is_place(self, vector: Vector, cell: Cell) -> Bool {
   vector.x.value() == @x_of(cell) and vector.y.value() == @y_of(cell)
+}
+
+internal spec fn Arc.mirrors(self, other: Arc) -> Bool {
+  @radius_squared.value() == other.radius_squared.value()
+    and @origin.x.value() == -other.origin.x.value()
+    and @origin.y.value() == other.origin.y.value()
+    and @spacing.value() == other.spacing.value()
+    and @skew.value() == -other.skew.value()
+    and @rise.value() == other.rise.value()
+}
+
+// This is negative inside the whole circle, 0 on it, and positive outside.
+internal spec fn Arc.excess(self, cell: Cell) -> Int {
+  opaque
+
+  @x_of(cell) * @x_of(cell) + @y_of(cell) * @y_of(cell) - @radius_squared.value()
 }
 
 // The square of a place's distance from the center, or from the y axis if it's left of that.

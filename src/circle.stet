@@ -1,6 +1,8 @@
 // A disk and a grid in whole numbers, for the questions that have to be answered exactly.
 
-import ./arc { Arc }
+part proofs/circle
+
+import ./arc { Arc, Cell }
 import ./chords { Stretch }
 import ./fraction { Fraction }
 import ./grid { Grid, GridPoint }
@@ -35,16 +37,24 @@ internal fn Circle.transposed(self) -> Circle {
 // Turns the plane so that the rows are level, and flips it if they'd go downward. It's also
 // magnified by the column step's length, which keeps the numbers whole.
 internal fn Circle.arc(self) -> Arc {
+  claim @is_turned_to(result)
+
   spacing = @column_step.dot(@column_step)
   rise = @column_step.cross(@row_step)
   height = @column_step.cross(@origin).mul(Whole(rise.sign()))
-  Arc {
+  arc = Arc {
     radius_squared: @radius_squared.mul(spacing),
     origin: Vector { x: @column_step.dot(@origin), y: height },
     spacing,
     skew: @column_step.dot(@row_step),
     rise: rise.abs(),
   }
+
+  prove every cell: Cell { sign_of(arc.excess(cell)) == @side_of(cell) } by {
+    turning_keeps_the_side(self, arc, cell)
+  }
+
+  arc
 }
 
 fn Circle.place(self, point: GridPoint) -> Vector {
@@ -59,6 +69,8 @@ internal fn Circle.keeps(self, point: GridPoint) -> Bool {
 
 // Returns -1 for a point inside the circle, 0 for one that's on it, and 1 for one outside.
 fn Circle.side(self, point: GridPoint) -> Int {
+  claim result == @side_of(cell_of(point))
+
   place = @place(point)
   place.dot(place).compare(@radius_squared)
 }
@@ -84,4 +96,30 @@ internal fn Circle.trim(self, stretch: Stretch, touch: fn(GridPoint)) -> Stretch
   }
 
   Stretch { ..stretch, first: stretch.point(first), size: end - first }
+}
+
+internal spec fn cell_of(point: GridPoint) -> Cell { Cell { column: point.column, row: point.row } }
+
+internal spec fn Circle.x_of(self, cell: Cell) -> Int {
+  @origin.x.value() + @column_step.x.value() * cell.column + @row_step.x.value() * cell.row
+}
+
+internal spec fn Circle.y_of(self, cell: Cell) -> Int {
+  @origin.y.value() + @column_step.y.value() * cell.column + @row_step.y.value() * cell.row
+}
+
+// The same as `side`, for a point of any size.
+internal spec fn Circle.side_of(self, cell: Cell) -> Int {
+  opaque
+
+  sign_of(@x_of(cell) * @x_of(cell) + @y_of(cell) * @y_of(cell) - @radius_squared.value())
+}
+
+// Each point is on the same side of the arc's circle as of this one.
+internal spec fn Circle.is_turned_to(self, arc: Arc) -> Bool {
+  every cell: Cell { sign_of(arc.excess(cell)) == @side_of(cell) }
+}
+
+spec fn sign_of(n: Int) -> Int {
+  if n < 0 { -1 } else { Int(n > 0) }
 }

@@ -1,6 +1,6 @@
 // A set of points of any size, whose runs are worked out as they're asked for.
 
-import ./cut { Cut, total_before, total_of, total_weight, totals_add_up }
+import ./cut { Cut, total_before, total_of, total_weight, totals_add_up, weight_of }
 import ./cut_index { CutIndex }
 import ./disk { ClosedDisk }
 import ./grid { GridPoint }
@@ -11,13 +11,19 @@ import ./whole { Whole }
 
 // Its methods are described at PointSet.
 internal type CutSet { cuts: CutIndex, disk: ClosedDisk?, internal readonly count: Int }
-  claim if @disk is none { @count == total_of(@cuts.cuts) }
+  claim @count == total_of(@cuts.cuts) + (@disk?.count else 0)
 
 // The set is the sum of the cuts and the disk.
 internal fn CutSet.of(take cuts: List<Cut>, take disk: ClosedDisk?) -> CutSet fails Overflow {
-  claim if succeeds and old disk is none {
-    not result.has_disk() and result.count == total_of(old cuts) and every point: GridPoint {
-      result.weight_at(point.column, point.row) == total_weight(old cuts, point.column, point.row)
+  claim if succeeds {
+    result.has_bands() == (old disk is some(closed) and closed.has_bands())
+      and result.count == total_of(old cuts) + ((old disk)?.count else 0)
+  }
+
+  claim if succeeds {
+    every point: GridPoint {
+      result.weight_at(point.column, point.row)
+        == weight_of(old cuts, point) + disk_weight(old disk, point.column, point.row)
     }
   }
 
@@ -29,7 +35,7 @@ internal fn CutSet.of(take cuts: List<Cut>, take disk: ClosedDisk?) -> CutSet fa
 internal fn CutSet.runs_in_row(self, row: Int) -> List<Run> {
   claim are_apart(result)
   claim every run in result { run.row == row }
-  claim if not @has_disk() {
+  claim if not @has_bands() {
     points_in(result) == @points_before(row + 1) - @points_before(row)
       and every column: Int { Int(has_column(result, column)) == @weight_at(column, row) }
   }
@@ -76,7 +82,7 @@ internal fn CutSet.position_of(self, point: GridPoint) -> Int? {
 }
 
 internal fn CutSet.count_before(self, row: Int) -> Int {
-  claim if not @has_disk() { result == @points_before(row) }
+  claim if not @has_bands() { result == @points_before(row) }
 
   @cuts.count_before(row).add(Whole(@disk?.count_before(row) else 0)).expect_int()
 }
@@ -91,18 +97,22 @@ spec fn CutSet.is_at_position(self, point: GridPoint, position: Int) -> Bool {
   is_at(@runs_in_row(point.row), point.column, position - @count_before(point.row))
 }
 
-// A disk's rows are counted by a way of their own, which no proof covers.
-internal spec fn CutSet.has_disk(self) -> Bool { @disk is not none }
+internal spec fn CutSet.has_bands(self) -> Bool { @disk is some(disk) and disk.has_bands() }
 
-// These two leave out any disk.
-internal spec fn CutSet.points_before(self, row: Int) -> Int { total_before(@cuts.cuts, row) }
+internal spec fn CutSet.points_before(self, row: Int) -> Int {
+  total_before(@cuts.cuts, row) + if @disk is some(disk) { disk.points_before(row) } else { 0 }
+}
 
 internal spec fn CutSet.weight_at(self, column: Int, row: Int) -> Int {
-  total_weight(@cuts.cuts, column, row)
+  total_weight(@cuts.cuts, column, row) + disk_weight(@disk, column, row)
+}
+
+spec fn disk_weight(disk: ClosedDisk?, column: Int, row: Int) -> Int {
+  if disk is some(closed) { closed.weight_at(column, row) } else { 0 }
 }
 
 internal proof fn cuts_count_from_zero(set: CutSet) {
-  require not set.has_disk()
+  require not set.has_bands()
   claim set.points_before(Int.min_value()) == 0
     and set.points_before(Int.max_value() + 1) == set.count
 

@@ -1,15 +1,16 @@
 // A disk on a grid. Its other parts differ from its closed one only by the few points that are
 // exactly on the circle, which are kept as cuts.
 
+import ./arc { Cell }
 import ./bands { Bands }
 import ./circle { Circle }
 import ./cut { Cut, add_span }
 import ./ellipse { Ellipse }
 import ./fraction { Fraction }
 import ./grid { Grid, GridPoint }
-import ./hulls { Hulls }
+import ./hulls { Hulls, rows_have_the_disk }
 import ./plane { Point }
-import ./run { Step }
+import ./run { Step, moment_of, weight_at }
 import ./terms { Counts, Overflow, Part, checked_count }
 import ./whole { Whole }
 
@@ -46,6 +47,12 @@ internal type ClosedDisk {
   internal readonly first_row: Int,
   internal readonly last_row: Int,
 }
+  claim if @outline is :hulls(hulls) {
+    hulls.are_of(@circle)
+      and @first_row == hulls.first_row
+      and @last_row == hulls.last_row
+      and @count == hulls.points_before(@last_row + 1)
+  }
 
 // Returns none if the disk lies between two rows.
 internal fn ClosedDisk.of(disk: Disk, grid: Grid) -> ClosedDisk? fails Overflow {
@@ -65,6 +72,8 @@ fn ClosedDisk.by_hulls(take circle: Circle) -> ClosedDisk? fails Overflow {
 }
 
 internal fn ClosedDisk.count_before(self, row: Int) -> Int {
+  claim if not @has_bands() { result == @points_before(row) }
+
   if row <= @first_row { return 0 }
   if row > @last_row { return @count }
   match @outline {
@@ -79,6 +88,20 @@ internal fn ClosedDisk.likely_row(self, position: Int) -> Int? {
 }
 
 internal fn ClosedDisk.add_steps(self, edit steps: List<Step>, row: Int) {
+  claim if not @has_bands() {
+    moment_of(steps) == moment_of(old steps) + @points_before(row + 1) - @points_before(row)
+  }
+
+  claim every column: Int {
+    if not @has_bands() {
+      weight_at(steps, column) == weight_at(old steps, column) + @weight_at(column, row)
+    }
+  } by {
+    if @outline is :hulls(hulls) {
+      rows_have_the_disk(hulls.value, @circle, Cell { column, row })
+    }
+  }
+
   if not (@first_row <= row <= @last_row) { return }
   (first, end): (i128, i128) = match @outline {
     :bands(bands) => bands.columns(@circle, row)
@@ -105,4 +128,16 @@ internal fn ClosedDisk.border_cuts(self, part: Part) -> List<Cut> {
   }
 
   cuts
+}
+
+// Bands are counted in floats, which no proof covers.
+internal spec fn ClosedDisk.has_bands(self) -> Bool { @outline is :bands(_) }
+
+internal spec fn ClosedDisk.points_before(self, row: Int) -> Int {
+  if row <= @first_row { return 0 }
+  if row <= @last_row and @outline is :hulls(hulls) { hulls.points_before(row) } else { @count }
+}
+
+internal spec fn ClosedDisk.weight_at(self, column: Int, row: Int) -> Int {
+  Int(@circle.side_of(Cell { column, row }) <= 0)
 }

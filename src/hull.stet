@@ -213,8 +213,7 @@ internal fn Hull.new(
   last_row: Int,
   touch: fn(i128, Int, Vector),
 ) -> Hull {
-  claim identical(result.arc, old arc) and result.first_row() == first_row
-  claim result.sum.value() == result.arc.edges(first_row, last_row + 1)
+  claim identical(result.arc, old arc) and result.covers(first_row, last_row)
 
   var walk = Walk(arc, first_row), marks = List<Mark>(), sum = Whole(0), edges = 0
   loop {
@@ -262,4 +261,8 @@ internal fn Hull.sum_before(self, row: Int) -> Whole {
   sum
 }
 
-internal spec fn Hull.first_row(self) -> Int { @marks[0].row }
+spec fn Hull.first_row(self) -> Int { @marks[0].row }
+
+internal spec fn Hull.covers(self, first_row: Int, last_row: Int) -> Bool {
+  @first_row() == first_row and @sum.value() == @arc.edges(first_row, last_row + 1)
+}

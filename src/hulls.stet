@@ -1,7 +1,7 @@
 // A disk that's counted wholly in exact arithmetic, as the rows between two arcs. It's for those
 // whose numbers don't suit floats.
 
-import ./arc { Arc }
+import ./arc { Arc, Cell, disk_is_between }
 import ./circle { Circle }
 import ./grid { GridPoint }
 import ./hull { Hull }
@@ -15,10 +15,17 @@ internal type Hulls {
   internal readonly first_row: Int,
   internal readonly last_row: Int,
 }
+  claim @left.arc.mirrors(@right.arc) and @first_row <= @last_row
+  claim every cell: Cell {
+    @right.arc.meets(cell.row) == (@first_row <= cell.row <= @last_row)
+  }
+  claim @left.covers(@first_row, @last_row) and @right.covers(@first_row, @last_row)
 
 // Also returns the points that are exactly on the circle. Returns none if the disk lies between two
 // rows.
 internal fn Hulls.of(circle: Circle) -> (Hulls, List<GridPoint>)? fails Overflow {
+  claim if succeeds and result is some((hulls, _)) { hulls.are_of(circle) }
+
   arc = circle.arc()
   (first, last) = arc.rows()
   (first_column, last_column) = circle.transposed().arc().rows()
@@ -59,15 +66,45 @@ fn count_between(left_sum: Whole, right_sum: Whole, rows: i128) -> Whole {
 }
 
 internal fn Hulls.count(self) -> Whole {
+  claim result.value() == @points_before(@last_row + 1)
+
   count_between(@left.sum, @right.sum, i128(@last_row) - @first_row + 1)
 }
 
 // The row has to meet the circle.
 internal fn Hulls.count_before(self, row: Int) -> Whole {
+  claim result.value() == @points_before(row)
+
   count_between(@left.sum_before(row), @right.sum_before(row), i128(row) - @first_row)
 }
 
 // Returns the first column of a row that meets the circle, and the column after its last.
 internal fn Hulls.columns(self, row: Int) -> (i128, i128) {
+  claim result.0 == @first_column(row) and result.1 == @end_column(row)
+
   (-@left.arc.last_column(row), @right.arc.last_column(row) + 1)
+}
+
+internal spec fn Hulls.are_of(self, circle: Circle) -> Bool { circle.is_turned_to(@right.arc) }
+
+internal spec fn Hulls.first_column(self, row: Int) -> Int { -@left.arc.edge(row) }
+internal spec fn Hulls.end_column(self, row: Int) -> Int { @right.arc.edge(row) + 1 }
+
+// Each row adds its end column less its first.
+internal spec fn Hulls.points_before(self, row: Int) -> Int {
+  @left.arc.edges(@first_row, row) + @right.arc.edges(@first_row, row) + row - @first_row
+}
+
+// A step up at each row's first column, and one down at its end, leave just the disk's points.
+internal proof fn rows_have_the_disk(hulls: Hulls, circle: Circle, cell: Cell) {
+  require hulls.are_of(circle)
+  claim Int(circle.side_of(cell) <= 0)
+    == if hulls.first_row <= cell.row <= hulls.last_row {
+      Int(hulls.first_column(cell.row) <= cell.column)
+        - Int(hulls.end_column(cell.row) <= cell.column)
+    } else {
+      0
+    }
+
+  disk_is_between(hulls.left.arc, hulls.right.arc, cell)
 }

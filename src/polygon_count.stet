@@ -121,7 +121,7 @@ fn points_by_cuts(polygon: Polygon, grid: Grid, part: Part) -> PointSet fails Ov
 // polygon's outline does.
 internal spec fn is_set_of(set: PointSet, polygon: Polygon, grid: Grid, part: Part) -> Bool {
   if set.layout is :cuts(cuts) {
-    not cuts.has_disk() and every point: GridPoint {
+    not cuts.has_bands() and every point: GridPoint {
       cuts.weight_at(point.column, point.row) == weight_in(polygon, grid, part, point)
     }
   } else {

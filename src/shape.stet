@@ -47,7 +47,7 @@ pub fn Shape.count(self, grid: Grid) -> Counts fails Overflow {
 // the points. Any part of a disk overflows if its interior and border together do.
 pub fn Shape.points(self, grid: Grid, part: Part) -> PointSet fails Overflow {
   claim if succeeds and @kind is :polygon(polygon) {
-    is_set_of(result, polygon, grid, part) and not result.has_disk()
+    is_set_of(result, polygon, grid, part) and not result.has_bands()
   }
 
   match @kind {

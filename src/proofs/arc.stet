@@ -128,3 +128,21 @@ internal proof fn edges_join(arc: Arc, first: Int, middle: Int, end: Int) {
 
   if middle < end { edges_join(arc, first, middle, end - 1) }
 }
+
+// The disk is what both of its arcs hold. In a row that meets it, one or the other holds any point.
+internal proof fn disk_is_between(left: Arc, right: Arc, cell: Cell) {
+  require left.mirrors(right)
+  claim (right.excess(cell) <= 0)
+    == (right.meets(cell.row) and -left.edge(cell.row) <= cell.column <= right.edge(cell.row))
+  claim if right.meets(cell.row) {
+    not (right.edge(cell.row) < cell.column < -left.edge(cell.row))
+  }
+
+  flipped = Cell { column: -cell.column, row: cell.row }
+  prove left.x_of(flipped) == -right.x_of(cell) and left.y_of(flipped) == right.y_of(cell)
+  prove right.x_of(cell) * right.x_of(cell) >= 0
+  prove (right.excess(cell) <= 0) == (left.has(flipped) and right.has(cell))
+  prove if right.meets(cell.row) { left.has(flipped) or right.has(cell) }
+  edge_is_the_limit(left, flipped)
+  edge_is_the_limit(right, cell)
+}
