@@ -79,6 +79,15 @@ internal fn Arc.holds(self, place: Vector) -> Bool {
   distance_squared.compare(@radius_squared) <= 0
 }
 
+// Whether a place is exactly on the arc, whose top and bottom only count if it has its ends.
+internal fn Arc.passes_through(self, place: Vector, has_ends: Bool) -> Bool {
+  claim every cell: Cell {
+    if @is_place(place, cell) { result == @touches(cell, has_ends) }
+  }
+
+  place.x.sign() >= Int(not has_ends) and place.dot(place).compare(@radius_squared) == 0
+}
+
 // Whether going on from a place outside that region would bring it no closer.
 internal fn is_leaving(place: Vector, direction: Vector) -> Bool {
   claim result
@@ -132,6 +141,10 @@ internal spec fn Arc.excess(self, cell: Cell) -> Int {
   opaque
 
   @x_of(cell) * @x_of(cell) + @y_of(cell) * @y_of(cell) - @radius_squared.value()
+}
+
+internal spec fn Arc.touches(self, cell: Cell, has_ends: Bool) -> Bool {
+  @excess(cell) == 0 and (@x_of(cell) > 0 or (has_ends and @x_of(cell) == 0))
 }
 
 // The square of a place's distance from the center, or from the y axis if it's left of that.

@@ -8,6 +8,7 @@ import ./fraction { Fraction }
 import ./grid { Grid, GridPoint }
 import ./plane { Point, Vector }
 import ./ratio { over_one_denominator }
+import ./terms { Part }
 import ./whole { Whole }
 
 // The disk's center is at 0.
@@ -63,6 +64,8 @@ fn Circle.place(self, point: GridPoint) -> Vector {
 
 // The half-open rule keeps the circle's left half, and its lowest point.
 internal fn Circle.keeps(self, point: GridPoint) -> Bool {
+  claim result == is_in_part(:half_open, 0, @x_of(cell_of(point)), @y_of(cell_of(point)))
+
   place = @place(point)
   (place.x.sign(), place.y.sign()) < (0, 0)
 }
@@ -113,6 +116,36 @@ internal spec fn Circle.side_of(self, cell: Cell) -> Int {
   opaque
 
   sign_of(@x_of(cell) * @x_of(cell) + @y_of(cell) * @y_of(cell) - @radius_squared.value())
+}
+
+internal spec fn Circle.is_empty(self) -> Bool {
+  every cell: Cell { @side_of(cell) > 0 }
+}
+
+// The list has each point that's exactly on the circle just once, and no other.
+internal spec fn Circle.has_border(self, points: [GridPoint]) -> Bool {
+  every point: GridPoint {
+    times_listed(points, point) == Int(@side_of(cell_of(point)) == 0)
+  }
+}
+
+internal spec fn times_listed(points: [GridPoint], point: GridPoint) -> Int {
+  points.count(each => each == point)
+}
+
+internal spec fn Circle.has(self, part: Part, point: GridPoint) -> Bool {
+  cell = cell_of(point)
+  is_in_part(part, @side_of(cell), @x_of(cell), @y_of(cell))
+}
+
+// Whether a part of a disk has a point that's on this side of its circle, this far from its center.
+internal spec fn is_in_part(part: Part, side: Int, x: Int, y: Int) -> Bool {
+  match part {
+    :interior => side < 0
+    :border => side == 0
+    :closed => side <= 0
+    :half_open => side < 0 or (side == 0 and (x < 0 or (x == 0 and y < 0)))
+  }
 }
 
 // Each point is on the same side of the arc's circle as of this one.

@@ -3,8 +3,8 @@
 
 import ./arc { Cell }
 import ./bands { Bands }
-import ./circle { Circle }
-import ./cut { Cut, add_span }
+import ./circle { Circle, cell_of, times_listed }
+import ./cut { Cut, add_span, weight_of }
 import ./ellipse { Ellipse }
 import ./fraction { Fraction }
 import ./grid { Grid, GridPoint }
@@ -40,7 +40,7 @@ type Outline = bands(Bands) | hulls(Box<Hulls>)
 
 // The points that are inside or on a circle. They're all within the first and last rows.
 internal type ClosedDisk {
-  circle: Circle,
+  internal readonly circle: Circle,
   outline: Outline,
   border: List<GridPoint>,
   internal readonly count: Int,
@@ -49,6 +49,7 @@ internal type ClosedDisk {
 }
   claim if @outline is :hulls(hulls) {
     hulls.are_of(@circle)
+      and @circle.has_border(@border)
       and @first_row == hulls.first_row
       and @last_row == hulls.last_row
       and @count == hulls.points_before(@last_row + 1)
@@ -114,8 +115,25 @@ internal fn ClosedDisk.add_steps(self, edit steps: List<Step>, row: Int) {
 
 // Returns the cuts that take the closed disk to this part of it. For the border, they're all of it.
 internal fn ClosedDisk.border_cuts(self, part: Part) -> List<Cut> {
+  claim if not @has_bands() {
+    every point: GridPoint { weight_of(result, point) == @change_at(part, point) }
+  }
+
   var cuts = List<Cut>()
-  for point in @border {
+  for at, point in @border {
+    invariant if not @has_bands() {
+      every other: GridPoint {
+        weight_of(cuts, other) == if @border[..at].has(other) { @change_at(part, other) } else { 0 }
+      }
+    }
+
+    prove if not @has_bands() {
+      @circle.side_of(cell_of(point)) == 0 and not @border[..at].has(point)
+    } by {
+      prove times_listed(@border, point)
+        == times_listed(@border[..at], point) + 1 + times_listed(@border[at + 1..], point)
+    }
+
     weight = match part {
       :interior => -1
       :border => 1
@@ -140,4 +158,8 @@ internal spec fn ClosedDisk.points_before(self, row: Int) -> Int {
 
 internal spec fn ClosedDisk.weight_at(self, column: Int, row: Int) -> Int {
   Int(@circle.side_of(Cell { column, row }) <= 0)
+}
+
+internal spec fn ClosedDisk.change_at(self, part: Part, point: GridPoint) -> Int {
+  Int(@circle.has(part, point)) - Int(part is not :border and @circle.has(:closed, point))
 }

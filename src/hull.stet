@@ -8,7 +8,7 @@ part proofs/hull
 
 import ./arc {
   Arc, Cell, edge_is_the_limit, edges_join, is_leaving, line_stays_outside, mean_is_held,
-  steps_add_up,
+  steps_add_up, touch_ends_its_row,
 }
 import ./divisors { Mix, mix_makes_one }
 import ./floor_sum { floor_sum, plain_sum, whole_steps_have_a_formula }
@@ -197,28 +197,31 @@ data Mark { row: Int, sum: Whole }
 // More marks would make a question quicker to answer, and a huge disk take more memory.
 const edges_per_mark = 32
 
+// A point that's exactly on the arc.
+internal data Touch { column: i128, row: Int }
+
 internal type Hull {
   internal readonly arc: Arc,
   marks: List<Mark>,
+  internal readonly touches: List<Touch>,
   // The sum of the last columns of all the rows.
   internal readonly sum: Whole,
 }
   claim @marks.size > 0 and every mark in @marks { mark.is_on(@arc, @marks[0].row) }
 
-// Walks the hull between the first and last rows that meet the circle. It calls `touch` with the
-// column, row and place of each point that's exactly on the arc, since those are all corners.
-internal fn Hull.new(
-  take arc: Arc,
-  first_row: Int,
-  last_row: Int,
-  touch: fn(i128, Int, Vector),
-) -> Hull {
+// Walks the hull between the first and last rows that meet the circle. It finds each point that's
+// exactly on the arc, since those are all corners. The top and bottom only count if it has its
+// ends.
+internal fn Hull.new(take arc: Arc, first_row: Int, last_row: Int, has_ends: Bool) -> Hull {
   claim identical(result.arc, old arc) and result.covers(first_row, last_row)
+  claim are_touches(result.touches, result.arc, first_row, last_row + 1, has_ends)
 
   var walk = Walk(arc, first_row), marks = List<Mark>(), sum = Whole(0), edges = 0
+  var touches = List<Touch>()
   loop {
     invariant walk.is_on(arc) and walk.row >= first_row
     invariant sum.value() == arc.edges(first_row, walk.row)
+    invariant are_touches(touches, arc, first_row, walk.row, has_ends)
     invariant every mark in marks { mark.is_on(arc, first_row) }
     invariant if marks.size == 0 {
       edges == 0 and walk.row == first_row
@@ -227,12 +230,18 @@ internal fn Hull.new(
     }
 
     if edges % edges_per_mark == 0 { marks.push(Mark { row: walk.row, sum }) }
-    if walk.place.x.sign() >= 0 and walk.place.dot(walk.place) == arc.radius_squared {
-      touch(walk.column, walk.row, walk.place)
+    if arc.passes_through(walk.place, has_ends) {
+      touches.push(Touch { column: walk.column, row: walk.row })
     }
 
-    if walk.row == last_row { return Hull { arc, marks, sum: sum.add(Whole(walk.column)) } }
+    proof only_the_last_touches(arc, walk.cell())
+    prove are_touches(touches, arc, first_row, walk.row + 1, has_ends)
+    if walk.row == last_row {
+      return Hull { arc, marks, touches, sum: sum.add(Whole(walk.column)) }
+    }
+
     times = walk.aim(arc)
+    proof only_corners_touch(arc, walk.cell(), walk.inner.cell(), times)
     proof walk_goes_on(arc, walk, first_row, times, times * walk.inner.rows)
     proof steps_add_up(arc, walk.cell(), times, walk.inner.cell())
     sum = sum.add(walk.advance(times))
@@ -265,4 +274,21 @@ spec fn Hull.first_row(self) -> Int { @marks[0].row }
 
 internal spec fn Hull.covers(self, first_row: Int, last_row: Int) -> Bool {
   @first_row() == first_row and @sum.value() == @arc.edges(first_row, last_row + 1)
+}
+
+// The list has each point that's on the arc in these rows just once, and no other.
+internal spec fn are_touches(
+  touches: [Touch],
+  arc: Arc,
+  first: Int,
+  end: Int,
+  has_ends: Bool,
+) -> Bool {
+  every cell: Cell {
+    times_touched(touches, cell) == Int(first <= cell.row < end and arc.touches(cell, has_ends))
+  }
+}
+
+internal spec fn times_touched(touches: [Touch], cell: Cell) -> Int {
+  touches.count(touch => touch.column == cell.column and touch.row == cell.row)
 }

@@ -21,16 +21,16 @@ test "the hull's sums are those of going row by row" (seed: Int) {
     List.filled_by(3_003, at => at - 1_501).filter(row => (y + row * rise).pow(2) <= radius_squared)
   if rows.is_empty() { return }
   expect arc.rows() == (Whole(rows[0]), Whole(rows[rows.size - 1]))
-  var touched = List<(i128, Int)>(), on_arc = List<(i128, Int)>(), sum = 0
-  hull = Hull(arc, rows[0], rows[rows.size - 1], (column, row, _) => touched.push((column, row)))
+  var on_arc = List<Touch>(), sum = 0
+  hull = Hull(arc, rows[0], rows[rows.size - 1], has_ends: true)
   for row in rows {
     if rng.below(rows.size) < 20 { expect hull.sum_before(row) == Whole(sum) }
     room = radius_squared - (y + row * rise).pow(2)
     column = (room.isqrt() - x - row * skew).floor_div(spacing)
     across = x + row * skew + column * spacing
-    if across >= 0 and across * across == room { on_arc.push((column, row)) }
+    if across >= 0 and across * across == room { on_arc.push(Touch { column, row }) }
     sum += column
   }
 
-  expect hull.sum == Whole(sum) and touched == on_arc
+  expect hull.sum == Whole(sum) and hull.touches == on_arc
 }

@@ -1,10 +1,10 @@
 // A disk that's counted wholly in exact arithmetic, as the rows between two arcs. It's for those
 // whose numbers don't suit floats.
 
-import ./arc { Arc, Cell, disk_is_between }
-import ./circle { Circle }
+import ./arc { Arc, Cell, disk_is_between, disk_is_in_its_rows, one_arc_touches }
+import ./circle { Circle, cell_of, times_listed }
 import ./grid { GridPoint }
-import ./hull { Hull }
+import ./hull { Hull, Touch, times_touched }
 import ./terms { Overflow, check_reach, checked_count }
 import ./whole { Whole }
 
@@ -24,30 +24,52 @@ internal type Hulls {
 // Also returns the points that are exactly on the circle. Returns none if the disk lies between two
 // rows.
 internal fn Hulls.of(circle: Circle) -> (Hulls, List<GridPoint>)? fails Overflow {
-  claim if succeeds and result is some((hulls, _)) { hulls.are_of(circle) }
+  claim if succeeds and result is some((hulls, points)) {
+    hulls.are_of(circle) and circle.has_border(points)
+  }
+
+  claim if succeeds and result is none { circle.is_empty() }
 
   arc = circle.arc()
   (first, last) = arc.rows()
   (first_column, last_column) = circle.transposed().arc().rows()
   check_reach(first, last)
   check_reach(first_column, last_column)
-  if first.compare(last) > 0 { return none }
+  if first.compare(last) > 0 {
+    prove every cell: Cell { arc.excess(cell) > 0 } by { disk_is_in_its_rows(arc, cell) }
+    return none
+  }
 
   // Walking a disk that has far too many points could take years, so that's ruled out first.
   _ = checked_count(count_in_inner_square(arc))
 
   (first_row, last_row) = (first.expect_int(), last.expect_int())
-  var border = List<GridPoint>()
-  left = Hull(arc.mirrored(), first_row, last_row, (column, row, place) => {
-    // The top and the bottom are on both arcs.
-    if place.x.sign() > 0 { border.push(GridPoint { column: Int(-column), row }) }
-  })
 
-  right = Hull(arc, first_row, last_row, (column, row, _) => {
-    border.push(GridPoint { column: Int(column), row })
-  })
+  // The top and the bottom are on both arcs, so one leaves them out.
+  left = Hull(arc.mirrored(), first_row, last_row, has_ends: false)
+  right = Hull(arc, first_row, last_row, has_ends: true)
+  border = points_of(left.touches, is_mirrored: true) + points_of(right.touches, is_mirrored: false)
+  prove every point: GridPoint {
+    times_listed(border, point) == Int(circle.side_of(cell_of(point)) == 0)
+  } by {
+    one_arc_touches(left.arc, right.arc, cell_of(point))
+  }
 
   (Hulls { left, right, first_row, last_row }, border)
+}
+
+fn points_of(touches: [Touch], is_mirrored: Bool) -> List<GridPoint> {
+  claim every point: GridPoint {
+    times_listed(result, point) == times_touched(touches, Cell {
+      column: if is_mirrored { -point.column } else { point.column },
+      row: point.row,
+    })
+  }
+
+  touches.map(touch => GridPoint {
+    column: Int(if is_mirrored { -touch.column } else { touch.column }),
+    row: touch.row,
+  })
 }
 
 fn count_in_inner_square(arc: Arc) -> Whole {

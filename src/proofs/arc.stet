@@ -46,7 +46,8 @@ internal proof fn steps_add_up(arc: Arc, cell: Cell, times: Int, step: Cell) {
 
 // The level is never below its tangent.
 proof fn level_is_convex(x: Int, y: Int, along_x: Int, along_y: Int) {
-  claim level(x + along_x, y + along_y) >= level(x, y) + 2 * growth(x, y, along_x, along_y)
+  claim level(x + along_x, y + along_y)
+    >= level(x, y) + 2 * growth(x, y, along_x, along_y) + along_y * along_y
 
   (from, to) = (max(x, 0), max(x + along_x, 0))
   prove (to - from) * (to - from) >= 0 and along_y * along_y >= 0
@@ -70,10 +71,18 @@ spec fn Arc.gain(self, from: Cell, to: Cell) -> Int {
   growth(@x_of(from), @y_of(from), @x_of(to) - @x_of(from), @y_of(to) - @y_of(from))
 }
 
+// The point is outside the arc, or else it's on it, and in a different row from the other.
+internal spec fn Arc.is_beyond(self, cell: Cell, other: Cell) -> Bool {
+  not @has(cell) or (@touches(cell, true) and cell.row != other.row)
+}
+
 proof fn inside_is_behind(arc: Arc, outside: Cell, inside: Cell) {
-  require not arc.has(outside), arc.has(inside)
+  require arc.has(inside), arc.is_beyond(outside, inside)
   claim arc.gain(outside, inside) < 0
 
+  climb = arc.y_of(inside) - arc.y_of(outside)
+  prove climb == arc.rise.value() * (inside.row - outside.row)
+  prove climb * climb >= Int(inside.row != outside.row)
   (x, y) = (arc.x_of(outside), arc.y_of(outside))
   level_is_convex(x, y, arc.x_of(inside) - x, arc.y_of(inside) - y)
 }
@@ -95,9 +104,9 @@ internal proof fn mean_is_held(
   require whole * cell.row == of_a * a.row + of_b * b.row + of_c * c.row
   require whole * cell.column <= of_a * a.column + of_b * b.column + of_c * c.column
 
-  claim arc.has(cell)
+  claim not (arc.is_beyond(cell, a) and arc.is_beyond(cell, b) and arc.is_beyond(cell, c))
 
-  if not arc.has(cell) {
+  if arc.is_beyond(cell, a) and arc.is_beyond(cell, b) and arc.is_beyond(cell, c) {
     inside_is_behind(arc, cell, a)
     inside_is_behind(arc, cell, b)
     inside_is_behind(arc, cell, c)
@@ -145,4 +154,36 @@ internal proof fn disk_is_between(left: Arc, right: Arc, cell: Cell) {
   prove if right.meets(cell.row) { left.has(flipped) or right.has(cell) }
   edge_is_the_limit(left, flipped)
   edge_is_the_limit(right, cell)
+}
+
+internal proof fn disk_is_in_its_rows(arc: Arc, cell: Cell) {
+  claim arc.excess(cell) > 0 or arc.meets(cell.row)
+
+  prove arc.x_of(cell) * arc.x_of(cell) >= 0
+}
+
+internal proof fn touch_ends_its_row(arc: Arc, cell: Cell) {
+  require arc.touches(cell, true)
+  claim arc.meets(cell.row) and cell.column == arc.edge(cell.row)
+
+  next = Cell { ..cell, column: cell.column + 1 }
+  prove arc.x_of(next) > arc.x_of(cell) and arc.y_of(next) == arc.y_of(cell)
+  prove arc.x_of(next) * arc.x_of(next) > arc.x_of(cell) * arc.x_of(cell)
+  prove arc.has(cell) and not arc.has(next)
+  edge_is_the_limit(arc, cell)
+  edge_is_the_limit(arc, next)
+}
+
+internal proof fn one_arc_touches(left: Arc, right: Arc, cell: Cell) {
+  spec flipped = Cell { column: -cell.column, row: cell.row }
+
+  require left.mirrors(right)
+
+  claim Int(right.excess(cell) == 0)
+    == Int(left.touches(flipped, false)) + Int(right.touches(cell, true))
+  claim if right.excess(cell) == 0 { right.meets(cell.row) }
+
+  prove left.x_of(flipped) == -right.x_of(cell) and left.y_of(flipped) == right.y_of(cell)
+  prove left.excess(flipped) == right.excess(cell)
+  disk_is_between(left, right, cell)
 }

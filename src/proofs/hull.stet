@@ -185,6 +185,9 @@ proof fn row_ends_at_the_edge(arc: Arc, from: Cell, step: Cell, times: Int, rows
   require is_edge(arc, from, step, times), 0 <= rows <= times * step.row
   claim arc.meets(from.row + rows)
   claim arc.edge(from.row + rows) == from.column + (step.column * rows).floor_div(step.row)
+  claim if 0 < rows < times * step.row {
+    not arc.touches(Cell { column: arc.edge(from.row + rows), row: from.row + rows }, true)
+  }
 
   columns = (step.column * rows).floor_div(step.row)
   prove columns * step.row <= step.column * rows < (columns + 1) * step.row
@@ -250,4 +253,26 @@ proof fn walk_goes_on(arc: Arc, walk: Walk, first_row: Int, times: Int, rows: In
   row_ends_at_the_edge(arc, from, step, times, times * step.row)
   prove (step.column * (times * step.row)).floor_div(step.row) == times * step.column
   bound_turns_right(arc, from, step, 0, times, walk.outer.cell())
+}
+
+// The arc bulges, so an edge's rows can touch it only at the edge's ends.
+proof fn only_corners_touch(arc: Arc, from: Cell, step: Cell, times: Int) {
+  require is_edge(arc, from, step, times)
+  claim every cell: Cell {
+    if from.row < cell.row < from.row + times * step.row { not arc.touches(cell, true) }
+  } by {
+    if arc.touches(cell, true) {
+      touch_ends_its_row(arc, cell)
+      row_ends_at_the_edge(arc, from, step, times, cell.row - from.row)
+    }
+  }
+}
+
+proof fn only_the_last_touches(arc: Arc, last: Cell) {
+  require ends_its_row(arc, last)
+  claim every cell: Cell {
+    if cell.row == last.row and arc.touches(cell, true) { cell == last }
+  } by {
+    touch_ends_its_row(arc, cell)
+  }
 }
