@@ -1,11 +1,11 @@
 // Grids, and the change of coordinates that makes any of them square.
 
-import ./fraction { Fraction, Halvings, in_billionths }
+import ./fraction { Fraction, Halvings, billion, in_billionths, same_number }
 import ./frame { Frame }
 import ./geometry { Place }
-import ./plane { Point, Vector, Vertex }
+import ./plane { Point, Vector, Vertex, ratios_stand_in }
 import ./ratio { over_one_denominator }
-import ./whole { Whole }
+import ./whole { Whole, big_gcd_is_right }
 
 // Names the point at `origin + column * column_step + row * row_step`.
 pub data GridPoint { column: Int, row: Int }
@@ -26,6 +26,14 @@ pub type Grid {
   along_x: Locator?,
   along_y: Locator?,
 } where scale.sign() > 0 and column_step.cross(row_step).sign() != 0
+  claim @is_mirrored
+    == (@column_step.x.value() * @row_step.y.value() < @column_step.y.value() * @row_step.x.value())
+  claim if @along_x is some(locator) {
+    locator.is_of(@origin.x, @column_step.x, @row_step.x, @scale)
+  }
+  claim if @along_y is some(locator) {
+    locator.is_of(@origin.y, @column_step.y, @row_step.y, @scale)
+  }
 
 // The steps are parallel, or one is zero, so all the points would be on one line.
 pub data FlatGrid {}
@@ -37,6 +45,12 @@ FlatGrid is Shown {
 // Makes a grid that has a point at `origin`. `column_step` goes from any point to the next in its
 // row, and `row_step` goes to the same column of the next row. They may point in any direction.
 pub fn Grid.new(origin: Point, column_step: Point, row_step: Point) -> Grid fails FlatGrid {
+  claim if succeeds and big_gcd_is_right() {
+    origin.is_at(result.origin.over(result.scale))
+      and column_step.is_at(result.column_step.over(result.scale))
+      and row_step.is_at(result.row_step.over(result.scale))
+  }
+
   ([x, y, along_x, along_y, across_x, across_y], scale) = over_one_denominator([
     origin.x.ratio(),
     origin.y.ratio(),
@@ -46,6 +60,9 @@ pub fn Grid.new(origin: Point, column_step: Point, row_step: Point) -> Grid fail
     row_step.y.ratio(),
   ])
 
+  proof ratios_stand_in(origin, x, y, scale)
+  proof ratios_stand_in(column_step, along_x, along_y, scale)
+  proof ratios_stand_in(row_step, across_x, across_y, scale)
   along = Vector { x: along_x, y: along_y }
   across = Vector { x: across_x, y: across_y }
   turn = along.cross(across).sign()
@@ -74,7 +91,11 @@ const integer_grid = Grid.square(Fraction(1)) catch _ { panic("its steps are at 
 
 // Returns exactly where a grid point is.
 pub fn Grid.locate(self, point: GridPoint) -> Point {
+  claim if big_gcd_is_right() { result.is_at(@site_of(point)) }
+
   if @along_x?.coordinate(point) is some(x) and @along_y?.coordinate(point) is some(y) {
+    proof locator_is_right(@along_x, x, point, @origin.x, @column_step.x, @row_step.x, @scale)
+    proof locator_is_right(@along_y, y, point, @origin.y, @column_step.y, @row_step.y, @scale)
     return Point { x, y }
   }
 
@@ -96,6 +117,7 @@ type Stride = i128 where -(1 << 94) <= it <= 1 << 94
 
 fn Locator.of(origin: Whole, per_column: Whole, per_row: Whole, scale: Whole) -> Locator? {
   require scale.sign() > 0
+  claim if result is some(locator) { locator.is_of(origin, per_column, per_row, scale) }
 
   (start, halvings) = try in_billionths(origin, scale)
   Locator {
@@ -125,6 +147,55 @@ internal fn Grid.coordinates_of(self, place: Vertex) -> Vertex {
   } else {
     Vertex { x, y, scale }
   }
+}
+
+// Where a grid point is, in the caller's x and y.
+internal spec fn Grid.site_of(self, point: GridPoint) -> Place {
+  Place {
+    x: @origin.x.value() + @column_step.x.value() * point.column + @row_step.x.value() * point.row,
+    y: @origin.y.value() + @column_step.y.value() * point.column + @row_step.y.value() * point.row,
+    scale: @scale.value(),
+  }
+}
+
+spec fn Locator.is_of(
+  self,
+  origin: Whole,
+  per_column: Whole,
+  per_row: Whole,
+  scale: Whole,
+) -> Bool {
+  unit = billion << @halvings
+  @origin * scale.value() == origin.value() * unit
+    and @per_column * scale.value() == per_column.value() * unit
+    and @per_row * scale.value() == per_row.value() * unit
+}
+
+proof fn locator_is_right(
+  along: Locator?,
+  found: Fraction,
+  point: GridPoint,
+  origin: Whole,
+  per_column: Whole,
+  per_row: Whole,
+  scale: Whole,
+) {
+  require along is some(locator)
+    and locator.is_of(origin, per_column, per_row, scale)
+    and found.equals(locator.billionths(point), billion << locator.halvings)
+
+  spec wanted = origin.value() + per_column.value() * point.column + per_row.value() * point.row
+  claim found.equals(wanted, scale.value())
+
+  if along is some(locator) {
+    (count, unit) = (locator.billionths(point), billion << locator.halvings)
+    prove count * scale.value() == wanted * unit
+    same_number(found.top(), found.bottom(), count, unit, wanted, scale.value())
+  }
+}
+
+spec fn Locator.billionths(self, point: GridPoint) -> Int {
+  @origin + @per_column * point.column + @per_row * point.row
 }
 
 // Whether taking that many column steps and row steps from the origin ends at the place.

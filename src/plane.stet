@@ -1,10 +1,10 @@
 // Points and lines, with no rounding.
 
-import ./fraction { Fraction }
+import ./fraction { Fraction, ratio_stands_in }
 import ./frame { Rough }
 import ./geometry { Place, advance, is_before, is_same, rise, turn }
 import ./ratio { over_one_denominator }
-import ./whole { Whole }
+import ./whole { Whole, big_gcd_is_right }
 
 // A place in the caller's own coordinates, or a step between two places.
 pub data Point { x: Fraction, y: Fraction }
@@ -23,7 +23,10 @@ pub inline fn Point.new(x: Int, y: Int, denominator: Int = 1) -> Point {
 internal fn Point.rough(self) -> Rough? { Rough { x: try @x.rough(), y: try @y.rough() } }
 
 internal fn Point.vertex(self) -> Vertex {
+  claim if big_gcd_is_right() { @is_at(result.place()) }
+
   ([x, y], scale) = over_one_denominator([@x.ratio(), @y.ratio()])
+  proof ratios_stand_in(self, x, y, scale)
   Vertex { x, y, scale }
 }
 
@@ -93,6 +96,26 @@ internal fn Line.side(self, vertex: Vertex) -> Int {
 // a tiny step to the right leads inside, or if it's level and a tiny step up does.
 internal fn Line.keeps_its_points(self) -> Bool {
   @a.sign() > 0 or (@a.sign() == 0 and @b.sign() > 0)
+}
+
+internal spec fn Point.is_at(self, place: Place) -> Bool {
+  @x.equals(place.x, place.scale) and @y.equals(place.y, place.scale)
+}
+
+internal proof fn ratios_stand_in(point: Point, x: Whole, y: Whole, scale: Whole) {
+  claim if point.x.ratio() returns along_x
+      and point.y.ratio() returns along_y
+      and along_x.equals(x.value(), scale.value())
+      and along_y.equals(y.value(), scale.value()) {
+    point.is_at(Vector { x, y }.over(scale))
+  }
+
+  ratio_stands_in(point.x, x.value(), scale.value())
+  ratio_stands_in(point.y, y.value(), scale.value())
+}
+
+internal spec fn Vector.over(self, scale: Whole) -> Place {
+  Place { x: @x.value(), y: @y.value(), scale: scale.value() }
 }
 
 internal spec fn Vertex.place(self) -> Place {

@@ -39,7 +39,7 @@ proof fn billionths_fit(top: Int, bottom: Int, halved: Halved) {
 }
 
 // Being the same number passes through a middle one.
-proof fn same_number(a: Int, under_a: Int, b: Int, under_b: Int, c: Int, under_c: Int) {
+internal proof fn same_number(a: Int, under_a: Int, b: Int, under_b: Int, c: Int, under_c: Int) {
   claim if under_b != 0 and a * under_b == b * under_a and b * under_c == c * under_b {
     a * under_c == c * under_a
   }
@@ -266,4 +266,18 @@ proof fn common_fives_come_off(count: Int, common: Int, halvings: Int) {
   multiple_divides_evenly(count, count / fives * share + rest, common)
   multiple_divides_evenly(billion, 512 * share, common)
   prove count / common * billion == count * (billion / common)
+}
+
+// Any terms for a fraction's ratio are terms for the fraction.
+internal proof fn ratio_stands_in(fraction: Fraction, top: Int, bottom: Int) {
+  claim if fraction.ratio() returns ratio and ratio.equals(top, bottom) {
+    fraction.equals(top, bottom)
+  }
+
+  if fraction.ratio() returns ratio and ratio.equals(top, bottom) {
+    prove fraction.top() * bottom * ratio.bottom.value()
+      == ratio.top.value() * fraction.bottom() * bottom
+    prove fraction.top() * bottom * ratio.bottom.value()
+      == top * fraction.bottom() * ratio.bottom.value()
+  }
 }
