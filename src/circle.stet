@@ -4,12 +4,13 @@ part proofs/circle
 
 import ./arc { Arc, Cell }
 import ./chords { Stretch }
-import ./fraction { Fraction }
+import ./fraction { Fraction, ratio_stands_in }
+import ./geometry { Place }
 import ./grid { Grid, GridPoint }
-import ./plane { Point, Vector }
+import ./plane { Point, Vector, ratios_stand_in }
 import ./ratio { over_one_denominator }
 import ./terms { Part }
-import ./whole { Whole }
+import ./whole { Whole, big_gcd_is_right }
 
 // The disk's center is at 0.
 internal type Circle {
@@ -20,15 +21,32 @@ internal type Circle {
 }
 
 internal fn Circle.new(center: Point, radius: Fraction, grid: Grid) -> Circle {
+  claim if big_gcd_is_right() { result.is_of(center, radius, grid) }
+
   ([x, y, length], scale) =
     over_one_denominator([center.x.ratio(), center.y.ratio(), radius.ratio()])
   reach = length.mul(grid.scale)
-  Circle {
+  circle = Circle {
     radius_squared: reach.mul(reach),
     origin: grid.origin.times(scale).sub(Vector { x, y }.times(grid.scale)),
     column_step: grid.column_step.times(scale),
     row_step: grid.row_step.times(scale),
   }
+
+  proof ratios_stand_in(center, x, y, scale)
+  proof ratio_stands_in(radius, length.value(), scale.value())
+  prove if big_gcd_is_right() { circle.is_of(center, radius, grid) } by {
+    scaling_keeps_the_points(
+      circle,
+      center,
+      radius,
+      grid,
+      Vector { x, y }.over(scale),
+      length.value(),
+    )
+  }
+
+  circle
 }
 
 internal fn Circle.transposed(self) -> Circle {
@@ -136,6 +154,25 @@ internal spec fn times_listed(points: [GridPoint], point: GridPoint) -> Int {
 internal spec fn Circle.has(self, part: Part, point: GridPoint) -> Bool {
   cell = cell_of(point)
   is_in_part(part, @side_of(cell), @x_of(cell), @y_of(cell))
+}
+
+internal spec fn Circle.is_of(self, center: Point, radius: Fraction, grid: Grid) -> Bool {
+  every point: GridPoint {
+    every part: Part {
+      @has(part, point) == is_in_disk(center, radius, part, grid.site_of(point))
+    }
+  }
+}
+
+// Whether a part of a disk has a place, in the caller's fractions with their denominators cleared.
+internal spec fn is_in_disk(center: Point, radius: Fraction, part: Part, site: Place) -> Bool {
+  opaque
+
+  (under_x, under_y) = (center.x.bottom(), center.y.bottom())
+  x = (site.x * under_x - center.x.top() * site.scale) * under_y * radius.bottom()
+  y = (site.y * under_y - center.y.top() * site.scale) * under_x * radius.bottom()
+  reach = radius.top() * site.scale * under_x * under_y
+  is_in_part(part, sign_of(x * x + y * y - reach * reach), x, y)
 }
 
 // Whether a part of a disk has a point that's on this side of its circle, this far from its center.

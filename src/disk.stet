@@ -3,7 +3,7 @@
 
 import ./arc { Cell }
 import ./bands { Bands }
-import ./circle { Circle, cell_of, times_listed }
+import ./circle { Circle, cell_of, is_in_disk, times_listed }
 import ./cut { Cut, add_span, weight_of }
 import ./ellipse { Ellipse }
 import ./fraction { Fraction }
@@ -12,12 +12,19 @@ import ./hulls { Hulls, rows_have_the_disk }
 import ./plane { Point }
 import ./run { Step, moment_of, weight_at }
 import ./terms { Counts, Overflow, Part, checked_count }
-import ./whole { Whole }
+import ./whole { Whole, big_gcd_is_right }
 
 internal data Disk { center: Point, radius: Fraction }
 
 fn Disk.ellipse(self, grid: Grid) -> Ellipse? {
   Ellipse.of(try grid.frame, try @center.rough(), try @radius.rough())
+}
+
+// The disk's numbers don't suit floats, so it's counted without them.
+internal spec fn Disk.is_exact_on(self, grid: Grid) -> Bool { @ellipse(grid) is none }
+
+internal spec fn Disk.has(self, grid: Grid, part: Part, point: GridPoint) -> Bool {
+  is_in_disk(@center, @radius, part, grid.site_of(point))
 }
 
 // With no more rows than this, a disk is tried in floats alone before anything exact is set up.
@@ -57,6 +64,15 @@ internal type ClosedDisk {
 
 // Returns none if the disk lies between two rows.
 internal fn ClosedDisk.of(disk: Disk, grid: Grid) -> ClosedDisk? fails Overflow {
+  claim if succeeds and big_gcd_is_right() and disk.is_exact_on(grid) {
+    match result {
+      some(closed) => not closed.has_bands() and closed.circle.is_of(disk.center, disk.radius, grid)
+      none => every point: GridPoint {
+        every part: Part { not disk.has(grid, part, point) }
+      }
+    }
+  }
+
   circle = Circle(disk.center, disk.radius, grid)
   ellipse = disk.ellipse(grid) else return ClosedDisk.by_hulls(circle)
   (first_row, end) = ellipse.rows()

@@ -10,6 +10,7 @@ import ./point_set { PointSet }
 import ./polygon { BadPolygon, Polygon }
 import ./polygon_count { count_polygon, is_set_of, polygon_points }
 import ./terms { Counts, Overflow, Part }
+import ./whole { big_gcd_is_right }
 
 // A polygon or a disk, which can be laid on any number of grids.
 pub type Shape { kind: Kind }
@@ -30,6 +31,13 @@ pub fn Shape.polygon(corners: [Point]) -> Shape fails BadPolygon {
 
 // Makes a disk. If its radius is 0, it's one point of border.
 pub fn Shape.disk(take center: Point, take radius: Fraction) -> Shape fails NegativeRadius {
+  claim fails == ((old radius).top() < 0)
+  claim if succeeds {
+    result.kind is :disk(disk)
+      and identical(disk.center, old center)
+      and identical(disk.radius, old radius)
+  }
+
   if radius.is_negative() { fail NegativeRadius {} }
   Shape { kind: :disk(Disk { center, radius }) }
 }
@@ -48,6 +56,12 @@ pub fn Shape.count(self, grid: Grid) -> Counts fails Overflow {
 pub fn Shape.points(self, grid: Grid, part: Part) -> PointSet fails Overflow {
   claim if succeeds and @kind is :polygon(polygon) {
     is_set_of(result, polygon, grid, part) and not result.has_bands()
+  }
+
+  claim if succeeds and @kind is :disk(disk) and big_gcd_is_right() and disk.is_exact_on(grid) {
+    result.layout is :cuts(cuts) and not cuts.has_bands() and every point: GridPoint {
+      cuts.weight_at(point.column, point.row) == Int(disk.has(grid, part, point))
+    }
   }
 
   match @kind {
@@ -84,5 +98,16 @@ pub proof fn neighbors_never_share_a_point(
 
   if mine.kind is :polygon(first) and yours.kind is :polygon(second) {
     claimed_points_overlap(first, second, grid, point)
+  }
+}
+
+// A disk that's counted without floats has just the points that are in that part of it.
+pub proof fn exact_disks_have_their_points(shape: Shape, grid: Grid, part: Part, point: GridPoint) {
+  require big_gcd_is_right()
+  claim if shape.kind is :disk(disk)
+      and shape.points(grid, part) returns set
+      and disk.is_exact_on(grid)
+      and set.has(point) returns is_in_set {
+    is_in_set == disk.has(grid, part, point)
   }
 }
