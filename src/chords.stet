@@ -72,7 +72,11 @@ internal fn Chords.points_on(self, line: Int) -> Stretch? {
 
 // Returns a stretch that has all the disk's points on a line, and perhaps some more at its ends.
 internal fn Chords.candidates_on(self, line: Int) -> Stretch {
-  @stretch(line, @chord(F64(line), @reach(F64(line), @square_error) + @middle_error))
+  reach = @reach(F64(line), @square_error) + @middle_error
+
+  // Unlike a clear chord, this one may have a point exactly at its low end.
+  first = larger(@middle.at(F64(line)) - reach, @start.at(F64(line))).ceil()
+  @stretch(line, Chord { ..@chord(F64(line), reach), before: first - 1.0 })
 }
 
 const lines_at_once = 8
