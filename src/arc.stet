@@ -45,7 +45,6 @@ internal fn Arc.rows(self) -> (Whole, Whole) {
   prove every cell: Cell {
     @meets(cell.row) == (rows.0.value() <= cell.row <= rows.1.value())
   } by {
-    root_is_the_limit(reach.value(), @radius_squared.value(), max(@y_of(cell), -@y_of(cell)))
     quotient_is_the_limit(reach.value() - @origin.y.value(), @rise.value(), cell.row)
     quotient_is_the_limit(reach.value() + @origin.y.value(), @rise.value(), -cell.row)
   }

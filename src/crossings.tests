@@ -1,8 +1,8 @@
-import random { Rng }
-import /tests/exact { Exact, Pair }
-import /tests/lengths { any_grid, any_length, any_point, forms }
+import random
+import /tests/exact { Pair }
+import /tests/lengths { any_grid, any_point, forms }
 import ./fraction { Fraction, billion }
-import ./grid { Grid, GridPoint }
+import ./grid { GridPoint }
 import ./plane { Point }
 
 fn spots_of(corners: [Point]) -> Spots? {

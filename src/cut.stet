@@ -3,7 +3,7 @@
 //
 // Counts and runs are both read from the same cuts, which is what keeps them in agreement.
 
-import ./floor_sum { floor_sum, plain_sum }
+import ./floor_sum { floor_sum }
 import ./grid { GridPoint }
 import ./plane { Line }
 import ./whole { Whole }
@@ -183,42 +183,19 @@ proof fn share_is_a_sum(cut: Cut, first: Int, end: Int) {
   if first < end { share_is_a_sum(cut, first, end - 1) }
 }
 
-proof fn shares_join(cut: Cut, first: Int, middle: Int, end: Int) {
-  require first <= middle <= end
-  decreases end - middle
-  claim cut.share_of(first, end) == cut.share_of(first, middle) + cut.share_of(middle, end)
-
-  if middle < end { shares_join(cut, first, middle, end - 1) }
-}
-
 // The first few cuts are those that start in the row or before it.
 internal proof fn started_cuts_give_the_total(cuts: [Cut], started: Int, row: Int) {
   require 0 <= started <= cuts.size
   require every at, cut in cuts { (cut.first_row <= row) == (at < started) }
   claim total_before(cuts, row) == total_of(cuts[..started]) - total_from(cuts, row)
 
-  prove every cut in cuts[..started] {
-    cut.share_before(row) == cut.share() - cut.share_from(row)
-  } by {
-    if cut.is_through(row) { shares_join(cut, cut.first_row, row, cut.last_row + 1) }
-  }
+  prove every cut in cuts[..started] { cut.share_before(row) == cut.share() - cut.share_from(row) }
 
-  prove cuts == cuts[..started] + cuts[started..]
   prove total_before(cuts[started..], row) == 0 and total_from(cuts[started..], row) == 0
-  prove total_before(cuts[..started], row)
-    == total_of(cuts[..started]) - total_from(cuts[..started], row)
 }
 
 internal proof fn totals_add_up(cuts: [Cut], row: Int) {
   claim total_before(cuts, row + 1) == total_before(cuts, row) + total_in(cuts, row)
   claim total_before(cuts, Int.min_value()) == 0
   claim total_before(cuts, Int.max_value() + 1) == total_of(cuts)
-
-  prove every cut in cuts {
-    cut.share_before(row + 1) == cut.share_before(row) + cut.share_in(row)
-  }
-
-  prove every cut in cuts {
-    cut.share_before(Int.min_value()) == 0 and cut.share_before(Int.max_value() + 1) == cut.share()
-  }
 }

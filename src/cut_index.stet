@@ -57,7 +57,6 @@ fn count_from(cuts: [Cut], reaches: [Int], row: Int) -> Whole {
 
   middle = cuts.size / 2
   if cuts.is_empty() or reaches[middle] < row { return Whole(0) }
-  prove cuts == cuts[..middle] + [cuts[middle]] + cuts[middle + 1..]
   var total = count_from(cuts[..middle], reaches[..middle], row)
   if cuts[middle].first_row > row { return total }
   if cuts[middle].last_row >= row { total = total.add(cuts[middle].count_from(row)) }

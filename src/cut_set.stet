@@ -115,6 +115,4 @@ internal proof fn cuts_count_from_zero(set: CutSet) {
   require not set.has_bands()
   claim set.points_before(Int.min_value()) == 0
     and set.points_before(Int.max_value() + 1) == set.count
-
-  totals_add_up(set.cuts.cuts, 0)
 }

@@ -3,7 +3,7 @@
 
 import ./arc { Cell }
 import ./bands { Bands }
-import ./circle { Circle, cell_of, is_in_disk, times_listed }
+import ./circle { Circle, cell_of, is_in_disk }
 import ./cut { Cut, add_span, weight_of }
 import ./ellipse { Ellipse }
 import ./fraction { Fraction }
@@ -145,9 +145,6 @@ internal fn ClosedDisk.border_cuts(self, part: Part) -> List<Cut> {
 
     prove if not @has_bands() {
       @circle.side_of(cell_of(point)) == 0 and not @border[..at].has(point)
-    } by {
-      prove times_listed(@border, point)
-        == times_listed(@border[..at], point) + 1 + times_listed(@border[at + 1..], point)
     }
 
     weight = match part {

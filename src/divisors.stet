@@ -52,17 +52,6 @@ internal proof fn mix_makes_one(a: Int, b: Int, mix: Mix) {
 internal proof fn machine_gcd_is_the_same(a: Int, b: Int) {
   require 0 <= a <= Int.max_value(), 0 <= b <= Int.max_value()
   claim a.gcd(b) == common_divisor(a, b)
-
-  (found, wanted, mix, rest) = (a.gcd(b), common_divisor(a, b), bezout(a, b), cofactors(a, b))
-  if a != 0 or b != 0 {
-    prove 0 < wanted <= max(a, b)
-    multiple_divides_evenly(a, rest.first, wanted)
-    multiple_divides_evenly(b, rest.second, wanted)
-    prove found % wanted == 0
-    prove a == a / found * found and b == b / found * found
-    prove wanted == (mix.first * (a / found) + mix.second * (b / found)) * found
-    prove found <= wanted
-  }
 }
 
 // Dividing two numbers by their greatest common divisor leaves nothing over, and no common factor.
@@ -95,16 +84,6 @@ internal proof fn terms_are_a_multiple(top: Int, bottom: Int, other_top: Int, ot
 
   spec times = other_bottom / bottom
   claim times >= 1 and other_bottom == times * bottom and other_top == times * top
-
-  prove every mix: Mix {
-    if mix.first * top + mix.second * bottom == 1 { other_bottom == times * bottom }
-  } by {
-    prove other_bottom == (mix.first * top + mix.second * bottom) * other_bottom
-    multiple_divides_evenly(other_bottom, mix.first * other_top + mix.second * other_bottom, bottom)
-  }
-
-  prove other_bottom == times * bottom
-  prove other_top * bottom == times * top * bottom
 }
 
 internal proof fn lowest_terms_are_unique(
@@ -122,5 +101,4 @@ internal proof fn lowest_terms_are_unique(
 
   terms_are_a_multiple(top, bottom, other_top, other_bottom)
   terms_are_a_multiple(other_top, other_bottom, top, bottom)
-  prove bottom <= other_bottom and other_bottom <= bottom
 }

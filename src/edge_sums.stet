@@ -26,8 +26,6 @@ internal simd fn EdgeSums.of(spots: Spots, placing: Placing, is_mirrored: Bool) 
   turn = if is_mirrored { -1.0 } else { 1.0 }
   var sums = EdgeSums {}
   for first in 0..spots.size by block {
-    invariant are_rising(sums.unclear, min(first, spots.size))
-
     corners = spots.block_from(first)
     var count = zeros, slope = zeros, offset = zeros, total = zeros
     var spread = zeros, weight = zeros, slack = [F64.infinity(); block]
@@ -106,8 +104,6 @@ fn EdgeSums.note_unclear(edit self, first: Int, edges: Int, unclear: u32) {
   claim are_rising(@unclear, min(first + block, edges))
 
   for lane in 0..min(block, edges - first) {
-    invariant are_rising(@unclear, first + lane)
-
     if (unclear >> lane) & 1 == 1 { @unclear.push(first + lane) }
   }
 }

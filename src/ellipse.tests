@@ -1,6 +1,6 @@
 import random { Rng }
 import /tests/exact { Exact, Pair, Steps }
-import /tests/lengths { any_grid, any_length, any_point, forms }
+import /tests/lengths { any_grid, any_point, forms }
 import ./fraction { Fraction }
 
 // A disk in floats, and as the caller gave it.

@@ -180,7 +180,6 @@ internal proof fn whole_steps_have_a_formula(times: Int, slope: Int, divisor: In
 
   terms_pair_up(times, slope, divisor, count)
   multiples_come_off(0, times * slope, divisor)
-  multiples_come_off(divisor - 1, times, divisor)
 }
 
 // Each of the first terms goes with one of the last. A pair is 1 short, unless it's on the line.
@@ -208,8 +207,11 @@ proof fn one_pair_adds_up(times: Int, slope: Int, divisor: Int, at: Int) {
   (height, rest) = ((slope * at).floor_div(divisor), (slope * at).floor_mod(divisor))
   (steps, beyond) = (at.floor_div(divisor), at.floor_mod(divisor))
   if rest == 0 and at > 0 { terms_are_a_multiple(slope, divisor, height, at) }
+
+  // The line has a grid point only after each whole step.
   if beyond == 0 { multiples_come_off(0, slope * steps, divisor) }
   prove (rest == 0) == (beyond == 0)
+
   multiples_come_off(-rest, times * slope - height, divisor)
   multiples_come_off(beyond, steps + 1, divisor)
   multiples_come_off(beyond - 1, steps + 1, divisor)

@@ -85,18 +85,8 @@ internal inline fn Fraction.reduced(top: Whole, bottom: Whole) -> Fraction {
   if in_billionths(ratio.top, ratio.bottom) is some((count, halvings)) {
     if Fraction.from_billionths(count, halvings) is some(fraction) {
       proof same_number(fraction.top(), fraction.bottom(), count, billion << halvings, above, below)
-      proof same_number(
-        fraction.top(),
-        fraction.bottom(),
-        above,
-        below,
-        top.value(),
-        bottom.value(),
-      )
       return fraction
     }
-
-    proof same_number_fits(above, below, count, billion << halvings)
   }
 
   Fraction { form: :other(Box.of(ratio)) }

@@ -1,6 +1,6 @@
 // Grids, and the change of coordinates that makes any of them square.
 
-import ./fraction { Fraction, Halvings, billion, in_billionths, same_number }
+import ./fraction { Fraction, Halvings, billion, in_billionths }
 import ./frame { Frame }
 import ./geometry { Place }
 import ./plane { Point, Vector, Vertex, ratios_stand_in }
@@ -60,9 +60,11 @@ pub fn Grid.new(origin: Point, column_step: Point, row_step: Point) -> Grid fail
     row_step.y.ratio(),
   ])
 
+  // The whole numbers are the ratios, and so they're the caller's points.
   proof ratios_stand_in(origin, x, y, scale)
   proof ratios_stand_in(column_step, along_x, along_y, scale)
   proof ratios_stand_in(row_step, across_x, across_y, scale)
+
   along = Vector { x: along_x, y: along_y }
   across = Vector { x: across_x, y: across_y }
   turn = along.cross(across).sign()
@@ -186,12 +188,6 @@ proof fn locator_is_right(
 
   spec wanted = origin.value() + per_column.value() * point.column + per_row.value() * point.row
   claim found.equals(wanted, scale.value())
-
-  if along is some(locator) {
-    (count, unit) = (locator.billionths(point), billion << locator.halvings)
-    prove count * scale.value() == wanted * unit
-    same_number(found.top(), found.bottom(), count, unit, wanted, scale.value())
-  }
 }
 
 spec fn Locator.billionths(self, point: GridPoint) -> Int {

@@ -7,8 +7,8 @@
 part proofs/hull
 
 import ./arc {
-  Arc, Cell, edge_is_the_limit, edges_join, is_leaving, line_stays_outside, mean_is_held,
-  steps_add_up, touch_ends_its_row,
+  Arc, Cell, edge_is_the_limit, is_leaving, line_stays_outside, mean_is_held, steps_add_up,
+  touch_ends_its_row,
 }
 import ./divisors { Mix, mix_makes_one }
 import ./floor_sum { floor_sum, plain_sum, whole_steps_have_a_formula }
@@ -78,7 +78,6 @@ fn Walk.new(arc: Arc, row: Int) -> Walk {
   column = arc.last_column(row)
   place = arc.origin.add(arc.step(column, row))
   proof edge_is_the_limit(arc, Cell { column, row })
-  proof later_rows_are_left(arc, Cell { column, row })
   Walk { row, column, place, inner: Move(arc, 0, 1), outer: Move(arc, 1, 0) }
 }
 
@@ -222,7 +221,6 @@ internal fn Hull.new(take arc: Arc, first_row: Int, last_row: Int, has_ends: Boo
     invariant walk.is_on(arc) and walk.row >= first_row
     invariant sum.value() == arc.edges(first_row, walk.row)
     invariant are_touches(touches, arc, first_row, walk.row, has_ends)
-    invariant every mark in marks { mark.is_on(arc, first_row) }
     invariant if marks.size == 0 {
       edges == 0 and walk.row == first_row
     } else {

@@ -4,8 +4,7 @@ must only panic explicitly
 
 import ./grid { GridPoint }
 import ./point_set {
-  PointSet, counts_rise, position_is_in_its_row, row_is_there, run_has_its_points,
-  table_has_the_sets_runs,
+  PointSet, counts_rise, position_is_in_its_row, row_is_there, table_has_the_sets_runs,
 }
 import ./run { Run, as_count, points_in }
 import ./run_table { TableRuns }
@@ -175,18 +174,7 @@ pub Points is Iterator {
 
     spec (set, position) = (@set(), @position())
     run = @rest_of_run else try @runs.next()
-    prove if set.adds_up() { are_at_positions(set, run, position) } by {
-      if @rest_of_run is none {
-        prove every column in run.first_column..=run.last_column {
-          set.is_at_position(
-            GridPoint { column, row: run.row },
-            position + column - run.first_column,
-          )
-        } by {
-          run_has_its_points(set, run, position, column)
-        }
-      }
-    }
+    prove if set.adds_up() { are_at_positions(set, run, position) }
 
     is_last = run.first_column == run.last_column
     @rest_of_run = if is_last { none } else { Run { ..run, first_column: run.first_column + 1 } }

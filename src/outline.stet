@@ -1,7 +1,7 @@
 // What a polygon's edges mean for one grid point, in exact numbers. The claims about a polygon's
 // cuts are stated in these terms, and so is the half-open rule.
 
-import ./geometry { Place, advance, is_before, is_between, is_same, rise, turn }
+import ./geometry { Place, advance, is_between, is_same, rise, turn }
 import ./grid { Grid, GridPoint }
 import ./polygon { Polygon }
 import ./terms { Part }
@@ -146,22 +146,11 @@ pub proof fn kept_points_open_to_the_right(
 ) {
   require flatness > bend.width()
   claim bend.claims(grid, point) == bend.opens_toward(grid, point, Heading { x: flatness, y: 1 })
-
-  kept_edge_opens_to_the_right(bend.before, bend.start, flatness)
-  kept_edge_opens_to_the_right(bend.start, bend.end, flatness)
 }
 
 internal spec fn Bend.width(self) -> Int {
   (arriving, leaving) = (advance(@before, @start), advance(@start, @end))
   max(max(arriving, -arriving), max(leaving, -leaving))
-}
-
-proof fn kept_edge_opens_to_the_right(start: Place, end: Place, flatness: Int) {
-  require -flatness < advance(start, end) < flatness
-  claim is_kept(start, end) == Heading { x: flatness, y: 1 }.is_left_of(start, end)
-
-  prove if rise(start, end) > 0 { rise(start, end) * flatness >= flatness }
-  prove if rise(start, end) < 0 { rise(start, end) * flatness <= -flatness }
 }
 
 internal proof fn claimed_points_overlap(
@@ -207,6 +196,8 @@ proof fn claimed_bends_overlap(mine: Bend, yours: Bend, grid: Grid, point: GridP
   claim mine.overlaps(yours, grid, point)
 
   flatness = max(mine.width(), yours.width()) + 1
+
+  // The same step leads inside both.
   kept_points_open_to_the_right(mine, grid, point, flatness)
   kept_points_open_to_the_right(yours, grid, point, flatness)
 }

@@ -1,6 +1,6 @@
 // Points and lines, with no rounding.
 
-import ./fraction { Fraction, ratio_stands_in }
+import ./fraction { Fraction }
 import ./frame { Rough }
 import ./geometry { Place, advance, is_before, is_same, rise, turn }
 import ./ratio { over_one_denominator }
@@ -26,7 +26,6 @@ internal fn Point.vertex(self) -> Vertex {
   claim if big_gcd_is_right() { @is_at(result.place()) }
 
   ([x, y], scale) = over_one_denominator([@x.ratio(), @y.ratio()])
-  proof ratios_stand_in(self, x, y, scale)
   Vertex { x, y, scale }
 }
 
@@ -109,9 +108,6 @@ internal proof fn ratios_stand_in(point: Point, x: Whole, y: Whole, scale: Whole
       and along_y.equals(y.value(), scale.value()) {
     point.is_at(Vector { x, y }.over(scale))
   }
-
-  ratio_stands_in(point.x, x.value(), scale.value())
-  ratio_stands_in(point.y, y.value(), scale.value())
 }
 
 internal spec fn Vector.over(self, scale: Whole) -> Place {

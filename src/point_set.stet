@@ -182,7 +182,6 @@ pub proof fn sets_add_up(set: PointSet) {
   prove every row: Int { set.row_adds_up(row) } by {
     row_is_there(set, row)
     if row < Int.max_value() { row_is_there(set, row + 1) }
-    counts_are_those_of_the_runs(set, row)
   }
 }
 

@@ -35,8 +35,6 @@ fn count_edges(polygon: Polygon, grid: Grid, edges: [Int], others: i128) -> Coun
   var interior = Whole(others), border = Whole(0), cuts = List<Cut>()
   var last: Stop? = none
   for at in edges {
-    invariant if last is some(stop) { stop.is_on(polygon, grid) }
-
     stop = Stop(last, polygon, grid, at)
     stop.edge.add_cuts(edit cuts, :interior)
     interior = interior.add(count_all(cuts))

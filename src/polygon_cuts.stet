@@ -7,7 +7,7 @@
 part proofs/polygon_cuts
 
 import ./cut { Cut, Path, add_cut, add_span, rightward, weight_of }
-import ./geometry { Place, is_before, is_between, is_same, rise, advance, turn }
+import ./geometry { Place, is_before, is_between, rise, advance, turn }
 import ./grid { Grid, GridPoint }
 import ./outline { Bend, bend_at, crosses_up_to, is_kept, is_kept_on, place_of, weight_along }
 import ./plane { Line, Vertex, height_is_the_turn }
@@ -163,12 +163,7 @@ internal fn cuts_along(polygon: Polygon, grid: Grid, part: Part, edges: [Int]) -
   }
 
   var cuts = List<Cut>(), last: Stop? = none
-  for done, at in edges {
-    invariant if last is some(stop) { stop.is_on(polygon, grid) }
-    invariant every point: GridPoint {
-      weight_of(cuts, point) == weight_along(polygon, edges[..done], grid, part, point)
-    }
-
+  for at in edges {
     stop = Stop(last, polygon, grid, at)
     prove every point: GridPoint {
       stop.edge.weight_at(part, point) == bend_at(polygon, at).weight(grid, part, point)

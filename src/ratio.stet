@@ -5,7 +5,7 @@ import ./divisors {
   are_coprime, common_divisor, common_divisor_comes_out, machine_gcd_is_the_same,
   multiple_divides_evenly,
 }
-import ./whole { Whole, big_gcd_is_right, equal_by_value }
+import ./whole { Whole, big_gcd_is_right }
 
 // Make these with `reduced`, unless they're known to be in their lowest terms.
 internal data Ratio { top: Whole, bottom: Whole } where bottom.sign() > 0
@@ -50,7 +50,6 @@ internal fn over_one_denominator<n>(ratios: [Ratio; n]) -> ([Whole; n], Whole) {
         and every done in 0..at { divides(ratios[done].bottom.value(), common.value()) }
     }
 
-    proof equal_by_value(ratio.bottom, common)
     if ratio.bottom == common { continue }
     proof common_multiple_grows(common.value(), ratio.bottom.value())
     common = common.mul(ratio.bottom.without_factor(common.gcd(ratio.bottom)))
@@ -87,7 +86,6 @@ proof fn common_multiple_grows(a: Int, b: Int) {
 
   if a > 0 and b > 0 {
     common_divisor_comes_out(a, b)
-    prove times > 0
     multiple_divides_evenly(a * times, a.floor_div(common_divisor(a, b)), b)
     prove every factor: Whole {
       if divides(factor.value(), a) { divides(factor.value(), a * times) }

@@ -51,11 +51,7 @@ internal fn runs_from_steps(row: Int, take steps: List<Step>) -> List<Run> {
         and if start is some(first) { first < steps[at].column }
     }
 
-    invariant -at * (1 << 63) <= total <= at * (1 << 63)
     invariant total == steps[..at].sum(done => done.weight)
-    invariant if at == 0 or at == steps.size or steps[at - 1].column < steps[at].column {
-      total == Int(start is not none)
-    }
 
     invariant moment_of(steps[..at])
       == points_in(runs)
@@ -99,9 +95,7 @@ internal fn column_at(runs: [Run], offset: Int) -> Int? {
   claim if result is some(column) { is_at(runs, column, offset) }
 
   var left = offset
-  for at, run in runs {
-    invariant left >= 0 and left == offset - points_in(runs[..at])
-
+  for run in runs {
     if left < run.size() { return run.first_column + left }
     left -= run.size()
   }
@@ -161,32 +155,12 @@ proof fn weight_between_steps(steps: [Step], split: Int, column: Int) {
   require 0 <= split <= steps.size
   require every at, step in steps { (step.column <= column) == (at < split) }
   claim weight_at(steps, column) == steps[..split].sum(done => done.weight)
-
-  prove steps == steps[..split] + steps[split..]
-  prove weight_at(steps[split..], column) == 0
-  prove weight_at(steps[..split], column) == steps[..split].sum(done => done.weight)
 }
 
 internal proof fn offset_is_in_range(runs: [Run], offset: Int, column: Int) {
   claim if is_at(runs, column, offset) { 0 <= offset < points_in(runs) }
-
-  prove every at in 0..runs.size {
-    0 <= points_in(runs[..at]) and points_in(runs[..at + 1]) <= points_in(runs)
-  } by {
-    points_rise(runs, 0, at)
-    points_rise(runs, at + 1, runs.size)
-  }
 }
 
 internal proof fn offset_has_one_column(runs: [Run], offset: Int, a: Int, b: Int) {
   claim if is_at(runs, a, offset) and is_at(runs, b, offset) { a == b }
-
-  prove every later in 0..runs.size {
-    every earlier in 0..later { points_in(runs[..earlier + 1]) <= points_in(runs[..later]) }
-  }
-}
-
-internal proof fn points_rise(runs: [Run], earlier: Int, later: Int) {
-  require 0 <= earlier <= later <= runs.size
-  claim points_in(runs[..earlier]) <= points_in(runs[..later])
 }

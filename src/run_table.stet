@@ -79,7 +79,6 @@ fn write_strips(tracks: Tracks, edit rows: [Row], bits: Bits) -> List<Spans> {
   proof strips_cover(rows.size - 1, bits)
   if strips.size == 1 {
     strips[0] = write_spans(tracks.within(0, rows.size), 0, edit rows, columns)
-    prove strip_rows(rows, 0, height) == rows
   } else {
     parallel.each_index(strips.size, at => {
       invariant every done in 0..at {
@@ -148,9 +147,7 @@ fn guide_to(rows: [Row], bits: Bits) -> List<u32> {
   }
 
   guide.push(u32(rows.size - 2))
-  prove every wanted in 0..count { is_guided(guide, rows, bits, wanted) } by {
-    strips_cover(wanted, bits)
-  }
+  prove every wanted in 0..count { is_guided(guide, rows, bits, wanted) }
 
   guide
 }
@@ -195,8 +192,6 @@ internal fn RunTable.runs_in_row(self, row: Int) -> List<Run> {
     )
   })
 
-  prove @are_runs_of(runs, row)
-  prove every at in 0..=runs.size { points_in(runs[..at]) == @marks_in(row)[at].before }
   runs
 }
 

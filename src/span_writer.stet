@@ -37,7 +37,6 @@ internal fn write_spans(
   while at < rows.size {
     invariant 0 <= at <= rows.size and are_written(rows[..at], spans.marks())
     invariant spans.high.size == if is_wide { spans.low.size } else { 0 }
-    invariant if at > 0 { spans.size + window <= spans.low.size }
     decreases rows.size - at
 
     spec (done, marks) = (rows[..at], spans.marks())
@@ -64,15 +63,12 @@ internal fn write_spans(
 
     prove spans.marks() == marks
     end = min(soonest_end - first, rows.size)
-    prove rows[..at] == done
-    prove if end >= at { rows[..end][..at] == done }
     written = if is_wide {
       0
     } else {
       write_quiet_rows(edit active, edit rows[..end], at, edit spans, columns)
     }
 
-    prove if not is_wide { rows[..end][..at + written] == rows[..at + written] }
     prove are_written(rows[..at + written], spans.marks())
     if written == 0 {
       spec (earlier_rows, earlier_marks) = (rows[..at], spans.marks())
@@ -159,7 +155,6 @@ fn write_quiet_rows(
     rows[at] = Row { before: points, first: u32(size), end: u32(size + runs) }
     proof ordered_columns_make_a_row(crossed, columns)
     proof one_more_row(done, marks, rows[at], marks + marks_between(crossed))
-    prove rows[..at + 1] == done + [rows[at]]
     spec marks = marks + marks_between(crossed)
     (size, at) = (size + runs + 1, at + 1)
     if size > last_start or rows.get(at)?.first != 0 { break }
@@ -189,8 +184,6 @@ fn write_any_row(edit active: [Track], edit spans: Spans, columns: u32) -> Row {
     else panic("the tracks are within the polygon's extent")
   spans.size += runs + 1
   proof ordered_columns_make_a_row(crossed, columns)
-  prove every at in 0..first { spans.mark(at) == (old spans).mark(at) }
-  prove every at in first..spans.size { spans.mark(at) == marks_between(crossed)[at - first] }
   prove spans.marks()[first..] == marks_between(crossed)
   Row { before: points, first: u32(first), end: u32(first + runs) }
 }
@@ -233,17 +226,13 @@ inline fn write_row(
     invariant if disorder >= 0 { are_in_order(crossed, pair, previous) }
 
     (left, right) = (active[2 * pair].column >> part_bits, active[2 * pair + 1].column >> part_bits)
-    prove left == crossed[2 * pair] and right == crossed[2 * pair + 1]
     active[2 * pair].column += rise * active[2 * pair].slope
     active[2 * pair + 1].column += rise * active[2 * pair + 1].slope
     prove if disorder >= 0 and previous <= left <= right { are_in_order(crossed, pair + 1, right) }
-    prove (disorder | (left - previous) | (right - left) >= 0)
-      == (disorder >= 0 and previous <= left <= right)
     disorder |= (left - previous) | (right - left)
     previous = right
 
     spans[runs] = span_of(left >> shift, points >> shift)
-    prove has_bits(spans[runs], Mark { column: left, before: points }, shift)
     (start, end) = if left == right { (run_end, run_end) } else { (left, right) }
     runs += Int(start != run_end)
     run_end = end

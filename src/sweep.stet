@@ -3,7 +3,7 @@
 
 part proofs/sweep
 
-import ./geometry { Place, edges_meet, following, is_before, is_simple, separates, turn }
+import ./geometry { Place, edges_meet, following, is_before, is_simple, turn }
 import ./plane { Direction, Line, Vertex, height_is_the_turn }
 import ./polygon { BadPolygon }
 
@@ -30,7 +30,6 @@ internal fn direction_by_sweep(corners: [Vertex], names: [Int]) -> Direction fai
   var upward = List.filled_by(corners.size, at => at)
   upward.sort_with((a, b) => corners[a].compare(corners[b]) < 0)
   if (same_corners(corners, upward) else sweep(corners, upward)) is some((a, b)) {
-    prove edges_meet(places, b, a)
     fail :edges_meet(min(names[a], names[b]), max(names[a], names[b]))
   }
 

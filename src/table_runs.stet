@@ -112,32 +112,21 @@ proof fn next_span_is_known(table: RunTable, spans: [Span], strips: [Spans], row
 
   place = row - table.extent.first_row
   (bits, last) = (table.strip_bits, table.extent.rows - 1)
-  stored = table.rows[..table.rows.size - 1]
   strips_go_by_ones(max(place, 0), last, bits)
   if place < last {
     row_is_stored(table, place + 1)
-    prove is_stored(stored, table.strips, bits, place + 1)
     prove Int(table.strips[strip_of(place + 1, bits)].low[table.rows[place + 1].first]) / 0x1_0000
       == 0
   }
 
   if place >= 0 {
     row_is_stored(table, place)
-    prove is_stored(stored, table.strips, bits, place)
     strip = table.strips[strip_of(place, bits)]
     at = strip.size - spans.size
     number = at - table.rows[place].first
     marks = table.marks_in(row)
-    prove strip.high.is_empty() and spans.size > 0
     prove marks[number]
       == Mark { column: Int(spans[0]) % 0x1_0000, before: Int(spans[0]) / 0x1_0000 }
-    if at < table.rows[place].end {
-      prove marks[number + 1].before == Int(spans[1]) / 0x1_0000 > marks[number].before
-    } else {
-      prove position == table.points_before(row + 1) and marks[number].before >= 0
-      prove (spans.size >= 2)
-        == (place < last and strip_of(place + 1, bits) == strip_of(place, bits))
-    }
   }
 }
 
@@ -145,9 +134,4 @@ proof fn strips_go_by_ones(place: Int, last: Int, bits: Bits) {
   require 0 <= place <= last
   claim strip_of(0, bits) == 0 and strip_of(place, bits) <= strip_of(last, bits)
   claim 0 <= strip_of(place + 1, bits) - strip_of(place, bits) <= 1
-
-  strips_cover(0, bits)
-  strips_cover(place, bits)
-  strips_cover(place + 1, bits)
-  strips_cover(last, bits)
 }

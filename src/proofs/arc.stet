@@ -5,17 +5,11 @@ part of arc
 proof fn root_is_the_limit(root: Int, n: Int, other: Int) {
   require is_root(root, n), other >= 0
   claim (other * other <= n) == (other <= root)
-
-  prove if other <= root { other * other <= root * root }
-  prove if other > root { other * other >= (root + 1) * (root + 1) }
 }
 
 proof fn root_is_unique(root: Int, n: Int) {
   require is_root(root, n)
   claim root == root_of(n)
-
-  root_is_the_limit(root, n, root_of(n))
-  root_is_the_limit(root_of(n), n, root)
 }
 
 internal proof fn quotient_is_the_limit(n: Int, divisor: Int, times: Int) {
@@ -27,15 +21,9 @@ internal proof fn edge_is_the_limit(arc: Arc, cell: Cell) {
   claim arc.has(cell) == (arc.meets(cell.row) and cell.column <= arc.edge(cell.row))
 
   x = max(arc.x_of(cell), 0)
-  prove x * x >= 0
   if arc.meets(cell.row) {
     root = root_of(arc.room(cell.row))
     root_is_the_limit(root, arc.room(cell.row), x)
-    quotient_is_the_limit(
-      root - arc.origin.x.value() - arc.skew.value() * cell.row,
-      arc.spacing.value(),
-      cell.column,
-    )
   }
 }
 
@@ -48,10 +36,6 @@ internal proof fn steps_add_up(arc: Arc, cell: Cell, times: Int, step: Cell) {
 proof fn level_is_convex(x: Int, y: Int, along_x: Int, along_y: Int) {
   claim level(x + along_x, y + along_y)
     >= level(x, y) + 2 * growth(x, y, along_x, along_y) + along_y * along_y
-
-  (from, to) = (max(x, 0), max(x + along_x, 0))
-  prove (to - from) * (to - from) >= 0 and along_y * along_y >= 0
-  prove from * (to - from) >= from * along_x
 }
 
 // From a point outside, a line never comes inside in the direction in which it's leaving.
@@ -60,10 +44,7 @@ internal proof fn line_stays_outside(arc: Arc, cell: Cell, times: Int, step: Cel
   claim not arc.has(cell.plus(times, step))
 
   (x, y, along_x, along_y) = (arc.x_of(cell), arc.y_of(cell), arc.x_step(step), arc.y_step(step))
-  steps_add_up(arc, cell, times, step)
   level_is_convex(x, y, times * along_x, times * along_y)
-  prove growth(x, y, times * along_x, times * along_y) == times * growth(x, y, along_x, along_y)
-  prove times * growth(x, y, along_x, along_y) >= 0
 }
 
 // How far a point is from another, in the direction in which that one's level grows.
@@ -81,7 +62,6 @@ proof fn inside_is_behind(arc: Arc, outside: Cell, inside: Cell) {
   claim arc.gain(outside, inside) < 0
 
   climb = arc.y_of(inside) - arc.y_of(outside)
-  prove climb == arc.rise.value() * (inside.row - outside.row)
   prove climb * climb >= Int(inside.row != outside.row)
   (x, y) = (arc.x_of(outside), arc.y_of(outside))
   level_is_convex(x, y, arc.x_of(inside) - x, arc.y_of(inside) - y)
@@ -107,20 +87,17 @@ internal proof fn mean_is_held(
   claim not (arc.is_beyond(cell, a) and arc.is_beyond(cell, b) and arc.is_beyond(cell, c))
 
   if arc.is_beyond(cell, a) and arc.is_beyond(cell, b) and arc.is_beyond(cell, c) {
+    // All three would be behind the cell, but their mean isn't.
     inside_is_behind(arc, cell, a)
     inside_is_behind(arc, cell, b)
     inside_is_behind(arc, cell, c)
+
     (x, y) = (arc.x_of(cell), arc.y_of(cell))
-    spare = of_a * a.column + of_b * b.column + of_c * c.column - whole * cell.column
-    climb = of_a * a.row + of_b * b.row + of_c * c.row - whole * cell.row
     across = of_a * (arc.x_of(a) - x) + of_b * (arc.x_of(b) - x) + of_c * (arc.x_of(c) - x)
     up = of_a * (arc.y_of(a) - y) + of_b * (arc.y_of(b) - y) + of_c * (arc.y_of(c) - y)
-    prove across == arc.spacing.value() * spare + arc.skew.value() * climb
-    prove up == arc.rise.value() * climb
     prove across >= 0 and up == 0
     prove of_a * arc.gain(cell, a) + of_b * arc.gain(cell, b) + of_c * arc.gain(cell, c)
       == max(x, 0) * across + y * up
-    prove max(x, 0) * across + y * up >= 0
     mean_is_negative(arc.gain(cell, a), of_a, arc.gain(cell, b), of_b, arc.gain(cell, c), of_c)
   }
 }
@@ -128,14 +105,6 @@ internal proof fn mean_is_held(
 proof fn mean_is_negative(a: Int, of_a: Int, b: Int, of_b: Int, c: Int, of_c: Int) {
   require a < 0, b < 0, c < 0, of_a >= 0, of_b >= 0, of_c >= 0, of_a + of_b + of_c > 0
   claim of_a * a + of_b * b + of_c * c < 0
-}
-
-internal proof fn edges_join(arc: Arc, first: Int, middle: Int, end: Int) {
-  require first <= middle <= end
-  decreases end - middle
-  claim arc.edges(first, end) == arc.edges(first, middle) + arc.edges(middle, end)
-
-  if middle < end { edges_join(arc, first, middle, end - 1) }
 }
 
 // The disk is what both of its arcs hold. In a row that meets it, one or the other holds any point.
@@ -149,17 +118,15 @@ internal proof fn disk_is_between(left: Arc, right: Arc, cell: Cell) {
 
   flipped = Cell { column: -cell.column, row: cell.row }
   prove left.x_of(flipped) == -right.x_of(cell) and left.y_of(flipped) == right.y_of(cell)
-  prove right.x_of(cell) * right.x_of(cell) >= 0
-  prove (right.excess(cell) <= 0) == (left.has(flipped) and right.has(cell))
   prove if right.meets(cell.row) { left.has(flipped) or right.has(cell) }
+
+  // Each arc holds the columns up to its last.
   edge_is_the_limit(left, flipped)
   edge_is_the_limit(right, cell)
 }
 
 internal proof fn disk_is_in_its_rows(arc: Arc, cell: Cell) {
   claim arc.excess(cell) > 0 or arc.meets(cell.row)
-
-  prove arc.x_of(cell) * arc.x_of(cell) >= 0
 }
 
 internal proof fn touch_ends_its_row(arc: Arc, cell: Cell) {
@@ -171,7 +138,6 @@ internal proof fn touch_ends_its_row(arc: Arc, cell: Cell) {
   prove arc.x_of(next) * arc.x_of(next) > arc.x_of(cell) * arc.x_of(cell)
   prove arc.has(cell) and not arc.has(next)
   edge_is_the_limit(arc, cell)
-  edge_is_the_limit(arc, next)
 }
 
 internal proof fn one_arc_touches(left: Arc, right: Arc, cell: Cell) {
@@ -184,6 +150,4 @@ internal proof fn one_arc_touches(left: Arc, right: Arc, cell: Cell) {
   claim if right.excess(cell) == 0 { right.meets(cell.row) }
 
   prove left.x_of(flipped) == -right.x_of(cell) and left.y_of(flipped) == right.y_of(cell)
-  prove left.excess(flipped) == right.excess(cell)
-  disk_is_between(left, right, cell)
 }

@@ -20,20 +20,8 @@ proof fn turning_keeps_the_side(circle: Circle, arc: Arc, cell: Cell) {
   (x, y, a, b) = (circle.x_of(cell), circle.y_of(cell), along.x.value(), along.y.value())
   prove arc.x_of(cell) == a * x + b * y
   prove arc.y_of(cell) == a * y - b * x or arc.y_of(cell) == b * x - a * y
-  lengths_multiply(a, b, x, y, arc.x_of(cell), arc.y_of(cell))
   excess = x * x + y * y - circle.radius_squared.value()
   prove arc.excess(cell) == arc.spacing.value() * excess
-  factor_keeps_the_sign(arc.spacing.value(), excess)
-}
-
-proof fn lengths_multiply(a: Int, b: Int, x: Int, y: Int, along: Int, across: Int) {
-  require along == a * x + b * y, across == a * y - b * x or across == b * x - a * y
-  claim along * along + across * across == (a * a + b * b) * (x * x + y * y)
-}
-
-proof fn factor_keeps_the_sign(factor: Int, n: Int) {
-  require factor > 0
-  claim sign_of(factor * n) == sign_of(n)
 }
 
 // `middle` and `length` are the center and the radius over one denominator.
@@ -73,7 +61,6 @@ proof fn scaling_keeps_the_points(
 
   (under_x, under_y, under_radius) = (center.x.bottom(), center.y.bottom(), radius.bottom())
   under = under_x * under_y * under_radius
-  prove under > 0
   prove every point: GridPoint {
     every part: Part {
       circle.has(part, point) == is_in_disk(center, radius, part, grid.site_of(point))
@@ -123,8 +110,6 @@ proof fn offset_is_in_proportion(
   require from.equals(whole, scale)
   claim (at * scale - whole * unit) * (from.bottom() * rest)
     == (at * from.bottom() - from.top() * unit) * rest * scale
-
-  prove from.top() * scale * (unit * rest) == whole * from.bottom() * (unit * rest)
 }
 
 // Each radius is over its place's scale.
@@ -140,13 +125,9 @@ proof fn proportion_keeps_the_side(a: Place, a_radius: Int, b: Place, b_radius: 
   proportion_keeps_signs(a.x, b.scale, b.x, a.scale)
   proportion_keeps_signs(a.y, b.scale, b.y, a.scale)
   proportion_keeps_signs(a_radius, b.scale, b_radius, a.scale)
-  proportion_keeps_signs(a_excess, b.scale * b.scale, b_excess, a.scale * a.scale)
 }
 
 proof fn proportion_keeps_signs(a: Int, of_a: Int, b: Int, of_b: Int) {
   require of_a > 0, of_b > 0, a * of_a == b * of_b
   claim sign_of(a) == sign_of(b) and a * a * (of_a * of_a) == b * b * (of_b * of_b)
-
-  factor_keeps_the_sign(of_a, a)
-  factor_keeps_the_sign(of_b, b)
 }

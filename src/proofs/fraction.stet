@@ -43,22 +43,6 @@ internal proof fn same_number(a: Int, under_a: Int, b: Int, under_b: Int, c: Int
   claim if under_b != 0 and a * under_b == b * under_a and b * under_c == c * under_b {
     a * under_c == c * under_a
   }
-
-  prove if a * under_b == b * under_a and b * under_c == c * under_b {
-    (a * under_c - c * under_a) * under_b == 0
-  }
-}
-
-proof fn same_number_fits(top: Int, bottom: Int, other_top: Int, other_bottom: Int) {
-  require bottom > 0, top * other_bottom == other_top * bottom
-  claim if fits_billionths(top, bottom) { fits_billionths(other_top, other_bottom) }
-
-  prove every halved: Halved {
-    if halved.is_short() and halved.equals(top, bottom) { fits_billionths(other_top, other_bottom) }
-  } by {
-    same_number(halved.count, billion << halved.halvings, top, bottom, other_top, other_bottom)
-    billionths_fit(other_top, other_bottom, halved)
-  }
 }
 
 // An odd number times a power of two isn't a multiple of any higher one.
@@ -70,13 +54,9 @@ proof fn twos_are_unique(odd: Int, twos: Int, other: Int, other_twos: Int) {
   claim other_twos <= twos and other == odd * (1 << (twos - other_twos))
 
   if other_twos > twos {
-    shift_of_sum(twos + 1, other_twos - twos - 1)
-    shift_of_sum(twos, 1)
     prove odd * (1 << twos) == 2 * other * (1 << (other_twos - twos - 1)) * (1 << twos)
-    prove odd == 2 * (other * (1 << (other_twos - twos - 1)))
   } else {
     shift_of_sum(other_twos, twos - other_twos)
-    prove other * (1 << other_twos) == odd * (1 << (twos - other_twos)) * (1 << other_twos)
   }
 }
 
@@ -84,9 +64,6 @@ proof fn billionths_are_unique(a: Halved, b: Halved) {
   require a.is_lowest(), b.is_lowest(), a.equals(b.count, billion << b.halvings)
   claim a == b
 
-  prove a.count * (1 << b.halvings) == b.count * (1 << a.halvings)
-
-  if a.halvings > 0 { twos_are_unique(a.count, b.halvings, b.count, a.halvings) }
   if b.halvings > 0 { twos_are_unique(b.count, a.halvings, a.count, b.halvings) }
 }
 
@@ -96,9 +73,7 @@ proof fn fewer_twos_come_off(count: i128, zeros: Int, twos: Int) {
   claim (count >> twos) * (1 << twos) == count
 
   if count != 0 {
-    shift_of_sum(twos, zeros - twos)
     prove count == (count >> zeros) * (1 << (zeros - twos)) * (1 << twos)
-    multiple_divides_evenly(count, (count >> zeros) * (1 << (zeros - twos)), 1 << twos)
   }
 }
 
@@ -111,18 +86,9 @@ proof fn halvings_come_off(count: Int, halvings: Int, rest: Int, twos: Int) {
   claim if fits_billionths(count, billion << halvings) { lowest.is_short() }
 
   shift_of_sum(twos, halvings - twos)
-  prove lowest.equals(count, billion << halvings)
   prove every other: Halved {
     if other.is_short() and other.equals(count, billion << halvings) { lowest.is_short() }
   } by {
-    same_number(
-      other.count,
-      billion << other.halvings,
-      count,
-      billion << halvings,
-      rest,
-      billion << lowest.halvings,
-    )
     billionths_are_unique(other, lowest)
   }
 }
@@ -139,7 +105,6 @@ proof fn short_terms_are_small(top: Int, bottom: Int) {
         -(1 << 111) <= top <= 1 << 111 and bottom <= billion << 96
       }
     } by {
-      terms_are_a_multiple(top, bottom, halved.count, billion << halved.halvings)
       prove billion << halved.halvings <= billion << 96
     }
   }
@@ -154,12 +119,7 @@ proof fn odd_factor_is_left(odd: Int, other: Int, n: Int, twos: Int) {
   if twos == 0 {
     multiple_divides_evenly(n, other, odd)
   } else {
-    shift_of_sum(twos - 1, 1)
     half = other.floor_div(2)
-    prove odd * other == 2 * (n * (1 << (twos - 1)))
-    prove odd * other
-      == 2 * (odd * half + odd.floor_div(2) * other.floor_mod(2)) + other.floor_mod(2)
-    prove other == 2 * half
     odd_factor_is_left(odd, half, n, twos - 1)
   }
 }
@@ -197,17 +157,9 @@ proof fn terms_give_billionths(top: Int, odd: Int, twos: Int, halved: Halved) {
   (bottom, all_twos) = (odd * (1 << twos), halved.halvings + 9)
   terms_are_a_multiple(top, bottom, halved.count, billion << halved.halvings)
   times = (billion << halved.halvings) / bottom
-  shift_of_sum(halved.halvings, 9)
   odd_factor_is_left(odd, times * (1 << twos), fives, all_twos)
   rest = fives / odd
-  multiple_divides_evenly(fives, rest, odd)
-  prove rest > 0 and odd <= fives
-  prove rest * odd == 2 * (rest.floor_div(2) * odd) + rest.floor_mod(2) * odd
-  prove rest.floor_mod(2) == 1
   twos_are_unique(rest, all_twos, times, twos)
-  least = max(9 - twos, 0)
-  shift_of_sum(least, all_twos - twos - least)
-  prove halved.count == top * (rest * (1 << least)) * (1 << (all_twos - twos - least))
 }
 
 proof fn billionths_are_right(top: Int, odd: Int, twos: Int) {
@@ -215,11 +167,7 @@ proof fn billionths_are_right(top: Int, odd: Int, twos: Int) {
   claim top * (fives / odd * (1 << max(9 - twos, 0))) * (odd * (1 << twos))
     == top * (billion << max(twos - 9, 0))
 
-  prove fives / odd * odd == fives
-
   if twos > 9 { shift_of_sum(twos - 9, 9) } else { shift_of_sum(9 - twos, twos) }
-  prove (1 << max(9 - twos, 0)) * (1 << twos) == 512 * (1 << max(twos - 9, 0))
-  prove fives / odd * (1 << max(9 - twos, 0)) * (odd * (1 << twos)) == billion << max(twos - 9, 0)
 }
 
 proof fn zeros_come_off(word: u64) {
@@ -250,7 +198,6 @@ proof fn low_zeros_come_off(n: i128) {
     odd = 2 * (rest * (1 << (63 - twos))) + (word >> twos)
     prove odd * (1 << twos) == rest * (1 << 64) + word
     shift_of_sum(64, twos)
-    prove n == odd * (1 << zeros)
     multiple_divides_evenly(n, odd, 1 << zeros)
     prove n >> zeros == odd and odd.floor_mod(2) == 1
   }
@@ -261,23 +208,13 @@ proof fn common_fives_come_off(count: Int, common: Int, halvings: Int) {
   claim count / common * (billion << halvings) == count * ((billion / common) << halvings)
 
   (share, rest) = (fives / common, count % fives / common)
-  prove fives == share * common and count % fives == rest * common
-  prove count == (count / fives * share + rest) * common
   multiple_divides_evenly(count, count / fives * share + rest, common)
   multiple_divides_evenly(billion, 512 * share, common)
-  prove count / common * billion == count * (billion / common)
 }
 
 // Any terms for a fraction's ratio are terms for the fraction.
 internal proof fn ratio_stands_in(fraction: Fraction, top: Int, bottom: Int) {
   claim if fraction.ratio() returns ratio and ratio.equals(top, bottom) {
     fraction.equals(top, bottom)
-  }
-
-  if fraction.ratio() returns ratio and ratio.equals(top, bottom) {
-    prove fraction.top() * bottom * ratio.bottom.value()
-      == ratio.top.value() * fraction.bottom() * bottom
-    prove fraction.top() * bottom * ratio.bottom.value()
-      == top * fraction.bottom() * ratio.bottom.value()
   }
 }

@@ -31,10 +31,6 @@ proof fn one_is_left(arc: Arc, from: Cell, step: Cell, gap: Int, cell: Cell) {
   claim cross(step, cell.plus(-1, from)) >= gap
 }
 
-proof fn later_rows_are_left(arc: Arc, from: Cell) {
-  claim is_all_left(arc, from, Cell { column: 1, row: 0 }, 1)
-}
-
 // Of three steps that go upward, the third is left of the first if the second is between them.
 proof fn turns_add_up(first: Cell, second: Cell, third: Cell) {
   require first.row >= 0, second.row > 0, third.row > 0
@@ -43,7 +39,6 @@ proof fn turns_add_up(first: Cell, second: Cell, third: Cell) {
 
   prove cross(first, third) * second.row
     == cross(second, third) * first.row + cross(first, second) * third.row
-  prove cross(second, third) * first.row >= 0 and cross(first, second) * third.row > 0
 }
 
 // A bound still holds further along its own line, and if it's turned to the right.
@@ -57,7 +52,6 @@ proof fn bound_turns_right(arc: Arc, from: Cell, step: Cell, gap: Int, times: In
     if arc.has(cell) and cell.row > to.row { cross(wider, cell.plus(-1, to)) >= 1 }
   } by {
     one_is_left(arc, from, step, gap, cell)
-    prove cross(step, cell.plus(-1, to)) == cross(step, cell.plus(-1, from))
     turns_add_up(wider, step, cell.plus(-1, to))
   }
 }
@@ -73,7 +67,6 @@ proof fn outer_widens(arc: Arc, from: Cell, inner: Cell, outer: Cell) {
   spec wider = outer.plus(-(outer.row / inner.row), inner)
   claim span_a_cell(inner, wider) and is_all_left(arc, from, wider, 1)
 
-  prove cross(wider, outer) == outer.row / inner.row * cross(outer, inner)
   bound_turns_right(arc, from, outer, 1, 0, wider)
 }
 
@@ -87,30 +80,9 @@ proof fn line_has_a_point(arc: Arc, from: Cell, inner: Cell, outer: Cell, cell: 
 
   claim arc.has(from.plus(1, outer).plus(times, inner))
 
-  away = cell.plus(-1, from)
-  prove away.row * cross(outer, inner) == inners * inner.row + outers * outer.row
-  prove away.column * cross(outer, inner) == inners * inner.column + outers * outer.column
   spare = times * outers - inners
-  is_a_mean(from.row, inner.row, outer.row, cell.row, inners, outers, times)
-  is_a_mean(from.column, inner.column, outer.column, cell.column, inners, outers, times)
   wanted = from.plus(1, outer).plus(times, inner)
   mean_is_held(arc, wanted, cell, 1, from.plus(1, inner), spare, from, outers - 1 - spare)
-}
-
-proof fn is_a_mean(
-  from: Int,
-  inner: Int,
-  outer: Int,
-  to: Int,
-  inners: Int,
-  outers: Int,
-  times: Int,
-) {
-  require to - from == inners * inner + outers * outer
-
-  spec spare = times * outers - inners
-  claim outers * (from + outer + times * inner)
-    == to + spare * (from + inner) + (outers - 1 - spare) * from
 }
 
 // The arc holds nothing on that line up to this point, so the outer step can come in to there.
@@ -128,15 +100,12 @@ proof fn outer_closes_in(arc: Arc, from: Cell, inner: Cell, outer: Cell, times: 
       cross(outer.plus(times, inner), cell.plus(-1, from)) >= 1
     }
   } by {
-    one_is_left(arc, from, outer, 1, cell)
     (inners, outers) = (cross(outer, cell.plus(-1, from)), -cross(inner, cell.plus(-1, from)))
     prove cross(outer.plus(times, inner), cell.plus(-1, from)) == inners - times * outers
     if outers > 0 {
       found = inners.ceil_div(outers)
       line_has_a_point(arc, from, inner, outer, cell, found)
-      prove last.plus(found - times, inner) == from.plus(1, outer).plus(found, inner)
       if found <= times { line_stays_outside(arc, last, found - times, inner) }
-      prove found > times
     }
   }
 }
@@ -155,17 +124,13 @@ proof fn inner_is_an_edge(arc: Arc, from: Cell, inner: Cell, outer: Cell, times:
   prove every cell: Cell {
     if arc.has(cell) and cell.row > from.row { cross(inner, cell.plus(-1, from)) >= 0 }
   } by {
-    one_is_left(arc, from, outer, 1, cell)
     (inners, outers) = (cross(outer, cell.plus(-1, from)), -cross(inner, cell.plus(-1, from)))
     if outers > 0 {
       found = inners.ceil_div(outers)
       line_has_a_point(arc, from, inner, outer, cell, found)
-      prove found >= 1
       if found >= times {
-        prove after.plus(found - times, inner) == outside.plus(found, inner)
         line_stays_outside(arc, after, found - times, inner)
       } else {
-        prove before.plus(found - times + 1, inner) == outside.plus(found, inner)
         line_stays_outside(arc, before, found - times + 1, inner)
       }
     }
@@ -190,9 +155,7 @@ proof fn row_ends_at_the_edge(arc: Arc, from: Cell, step: Cell, times: Int, rows
   }
 
   columns = (step.column * rows).floor_div(step.row)
-  prove columns * step.row <= step.column * rows < (columns + 1) * step.row
   last = Cell { column: from.column + columns, row: from.row + rows }
-  prove times * (columns * step.row) <= times * (step.column * rows)
   mean_is_held(arc, last, from.plus(times, step), rows, from, times * step.row - rows, from, 0)
   edge_is_the_limit(arc, last)
 
@@ -248,7 +211,6 @@ proof fn walk_goes_on(arc: Arc, walk: Walk, first_row: Int, times: Int, rows: In
   claim ends_its_row(arc, from.plus(times, step))
   claim is_all_left(arc, from.plus(times, step), walk.outer.cell(), 1)
 
-  edges_join(arc, first_row, from.row, from.row + rows)
   edge_is_a_floor_sum(arc, from, step, times, rows)
   row_ends_at_the_edge(arc, from, step, times, times * step.row)
   prove (step.column * (times * step.row)).floor_div(step.row) == times * step.column

@@ -54,12 +54,3 @@ internal proof fn table_has_the_sets_runs(set: PointSet, run: Run, position: Int
 
   prove set.runs_in_row(run.row) returns _
 }
-
-internal proof fn run_has_its_points(set: PointSet, run: Run, position: Int, column: Int) {
-  require set.adds_up(),
-    set.has_run_at(run, position),
-    run.first_column <= column <= run.last_column
-  claim set.is_at_position(GridPoint { column, row: run.row }, position + column - run.first_column)
-
-  row_is_there(set, run.row)
-}

@@ -101,12 +101,6 @@ spec fn Edge.weight_at(self, part: Part, point: GridPoint) -> Int {
     + if is_along(@by_grid, low, high, point) { kept.correction(part) } else { 0 }
 }
 
-proof fn rounding_keeps_the_order(rounded: Rounded, numerator: Int, denominator: Int, n: Int) {
-  require rounded.is_of(numerator, denominator)
-  claim (n * denominator > numerator) == (n > rounded.floor.value())
-  claim (n * denominator < numerator) == (n < rounded.ceiling.value())
-}
-
 proof fn corner_keeps_the_order(corner: Corner, point: GridPoint) {
   require corner.is_rounded()
 
@@ -116,9 +110,6 @@ proof fn corner_keeps_the_order(corner: Corner, point: GridPoint) {
     and (rise(from, to) < 0) == (point.row < corner.row.ceiling.value())
   claim (advance(from, to) > 0) == (point.column > corner.column.floor.value())
     and (advance(from, to) < 0) == (point.column < corner.column.ceiling.value())
-
-  rounding_keeps_the_order(corner.row, from.y, from.scale, point.row)
-  rounding_keeps_the_order(corner.column, from.x, from.scale, point.column)
 }
 
 // How a third place lies, given the steps to it from each end of a segment.
@@ -146,13 +137,7 @@ proof fn cuts_follow_the_edge(line: Line, low: Corner, high: Corner, point: Grid
   corner_keeps_the_order(low, point)
   corner_keeps_the_order(high, point)
   steps_give_the_turn(bottom, top, place)
-  if line.is_through(bottom, top) {
-    height_is_the_turn(line, bottom, top, place)
-  } else {
-    height_is_the_turn(line, top, bottom, place)
-  }
 
-  prove (line.a.value() == 0) == (rise(bottom, top) == 0)
   prove if rise(bottom, top) > 0 {
     rightward(line, point.column, point.row) == -turn(bottom, top, place)
   }

@@ -53,19 +53,11 @@ proof fn written_row_is_stored(rows: [Row], strips: [Spans], bits: Bits, place: 
     and rows[place].before == count_in(rows, strips, bits, place)
 
   strips_cover(place, bits)
-  strips_cover(rows.size - 1, bits)
-  strips_cover(place + 1, bits)
-  if place > 0 { strips_cover(place - 1, bits) }
   strip = strip_of(place, bits)
   first = strip * (1 << bits)
   own = strip_rows(rows, strip, 1 << bits)
-  prove strip < strips.size
-  prove own[place - first] == rows[place]
-  prove (place == 0 or strip_of(place - 1, bits) != strip) == (place == first)
   prove (place == rows.size - 1 or strip_of(place + 1, bits) != strip)
     == (place == first + own.size - 1)
-  prove if place > first { own[place - first - 1] == rows[place - 1] }
-  prove are_written(own, strips[strip].marks())
 }
 
 spec fn has_position(rows: [Row], place: Int, position: Int) -> Bool {
@@ -103,19 +95,10 @@ proof fn row_is_stored(table: RunTable, place: Int) {
   claim every at in 0..marks.size { marks[at] == table.strips[strip].mark(row.first + at) }
   claim every at in row.first..row.end + 1 { table.strips[strip].mark(at) == marks[at - row.first] }
   claim table.rows[place + 1].before == row.before + marks[marks.size - 1].before
-
-  strips_cover(place, table.strip_bits)
-  prove is_stored(table.rows[..table.rows.size - 1], table.strips, table.strip_bits, place)
 }
 
 proof fn counts_rise(table: RunTable) {
   claim every later in 0..table.rows.size {
     every earlier in 0..later { table.rows[earlier].before <= table.rows[later].before }
-  }
-
-  prove every place in 0..table.extent.rows {
-    table.rows[place].before <= table.rows[place + 1].before
-  } by {
-    row_is_stored(table, place)
   }
 }

@@ -64,10 +64,6 @@ spec fn is_next_row(earlier: [Mark], row: Row, marks: [Mark]) -> Bool {
 proof fn one_more_row(rows: [Row], earlier: [Mark], row: Row, marks: [Mark]) {
   require are_written(rows, earlier), is_next_row(earlier, row, marks)
   claim are_written(rows + [row], marks)
-
-  prove every done in rows {
-    marks[done.first..done.end + 1] == earlier[done.first..done.end + 1]
-  }
 }
 
 proof fn ordered_columns_make_a_row(columns: [Int], last: Int) {

@@ -36,10 +36,6 @@ proof fn edges_start_together(places: [Place], arriving: Edge, leaving: Edge, fr
   require at == following(from, places.size), arriving.bottom == at, leaving.bottom == at
   require arriving.line.height_of(places[leaving.top]) == 0
   claim edges_meet(places, from, at)
-
-  (corner, before, after) = (places[at], places[from], places[leaving.top])
-  height_is_the_turn(arriving.line, corner, before, after)
-  prove turn(corner, after, before) == 0
 }
 
 proof fn edges_cross(places: [Place], first: Edge, second: Edge, first_at: Int, second_at: Int) {
