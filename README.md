@@ -91,29 +91,67 @@ done again in exact arithmetic, so rounding can cost time but doesn't change an 
 - **A large shape uses all the cores,** unless `STET_CORES` sets a limit.
 
 ## What's proved
-These are about the exact arithmetic, except for the last.
-- The adding, multiplying, dividing and comparing of integers is exact at any size.
-- A floor sum in integers equals adding up its terms one by one. Along an edge, it adds up exactly
-  the first column of each row that's on the edge's line, or past it.
-- A corner, once it's in whole numbers, is changed to the column and row that lead back to it.
-- Of two edges that run along one line in opposite directions, the half-open rule keeps just one.
-- In a set that doesn't keep its runs, `position_of` gives back the position that `point_at` was
-  given. A row's runs are in order, and never overlap or touch.
-- In any set, `point_at` gives a point just when the position is in `0..count`.
+No proof covers rounding in floats, so how far the proofs go depends on how a set was made:
+- A **table** is a polygon's set that keeps its runs. Most ordinary polygons have one.
+- An **exact polygon** is any other polygon's set, such as a huge one's, or any `:border`.
+- A **float disk** is counted in floats, as most disks are.
+- An **exact disk** is any other, such as one that's too thin or too far out for floats.
 
-These cover the calls that return. Three things are checked as it runs, and would panic: that kept
-runs add up to the floor sums, and in any other set, that a row has no point twice and that the row
-which `point_at` picks has the point that it needs.
+| Rule | Table | Exact polygon | Float disk | Exact disk |
+|-|-|-|-|-|
+| A row's runs are in order, and never overlap or touch | proved | proved | proved | proved |
+| `has`, `point_at` and `position_of` agree with the runs and `count_before` | proved | proved | proved | proved |
+| `point_at` gives a point just when the position is in `0..count` | proved | proved | proved | proved |
+| `position_of` gives back the position that `point_at` was given | proved | proved | proved | proved |
+| `point_at` gives back the point that `position_of` was given | proved | proved* | tested | proved* |
+| `set.count` and `count_before` are what the runs add up to | proved | proved | tested | proved |
+| `runs()` and `iter()` list `count` points, each at its own position | proved | proved* | tested | proved* |
+| The set has just the shape's points | tested | see below | tested | proved |
+| Half-open neighbors never both claim a point of an edge or a corner | tested | see below | | |
+
+\* Given that asking for a row of the set never panics, which is only tested.
+
+- **An exact polygon has a point** just if the edges that cross the point's row on its left add up to
+  inside, with a rule for a point that's on an edge or a corner. That this sum is the usual meaning of
+  inside is only tested.
+- **If two exact half-open polygons both have a point,** it's in the interior of one of them, or one
+  short step from it leads inside both. So they overlap there.
+- **The exact check of a polygon never refuses a simple one,** and the edges that it names do meet. A
+  polygon has three corners or more. That an accepted polygon is simple is only tested.
+- **A `Fraction` that's made from integers is that number,** its denominator is positive, and two are
+  `==` just when they're the same number.
+- **A grid has the origin and steps that it was given,** and `locate` is exact. A corner, once it's in
+  whole numbers, is changed to the column and row that lead back to it.
+- **Integers are added, multiplied, divided and compared exactly** at any size, and a floor sum in
+  integers equals adding up its terms one by one.
+
+These cover the calls that return. Only the questions to a finished table are proved never to
+panic. What's said of fractions, grids and a disk's points assumes that the `gcd` of Stet's `big`
+package is right, which is only tested.
+
+Your program's first `stet prove` proves a few of the package's claims again, which takes 10 to 30 s.
+
+## What's checked as it runs
+Each of these would panic, as would any index or sum that's out of range.
+- A table's runs add up to the polygon's floor sums, and stay within its columns.
+- In any other set, a row has no point twice, each run has an end, and the row which `point_at` or a
+  listing picks has the point that it needs.
+- A count isn't negative, and a square root from `big` is right.
+- A corner for which a polygon is refused is between the ends of the edge whose line it's on.
 
 ## What's only tested
-- That the edges and corners add up to the right points, and so that counts equal listings, that
-  neighbors never share a point, and that `point_at` undoes `position_of`. Random shapes on random
-  grids are compared with testing each point. Huge ones are compared with Pick's theorem, and with
-  the same grid with its rows and columns swapped.
-- All the work in floats, and its error bounds, which most counts rest on. It's compared with exact
-  arithmetic, on shapes that have points on their outlines or a hair away.
-- In a set that keeps its runs, that positions go there and back, and that runs are in order and
-  apart. Its answers are compared with those of a set that doesn't.
-- Everything about disks' counts, which are also compared with published values up to radius 10^9.
-- Refusing polygons that cross themselves, reducing and reading fractions, `locate`, and where
-  overflow begins.
+- All that the table above calls tested, and that `shape.count` agrees with the sets. Random shapes on
+  random grids are compared with testing each point. Huge ones are compared with Pick's theorem, with
+  published counts for disks up to radius 10^9, and with the same grid with its rows and columns
+  swapped.
+- All the work in floats, which most counts rest on. Its answers are compared with exact arithmetic,
+  on shapes that have points on their outlines or a hair away. The errors of corners, crossings,
+  ellipses and chords are also measured in exact fractions, and have to be within their bounds.
+- The limits at which the package changes its way of working. Shapes are tried on both sides of those
+  on width, height, distance, digits and corners. No test is large enough to reach 2^29 crossings in a
+  table, or 2^31 corners.
+- That a polygon which crosses or touches itself is refused, and that one which is accepted keeps its
+  corners and is turned the right way. Every outline of up to five corners on a small board is
+  compared with testing each pair of edges, and so are random near misses.
+- Reading and printing fractions, converting floats, and where overflow begins.
+- That counting a huge polygon doesn't visit its rows, which is shown only by how soon it ends.
