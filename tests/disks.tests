@@ -81,3 +81,11 @@ test "a disk may reach the last row and column, but no further" {
   expect set.iter().last() == GridPoint { column: low + 1, row: high }
   expect corner.count(Grid.square(Fraction(1), each(Point(1, 0), Point(0, -1)))) fails :too_far
 }
+
+test "a disk on a grid whose columns are 10^40 apart has the points of one column" {
+  column_step = Point { x: try Fraction.from_float(1e40), y: Fraction(0) }
+  grid = Grid(Point(0, 0), column_step, Point(-1, 1))
+  expect disk(10_000).count(grid) == Counts { interior: 14_143, border: 0 }
+  expect disk(10_000).points(grid, :closed).iter().list()
+    == List.filled_by(14_143, at => GridPoint { column: 0, row: at - 7_071 })
+}
