@@ -87,13 +87,17 @@ internal fn Arc.passes_through(self, place: Vector, has_ends: Bool) -> Bool {
   place.x.sign() >= Int(not has_ends) and place.dot(place).compare(@radius_squared) == 0
 }
 
-// Whether going on from a place outside that region would bring it no closer.
-internal fn is_leaving(place: Vector, direction: Vector) -> Bool {
+// Whether going on from a place outside that region would bring it no closer, or would only take it
+// further above the circle. A very flat line may go on getting closer for any number of rows there.
+internal fn Arc.is_leaving(self, place: Vector, direction: Vector) -> Bool {
   claim result
-    == (growth(place.x.value(), place.y.value(), direction.x.value(), direction.y.value()) >= 0)
+    == @leaves_from(place.x.value(), place.y.value(), direction.x.value(), direction.y.value())
 
   change = if place.x.sign() > 0 { place.dot(direction) } else { place.y.mul(direction.y) }
-  change.sign() >= 0
+  if change.sign() >= 0 { return true }
+  place.y.sign() > 0
+    and direction.y.sign() >= 0
+    and place.y.mul(place.y).compare(@radius_squared) > 0
 }
 
 // A grid point of any size, or a step between two.
@@ -163,7 +167,12 @@ internal spec fn Arc.has(self, cell: Cell) -> Bool {
 internal spec fn Arc.leaves(self, cell: Cell, step: Cell) -> Bool {
   opaque
 
-  growth(@x_of(cell), @y_of(cell), @x_step(step), @y_step(step)) >= 0
+  @leaves_from(@x_of(cell), @y_of(cell), @x_step(step), @y_step(step))
+}
+
+internal spec fn Arc.leaves_from(self, x: Int, y: Int, along_x: Int, along_y: Int) -> Bool {
+  growth(x, y, along_x, along_y) >= 0
+    or (y > 0 and along_y >= 0 and y * y > @radius_squared.value())
 }
 
 // The square of the x at which a row meets the arc.

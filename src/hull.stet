@@ -7,8 +7,7 @@
 part proofs/hull
 
 import ./arc {
-  Arc, Cell, edge_is_the_limit, is_leaving, line_stays_outside, mean_is_held, steps_add_up,
-  touch_ends_its_row,
+  Arc, Cell, edge_is_the_limit, line_stays_outside, mean_is_held, steps_add_up, touch_ends_its_row,
 }
 import ./divisors { Mix, mix_makes_one }
 import ./floor_sum { floor_sum, plain_sum, whole_steps_have_a_formula }
@@ -142,7 +141,7 @@ fn Walk.narrow(edit self, arc: Arc) {
     outside = @place.add(@outer.shift)
     steps = gallop(times => {
       place = @inner.repeated_from(outside, times)
-      is_leaving(place, @inner.shift) or arc.holds(place)
+      arc.is_leaving(place, @inner.shift) or arc.holds(place)
     })
 
     proof steps_add_up(arc, from, 1, outer)
