@@ -111,3 +111,24 @@ test "so they do on both sides of each limit on corners" {
     }
   }
 }
+
+// The plain sweep keeps its edges in lists of up to 1,024, so some neighbors are in different ones.
+test "a touch is found between any two of over a thousand level edges" {
+  teeth = 520
+  var comb = [Spot { x: 4 * teeth, y: -1 }, Spot { x: 0, y: -1 }].list()
+  for tooth in 0..teeth {
+    comb.extend([Spot { x: 4 * tooth, y: 4 }, Spot { x: 4 * tooth + 2, y: 0 }])
+  }
+
+  expect polygon_of(comb.map(spot => (Int(spot.x), Int(spot.y)))).size() == comb.size
+
+  // One tooth's tip is moved to the middle of the next one's side.
+  bent = each(0..teeth - 1)
+  comb[2 + 2 * bent] = Spot { x: 4 * bent + 3, y: 2 }
+  _ = polygon_of(comb.map(spot => (Int(spot.x), Int(spot.y)))) catch e {
+    expect e is :edges_meet(first, second) and model.edges_meet(comb, first, second)
+    return
+  }
+
+  panic("a comb whose teeth touch was accepted")
+}

@@ -11,7 +11,12 @@ const corners_per_strip = 4_096
 const most_strips = 8
 const samples_per_strip = 32
 
-// Returns which way the corners go if the polygon is simple. The spots have to be exact.
+// Each corner takes time for every edge at its height. With more than this, the plain sweep is
+// quicker.
+const most_level_edges = 1 << 18
+
+// Returns which way the corners go if the polygon is simple, unless too many of its edges are level
+// with each other. The spots have to be exact.
 internal fn direction_if_simple(spots: Spots) -> Direction? {
   if spots.size > i32.max_value() { return none }
   direction_by_strips(spots.ring(), (spots.size / corners_per_strip).clamp(1, most_strips))
@@ -99,6 +104,7 @@ simd fn is_clear_between(ring: [Spot], low: Int, high: Int) -> Bool {
     if (here < low) != (next < low) { active.push(edge_from(at, next < here)) }
   }
 
+  if active.size > most_level_edges { return false }
   active.sort_with((a, b) => starts_left_of(ring, a, b))
   sort_upward(ring, edit upward)
   for rank, position in upward {
@@ -125,6 +131,7 @@ simd fn is_clear_between(ring: [Spot], low: Int, high: Int) -> Bool {
       if not is_clear_at(ring, active, place) { return false }
     } else {
       // Both edges start here.
+      if active.size >= most_level_edges { return false }
       place = edges_left_of(ring, active, corner)
       if place < active.size and side(ring, active[place], corner) == 0 { return false }
       order = side(ring, arriving, ring[at + 1])

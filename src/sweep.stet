@@ -4,6 +4,7 @@
 part proofs/sweep
 
 import ./geometry { Place, edges_meet, following, is_before, is_simple, turn }
+import ./lineup { Lineup }
 import ./plane { Direction, Line, Vertex, height_is_the_turn }
 import ./polygon { BadPolygon }
 
@@ -74,18 +75,18 @@ fn sweep(corners: [Vertex], upward: [Int]) -> (Int, Int)? {
 
   edges = List.filled_by(corners.size, at => edge_from(corners, at))
   prove every at, edge in edges { edge.is_from(places, at) }
-  var active = List<Int>()
+  var active = Lineup()
   for at in upward {
     corner = corners[at]
-    place = active.partition_point(edge => edges[edge].line.side(corner) < 0)
-    while active.get(place) is some(edge) and edges[edge].line.side(corner) == 0 {
+    active.move_past(edge => edges[edge].line.side(corner) < 0)
+    while active.right() is some(edge) and edges[edge].line.side(corner) == 0 {
       if edges[edge].top != at {
         if not edges[edge].spans(corner, corners) { panic("an edge is dropped at its top") }
         proof corner_on_an_edge(places, edges[edge], edge, at)
         return (edge, at)
       }
 
-      _ = active.remove(place)
+      active.remove_right()
     }
 
     var starting = [(at - 1).floor_mod(edges.size), at].filter(edge => edges[edge].bottom == at)
@@ -99,14 +100,27 @@ fn sweep(corners: [Vertex], upward: [Int]) -> (Int, Int)? {
       if side > 0 { starting.reverse() }
     }
 
-    for offset, edge in starting { active.insert(place + offset, edge) }
-    for right in max(place, 1)..min(place + starting.size + 1, active.size) {
-      (a, b) = (active[right - 1], active[right])
-      if edges[a].separates_ends(edges[b], corners) and edges[b].separates_ends(edges[a], corners) {
-        proof edges_cross(places, edges[a], edges[b], a, b)
-        return (a, b)
-      }
+    for edge in starting {
+      if crossing(active.left(), edge, edges, corners) is some(pair) { return pair }
+      active.add_left(edge)
     }
+
+    if crossing(active.left(), active.right(), edges, corners) is some(pair) { return pair }
+  }
+
+  none
+}
+
+// Returns two neighbors in the sweep, if there are both and they cross.
+fn crossing(left: Int?, right: Int?, edges: [Edge], corners: [Vertex]) -> (Int, Int)? {
+  spec places = places_of(corners)
+  proved require every at, edge in edges { edge.is_from(places, at) }
+  claim if result is some((a, b)) { edges_meet(places, a, b) }
+
+  (a, b) = (try left, try right)
+  if edges[a].separates_ends(edges[b], corners) and edges[b].separates_ends(edges[a], corners) {
+    proof edges_cross(places, edges[a], edges[b], a, b)
+    return (a, b)
   }
 
   none
