@@ -122,3 +122,16 @@ test "exact tracks don't drift over a column, whatever their divisor" (seed: Int
   plain = points_by_cuts(polygon, Grid.integers(), part)
   expect_same_answers(edit rng, polygon_points(polygon, Grid.integers(), part), plain)
 }
+
+// A table of it would take 400 MB for its rows, beside 70 MB for its runs.
+test "a strip with millions of rows gets no table, however short its edges are" {
+  (bends, rows_per_edge) = (60_000, 300)
+  side = List.filled_by(bends + 1, at => (1 + at % 2, 3 * rows_per_edge * at + 1))
+  strip = Polygon(
+    side.map(((x, y)) => Point(x + 30, y, 3)) + side.reversed().map(((x, y)) => Point(x, y, 3))
+  )
+
+  set = polygon_points(strip, Grid.integers(), :closed)
+  is_table = set.layout is :table(_)
+  expect set.count == 10 * bends * rows_per_edge and not is_table
+}
