@@ -26,7 +26,13 @@ inline fn Track.from_row(self, row: Int) -> Track {
 }
 
 // A box of rows and columns, with room to spare around a polygon.
-internal data Extent { first_row: Near, rows: Int, first_column: Near, columns: Int }
+internal data Extent { first_row: Near, rows: RowCount, first_column: Near, columns: Int }
+
+// A table takes about 24 bytes for each row, even an empty one, so this keeps its rows to 400 MB. A
+// taller polygon within `most_crossings` has few edges in most rows, so it can do without a table.
+const most_rows = 1 << 24
+
+internal type RowCount = Int where 1 <= it <= most_rows
 
 // Floats aren't used any further from the origin.
 internal type Near = Int where -(1 << 32) <= it <= 1 << 32
