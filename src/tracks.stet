@@ -40,7 +40,7 @@ internal type Near = Int where -(1 << 32) <= it <= 1 << 32
 // A track's column and slope have to fit an Int together.
 const most_columns = 1 << (61 - part_bits)
 
-// Rows, tracks and runs are numbered in 32 bits.
+// Tracks and runs are numbered in 32 bits.
 const most_crossings = 1 << 29
 
 internal type Tracks {
@@ -83,13 +83,13 @@ internal simd fn Tracks.of(spots: Spots, placing: Placing) -> Tracks? {
   (left, right) = (Int(fold_lanes(lefts, smaller).ceil()), Int(fold_lanes(rights, larger).ceil()))
   extent = Extent {
     first_row: Int(bottom) - 1,
-    rows: Int(top - bottom) + 2,
+    rows: try RowCount.of(Int(top - bottom) + 2),
     first_column: left - 1,
     columns: right - left + 3,
   }
 
   crossings = try fold_lanes(crossed, (a, b) => a + b).to_int()
-  if extent.columns > most_columns or max(extent.rows, crossings) > most_crossings { return none }
+  if extent.columns > most_columns or crossings > most_crossings { return none }
   Tracks { spots, placing, extent, crossings, block_rows }
 }
 
