@@ -45,6 +45,7 @@ FlatGrid is Shown {
 // Makes a grid that has a point at `origin`. `column_step` goes from any point to the next in its
 // row, and `row_step` goes to the same column of the next row. They may point in any direction.
 pub fn Grid.new(origin: Point, column_step: Point, row_step: Point) -> Grid fails FlatGrid {
+  claim if big_gcd_is_right() { fails == are_parallel(column_step, row_step) }
   claim if succeeds and big_gcd_is_right() {
     origin.is_at(result.origin.over(result.scale))
       and column_step.is_at(result.column_step.over(result.scale))
@@ -68,6 +69,7 @@ pub fn Grid.new(origin: Point, column_step: Point, row_step: Point) -> Grid fail
   along = Vector { x: along_x, y: along_y }
   across = Vector { x: across_x, y: across_y }
   turn = along.cross(across).sign()
+  proof scaling_keeps_parallels(column_step, row_step, along.over(scale), across.over(scale))
   if turn == 0 { fail FlatGrid {} }
   Grid {
     is_mirrored: turn < 0,
@@ -83,6 +85,15 @@ pub fn Grid.new(origin: Point, column_step: Point, row_step: Point) -> Grid fail
 
 // Makes a grid whose columns go along x and whose rows go along y, `spacing` apart.
 pub fn Grid.square(spacing: Fraction, origin: Point = Point(0, 0)) -> Grid fails FlatGrid {
+  claim if big_gcd_is_right() { fails == (spacing.top() == 0) }
+  claim if succeeds and big_gcd_is_right() {
+    origin.is_at(result.origin.over(result.scale))
+      and spacing.equals(result.column_step.x.value(), result.scale.value())
+      and spacing.equals(result.row_step.y.value(), result.scale.value())
+      and result.column_step.y.value() == 0
+      and result.row_step.x.value() == 0
+  }
+
   Grid(origin, Point { x: spacing, y: Fraction(0) }, Point { x: Fraction(0), y: spacing })
 }
 
@@ -149,6 +160,51 @@ internal fn Grid.coordinates_of(self, place: Vertex) -> Vertex {
   } else {
     Vertex { x, y, scale }
   }
+}
+
+// One of the steps is a multiple of the other, as a step of zero always is.
+spec fn are_parallel(a: Point, b: Point) -> Bool {
+  (a.x.top() * b.y.top()) * (a.y.bottom() * b.x.bottom())
+    == (a.y.top() * b.x.top()) * (a.x.bottom() * b.y.bottom())
+}
+
+proof fn scaling_keeps_parallels(a: Point, b: Point, along: Place, across: Place) {
+  claim if along.scale == across.scale > 0 and a.is_at(along) and b.is_at(across) {
+    are_parallel(a, b) == (along.x * across.y == along.y * across.x)
+  }
+
+  if along.scale == across.scale > 0 and a.is_at(along) and b.is_at(across) {
+    (first, second) = (a.x.bottom() * b.y.bottom(), a.y.bottom() * b.x.bottom())
+    area = along.scale * along.scale
+    prove a.x.top() * b.y.top() * area == along.x * across.y * first
+    prove a.y.top() * b.x.top() * area == along.y * across.x * second
+    same_over_one_denominator(
+      a.x.top() * b.y.top(),
+      first,
+      along.x * across.y,
+      a.y.top() * b.x.top(),
+      second,
+      along.y * across.x,
+      area,
+    )
+  }
+}
+
+proof fn same_over_one_denominator(
+  top: Int,
+  bottom: Int,
+  scaled: Int,
+  other_top: Int,
+  other_bottom: Int,
+  other_scaled: Int,
+  scale: Int,
+) {
+  require bottom > 0, other_bottom > 0, scale > 0
+  require top * scale == scaled * bottom, other_top * scale == other_scaled * other_bottom
+  claim (top * other_bottom == other_top * bottom) == (scaled == other_scaled)
+
+  prove (top * other_bottom - other_top * bottom) * scale
+    == (scaled - other_scaled) * (bottom * other_bottom)
 }
 
 // Where a grid point is, in the caller's x and y.

@@ -16,6 +16,9 @@ Point is Shown {
 // `Point(3, 4)` has whole coordinates, and `Point(3, 4, 10)` is (0.3, 0.4).
 pub inline fn Point.new(x: Int, y: Int, denominator: Int = 1) -> Point {
   require denominator != 0
+  claim if big_gcd_is_right() {
+    result.x.equals(x, denominator) and result.y.equals(y, denominator)
+  }
 
   Point { x: Fraction(x, denominator), y: Fraction(y, denominator) }
 }
