@@ -8,7 +8,13 @@
   have several meanings. So a polygon has no holes.
 - **What overflows?** We take it to be an answer that doesn't fit an Int: a count, a row or a column.
   The working in between has no limit. A disk with too many points overflows even if only its border
-  is asked for, since finding that border could take days.
+  is asked for, since finding that border could take days. So does its `count` if the interior and
+  the border each fit but their sum doesn't, where a polygon's succeeds.
+- **How slow may a disk be?** The spec only promises speed for polygons. A disk on a grid with
+  over 45 digits is exact but slow, and with thousands it can take hours. The alternatives are to
+  let floats round such numbers too, or to refuse them.
+- **How much memory may a set take?** A large polygon's may keep up to about 2.5 GB of runs, to
+  answer in under a microsecond. Without them, a question about such a polygon can take 0.3 s.
 
 ## Rules that always hold
 1. A count is what I'd get by listing the points, or else I'm told of an overflow. It's never

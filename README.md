@@ -79,15 +79,17 @@ done again in exact arithmetic, so rounding can cost time but doesn't change an 
 - **Counting a polygon** takes about 10 ns for each edge. An edge takes 0.5 to 10 µs if it passes
   through a grid point, ends on a row, crosses 32,768 rows or more, or is more than about 10^9 steps
   or units from the origin.
-- **A polygon's set keeps its runs** if its edges cross fewer than about 2,000 rows each, on average.
-  That takes four bytes for each run, or eight if it's over 65,000 columns wide, and a question
-  then takes under a microsecond. So use `shape.count` if you only want a count. For any other
-  polygon, and for `:border`, a question takes time for each edge that crosses the rows it looks at.
+- **A polygon's set keeps its runs** if its edges cross fewer than about 2,000 rows each, on average,
+  and it has at most 2^24 rows and 2^29 crossings. That takes about 24 bytes for each row and four
+  for each run, or eight if it's over 65,000 columns wide, which can come to 2.5 GB. A question then
+  takes under a microsecond. So use `shape.count` if you only want a count. For any other polygon,
+  and for `:border`, a question takes time for each edge that crosses the rows it looks at.
 - **Checking a polygon** of over 128 corners is about ten times quicker if they're decimals of up to
-  nine places. It slows down if a great many edges are level with each other: 100,000 take 0.2 s.
-- **A disk's time** grows as the cube root of its count. One that's extremely thin in columns and
-  rows, or more than about 10^9 steps from the origin, is counted wholly in exact arithmetic, which
-  takes 100 to 1,000 times as long.
+  nine places. If a great many edges are level with each other, it takes up to 5 µs for each corner.
+- **A disk's time** grows as the cube root of its count. It's counted wholly in exact arithmetic if
+  it's extremely thin or slanted in columns and rows, or more than about 10^9 steps from the origin.
+  That takes 100 to 1,000 times as long. So it is if its grid has over 45 digits, or its center or
+  radius over 90, and then more digits take longer still: with 50, a radius of 10^7 takes 2 s.
 - **A large shape uses all the cores,** unless `STET_CORES` sets a limit.
 
 ## What's proved
@@ -117,17 +119,19 @@ No proof covers rounding in floats, so how far the proofs go depends on how a se
 - **If two exact half-open polygons both have a point,** it's in the interior of one of them, or one
   short step from it leads inside both. So they overlap there.
 - **The exact check of a polygon never refuses a simple one,** and the edges that it names do meet. A
-  polygon has three corners or more. That an accepted polygon is simple is only tested.
+  polygon has three corners or more. That the check is given your corners and their positions, and
+  that an accepted polygon is simple, are only tested.
 - **A `Fraction` that's made from integers is that number,** its denominator is positive, and two are
   `==` just when they're the same number.
-- **A grid has the origin and steps that it was given,** and `locate` is exact. A corner, once it's in
-  whole numbers, is changed to the column and row that lead back to it.
+- **A grid has the origin and steps that it was given,** and is refused just when the steps are zero or
+  parallel. `Point(x, y)` and `locate` are exact. A corner, once it's in whole numbers, is changed to
+  the column and row that lead back to it.
 - **Integers are added, multiplied, divided and compared exactly** at any size, and a floor sum in
   integers equals adding up its terms one by one.
 
 These cover the calls that return. Only the questions to a finished table are proved never to
-panic. What's said of fractions, grids and a disk's points assumes that the `gcd` of Stet's `big`
-package is right, which is only tested.
+panic, and no claim says when `count` or `points` has to succeed. What's said of fractions, grids
+and a disk's points assumes that the `gcd` of Stet's `big` package is right, which is only tested.
 
 Your program's first `stet prove` proves a few of the package's claims again, which takes 10 to 30 s.
 
@@ -153,5 +157,7 @@ Each of these would panic, as would any index or sum that's out of range.
 - That a polygon which crosses or touches itself is refused, and that one which is accepted keeps its
   corners and is turned the right way. Every outline of up to five corners on a small board is
   compared with testing each pair of edges, and so are random near misses.
-- Reading and printing fractions, converting floats, and where overflow begins.
-- That counting a huge polygon doesn't visit its rows, which is shown only by how soon it ends.
+- Reading and printing fractions, converting floats, and where overflow begins. Disks of any width
+  and slant are tried, to see that one which fits gets its answer.
+- That counting a huge polygon doesn't visit its rows, and that checking one doesn't take the square
+  of its corners. These are shown only by how soon they end.
