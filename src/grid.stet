@@ -176,8 +176,6 @@ proof fn scaling_keeps_parallels(a: Point, b: Point, along: Place, across: Place
   if along.scale == across.scale > 0 and a.is_at(along) and b.is_at(across) {
     (first, second) = (a.x.bottom() * b.y.bottom(), a.y.bottom() * b.x.bottom())
     area = along.scale * along.scale
-    prove a.x.top() * b.y.top() * area == along.x * across.y * first
-    prove a.y.top() * b.x.top() * area == along.y * across.x * second
     same_over_one_denominator(
       a.x.top() * b.y.top(),
       first,
@@ -202,9 +200,6 @@ proof fn same_over_one_denominator(
   require bottom > 0, other_bottom > 0, scale > 0
   require top * scale == scaled * bottom, other_top * scale == other_scaled * other_bottom
   claim (top * other_bottom == other_top * bottom) == (scaled == other_scaled)
-
-  prove (top * other_bottom - other_top * bottom) * scale
-    == (scaled - other_scaled) * (bottom * other_bottom)
 }
 
 // Where a grid point is, in the caller's x and y.
