@@ -45,9 +45,13 @@ fn Sample.side(self, column: Int, row: Int) -> Int {
 
 // Returns one of a row's points in the disk, if it has any. The nearest to the center is best.
 fn Sample.any_column(self, row: Int) -> Int? {
-  start = exact.of_fraction(@steps.across.x).mul(exact.of_int(row))
-  middle = exact.of_fraction(@center.x).sub(start).div(exact.of_fraction(@steps.along.x))
-  left = try middle.top.div_rem_floor(middle.bottom)?.quotient.to_int()
+  start = @steps.place_at(Pair { x: exact.of_int(0), y: exact.of_int(row) })
+  to_center = exact.of_point(@center).sub(start)
+  if not to_center.y.squared().is_at_most(exact.of_int(1)) { return none }
+
+  middle = to_center.x.div(exact.of_fraction(@steps.along.x))
+  left =
+    middle.top.div_rem_floor(middle.bottom)?.quotient.to_int() else panic("the disk's columns fit")
   [left, left + 1].first_where(column => @side(column, row) <= 0)
 }
 
