@@ -1,32 +1,34 @@
 # Notes
 
 ## Open questions about the spec
-- **Which half does the half-open rule keep?** The spec doesn't say. We keep left and bottom edges,
-  judged by the caller's x and y and not by the grid's rows, so that describing the same grid by
-  other steps never moves a point from one polygon to its neighbor.
-- **May a polygon cross or touch itself?** We refuse one that does, since "inside" and "border" then
-  have several meanings. So a polygon has no holes.
-- **What overflows?** We take it to be an answer that doesn't fit an Int: a count, a row or a column.
-  The working in between has no limit. A disk with too many points overflows even if only its border
-  is asked for, since finding that border could take days. So does its `count` if the interior and
-  the border each fit but their sum doesn't, where a polygon's succeeds.
-- **How slow may a disk be?** The spec only promises speed for polygons. A disk on a grid with
-  over 45 digits is exact but slow, and with thousands it can take hours. The alternatives are to
-  let floats round such numbers too, or to refuse them.
-- **How much memory may a set take?** A large polygon's may keep up to about 2.5 GB of runs, to
-  answer in under a microsecond. Without them, a question about such a polygon can take 0.3 s.
+- **Which position does a refusal name when what's left is cut again?** Cutting again is the same as
+  giving all the cut-outs in one list, so we name the position in that list: after two cut-outs, the
+  first of the next list is cut-out 2. The alternative is to count from 0 in each list, and to call
+  the earlier cut-outs part of the shape.
 
 ## Rules that always hold
 1. A count is what I'd get by listing the points, or else I'm told of an overflow. It's never
-   rounded or wrapped.
+   rounded or wrapped. That goes for what's left of a shape too.
 2. Under the half-open rule, two polygons that share an edge never both claim a point on it.
 3. If I find a point by its position and ask for its position, I get the same one back, and the other
-   way around.
+   way around. That goes for what's left of a shape too.
 4. The runs have each of the shape's points once, in row order, and no other point.
 5. Counting a polygon never visits its points or its rows, so a huge one takes only microseconds for
-   each edge.
+   each edge. Nor does counting a polygon that has polygons cut out of it.
+6. What's left never has a point that's strictly inside a cut-out or outside the shape, and never
+   loses one that's inside the shape and clear of every cut-out.
+7. Under the half-open rule, each point of the shape belongs either to what's left or to some
+   cut-out, never to both.
 
 ## Other rules
+- The half-open rule keeps left and bottom edges, by the caller's x and y and not by the grid's rows.
+  So describing the same grid by other steps never moves a point from one polygon to its neighbor.
+- One outline may not cross or touch itself. Holes are given as cut-outs.
+- An overflow is an answer that doesn't fit an Int: a count, a row or a column. The working in
+  between has no limit. A disk overflows by its interior and border together, whichever part is
+  asked for.
+- A disk with very many digits stays exact and slow, and isn't refused.
+- A large set may take the memory that the README states.
 - Rows and columns are the grid's own, so row order goes down the page if `row_step` does.
 - A corner may repeat the one before it, the first may be repeated at the end, and a corner may lie
   on a straight stretch. A polygon with no area is refused.
@@ -34,3 +36,7 @@
 - A disk of radius 0 is one point of border, which the half-open rule leaves out.
 - `Fraction.parse` takes no exponent or spaces, and at most 5,000 digits unless it's given another
   limit.
+- A circle may not meet another outline even where that's outside the shape or under a cut-out. Two
+  circles that are the same meet, and the circle of a disk of radius 0 is its center.
+- A shape has cut-outs once it's been given any, even if they all missed it. If a list has such a
+  shape, the first one is named, whether or not a circle meets an outline too.
