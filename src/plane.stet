@@ -62,6 +62,16 @@ internal fn Vertex.rough(self) -> Rough? {
   Rough { x: (try @x.rough()) / scale, y: (try @y.rough()) / scale }
 }
 
+// Returns the same place, with the least scale that it can have.
+internal fn Vertex.reduced(self) -> Vertex {
+  factor = @scale.gcd(@x).gcd(@y)
+  Vertex {
+    x: @x.without_factor(factor),
+    y: @y.without_factor(factor),
+    scale: @scale.without_factor(factor),
+  }
+}
+
 // Orders vertices from the bottom up, and from left to right at the same height.
 internal fn Vertex.compare(self, other: Vertex) -> Int {
   claim (result < 0) == is_before(@place(), other.place())
