@@ -8,6 +8,7 @@ import ./src/listing
 import ./src/plane
 import ./src/point_set
 import ./src/polygon
+import ./src/remainder
 import ./src/run
 import ./src/shape
 import ./src/terms
@@ -22,6 +23,8 @@ pub type FlatGrid = grid.FlatGrid
 pub type Shape = shape.Shape
 pub type BadPolygon = polygon.BadPolygon
 pub type NegativeRadius = shape.NegativeRadius
+pub type BadCutOut = remainder.BadCutOut
+pub type Outline = remainder.Outline
 pub type Counts = terms.Counts
 pub type Overflow = terms.Overflow
 

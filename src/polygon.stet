@@ -56,6 +56,14 @@ fn Polygon.of_any_size(points: [Point]) -> Polygon fails BadPolygon {
   Polygon { spots, vertices }
 }
 
+// Makes one ring of what's left of a shape. It has the ground on its left, so it goes clockwise
+// around a hole, and it may touch itself at a corner.
+internal fn Polygon.of_ring(take vertices: List<Vertex>) -> Polygon {
+  require vertices.size >= 3
+
+  Polygon { spots: Spots.rounded(vertices), vertices }
+}
+
 fn plain_direction(points: [Point]) -> Direction fails BadPolygon {
   names = distinct_corners(points)
   direction_by_sweep(names.map(at => points[at].vertex()), names)

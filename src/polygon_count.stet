@@ -11,17 +11,21 @@ import ./point_set { PointSet }
 import ./polygon { Polygon }
 import ./polygon_cuts { Stop, cuts_along }
 import ./run_table { RunTable }
-import ./terms { Counts, Overflow, Part, checked_count }
+import ./terms { Counts, Overflow, Part, Totals, checked_count }
 import ./tracks { Tracks, tracks_needed }
 import ./whole { Whole }
 
 internal fn count_polygon(polygon: Polygon, grid: Grid) -> Counts fails Overflow {
+  totals_of(polygon, grid).checked()
+}
+
+internal fn totals_of(polygon: Polygon, grid: Grid) -> Totals fails Overflow {
   if polygon.spots is some(spots)
       and grid.frame is some(frame)
       and Placing.of(spots, frame) is some(placing) {
     sums = EdgeSums.of(spots, placing, grid.is_mirrored)
     if sums.unclear.is_empty() {
-      return Counts { interior: checked_count(Whole(sums.total)), border: 0 }
+      return Totals { interior: Whole(sums.total), border: Whole(0) }
     }
 
     return count_edges(polygon, grid, sums.unclear, sums.total)
@@ -31,7 +35,7 @@ internal fn count_polygon(polygon: Polygon, grid: Grid) -> Counts fails Overflow
 }
 
 // Counts exactly along these edges, given what all the others add to the interior.
-fn count_edges(polygon: Polygon, grid: Grid, edges: [Int], others: i128) -> Counts fails Overflow {
+fn count_edges(polygon: Polygon, grid: Grid, edges: [Int], others: i128) -> Totals fails Overflow {
   var interior = Whole(others), border = Whole(0), cuts = List<Cut>()
   var last: Stop? = none
   for at in edges {
@@ -45,7 +49,7 @@ fn count_edges(polygon: Polygon, grid: Grid, edges: [Int], others: i128) -> Coun
     last = stop
   }
 
-  Counts { interior: checked_count(interior), border: checked_count(border) }
+  Totals { interior, border }
 }
 
 fn all_edges(polygon: Polygon) -> List<Int> {

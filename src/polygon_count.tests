@@ -9,7 +9,7 @@ test "floats give the counts that exact cuts do" (seed: Int) {
     survey = random_survey(edit rng, most_corners: 40, radius_bits: 18) else continue
     polygon = Polygon(survey.corners) catch _ { continue }
     expect count_polygon(polygon, survey.grid)
-      == count_edges(polygon, survey.grid, all_edges(polygon), 0)
+      == count_edges(polygon, survey.grid, all_edges(polygon), 0).checked()
   }
 }
 
@@ -20,7 +20,7 @@ test "a point on a long edge, or a billionth from it, is noticed" (width: u16, h
   corners = [(hair - x, -y), (hair + x, y), (-x - 7, y + 3)]
   polygon = Polygon(corners.map(((east, north)) => Point(far + east, far + north, 1_000_000_000)))
   expect count_polygon(polygon, Grid.integers())
-    == count_edges(polygon, Grid.integers(), all_edges(polygon), 0)
+    == count_edges(polygon, Grid.integers(), all_edges(polygon), 0).checked()
 }
 
 fn expect_same_answers(edit rng: Rng, fast: PointSet, plain: PointSet) {

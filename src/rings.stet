@@ -28,8 +28,10 @@ internal fn Rings.join(edit self, corner: Vertex, below: [Piece], above: [Piece]
   for at, piece in around {
     is_arriving = piece.goes_up == (at >= above.size)
     if not is_arriving { continue }
-    @joints[piece.number] =
-      Joint { corner: corner.reduced(), next: around[(at + 1) % around.size].number }
+    @joints[piece.number] = Joint {
+      corner: corner.reduced(),
+      next: around[(at + 1) % around.size].number,
+    }
   }
 
   for _ in 1..around.size / 2 { @pinches.push(corner) }

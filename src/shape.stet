@@ -9,13 +9,15 @@ import ./plane { Point }
 import ./point_set { PointSet }
 import ./polygon { BadPolygon, Polygon }
 import ./polygon_count { count_polygon, is_set_of, polygon_points }
+import ./remainder { BadCutOut, Remainder }
+import ./strand { Figure }
 import ./terms { Counts, Overflow, Part }
 import ./whole { big_gcd_is_right }
 
-// A polygon or a disk, which can be laid on any number of grids.
+// A polygon, a disk or what's left of one, which can be laid on any number of grids.
 pub type Shape { kind: Kind }
 
-type Kind = polygon(Polygon) | disk(Disk)
+type Kind = polygon(Polygon) | disk(Disk) | remainder(Box<Remainder>)
 
 pub data NegativeRadius {}
 
@@ -42,12 +44,35 @@ pub fn Shape.disk(take center: Point, take radius: Fraction) -> Shape fails Nega
   Shape { kind: :disk(Disk { center, radius }) }
 }
 
+// Returns what's left once these polygons and disks are cut out. Polygons may lie in any way, but a
+// circle can't cross or touch another outline. Cutting again is the same as giving one longer list,
+// and a refusal's positions are in that list.
+pub fn Shape.without(self, cut_outs: [Shape]) -> Shape fails BadCutOut {
+  if cut_outs.is_empty() { return self }
+  var figures: List<Figure> = match @kind {
+    :polygon(polygon) => [:polygon(polygon)]
+    :disk(disk) => [:disk(disk)]
+    :remainder(remainder) => remainder.figures
+  }
+
+  for cut_out in cut_outs {
+    figures.push(match cut_out.kind {
+      :polygon(polygon) => :polygon(polygon)
+      :disk(disk) => :disk(disk)
+      :remainder(_) => fail :has_cut_outs(figures.size - 1)
+    })
+  }
+
+  Shape { kind: :remainder(Box.of(Remainder(figures))) }
+}
+
 // Counts the grid's points in the shape, without visiting them. A disk overflows if its interior
 // and border together do.
 pub fn Shape.count(self, grid: Grid) -> Counts fails Overflow {
   match @kind {
     :polygon(polygon) => count_polygon(polygon, grid)
     :disk(disk) => disk.count(grid)
+    :remainder(remainder) => remainder.count(grid)
   }
 }
 
@@ -71,6 +96,7 @@ pub fn Shape.points(self, grid: Grid, part: Part) -> PointSet fails Overflow {
       cuts = closed.border_cuts(part)
       PointSet.of_cuts(CutSet.of(cuts, if part is :border { none } else { closed }))
     }
+    :remainder(_) => panic("what's left has no sets yet")
   }
 }
 

@@ -41,6 +41,17 @@ internal fn checked_count(count: Whole) -> Int fails Overflow {
   count.to_int() else fail :too_many_points
 }
 
+// Counts that are still being added up, so they may be of any size or sign.
+internal data Totals { interior: Whole, border: Whole }
+
+internal fn Totals.add(self, other: Totals) -> Totals {
+  Totals { interior: @interior.add(other.interior), border: @border.add(other.border) }
+}
+
+internal fn Totals.checked(self) -> Counts fails Overflow {
+  Counts { interior: checked_count(@interior), border: checked_count(@border) }
+}
+
 // Fails unless all the rows or columns from `first` to `last` can be named by Ints.
 internal fn check_reach(first: Whole, last: Whole) fails Overflow {
   if first.compare(Whole(Int.min_value())) < 0 or last.compare(Whole(Int.max_value())) > 0 {

@@ -107,3 +107,96 @@ pub fn place_in_disk(spot: Spot, center: Spot, radius: i128) -> Place {
 pub fn nudge_is_in_disk(spot: Spot, center: Spot, radius: i128) -> Bool {
   place_in_disk(spot.nudged(), center.magnified(), radius * zoom) is :inside
 }
+
+pub type Figure = polygon(List<Spot>) | disk(Spot, i128)
+
+pub fn Figure.place_of(self, spot: Spot) -> Place {
+  match self {
+    :polygon(corners) => place_in_polygon(spot, corners)
+    :disk(center, radius) => place_in_disk(spot, center, radius)
+  }
+}
+
+pub fn Figure.has_nudge(self, spot: Spot) -> Bool {
+  match self {
+    :polygon(corners) => nudge_is_in_polygon(spot, corners)
+    :disk(center, radius) => nudge_is_in_disk(spot, center, radius)
+  }
+}
+
+fn Figure.magnified(self) -> Figure {
+  match self {
+    :polygon(corners) => :polygon(corners.map(corner => corner.magnified()))
+    :disk(center, radius) => :disk(center.magnified(), radius * zoom)
+  }
+}
+
+fn Figure.edges(self) -> List<(Spot, Spot)> {
+  :polygon(corners) = self else return []
+  List.filled_by(corners.size, at => (corners[at], corners[(at + 1) % corners.size]))
+}
+
+fn distance_squared(a: Spot, b: Spot) -> i128 {
+  (a.x - b.x) * (a.x - b.x) + (a.y - b.y) * (a.y - b.y)
+}
+
+// At a share t of the way from a to b, the distance squared less the radius squared is
+// length * t^2 + 2 * lean * t + start. This asks whether that's 0 for some t from 0 to 1.
+fn circle_meets_edge(center: Spot, radius: i128, a: Spot, b: Spot) -> Bool {
+  (start, end) =
+    (distance_squared(a, center) - radius * radius, distance_squared(b, center) - radius * radius)
+  length = distance_squared(a, b)
+  lean = (a.x - center.x) * (b.x - a.x) + (a.y - center.y) * (b.y - a.y)
+  start * end <= 0 or (start > 0 and 0 < -lean < length and lean * lean >= length * start)
+}
+
+// Whether this is a disk whose circle crosses or touches the other's outline.
+pub fn Figure.has_circle_on(self, other: Figure) -> Bool {
+  :disk(center, radius) = self else return false
+  :disk(middle, reach) =
+    other else return other.edges().any(((a, b)) => circle_meets_edge(center, radius, a, b))
+  (least, most) = (radius - reach, radius + reach)
+  least * least <= distance_squared(center, middle) <= most * most
+}
+
+pub data Field { shape: Figure, cut_outs: List<Figure> }
+
+fn Field.is_interior(self, spot: Spot) -> Bool {
+  @shape.place_of(spot) is :inside and @cut_outs.all(figure => figure.place_of(spot) is :outside)
+}
+
+// The edges through a spot divide what's near it into wedges, so a short step is tried just beside
+// each of them, and along the axes in case it's on a circle.
+fn Field.is_near_interior(self, spot: Spot) -> Bool {
+  var headings: List<Spot> = [Spot { x: 1, y: 0 }, Spot { x: 0, y: 1 }]
+  for (a, b) in @shape.edges() + @cut_outs.flat_map(figure => figure.edges()) {
+    if is_on_segment(spot, a, b) { headings.push(Spot { x: b.x - a.x, y: b.y - a.y }) }
+  }
+
+  large = Field {
+    shape: @shape.magnified().magnified(),
+    cut_outs: @cut_outs.map(figure => figure.magnified().magnified()),
+  }
+
+  from = spot.magnified().magnified()
+  for heading in headings {
+    for (along, aside) in [(10_000, 1), (10_000, -1), (-10_000, 1), (-10_000, -1)] {
+      x = from.x + heading.x * along - heading.y * aside
+      y = from.y + heading.y * along + heading.x * aside
+      if large.is_interior(Spot { x, y }) { return true }
+    }
+  }
+
+  false
+}
+
+pub fn Field.place_of(self, spot: Spot) -> Place {
+  if @is_interior(spot) { return :inside }
+  if @shape.place_of(spot) is :outside { return :outside }
+  if @cut_outs.any(figure => figure.place_of(spot) is :inside) { return :outside }
+  if @shape is :disk(_, 0) or @is_near_interior(spot) { :on_border } else { :outside }
+}
+
+pub fn Field.has_nudge(self, spot: Spot) -> Bool {
+  @shape.has_nudge(spot) and not @cut_outs.any(figure => figure.has_nudge(spot))
+}

@@ -1,0 +1,85 @@
+// What's left of a shape once cut-outs are taken from it.
+//
+// Its outlines never cross, so their shares of any point add up. A ring is counted as a polygon is,
+// and gives a negative share if it goes around a hole.
+
+import ./disk { Disk }
+import ./grid { Grid }
+import ./overlay { Ground }
+import ./plane { Vertex }
+import ./polygon { Polygon }
+import ./polygon_count { totals_of }
+import ./strand { Figure }
+import ./terms { Counts, Overflow, Totals }
+import ./whole { Whole }
+
+// The outline of the shape itself, or of the cut-out at a position, from 0.
+pub type Outline = shape | cut_out(Int)
+
+Outline is Shown {
+  fn text(self) -> Text {
+    match self {
+      :shape => "the shape"
+      :cut_out(position) => "cut-out {position}"
+    }
+  }
+}
+
+pub type BadCutOut =
+  // Two outlines cross or touch, and one or both are circles. The earlier is given first.
+  | circle_meets(Outline, Outline)
+  // The cut-out at this position has cut-outs of its own.
+  | has_cut_outs(Int)
+
+BadCutOut is Shown {
+  fn text(self) -> Text {
+    match self {
+      :circle_meets(first, second) => "{first} and {second} cross or touch, and one is a disk"
+      :has_cut_outs(position) => "cut-out {position} has cut-outs of its own"
+    }
+  }
+}
+
+// The rest of its fields are described at Ground.
+internal type Remainder {
+  // The shape and then its cut-outs, which are kept in case it's cut again.
+  internal readonly figures: List<Figure>,
+  rings: List<Polygon>,
+  pinches: List<Vertex>,
+  island: Disk?,
+  ponds: List<Disk>,
+}
+
+internal fn Remainder.new(take figures: List<Figure>) -> Remainder fails BadCutOut {
+  Ground { rings, pinches, island, ponds } = Ground.of(figures) catch clash {
+    fail :circle_meets(outline_of(clash.first), outline_of(clash.second))
+  }
+
+  Remainder { figures, rings: rings.map(ring => Polygon.of_ring(ring)), pinches, island, ponds }
+}
+
+fn outline_of(figure: Int) -> Outline {
+  if figure == 0 { :shape } else { :cut_out(figure - 1) }
+}
+
+// Returns the column and row of each pinch that's a grid point. The rings give such a point to the
+// border once for each wedge of ground, so it has to be taken off again for each of these.
+fn Remainder.pinched_points(self, grid: Grid) -> List<Vertex> {
+  @pinches.map(pinch => grid.coordinates_of(pinch).reduced()).filter(at => at.scale == Whole(1))
+}
+
+internal fn Remainder.count(self, grid: Grid) -> Counts fails Overflow {
+  var totals = Totals { interior: Whole(0), border: Whole(-@pinched_points(grid).size) }
+  for ring in @rings { totals = totals.add(totals_of(ring, grid)) }
+  if @island is some(island) {
+    Counts { interior, border } = island.count(grid)
+    totals = totals.add(Totals { interior: Whole(interior), border: Whole(border) })
+  }
+
+  for pond in @ponds {
+    Counts { interior, border } = pond.count(grid)
+    totals = totals.add(Totals { interior: Whole(-(interior + border)), border: Whole(border) })
+  }
+
+  totals.checked()
+}
