@@ -4,19 +4,29 @@ import ./cut { Cut, total_before, total_of, total_weight, totals_add_up, weight_
 import ./cut_index { CutIndex }
 import ./disk { ClosedDisk }
 import ./grid { GridPoint }
+import ./ponds { Ponds }
 import ./run { Run, are_apart, column_at, has_column, is_at, offset_of, points_in, runs_from_steps }
 import ./search { bisect }
 import ./terms { Overflow, checked_count }
 import ./whole { Whole }
 
 // Its methods are described at PointSet.
-internal type CutSet { cuts: CutIndex, disk: ClosedDisk?, internal readonly count: Int }
-  claim @count == total_of(@cuts.cuts) + (@disk?.count else 0)
+internal type CutSet {
+  cuts: CutIndex,
+  disk: ClosedDisk?,
+  ponds: Ponds?,
+  internal readonly count: Int,
+}
+  claim if @ponds is none { @count == total_of(@cuts.cuts) + (@disk?.count else 0) }
 
-// The set is the sum of the cuts and the disk.
-internal fn CutSet.of(take cuts: List<Cut>, take disk: ClosedDisk?) -> CutSet fails Overflow {
-  claim if succeeds {
-    result.has_bands() == (old disk is some(closed) and closed.has_bands())
+// The set is the sum of the cuts and the disk, less the ponds.
+internal fn CutSet.of(
+  take cuts: List<Cut>,
+  take disk: ClosedDisk?,
+  take ponds: Ponds? = none,
+) -> CutSet fails Overflow {
+  claim if succeeds and old ponds is none {
+    result.has_unproved_rows() == (old disk is some(closed) and closed.has_bands())
       and result.count == total_of(old cuts) + ((old disk)?.count else 0)
   }
 
@@ -28,20 +38,22 @@ internal fn CutSet.of(take cuts: List<Cut>, take disk: ClosedDisk?) -> CutSet fa
   }
 
   index = CutIndex(cuts)
-  count = checked_count(index.count().add(Whole(disk?.count else 0)))
-  CutSet { cuts: index, disk, count }
+  in_disks = i128(disk?.count else 0) - (ponds?.count() else 0)
+  count = checked_count(index.count().add(Whole(in_disks)))
+  CutSet { cuts: index, disk, ponds, count }
 }
 
 internal fn CutSet.runs_in_row(self, row: Int) -> List<Run> {
   claim are_apart(result)
   claim every run in result { run.row == row }
-  claim if not @has_bands() {
+  claim if not @has_unproved_rows() {
     points_in(result) == @points_before(row + 1) - @points_before(row)
       and every column: Int { Int(has_column(result, column)) == @weight_at(column, row) }
   }
 
   var steps = @cuts.steps(row)
   if @disk is some(disk) { disk.add_steps(edit steps, row) }
+  if @ponds is some(ponds) { ponds.add_steps(edit steps, row) }
   proof totals_add_up(@cuts.cuts, row)
   runs_from_steps(row, steps)
 }
@@ -82,9 +94,10 @@ internal fn CutSet.position_of(self, point: GridPoint) -> Int? {
 }
 
 internal fn CutSet.count_before(self, row: Int) -> Int {
-  claim if not @has_bands() { result == @points_before(row) }
+  claim if not @has_unproved_rows() { result == @points_before(row) }
 
-  @cuts.count_before(row).add(Whole(@disk?.count_before(row) else 0)).expect_int()
+  in_disks = i128(@disk?.count_before(row) else 0) - (@ponds?.count_before(row) else 0)
+  @cuts.count_before(row).add(Whole(in_disks)).expect_int()
 }
 
 // Returns a first and a last row that all the points are within. The set mustn't be empty.
@@ -97,7 +110,10 @@ spec fn CutSet.is_at_position(self, point: GridPoint, position: Int) -> Bool {
   is_at(@runs_in_row(point.row), point.column, position - @count_before(point.row))
 }
 
-internal spec fn CutSet.has_bands(self) -> Bool { @disk is some(disk) and disk.has_bands() }
+// Most disks are counted in floats, which no proof covers, so none has been written for ponds.
+internal spec fn CutSet.has_unproved_rows(self) -> Bool {
+  @ponds is not none or (@disk is some(disk) and disk.has_bands())
+}
 
 internal spec fn CutSet.points_before(self, row: Int) -> Int {
   total_before(@cuts.cuts, row) + if @disk is some(disk) { disk.points_before(row) } else { 0 }
@@ -112,7 +128,7 @@ spec fn disk_weight(disk: ClosedDisk?, column: Int, row: Int) -> Int {
 }
 
 internal proof fn cuts_count_from_zero(set: CutSet) {
-  require not set.has_bands()
+  require not set.has_unproved_rows()
   claim set.points_before(Int.min_value()) == 0
     and set.points_before(Int.max_value() + 1) == set.count
 }

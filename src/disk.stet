@@ -161,6 +161,19 @@ internal fn ClosedDisk.border_cuts(self, part: Part) -> List<Cut> {
   cuts
 }
 
+// Returns the cuts that a part of what's left needs on this circle, once the closed disk is taken
+// out of it. Nothing is taken out of the border.
+internal fn ClosedDisk.bank_cuts(self, part: Part) -> List<Cut> {
+  lost: Part = match part {
+    :interior => :closed
+    :closed => :interior
+    :half_open => :half_open
+    :border => return @border_cuts(:border)
+  }
+
+  @border_cuts(lost).map(cut => Cut { ..cut, weight: -cut.weight })
+}
+
 // Bands are counted in floats, which no proof covers.
 internal spec fn ClosedDisk.has_bands(self) -> Bool { @outline is :bands(_) }
 

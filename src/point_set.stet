@@ -32,7 +32,7 @@ internal fn PointSet.of_cuts(take cuts: CutSet) -> PointSet {
 pub fn PointSet.runs_in_row(self, row: Int) -> List<Run> {
   claim are_apart(result)
   claim every run in result { run.row == row }
-  claim if not @has_bands() {
+  claim if not @has_unproved_rows() {
     points_in(result) == @points_before(row + 1) - @points_before(row)
   }
 
@@ -58,7 +58,7 @@ pub fn PointSet.iter(self) -> Points {
 
 pub fn PointSet.has(self, point: GridPoint) -> Bool {
   claim result == has_column(@runs_in_row(point.row), point.column)
-  claim if @layout is :cuts(cuts) and not cuts.has_bands() {
+  claim if @layout is :cuts(cuts) and not cuts.has_unproved_rows() {
     Int(result) == cuts.weight_at(point.column, point.row)
   }
 
@@ -94,7 +94,7 @@ pub fn PointSet.position_of(self, point: GridPoint) -> Int? {
 
 // Returns how many points are in the rows before this one.
 pub fn PointSet.count_before(self, row: Int) -> Int {
-  claim if not @has_bands() { result == @points_before(row) }
+  claim if not @has_unproved_rows() { result == @points_before(row) }
 
   match @layout {
     :table(table) => table.count_before(row)
@@ -122,8 +122,10 @@ pub proof fn position_comes_back(set: PointSet, position: Int) {
   }
 }
 
-// The set has the interior of a disk that's counted in floats.
-internal spec fn PointSet.has_bands(self) -> Bool { @layout is :cuts(cuts) and cuts.has_bands() }
+// The set has the interior of a disk that's counted in floats, or has ponds taken out of it.
+internal spec fn PointSet.has_unproved_rows(self) -> Bool {
+  @layout is :cuts(cuts) and cuts.has_unproved_rows()
+}
 
 spec fn PointSet.points_before(self, row: Int) -> Int {
   match @layout {
@@ -155,9 +157,9 @@ internal spec fn PointSet.count_through(self, row: Int) -> Int {
 }
 
 // `count_before` starts at 0 and goes up by the points in each row's runs, and it ends at `count`.
-// This leaves out a disk that's counted in floats.
+// This leaves out a set whose rows are unproved.
 pub proof fn counts_are_those_of_the_runs(set: PointSet, row: Int) {
-  require not set.has_bands()
+  require not set.has_unproved_rows()
   claim if set.count_before(row) returns before and set.runs_in_row(row) returns runs {
     (if row == Int.min_value() { before == 0 })
       and if row == Int.max_value() {
@@ -170,10 +172,10 @@ pub proof fn counts_are_those_of_the_runs(set: PointSet, row: Int) {
   if set.layout is :cuts(cuts) { cuts_count_from_zero(cuts) }
 }
 
-// A table always adds up. Any other set without bands does unless a row panics, as it would if its
-// cuts gave it a point twice.
+// A table always adds up. Any other set whose rows are proved does unless a row panics, as it would
+// if its cuts gave it a point twice.
 pub proof fn sets_add_up(set: PointSet) {
-  require set.layout is :table(_) or (not set.has_bands() and set.has_every_row())
+  require set.layout is :table(_) or (not set.has_unproved_rows() and set.has_every_row())
   claim set.adds_up()
 
   prove set.has_every_row()

@@ -52,7 +52,7 @@ fn count_edges(polygon: Polygon, grid: Grid, edges: [Int], others: i128) -> Tota
   Totals { interior, border }
 }
 
-fn all_edges(polygon: Polygon) -> List<Int> {
+internal fn all_edges(polygon: Polygon) -> List<Int> {
   claim result == range_list(0, polygon.size())
 
   List.filled_by(polygon.size(), at => at)
@@ -123,7 +123,7 @@ fn points_by_cuts(polygon: Polygon, grid: Grid, part: Part) -> PointSet fails Ov
 // polygon's outline does.
 internal spec fn is_set_of(set: PointSet, polygon: Polygon, grid: Grid, part: Part) -> Bool {
   if set.layout is :cuts(cuts) {
-    not cuts.has_bands() and every point: GridPoint {
+    not cuts.has_unproved_rows() and every point: GridPoint {
       cuts.weight_at(point.column, point.row) == weight_in(polygon, grid, part, point)
     }
   } else {

@@ -3,14 +3,19 @@
 // Its outlines never cross, so their shares of any point add up. A ring is counted as a polygon is,
 // and gives a negative share if it goes around a hole.
 
-import ./disk { Disk }
+import ./cut { Cut, add_span }
+import ./cut_set { CutSet }
+import ./disk { ClosedDisk, Disk }
 import ./grid { Grid }
 import ./overlay { Ground }
 import ./plane { Vertex }
+import ./point_set { PointSet }
 import ./polygon { Polygon }
-import ./polygon_count { totals_of }
+import ./polygon_count { all_edges, totals_of }
+import ./polygon_cuts { cuts_along }
+import ./ponds { Ponds }
 import ./strand { Figure }
-import ./terms { Counts, Overflow, Totals }
+import ./terms { Counts, Overflow, Part, Totals }
 import ./whole { Whole }
 
 // The outline of the shape itself, or of the cut-out at a position, from 0.
@@ -82,4 +87,19 @@ internal fn Remainder.count(self, grid: Grid) -> Counts fails Overflow {
   }
 
   totals.checked()
+}
+
+internal fn Remainder.points(self, grid: Grid, part: Part) -> PointSet fails Overflow {
+  var cuts = List<Cut>()
+  for ring in @rings { cuts.append(cuts_along(ring, grid, part, all_edges(ring))) }
+  if part is :border | :closed {
+    for point in @pinched_points(grid) { add_span(edit cuts, point.y, point.x, point.x, -1) }
+  }
+
+  island = if @island is some(disk) { ClosedDisk.of(disk, grid) } else { none }
+  if island is some(closed) { cuts.append(closed.border_cuts(part)) }
+  ponds = @ponds.filter_map(pond => ClosedDisk.of(pond, grid))
+  for pond in ponds { cuts.append(pond.bank_cuts(part)) }
+  if part is :border { return PointSet.of_cuts(CutSet.of(cuts, none)) }
+  PointSet.of_cuts(CutSet.of(cuts, island, Ponds.of(ponds)))
 }

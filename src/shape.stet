@@ -80,11 +80,11 @@ pub fn Shape.count(self, grid: Grid) -> Counts fails Overflow {
 // the points. Any part of a disk overflows if its interior and border together do.
 pub fn Shape.points(self, grid: Grid, part: Part) -> PointSet fails Overflow {
   claim if succeeds and @kind is :polygon(polygon) {
-    is_set_of(result, polygon, grid, part) and not result.has_bands()
+    is_set_of(result, polygon, grid, part) and not result.has_unproved_rows()
   }
 
   claim if succeeds and @kind is :disk(disk) and big_gcd_is_right() and disk.is_exact_on(grid) {
-    result.layout is :cuts(cuts) and not cuts.has_bands() and every point: GridPoint {
+    result.layout is :cuts(cuts) and not cuts.has_unproved_rows() and every point: GridPoint {
       cuts.weight_at(point.column, point.row) == Int(disk.has(grid, part, point))
     }
   }
@@ -96,7 +96,7 @@ pub fn Shape.points(self, grid: Grid, part: Part) -> PointSet fails Overflow {
       cuts = closed.border_cuts(part)
       PointSet.of_cuts(CutSet.of(cuts, if part is :border { none } else { closed }))
     }
-    :remainder(_) => panic("what's left has no sets yet")
+    :remainder(remainder) => remainder.points(grid, part)
   }
 }
 

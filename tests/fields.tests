@@ -1,6 +1,6 @@
 // Random shapes with cut-outs, compared with the model.
 
-import gridpoints { Counts, Fraction, Outline, Shape }
+import gridpoints { Counts, Fraction, Outline, Part, Shape }
 import random { Rng }
 import ./model { Field, Figure, Spot }
 import ./scenes { Scene }
@@ -72,6 +72,30 @@ test "the counts of what's left are what testing each point gives" (seed: Int) {
   expect what_is_left(scene, field).count(scene.grid()) == Counts {
     interior: places.count(place => place is :inside),
     border: places.count(place => place is :on_border),
+  }
+}
+
+test "each part of what's left has the points that testing each one finds" (seed: Int) {
+  var rng = random.new(seed)
+  (scene, field) = (scenes.random_scene(edit rng), random_field(edit rng))
+  (left, sites) = (what_is_left(scene, field), scene.lattice.sites(scenes.reach))
+  for part in Part.all {
+    scenes.expect_same_points(left.points(scene.grid(), part), sites, spot => {
+      scenes.is_in_part(part, field.place_of(spot), field.has_nudge(spot))
+    })
+  }
+}
+
+test "cutting in another order, and a few at a time, leaves the same points" (seed: Int) {
+  var rng = random.new(seed)
+  (scene, field) = (scenes.random_scene(edit rng), random_field(edit rng))
+  var left = shape_of(scene, field.shape)
+  var cut_outs = field.cut_outs.map(figure => shape_of(scene, figure))
+  rng.shuffle(edit cut_outs)
+  for few in cut_outs.chunks(1 + rng.below(3)) { left = left.without(few) }
+  for part in Part.all {
+    expect left.points(scene.grid(), part).runs().list()
+      == what_is_left(scene, field).points(scene.grid(), part).runs().list()
   }
 }
 
