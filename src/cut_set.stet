@@ -6,7 +6,7 @@ import ./disk { ClosedDisk }
 import ./grid { GridPoint }
 import ./ponds { Ponds }
 import ./run { Run, are_apart, column_at, has_column, is_at, offset_of, points_in, runs_from_steps }
-import ./search { bisect }
+import ./search { Sample, interpolate }
 import ./terms { Overflow, checked_count }
 import ./whole { Whole }
 
@@ -72,7 +72,8 @@ internal fn CutSet.point_at(self, position: Int) -> GridPoint? {
   }
 
   (first, last) = @rows()
-  row = Int(bisect(first, i128(last) + 1, row => @count_before(Int(row)) > position) - 1)
+  (start, end) = (Sample { at: first, value: 0 }, Sample { at: i128(last) + 1, value: @count })
+  row = Int(interpolate(start, end, position, row => @count_before(Int(row))))
   @point_in_row(row, position) else panic("a row's runs agree with its count")
 }
 

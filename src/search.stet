@@ -41,6 +41,43 @@ internal inline fn gallop(passes: fn(i128) -> Bool) -> i128 {
   bisect(low, high, passes)
 }
 
+// A number, and what a rising function gives for it.
+internal data Sample { at: i128, value: Int }
+
+// Counts that don't rise smoothly are left to bisection after this many guesses.
+const most_guesses = 20
+
+// Returns the last number at which a rising function is at most `limit`, given that it's so at
+// `low` and not at `high`. Each guess follows the line through the last two samples, so where the
+// function is smooth it takes a few, however long the range is.
+internal inline fn interpolate(
+  take low: Sample,
+  take high: Sample,
+  limit: Int,
+  value_at: fn(i128) -> Int,
+) -> i128 {
+  var earlier = low, latest = high
+  for _ in 0..most_guesses {
+    if high.at - low.at == 1 { return low.at }
+    at = if latest.reaches(limit, earlier) is some(guess) and low.at <= guess <= high.at {
+      guess.clamp(low.at + 1, high.at - 1)
+    } else {
+      low.at + ((high.at - low.at) >> 1)
+    }
+
+    (earlier, latest) = (latest, Sample { at, value: value_at(at) })
+    if latest.value > limit { high = latest } else { low = latest }
+  }
+
+  bisect(low.at, high.at, at => value_at(at) > limit) - 1
+}
+
+// Returns where the line through two samples has a value, rounded down, unless it's level.
+fn Sample.reaches(self, value: Int, other: Sample) -> i128? {
+  if @value == other.value { return none }
+  @at + ((@at - other.at).abs() * (value - @value)).floor_div((@value - other.value).abs())
+}
+
 // Returns the last number from `first` up to `end` that passes, given that `first` does. Here the
 // test turns false, and has to stay so. No branch depends on its answers.
 internal inline fn last_passing(first: Int, end: Int, passes: fn(Int) -> Bool) -> Int {
