@@ -14,6 +14,7 @@ import ./polygon { Polygon }
 import ./polygon_count { all_edges, totals_of }
 import ./polygon_cuts { cuts_along }
 import ./ponds { Ponds }
+import ./simplify { simplified }
 import ./strand { Figure }
 import ./terms { Counts, Overflow, Part, Totals }
 import ./whole { Whole }
@@ -91,7 +92,10 @@ internal fn Remainder.count(self, grid: Grid) -> Counts fails Overflow {
 
 internal fn Remainder.points(self, grid: Grid, part: Part) -> PointSet fails Overflow {
   var cuts = List<Cut>()
-  for ring in @rings { cuts.append(cuts_along(ring, grid, part, all_edges(ring))) }
+  for ring in @rings {
+    cuts.append(simplified(cuts_along(ring, grid, part, all_edges(ring))))
+  }
+
   if part is :border | :closed {
     for point in @pinched_points(grid) { add_span(edit cuts, point.y, point.x, point.x, -1) }
   }
