@@ -120,13 +120,17 @@ internal fn ClosedDisk.add_steps(self, edit steps: List<Step>, row: Int) {
   }
 
   if not (@first_row <= row <= @last_row) { return }
-  (first, end): (i128, i128) = match @outline {
+  (first, end) = @columns(row)
+  steps.push(Step { column: first, weight: 1 })
+  steps.push(Step { column: end, weight: -1 })
+}
+
+// Returns the first column of one of the disk's rows, and the column after its last.
+internal fn ClosedDisk.columns(self, row: Int) -> (i128, i128) {
+  match @outline {
     :bands(bands) => bands.columns(@circle, row)
     :hulls(hulls) => hulls.columns(row)
   }
-
-  steps.push(Step { column: first, weight: 1 })
-  steps.push(Step { column: end, weight: -1 })
 }
 
 // Returns the cuts that take the closed disk to this part of it. For the border, they're all of it.

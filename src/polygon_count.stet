@@ -4,6 +4,7 @@
 import ./crossings { Placing }
 import ./cut { Cut, count_all, weight_of }
 import ./cut_set { CutSet }
+import ./disk { ClosedDisk }
 import ./edge_sums { EdgeSums, are_rising }
 import ./grid { Grid, GridPoint }
 import ./outline { weight_along, weight_in }
@@ -12,7 +13,7 @@ import ./polygon { Polygon }
 import ./polygon_cuts { Stop, cuts_along }
 import ./run_table { RunTable }
 import ./terms { Counts, Overflow, Part, Totals, checked_count }
-import ./tracks { Tracks, tracks_needed }
+import ./tracks { Tracks, tracks_around, tracks_needed }
 import ./whole { Whole }
 
 internal fn count_polygon(polygon: Polygon, grid: Grid) -> Counts fails Overflow {
@@ -108,6 +109,21 @@ fn points_by_table(take tracks: Tracks, take sums: EdgeSums, cuts: [Cut]) -> Poi
 
   count = checked_count(count_all(cuts).add(Whole(sums.total)))
   tracks.replace(sums.unclear, cuts)
+  checked_table(tracks, count)
+}
+
+// Makes a table of the cuts less the closed disks inside them, unless that's too much work for an
+// outline of this many edges.
+internal fn table_of_cuts(cuts: [Cut], ponds: [ClosedDisk], edges: Int) -> PointSet? {
+  var tracks = try Tracks.around(cuts, ponds)
+  spare = try spare_work(tracks, edges)
+  if tracks_needed(cuts) + tracks_around(ponds) > spare / work_per_exact_track { return none }
+  tracks.replace([], cuts)
+  for pond in ponds { tracks.add_disk(pond) }
+  checked_table(tracks, count_all(cuts).expect_int() - ponds.sum(pond => pond.count))
+}
+
+fn checked_table(tracks: Tracks, count: Int) -> PointSet {
   table = RunTable.of(tracks)
   if table.count() != count { panic("the runs add up to the floor sums") }
   PointSet.of_table(table)

@@ -11,7 +11,7 @@ import ./overlay { Ground }
 import ./plane { Vertex }
 import ./point_set { PointSet }
 import ./polygon { Polygon }
-import ./polygon_count { all_edges, totals_of }
+import ./polygon_count { all_edges, table_of_cuts, totals_of }
 import ./polygon_cuts { cuts_along }
 import ./ponds { Ponds }
 import ./simplify { simplified }
@@ -91,6 +91,24 @@ internal fn Remainder.count(self, grid: Grid) -> Counts fails Overflow {
 }
 
 internal fn Remainder.points(self, grid: Grid, part: Part) -> PointSet fails Overflow {
+  sum = @sum_for(grid, part)
+  edges = @rings.sum(ring => ring.size())
+  if sum.island is none and table_of_cuts(sum.cuts, sum.ponds, edges) is some(table) {
+    return table
+  }
+
+  sum.into_set()
+}
+
+// A set, as some cuts and a closed disk, less other closed disks.
+data Sum { cuts: List<Cut>, island: ClosedDisk?, ponds: List<ClosedDisk> }
+
+fn Sum.into_set(take self) -> PointSet fails Overflow {
+  Sum { cuts, island, ponds } = take self
+  PointSet.of_cuts(CutSet.of(cuts, island, Ponds.of(ponds)))
+}
+
+fn Remainder.sum_for(self, grid: Grid, part: Part) -> Sum fails Overflow {
   var cuts = List<Cut>()
   for ring in @rings {
     cuts.append(simplified(cuts_along(ring, grid, part, all_edges(ring))))
@@ -104,6 +122,5 @@ internal fn Remainder.points(self, grid: Grid, part: Part) -> PointSet fails Ove
   if island is some(closed) { cuts.append(closed.border_cuts(part)) }
   ponds = @ponds.filter_map(pond => ClosedDisk.of(pond, grid))
   for pond in ponds { cuts.append(pond.bank_cuts(part)) }
-  if part is :border { return PointSet.of_cuts(CutSet.of(cuts, none)) }
-  PointSet.of_cuts(CutSet.of(cuts, island, Ponds.of(ponds)))
+  if part is :border { Sum { cuts, island: none, ponds: [] } } else { Sum { cuts, island, ponds } }
 }

@@ -4,6 +4,7 @@ import masks
 import cpu/simd512
 import ./crossings { Placing, part_bits }
 import ./cut { Cut }
+import ./disk { ClosedDisk }
 import ./lanes { block, fold_lanes, larger, smaller, zeros }
 import ./spots { Spots }
 import ./whole { Whole }
@@ -43,14 +44,19 @@ const most_columns = 1 << (61 - part_bits)
 // Tracks and runs are numbered in 32 bits.
 const most_crossings = 1 << 29
 
-internal type Tracks {
+// The edges that are followed in floats.
+type Floats {
   spots: read Spots,
   placing: Placing,
+  // For each block of edges, the rows above its lowest and highest corners.
+  block_rows: List<(F64, F64)>,
+}
+
+internal type Tracks {
+  floats: Floats?,
   internal readonly extent: Extent,
   // About how many times the edges cross a row.
   internal readonly crossings: Int,
-  // For each block of edges, the rows above its lowest and highest corners.
-  block_rows: List<(F64, F64)>,
   // The edges that are replaced by the exact tracks, in order.
   replaced: List<Int> = [],
   exact: List<Track> = [],
@@ -90,7 +96,31 @@ internal simd fn Tracks.of(spots: Spots, placing: Placing) -> Tracks? {
 
   crossings = try fold_lanes(crossed, (a, b) => a + b).to_int()
   if extent.columns > most_columns or crossings > most_crossings { return none }
-  Tracks { spots, placing, extent, crossings, block_rows }
+  Tracks { floats: Floats { spots, placing, block_rows }, extent, crossings }
+}
+
+// Makes room to follow these cuts, and the disks that they enclose, though it has no tracks yet.
+// Returns none if there are no cuts, or they're too large for tracks.
+internal fn Tracks.around(cuts: [Cut], disks: [ClosedDisk]) -> Tracks? {
+  var bottom = Int.max_value(), top = Int.min_value(), left = bottom, right = top
+  for cut in cuts {
+    for row in [cut.first_row, cut.last_row] {
+      column = try Near.of(try cut.path.column(try Near.of(row)).to_int())
+      (bottom, top) = (min(bottom, row), max(top, row))
+      (left, right) = (min(left, column), max(right, column))
+    }
+  }
+
+  extent = Extent {
+    first_row: try Near.of(bottom),
+    rows: try RowCount.of(top - bottom + 1),
+    first_column: try Near.of(left),
+    columns: right - left + 1,
+  }
+
+  crossings = cuts.sum(cut => cut.last_row - cut.first_row + 1) + tracks_around(disks)
+  if extent.columns > most_columns or crossings > most_crossings { return none }
+  Tracks { floats: none, extent, crossings: Int(crossings) }
 }
 
 // Rounding a cut's column and slope up to a part adds less than a part in each row. That can't
@@ -135,6 +165,35 @@ internal fn Tracks.replace(edit self, take edges: List<Int>, cuts: [Cut]) {
   }
 }
 
+// Returns the most tracks that it could take to follow these disks.
+internal fn tracks_around(disks: [ClosedDisk]) -> i128 {
+  disks.sum(disk => 2 * (i128(disk.last_row) - disk.first_row + 1))
+}
+
+// Follows each side of a disk, with a track for each row.
+internal fn Tracks.add_disk(edit self, disk: ClosedDisk) {
+  var lefts = List<Track>(), rights = List<Track>()
+  for row in disk.first_row..=disk.last_row {
+    (first, end) = disk.columns(row)
+    if first == end { continue }
+    lefts.push(@extent.step_at(Int(first), row))
+    rights.push(@extent.step_at(Int(end), row))
+  }
+
+  @exact.append(lefts + rights)
+}
+
+fn Extent.step_at(self, column: Int, row: Int) -> Track {
+  first_row = i32(row - @first_row)
+  Track {
+    column: (column - @first_column) << part_bits,
+    slope: 0,
+    first_row,
+    end_row: first_row + 1,
+    next: 0,
+  }
+}
+
 fn in_parts(top: Whole, bottom: Whole) -> Int {
   require bottom.sign() > 0
 
@@ -142,15 +201,26 @@ fn in_parts(top: Whole, bottom: Whole) -> Int {
 }
 
 // Returns the tracks that cross the rows from `first` up to `end`, with none starting sooner.
-internal simd fn Tracks.within(self, first: Int, end: Int) -> List<Track> {
+internal fn Tracks.within(self, first: Int, end: Int) -> List<Track> {
+  var tracks = if @floats is some(floats) { @clear_within(floats, first, end) } else { [] }
+  for track in @exact {
+    if track.first_row < end and first < track.end_row {
+      tracks.push(Track { ..track.from_row(first), next: i32(tracks.size + 1) })
+    }
+  }
+
+  tracks
+}
+
+simd fn Tracks.clear_within(self, floats: Floats, first: Int, end: Int) -> List<Track> {
   simd512.enable()
-  (placing, extent) = (copy @placing, copy @extent)
+  (placing, extent) = (copy floats.placing, copy @extent)
   (low, high) = (F64(extent.first_row + first), F64(extent.first_row + end))
   var tracks = List<Track>()
-  tracks.reserve_exact(block * @block_rows.count(rows => rows.0 < high and low < rows.1))
-  for number, rows in @block_rows {
+  tracks.reserve_exact(block * floats.block_rows.count(rows => rows.0 < high and low < rows.1))
+  for number, rows in floats.block_rows {
     if not (rows.0 < high and low < rows.1) { continue }
-    corners = @spots.block_from(number * block)
+    corners = floats.spots.block_from(number * block)
     var columns = zeros, offsets = zeros, slopes = zeros, firsts = zeros, ends = zeros
     var wanted: u64 = 0, downward: u64 = 0
     for lane in 0..block {
@@ -180,12 +250,6 @@ internal simd fn Tracks.within(self, first: Int, end: Int) -> List<Track> {
       }
 
       tracks.push(track.from_row(first))
-    }
-  }
-
-  for track in @exact {
-    if track.first_row < end and first < track.end_row {
-      tracks.push(Track { ..track.from_row(first), next: i32(tracks.size + 1) })
     }
   }
 

@@ -30,7 +30,7 @@ fn random_disk(edit rng: Rng, radius: Int) -> Figure {
 fn clash(a: Figure, b: Figure) -> Bool { a.has_circle_on(b) or b.has_circle_on(a) }
 
 // Each cut-out whose outline clashes with an earlier one is kept by this chance.
-fn random_field(edit rng: Rng, clashing: F64 = 0.0) -> Field {
+pub fn random_field(edit rng: Rng, clashing: F64 = 0.0) -> Field {
   (step, disks) = ([1, 1, 3, 4, 9][rng.below(5)], [0.0, 0.5, 0.9][rng.below(3)])
   shape = match rng.below(4) {
     0 => random_disk(edit rng, [0, 5, 8, 9, 9][rng.below(5)])
