@@ -106,6 +106,21 @@ internal fn add_span(edit cuts: List<Cut>, row: Whole, first: Whole, last: Whole
   add_cut(edit cuts, Path.upright(last.add(Whole(1))), row, row, -weight)
 }
 
+internal fn negated(cuts: [Cut]) -> List<Cut> {
+  claim every point: GridPoint { weight_of(result, point) == -weight_of(cuts, point) }
+
+  var opposites = List<Cut>()
+  for at, cut in cuts {
+    invariant every point: GridPoint {
+      weight_of(opposites, point) == -weight_of(cuts[..at], point)
+    }
+
+    opposites.push(Cut { ..cut, weight: -cut.weight })
+  }
+
+  opposites
+}
+
 internal fn count_all(cuts: [Cut]) -> Whole {
   claim result.value() == total_of(cuts)
 

@@ -4,7 +4,7 @@
 import ./arc { Cell }
 import ./bands { Bands }
 import ./circle { Circle, cell_of, is_in_disk }
-import ./cut { Cut, add_span, weight_of }
+import ./cut { Cut, add_span, negated, weight_of }
 import ./ellipse { Ellipse }
 import ./fraction { Fraction }
 import ./grid { Grid, GridPoint }
@@ -168,6 +168,20 @@ internal fn ClosedDisk.border_cuts(self, part: Part) -> List<Cut> {
 // Returns the cuts that a part of what's left needs on this circle, once the closed disk is taken
 // out of it. Nothing is taken out of the border.
 internal fn ClosedDisk.bank_cuts(self, part: Part) -> List<Cut> {
+  // In all, the half-open part loses just the disk's half-open points, the interior loses its
+  // closed ones, and the closed part loses its interior. The border gains the circle.
+  claim if not @has_bands() {
+    every point: GridPoint {
+      (change, closed) = (weight_of(result, point), Int(@circle.has(:closed, point)))
+      match part {
+        :interior => change == 0
+        :closed => change - closed == -Int(@circle.has(:interior, point))
+        :half_open => change - closed == -Int(@circle.has(:half_open, point))
+        :border => change == Int(@circle.has(:border, point))
+      }
+    }
+  }
+
   lost: Part = match part {
     :interior => :closed
     :closed => :interior
@@ -175,7 +189,7 @@ internal fn ClosedDisk.bank_cuts(self, part: Part) -> List<Cut> {
     :border => return @border_cuts(:border)
   }
 
-  @border_cuts(lost).map(cut => Cut { ..cut, weight: -cut.weight })
+  negated(@border_cuts(lost))
 }
 
 // Bands are counted in floats, which no proof covers.

@@ -57,6 +57,8 @@ internal type Remainder {
 }
 
 internal fn Remainder.new(take figures: List<Figure>) -> Remainder fails BadCutOut {
+  claim never fails :has_cut_outs(_)
+
   Ground { rings, pinches, island, ponds } = Ground.of(figures) catch clash {
     fail :circle_meets(outline_of(clash.first), outline_of(clash.second))
   }

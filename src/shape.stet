@@ -48,6 +48,14 @@ pub fn Shape.disk(take center: Point, take radius: Fraction) -> Shape fails Nega
 // circle can't cross or touch another outline. Cutting again is the same as giving one longer list,
 // and a refusal's positions are in that list.
 pub fn Shape.without(self, cut_outs: [Shape]) -> Shape fails BadCutOut {
+  spec earlier = if @kind is :remainder(remainder) { remainder.figures.size - 1 } else { 0 }
+  claim if cut_outs.is_empty() { succeeds and identical(result, self) }
+  claim if cut_outs.find_where(cut_out => cut_out.kind is :remainder(_)) is some(at) {
+    fails :has_cut_outs(position) and position == earlier + at
+  } else {
+    never fails :has_cut_outs(_)
+  }
+
   if cut_outs.is_empty() { return self }
   var figures: List<Figure> = match @kind {
     :polygon(polygon) => [:polygon(polygon)]

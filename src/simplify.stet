@@ -55,8 +55,8 @@ fn close_slope(take top: Whole, take bottom: Whole, rows: Whole) -> (Whole, Whol
     (top, bottom) = (bottom, top.sub(quotient.mul(bottom)))
 
     // A large quotient is cut short as soon as the denominator is large enough.
-    enough = if latest.1.sign() > 0 { rows.sub(earlier.1).ceil_div(latest.1) } else { quotient }
-    times = if enough.compare(quotient) < 0 { enough } else { quotient }
+    is_large = latest.1.sign() > 0 and earlier.1.add(latest.1.mul(quotient)).compare(rows) > 0
+    times = if is_large { rows.sub(earlier.1).ceil_div(latest.1) } else { quotient }
     (earlier, latest) =
       (latest, (earlier.0.add(latest.0.mul(times)), earlier.1.add(latest.1.mul(times))))
   }

@@ -115,6 +115,13 @@ fn Rim.meets(self, strand: Strand) -> Bool {
 
 // Given an edge that's on this one's right at some height, returns where they cross further up.
 internal fn Strand.crossing(self, right: Strand) -> Vertex? {
+  claim if result is some(vertex) {
+    @course is :straight(first)
+      and right.course is :straight(second)
+      and first.height_of(vertex.place()) == 0
+      and second.height_of(vertex.place()) == 0
+  }
+
   :straight(mine) = @course else return none
   :straight(yours) = right.course else return none
   if yours.side(@top) >= 0 or mine.side(right.top) <= 0 { return none }
