@@ -1,7 +1,7 @@
 # gridpoints
 Counts, lists and indexes the grid points inside huge polygons and disks, exactly. Corners may be
-fractions, and the grid may be skewed or offset. A polygon is counted by floor sums along its edges,
-so a triangle with 5 × 10^18 points takes microseconds.
+fractions, the grid may be skewed or offset, and ponds, yards and roads may be cut out. A polygon is
+counted by floor sums along its edges, so a triangle with 5 × 10^18 points takes microseconds.
 
 Add it to your program with `stet add PATH/TO/THIS/FOLDER local/gridpoints`.
 
@@ -37,6 +37,7 @@ demo/main.stet is a longer example, which `stet run demo/main.stet` builds and r
 | `grid.locate(point)` | Exactly where a `GridPoint { column, row }` is. |
 | `Shape.polygon(corners)` | A polygon, convex or not, in either direction. It fails with `BadPolygon` if it crosses or touches itself, or has fewer than three corners. |
 | `Shape.disk(center, radius)` | A disk. It fails with `NegativeRadius`. |
+| `shape.without(cut_outs)` | What's left once a list of polygons and disks is cut out. It fails with `BadCutOut`. |
 | `shape.count(grid)` | The `interior` and `border` counts. |
 | `shape.points(grid, part)` | A `PointSet` of the `:interior`, the `:border`, both (`:closed`), or `:half_open`. |
 | `set.count`, `set.has(point)`, `set.count_before(row)` | How many points there are, whether one is there, and how many are in earlier rows. |
@@ -50,6 +51,48 @@ its points once. A disk keeps the left half of its circle and its lowest point.
 **Overflow.** `count` and `points` fail with `Overflow` if a count doesn't fit an Int, or if the shape
 reaches a row or a column that doesn't. For a disk, that count is of the interior and border
 together, whichever part you ask for. Once you have a set, nothing that you ask of it can fail.
+
+## Cut-outs
+What's left of a shape is a shape like any other, with one row order across all its pieces.
+
+```stet
+import local/gridpoints { Fraction, Grid, Point, Shape }
+
+fn main() {
+  grid = Grid(origin: Point(0, 0), column_step: Point(3, 0), row_step: Point(15, 26, 10))
+  field = Shape.polygon([Point(0, 0), Point(600, 0), Point(500, 400), Point(50, 350)])
+  pond = Shape.disk(Point(400, 300), Fraction(45))
+  road = Shape.polygon([Point(-50, 100), Point(700, 250), Point(700, 258), Point(-50, 108)])
+
+  ground = field.without([pond, road])
+  Console.print("{ground.count(grid).interior} trees fit")  // 23858, of the field's 25220
+}
+```
+
+Polygons may overlap, touch or share edges with each other and with the shape, and may reach outside
+it, miss it, split it or cover it. A disk may lie wholly inside, outside or around another shape.
+Their order changes no point, and cutting again is the same as giving one longer list.
+
+| Part | What's left in it |
+|-|-|
+| `:interior` | The points strictly inside the shape, and neither in nor on any cut-out. |
+| `:border` | The others that have interior ground as near as you like, such as a pond's bank. A seam between two cut-outs is in no part, and nor is a stretch of fence that one covers from inside. |
+| `:closed` | Both of those. |
+| `:half_open` | The shape's half-open points that are in no cut-out's half-open part. |
+
+Cutting out a disk of radius 0 turns an interior point into border. A shape of radius 0 stays one
+point of border, unless it's inside a cut-out.
+
+**There are two refusals,** whatever the grid. Positions start at 0, and if you cut again, they go on
+from the earlier lists.
+- `:circle_meets(first, second)`: a circle crosses or touches another outline that was given. It names
+  one such pair, each as an `Outline`, which is `:shape` or `:cut_out(position)`. So a road can't run
+  through a pond, unless you give the pond as a polygon.
+- `:has_cut_outs(position)`: that cut-out has cut-outs of its own.
+
+**Overflow is judged on what's left.** A shape with too many points gets its answer if few enough
+remain, and a road may run on beyond any row or column. But a disk that would overflow alone still
+does if its circle borders what's left.
 
 ## Speed
 bench/survey.stet is a planting survey in map coordinates, on a 2.5 m grid that's turned by 17
@@ -67,11 +110,19 @@ These are from bench/main.stet, on four cores.
 
 | Shape | Points | Making its set | A position, there and back |
 |-|-|-|-|
-| Triangle on a skewed grid | 5 × 10^18 | 0.03 ms | 0.05 ms |
-| Ring of 1,000,000 corners | 4 × 10^18 | 1.3 s, after 0.1 s to check it | 3 ms |
-| Comb with 2,000 edges in every row | 10^15 | 1 ms | 4 ms |
+| Triangle on a skewed grid | 5 × 10^18 | 0.03 ms | 0.01 ms |
+| Ring of 1,000,000 corners | 4 × 10^18 | 1.3 s, after 0.1 s to check it | 0.8 ms |
+| Comb with 2,000 edges in every row | 10^15 | 1 ms | 1.3 ms |
 | Disk of radius 10^6 | 3 × 10^12 | 0.3 ms | 0.001 ms |
 | The largest disk that fits | 9 × 10^18 | 30 ms | 0.002 ms |
+
+bench/forest.stet cuts 1,000 ponds, 1,000 yards and 20 roads out of a forest of 50,000 corners.
+
+| Grid | Cutting | Counting | Making a set | 10,000 positions, there and back |
+|-|-|-|-|-|
+| 2.5 m, with everything to the millimetre | 0.1 s | 1 ms | 0.1 s | 1 ms |
+| 2.5 m, with everything from floats | 0.2 s | 1 ms | 0.3 s | 1 ms |
+| 2 cm, from floats, which is too fine for a table | 0.2 s | 70 ms | 0.5 s | 1.5 s |
 
 Most of the work is done in floats, each with a bound on its error. Whatever is too close to call is
 done again in exact arithmetic, so rounding can cost time but doesn't change an answer.
@@ -90,6 +141,12 @@ done again in exact arithmetic, so rounding can cost time but doesn't change an 
   it's extremely thin or slanted in columns and rows, or more than about 10^9 steps from the origin.
   That takes 100 to 1,000 times as long. So it is if its grid has over 45 digits, or its center or
   radius over 90, and then more digits take longer still: with 50, a radius of 10^7 takes 2 s.
+- **Cutting** takes 1 to 4 µs for each corner and each crossing of two edges, and longer where many
+  edges lie along each other. Each call starts again from the first shape, so give many cut-outs in
+  one list. What's left is counted as polygons and disks are.
+- **What's left of a polygon keeps its runs** by the same rule as a polygon, for any part, with a
+  pond's row counted as 130 crossings. Otherwise a position takes about 0.5 to 1.5 µs for each edge
+  or pond in its row, so milliseconds if there are thousands.
 - **A large shape uses all the cores,** unless `STET_CORES` sets a limit.
 
 ## What's proved
@@ -129,6 +186,16 @@ No proof covers rounding in floats, so how far the proofs go depends on how a se
 - **Integers are added, multiplied, divided and compared exactly** at any size, and a floor sum in
   integers equals adding up its terms one by one.
 
+**For what's left of a shape,** the first seven rules in the table are proved as for a table if it
+keeps its runs. Otherwise they're proved as for a float disk if a circle borders it, and as for an
+exact polygon if none does. That it has the right points is only tested, but for these steps:
+- An empty list gives the same shape back. A list is refused as `has_cut_outs` just when it has such
+  a shape, and the first is named.
+- The place where two edges are found to cross is on both their lines.
+- Taking out an exact disk takes just its half-open points from the half-open part, its closed ones
+  from the interior and its interior from the closed part, and adds its circle to the border. Which
+  disks to take out, and adding them to the set, are only tested.
+
 These cover the calls that return. Only the questions to a finished table are proved never to
 panic, and no claim says when `count` or `points` has to succeed. What's said of fractions, grids
 and a disk's points assumes that the `gcd` of Stet's `big` package is right, which is only tested.
@@ -140,6 +207,8 @@ Each of these would panic, as would any index or sum that's out of range.
 - A table's runs add up to the polygon's floor sums, and stay within its columns.
 - In any other set, a row has no point twice, each run has an end, and the row which `point_at` or a
   listing picks has the point that it needs.
+- The outlines of what's left close up, and an edge whose numbers are made smaller keeps the sum of
+  its columns.
 - A count isn't negative, and a square root from `big` is right.
 - A corner for which a polygon is refused is between the ends of the edge whose line it's on.
 
@@ -148,6 +217,11 @@ Each of these would panic, as would any index or sum that's out of range.
   random grids are compared with testing each point. Huge ones are compared with Pick's theorem, with
   published counts for disks up to radius 10^9, and with the same grid with its rows and columns
   swapped.
+- Which points are left by cut-outs: that none is inside a cut-out or outside the shape, that none is
+  lost, and that each half-open point goes to what's left or to a cut-out, never to both. Small random
+  fields are compared with testing each point, and large ones with the sets of the shape and of each
+  cut-out. That a cut is refused just when a circle meets an outline is compared with testing each
+  pair.
 - All the work in floats, which most counts rest on. Its answers are compared with exact arithmetic,
   on shapes that have points on their outlines or a hair away. The errors of corners, crossings,
   ellipses and chords are also measured in exact fractions, and have to be within their bounds.
@@ -159,5 +233,5 @@ Each of these would panic, as would any index or sum that's out of range.
   compared with testing each pair of edges, and so are random near misses.
 - Reading and printing fractions, converting floats, and where overflow begins. Disks of any width
   and slant are tried, to see that one which fits gets its answer.
-- That counting a huge polygon doesn't visit its rows, and that checking one doesn't take the square
-  of its corners. These are shown only by how soon they end.
+- That counting a huge polygon doesn't visit its rows, with or without cut-outs, and that checking one
+  doesn't take the square of its corners. These are shown only by how soon they end.

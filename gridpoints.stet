@@ -1,4 +1,5 @@
-// Counts, lists and indexes the grid points inside huge polygons and disks, exactly.
+// Counts, lists and indexes the grid points inside huge polygons and disks, less any cut-outs,
+// exactly.
 
 pub module
 

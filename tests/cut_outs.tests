@@ -83,6 +83,13 @@ test "ponds" {
   expect counts(ring) == (40, 16, 48) and runs(ring, :half_open, 0) == [(-5, -4), (3, 4)]
 }
 
+test "the README's field, with a pond and a road" {
+  grid = Grid(origin: Point(0, 0), column_step: Point(3, 0), row_step: Point(15, 26, 10))
+  whole = polygon("0,0 600,0 500,400 50,350")
+  left = whole.without([disk(400, 300, 45), polygon("-50,100 700,250 700,258 -50,108")])
+  expect left.count(grid).interior == 23_858 and whole.count(grid).interior == 25_220
+}
+
 test "a skewed grid" {
   grid = Grid(Point(5, 0, 10), Point(3, 0), Point(15, 26, 10))
   left = polygon("0,0 60.5,0 50,40 5,35").without([
