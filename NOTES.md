@@ -1,15 +1,20 @@
 # Notes
 
 ## Open questions about the spec
-- **Which position does a refusal name when what's left is cut again?** Cutting again is the same as
-  giving all the cut-outs in one list, so we name the position in that list: after two cut-outs, the
-  first of the next list is cut-out 2. The alternative is to count from 0 in each list, and to call
-  the earlier cut-outs part of the shape.
+- **Who gets a tree where a shared edge meets the outer fence?** The boxes (0, 0) to (10, 10) and
+  (10, 0) to (20, 10) both have (10, 10) on their border, and it's in neither's half-open part. The
+  allowance for the outer fence would give it to both, which rule 2 forbids. We keep rule 2: of the
+  parcels that share an edge at such a point, only the first in the list claims it. The alternatives
+  are to choose by where they lie, or to make an exception to rule 2 and bill the tree twice.
+- **Should other parcels that meet on the outer fence both claim a point there?** Rule 2 says nothing
+  of parcels that only touch at a corner or on a circle, or that overlap. So the allowance stands as
+  it's written, and each claims the point. The alternative is to give it to the first of them too.
 
 ## Rules that always hold
 1. A count is what I'd get by listing the points, or else I'm told of an overflow. It's never
    rounded or wrapped. That goes for what's left of a shape too.
-2. Under the half-open rule, two polygons that share an edge never both claim a point on it.
+2. Under the half-open rule, two polygons that share an edge never both claim a point on it. That
+   goes for parcels too, with or without cut-outs, and for the ends of the edge.
 3. If I find a point by its position and ask for its position, I get the same one back, and the other
    way around. That goes for what's left of a shape too.
 4. The runs have each of the shape's points once, in row order, and no other point.
@@ -19,6 +24,9 @@
    loses one that's inside the shape and clear of every cut-out.
 7. Under the half-open rule, each point of the shape belongs either to what's left or to some
    cut-out, never to both.
+8. When points are sorted into parcels, one that's in any parcel's closed part is never left
+   unclaimed.
+9. A parcel claims every given point of its half-open part, and none outside its closed part.
 
 ## Other rules
 - The half-open rule keeps left and bottom edges, by the caller's x and y and not by the grid's rows.
@@ -40,3 +48,8 @@
   circles that are the same meet, and the circle of a disk of radius 0 is its center.
 - A shape has cut-outs once it's been given any, even if they all missed it. If a list has such a
   shape, the first one is named, whether or not a circle meets an outline too.
+- When what's left is cut again, a refusal's positions are in the combined list: after two cut-outs,
+  the first of the next list is cut-out 2.
+- Two parcels share an edge if they lie on opposite sides of a straight stretch of both their
+  borders, however short. If they lie on the same side, they overlap.
+- If several parcels overflow, the overflow that's reported is that of the first in the list.
