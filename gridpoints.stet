@@ -12,6 +12,7 @@ import ./src/polygon
 import ./src/remainder
 import ./src/run
 import ./src/shape
+import ./src/shares
 import ./src/terms
 
 pub type Fraction = fraction.Fraction
@@ -34,3 +35,5 @@ pub type PointSet = point_set.PointSet
 pub type Run = run.Run
 pub type Runs = listing.Runs
 pub type Points = listing.Points
+
+pub type Shares = shares.Shares
