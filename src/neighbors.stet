@@ -41,7 +41,6 @@ fn Spoke.twin(self) -> Spoke {
 fn spokes_of(shape: Shape, grid: Grid, take points: List<GridPoint>) -> List<Spoke> {
   if points.is_empty() { return [] }
   points.sort_by(point => (point.row, point.column))
-  points.dedup()
   var spokes = List<Spoke>()
   for ring in shape.rings() {
     corners = List.filled_by(ring.size(), at => grid.coordinates_of(ring.vertex(at)))

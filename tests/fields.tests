@@ -6,7 +6,7 @@ import ./model { Field, Figure, Spot }
 import ./scenes { Scene }
 
 // Corners that are a multiple of `step` apart make for many shared edges, seams and pinches.
-fn random_polygon(edit rng: Rng, step: Int) -> Figure {
+pub fn random_polygon(edit rng: Rng, step: Int) -> Figure {
   if step == 1 and rng.chance(0.5) { return :polygon(scenes.random_corners(edit rng)) }
   loop {
     [a, b, c] = List
@@ -61,7 +61,7 @@ fn shape_of(scene: Scene, figure: Figure) -> Shape {
   }
 }
 
-fn what_is_left(scene: Scene, field: Field) -> Shape {
+pub fn what_is_left(scene: Scene, field: Field) -> Shape {
   shape_of(scene, field.shape).without(field.cut_outs.map(figure => shape_of(scene, figure)))
 }
 

@@ -32,6 +32,60 @@ test "two parcels" {
     == shares(["5,5 0,0 5,5", "15,5 10,5"], unclaimed: "25,5")
 }
 
+test "the outer fence" {
+  expect sort([west(), east()], "5,10 20,5 0,10 20,10 20,11")
+    == shares(["5,10 0,10", "20,5 20,10"], unclaimed: "20,11")
+}
+
+test "a short neighbor" {
+  points = "10,1 10,5 10,9 15,7"
+  expect sort([west(), box(10, 3, 20, 7)], points) == shares(["10,1 10,9", "10,5 15,7"])
+  expect sort([west()], points) == shares(["10,1 10,5 10,9"], unclaimed: "15,7")
+}
+
+test "a yard" {
+  (yard, points) = (box(3, 3, 6, 7), "3,5 4,5 6,5")
+  expect sort([west().without([yard])], points) == shares(["3,5 6,5"], unclaimed: "4,5")
+  expect sort([west().without([yard]), yard], points) == shares(["6,5", "3,5 4,5"])
+}
+
+test "a disk that overlaps" {
+  expect sort([disk(0, 0, 5), west()], "1,1 -5,0 4,-3 3,4 -4,-4")
+    == shares(["1,1 -5,0 4,-3", "1,1 3,4"], unclaimed: "-4,-4")
+}
+
+test "a skewed grid" {
+  grid = Grid(Point(5, 0, 10), Point(3, 0), Point(15, 26, 10))
+  parcels = [box(0, 0, 125, 156, 10), box(125, 0, 305, 156, 10)]
+  expect sort(parcels, "3,2 5,6 0,6 9,2 10,2 2,2", grid)
+    == shares(["0,6 2,2", "3,2 5,6 9,2"], unclaimed: "10,2")
+
+  // This is the top of the edge that they share.
+  expect sort(parcels, "1,6", grid) == shares(["1,6", ""])
+}
+
+test "where a shared edge meets the outer fence, only the first parcel claims the point" {
+  expect sort([west(), east()], "10,10 10,0 10,10") == shares(["10,10 10,10", "10,0"])
+  expect sort([east(), west()], "10,10 10,0") == shares(["10,10 10,0", ""])
+  expect sort([west(), box(0, 10, 10, 20)], "10,10") == shares(["10,10", ""])
+  expect sort([west(), box(10, 3, 20, 7)], "10,3 10,7") == shares(["10,7", "10,3"])
+
+  yard = box(3, 7, 6, 10)
+  expect sort([west().without([yard]), yard], "3,10 4,10 6,10") == shares(["3,10 6,10", "4,10"])
+}
+
+test "three neighbors around a corner of the outer fence claim it once" {
+  north = box(0, 10, 10, 20)
+  expect sort([east(), north, west()], "10,10") == shares(["10,10", "", ""])
+}
+
+test "parcels that share no edge at a point of the outer fence each claim it" {
+  expect sort([west(), box(10, -10, 20, 0)], "10,0") == shares(["10,0", "10,0"])
+  expect sort([west(), west()], "5,5 5,10") == shares(["5,5 5,10", "5,5 5,10"])
+  expect sort([disk(10, 10, 0), west(), east(), disk(10, 8, 2)], "10,10")
+    == shares(["10,10", "10,10", "", "10,10"])
+}
+
 test "empty lists" {
   expect sort([], "1,1 0,0") == shares([], unclaimed: "1,1 0,0")
   expect sort([west(), east()], "") == shares(["", ""])
@@ -39,6 +93,26 @@ test "empty lists" {
 }
 
 const far_points = "1000000000,1000000000 1000000001,0"
+
+test "a huge parcel" {
+  side = 10.pow(9)
+  expect sort([box(0, 0, side, side)], far_points)
+    == shares(["1000000000,1000000000"], unclaimed: "1000000001,0")
+}
+
+test "points may be in the first and last rows and columns" {
+  (low, high) = (Int.min_value(), Int.max_value())
+  parcels = [
+    box(low, low, low + 1, low + 1),
+    box(high - 1, high - 1, high, high),
+    west(),
+    disk(0, 0, 5),
+  ]
+  expect sort(parcels, "{high},{high} {low},{low} {low},1 {high},1 1,{low} 1,{high}") == shares(
+    ["{low},{low}", "{high},{high}", "", ""],
+    unclaimed: "{low},1 {high},1 1,{low} 1,{high}",
+  )
+}
 
 test "a parcel that's too large overflows, whatever the points" {
   side = 10.pow(10)
