@@ -14,6 +14,11 @@ internal fn on_shared_edges(
   points: [List<GridPoint>],
 ) -> List<Set<GridPoint>> {
   require points.size == shapes.size
+  claim result.size == shapes.size and every at, found in result {
+    every point: GridPoint {
+      if found.has(point) { points[at].has(point) }
+    }
+  }
 
   spokes = parallel.filled_by(shapes.size, at => spokes_of(shapes[at], grid, points[at]))
   var all = Set<Spoke>()
@@ -39,6 +44,8 @@ fn Spoke.twin(self) -> Spoke {
 }
 
 fn spokes_of(shape: Shape, grid: Grid, take points: List<GridPoint>) -> List<Spoke> {
+  claim every spoke in result { (old points).has(spoke.hub) }
+
   if points.is_empty() { return [] }
   points.sort_by(point => (point.row, point.column))
   var spokes = List<Spoke>()
@@ -54,6 +61,8 @@ fn spokes_of(shape: Shape, grid: Grid, take points: List<GridPoint>) -> List<Spo
 
 // The edge has the ground on its left, by the caller's x and y. The points are in row order.
 fn add_spokes(edit spokes: List<Spoke>, start: Vertex, end: Vertex, points: [GridPoint]) {
+  claim every spoke in spokes { (old spokes).has(spoke) or points.has(spoke.hub) }
+
   (low, high) = if start.compare(end) < 0 { (start, end) } else { (end, start) }
   first = points.partition_point(point => vertex_of(point).compare(low) < 0)
   line = Line.through(start, end)

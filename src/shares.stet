@@ -2,9 +2,12 @@
 
 import parallel
 import ./grid { Grid, GridPoint }
+import ./holdings {
+  Holding, contested, divide, is_picked_from, left_over, picking_twice, taken_points,
+}
 import ./neighbors { on_shared_edges }
 import ./shape { Shape }
-import ./terms { Overflow }
+import ./terms { Overflow, Part }
 
 // The points that each parcel claims, in the parcels' order, and those that none does. Each list
 // keeps the order and the repeats that the points were given with.
@@ -14,53 +17,87 @@ pub data Shares { claimed: List<List<GridPoint>>, unclaimed: List<GridPoint> }
 // half-open part. But of the parcels that share an edge at such a point, only the first claims it.
 // Fails if any parcel's closed part overflows, whatever the points.
 pub fn Shares.of(grid: Grid, parcels: [Shape], points: [GridPoint]) -> Shares fails Overflow {
-  holdings = parallel.map(parcels, parcel => Holding.of(parcel, grid, points))
-  var taken = Set<GridPoint>()
-  for holding in holdings { taken.add_all(holding.half_open) }
-  ceded = seen_earlier(on_shared_edges(grid, parcels, contested(holdings, taken)))
-  claimed = List.filled_by(parcels.size, at => holdings[at].share(taken, ceded[at]))
+  claim if succeeds {
+    every parcel in parcels { parcel.points(grid, :closed) returns _ }
+  }
+
+  // A parcel claims its half-open points, and none outside its closed part.
+  claim if succeeds {
+    result.claimed.size == parcels.size and every at, share in result.claimed {
+      (every point in share {
+        points.has(point) and is_in(parcels[at], grid, :closed, point)
+      })
+        and every point in points {
+          if is_kept_by(parcels[at], grid, point) { share.has(point) }
+        }
+    }
+  }
+
+  // It never takes a point of its border from a parcel that has it by the half-open rule.
+  claim if succeeds {
+    every at, share in result.claimed {
+      every point in share {
+        is_kept_by(parcels[at], grid, point)
+          or not any parcel in parcels { is_kept_by(parcel, grid, point) }
+      }
+    }
+  }
+
+  claim if succeeds {
+    every share in result.claimed { is_picked_from(share, points) }
+  }
+
+  // A point is unclaimed just if it's in no parcel's closed part, and just if no parcel claims it.
+  claim if succeeds {
+    every point in points {
+      result.unclaimed.has(point)
+        == not any parcel in parcels { is_in(parcel, grid, :closed, point) }
+    }
+  }
+
+  claim if succeeds {
+    result.unclaimed == points.filter(point => not result.claimed.any(share => share.has(point)))
+  }
+
+  holdings = parallel.map(parcels, parcel => holding_of(parcel, grid, points))
+  taken = taken_points(holdings)
+  claimed = divide(holdings, taken, on_shared_edges(grid, parcels, contested(holdings, taken)))
+  prove every at, share in claimed { is_picked_from(share, points) } by {
+    picking_twice(share, holdings[at].closed, points)
+  }
+
+  prove every at, parcel in parcels {
+    every point in points {
+      if is_in(parcel, grid, :closed, point) {
+        holdings[at].closed.has(point) and claimed.any(share => share.has(point))
+      }
+    }
+  }
+
   Shares { unclaimed: left_over(points, claimed), claimed }
 }
 
-// The given points that are in two parts of one parcel.
-data Holding { closed: List<GridPoint>, half_open: Set<GridPoint> }
+fn holding_of(parcel: Shape, grid: Grid, points: [GridPoint]) -> Holding fails Overflow {
+  claim if succeeds { parcel.points(grid, :closed) returns _ }
+  claim if succeeds { is_picked_from(result.closed, points) }
+  claim if succeeds {
+    every point: GridPoint {
+      result.closed.has(point) == (points.has(point) and is_in(parcel, grid, :closed, point))
+        and result.half_open.has(point)
+          == (result.closed.has(point) and is_in(parcel, grid, :half_open, point))
+    }
+  }
 
-fn Holding.of(parcel: Shape, grid: Grid, points: [GridPoint]) -> Holding fails Overflow {
   (closed, half_open) = (parcel.points(grid, :closed), parcel.points(grid, :half_open))
   found = points.filter(point => closed.has(point))
   Holding { half_open: Set.of(found.filter(point => half_open.has(point))), closed: found }
 }
 
-// `taken` has the points of every half-open part, and `ceded` those that a neighbor comes first
-// for.
-fn Holding.share(self, taken: Set<GridPoint>, ceded: Set<GridPoint>) -> List<GridPoint> {
-  @closed.filter(point => @half_open.has(point) or not (taken.has(point) or ceded.has(point)))
+spec fn is_in(parcel: Shape, grid: Grid, part: Part, point: GridPoint) -> Bool {
+  parcel.points(grid, part) returns set and set.has(point) returns _ and set.has(point)
 }
 
-// Returns, for each parcel, the points of the outer fence that another parcel has too.
-fn contested(holdings: [Holding], taken: Set<GridPoint>) -> List<List<GridPoint>> {
-  fences = holdings.map(holding => Set.of(holding.closed.filter(point => not taken.has(point))))
-  var holders = Map<GridPoint, Int>()
-  for fence in fences {
-    for point in fence { holders.increment(point) }
-  }
-
-  fences.map(fence => fence.keys().filter(point => holders.get(point) != 1))
-}
-
-// Returns, for each set, its points that an earlier one has too.
-fn seen_earlier(sets: [Set<GridPoint>]) -> List<Set<GridPoint>> {
-  var repeats = List<Set<GridPoint>>(), seen = Set<GridPoint>()
-  for set in sets {
-    repeats.push(set.intersection(seen))
-    seen.add_all(set)
-  }
-
-  repeats
-}
-
-fn left_over(points: [GridPoint], claimed: [List<GridPoint>]) -> List<GridPoint> {
-  var owned = Set<GridPoint>()
-  for share in claimed { owned.extend(share) }
-  points.filter(point => not owned.has(point))
+// That the closed part has all of the half-open one is only tested, so this asks for both.
+spec fn is_kept_by(parcel: Shape, grid: Grid, point: GridPoint) -> Bool {
+  is_in(parcel, grid, :half_open, point) and is_in(parcel, grid, :closed, point)
 }
