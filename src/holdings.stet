@@ -42,20 +42,16 @@ internal fn divide(
   shared: [Set<GridPoint>],
 ) -> List<List<GridPoint>> {
   require shared.size == holdings.size
-  proved require is_taken_by(taken, holdings)
-  proved require every at, holding in holdings {
-    every point: GridPoint {
-      if holding.half_open.has(point) or shared[at].has(point) { holding.closed.has(point) }
-    }
-  }
-
   claim result.size == holdings.size
     and every at, share in result { is_share(share, holdings[at], taken, shared, at) }
 
-  // No point of a closed part is lost.
-  claim every holding in holdings {
-    every point in holding.closed {
-      any share in result { share.has(point) }
+  // No point of a closed part is lost. If the condition were a `proved require`, each program that
+  // imports the package would have to prove it again.
+  claim if is_taken_by(taken, holdings) and are_within_closed(holdings, shared) {
+    every holding in holdings {
+      every point in holding.closed {
+        any share in result { share.has(point) }
+      }
     }
   }
 
@@ -69,7 +65,7 @@ internal fn divide(
     }
 
     invariant every point: GridPoint {
-      if settled.has(point) and not taken.has(point) {
+      if are_within_closed(holdings, shared) and settled.has(point) and not taken.has(point) {
         any share in claimed { share.has(point) }
       }
     }
@@ -103,6 +99,14 @@ internal fn left_over(points: [GridPoint], claimed: [List<GridPoint>]) -> List<G
 spec fn is_taken_by(taken: Set<GridPoint>, holdings: [Holding]) -> Bool {
   every point: GridPoint {
     taken.has(point) == any holding in holdings { holding.half_open.has(point) }
+  }
+}
+
+internal spec fn are_within_closed(holdings: [Holding], shared: [Set<GridPoint>]) -> Bool {
+  shared.size == holdings.size and every at, holding in holdings {
+    every point: GridPoint {
+      if holding.half_open.has(point) or shared[at].has(point) { holding.closed.has(point) }
+    }
   }
 }
 

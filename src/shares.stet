@@ -3,7 +3,8 @@
 import parallel
 import ./grid { Grid, GridPoint }
 import ./holdings {
-  Holding, contested, divide, is_picked_from, left_over, picking_twice, taken_points,
+  Holding, are_within_closed, contested, divide, is_picked_from, left_over, picking_twice,
+  taken_points,
 }
 import ./neighbors { on_shared_edges }
 import ./shape { Shape }
@@ -61,7 +62,9 @@ pub fn Shares.of(grid: Grid, parcels: [Shape], points: [GridPoint]) -> Shares fa
 
   holdings = parallel.map(parcels, parcel => holding_of(parcel, grid, points))
   taken = taken_points(holdings)
-  claimed = divide(holdings, taken, on_shared_edges(grid, parcels, contested(holdings, taken)))
+  shared = on_shared_edges(grid, parcels, contested(holdings, taken))
+  prove are_within_closed(holdings, shared)
+  claimed = divide(holdings, taken, shared)
   prove every at, share in claimed { is_picked_from(share, points) } by {
     picking_twice(share, holdings[at].closed, points)
   }
