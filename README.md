@@ -43,6 +43,7 @@ demo/main.stet is a longer example, which `stet run demo/main.stet` builds and r
 | `set.count`, `set.has(point)`, `set.count_before(row)` | How many points there are, whether one is there, and how many are in earlier rows. |
 | `set.runs()`, `set.runs_in_row(row)`, `set.iter()` | The runs of neighboring points, or each point. Both ends of a run are included. |
 | `set.point_at(position)`, `set.position_of(point)` | Each other's inverses. Positions start at 0, and go by rising row and then rising column. |
+| `Shares.of(grid, parcels, points)` | The points that each parcel has `claimed`, and those left `unclaimed`. It fails with `Overflow`. |
 
 **The half-open rule** keeps a border point if a tiny step to the right, and a far tinier one up,
 leads inside. So a box keeps its left and bottom edges, and polygons that tile an area claim each of
@@ -94,6 +95,34 @@ from the earlier lists.
 remain, and a road may run on beyond any row or column. But a disk that would overflow alone still
 does if its circle borders what's left.
 
+## Sorting points into parcels
+`Shares.of` takes any shapes as parcels, with or without cut-outs, and any list of grid points.
+
+```stet
+import local/gridpoints { Grid, GridPoint, Point, Shape, Shares }
+
+fn main() {
+  west = Shape.polygon([Point(0, 0), Point(10, 0), Point(10, 10), Point(0, 10)])
+  east = Shape.polygon([Point(10, 0), Point(20, 0), Point(20, 10), Point(10, 10)])
+  dead = [(5, 10), (10, 5), (20, 5), (25, 5)].map(((column, row)) => GridPoint { column, row })
+
+  shares = Shares.of(Grid.integers(), [west, east], dead)
+  Console.print("west replants {shares.claimed[0].size}")  // 1, at (5, 10)
+  Console.print("east replants {shares.claimed[1].size}")  // 2, at (10, 5) and (20, 5)
+  Console.print("nobody replants {shares.unclaimed.size}")  // 1, at (25, 5)
+}
+```
+
+- A parcel claims the points of its half-open part, even if another parcel overlaps it there.
+- It also claims its **outer fence,** the points of its border that are in no parcel's half-open part.
+- **Where a shared edge meets the outer fence,** as at (10, 10) above, only the first listed of the
+  parcels that share an edge there claims the point. So neighbors are never both billed for it.
+  Parcels that share no edge at a point of the outer fence each claim it, as when they only touch at
+  a corner, or one lies on top of the other.
+
+Each list keeps the order of the points, and a point that's given twice is listed twice. Either list
+may be empty. If any parcel's closed part overflows, the call fails with that, whatever the points.
+
 ## Speed
 bench/survey.stet is a planting survey in map coordinates, on a 2.5 m grid that's turned by 17
 degrees. These times are the same whether its steps are given to the millimetre or taken from floats.
@@ -123,6 +152,15 @@ bench/forest.stet cuts 1,000 ponds, 1,000 yards and 20 roads out of a forest of 
 | 2.5 m, with everything to the millimetre | 0.1 s | 1 ms | 0.1 s | 1 ms |
 | 2.5 m, with everything from floats | 0.2 s | 1 ms | 0.3 s | 1 ms |
 | 2 cm, from floats, which is too fine for a table | 0.2 s | 70 ms | 0.5 s | 1.5 s |
+
+bench/parcels.stet sorts 10,000 trees into 1,000 parcels. Each parcel is asked about each point.
+
+| Parcels | Four cores | One core |
+|-|-|-|
+| Fields of 60 corners, fields with ponds, or disks, on a 2.5 m grid | 0.1 s | 0.3 s |
+| The same on a 2 cm grid, which is too fine for tables | 0.3 s | 1.3 s |
+| Strips 10 km long, on a grid that's given to the millimetre | 0.3 s | 1 s |
+| The same on a grid from floats | 1.1 s | 4.6 s |
 
 Most of the work is done in floats, each with a bound on its error. Whatever is too close to call is
 done again in exact arithmetic, so rounding can cost time but doesn't change an answer.
@@ -196,9 +234,19 @@ exact polygon if none does. That it has the right points is only tested, but for
   from the interior and its interior from the closed part, and adds its circle to the border. Which
   disks to take out, and adding them to the set, are only tested.
 
+**For points sorted into parcels,** these are proved of the sets that `shape.points` gives. How far
+those have the right points is said above.
+- A point is unclaimed just when it's in no parcel's closed set, and just when no parcel claims it.
+- A parcel claims no point outside its closed set, and every given point that's in both that and its
+  half-open set. That the closed set has all of the half-open one is only tested.
+- A parcel claims no other point that some parcel has in both those sets.
+- Each list has its points in the order that they were given, and as many times.
+- The call never succeeds if a parcel's closed set overflows.
+
 These cover the calls that return. Only the questions to a finished table are proved never to
-panic, and no claim says when `count` or `points` has to succeed. What's said of fractions, grids
-and a disk's points assumes that the `gcd` of Stet's `big` package is right, which is only tested.
+panic, and no claim says when `count`, `points` or `Shares.of` has to succeed. What's said of
+fractions, grids and a disk's points assumes that the `gcd` of Stet's `big` package is right, which is
+only tested.
 
 Your program's first `stet prove` proves a few of the package's claims again, which takes 10 to 30 s.
 
@@ -222,6 +270,9 @@ Each of these would panic, as would any index or sum that's out of range.
   fields are compared with testing each point, and large ones with the sets of the shape and of each
   cut-out. That a cut is refused just when a circle meets an outline is compared with testing each
   pair.
+- Which parcels claim a point of the outer fence that several have, and so that neighbors never both
+  do. Random estates are compared with testing each point, and tiled ones have to claim each point
+  once. Which overflow `Shares.of` reports is tested by examples.
 - All the work in floats, which most counts rest on. Its answers are compared with exact arithmetic,
   on shapes that have points on their outlines or a hair away. The errors of corners, crossings,
   ellipses and chords are also measured in exact fractions, and have to be within their bounds.

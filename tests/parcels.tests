@@ -86,6 +86,11 @@ test "parcels that share no edge at a point of the outer fence each claim it" {
     == shares(["10,10", "10,10", "", "10,10"])
 }
 
+test "the README's dead trees" {
+  expect sort([west(), east()], "5,10 10,5 20,5 25,5")
+    == shares(["5,10", "10,5 20,5"], unclaimed: "25,5")
+}
+
 test "empty lists" {
   expect sort([], "1,1 0,0") == shares([], unclaimed: "1,1 0,0")
   expect sort([west(), east()], "") == shares(["", ""])
