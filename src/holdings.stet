@@ -10,11 +10,7 @@ internal fn taken_points(holdings: [Holding]) -> Set<GridPoint> {
   claim is_taken_by(result, holdings)
 
   var taken = Set<GridPoint>()
-  for at, holding in holdings {
-    invariant is_taken_by(taken, holdings[..at])
-
-    taken.add_all(holding.half_open)
-  }
+  for holding in holdings { taken.add_all(holding.half_open) }
 
   taken
 }
@@ -135,8 +131,6 @@ internal spec fn is_picked_from(share: [GridPoint], points: [GridPoint]) -> Bool
 internal proof fn picking_twice(share: [GridPoint], found: [GridPoint], points: [GridPoint]) {
   require is_picked_from(share, found), is_picked_from(found, points)
   claim is_picked_from(share, points)
-
-  prove every point in share { found.has(point) }
 
   narrower_filter_wins(share, found, points)
 }
