@@ -188,9 +188,13 @@ done again in exact arithmetic, so rounding can cost time but doesn't change an 
 - **A large shape uses all the cores,** unless `STET_CORES` sets a limit.
 
 ## What's proved
-No proof covers rounding in floats, so how far the proofs go depends on how a set was made:
+The proofs mostly show that a set's answers agree with each other. **For most ordinary shapes, that
+the set has the right points is only tested,** since no proof covers rounding in floats.
+`shape.count` is only tested, whatever the shape.
+
+How far the proofs go depends on how a set was made:
 - A **table** is a polygon's set that keeps its runs. Most ordinary polygons have one.
-- An **exact polygon** is any other polygon's set, such as a huge one's, or any `:border`.
+- An **exact polygon** is any other polygon's set, such as a huge one's, or a polygon's `:border`.
 - A **float disk** is counted in floats, as most disks are.
 - An **exact disk** is any other, such as one that's too thin or too far out for floats.
 
@@ -198,7 +202,7 @@ No proof covers rounding in floats, so how far the proofs go depends on how a se
 |-|-|-|-|-|
 | A row's runs are in order, and never overlap or touch | proved | proved | proved | proved |
 | `has`, `point_at` and `position_of` agree with the runs and `count_before` | proved | proved | proved | proved |
-| `point_at` gives a point just when the position is in `0..count` | proved | proved | proved | proved |
+| `point_at` gives a point just when the position is in `0..count` | proved | checked | checked | checked |
 | `position_of` gives back the position that `point_at` was given | proved | proved | proved | proved |
 | `point_at` gives back the point that `position_of` was given | proved | proved* | tested | proved* |
 | `set.count` and `count_before` are what the runs add up to | proved | proved | tested | proved |
@@ -207,6 +211,10 @@ No proof covers rounding in floats, so how far the proofs go depends on how a se
 | Half-open neighbors never both claim a point of an edge or a corner | tested | see below | | |
 
 \* Given that asking for a row of the set never panics, which is only tested.
+
+"Checked" means that `point_at` searches for the position's row, and checks it on every call. A wrong
+row would panic, and that this never happens is only tested. `runs()` and `iter()` check the rows
+that they find in the same way.
 
 - **An exact polygon has a point** just if the edges that cross the point's row on its left add up to
   inside, with a rule for a point that's on an edge or a corner. That this sum is the usual meaning of
@@ -224,8 +232,8 @@ No proof covers rounding in floats, so how far the proofs go depends on how a se
 - **Integers are added, multiplied, divided and compared exactly** at any size, and a floor sum in
   integers equals adding up its terms one by one.
 
-**For what's left of a shape,** the first seven rules in the table are proved as for a table if it
-keeps its runs. Otherwise they're proved as for a float disk if a circle borders it, and as for an
+**For what's left of a shape,** the first seven rules in the table stand as for a table if it
+keeps its runs. Otherwise they stand as for a float disk if a circle borders it, and as for an
 exact polygon if none does. That it has the right points is only tested, but for these steps:
 - An empty list gives the same shape back. A list is refused as `has_cut_outs` just when it has such
   a shape, and the first is named.
@@ -235,18 +243,19 @@ exact polygon if none does. That it has the right points is only tested, but for
   disks to take out, and adding them to the set, are only tested.
 
 **For points sorted into parcels,** these are proved of the sets that `shape.points` gives. How far
-those have the right points is said above.
+those have the right points is said above. That two neighbors never both claim a tree is only tested.
 - A point is unclaimed just when it's in no parcel's closed set, and just when no parcel claims it.
-- A parcel claims no point outside its closed set, and every given point that's in both that and its
-  half-open set. That the closed set has all of the half-open one is only tested.
-- A parcel claims no other point that some parcel has in both those sets.
+- A parcel claims no point outside its closed set.
+- A parcel claims every given point of its half-open set, and claims any other point only if it's in
+  no parcel's half-open set. Both assume that a closed set has all of the half-open one, which is only
+  tested.
 - Each list has its points in the order that they were given, and as many times.
 - The call never succeeds if a parcel's closed set overflows.
 
-These cover the calls that return. Only the questions to a finished table are proved never to
-panic, and no claim says when `count`, `points` or `Shares.of` has to succeed. What's said of
-fractions, grids and a disk's points assumes that the `gcd` of Stet's `big` package is right, which is
-only tested.
+All these proofs cover only the calls that return. Looking up a point, a position or a row in a
+finished table is proved never to panic, but making a set or listing all of one isn't. No claim says
+when `count`, `points` or `Shares.of` has to succeed. What's said of fractions, grids and a disk's
+points assumes that the `gcd` of Stet's `big` package is right, which is only tested.
 
 Your program's first `stet prove` proves a few of the package's claims again, which takes 10 to 30 s.
 
