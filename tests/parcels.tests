@@ -79,11 +79,28 @@ test "three neighbors around a corner of the outer fence claim it once" {
   expect sort([east(), north, west()], "10,10") == shares(["10,10", "", ""])
 }
 
-test "parcels that share no edge at a point of the outer fence each claim it" {
-  expect sort([west(), box(10, -10, 20, 0)], "10,0") == shares(["10,0", "10,0"])
-  expect sort([west(), west()], "5,5 5,10") == shares(["5,5 5,10", "5,5 5,10"])
+test "of the parcels that only touch at a point of the outer fence, the first claims it" {
+  (south_east, points) = (box(10, -10, 20, 0), "10,0 10,5 15,0")
+  expect sort([west(), south_east], points) == shares(["10,0 10,5", "15,0"])
+  expect sort([south_east, west()], points) == shares(["10,0 15,0", "10,5"])
+
+  tips = [(0, 4), (6, 10)].map(((left, right)) => {
+    Shape.polygon([Point(left, 0), Point(right, 0), Point(5, 5)])
+  })
+
+  expect sort(each(tips, tips.reversed()), "5,5") == shares(["5,5", ""])
   expect sort([disk(10, 10, 0), west(), east(), disk(10, 8, 2)], "10,10")
-    == shares(["10,10", "10,10", "", "10,10"])
+    == shares(["10,10", "", "", ""])
+}
+
+test "parcels that overlap each keep their half-open points, but only the first its fence" {
+  expect sort([west(), west()], "5,5 5,10") == shares(["5,5 5,10", "5,5"])
+}
+
+test "a point in a half-open part never goes to an earlier parcel's fence" {
+  expect sort([east(), west()], "10,10 10,5") == shares(["10,10 10,5", ""])
+  expect sort([west(), east()], "10,10 10,5") == shares(["10,10", "10,5"])
+  expect sort([west(), disk(5, 15, 5)], "5,10") == shares(["", "5,10"])
 }
 
 test "the README's dead trees" {
