@@ -44,6 +44,29 @@ pub fn Shares.of(grid: Grid, parcels: [Shape], points: [GridPoint]) -> Shares fa
     }
   }
 
+  // Nor does it take one that an earlier parcel has on its border.
+  claim if succeeds {
+    every at, share in result.claimed {
+      every point in share {
+        is_kept_by(parcels[at], grid, point)
+          or not any earlier in 0..at { is_in(parcels[earlier], grid, :closed, point) }
+      }
+    }
+  }
+
+  // No point is billed twice, unless both parcels have it by the half-open rule.
+  claim if succeeds {
+    every at, share in result.claimed {
+      every earlier in 0..at {
+        every point in share {
+          if result.claimed[earlier].has(point) {
+            is_kept_by(parcels[earlier], grid, point) and is_kept_by(parcels[at], grid, point)
+          }
+        }
+      }
+    }
+  }
+
   claim if succeeds {
     every share in result.claimed { is_picked_from(share, points) }
   }

@@ -79,3 +79,29 @@ test "parcels that tile an estate are billed for each of its trees just once" (s
   billed = shares.claimed.flat_map(share => share).sorted_by(point => (point.row, point.column))
   expect billed == sites.map(point_of) and shares.unclaimed == []
 }
+
+// With gaps between the tiles, many only touch at a corner. A tile's cut-out fills its hole again.
+test "if no two parcels overlap, the bills add up to just the trees" (seed: Int) {
+  var rng = random.new(seed)
+  scene = scenes.random_scene(edit rng)
+  var parcels = random_tiles(edit rng).filter(_ => rng.chance(0.6))
+  for at in 0..parcels.size {
+    if parcels[at].shape is :polygon([a, b, c, _]) and rng.chance(0.5) {
+      side = c.x - a.x
+      hole: Figure = if rng.chance(0.5) {
+        :polygon([a, Spot { x: b.x, y: b.y + side / 3 }, c])
+      } else {
+        :disk(Spot { x: a.x + 3, y: a.y + 3 }, rng.below(3))
+      }
+
+      parcels[at].cut_outs.push(hole)
+      parcels.push(uncut(hole))
+    }
+  }
+
+  rng.shuffle(edit parcels)
+  sites = scene.lattice.sites(scenes.reach + 1)
+  shares = sort(scene, parcels, sites)
+  listed = shares.claimed.flat_map(share => share) + shares.unclaimed
+  expect listed.sorted_by(point => (point.row, point.column)) == sites.map(point_of)
+}

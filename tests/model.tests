@@ -201,41 +201,11 @@ pub fn Field.has_nudge(self, spot: Spot) -> Bool {
   @shape.has_nudge(spot) and not @cut_outs.any(figure => figure.has_nudge(spot))
 }
 
-fn Field.headings_through(self, spot: Spot) -> List<Spot> {
-  edges = @shape.edges() + @cut_outs.flat_map(figure => figure.edges())
-  edges
-    .filter(((a, b)) => is_on_segment(spot, a, b))
-    .map(((a, b)) => Spot { x: b.x - a.x, y: b.y - a.y })
-}
-
-// Looks a short way from the spot, by `along` times the heading. Returns 1 if there's ground only
-// on the left there, -1 if there's ground only on the right, and otherwise 0.
-fn Field.side_with_ground(self, spot: Spot, heading: Spot, along: Int) -> Int {
-  large = Field { shape: @shape.magnified(), cut_outs: @cut_outs.map(figure => figure.magnified()) }
-  from = spot.magnified()
-  [1, -1].sum(aside => {
-    x = from.x + heading.x * along - heading.y * aside
-    y = from.y + heading.y * along + heading.x * aside
-    if large.is_interior(Spot { x, y }) { aside } else { 0 }
-  })
-}
-
-// Whether a straight stretch of both borders starts at the spot, with a field on each side of it.
-pub fn Field.shares_edge_at(self, other: Field, spot: Spot) -> Bool {
-  @headings_through(spot).any(mine => {
-    other.headings_through(spot).any(yours => mine.x * yours.y == mine.y * yours.x)
-      and [1_000, -1_000].any(along => {
-        @side_with_ground(spot, mine, along) * other.side_with_ground(spot, mine, along) < 0
-      })
-  })
-}
-
 // Returns the positions of the parcels that claim a spot.
 pub fn claimants(parcels: [Field], spot: Spot) -> List<Int> {
   all = List.filled_by(parcels.size, at => at)
   by_rule = all.filter(at => parcels[at].has_nudge(spot))
   if not by_rule.is_empty() { return by_rule }
-  on_fence = all.filter(at => parcels[at].place_of(spot) is :on_border)
-  neighbors = on_fence.filter(at => parcels.any(other => parcels[at].shares_edge_at(other, spot)))
-  on_fence.filter(at => not neighbors.has(at) or at == neighbors[0])
+  first = all.first_where(at => parcels[at].place_of(spot) is :on_border) else return []
+  [first]
 }
