@@ -1,14 +1,7 @@
 # Notes
 
 ## Open questions about the spec
-- **Who gets a tree where a shared edge meets the outer fence?** The boxes (0, 0) to (10, 10) and
-  (10, 0) to (20, 10) both have (10, 10) on their border, and it's in neither's half-open part. The
-  allowance for the outer fence would give it to both, which rule 2 forbids. We keep rule 2: of the
-  parcels that share an edge at such a point, only the first in the list claims it. The alternatives
-  are to choose by where they lie, or to make an exception to rule 2 and bill the tree twice.
-- **Should other parcels that meet on the outer fence both claim a point there?** Rule 2 says nothing
-  of parcels that only touch at a corner or on a circle, or that overlap. So the allowance stands as
-  it's written, and each claims the point. The alternative is to give it to the first of them too.
+None.
 
 ## Rules that always hold
 1. A count is what I'd get by listing the points, or else I'm told of an overflow. It's never
@@ -27,6 +20,10 @@
 8. When points are sorted into parcels, one that's in any parcel's closed part is never left
    unclaimed.
 9. A parcel claims every given point of its half-open part, and none outside its closed part.
+10. A point that's on a parcel's border, and in no parcel's half-open part, is claimed by exactly one
+    parcel.
+11. If no two parcels overlap, the shares and the unclaimed points add up to just the points that I
+    gave.
 
 ## Other rules
 - The half-open rule keeps left and bottom edges, by the caller's x and y and not by the grid's rows.
@@ -50,6 +47,4 @@
   shape, the first one is named, whether or not a circle meets an outline too.
 - When what's left is cut again, a refusal's positions are in the combined list: after two cut-outs,
   the first of the next list is cut-out 2.
-- Two parcels share an edge if they lie on opposite sides of a straight stretch of both their
-  borders, however short. If they lie on the same side, they overlap.
 - If several parcels overflow, the overflow that's reported is that of the first in the list.

@@ -114,11 +114,10 @@ fn main() {
 ```
 
 - A parcel claims the points of its half-open part, even if another parcel overlaps it there.
-- It also claims its **outer fence,** the points of its border that are in no parcel's half-open part.
-- **Where a shared edge meets the outer fence,** as at (10, 10) above, only the first listed of the
-  parcels that share an edge there claims the point. So neighbors are never both billed for it.
-  Parcels that share no edge at a point of the outer fence each claim it, as when they only touch at
-  a corner, or one lies on top of the other.
+- A point of the **outer fence,** which is on a border but in no parcel's half-open part, goes to the
+  first listed parcel that has it on its border, and to no other. That's so whether the parcels share
+  an edge, only touch or overlap. Above, west would claim (10, 10), or east if it were listed first.
+- So if no two parcels overlap, the shares and the unclaimed points add up to just the points given.
 
 Each list keeps the order of the points, and a point that's given twice is listed twice. Either list
 may be empty. If any parcel's closed part overflows, the call fails with that, whatever the points.
@@ -243,12 +242,14 @@ exact polygon if none does. That it has the right points is only tested, but for
   disks to take out, and adding them to the set, are only tested.
 
 **For points sorted into parcels,** these are proved of the sets that `shape.points` gives. How far
-those have the right points is said above. That two neighbors never both claim a tree is only tested.
+those have the right points is said above.
 - A point is unclaimed just when it's in no parcel's closed set, and just when no parcel claims it.
 - A parcel claims no point outside its closed set.
 - A parcel claims every given point of its half-open set, and claims any other point only if it's in
-  no parcel's half-open set. Both assume that a closed set has all of the half-open one, which is only
-  tested.
+  no parcel's half-open set and no earlier parcel's closed set. Both assume that a closed set has all
+  of the half-open one, which is only tested.
+- Two parcels both claim a point only if it's in both their half-open sets. That those never share a
+  point unless the parcels overlap is only tested.
 - Each list has its points in the order that they were given, and as many times.
 - The call never succeeds if a parcel's closed set overflows.
 
@@ -279,9 +280,9 @@ Each of these would panic, as would any index or sum that's out of range.
   fields are compared with testing each point, and large ones with the sets of the shape and of each
   cut-out. That a cut is refused just when a circle meets an outline is compared with testing each
   pair.
-- Which parcels claim a point of the outer fence that several have, and so that neighbors never both
-  do. Random estates are compared with testing each point, and tiled ones have to claim each point
-  once. Which overflow `Shares.of` reports is tested by examples.
+- That the bills of parcels which don't overlap add up to the trees. Random estates are compared with
+  testing each point, and tiled ones, with or without gaps, have to list each point once. Which
+  overflow `Shares.of` reports is tested by examples.
 - All the work in floats, which most counts rest on. Its answers are compared with exact arithmetic,
   on shapes that have points on their outlines or a hair away. The errors of corners, crossings,
   ellipses and chords are also measured in exact fractions, and have to be within their bounds.

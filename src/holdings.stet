@@ -6,7 +6,7 @@ import ./grid { GridPoint }
 internal data Holding { closed: List<GridPoint>, half_open: Set<GridPoint> }
 
 // Returns the points that the half-open rule gives to some parcel.
-internal fn taken_points(holdings: [Holding]) -> Set<GridPoint> {
+fn taken_points(holdings: [Holding]) -> Set<GridPoint> {
   claim is_taken_by(result, holdings)
 
   var taken = Set<GridPoint>()
@@ -15,35 +15,13 @@ internal fn taken_points(holdings: [Holding]) -> Set<GridPoint> {
   taken
 }
 
-// Returns, for each parcel, its points of the outer fence that another parcel has too.
-internal fn contested(holdings: [Holding], taken: Set<GridPoint>) -> List<List<GridPoint>> {
-  claim result.size == holdings.size and every at, points in result {
-    every point in points { holdings[at].closed.has(point) }
-  }
-
-  fences = holdings.map(holding => Set.of(holding.closed.filter(point => not taken.has(point))))
-  var holders = Map<GridPoint, Int>()
-  for fence in fences {
-    for point in fence { holders.increment(point) }
-  }
-
-  fences.map(fence => fence.keys().filter(point => holders.get(point) != 1))
-}
-
-// Returns the points that each parcel claims. `shared` has each one's points of the outer fence
-// at which it shares an edge, and such a point goes to the first that has it.
-internal fn divide(
-  holdings: [Holding],
-  taken: Set<GridPoint>,
-  shared: [Set<GridPoint>],
-) -> List<List<GridPoint>> {
-  require shared.size == holdings.size
-  claim result.size == holdings.size
-    and every at, share in result { is_share(share, holdings[at], taken, shared, at) }
+// Returns the points that each parcel claims.
+internal fn divide(holdings: [Holding]) -> List<List<GridPoint>> {
+  claim result.size == holdings.size and every at, share in result { is_share(share, holdings, at) }
 
   // No point of a closed part is lost. If the condition were a `proved require`, each program that
   // imports the package would have to prove it again.
-  claim if is_taken_by(taken, holdings) and are_within_closed(holdings, shared) {
+  claim if are_within_closed(holdings) {
     every holding in holdings {
       every point in holding.closed {
         any share in result { share.has(point) }
@@ -51,27 +29,37 @@ internal fn divide(
     }
   }
 
-  var claimed = List<List<GridPoint>>(), settled = Set<GridPoint>()
+  taken = taken_points(holdings)
+  var claimed = List<List<GridPoint>>(), held_earlier = Set<GridPoint>()
   for at, holding in holdings {
     invariant claimed.size == at
-      and every done, share in claimed { is_share(share, holdings[done], taken, shared, done) }
+      and every done, share in claimed { is_share(share, holdings, done) }
 
     invariant every point: GridPoint {
-      settled.has(point) == any done in 0..at { shared[done].has(point) }
+      held_earlier.has(point) == any done in 0..at { holdings[done].closed.has(point) }
     }
 
     invariant every point: GridPoint {
-      if are_within_closed(holdings, shared) and settled.has(point) and not taken.has(point) {
+      if held_earlier.has(point) and not taken.has(point) {
         any share in claimed { share.has(point) }
       }
     }
 
-    claimed.push(holding.closed.filter(point => {
-      is_ceded = shared[at].has(point) and settled.has(point)
-      holding.half_open.has(point) or not (taken.has(point) or is_ceded)
-    }))
+    own = holding.closed.filter(point => {
+      holding.half_open.has(point) or not (taken.has(point) or held_earlier.has(point))
+    })
 
-    settled.add_all(shared[at])
+    prove is_picked_from(own, holding.closed) by {
+      filter_same(
+        holding.closed,
+        point => own.has(point),
+        point => holding.half_open.has(point) or not (taken.has(point) or held_earlier.has(point)),
+      )
+    }
+
+    prove is_share(own, holdings, at)
+    claimed.push(own)
+    held_earlier.extend(holding.closed)
   }
 
   claimed
@@ -98,28 +86,23 @@ spec fn is_taken_by(taken: Set<GridPoint>, holdings: [Holding]) -> Bool {
   }
 }
 
-internal spec fn are_within_closed(holdings: [Holding], shared: [Set<GridPoint>]) -> Bool {
-  shared.size == holdings.size and every at, holding in holdings {
+internal spec fn are_within_closed(holdings: [Holding]) -> Bool {
+  every holding in holdings {
     every point: GridPoint {
-      if holding.half_open.has(point) or shared[at].has(point) { holding.closed.has(point) }
+      if holding.half_open.has(point) { holding.closed.has(point) }
     }
   }
 }
 
-spec fn is_share(
-  share: [GridPoint],
-  holding: Holding,
-  taken: Set<GridPoint>,
-  shared: [Set<GridPoint>],
-  at: Int,
-) -> Bool {
-  require 0 <= at < shared.size
+spec fn is_share(share: [GridPoint], holdings: [Holding], at: Int) -> Bool {
+  require 0 <= at < holdings.size
 
-  is_picked_from(share, holding.closed) and every point: GridPoint {
-    is_ceded = shared[at].has(point) and any earlier in 0..at { shared[earlier].has(point) }
+  is_picked_from(share, holdings[at].closed) and every point: GridPoint {
+    is_taken = any holding in holdings { holding.half_open.has(point) }
+    is_held_earlier = any earlier in 0..at { holdings[earlier].closed.has(point) }
     share.has(point)
-      == (holding.closed.has(point)
-        and (holding.half_open.has(point) or not (taken.has(point) or is_ceded)))
+      == (holdings[at].closed.has(point)
+        and (holdings[at].half_open.has(point) or not (is_taken or is_held_earlier)))
   }
 }
 

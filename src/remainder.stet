@@ -50,7 +50,7 @@ BadCutOut is Shown {
 internal type Remainder {
   // The shape and then its cut-outs, which are kept in case it's cut again.
   internal readonly figures: List<Figure>,
-  internal readonly rings: List<Polygon>,
+  rings: List<Polygon>,
   pinches: List<Vertex>,
   island: Disk?,
   ponds: List<Disk>,

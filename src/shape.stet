@@ -108,15 +108,6 @@ pub fn Shape.points(self, grid: Grid, part: Part) -> PointSet fails Overflow {
   }
 }
 
-// Returns the outlines that aren't circles. Each has the ground on its left.
-internal fn Shape.rings(self) -> List<Polygon> {
-  match @kind {
-    :polygon(polygon) => [polygon]
-    :disk(_) => []
-    :remainder(remainder) => remainder.rings
-  }
-}
-
 // If the half-open sets of two polygons both have a point, then the point is in the interior of
 // one of them, or they overlap right beside it. So neighbors never both claim a point of an edge or
 // a corner that they share. This leaves out tables, whose runs come from floats.

@@ -2,11 +2,7 @@
 
 import parallel
 import ./grid { Grid, GridPoint }
-import ./holdings {
-  Holding, are_within_closed, contested, divide, is_picked_from, left_over, picking_twice,
-  taken_points,
-}
-import ./neighbors { on_shared_edges }
+import ./holdings { Holding, are_within_closed, divide, is_picked_from, left_over, picking_twice }
 import ./shape { Shape }
 import ./terms { Overflow, Part }
 
@@ -14,8 +10,8 @@ import ./terms { Overflow, Part }
 // keeps the order and the repeats that the points were given with.
 pub data Shares { claimed: List<List<GridPoint>>, unclaimed: List<GridPoint> }
 
-// A parcel claims the points of its half-open part, and those of its border that are in no parcel's
-// half-open part. But of the parcels that share an edge at such a point, only the first claims it.
+// A parcel claims the points of its half-open part. A point that's in no parcel's half-open part
+// goes to the first that has it on its border, and to no other.
 // Fails if any parcel's closed part overflows, whatever the points.
 pub fn Shares.of(grid: Grid, parcels: [Shape], points: [GridPoint]) -> Shares fails Overflow {
   claim if succeeds {
@@ -84,10 +80,8 @@ pub fn Shares.of(grid: Grid, parcels: [Shape], points: [GridPoint]) -> Shares fa
   }
 
   holdings = parallel.map(parcels, parcel => holding_of(parcel, grid, points))
-  taken = taken_points(holdings)
-  shared = on_shared_edges(grid, parcels, contested(holdings, taken))
-  prove are_within_closed(holdings, shared)
-  claimed = divide(holdings, taken, shared)
+  prove are_within_closed(holdings)
+  claimed = divide(holdings)
   prove every at, share in claimed { is_picked_from(share, points) } by {
     picking_twice(share, holdings[at].closed, points)
   }
