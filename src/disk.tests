@@ -84,3 +84,17 @@ test "floats give the hulls' answers at any distance, and at any width" {
     expect_same_as_hulls(edit rng, Disk { center: Point(0, 0), radius: Fraction(1) }, flat)
   }
 }
+
+// Exact arithmetic takes up to 1,000 times as long, so a disk mustn't need it just for where it is.
+test "a disk that suits floats does so wherever it and the grid's origin are" (seed: Int) {
+  var rng = random.new(seed)
+  (along, across) = (any_point(edit rng, 8.0), any_point(edit rng, 8.0))
+  home = Grid(Point(0, 0), along, across) catch _ { return }
+  radius = Fraction(1 + rng.below(1 << rng.below(24)), 1_000)
+  _ = Disk { center: Point(1, 2, 7), radius }.ellipse(home) else return
+
+  (origin, center) = (any_point(edit rng, F64(1 << 40)), any_point(edit rng, F64(1 << 40)))
+  grid = Grid(try rng.choice([Point(0, 0), origin, center]), along, across)
+  expect Disk { center, radius }.ellipse(grid) is not none
+  expect_same_as_hulls(edit rng, Disk { center, radius }, grid)
+}
