@@ -161,6 +161,14 @@ bench/parcels.stet sorts 10,000 trees into 1,000 parcels. Each parcel is asked a
 | Strips 10 km long, on a grid that's given to the millimetre | 0.3 s | 1 s |
 | The same on a grid from floats | 1.1 s | 4.6 s |
 
+bench/map.stet has grids of 1 and 2 mm. Its times are the same near (0, 0) and in map coordinates.
+
+| Job | Four cores |
+|-|-|
+| 1,000 disks of radius 150 m counted, or 10,000 trees sorted into them | 0.1 s |
+| A 10 km field with 1,000 ponds counted, or its set made | 0.1 s |
+| 1,000 positions in that set, there and back | 0.05 s |
+
 Most of the work is done in floats, each with a bound on its error. Whatever is too close to call is
 done again in exact arithmetic, so rounding can cost time but doesn't change an answer.
 
@@ -174,10 +182,11 @@ done again in exact arithmetic, so rounding can cost time but doesn't change an 
   and for `:border`, a question takes time for each edge that crosses the rows it looks at.
 - **Checking a polygon** of over 128 corners is about ten times quicker if they're decimals of up to
   nine places. If a great many edges are level with each other, it takes up to 5 µs for each corner.
-- **A disk's time** grows as the cube root of its count. It's counted wholly in exact arithmetic if
-  it's extremely thin or slanted in columns and rows, or more than about 10^9 steps from the origin.
-  That takes 100 to 1,000 times as long. So it is if its grid has over 45 digits, or its center or
-  radius over 90, and then more digits take longer still: with 50, a radius of 10^7 takes 2 s.
+- **A disk's time** grows as the cube root of its count, and hardly depends on where it is. It's
+  counted wholly in exact arithmetic if it's extremely thin or slanted in columns and rows, or more
+  than 2^62 steps from the origin. That takes 100 to 1,000 times as long. So it is if its grid has over
+  45 digits, or its radius over 90, and then more digits take longer still: with 50, a radius of 10^7
+  takes 2 s.
 - **Cutting** takes 1 to 4 µs for each corner and each crossing of two edges, and longer where many
   edges lie along each other. Each call starts again from the first shape, so give many cut-outs in
   one list. What's left is counted as polygons and disks are.
@@ -195,7 +204,7 @@ How far the proofs go depends on how a set was made:
 - A **table** is a polygon's set that keeps its runs. Most ordinary polygons have one.
 - An **exact polygon** is any other polygon's set, such as a huge one's, or a polygon's `:border`.
 - A **float disk** is counted in floats, as most disks are.
-- An **exact disk** is any other, such as one that's too thin or too far out for floats.
+- An **exact disk** is any other, such as one that's too thin for floats.
 
 | Rule | Table | Exact polygon | Float disk | Exact disk |
 |-|-|-|-|-|

@@ -66,7 +66,7 @@ internal fn Bands.columns(self, circle: Circle, row: Int) -> (Int, Int) {
 internal fn Bands.likely_row(self, position: Int) -> Int {
   after = @marks.partition_point(mark => mark.before <= position)
   (low, high) = (@marks[after - 1], @marks[after])
-  (start, rest) = (F64(low.row) - 0.5 - @ellipse.row, F64(position - low.before))
+  (start, rest) = (@ellipse.height_of(low.row) - 0.5, F64(position - low.before))
   var rows = rest * F64(high.row - low.row) / F64(high.before - low.before)
   for _ in 0..3 {
     rows = rest / (2.0 * @ellipse.reach_at(start + rows / 2.0, :estimate))

@@ -17,7 +17,12 @@ import ./whole { Whole, big_gcd_is_right }
 internal data Disk { center: Point, radius: Fraction }
 
 fn Disk.ellipse(self, grid: Grid) -> Ellipse? {
-  Ellipse.of(try grid.frame, try @center.rough(), try @radius.rough())
+  (frame, radius) = (try grid.frame, try @radius.rough())
+  if @center.rough() is some(center) and Ellipse.of(frame, center, radius) is some(near) {
+    return near
+  }
+
+  Ellipse.anchored(grid, @center, radius)
 }
 
 // The disk's numbers don't suit floats, so it's counted without them.

@@ -85,6 +85,15 @@ test "floats give the hulls' answers at any distance, and at any width" {
   }
 }
 
+test "floats give the hulls' answers on both sides of the furthest anchor" {
+  var rng = random.new(3)
+  far = each(1, -1) * each((1 << 62) - 1, 1 << 62, (1 << 62) + 1, Int.max_value() - 5_000)
+  for center in [Point(far, 0), Point(0, far), Point(far, far)] {
+    grid = Grid.square(Fraction(1), Point(rng.below(2), rng.below(2), 3))
+    expect_same_as_hulls(edit rng, Disk { center, radius: Fraction(3_125) }, grid)
+  }
+}
+
 // Exact arithmetic takes up to 1,000 times as long, so a disk mustn't need it just for where it is.
 test "a disk that suits floats does so wherever it and the grid's origin are" (seed: Int) {
   var rng = random.new(seed)

@@ -16,7 +16,12 @@ fn any_sample(edit rng: Rng) -> Sample? {
   }
 
   radius = Fraction(1 + rng.below(1 << rng.between(10, 40)), 1 + rng.below(2_000))
-  ellipse = try Ellipse.of(try grid.frame, try center.rough(), try radius.rough())
+  ellipse = if rng.chance(0.5) {
+    try Ellipse.of(try grid.frame, try center.rough(), try radius.rough())
+  } else {
+    try Ellipse.anchored(grid, center, try radius.rough())
+  }
+
   (first, end) = ellipse.rows()
   if first == end { return none }
   Sample { ellipse, steps, center: exact.of_point(center), radius: exact.of_fraction(radius) }
@@ -43,7 +48,8 @@ fn Ellipse.in_radii(self, step: Pair) -> Pair {
 }
 
 fn Ellipse.offset_of(self, coordinates: Pair) -> Pair {
-  @in_radii(coordinates.sub(Pair { x: exact.of_float(@column), y: exact.of_float(@row) }))
+  center = Pair { x: exact.of_float(@column), y: exact.of_float(@row) }
+  @in_radii(coordinates.sub(pair_of(@anchor)).sub(center))
 }
 
 fn Ellipse.any_row(self, edit rng: Rng) -> Int {
@@ -77,12 +83,13 @@ test "the ellipse is within its error bound of the disk, all the way around" (se
   ellipse = sample.ellipse
   for _ in 0..5 {
     row = ellipse.any_row(edit rng)
-    height = F64(row) - ellipse.row
+    height = ellipse.height_of(row)
     (middle, side) =
       (ellipse.column + ellipse.lean * height, if rng.chance(0.5) { 1.0 } else { -1.0 })
     [inside, near, outside] = Bound.all.map(bound => {
       Pair {
-        x: exact.of_float(middle + side * ellipse.reach_at(height, bound)),
+        x: exact.of_float(middle + side * ellipse.reach_at(height, bound))
+          .add(exact.of_int(ellipse.anchor.column)),
         y: exact.of_int(row),
       }
     }) else panic("there are three")

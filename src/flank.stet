@@ -11,15 +11,16 @@ import ./floor_sum { short_floor_sum }
 import ./frame { rounding }
 import ./grid { GridPoint }
 
-// `base` adds up each row's last column that's on or behind the base line, and `chords` has the
-// points beyond it. The base line is inside the disk, and well to one side of its middle.
+// `base` adds up each row's last column that's on or behind the base line, counting from the
+// ellipse's anchor, and `chords` has the points beyond it. The base line is inside the disk, and
+// well to one side of its middle.
 internal data Flank { base: Int, chords: Chords }
 
 // Returns the right side of the rows from `first` up to `end`, of which there are at least two.
 // Returns none if the disk is too narrow there.
 internal fn Flank.right(ellipse: Ellipse, first: Int, end: Int) -> Flank? {
   rows = end - first
-  (low, high) = (F64(first) - ellipse.row, F64(end - 1) - ellipse.row)
+  (low, high) = (ellipse.height_of(first), ellipse.height_of(end - 1))
   (low_reach, high_reach) = (ellipse.reach_at(low, :inside), ellipse.reach_at(high, :inside))
   if min(low_reach, high_reach) < 1.0 { return none }
 
@@ -56,7 +57,10 @@ internal fn Flank.right(ellipse: Ellipse, first: Int, end: Int) -> Flank? {
   sizes = low.abs() + climb.abs() + (tilt.abs() / norm + drift.abs()) * (line.abs() + F64(lines))
   chords = Chords {
     lines,
-    origin: GridPoint { column: Int(start), row: first }.plus(Int(line), across),
+    origin: GridPoint { column: ellipse.anchor.column + Int(start), row: first }.plus(
+      Int(line),
+      across,
+    ),
     across,
     along,
     radius,
@@ -74,7 +78,13 @@ internal fn Flank.right(ellipse: Ellipse, first: Int, end: Int) -> Flank? {
 
 // The same for the left side, whose `base` adds up negated columns.
 internal fn Flank.left(ellipse: Ellipse, first: Int, end: Int) -> Flank? {
-  mirrored = Ellipse { ..ellipse, column: -ellipse.column, lean: -ellipse.lean }
+  mirrored = Ellipse {
+    ..ellipse,
+    anchor: mirror(ellipse.anchor),
+    column: -ellipse.column,
+    lean: -ellipse.lean,
+  }
+
   Flank { base, chords } = try Flank.right(mirrored, first, end)
   (origin, across, along) = (mirror(chords.origin), mirror(chords.across), mirror(chords.along))
   Flank { base, chords: Chords { ..chords, origin, across, along } }

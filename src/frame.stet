@@ -10,7 +10,7 @@ import ./whole { Whole }
 // The most that one operation on floats is out by, as a share of its result.
 internal const rounding = F64.epsilon() / 2.0
 
-// Floats aren't used for a shape whose columns or rows go beyond this.
+// Floats aren't used for columns or rows beyond this. A disk's may be counted from beside it.
 internal const float_reach = F64(1 << 31)
 
 // A place in the caller's coordinates. Each is within three roundings of the true one.
