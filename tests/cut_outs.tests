@@ -144,6 +144,11 @@ test "a second cut is refused as one long list would be" {
   expect left.without([disk(5, 5, 5), left]) fails :has_cut_outs(3)
 }
 
+test "a cut-out that missed is still in a later refusal" {
+  left = field().without([box(3, 3, 6, 7), box(100, 100, 110, 110)])
+  expect left.without([disk(100, 105, 2)]) fails :circle_meets(:cut_out(1), :cut_out(2))
+}
+
 test "an empty list changes nothing, so the result can still be cut out" {
   expect counts(field().without([box(3, 3, 6, 7).without([])]).without([])) == (61, 54, 88)
 }
