@@ -190,6 +190,12 @@ done again in exact arithmetic, so rounding can cost time but doesn't change an 
 - **Cutting** takes 1 to 4 µs for each corner and each crossing of two edges, and longer where many
   edges lie along each other. Each call starts again from the first shape, so give many cut-outs in
   one list. What's left is counted as polygons and disks are.
+- **A cut-out that misses** takes 10 to 50 ns for each corner, so bench/misses.stet gives 1,000 parcels
+  their estate's 1,000 yards in 0.2 s. It may take the full time if it and the shape are both long and
+  pass close by each other. So may the whole list, if a circle all but touches an outline, or if
+  hundreds of circles nest or lie beside a polygon of thousands of corners.
+- **What's left keeps every cut-out,** for a later cut's refusals. A corner takes 16 bytes if it's in
+  decimals of up to nine places, and about 100 otherwise. That's 370 MB for those 1,000 parcels.
 - **What's left of a polygon keeps its runs** by the same rule as a polygon, for any part, with a
   pond's row counted as 130 crossings. Otherwise a position takes about 0.5 to 1.5 µs for each edge
   or pond in its row, so milliseconds if there are thousands.
@@ -274,6 +280,7 @@ Each of these would panic, as would any index or sum that's out of range.
 - A table's runs add up to the polygon's floor sums, and stay within its columns.
 - In any other set, a row has no point twice, each run has an end, and the row which `point_at` or a
   listing picks has the point that it needs.
+- No circle meets an outline of what's kept, once cut-outs that miss have been dropped.
 - The outlines of what's left close up, and an edge whose numbers are made smaller keeps the sum of
   its columns.
 - A count isn't negative, and a square root from `big` is right.
@@ -288,7 +295,7 @@ Each of these would panic, as would any index or sum that's out of range.
   lost, and that each half-open point goes to what's left or to a cut-out, never to both. Small random
   fields are compared with testing each point, and large ones with the sets of the shape and of each
   cut-out. That a cut is refused just when a circle meets an outline is compared with testing each
-  pair.
+  pair. Dropping the cut-outs that miss is compared with keeping them all.
 - That the bills of parcels which don't overlap add up to the trees. Random estates are compared with
   testing each point, and tiled ones, with or without gaps, have to list each point once. Which
   overflow `Shares.of` reports is tested by examples.

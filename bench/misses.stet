@@ -85,25 +85,28 @@ fn Estate.parcel_at(self, plot: Int) -> (Shape, List<Shape>) {
 }
 
 fn Estate.is_quick_enough(self) -> Bool {
-  parcels = List.filled_by(plots, plot => @parcel_at(plot))
   all = List.filled_by(plots, plot => @cut_outs_of(plot)).flat_map(own => own)
   start = Clock.monotonic()
   _ = @box(0, plots - 1).without(all)
-  hit = Clock.monotonic()
-  left = parcels.map(((parcel, _)) => parcel.without(all))
-  missed = Clock.monotonic()
-  Console.print("{self}: cut in {missed - hit}, where one parcel with them all takes {hit - start}")
+  hitting = Clock.monotonic() - start
 
   grid = Grid.square(@digits.length(1))
-  for at, (parcel, own) in parcels {
-    counts = left[at].count(grid)
+  var missing = 0s
+  for plot in 0..plots {
+    (parcel, own) = @parcel_at(plot)
+    begun = Clock.monotonic()
+    left = parcel.without(all)
+    missing += Clock.monotonic() - begun
+
+    counts = left.count(grid)
     if counts != parcel.without(own).count(grid) { panic("a parcel loses just its own cut-outs") }
     if self == plain_estate and counts != (Counts { interior: 6_972, border: 440 }) {
       panic("a box loses its yard's points")
     }
   }
 
-  (missed - hit) * least_speedup <= (hit - start) * plots
+  Console.print("{self}: cut in {missing}, where one parcel with them all takes {hitting}")
+  missing * least_speedup <= hitting * plots
 }
 
 const plain_estate = Estate { digits: :metres, parcel: :box, cut_outs: :yards }

@@ -16,6 +16,13 @@ internal const float_reach = F64(1 << 31)
 // A place in the caller's coordinates. Each is within three roundings of the true one.
 internal data Rough { x: F64, y: F64 }
 
+internal inline fn Rough.sub(self, other: Rough) -> Rough {
+  Rough { x: @x - other.x, y: @y - other.y }
+}
+
+internal inline fn Rough.dot(self, other: Rough) -> F64 { @x * other.x + @y * other.y }
+internal inline fn Rough.length(self) -> F64 { @dot(self).sqrt() }
+
 // Gives a place's column, or its row. Each number is within three roundings of the true one.
 internal data Axis { per_x: F64, per_y: F64, at_zero: F64 }
 

@@ -3,12 +3,10 @@ import ./plane { Point }
 import ./polygon { Polygon }
 
 fn box(left: Int, bottom: Int, right: Int, top: Int) -> Figure {
-  :polygon(Polygon([
-    Point(left, bottom),
-    Point(right, bottom),
-    Point(right, top),
-    Point(left, top),
-  ]))
+  :polygon(
+    Polygon([Point(left, bottom), Point(right, bottom), Point(right, top), Point(left, top)])
+      .corners()
+  )
 }
 
 fn round(x: Int, y: Int, radius: Int) -> Disk {
@@ -36,7 +34,7 @@ test "seams and covered stretches of the fence are in no ring" {
 }
 
 test "a ring has a corner wherever two outlines cross" {
-  wedge = Figure.polygon(Polygon([Point(-1, 0), Point(2, 1), Point(-1, 2)]))
+  wedge = Figure.polygon(Polygon([Point(-1, 0), Point(2, 1), Point(-1, 2)]).corners())
   expect rings_of([box(0, 0, 1, 2), wedge]) == ["0,0 1,0 1,2/3 0,1/3", "1,4/3 1,2 0,2 0,5/3"]
 }
 

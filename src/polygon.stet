@@ -1,6 +1,7 @@
 // Checks that a list of corners is a simple polygon, since only then do its edges enclose each
 // point once.
 
+import ./corners { Corners }
 import ./edge_pairs { direction_if_clear }
 import ./geometry { Place, following }
 import ./plane { Direction, Point, Vertex }
@@ -85,6 +86,11 @@ fn distinct_corners(points: [Point]) -> List<Int> fails BadPolygon {
 }
 
 internal fn Polygon.size(self) -> Int { @spots?.size else @vertices.size }
+
+internal fn Polygon.corners(self) -> Corners {
+  if @vertices.is_empty() and @spots is some(spots) { return :spots(spots.padded[..spots.size]) }
+  :vertices(@vertices)
+}
 
 // The position goes on around the polygon, in either direction.
 internal fn Polygon.vertex(self, position: Int) -> Vertex {

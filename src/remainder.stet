@@ -7,6 +7,7 @@ import ./cut { Cut, add_span }
 import ./cut_set { CutSet }
 import ./disk { ClosedDisk, Disk }
 import ./grid { Grid }
+import ./misses { without_misses }
 import ./overlay { Ground }
 import ./plane { Vertex }
 import ./point_set { PointSet }
@@ -59,8 +60,14 @@ internal type Remainder {
 internal fn Remainder.new(take figures: List<Figure>) -> Remainder fails BadCutOut {
   claim never fails :has_cut_outs(_)
 
-  Ground { rings, pinches, island, ponds } = Ground.of(figures) catch clash {
-    fail :circle_meets(outline_of(clash.first), outline_of(clash.second))
+  Ground { rings, pinches, island, ponds } = if without_misses(figures) is some(fewer) {
+    Ground.of(fewer) catch _ {
+      panic("cut-outs are only dropped if no circle meets an outline")
+    }
+  } else {
+    Ground.of(figures) catch clash {
+      fail :circle_meets(outline_of(clash.first), outline_of(clash.second))
+    }
   }
 
   Remainder { figures, rings: rings.map(ring => Polygon.of_ring(ring)), pinches, island, ponds }

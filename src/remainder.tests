@@ -7,7 +7,7 @@ import /tests/scenes { Scene }
 
 fn figure_of(scene: Scene, figure: model.Figure) -> Figure {
   match figure {
-    :polygon(corners) => :polygon(Polygon(corners.map(spot => scene.point(spot))))
+    :polygon(corners) => :polygon(Polygon(corners.map(spot => scene.point(spot))).corners())
     :disk(center, radius) =>
       :disk(Disk { center: scene.point(center), radius: Fraction(Int(radius), scene.denominator) })
   }
@@ -26,7 +26,7 @@ test "a set with no table has the model's points too" (seed: Int) {
 }
 
 fn square(side: Int) -> Figure {
-  :polygon(Polygon([Point(0, 0), Point(side, 0), Point(side, side), Point(0, side)]))
+  :polygon(Polygon([Point(0, 0), Point(side, 0), Point(side, side), Point(0, side)]).corners())
 }
 
 test "a table is made just when it's little work for each edge, ponds included" {

@@ -1,14 +1,14 @@
 // Outlines as strands, which a sweep from the bottom up can keep in order from left to right. A
 // strand is a polygon's edge or half of a circle.
 
+import ./corners { Corners }
 import ./disk { Disk }
 import ./plane { Line, Vector, Vertex }
-import ./polygon { Polygon }
 import ./ratio { over_one_denominator }
 import ./whole { Whole }
 
 // A shape that has one outline.
-internal type Figure = polygon(Polygon) | disk(Disk)
+internal type Figure = polygon(Corners) | disk(Disk)
 
 // A circle in whole numbers. Its radius has the same scale as its center.
 internal data Rim { center: Vertex, radius: Whole }
@@ -67,8 +67,8 @@ internal data Strand {
 // A circle's left half comes before its right one.
 internal fn Figure.strands(self, owner: Int) -> List<Strand> {
   match self {
-    :polygon(polygon) => List.filled_by(polygon.size(), at => {
-      (start, end) = (polygon.vertex(at), polygon.vertex(at + 1))
+    :polygon(corners) => List.filled_by(corners.size(), at => {
+      (start, end) = (corners.vertex(at), corners.vertex(at + 1))
       is_way_in = end.compare(start) < 0
       (bottom, top) = if is_way_in { (end, start) } else { (start, end) }
       Strand { course: :straight(Line.through(bottom, top)), bottom, top, owner, is_way_in }
