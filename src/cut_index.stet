@@ -121,7 +121,7 @@ internal fn CutIndex.steps(self, row: Int) -> List<Step> {
   steps
 }
 
-spec fn are_in_order(cuts: [Cut]) -> Bool {
+internal spec fn are_in_order(cuts: [Cut]) -> Bool {
   every later in 0..cuts.size {
     every earlier in 0..later { cuts[earlier].first_row <= cuts[later].first_row }
   }

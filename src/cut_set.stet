@@ -12,9 +12,9 @@ import ./whole { Whole }
 
 // Its methods are described at PointSet.
 internal type CutSet {
-  cuts: CutIndex,
-  disk: ClosedDisk?,
-  ponds: Ponds?,
+  internal readonly cuts: CutIndex,
+  internal readonly disk: ClosedDisk?,
+  internal readonly ponds: Ponds?,
   internal readonly count: Int,
 }
   claim if @ponds is none { @count == total_of(@cuts.cuts) + (@disk?.count else 0) }

@@ -8,6 +8,7 @@ import ./point_set {
 }
 import ./run { Run, as_count, points_in }
 import ./run_table { TableRuns }
+import ./scan { Scan }
 import ./search { gallop }
 
 // A narrow table is read directly, and any other set is asked for one row at a time.
@@ -71,6 +72,8 @@ spec fn is_next_run(set: PointSet, found: Run?, before: Int, after: Int) -> Bool
 
 type RowByRow {
   set: read PointSet,
+  // This is none for a table, which is quick to ask about any row.
+  scan: Scan?,
   // The rest of the current row, with the next run last.
   waiting: List<Run>,
   row: Int,
@@ -97,12 +100,19 @@ fn RowByRow.new(set: PointSet) -> RowByRow {
     counts_rise(set, Int.min_value(), Int.max_value())
   }
 
-  first = set.point_at(0) else return RowByRow { set, waiting: [], row: 0, position: 0 }
+  first = set.point_at(0) else return RowByRow { set, scan: none, waiting: [], row: 0, position: 0 }
   prove if set.adds_up() { set.count_before(first.row) == 0 } by {
     position_is_in_its_row(set, first, 0)
   }
 
-  RowByRow { set, waiting: set.runs_in_row(first.row).reversed(), row: first.row, position: 0 }
+  var scan: Scan? = if set.layout is :cuts(cuts) { Scan(cuts.value) } else { none }
+  waiting = go_to_row(set, edit scan, first.row).reversed()
+  RowByRow { set, scan, waiting, row: first.row, position: 0 }
+}
+
+// Returns the runs of a row that's no earlier than the scan's.
+fn go_to_row(set: PointSet, edit scan: Scan?, row: Int) -> List<Run> {
+  if edit scan is some(cuts) { cuts.runs_in_row(row) } else { set.runs_in_row(row) }
 }
 
 fn RowByRow.next(edit self) -> Run? {
@@ -121,7 +131,8 @@ fn RowByRow.next(edit self) -> Run? {
   run
 }
 
-// A thin shape may have billions of empty rows between two points, so those are searched past.
+// A thin shape may have billions of empty rows between two points. Any that a scan can't pass over
+// are searched past.
 fn RowByRow.go_to_next_row(edit self) {
   proved require @waiting.is_empty() and @position != @set.count
   claim identical(@set, old @set) and @position == old @position
@@ -131,8 +142,14 @@ fn RowByRow.go_to_next_row(edit self) {
     prove @set.row_adds_up(@row)
   }
 
-  @row += 1
-  @waiting = @set.runs_in_row(@row)
+  if edit @scan is some(scan) {
+    @waiting = scan.next_runs()
+    @row = scan.row()
+  } else {
+    @row += 1
+    @waiting = @set.runs_in_row(@row)
+  }
+
   if @waiting.is_empty() {
     spec empty = @row
     past = gallop(step => {
@@ -145,7 +162,7 @@ fn RowByRow.go_to_next_row(edit self) {
       counts_rise(@set, empty, @row)
     }
 
-    @waiting = @set.runs_in_row(@row)
+    @waiting = go_to_row(@set, edit @scan, @row)
   }
 
   @waiting.reverse()

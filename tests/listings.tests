@@ -1,6 +1,46 @@
 // Listings of sets that have few points for their rows and edges.
 
-import gridpoints { Grid, Part, Point, Run, Shape }
+import gridpoints { Grid, GridPoint, Part, Point, Run, Shape }
+import random { Rng }
+import ./fields
+import ./model { Field, Lattice, Site, Spot }
+import ./scenes { Scene }
+
+// Describes the same points by far longer steps, which leaves most rows empty.
+fn stagger(edit rng: Rng, edit lattice: Lattice, edit sites: List<Site>) {
+  for _ in 0..rng.below(24) {
+    times = rng.between(-3, 3)
+    (across, up) = (lattice.across, lattice.up)
+    lattice.across = Spot { x: up.x + times * across.x, y: up.y + times * across.y }
+    lattice.up = across
+    for edit site in sites {
+      (site.column, site.row) = (site.row, site.column - times * site.row)
+    }
+  }
+
+  sites.sort_by(site => (site.row, site.column))
+}
+
+test "a listing has the model's points, however many rows are empty" (seed: Int) {
+  var rng = random.new(seed)
+  var scene = scenes.random_scene(edit rng), sites = scene.lattice.sites(scenes.reach)
+  stagger(edit rng, edit scene.lattice, edit sites)
+  field = Field {
+    shape: fields.random_polygon(edit rng, 1),
+    cut_outs: List.filled_by(rng.below(3), _ => fields.random_polygon(edit rng, 1)),
+  }
+
+  part = try rng.choice(Part.all)
+  set = fields.what_is_left(scene, field).points(scene.grid(), part)
+  wanted = sites
+    .filter(site => scenes.is_in_part(part, field.place_of(site.spot), field.has_nudge(site.spot)))
+    .map(site => GridPoint { column: site.column, row: site.row })
+  expect set.iter().list() == wanted
+  expect set.runs().list() == wanted
+    .map(point => point.row)
+    .chunks_by(row => row)
+    .flat_map(rows => set.runs_in_row(rows[0]))
+}
 
 test "a listing gets past a trillion empty rows" {
   far = 10.pow(12)

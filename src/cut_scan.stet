@@ -1,0 +1,165 @@
+// Goes up through the rows of some cuts, and passes over those that add nothing.
+//
+// Two cuts of opposite weights cancel for as long as they have the same column. That's so of the
+// two sides of an edge between its points, and of any shape that's thinner than a column. So each
+// such pair is set aside until the row where it parts. If the wrong two are paired, they only come
+// back sooner, and are paired again.
+
+import ./cut { Cut, weight_of }
+import ./cut_index { CutIndex, are_in_order }
+import ./grid { GridPoint }
+import ./parting { parting_row }
+import ./run { Step, weight_at }
+
+// It's quicker to follow a pair than to set it aside for fewer rows than this. Its later gaps will
+// be much the same, so it isn't tried again for a while.
+const rows_worth_pairing = 12
+const rows_between_tries = 64
+
+// Finding where two cuts part takes about as long as finding this many columns.
+const work_to_pair = 8
+
+// A cut that's being followed, and its column in the last row that was visited.
+data Lead { cut: read Cut, column: i128 = 0, next_try: i128 = Int.min_value() }
+
+// Two cuts that cancel in the rows from `first_row` up to `end`.
+type Pair { left: read Cut, right: read Cut, first_row: Int, end: i128 }
+  claim @left.first_row <= @first_row and @right.first_row <= @first_row
+  claim every point: GridPoint {
+    if @first_row <= point.row < @end { @weight_at(point) == 0 }
+  }
+
+// Returns none unless the cuts cancel in this row, and are due to be tried.
+inline fn Pair.of(left: Lead, right: Lead, row: Int) -> Pair? {
+  claim if result is some(pair) {
+    identical(pair.left, left.cut) and identical(pair.right, right.cut) and pair.first_row == row
+  }
+
+  if left.column != right.column or i128(left.cut.weight) + right.cut.weight != 0 { return none }
+  if row < max(left.next_try, right.next_try) { return none }
+  last_row = min(left.cut.last_row, right.cut.last_row)
+  if not (max(left.cut.first_row, right.cut.first_row) <= row <= last_row) { return none }
+  end = parting_row(left.cut.path, right.cut.path, row, i128(last_row) + 1)
+  Pair { left: left.cut, right: right.cut, first_row: row, end }
+}
+
+fn parts_sooner(a: Pair, b: Pair) -> Bool { a.end < b.end }
+
+internal type CutScan {
+  internal readonly index: read CutIndex,
+  // The last row that was visited.
+  internal readonly row: Int,
+  // Each cut that hasn't ended is in one of these three.
+  waiting: [Cut],
+  leads: List<Lead>,
+  pairs: Heap<Pair>,
+  // How long the last row took, as a number of columns.
+  internal readonly work: Int = 0,
+}
+  claim are_in_order(@waiting) and is_heap(@pairs.items(), parts_sooner)
+  claim every lead in @leads { lead.cut.first_row <= @row }
+  claim every pair in @pairs.items() { pair.first_row <= @row }
+  claim every point: GridPoint {
+    if point.row >= @row {
+      weight_of(@index.cuts, point)
+        == weight_of(@waiting, point)
+          + weight_of_leads(@leads, point)
+          + weight_of_pairs(@pairs.items(), point)
+    }
+  }
+
+internal fn CutScan.new(index: CutIndex) -> CutScan {
+  claim identical(result.index, index) and result.row == Int.min_value()
+
+  CutScan { index, row: Int.min_value(), waiting: index.cuts, leads: [], pairs: Heap() }
+}
+
+// Goes on to a row, and adds steps that come to the same as those of all its cuts.
+internal fn CutScan.add_steps(edit self, edit steps: List<Step>, row: Int) {
+  require row >= @row
+  claim identical(@index, old @index) and @row == row
+  claim every column: Int {
+    weight_at(steps, column)
+      == weight_at(old steps, column) + weight_of(@index.cuts, GridPoint { column, row })
+  }
+
+  @row = row
+  @start_cuts()
+  @split_pairs()
+  @work = @leads.size
+  if @leads.is_empty() { return }
+  @leads.retain(lead => lead.cut.last_row >= row)
+  for edit lead in @leads { lead.column = lead.cut.path.column(row).expect_i128() }
+  @leads.sort_by(lead => lead.column)
+  @make_pairs()
+  for lead in @leads {
+    steps.push(Step { column: lead.column, weight: lead.cut.weight })
+  }
+}
+
+inline fn CutScan.start_cuts(edit self) {
+  while @waiting.first() is some(cut) and cut.first_row <= @row {
+    if cut.last_row >= @row { @leads.push(Lead { cut }) }
+    @waiting = @waiting[1..]
+  }
+}
+
+inline fn CutScan.split_pairs(edit self) {
+  while @pairs.peek() is some(next) and next.end <= @row {
+    pair = @pairs.pop(parts_sooner) else panic("there's a next pair")
+    @leads.push(Lead { cut: pair.left })
+    @leads.push(Lead { cut: pair.right })
+  }
+}
+
+// The leads are in order of their columns. As with brackets, each closes the last that's open.
+inline fn CutScan.make_pairs(edit self) {
+  var open = 0
+  for at in 0..@leads.size {
+    if open > 0 and Pair.of(@leads[open - 1], @leads[at], @row) is some(pair) {
+      @work += work_to_pair
+      if pair.end - @row >= rows_worth_pairing {
+        @pairs.push(pair, parts_sooner)
+        open -= 1
+        continue
+      }
+
+      @leads[open - 1].next_try = i128(@row) + rows_between_tries
+      @leads[at].next_try = i128(@row) + rows_between_tries
+    }
+
+    @leads[open] = @leads[at]
+    open += 1
+  }
+
+  @leads.truncate(open)
+}
+
+// Returns the first of the later rows to which the cuts may add anything.
+internal fn CutScan.next_row(self) -> i128 {
+  claim result > @row
+  claim every point: GridPoint {
+    if @row < point.row < result { weight_of(@index.cuts, point) == 0 }
+  }
+
+  var next: i128 = 1 << 63
+  if @leads.any(lead => lead.cut.last_row > @row) { return i128(@row) + 1 }
+  if @waiting.first() is some(cut) { next = min(next, cut.first_row) }
+  if @pairs.peek() is some(pair) { next = min(next, pair.end) }
+  max(next, i128(@row) + 1)
+}
+
+// Returns how many cuts went through the last row.
+internal fn CutScan.cuts_in_row(self) -> Int { @leads.size + 2 * @pairs.size }
+
+spec fn Pair.weight_at(self, point: GridPoint) -> Int {
+  @left.weight_at(point.column, point.row) + @right.weight_at(point.column, point.row)
+}
+
+spec fn weight_of_leads(leads: [Lead], point: GridPoint) -> Int {
+  leads.sum(lead => lead.cut.weight_at(point.column, point.row))
+}
+
+spec fn weight_of_pairs(pairs: [Pair], point: GridPoint) -> Int {
+  pairs.sum(pair => pair.weight_at(point))
+}
