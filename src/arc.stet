@@ -57,14 +57,41 @@ internal fn Arc.path_to(self, x: Whole) -> Path {
   Path { slope: @skew.neg(), offset: x.sub(@origin.x), divisor: @spacing }
 }
 
+// Returns two paths that have the whole circle's points between them, after the first and up to the
+// second. Returns none if they're a column or more apart, so that no row is ruled out.
+internal fn Arc.narrow_sides(self) -> (Path, Path)? {
+  claim if result is some((left, right)) { @is_between(left, right) }
+
+  reach = @radius_squared.isqrt()
+  if reach.add(reach).compare(@spacing) >= 0 { return none }
+  (@path_to(reach.neg().sub(Whole(1))), @path_to(reach))
+}
+
 // Returns the last column that isn't to the right of the arc, in a row that meets the circle.
 internal fn Arc.last_column(self, row: Int) -> i128 {
   claim @meets(row) and result == @edge(row)
 
+  @path_to(@reach_in(row)).column(row).expect_i128()
+}
+
+// Returns the x at which a row meets the arc, rounded down.
+internal fn Arc.reach_in(self, row: Int) -> Whole {
+  claim @meets(row) and result.value() == root_of(@room(row))
+
   y = @origin.y.add(@rise.mul(Whole(row)))
   reach = @radius_squared.sub(y.mul(y)).isqrt()
   proof root_is_unique(reach.value(), @room(row))
-  @path_to(reach).column(row).expect_i128()
+  reach
+}
+
+// Returns the first column of a row that's in the whole circle, and the column after its last.
+internal fn Arc.columns(self, row: Int) -> (i128, i128) {
+  reach = @reach_in(row)
+  middle = @skew.mul(Whole(row)).add(@origin.x)
+  (
+    -reach.add(middle).floor_div(@spacing).expect_i128(),
+    reach.sub(middle).floor_div(@spacing).expect_i128() + 1,
+  )
 }
 
 // Whether a place is in the disk, or directly to the left of it. That region is convex, and unlike
@@ -144,6 +171,14 @@ internal spec fn Arc.excess(self, cell: Cell) -> Int {
   opaque
 
   @x_of(cell) * @x_of(cell) + @y_of(cell) * @y_of(cell) - @radius_squared.value()
+}
+
+internal spec fn Arc.is_between(self, left: Path, right: Path) -> Bool {
+  every cell: Cell {
+    if @excess(cell) <= 0 {
+      left.exact_column(cell.row) < cell.column <= right.exact_column(cell.row)
+    }
+  }
 }
 
 internal spec fn Arc.touches(self, cell: Cell, has_ends: Bool) -> Bool {

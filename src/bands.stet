@@ -55,6 +55,12 @@ internal fn Bands.count_before(self, circle: Circle, row: Int) -> Int {
   }
 }
 
+// About how many rows could be listed in the time that `count_before` takes. A chord that's shorter
+// than a column is seldom clear, and then half a band is tested row by row.
+internal fn Bands.work_to_count(self) -> Int {
+  if @ellipse.half_width < 1.0 { 256 } else { 1 }
+}
+
 // Returns the first column of one of the ellipse's rows, and the column after its last.
 internal fn Bands.columns(self, circle: Circle, row: Int) -> (Int, Int) {
   chords = @ellipse.row_chords(row, row + 1)

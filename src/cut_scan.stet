@@ -29,7 +29,7 @@ type Pair { left: read Cut, right: read Cut, first_row: Int, end: i128 }
     if @first_row <= point.row < @end { @weight_at(point) == 0 }
   }
 
-// Returns none unless the cuts cancel in this row, and are due to be tried.
+// Takes two leads in this row. Returns none unless they cancel there, and are worth trying.
 inline fn Pair.of(left: Lead, right: Lead, row: Int) -> Pair? {
   claim if result is some(pair) {
     identical(pair.left, left.cut) and identical(pair.right, right.cut) and pair.first_row == row
@@ -38,7 +38,7 @@ inline fn Pair.of(left: Lead, right: Lead, row: Int) -> Pair? {
   if left.column != right.column or i128(left.cut.weight) + right.cut.weight != 0 { return none }
   if row < max(left.next_try, right.next_try) { return none }
   last_row = min(left.cut.last_row, right.cut.last_row)
-  if not (max(left.cut.first_row, right.cut.first_row) <= row <= last_row) { return none }
+  if i128(last_row) - row < rows_worth_pairing { return none }
   end = parting_row(left.cut.path, right.cut.path, row, i128(last_row) + 1)
   Pair { left: left.cut, right: right.cut, first_row: row, end }
 }
@@ -149,8 +149,8 @@ internal fn CutScan.next_row(self) -> i128 {
   max(next, i128(@row) + 1)
 }
 
-// Returns how many cuts went through the last row.
-internal fn CutScan.cuts_in_row(self) -> Int { @leads.size + 2 * @pairs.size }
+// About how long it takes to count the points before a row near here, as a number of columns.
+internal fn CutScan.work_to_count(self) -> Int { 1 + @leads.size + 2 * @pairs.size }
 
 spec fn Pair.weight_at(self, point: GridPoint) -> Int {
   @left.weight_at(point.column, point.row) + @right.weight_at(point.column, point.row)

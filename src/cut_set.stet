@@ -55,7 +55,7 @@ internal fn CutSet.runs_in_row(self, row: Int) -> List<Run> {
   if @disk is some(disk) { disk.add_steps(edit steps, row) }
   if @ponds is some(ponds) { ponds.add_steps(edit steps, row) }
   proof totals_add_up(@cuts.cuts, row)
-  runs_from_steps(row, steps)
+  runs_from_steps(row, edit steps)
 }
 
 internal fn CutSet.has(self, point: GridPoint) -> Bool {

@@ -109,13 +109,23 @@ internal fn ClosedDisk.likely_row(self, position: Int) -> Int? {
   if @outline is :bands(bands) { bands.likely_row(position) } else { none }
 }
 
-internal fn ClosedDisk.add_steps(self, edit steps: List<Step>, row: Int) {
-  claim if not @has_bands() {
+// Whether a disk is added to a set or taken out of it.
+internal table Role | weight: Int {
+  island            | 1
+  pond              | -1
+}
+
+internal fn ClosedDisk.add_steps(self, edit steps: List<Step>, row: Int, role: Role = :island) {
+  claim every column: Int {
+    weight_at(steps, column) == weight_at(old steps, column) + @weight_as(role, column, row)
+  }
+
+  claim if not @has_bands() and role is :island {
     moment_of(steps) == moment_of(old steps) + @points_before(row + 1) - @points_before(row)
   }
 
   claim every column: Int {
-    if not @has_bands() {
+    if not @has_bands() and role is :island {
       weight_at(steps, column) == weight_at(old steps, column) + @weight_at(column, row)
     }
   } by {
@@ -126,8 +136,28 @@ internal fn ClosedDisk.add_steps(self, edit steps: List<Step>, row: Int) {
 
   if not (@first_row <= row <= @last_row) { return }
   (first, end) = @columns(row)
-  steps.push(Step { column: first, weight: 1 })
-  steps.push(Step { column: end, weight: -1 })
+  steps.push(Step { column: first, weight: role.weight })
+  steps.push(Step { column: end, weight: -role.weight })
+}
+
+// Returns the first of the later rows that may have a point.
+internal fn ClosedDisk.next_row(self, row: Int) -> i128 {
+  claim result > row
+  claim every point: GridPoint {
+    if row < point.row < result { @steps_weight(point.column, point.row) == 0 }
+  }
+
+  if row < @first_row { return @first_row }
+  if row >= @last_row { return 1 << 63 }
+  if @outline is :hulls(hulls) { hulls.next_row(row) } else { i128(row) + 1 }
+}
+
+// About how many rows could be listed in the time that `count_before` takes.
+internal fn ClosedDisk.work_to_count(self) -> Int {
+  match @outline {
+    :bands(bands) => bands.work_to_count()
+    :hulls(_) => 16
+  }
 }
 
 // Returns the first column of one of the disk's rows, and the column after its last.
@@ -207,6 +237,17 @@ internal spec fn ClosedDisk.points_before(self, row: Int) -> Int {
 
 internal spec fn ClosedDisk.weight_at(self, column: Int, row: Int) -> Int {
   Int(@circle.side_of(Cell { column, row }) <= 0)
+}
+
+// What the disk's steps add to a point, even if they come from floats.
+internal spec fn ClosedDisk.steps_weight(self, column: Int, row: Int) -> Int {
+  if not (@first_row <= row <= @last_row) { return 0 }
+  (first, end) = @columns(row)
+  Int(first <= column) - Int(end <= column)
+}
+
+internal spec fn ClosedDisk.weight_as(self, role: Role, column: Int, row: Int) -> Int {
+  if role is :island { @steps_weight(column, row) } else { -@steps_weight(column, row) }
 }
 
 internal spec fn ClosedDisk.change_at(self, part: Part, point: GridPoint) -> Int {

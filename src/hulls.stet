@@ -3,8 +3,10 @@
 
 import ./arc { Arc, Cell, disk_is_between, disk_is_in_its_rows, one_arc_touches }
 import ./circle { Circle, cell_of, times_listed }
+import ./cut { Path }
 import ./grid { GridPoint }
 import ./hull { Hull, Touch, times_touched }
+import ./parting { parting_row }
 import ./terms { Overflow, check_reach, checked_count }
 import ./whole { Whole }
 
@@ -12,6 +14,8 @@ import ./whole { Whole }
 internal type Hulls {
   left: Hull,
   right: Hull,
+  // This is none unless the disk is narrower than a column.
+  sides: (Path, Path)?,
   internal readonly first_row: Int,
   internal readonly last_row: Int,
 }
@@ -20,6 +24,7 @@ internal type Hulls {
     @right.arc.meets(cell.row) == (@first_row <= cell.row <= @last_row)
   }
   claim @left.covers(@first_row, @last_row) and @right.covers(@first_row, @last_row)
+  claim if @sides is some((left, right)) { @right.arc.is_between(left, right) }
 
 // Also returns the points that are exactly on the circle. Returns none if the disk lies between two
 // rows.
@@ -55,7 +60,7 @@ internal fn Hulls.of(circle: Circle) -> (Hulls, List<GridPoint>)? fails Overflow
     one_arc_touches(left.arc, right.arc, cell_of(point))
   }
 
-  (Hulls { left, right, first_row, last_row }, border)
+  (Hulls { sides: right.arc.narrow_sides(), left, right, first_row, last_row }, border)
 }
 
 fn points_of(touches: [Touch], is_mirrored: Bool) -> List<GridPoint> {
@@ -104,7 +109,22 @@ internal fn Hulls.count_before(self, row: Int) -> Whole {
 internal fn Hulls.columns(self, row: Int) -> (i128, i128) {
   claim result.0 == @first_column(row) and result.1 == @end_column(row)
 
-  (-@left.arc.last_column(row), @right.arc.last_column(row) + 1)
+  @right.arc.columns(row)
+}
+
+// Returns the first of the later rows that may have a point. About three in four of those do, since
+// the disk fills that much of the square between its sides. The row has to meet the circle.
+internal fn Hulls.next_row(self, row: Int) -> i128 {
+  claim result > row
+  claim every cell: Cell {
+    if row < cell.row < result { @right.arc.excess(cell) > 0 }
+  }
+
+  if @sides is some((left, right)) and row < @last_row {
+    return parting_row(left, right, row + 1, i128(@last_row) + 1)
+  }
+
+  i128(row) + 1
 }
 
 internal spec fn Hulls.are_of(self, circle: Circle) -> Bool { circle.is_turned_to(@right.arc) }

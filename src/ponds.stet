@@ -5,7 +5,7 @@ import ./run { Step }
 
 // As in a CutIndex, the disks are in order of their first rows, and are read as a balanced tree.
 internal type Ponds {
-  disks: List<ClosedDisk>,
+  internal readonly disks: List<ClosedDisk>,
   // For each disk, the last row of any disk in the range that it stands for.
   reaches: List<Int>,
   // For each n, how many points the first n disks have.
@@ -56,7 +56,5 @@ internal fn Ponds.count_before(self, row: Int) -> i128 {
 
 // Adds the steps that take the ponds out of a row.
 internal fn Ponds.add_steps(self, edit steps: List<Step>, row: Int) {
-  first = steps.size
-  visit_row(@disks, @reaches, row, disk => disk.add_steps(edit steps, row))
-  for edit step in steps[first..] { step.weight = -step.weight }
+  visit_row(@disks, @reaches, row, disk => disk.add_steps(edit steps, row, :pond))
 }

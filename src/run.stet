@@ -27,7 +27,8 @@ internal type StepColumn = i128 where Int.min_value() <= it <= 1 << 63
 internal data Step { column: StepColumn, weight: Int }
 
 // Returns the runs in which the weights add up to 1, from left to right and as long as they can be.
-internal fn runs_from_steps(row: Int, take steps: List<Step>) -> List<Run> {
+// It sorts the steps.
+internal fn runs_from_steps(row: Int, edit steps: List<Step>) -> List<Run> {
   claim are_apart(result)
   claim every run in result { run.row == row }
   claim every column: Int {

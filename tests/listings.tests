@@ -1,9 +1,9 @@
 // Listings of sets that have few points for their rows and edges.
 
-import gridpoints { Grid, GridPoint, Part, Point, Run, Shape }
+import gridpoints { Fraction, Grid, GridPoint, Part, Point, Run, Shape }
 import random { Rng }
 import ./fields
-import ./model { Field, Lattice, Site, Spot }
+import ./model { Lattice, Site, Spot }
 import ./scenes { Scene }
 
 // Describes the same points by far longer steps, which leaves most rows empty.
@@ -25,11 +25,7 @@ test "a listing has the model's points, however many rows are empty" (seed: Int)
   var rng = random.new(seed)
   var scene = scenes.random_scene(edit rng), sites = scene.lattice.sites(scenes.reach)
   stagger(edit rng, edit scene.lattice, edit sites)
-  field = Field {
-    shape: fields.random_polygon(edit rng, 1),
-    cut_outs: List.filled_by(rng.below(3), _ => fields.random_polygon(edit rng, 1)),
-  }
-
+  field = fields.random_field(edit rng)
   part = try rng.choice(Part.all)
   set = fields.what_is_left(scene, field).points(scene.grid(), part)
   wanted = sites
@@ -57,4 +53,31 @@ test "a listing of a huge border starts at once" {
   for (row, first_column, last_column) in [(0, 0, side), (1, 0, 0), (1, side, side)] {
     expect runs.next() == Run { row, first_column, last_column }
   }
+}
+
+fn disk(y: Int, radius: Int) -> Shape { Shape.disk(Point(0, y), Fraction(radius)) }
+
+test "a listing gets past a trillion rows whose points are all in ponds" {
+  far = 10.pow(12)
+  one_column = Grid(Point(0, 0), Point(10 * far, 0), Point(0, 1))
+  reach = 2 * far + 1
+  box = Shape.polygon(
+    [(-1, -1), (1, -1), (1, 1), (-1, 1)].map(((x, y)) => Point(x * reach, y * reach))
+  )
+  left = each(disk(0, reach), box).without([disk(-far, far - 1), disk(far, far - 1)])
+  expect left.points(one_column, :interior).iter().map(point => point.row) == [-2 * far, 0, 2 * far]
+}
+
+// Only a few corners are whole, and few edges pass through a point.
+test "a listing gets past hundreds of corners between two points" (seed: Int) {
+  var rng = random.new(seed)
+  fence = Shape.polygon(List.filled_by(600, at => {
+    (row, side) = if at < 300 { (at, 1) } else { (599 - at, -1) }
+    hair = Int(not rng.chance(0.01))
+    Point(97 * side * rng.between(1, 1_000) + hair, 97 * 40 * row + hair, 97)
+  }))
+
+  border = fence.points(Grid.integers(), :border)
+  expect border.iter().list()
+    == List.filled_by(border.count, at => border.point_at(at)).filter_map(point => point)
 }
