@@ -63,8 +63,21 @@ internal fn Arc.narrow_sides(self) -> (Path, Path)? {
   claim if result is some((left, right)) { @is_between(left, right) }
 
   reach = @radius_squared.isqrt()
+  prove reach.value() >= 0 and @radius_squared.value() < (reach.value() + 1) * (reach.value() + 1)
   if reach.add(reach).compare(@spacing) >= 0 { return none }
-  (@path_to(reach.neg().sub(Whole(1))), @path_to(reach))
+  (left, right) = (@path_to(reach.neg().sub(Whole(1))), @path_to(reach))
+  prove every cell: Cell {
+    if @excess(cell) <= 0 {
+      left.exact_column(cell.row) < cell.column <= right.exact_column(cell.row)
+    }
+  } by {
+    disk_is_within_reach(self, reach.value(), cell)
+    start = @origin.x.value() + @skew.value() * cell.row
+    quotient_is_the_limit(reach.value() - start, @spacing.value(), cell.column)
+    quotient_is_the_limit(-reach.value() - 1 - start, @spacing.value(), cell.column)
+  }
+
+  (left, right)
 }
 
 // Returns the last column that isn't to the right of the arc, in a row that meets the circle.

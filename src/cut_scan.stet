@@ -31,6 +31,7 @@ type Pair { left: read Cut, right: read Cut, first_row: Int, end: i128 }
 
 // Takes two leads in this row. Returns none unless they cancel there, and are worth trying.
 inline fn Pair.of(left: Lead, right: Lead, row: Int) -> Pair? {
+  require left.cut.first_row <= row, right.cut.first_row <= row
   claim if result is some(pair) {
     identical(pair.left, left.cut) and identical(pair.right, right.cut) and pair.first_row == row
   }
@@ -57,8 +58,7 @@ internal type CutScan {
   internal readonly work: Int = 0,
 }
   claim are_in_order(@waiting) and is_heap(@pairs.items(), parts_sooner)
-  claim every lead in @leads { lead.cut.first_row <= @row }
-  claim every pair in @pairs.items() { pair.first_row <= @row }
+  claim have_started(@leads, @pairs.items(), @row)
   claim every point: GridPoint {
     if point.row >= @row {
       weight_of(@index.cuts, point)
@@ -87,52 +87,161 @@ internal fn CutScan.add_steps(edit self, edit steps: List<Step>, row: Int) {
   @start_cuts()
   @split_pairs()
   @work = @leads.size
-  if @leads.is_empty() { return }
-  @leads.retain(lead => lead.cut.last_row >= row)
-  for edit lead in @leads { lead.column = lead.cut.path.column(row).expect_i128() }
-  @leads.sort_by(lead => lead.column)
+  move_to(edit @leads, row)
   @make_pairs()
-  for lead in @leads {
-    steps.push(Step { column: lead.column, weight: lead.cut.weight })
+  prove every column: Int {
+    weight_of(@index.cuts, GridPoint { column, row })
+      == weight_of_leads(@leads, GridPoint { column, row })
+  } by {
+    only_leads_count(self, GridPoint { column, row })
   }
+
+  add_leads(@leads, edit steps, row)
 }
 
 inline fn CutScan.start_cuts(edit self) {
+  claim identical(@index, old @index) and @row == old @row
+  claim every cut in @waiting { cut.first_row > @row }
+
   while @waiting.first() is some(cut) and cut.first_row <= @row {
+    invariant are_in_order(@waiting) and every lead in @leads { lead.cut.first_row <= @row }
+    invariant every point: GridPoint {
+      if point.row >= @row {
+        weight_of(@waiting, point) + weight_of_leads(@leads, point)
+          == weight_of(old @waiting, point) + weight_of_leads(old @leads, point)
+      }
+    }
+
     if cut.last_row >= @row { @leads.push(Lead { cut }) }
     @waiting = @waiting[1..]
   }
 }
 
 inline fn CutScan.split_pairs(edit self) {
+  claim identical(@index, old @index) and @row == old @row and identical(@waiting, old @waiting)
+  claim every pair in @pairs.items() { pair.end > @row }
+
   while @pairs.peek() is some(next) and next.end <= @row {
+    invariant is_heap(@pairs.items(), parts_sooner) and have_started(@leads, @pairs.items(), @row)
+    invariant every point: GridPoint {
+      weight_of_leads(@leads, point) + weight_of_pairs(@pairs.items(), point)
+        == weight_of_leads(old @leads, point) + weight_of_pairs((old @pairs).items(), point)
+    }
+
     pair = @pairs.pop(parts_sooner) else panic("there's a next pair")
     @leads.push(Lead { cut: pair.left })
     @leads.push(Lead { cut: pair.right })
   }
+
+  proof first_parts_soonest(@pairs.items())
+}
+
+// Drops the leads that have ended, and puts the rest in order of their columns in this row.
+inline fn move_to(edit leads: List<Lead>, row: Int) {
+  claim if every lead in old leads { lead.cut.first_row <= row } { are_in_row(leads, row) }
+  claim every point: GridPoint {
+    if point.row >= row {
+      weight_of_leads(leads, point) == weight_of_leads(old leads, point)
+    }
+  }
+
+  if leads.is_empty() { return }
+  leads.retain(lead => lead.cut.last_row >= row)
+  spec kept = leads
+  prove every point: GridPoint {
+    if point.row >= row {
+      weight_of_leads(kept, point) == weight_of_leads(old leads, point)
+    }
+  }
+
+  for edit lead in leads { lead.column = lead.cut.path.column(row).expect_i128() }
+  spec moved = leads
+  prove every point: GridPoint {
+    weight_of_leads(moved, point) == weight_of_leads(kept, point)
+  }
+
+  leads.sort_by(lead => lead.column)
 }
 
 // The leads are in order of their columns. As with brackets, each closes the last that's open.
 inline fn CutScan.make_pairs(edit self) {
+  claim identical(@index, old @index) and @row == old @row and identical(@waiting, old @waiting)
+  claim if are_in_row(old @leads, @row) { are_in_row(@leads, @row) }
+  claim if every pair in (old @pairs).items() { pair.end > @row } {
+    every pair in @pairs.items() { pair.end > @row }
+  }
+
   var open = 0
   for at in 0..@leads.size {
-    if open > 0 and Pair.of(@leads[open - 1], @leads[at], @row) is some(pair) {
+    invariant 0 <= open <= at and @leads.size == (old @leads).size
+    invariant is_heap(@pairs.items(), parts_sooner) and have_started(@leads, @pairs.items(), @row)
+    invariant if are_in_row(old @leads, @row) { are_in_row(@leads, @row) }
+    invariant if every pair in (old @pairs).items() { pair.end > @row } {
+      every pair in @pairs.items() { pair.end > @row }
+    }
+
+    invariant identical(@leads[at..], (old @leads)[at..])
+    invariant every point: GridPoint {
+      weight_of_leads(@leads[..open], point) + weight_of_pairs(@pairs.items(), point)
+        == weight_of_leads((old @leads)[..at], point) + weight_of_pairs((old @pairs).items(), point)
+    }
+
+    spec (opened, paired) = (@leads[..open], @pairs.items())
+    var lead = @leads[at]
+    prove identical(lead, (old @leads)[at])
+    if open > 0 and Pair.of(@leads[open - 1], lead, @row) is some(pair) {
       @work += work_to_pair
       if pair.end - @row >= rows_worth_pairing {
         @pairs.push(pair, parts_sooner)
         open -= 1
+        prove every point: GridPoint {
+          weight_of_pairs(@pairs.items(), point)
+            == weight_of_pairs(paired, point) + pair.weight_at(point)
+        }
+
+        prove every point: GridPoint {
+          weight_of_leads(@leads[..open], point) + pair.left.weight_at(point.column, point.row)
+            == weight_of_leads(opened, point)
+        }
+
         continue
       }
 
-      @leads[open - 1].next_try = i128(@row) + rows_between_tries
-      @leads[at].next_try = i128(@row) + rows_between_tries
+      lead.next_try = i128(@row) + rows_between_tries
+      @leads[open - 1].next_try = lead.next_try
     }
 
-    @leads[open] = @leads[at]
+    prove every point: GridPoint {
+      weight_of_leads(@leads[..open], point) == weight_of_leads(opened, point)
+    }
+
+    spec kept = @leads[..open]
+    @leads[open] = lead
     open += 1
+    prove identical(@leads[..open], kept + [lead])
   }
 
   @leads.truncate(open)
+}
+
+inline fn add_leads(leads: [Lead], edit steps: List<Step>, row: Int) {
+  claim every column: Int {
+    if are_in_row(leads, row) {
+      weight_at(steps, column)
+        == weight_at(old steps, column) + weight_of_leads(leads, GridPoint { column, row })
+    }
+  }
+
+  for at, lead in leads {
+    invariant every column: Int {
+      if are_in_row(leads, row) {
+        weight_at(steps, column)
+          == weight_at(old steps, column) + weight_of_leads(leads[..at], GridPoint { column, row })
+      }
+    }
+
+    steps.push(Step { column: lead.column, weight: lead.cut.weight })
+  }
 }
 
 // Returns the first of the later rows to which the cuts may add anything.
@@ -142,10 +251,17 @@ internal fn CutScan.next_row(self) -> i128 {
     if @row < point.row < result { weight_of(@index.cuts, point) == 0 }
   }
 
-  var next: i128 = 1 << 63
   if @leads.any(lead => lead.cut.last_row > @row) { return i128(@row) + 1 }
+  proof first_parts_soonest(@pairs.items())
+  var next: i128 = 1 << 63
   if @waiting.first() is some(cut) { next = min(next, cut.first_row) }
   if @pairs.peek() is some(pair) { next = min(next, pair.end) }
+  prove every point: GridPoint {
+    if @row < point.row < next { weight_of(@index.cuts, point) == 0 }
+  } by {
+    only_leads_count(self, point)
+  }
+
   max(next, i128(@row) + 1)
 }
 
@@ -162,4 +278,31 @@ spec fn weight_of_leads(leads: [Lead], point: GridPoint) -> Int {
 
 spec fn weight_of_pairs(pairs: [Pair], point: GridPoint) -> Int {
   pairs.sum(pair => pair.weight_at(point))
+}
+
+spec fn have_started(leads: [Lead], pairs: [Pair], row: Int) -> Bool {
+  (every lead in leads { lead.cut.first_row <= row })
+    and every pair in pairs { pair.first_row <= row }
+}
+
+spec fn are_in_row(leads: [Lead], row: Int) -> Bool {
+  every lead in leads {
+    lead.cut.is_through(row) and lead.column == lead.cut.path.exact_column(row)
+  }
+}
+
+proof fn first_parts_soonest(pairs: [Pair]) {
+  require is_heap(pairs, parts_sooner)
+  claim every pair in pairs { pairs[0].end <= pair.end }
+}
+
+proof fn only_leads_count(scan: CutScan, point: GridPoint) {
+  require point.row >= scan.row
+  require every cut in scan.waiting { cut.first_row > point.row }
+  require every pair in scan.pairs.items() { pair.end > point.row }
+  claim weight_of(scan.index.cuts, point) == weight_of_leads(scan.leads, point)
+
+  prove weight_of(scan.waiting, point) == 0
+  prove every pair in scan.pairs.items() { pair.weight_at(point) == 0 }
+  prove weight_of_pairs(scan.pairs.items(), point) == 0
 }

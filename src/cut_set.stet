@@ -4,7 +4,7 @@ import ./cut { Cut, total_before, total_of, total_weight, totals_add_up, weight_
 import ./cut_index { CutIndex }
 import ./disk { ClosedDisk }
 import ./grid { GridPoint }
-import ./ponds { Ponds }
+import ./ponds { Ponds, weight_of_ponds }
 import ./run { Run, are_apart, column_at, has_column, is_at, offset_of, points_in, runs_from_steps }
 import ./search { Sample, interpolate }
 import ./terms { Overflow, checked_count }
@@ -46,6 +46,11 @@ internal fn CutSet.of(
 internal fn CutSet.runs_in_row(self, row: Int) -> List<Run> {
   claim are_apart(result)
   claim every run in result { run.row == row }
+  claim every column: Int {
+    Int(has_column(result, column))
+      == total_weight(@cuts.cuts, column, row) + @weight_of_disks(column, row)
+  }
+
   claim if not @has_unproved_rows() {
     points_in(result) == @points_before(row + 1) - @points_before(row)
       and every column: Int { Int(has_column(result, column)) == @weight_at(column, row) }
@@ -122,6 +127,12 @@ internal spec fn CutSet.points_before(self, row: Int) -> Int {
 
 internal spec fn CutSet.weight_at(self, column: Int, row: Int) -> Int {
   total_weight(@cuts.cuts, column, row) + disk_weight(@disk, column, row)
+}
+
+// What the steps of the disk and the ponds add to a point, even if they come from floats.
+internal spec fn CutSet.weight_of_disks(self, column: Int, row: Int) -> Int {
+  (if @disk is some(disk) { disk.weight_as(:island, column, row) } else { 0 })
+    + if @ponds is some(ponds) { weight_of_ponds(ponds.disks, column, row) } else { 0 }
 }
 
 spec fn disk_weight(disk: ClosedDisk?, column: Int, row: Int) -> Int {

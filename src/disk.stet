@@ -118,6 +118,10 @@ internal table Role | weight: Int {
 internal fn ClosedDisk.add_steps(self, edit steps: List<Step>, row: Int, role: Role = :island) {
   claim every column: Int {
     weight_at(steps, column) == weight_at(old steps, column) + @weight_as(role, column, row)
+  } by {
+    if @outline is :hulls(hulls) {
+      rows_have_the_disk(hulls.value, @circle, Cell { column, row })
+    }
   }
 
   claim if not @has_bands() and role is :island {
@@ -149,7 +153,15 @@ internal fn ClosedDisk.next_row(self, row: Int) -> i128 {
 
   if row < @first_row { return @first_row }
   if row >= @last_row { return 1 << 63 }
-  if @outline is :hulls(hulls) { hulls.next_row(row) } else { i128(row) + 1 }
+  :hulls(hulls) = @outline else return i128(row) + 1
+  next = hulls.next_row(row)
+  prove every point: GridPoint {
+    if row < point.row < next { @steps_weight(point.column, point.row) == 0 }
+  } by {
+    prove @circle.side_of(cell_of(point)) > 0
+  }
+
+  next
 }
 
 // About how many rows could be listed in the time that `count_before` takes.
@@ -242,6 +254,7 @@ internal spec fn ClosedDisk.weight_at(self, column: Int, row: Int) -> Int {
 // What the disk's steps add to a point, even if they come from floats.
 internal spec fn ClosedDisk.steps_weight(self, column: Int, row: Int) -> Int {
   if not (@first_row <= row <= @last_row) { return 0 }
+  if not @has_bands() { return @weight_at(column, row) }
   (first, end) = @columns(row)
   Int(first <= column) - Int(end <= column)
 }

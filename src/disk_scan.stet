@@ -4,16 +4,21 @@
 import ./cut_set { CutSet }
 import ./disk { ClosedDisk, Role }
 import ./grid { GridPoint }
+import ./ponds { are_in_order, weight_of_ponds }
 import ./run { Step, weight_at }
 
 // A disk that has no point between these two rows.
 type Watch { disk: read ClosedDisk, role: Role, row: Int, next_row: i128 }
+  claim every point: GridPoint {
+    if @row < point.row < @next_row { @disk.steps_weight(point.column, point.row) == 0 }
+  }
 
 fn Watch.new(disk: ClosedDisk, role: Role) -> Watch {
   Watch { disk, role, row: Int.min_value(), next_row: Int.min_value() }
 }
 
 internal type DiskScan {
+  internal readonly set: read CutSet,
   // The last row that was visited.
   internal readonly row: Int,
   // The ponds that haven't started, in order of their first rows.
@@ -22,9 +27,20 @@ internal type DiskScan {
   // How many disks were asked about the last row.
   internal readonly work: Int = 0,
 }
+  claim are_in_order(@waiting) and every watch in @watches { watch.row <= @row }
+  claim every point: GridPoint {
+    if point.row >= @row {
+      @set.weight_of_disks(point.column, point.row)
+        == weight_of_ponds(@waiting, point.column, point.row)
+          + weight_of_watches(@watches, point.column, point.row)
+    }
+  }
 
 internal fn DiskScan.new(set: CutSet) -> DiskScan {
+  claim identical(result.set, set) and result.row == Int.min_value()
+
   DiskScan {
+    set,
     row: Int.min_value(),
     waiting: if set.ponds is some(ponds) { ponds.disks } else { [] },
     watches: if set.disk is some(disk) { [Watch(disk, :island)] } else { [] },
@@ -34,34 +50,125 @@ internal fn DiskScan.new(set: CutSet) -> DiskScan {
 // Goes on to a row, and adds steps that come to the same as those of all its disks.
 internal fn DiskScan.add_steps(edit self, edit steps: List<Step>, row: Int) {
   require row >= @row
+  claim identical(@set, old @set) and @row == row
+  claim every column: Int {
+    weight_at(steps, column) == weight_at(old steps, column) + @set.weight_of_disks(column, row)
+  }
 
-  (@row, @work) = (row, 0)
-  while @waiting.first() is some(pond) and pond.first_row <= row {
+  @row = row
+  @start_ponds()
+  if @watches.any(watch => watch.disk.last_row < row) { @drop_ended() }
+  @work = ask_about(edit @watches, row, edit steps)
+}
+
+inline fn DiskScan.start_ponds(edit self) {
+  claim identical(@set, old @set) and @row == old @row
+  claim every pond in @waiting { pond.first_row > @row }
+
+  while @waiting.first() is some(pond) and pond.first_row <= @row {
+    invariant are_in_order(@waiting) and every watch in @watches { watch.row <= @row }
+    invariant every point: GridPoint {
+      weight_of_ponds(@waiting, point.column, point.row)
+          + weight_of_watches(@watches, point.column, point.row)
+        == weight_of_ponds(old @waiting, point.column, point.row)
+          + weight_of_watches(old @watches, point.column, point.row)
+    }
+
     @watches.push(Watch(pond, :pond))
     @waiting = @waiting[1..]
   }
+}
 
-  if @watches.any(watch => watch.disk.last_row < row) {
-    @watches.retain(watch => watch.disk.last_row >= row)
+fn DiskScan.drop_ended(edit self) {
+  claim identical(@set, old @set) and @row == old @row and identical(@waiting, old @waiting)
+
+  row = @row
+  @watches.retain(watch => watch.disk.last_row >= row)
+}
+
+// Adds the steps of the disks that may have a point in a row, and returns how many those are.
+inline fn ask_about(edit watches: [Watch], row: Int, edit steps: List<Step>) -> Int {
+  claim every at, watch in watches {
+    identical(watch.disk, (old watches)[at].disk)
+      and watch.role == (old watches)[at].role
+      and watch.row <= row
   }
 
-  for edit watch in @watches {
-    if watch.row < row < watch.next_row { continue }
+  claim every column: Int {
+    weight_at(steps, column)
+      == weight_at(old steps, column) + weight_of_watches(old watches, column, row)
+  }
+
+  var asked = 0
+  for at in 0..watches.size {
+    invariant every later in at..watches.size { identical(watches[later], (old watches)[later]) }
+    invariant every done in 0..at {
+      identical(watches[done].disk, (old watches)[done].disk)
+        and watches[done].role == (old watches)[done].role
+        and watches[done].row <= row
+    }
+
+    invariant every column: Int {
+      weight_at(steps, column)
+        == weight_at(old steps, column) + weight_of_watches((old watches)[..at], column, row)
+    }
+
+    prove every column: Int {
+      weight_of_watches((old watches)[..at + 1], column, row)
+        == weight_of_watches((old watches)[..at], column, row)
+          + watches[at].disk.weight_as(watches[at].role, column, row)
+    }
+
+    edit watch = watches[at]
+    if watch.row < row < watch.next_row {
+      prove every column: Int { watch.disk.steps_weight(column, row) == 0 } by {
+        point = GridPoint { column, row }
+        prove watch.disk.steps_weight(point.column, point.row) == 0
+      }
+
+      continue
+    }
+
     watch.disk.add_steps(edit steps, row, watch.role)
     watch = Watch { ..watch, row, next_row: watch.disk.next_row(row) }
-    @work += 1
+    asked += 1
   }
+
+  asked
 }
 
 // Returns the first of the later rows in which a disk may have a point.
 internal fn DiskScan.next_row(self) -> i128 {
+  claim result > @row
+  claim every point: GridPoint {
+    if @row < point.row < result { @set.weight_of_disks(point.column, point.row) == 0 }
+  }
+
   var next: i128 = 1 << 63
   if @waiting.first() is some(pond) { next = pond.first_row }
-  for watch in @watches { next = min(next, watch.next_row) }
+  for at, watch in @watches {
+    invariant (every pond in @waiting { next <= pond.first_row })
+      and every done in @watches[..at] { next <= done.next_row }
+
+    next = min(next, watch.next_row)
+  }
+
+  prove every point: GridPoint {
+    if @row < point.row < next { @set.weight_of_disks(point.column, point.row) == 0 }
+  } by {
+    prove weight_of_ponds(@waiting, point.column, point.row) == 0
+    prove every watch in @watches { watch.disk.steps_weight(point.column, point.row) == 0 }
+    prove weight_of_watches(@watches, point.column, point.row) == 0
+  }
+
   max(next, i128(@row) + 1)
 }
 
 // About how long it takes to count the points before a row near here, as a number of rows.
 internal fn DiskScan.work_to_count(self) -> Int {
   @watches.sum(watch => watch.disk.work_to_count())
+}
+
+spec fn weight_of_watches(watches: [Watch], column: Int, row: Int) -> Int {
+  watches.sum(watch => watch.disk.weight_as(watch.role, column, row))
 }

@@ -2,13 +2,14 @@
 
 must only panic explicitly
 
+import ./cut_set { CutSet }
 import ./grid { GridPoint }
 import ./point_set {
   PointSet, counts_rise, position_is_in_its_row, row_is_there, table_has_the_sets_runs,
 }
 import ./run { Run, as_count, points_in }
 import ./run_table { TableRuns }
-import ./scan { Scan }
+import ./scan { Scan, are_empty }
 import ./search { gallop }
 
 // A narrow table is read directly, and any other set is asked for one row at a time.
@@ -83,6 +84,11 @@ type RowByRow {
   claim if @set.adds_up() and @position != @set.count {
     is_rest_of_row(@set, @row, @waiting, @position)
   }
+  claim if @scan is some(scan) { is_scan_of(scan, @set) and scan.row() == @row }
+
+spec fn is_scan_of(scan: Scan, set: PointSet) -> Bool {
+  set.layout is :cuts(cuts) and identical(scan.set, cuts.value)
+}
 
 spec fn is_rest_of_row(set: PointSet, row: Int, waiting: [Run], position: Int) -> Bool {
   require Int.min_value() <= row <= Int.max_value()
@@ -112,6 +118,11 @@ fn RowByRow.new(set: PointSet) -> RowByRow {
 
 // Returns the runs of a row that's no earlier than the scan's.
 fn go_to_row(set: PointSet, edit scan: Scan?, row: Int) -> List<Run> {
+  claim if (if old scan is some(before) { is_scan_of(before, set) }) {
+    (if scan is some(after) { is_scan_of(after, set) and after.row() == row })
+      and if set.runs_in_row(row) returns runs { result == runs }
+  }
+
   if edit scan is some(cuts) { cuts.runs_in_row(row) } else { set.runs_in_row(row) }
 }
 
@@ -143,8 +154,12 @@ fn RowByRow.go_to_next_row(edit self) {
   }
 
   if edit @scan is some(scan) {
+    spec first = @row + 1
     @waiting = scan.next_runs()
     @row = scan.row()
+    prove if @set.adds_up() { @set.count_before(@row) == @position } by {
+      empty_rows_add_nothing(@set, scan.set, first, @row)
+    }
   } else {
     @row += 1
     @waiting = @set.runs_in_row(@row)
@@ -211,5 +226,18 @@ internal spec fn Points.position(self) -> Int {
 spec fn are_at_positions(set: PointSet, run: Run, position: Int) -> Bool {
   every column in run.first_column..=run.last_column {
     set.is_at_position(GridPoint { column, row: run.row }, position + column - run.first_column)
+  }
+}
+
+proof fn empty_rows_add_nothing(set: PointSet, cuts: CutSet, first: Int, end: Int) {
+  require set.adds_up(), Int.min_value() <= first <= end <= Int.max_value()
+  require set.layout is :cuts(own) and identical(own.value, cuts), are_empty(cuts, first, end)
+  decreases end - first
+  claim set.count_before(end) == set.count_before(first)
+
+  if first < end {
+    empty_rows_add_nothing(set, cuts, first, end - 1)
+    row_is_there(set, end - 1)
+    prove set.row_adds_up(end - 1)
   }
 }

@@ -165,3 +165,29 @@ internal proof fn offset_is_in_range(runs: [Run], offset: Int, column: Int) {
 internal proof fn offset_has_one_column(runs: [Run], offset: Int, a: Int, b: Int) {
   claim if is_at(runs, a, offset) and is_at(runs, b, offset) { a == b }
 }
+
+internal proof fn columns_fix_the_runs(a: [Run], b: [Run], row: Int) {
+  require are_apart(a),
+    are_apart(b),
+    every run in a { run.row == row },
+    every run in b { run.row == row }
+  require every column: Int { has_column(a, column) == has_column(b, column) }
+  decreases a.size
+  claim a == b
+
+  if a.last() is some(mine) { prove has_column(a, mine.last_column) }
+  if b.last() is some(yours) { prove has_column(b, yours.last_column) }
+  if a.last() is some(mine) and b.last() is some(yours) {
+    prove mine.last_column == yours.last_column
+    prove not has_column(a, mine.first_column - 1) and not has_column(b, yours.first_column - 1)
+    prove mine == yours
+    (mine_before, yours_before) = (a[..a.size - 1], b[..b.size - 1])
+    prove every column: Int {
+      has_column(mine_before, column) == (has_column(a, column) and column < mine.first_column)
+        and has_column(yours_before, column)
+          == (has_column(b, column) and column < mine.first_column)
+    }
+
+    columns_fix_the_runs(mine_before, yours_before, row)
+  }
+}

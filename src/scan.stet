@@ -1,10 +1,12 @@
 // Goes up through the rows of a CutSet, for a listing. It gives the same runs as asking the set for
 // each row would, but passes over the cuts, the disks and the rows that have no points.
 
+import ./cut { weight_of }
 import ./cut_scan { CutScan }
 import ./cut_set { CutSet }
 import ./disk_scan { DiskScan }
-import ./run { Run, Step, runs_from_steps }
+import ./grid { GridPoint }
+import ./run { Run, Step, columns_fix_the_runs, has_column, runs_from_steps }
 
 // A search for the next point counts the rows before about this many others.
 const counts_per_search = 32
@@ -16,32 +18,83 @@ internal type Scan {
   // This is only kept to reuse its memory.
   steps: List<Step> = [],
 }
+  claim identical(@cuts.index, @set.cuts)
+    and identical(@disks.set, @set)
+    and @cuts.row == @disks.row
 
 internal fn Scan.new(set: CutSet) -> Scan {
+  claim identical(result.set, set) and result.row() == Int.min_value()
+
   Scan { set, cuts: CutScan(set.cuts), disks: DiskScan(set) }
 }
 
 // The last row that was visited.
 internal fn Scan.row(self) -> Int { @cuts.row }
 
-// Goes on to a row, and returns its runs.
+// Goes on to a row that's no earlier than the last, and returns its runs.
 internal fn Scan.runs_in_row(edit self, row: Int) -> List<Run> {
+  claim identical(@set, old @set) and @row() == row
+  claim if @set.runs_in_row(row) returns runs { result == runs }
+
   @steps.clear()
   @cuts.add_steps(edit @steps, row)
   @disks.add_steps(edit @steps, row)
-  runs_from_steps(row, edit @steps)
+  found = runs_from_steps(row, edit @steps)
+  prove if @set.runs_in_row(row) returns runs { found == runs } by {
+    if @set.runs_in_row(row) returns runs { columns_fix_the_runs(found, runs, row) }
+  }
+
+  found
 }
 
 // Goes on to the next row that has points, and returns its runs. There has to be such a row. If
 // searching for it by counts would have been quicker, this stops at an empty row before it. That
 // happens where a pond covers many rows' points, or where many corners come between two points.
 internal fn Scan.next_runs(edit self) -> List<Run> {
+  claim identical(@set, old @set) and @row() > (old self).row()
+  claim if @set.runs_in_row(@row()) returns runs { result == runs }
+  claim are_empty(@set, (old self).row() + 1, @row())
+
   var wasted = 0
   loop {
-    next = min(@cuts.next_row(), @disks.next_row())
+    invariant identical(@set, old @set) and @row() >= (old self).row()
+    invariant are_empty(@set, (old self).row() + 1, @row() + 1)
+
+    next = @next_row()
     runs = @runs_in_row(Int.of(next) else panic("a set's rows have all the points of its count"))
     if not runs.is_empty() { return runs }
     wasted += 1 + @cuts.work + @disks.work
     if wasted > counts_per_search * (@cuts.work_to_count() + @disks.work_to_count()) { return runs }
+  }
+}
+
+// Returns the first of the later rows that may have a point.
+fn Scan.next_row(self) -> i128 {
+  claim result > @row() and are_empty(@set, @row() + 1, result)
+
+  next = min(@cuts.next_row(), @disks.next_row())
+  prove every row: Int {
+    if @row() < row < next {
+      if @set.runs_in_row(row) returns runs { runs.is_empty() }
+    }
+  } by {
+    if @set.runs_in_row(row) returns runs and runs.first() is some(run) {
+      point = GridPoint { column: run.first_column, row }
+      prove has_column(runs, point.column)
+      prove if @row() < row < next {
+        weight_of(@set.cuts.cuts, point) == 0 and @set.weight_of_disks(point.column, point.row) == 0
+      }
+    }
+  }
+
+  next
+}
+
+// The set has no runs in the rows from `first` up to `end`.
+internal spec fn are_empty(set: CutSet, first: Int, end: Int) -> Bool {
+  every row: Int {
+    if first <= row < end {
+      if set.runs_in_row(row) returns runs { runs.is_empty() }
+    }
   }
 }

@@ -151,3 +151,19 @@ internal proof fn one_arc_touches(left: Arc, right: Arc, cell: Cell) {
 
   prove left.x_of(flipped) == -right.x_of(cell) and left.y_of(flipped) == right.y_of(cell)
 }
+
+proof fn disk_is_within_reach(arc: Arc, reach: Int, cell: Cell) {
+  require reach >= 0, arc.radius_squared.value() < (reach + 1) * (reach + 1)
+
+  spec x = arc.origin.x.value() + arc.skew.value() * cell.row + arc.spacing.value() * cell.column
+  claim if arc.excess(cell) <= 0 { -reach <= x <= reach }
+
+  prove arc.x_of(cell) == x
+  prove arc.y_of(cell) * arc.y_of(cell) >= 0
+  smaller_square_is_within(arc.x_of(cell), reach)
+}
+
+proof fn smaller_square_is_within(x: Int, reach: Int) {
+  require reach >= 0
+  claim if x * x < (reach + 1) * (reach + 1) { -reach <= x <= reach }
+}
