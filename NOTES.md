@@ -24,6 +24,8 @@ None.
     parcel.
 11. If no two parcels overlap, the shares and the unclaimed points add up to just the points that I
     gave.
+12. A listing starts at once on a set that's far larger than memory, and gets past billions of empty
+    rows at once.
 
 ## Other rules
 - The half-open rule keeps left and bottom edges, by the caller's x and y and not by the grid's rows.
@@ -32,7 +34,7 @@ None.
 - An overflow is an answer that doesn't fit an Int: a count, a row or a column. The working in
   between has no limit. A disk overflows by its interior and border together, whichever part is
   asked for.
-- A disk with very many digits stays exact and slow, and isn't refused.
+- A disk whose radius or grid has very many digits stays exact and slow, and isn't refused.
 - A large set may take the memory that the README states.
 - Rows and columns are the grid's own, so row order goes down the page if `row_step` does.
 - A corner may repeat the one before it, the first may be repeated at the end, and a corner may lie
@@ -43,6 +45,7 @@ None.
   limit.
 - A circle may not meet another outline even where that's outside the shape or under a cut-out. Two
   circles that are the same meet, and the circle of a disk of radius 0 is its center.
+- A cut-out that missed is still kept, so a later cut is refused if its circle meets that outline.
 - A shape has cut-outs once it's been given any, even if they all missed it. If a list has such a
   shape, the first one is named, whether or not a circle meets an outline too.
 - When what's left is cut again, a refusal's positions are in the combined list: after two cut-outs,

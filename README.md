@@ -169,6 +169,15 @@ bench/map.stet has grids of 1 and 2 mm. Its times are the same near (0, 0) and i
 | A 10 km field with 1,000 ponds counted, or its set made | 0.1 s |
 | 1,000 positions in that set, there and back | 0.05 s |
 
+bench/listings.stet goes through sets that have few points for their rows and edges, on one core.
+
+| Set | Points | Listing it |
+|-|-|-|
+| A disk on the golden-ratio lattice, whose rows are a millionth of a column apart | 196,327 | 0.6 s |
+| A box on that lattice | 250,000 | 0.2 s |
+| A disk on the integers, described by the steps (987, 610) and (610, 377) | 31,417 | 0.01 s |
+| The border of a ragged fence of 50,000 corners, with or without cut-outs | 336,575 | 0.2 s |
+
 Most of the work is done in floats, each with a bound on its error. Whatever is too close to call is
 done again in exact arithmetic, so rounding can cost time but doesn't change an answer.
 
@@ -180,6 +189,10 @@ done again in exact arithmetic, so rounding can cost time but doesn't change an 
   for each run, or eight if it's over 65,000 columns wide, which can come to 2.5 GB. A question then
   takes under a microsecond. So use `shape.count` if you only want a count. For any other polygon,
   and for `:border`, a question takes time for each edge that crosses the rows it looks at.
+- **A listing** starts at once, however large the set. Without a table, it takes up to about 1 µs for
+  each corner, and from 0.04 to 10 µs for each run, however many rows are empty and however many edges
+  cross them. It does visit the rows whose points are all in a pond, or in a cut-out of a disk. After
+  a few hundred of those at most, it searches past the rest, which can take a millisecond or more.
 - **Checking a polygon** of over 128 corners is about ten times quicker if they're decimals of up to
   nine places. If a great many edges are level with each other, it takes up to 5 µs for each corner.
 - **A disk's time** grows as the cube root of its count, and hardly depends on where it is. It's
@@ -227,8 +240,8 @@ How far the proofs go depends on how a set was made:
 \* Given that asking for a row of the set never panics, which is only tested.
 
 "Checked" means that `point_at` searches for the position's row, and checks it on every call. A wrong
-row would panic, and that this never happens is only tested. `runs()` and `iter()` check the rows
-that they find in the same way.
+row would panic, and that this never happens is only tested. `runs()` and `iter()` are proved to pass
+over only empty rows, unless they search for the next row, which they then check in the same way.
 
 - **An exact polygon has a point** just if the edges that cross the point's row on its left add up to
   inside, with a rule for a point that's on an edge or a corner. That this sum is the usual meaning of
@@ -310,5 +323,6 @@ Each of these would panic, as would any index or sum that's out of range.
   compared with testing each pair of edges, and so are random near misses.
 - Reading and printing fractions, converting floats, and where overflow begins. Disks of any width
   and slant are tried, to see that one which fits gets its answer.
-- That counting a huge polygon doesn't visit its rows, with or without cut-outs, and that checking one
-  doesn't take the square of its corners. These are shown only by how soon they end.
+- That counting a huge polygon doesn't visit its rows, with or without cut-outs, that checking one
+  doesn't take the square of its corners, and that a listing doesn't visit its empty rows. These are
+  shown only by how soon they end.
