@@ -63,7 +63,6 @@ internal fn Arc.narrow_sides(self) -> (Path, Path)? {
   claim if result is some((left, right)) { @is_between(left, right) }
 
   reach = @radius_squared.isqrt()
-  prove reach.value() >= 0 and @radius_squared.value() < (reach.value() + 1) * (reach.value() + 1)
   if reach.add(reach).compare(@spacing) >= 0 { return none }
   (left, right) = (@path_to(reach.neg().sub(Whole(1))), @path_to(reach))
   prove every cell: Cell {
@@ -74,7 +73,6 @@ internal fn Arc.narrow_sides(self) -> (Path, Path)? {
     disk_is_within_reach(self, reach.value(), cell)
     start = @origin.x.value() + @skew.value() * cell.row
     quotient_is_the_limit(reach.value() - start, @spacing.value(), cell.column)
-    quotient_is_the_limit(-reach.value() - 1 - start, @spacing.value(), cell.column)
   }
 
   (left, right)
@@ -92,9 +90,7 @@ internal fn Arc.reach_in(self, row: Int) -> Whole {
   claim @meets(row) and result.value() == root_of(@room(row))
 
   y = @origin.y.add(@rise.mul(Whole(row)))
-  reach = @radius_squared.sub(y.mul(y)).isqrt()
-  proof root_is_unique(reach.value(), @room(row))
-  reach
+  @radius_squared.sub(y.mul(y)).isqrt()
 }
 
 // Returns the first column of a row that's in the whole circle, and the column after its last.

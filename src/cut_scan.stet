@@ -105,12 +105,6 @@ inline fn CutScan.start_cuts(edit self) {
 
   while @waiting.first() is some(cut) and cut.first_row <= @row {
     invariant are_in_order(@waiting) and every lead in @leads { lead.cut.first_row <= @row }
-    invariant every point: GridPoint {
-      if point.row >= @row {
-        weight_of(@waiting, point) + weight_of_leads(@leads, point)
-          == weight_of(old @waiting, point) + weight_of_leads(old @leads, point)
-      }
-    }
 
     if cut.last_row >= @row { @leads.push(Lead { cut }) }
     @waiting = @waiting[1..]
@@ -147,19 +141,7 @@ inline fn move_to(edit leads: List<Lead>, row: Int) {
 
   if leads.is_empty() { return }
   leads.retain(lead => lead.cut.last_row >= row)
-  spec kept = leads
-  prove every point: GridPoint {
-    if point.row >= row {
-      weight_of_leads(kept, point) == weight_of_leads(old leads, point)
-    }
-  }
-
   for edit lead in leads { lead.column = lead.cut.path.column(row).expect_i128() }
-  spec moved = leads
-  prove every point: GridPoint {
-    weight_of_leads(moved, point) == weight_of_leads(kept, point)
-  }
-
   leads.sort_by(lead => lead.column)
 }
 
@@ -173,7 +155,6 @@ inline fn CutScan.make_pairs(edit self) {
 
   var open = 0
   for at in 0..@leads.size {
-    invariant 0 <= open <= at and @leads.size == (old @leads).size
     invariant is_heap(@pairs.items(), parts_sooner) and have_started(@leads, @pairs.items(), @row)
     invariant if are_in_row(old @leads, @row) { are_in_row(@leads, @row) }
     invariant if every pair in (old @pairs).items() { pair.end > @row } {
@@ -252,7 +233,6 @@ internal fn CutScan.next_row(self) -> i128 {
   }
 
   if @leads.any(lead => lead.cut.last_row > @row) { return i128(@row) + 1 }
-  proof first_parts_soonest(@pairs.items())
   var next: i128 = 1 << 63
   if @waiting.first() is some(cut) { next = min(next, cut.first_row) }
   if @pairs.peek() is some(pair) { next = min(next, pair.end) }
@@ -301,8 +281,4 @@ proof fn only_leads_count(scan: CutScan, point: GridPoint) {
   require every cut in scan.waiting { cut.first_row > point.row }
   require every pair in scan.pairs.items() { pair.end > point.row }
   claim weight_of(scan.index.cuts, point) == weight_of_leads(scan.leads, point)
-
-  prove weight_of(scan.waiting, point) == 0
-  prove every pair in scan.pairs.items() { pair.weight_at(point) == 0 }
-  prove weight_of_pairs(scan.pairs.items(), point) == 0
 }

@@ -132,10 +132,6 @@ internal fn ClosedDisk.add_steps(self, edit steps: List<Step>, row: Int, role: R
     if not @has_bands() and role is :island {
       weight_at(steps, column) == weight_at(old steps, column) + @weight_at(column, row)
     }
-  } by {
-    if @outline is :hulls(hulls) {
-      rows_have_the_disk(hulls.value, @circle, Cell { column, row })
-    }
   }
 
   if not (@first_row <= row <= @last_row) { return }
@@ -153,15 +149,7 @@ internal fn ClosedDisk.next_row(self, row: Int) -> i128 {
 
   if row < @first_row { return @first_row }
   if row >= @last_row { return 1 << 63 }
-  :hulls(hulls) = @outline else return i128(row) + 1
-  next = hulls.next_row(row)
-  prove every point: GridPoint {
-    if row < point.row < next { @steps_weight(point.column, point.row) == 0 }
-  } by {
-    prove @circle.side_of(cell_of(point)) > 0
-  }
-
-  next
+  if @outline is :hulls(hulls) { hulls.next_row(row) } else { i128(row) + 1 }
 }
 
 // About how many rows could be listed in the time that `count_before` takes.

@@ -66,14 +66,6 @@ inline fn DiskScan.start_ponds(edit self) {
   claim every pond in @waiting { pond.first_row > @row }
 
   while @waiting.first() is some(pond) and pond.first_row <= @row {
-    invariant are_in_order(@waiting) and every watch in @watches { watch.row <= @row }
-    invariant every point: GridPoint {
-      weight_of_ponds(@waiting, point.column, point.row)
-          + weight_of_watches(@watches, point.column, point.row)
-        == weight_of_ponds(old @waiting, point.column, point.row)
-          + weight_of_watches(old @watches, point.column, point.row)
-    }
-
     @watches.push(Watch(pond, :pond))
     @waiting = @waiting[1..]
   }
@@ -101,18 +93,6 @@ inline fn ask_about(edit watches: [Watch], row: Int, edit steps: List<Step>) -> 
 
   var asked = 0
   for at in 0..watches.size {
-    invariant every later in at..watches.size { identical(watches[later], (old watches)[later]) }
-    invariant every done in 0..at {
-      identical(watches[done].disk, (old watches)[done].disk)
-        and watches[done].role == (old watches)[done].role
-        and watches[done].row <= row
-    }
-
-    invariant every column: Int {
-      weight_at(steps, column)
-        == weight_at(old steps, column) + weight_of_watches((old watches)[..at], column, row)
-    }
-
     prove every column: Int {
       weight_of_watches((old watches)[..at + 1], column, row)
         == weight_of_watches((old watches)[..at], column, row)
@@ -120,15 +100,7 @@ inline fn ask_about(edit watches: [Watch], row: Int, edit steps: List<Step>) -> 
     }
 
     edit watch = watches[at]
-    if watch.row < row < watch.next_row {
-      prove every column: Int { watch.disk.steps_weight(column, row) == 0 } by {
-        point = GridPoint { column, row }
-        prove watch.disk.steps_weight(point.column, point.row) == 0
-      }
-
-      continue
-    }
-
+    if watch.row < row < watch.next_row { continue }
     watch.disk.add_steps(edit steps, row, watch.role)
     watch = Watch { ..watch, row, next_row: watch.disk.next_row(row) }
     asked += 1
@@ -157,7 +129,6 @@ internal fn DiskScan.next_row(self) -> i128 {
     if @row < point.row < next { @set.weight_of_disks(point.column, point.row) == 0 }
   } by {
     prove weight_of_ponds(@waiting, point.column, point.row) == 0
-    prove every watch in @watches { watch.disk.steps_weight(point.column, point.row) == 0 }
     prove weight_of_watches(@watches, point.column, point.row) == 0
   }
 

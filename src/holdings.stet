@@ -57,7 +57,6 @@ internal fn divide(holdings: [Holding]) -> List<List<GridPoint>> {
       )
     }
 
-    prove is_share(own, holdings, at)
     claimed.push(own)
     held_earlier.extend(holding.closed)
   }

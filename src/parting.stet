@@ -42,13 +42,7 @@ fn rows_together(a: Path, b: Path, rows: Whole) -> Whole {
 
   // Unless both go to the right, they part as soon as either leaves column 0.
   if mine.slope.sign() <= 0 or yours.slope.sign() <= 0 {
-    level = lesser(rows_in_column_zero(mine, rows), rows_in_column_zero(yours, rows))
-    prove every row in 0..level.value() { a.exact_column(row) == b.exact_column(row) } by {
-      levelling_shifts(a, mine, rise.value(), base.value(), row)
-      levelling_shifts(b, yours, rise.value(), base.value(), row)
-    }
-
-    return level
+    return lesser(rows_in_column_zero(mine, rows), rows_in_column_zero(yours, rows))
   }
 
   last = rows.sub(Whole(1))
@@ -73,6 +67,8 @@ fn rows_together(a: Path, b: Path, rows: Whole) -> Whole {
     levelling_shifts(b, yours, rise.value(), base.value(), row)
     columns_rise(mine, row, last.value())
     columns_rise(yours, row, last.value())
+
+    // If either path were ahead in this row, they'd have left the other's column in different rows.
     column = min(mine.exact_column(row), yours.exact_column(row))
     exit_is_the_limit(mine, my_exits, together.value(), row)
     exit_is_the_limit(yours, your_exits, together.value(), row)

@@ -178,15 +178,8 @@ internal proof fn columns_fix_the_runs(a: [Run], b: [Run], row: Int) {
   if a.last() is some(mine) { prove has_column(a, mine.last_column) }
   if b.last() is some(yours) { prove has_column(b, yours.last_column) }
   if a.last() is some(mine) and b.last() is some(yours) {
-    prove mine.last_column == yours.last_column
     prove not has_column(a, mine.first_column - 1) and not has_column(b, yours.first_column - 1)
-    prove mine == yours
     (mine_before, yours_before) = (a[..a.size - 1], b[..b.size - 1])
-    prove every column: Int {
-      has_column(mine_before, column) == (has_column(a, column) and column < mine.first_column)
-        and has_column(yours_before, column)
-          == (has_column(b, column) and column < mine.first_column)
-    }
 
     columns_fix_the_runs(mine_before, yours_before, row)
   }

@@ -80,7 +80,6 @@ fn Scan.next_row(self) -> i128 {
   } by {
     if @set.runs_in_row(row) returns runs and runs.first() is some(run) {
       point = GridPoint { column: run.first_column, row }
-      prove has_column(runs, point.column)
       prove if @row() < row < next {
         weight_of(@set.cuts.cuts, point) == 0 and @set.weight_of_disks(point.column, point.row) == 0
       }

@@ -7,11 +7,6 @@ proof fn root_is_the_limit(root: Int, n: Int, other: Int) {
   claim (other * other <= n) == (other <= root)
 }
 
-proof fn root_is_unique(root: Int, n: Int) {
-  require is_root(root, n)
-  claim root == root_of(n)
-}
-
 internal proof fn quotient_is_the_limit(n: Int, divisor: Int, times: Int) {
   require divisor > 0
   claim (times * divisor <= n) == (times <= n.floor_div(divisor))
@@ -158,8 +153,6 @@ proof fn disk_is_within_reach(arc: Arc, reach: Int, cell: Cell) {
   spec x = arc.origin.x.value() + arc.skew.value() * cell.row + arc.spacing.value() * cell.column
   claim if arc.excess(cell) <= 0 { -reach <= x <= reach }
 
-  prove arc.x_of(cell) == x
-  prove arc.y_of(cell) * arc.y_of(cell) >= 0
   smaller_square_is_within(arc.x_of(cell), reach)
 }
 
