@@ -191,8 +191,9 @@ done again in exact arithmetic, so rounding can cost time but doesn't change an 
   and for `:border`, a question takes time for each edge that crosses the rows it looks at.
 - **A listing** starts at once, however large the set. Without a table, it takes up to about 1 µs for
   each corner, and from 0.04 to 10 µs for each run, however many rows are empty and however many edges
-  cross them. It does visit the rows whose points are all in a pond, or in a cut-out of a disk. After
-  a few hundred of those at most, it searches past the rest, which can take a millisecond or more.
+  cross them. It does visit the rows whose points are all in a pond, or in a cut-out of a disk. Once
+  a stretch of those has taken about as long as a search would, it searches past the rest, which can
+  take a millisecond or more.
 - **Checking a polygon** of over 128 corners is about ten times quicker if they're decimals of up to
   nine places. If a great many edges are level with each other, it takes up to 5 µs for each corner.
 - **A disk's time** grows as the cube root of its count, and hardly depends on where it is. It's
