@@ -47,11 +47,13 @@ demo/main.stet is a longer example, which `stet run demo/main.stet` builds and r
 
 **The half-open rule** keeps a border point if a tiny step to the right, and a far tinier one up,
 leads inside. So a box keeps its left and bottom edges, and polygons that tile an area claim each of
-its points once. A disk keeps the left half of its circle and its lowest point.
+its points once. A disk keeps the left half of its circle and its lowest point. A disk of radius 0 is
+one point of border, which the rule leaves out.
 
 **Overflow.** `count` and `points` fail with `Overflow` if a count doesn't fit an Int, or if the shape
 reaches a row or a column that doesn't. For a disk, that count is of the interior and border
-together, whichever part you ask for. Once you have a set, nothing that you ask of it can fail.
+together, whichever part you ask for. The working in between has no limit, and once you have a set,
+nothing that you ask of it can fail.
 
 ## Cut-outs
 What's left of a shape is a shape like any other, with one row order across all its pieces.
