@@ -1,6 +1,7 @@
 import ./fraction { Fraction }
 import ./plane { Point }
-import ./polygon { Polygon }
+import ./shape { figure_of }
+import /tests/shapes { box }
 
 fn place(x: Int, y: Int, denominator: Int = 1) -> Vertex { Point(x, y, denominator).vertex() }
 
@@ -13,8 +14,7 @@ fn halves(center: Point, radius: Fraction, owner: Int = 1) -> List<Strand> {
 }
 
 test "a polygon's left and top edges are the ways in" {
-  square = Polygon([Point(0, 0), Point(1, 0), Point(1, 1), Point(0, 1)])
-  expect Figure.polygon(square.corners()).strands(0).map(strand => strand.is_way_in)
+  expect figure_of(box(0, 0, 1, 1)).strands(0).map(strand => strand.is_way_in)
     == [false, false, true, true]
 }
 

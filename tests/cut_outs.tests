@@ -1,16 +1,12 @@
 // Worked examples of cut-outs, and where what's left overflows.
 
 import gridpoints { BadCutOut, Counts, Fraction, Grid, GridPoint, Part, Point, Shape }
-
-fn box(left: Int, bottom: Int, right: Int, top: Int) -> Shape {
-  Shape.polygon([Point(left, bottom), Point(right, bottom), Point(right, top), Point(left, top)])
-}
+import ./shapes { box, disk }
 
 fn field() -> Shape { box(0, 0, 10, 10) }
-fn disk(x: Int, y: Int, radius: Int) -> Shape { Shape.disk(Point(x, y), Fraction(radius)) }
 
 // The text has the corners, as in "0,0 2.5,0 0,1/3".
-fn polygon(corners: Str) -> Shape {
+fn parsed_polygon(corners: Str) -> Shape {
   Shape.polygon(corners.words().map(corner => {
     (x, y) = corner.cut(',')
     Point { x: number(x), y: number(y else panic("a corner has a comma")) }
@@ -60,7 +56,7 @@ test "two yards that adjoin, on the fence" {
 
 test "crossing roads" {
   far = "1" + "0".repeat(30)
-  (up, across) = (polygon("4,-{far} 6,-{far} 6,{far} 4,{far}"), box(-5, 4, 15, 6))
+  (up, across) = (parsed_polygon("4,-{far} 6,-{far} 6,{far} 4,{far}"), box(-5, 4, 15, 6))
   left = each(
     field().without([up, across]),
     field().without([across, up]),
@@ -85,16 +81,16 @@ test "ponds" {
 
 test "the README's field, with a pond and a road" {
   grid = Grid(origin: Point(0, 0), column_step: Point(3, 0), row_step: Point(15, 26, 10))
-  whole = polygon("0,0 600,0 500,400 50,350")
-  left = whole.without([disk(400, 300, 45), polygon("-50,100 700,250 700,258 -50,108")])
+  whole = parsed_polygon("0,0 600,0 500,400 50,350")
+  left = whole.without([disk(400, 300, 45), parsed_polygon("-50,100 700,250 700,258 -50,108")])
   expect left.count(grid).interior == 23_858 and whole.count(grid).interior == 25_220
 }
 
 test "a skewed grid" {
   grid = Grid(Point(5, 0, 10), Point(3, 0), Point(15, 26, 10))
-  left = polygon("0,0 60.5,0 50,40 5,35").without([
-    polygon("-5,10 70,25 70,28.5 -5,13.5"),
-    polygon("20,0 32,0 32,15.6 20,15.6"),
+  left = parsed_polygon("0,0 60.5,0 50,40 5,35").without([
+    parsed_polygon("-5,10 70,25 70,28.5 -5,13.5"),
+    parsed_polygon("20,0 32,0 32,15.6 20,15.6"),
     Shape.disk(Point(40, 30), Fraction(9, 2)),
   ])
 
@@ -167,8 +163,8 @@ test "a disk of radius 0 is a point of border, whether it's cut out or cut from"
 
 test "a shape may reach beyond the last row, if what's left doesn't" {
   far = "1" + "0".repeat(30)
-  strip = polygon("0,0 10,0 10,{far} 0,{far}")
-  expect counts(strip.without([polygon("0,10 10,10 10,{far} 0,{far}")])) == (81, 40, 100)
+  strip = parsed_polygon("0,0 10,0 10,{far} 0,{far}")
+  expect counts(strip.without([parsed_polygon("0,10 10,10 10,{far} 0,{far}")])) == (81, 40, 100)
   expect strip.without([field()]).count(Grid.integers()) fails :too_far
   expect strip.without([field()]).points(Grid.integers(), each(Part.all)) fails :too_far
 }

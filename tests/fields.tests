@@ -53,7 +53,7 @@ pub fn random_field(edit rng: Rng, clashing: F64 = 0.0) -> Field {
   Field { shape, cut_outs }
 }
 
-fn shape_of(scene: Scene, figure: Figure) -> Shape {
+pub fn shape_of(scene: Scene, figure: Figure) -> Shape {
   match figure {
     :polygon(corners) => scene.polygon(corners)
     :disk(center, radius) =>

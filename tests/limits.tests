@@ -6,17 +6,12 @@ import gridpoints { Counts, Fraction, Grid, GridPoint, Point, PointSet, Run, Sha
 import random
 import ./model { Spot }
 import ./scenes
+import ./shapes { box }
 
 // On the integer grid, its points are in these columns and rows, and none is on its border.
 fn loose_box(first: GridPoint, columns: Int, rows: Int) -> Shape {
   (left, bottom) = (2 * first.column - 1, 2 * first.row - 1)
-  (right, top) = (left + 2 * columns, bottom + 2 * rows)
-  Shape.polygon([
-    Point(left, bottom, 2),
-    Point(right, bottom, 2),
-    Point(right, top, 2),
-    Point(left, top, 2),
-  ])
+  box(left, bottom, left + 2 * columns, bottom + 2 * rows, denominator: 2)
 }
 
 fn expect_box(set: PointSet, first: GridPoint, columns: Int, rows: Int) {
@@ -30,8 +25,8 @@ fn expect_box(set: PointSet, first: GridPoint, columns: Int, rows: Int) {
 }
 
 test "a box that's just too wide for 16 bits has all its columns" {
-  box = loose_box(GridPoint { column: 1, row: 1 }, 65_600, 2)
-  expect box.points(Grid.integers(), :closed).runs().list()
+  wide = loose_box(GridPoint { column: 1, row: 1 }, 65_600, 2)
+  expect wide.points(Grid.integers(), :closed).runs().list()
     == [1, 2].map(row => Run { row, first_column: 1, last_column: 65_600 })
 }
 
@@ -61,12 +56,8 @@ test "a tall box is counted exactly, however far out it is" {
       fine = 1 << max(far - 31, 0)
       grid = Grid(Point(-1, 0, 2 * fine), Point(1, 0, fine), Point(0, 1))
       (right, top) = ((1 << min(far, 31)) - 2, (1 << (tall + 1)) - 1)
-      box = Shape.polygon(
-        [(right - 3, 1), (right, 1), (right, top), (right - 3, top)].map(
-          ((x, y)) => Point(2 * x, y, 2)
-        )
-      )
-      expect box.count(grid) == Counts { interior: 3 * fine * ((1 << tall) - 1), border: 0 }
+      shape = box(2 * (right - 3), 1, 2 * right, top, denominator: 2)
+      expect shape.count(grid) == Counts { interior: 3 * fine * ((1 << tall) - 1), border: 0 }
     }
   }
 }

@@ -5,6 +5,7 @@ import random { Rng }
 import ./fields
 import ./model { Lattice, Site, Spot }
 import ./scenes { Scene }
+import ./shapes { box, disk }
 
 // Describes the same points by far longer steps, which leaves most rows empty.
 fn stagger(edit rng: Rng, edit lattice: Lattice, edit sites: List<Site>) {
@@ -47,24 +48,19 @@ test "a listing gets past a trillion empty rows" {
 
 test "a listing of a huge border starts at once" {
   side = 10.pow(9)
-  box = Shape.polygon([Point(0, 0), Point(side, 0), Point(side, side), Point(0, side)])
-  border = box.points(Grid.integers(), :border)
+  border = box(0, 0, side, side).points(Grid.integers(), :border)
   var runs = border.runs()
   for (row, first_column, last_column) in [(0, 0, side), (1, 0, 0), (1, side, side)] {
     expect runs.next() == Run { row, first_column, last_column }
   }
 }
 
-fn disk(y: Int, radius: Int) -> Shape { Shape.disk(Point(0, y), Fraction(radius)) }
-
 test "a listing gets past a trillion rows whose points are all in ponds" {
   far = 10.pow(12)
   one_column = Grid(Point(0, 0), Point(10 * far, 0), Point(0, 1))
   reach = 2 * far + 1
-  box = Shape.polygon(
-    [(-1, -1), (1, -1), (1, 1), (-1, 1)].map(((x, y)) => Point(x * reach, y * reach))
-  )
-  left = each(disk(0, reach), box).without([disk(-far, far - 1), disk(far, far - 1)])
+  left = each(disk(0, 0, reach), box(-reach, -reach, reach, reach))
+    .without([disk(0, -far, far - 1), disk(0, far, far - 1)])
   expect left.points(one_column, :interior).iter().map(point => point.row) == [-2 * far, 0, 2 * far]
 }
 

@@ -1,13 +1,8 @@
 // Worked examples of sorting points into parcels.
 
 import gridpoints { Fraction, Grid, GridPoint, Point, Shape, Shares }
+import ./shapes { box, disk }
 
-fn box(left: Int, bottom: Int, right: Int, top: Int, denominator: Int = 1) -> Shape {
-  corners = [(left, bottom), (right, bottom), (right, top), (left, top)]
-  Shape.polygon(corners.map(((x, y)) => Point(x, y, denominator)))
-}
-
-fn disk(x: Int, y: Int, radius: Int) -> Shape { Shape.disk(Point(x, y), Fraction(radius)) }
 fn west() -> Shape { box(0, 0, 10, 10) }
 fn east() -> Shape { box(10, 0, 20, 10) }
 

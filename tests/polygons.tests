@@ -2,11 +2,8 @@ import gridpoints { Counts, Fraction, Grid, GridPoint, Part, Point, Run, Shape }
 import random
 import ./model
 import ./scenes
+import ./shapes { box }
 import ./surveys { random_survey }
-
-fn box(left: Int, bottom: Int, right: Int, top: Int) -> Shape {
-  Shape.polygon([Point(left, bottom), Point(right, bottom), Point(right, top), Point(left, top)])
-}
 
 test "a polygon's counts are what testing each point gives" (seed: Int) {
   var rng = random.new(seed)
