@@ -1,6 +1,6 @@
 import random
 import /tests/exact { Pair }
-import /tests/lengths { any_grid, any_point, forms }
+import /tests/lengths { any_form, any_grid, any_point }
 import ./fraction { Fraction, billion }
 import ./grid { GridPoint }
 import ./plane { Point }
@@ -40,7 +40,7 @@ test "each corner and each crossing is within its error bounds" (seed: Int) {
   var rng = random.new(seed)
   for _ in 0..5 {
     (grid, steps) = any_grid(edit rng)
-    (form, bits) = (rng.below(forms), rng.below(17))
+    (form, bits) = (any_form(edit rng), rng.below(17))
     center = exact.of_point(any_point(edit rng, rng.below(30), form))
     places = List.filled_by(3, _ => center.sub(exact.of_point(any_point(edit rng, bits, form))))
     spots = spots_of(places.map(point_of)) else continue
@@ -99,7 +99,7 @@ test "an edge that ends on a row is left to exact arithmetic" (seed: Int) {
 
   others = List.filled_by(
     2,
-    _ => point_of(exact.of_point(on_row).sub(exact.of_point(any_point(edit rng, 6, 1)))),
+    _ => point_of(exact.of_point(on_row).sub(exact.of_point(any_point(edit rng, 6, :billionths)))),
   )
   spots = spots_of([on_row].list() + others) else return
   placing = Placing.of(spots, try grid.frame) else return

@@ -1,17 +1,5 @@
 import random { Rng }
-
-fn any_length(edit rng: Rng, limit: F64) -> Fraction {
-  length = limit * (2.0 * rng.float() - 1.0)
-  match rng.below(3) {
-    0 => Fraction(Int(length))
-    1 => Fraction(Int(length * 1_000.0), 1_000)
-    else => Fraction.from_float(length) else panic("finite")
-  }
-}
-
-fn any_point(edit rng: Rng, limit: F64) -> Point {
-  Point { x: any_length(edit rng, limit), y: any_length(edit rng, limit) }
-}
+import /tests/lengths { any_point }
 
 fn expect_same_as_hulls(edit rng: Rng, disk: Disk, grid: Grid) {
   plain = ClosedDisk.by_hulls(Circle(disk.center, disk.radius, grid)) else {
@@ -36,17 +24,17 @@ fn expect_same_as_hulls(edit rng: Rng, disk: Disk, grid: Grid) {
 
 test "floats give the hulls' answers, on any grid and far from its origin" (seed: Int) {
   var rng = random.new(seed)
-  far = F64(1 << rng.below(30))
+  far_bits = rng.below(30)
   grid = Grid(
-    any_point(edit rng, far),
-    any_point(edit rng, F64(1 << rng.below(6))),
-    any_point(edit rng, F64(1 << rng.below(6))),
+    any_point(edit rng, far_bits),
+    any_point(edit rng, rng.below(6)),
+    any_point(edit rng, rng.below(6)),
   ) catch _ {
     return
   }
 
   radius = Fraction(rng.below(1 << rng.below(27)), 1_000)
-  expect_same_as_hulls(edit rng, Disk { center: any_point(edit rng, far), radius }, grid)
+  expect_same_as_hulls(edit rng, Disk { center: any_point(edit rng, far_bits), radius }, grid)
 }
 
 // A radius of 5^n has 8n + 4 points on its circle. A hair's change moves them in or out, by about
@@ -97,12 +85,12 @@ test "floats give the hulls' answers on both sides of the furthest anchor" {
 // Exact arithmetic takes up to 1,000 times as long, so a disk mustn't need it just for where it is.
 test "a disk that suits floats does so wherever it and the grid's origin are" (seed: Int) {
   var rng = random.new(seed)
-  (along, across) = (any_point(edit rng, 8.0), any_point(edit rng, 8.0))
+  (along, across) = (any_point(edit rng, 3), any_point(edit rng, 3))
   home = Grid(Point(0, 0), along, across) catch _ { return }
   radius = Fraction(1 + rng.below(1 << rng.below(24)), 1_000)
   _ = Disk { center: Point(1, 2, 7), radius }.ellipse(home) else return
 
-  (origin, center) = (any_point(edit rng, F64(1 << 40)), any_point(edit rng, F64(1 << 40)))
+  (origin, center) = (any_point(edit rng, 40), any_point(edit rng, 40))
   grid = Grid(try rng.choice([Point(0, 0), origin, center]), along, across)
   expect Disk { center, radius }.ellipse(grid) is not none
   expect_same_as_hulls(edit rng, Disk { center, radius }, grid)

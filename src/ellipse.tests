@@ -1,6 +1,6 @@
 import random { Rng }
 import /tests/exact { Exact, Pair, Steps }
-import /tests/lengths { any_grid, any_point, forms }
+import /tests/lengths { any_form, any_grid, any_point }
 import ./fraction { Fraction }
 
 // A disk in floats, and as the caller gave it.
@@ -12,7 +12,7 @@ fn any_sample(edit rng: Rng) -> Sample? {
   center = if rng.chance(0.5) {
     steps.origin
   } else {
-    any_point(edit rng, rng.below(30), rng.below(forms))
+    any_point(edit rng, rng.below(30), any_form(edit rng))
   }
 
   radius = Fraction(1 + rng.below(1 << rng.between(10, 40)), 1 + rng.below(2_000))

@@ -1,12 +1,12 @@
 import random
 import /tests/exact
-import /tests/lengths { any_grid, any_point, forms }
+import /tests/lengths { any_form, any_grid, any_point }
 
 test "a place's column and row are within their error bounds" (seed: Int) {
   var rng = random.new(seed)
   for _ in 0..10 {
     (grid, steps) = any_grid(edit rng)
-    point = any_point(edit rng, rng.below(31), rng.below(forms))
+    point = any_point(edit rng, rng.below(31), any_form(edit rng))
     (frame, wanted) = (try grid.frame, steps.coordinates_of(exact.of_point(point)))
     for rough in [try point.rough(), try point.vertex().rough()] {
       for (axis, coordinate) in [(frame.column, wanted.x), (frame.row, wanted.y)] {

@@ -8,7 +8,7 @@ import ./scenes
 
 fn any_size(edit rng: Rng) -> Int { rng.below(1 << rng.below(63)) * (2 * rng.below(2) - 1) }
 
-fn any_point(edit rng: Rng) -> Point {
+fn point_of_any_size(edit rng: Rng) -> Point {
   denominator = if rng.below(2) == 0 { 1 } else { 1 + any_size(edit rng).abs() }
   Point(any_size(edit rng), any_size(edit rng), denominator)
 }
@@ -22,12 +22,13 @@ fn modest_radius(column_step: Point, row_step: Point) -> Fraction? {
 
 test "swapping rows with columns keeps the same points" (seed: Int) {
   var rng = random.new(seed)
-  (origin, along, across) = (any_point(edit rng), any_point(edit rng), any_point(edit rng))
+  (origin, along, across) =
+    (point_of_any_size(edit rng), point_of_any_size(edit rng), point_of_any_size(edit rng))
   _ = Grid(origin, along, across) catch _ { return }
   shape = if rng.below(2) == 0 {
-    Shape.disk(any_point(edit rng), try modest_radius(along, across))
+    Shape.disk(point_of_any_size(edit rng), try modest_radius(along, across))
   } else {
-    Shape.polygon(List.filled_by(4, _ => any_point(edit rng))) catch _ { return }
+    Shape.polygon(List.filled_by(4, _ => point_of_any_size(edit rng))) catch _ { return }
   }
 
   _ = expect_same_when_swapped(edit rng, shape, try rng.choice(Part.all), origin, along, across)
