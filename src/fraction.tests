@@ -17,7 +17,7 @@ test "decimals and ratios are read exactly" {
   expect Fraction.parse("1234", max_digits: 3) is none
 }
 
-test "anything else is refused" {
+test "a text that's neither a decimal nor a ratio is refused" {
   text = each("", ".", "-", "1/0", "1/-2", "1.5/2", "1/2/3", "1.2.3", ".-5", "1e3", " 1", "1/")
   expect Fraction.parse(text) is none
 }

@@ -21,7 +21,7 @@ fn shrunk(n: F64) -> exact.Exact {
 }
 
 // Random roundings seldom all go one way, so this takes the most that the factors may be out by.
-test "the bound still holds if each factor is three roundings too large" (seed: Int) {
+test "a place's error bound still holds if each factor is three roundings too large" (seed: Int) {
   var rng = random.new(seed)
   [a, b, c, x, y] = List.filled_by(5, _ => 1.0 + rng.float()) else panic("there are five")
   (axis, place) = (Axis { per_x: a, per_y: b, at_zero: c.ldexp(-rng.below(9)) }, Rough { x, y })

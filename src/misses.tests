@@ -48,17 +48,17 @@ test "a cut-out is dropped if it's beside the shape, in its bay or bent around i
   expect without_misses(figures_of([shape, missing, hitting])) == figures_of([shape, hitting])
 }
 
-test "one that covers the shape or touches it is kept" {
+test "a cut-out that covers the shape or touches it is kept" {
   hitting = each(box(-50, -50, 150, 150), disk(5, 5, 100), box(10, 10, 15, 15))
   expect without_misses(figures_of([box(0, 0, 10, 10), hitting])) is none
 }
 
-test "nothing is dropped if two that miss have to be refused" {
+test "no cut-out is dropped if two that miss have to be refused" {
   touching = each(disk(105, 50, 5), box(100, 0, 170, 70), disk(99, 50, 1), disk(100, 50, 0))
   expect without_misses(figures_of([box(0, 0, 10, 10), disk(90, 50, 10), touching])) is none
 }
 
-test "nothing is dropped if it would take longer to show that the circles are clear" {
+test "no cut-out is dropped if it would take longer to show that the circles are clear" {
   for (count, is_dropped) in [(10, true), (1_000, false)] {
     rings = List.filled_by(count, at => disk(5_000, 0, at + 1))
     expect (without_misses(figures_of([box(0, 0, 10, 10)].list() + rings)) is not none)

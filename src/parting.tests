@@ -23,7 +23,7 @@ test "every two small paths part where going row by row says" {
   }
 }
 
-test "so do two that are close together, whether they spread or cross" (seed: Int) {
+test "close paths that spread or cross part where going row by row says" (seed: Int) {
   var rng = random.new(seed)
   for _ in 0..10 {
     divisor = 1 + rng.below(1 << rng.below(50))

@@ -103,7 +103,7 @@ test "the quick checks accept just what the plain sweep does" (seed: Int) {
 }
 
 // Pairs of edges are tried up to 128 corners, and the sweep takes two strips from 8,192.
-test "so they do on both sides of each limit on corners" {
+test "the quick checks agree with the plain sweep on both sides of each limit on corners" {
   var rng = random.new(3)
   for size in [15, 16, 17, 31, 32, 33, 126, 127, 128, 129, 130, 8_191, 8_192] {
     for _ in 0..if size < 1_000 { 8 } else { 2 } {

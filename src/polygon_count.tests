@@ -51,7 +51,7 @@ test "a table gives the answers that exact cuts do" (seed: Int) {
 }
 
 // The columns are packed closely enough to be on either side of 2^16, and the rows of 1,024.
-test "so does one that's wide or tall, in any number of strips" (seed: Int) {
+test "a wide or tall table, in any number of strips, gives the answers of exact cuts" (seed: Int) {
   var rng = random.new(seed)
   corners = List.filled_by(12, at => {
     height = 100_001 * (if at < 6 { at } else { 11 - at }) + rng.below(50_000)
@@ -101,7 +101,7 @@ test "a table is made just when it's little work for each edge" {
 }
 
 // An exact track only covers a row or so when its cut has a large divisor.
-test "exact tracks count toward that work" {
+test "exact tracks count toward the work that a table may take" {
   (odd, rows) = (999_999_937, each(20, 500))
   corners = [Point(0, 0), Point(9, 0), Point(1, rows * odd + 1, odd)]
   is_table = polygon_points(Polygon(corners), Grid.integers(), :closed).layout is :table(_)

@@ -23,7 +23,7 @@ fn random_path(edit rng: Rng) -> Path {
   }
 }
 
-test "every small path keeps its columns" {
+test "every small path keeps its columns when it's simplified" {
   divisor = each(1..=16)
   for rows in 1..=9 {
     for slope in -divisor..=divisor {
@@ -45,7 +45,10 @@ test "a path of any size keeps its columns, and gets a small divisor" (seed: Int
   for row in first..first + rows { expect simple.column(row) == path.column(row) }
 }
 
-test "so does one through all the rows" (seed: Int, rows: List<Int>) {
+test "a path through all the rows keeps its columns when it's simplified" (
+  seed: Int,
+  rows: List<Int>,
+) {
   var rng = random.new(seed)
   path = random_path(edit rng)
   simple = simple_path(path, Int.min_value(), Int.max_value())

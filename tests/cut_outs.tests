@@ -32,7 +32,7 @@ fn parts_with(shape: Shape, column: Int, row: Int) -> List<Part> {
   Part.all.filter(part => shape.points(Grid.integers(), part).has(GridPoint { column, row }))
 }
 
-test "a yard" {
+test "a yard's edges become border, and its inside is lost" {
   left = field().without([box(3, 3, 6, 7)])
   expect counts(left) == (61, 54, 88)
   expect runs(left, :interior, 5) == [(1, 2), (7, 9)]
@@ -42,7 +42,7 @@ test "a yard" {
   expect set.point_at(33) == point and set.position_of(point) == 33
 }
 
-test "two yards that adjoin, on the fence" {
+test "a seam between two yards, and the fence that they cover, are in no part" {
   left = field().without([box(0, 0, 4, 4), box(4, 0, 7, 2)])
   expect counts(left) == (59, 40, 78)
   for (column, row) in [(0, 0), (2, 0), (4, 0), (4, 1)] {
@@ -54,7 +54,7 @@ test "two yards that adjoin, on the fence" {
   }
 }
 
-test "crossing roads" {
+test "crossing roads leave the same points, in any order and however long they are" {
   far = "1" + "0".repeat(30)
   (up, across) = (parsed_polygon("4,-{far} 6,-{far} 6,{far} 4,{far}"), box(-5, 4, 15, 6))
   left = each(
@@ -69,7 +69,7 @@ test "crossing roads" {
   expect runs(left, :half_open, 6) == [(0, 3), (6, 9)]
 }
 
-test "ponds" {
+test "what's left keeps the right half of a pond's bank by the half-open rule" {
   left = field().without([disk(5, 5, 2)])
   expect counts(left) == (68, 44, 89)
   expect parts_with(left, 7, 5).has(:half_open) and parts_with(left, 5, 7).has(:half_open)
@@ -79,14 +79,14 @@ test "ponds" {
   expect counts(ring) == (40, 16, 48) and runs(ring, :half_open, 0) == [(-5, -4), (3, 4)]
 }
 
-test "the README's field, with a pond and a road" {
+test "the README's field, with a pond and a road, has the counts that it shows" {
   grid = Grid(origin: Point(0, 0), column_step: Point(3, 0), row_step: Point(15, 26, 10))
   whole = parsed_polygon("0,0 600,0 500,400 50,350")
   left = whole.without([disk(400, 300, 45), parsed_polygon("-50,100 700,250 700,258 -50,108")])
   expect left.count(grid).interior == 23_858 and whole.count(grid).interior == 25_220
 }
 
-test "a skewed grid" {
+test "a road, a yard and a pond are cut out on a skewed grid" {
   grid = Grid(Point(5, 0, 10), Point(3, 0), Point(15, 26, 10))
   left = parsed_polygon("0,0 60.5,0 50,40 5,35").without([
     parsed_polygon("-5,10 70,25 70,28.5 -5,13.5"),
@@ -101,7 +101,7 @@ test "a skewed grid" {
   expect point == GridPoint { column: 15, row: 6 } and grid.locate(point) == Point(545, 156, 10)
 }
 
-test "a huge frame" {
+test "a thin frame is counted even if its box has too many points" {
   side = 10.pow(10)
   expect box(0, 0, side, side).count(Grid.integers()) fails :too_many_points
   frame = box(0, 0, side, side).without([box(1, 1, side - 1, side - 1)])
@@ -110,7 +110,7 @@ test "a huge frame" {
     == GridPoint { column: 9_999_999_999, row: 1 }
 }
 
-test "all or nothing" {
+test "cut-outs that cover a shape leave nothing, and those that miss it leave everything" {
   nothing = field().without(each([box(0, 0, 5, 10), box(5, 0, 10, 10)].list(), [disk(5, 5, 100)]))
   expect counts(nothing) == (0, 0, 0)
   for part in Part.all {
@@ -120,7 +120,7 @@ test "all or nothing" {
   expect counts(field().without([box(10, 0, 20, 10), disk(50, 50, 3)])) == (81, 40, 100)
 }
 
-test "refusals" {
+test "a refused cut names the circle that meets an outline, or the cut-out that has cut-outs" {
   expect field().without([box(20, 20, 21, 21), disk(5, 5, 5)]) fails :circle_meets(
     :shape,
     :cut_out(1),

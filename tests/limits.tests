@@ -63,7 +63,7 @@ test "a tall box is counted exactly, however far out it is" {
 }
 
 // Its edges go up and down by turns, so the sums of every other one are added together first.
-test "so is a comb whose edges fill a block" {
+test "a tall comb whose edges fill a block is counted exactly, however far out it is" {
   (far, teeth) = (each(1 << 24, 1 << 31, 1 << 32), 9)
   for tall in 10..=26 {
     (left, top) = (2 * (far - 40) + 1, (1 << (tall + 1)) - 1)

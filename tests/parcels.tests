@@ -22,34 +22,34 @@ fn shares(claimed: [Str], unclaimed: Str = "") -> Shares {
   Shares { claimed: claimed.map(grid_points), unclaimed: grid_points(unclaimed) }
 }
 
-test "two parcels" {
+test "two parcels get their own points, in the order given and with repeats" {
   expect sort([west(), east()], "15,5 5,5 10,5 25,5 0,0 5,5")
     == shares(["5,5 0,0 5,5", "15,5 10,5"], unclaimed: "25,5")
 }
 
-test "the outer fence" {
+test "a point of the outer fence goes to the parcel that has it on its border" {
   expect sort([west(), east()], "5,10 20,5 0,10 20,10 20,11")
     == shares(["5,10 0,10", "20,5 20,10"], unclaimed: "20,11")
 }
 
-test "a short neighbor" {
+test "a short neighbor takes only the stretch of fence that it shares" {
   points = "10,1 10,5 10,9 15,7"
   expect sort([west(), box(10, 3, 20, 7)], points) == shares(["10,1 10,9", "10,5 15,7"])
   expect sort([west()], points) == shares(["10,1 10,5 10,9"], unclaimed: "15,7")
 }
 
-test "a yard" {
+test "a yard's edges go to the field around it, unless the yard is a parcel that keeps them" {
   (yard, points) = (box(3, 3, 6, 7), "3,5 4,5 6,5")
   expect sort([west().without([yard])], points) == shares(["3,5 6,5"], unclaimed: "4,5")
   expect sort([west().without([yard]), yard], points) == shares(["6,5", "3,5 4,5"])
 }
 
-test "a disk that overlaps" {
+test "a disk and a box that overlap both claim the points that they have in common" {
   expect sort([disk(0, 0, 5), west()], "1,1 -5,0 4,-3 3,4 -4,-4")
     == shares(["1,1 -5,0 4,-3", "1,1 3,4"], unclaimed: "-4,-4")
 }
 
-test "a skewed grid" {
+test "points are sorted into parcels on a skewed grid" {
   grid = Grid(Point(5, 0, 10), Point(3, 0), Point(15, 26, 10))
   parcels = [box(0, 0, 125, 156, 10), box(125, 0, 305, 156, 10)]
   expect sort(parcels, "3,2 5,6 0,6 9,2 10,2 2,2", grid)
@@ -98,12 +98,12 @@ test "a point in a half-open part never goes to an earlier parcel's fence" {
   expect sort([west(), disk(5, 15, 5)], "5,10") == shares(["", "5,10"])
 }
 
-test "the README's dead trees" {
+test "the README's dead trees go to the parcels that it shows" {
   expect sort([west(), east()], "5,10 10,5 20,5 25,5")
     == shares(["5,10", "10,5 20,5"], unclaimed: "25,5")
 }
 
-test "empty lists" {
+test "there may be no parcels, or no points to sort" {
   expect sort([], "1,1 0,0") == shares([], unclaimed: "1,1 0,0")
   expect sort([west(), east()], "") == shares(["", ""])
   expect sort([], "") == shares([])
@@ -111,7 +111,7 @@ test "empty lists" {
 
 const far_points = "1000000000,1000000000 1000000001,0"
 
-test "a huge parcel" {
+test "a parcel of 10^18 points claims its far corner, and no point beyond" {
   side = 10.pow(9)
   expect sort([box(0, 0, side, side)], far_points)
     == shares(["1000000000,1000000000"], unclaimed: "1000000001,0")
