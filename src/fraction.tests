@@ -22,6 +22,12 @@ test "a text that's neither a decimal nor a ratio is refused" {
   expect Fraction.parse(text) is none
 }
 
+test "a numerator or a denominator may have 5,000 digits, but no more" {
+  (start, digit) = each(("", "1"), ("1/", "3"))
+  expect Fraction.parse(start + digit.repeat(5_000)) is not none
+  expect Fraction.parse(start + digit.repeat(5_001)) is none
+}
+
 test "a fraction reads back from its text" (numerator: Int, denominator: Int) {
   if denominator == 0 { return }
   fraction = Fraction(numerator, denominator)

@@ -208,3 +208,19 @@ test "ponds may have more points between them than an Int holds" {
     expect set.position_of(try set.point_at(position)) == position
   }
 }
+
+test "cut-outs that lie under a pond change nothing, but the same pond twice is refused" {
+  pond = disk(5, 5, 3)
+  left = field().without(each([pond].list(), [pond, disk(5, 5, 1), box(8, 6, 12, 7, 2)]))
+  expect counts(left) == (52, 44, 73) and runs(left, :half_open, 5) == [(0, 1), (8, 9)]
+  expect field().without([pond, pond]) fails :circle_meets(:cut_out(0), :cut_out(1))
+}
+
+test "a ring that's far from the origin has the points of one that's near it" {
+  far = 1 << 40
+  ring = disk(far, -far, 5).without([disk(far, -far, 3)])
+  expect counts(ring) == (40, 16, 48)
+  set = ring.points(Grid.integers(), :half_open)
+  expect set.point_at(0) == GridPoint { column: far, row: -far - 5 }
+  expect set.point_at(47) == GridPoint { column: far + 2, row: -far + 4 }
+}

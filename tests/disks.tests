@@ -90,3 +90,11 @@ test "a disk on a grid whose columns are 10^40 apart has the points of one colum
   expect disk(0, 0, 10_000).points(grid, :closed).iter().list()
     == List.filled_by(14_143, at => GridPoint { column: 0, row: at - 7_071 })
 }
+
+test "a disk that lies between two rows has no points" {
+  between = Shape.disk(Point(0, 1, 2), Fraction(1, 4))
+  expect between.count(Grid.integers()) == Counts { interior: 0, border: 0 }
+  set = between.points(Grid.integers(), :closed)
+  expect set.count == 0 and set.runs().list() == []
+  expect set.point_at(0) is none and set.count_before(5) == 0
+}

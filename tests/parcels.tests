@@ -147,3 +147,12 @@ test "the first parcel that overflows is the one that's reported" {
   expect sort([west(), large, far], "1,1") fails :too_many_points
   expect sort([west(), far, large], "1,1") fails :too_far
 }
+
+test "a parcel with no ground claims nothing, and a lone point only what no other keeps" {
+  (covered, dot) = (west().without([box(-1, -1, 11, 11)]), disk(5, 5, 0))
+  notched = west().without([box(0, 0, 4, 4), box(4, 0, 7, 2)])
+  points = "5,5 4,1 2,0 4,2 10,10"
+  expect sort([covered, dot, notched], points)
+    == shares(["", "", "5,5 4,2 10,10"], unclaimed: "4,1 2,0")
+  expect sort([covered, dot], points) == shares(["", "5,5"], unclaimed: "4,1 2,0 4,2 10,10")
+}

@@ -2,7 +2,7 @@ import gridpoints { Counts, Fraction, Grid, GridPoint, Part, Point, Run, Shape }
 import random
 import ./model
 import ./scenes
-import ./shapes { box }
+import ./shapes { box, polygon }
 import ./surveys { random_survey }
 
 test "a polygon's counts are what testing each point gives" (seed: Int) {
@@ -172,4 +172,18 @@ test "every outline of up to five corners on a small board is accepted just if i
 
     expect model.is_simple(outline)
   }
+}
+
+test "row order goes down the page if the row step does" {
+  grid = Grid(Point(0, 0), Point(1, 0), Point(0, -1))
+  (triangle, tip) = (polygon([(0, 0), (4, 0), (0, 4)]), GridPoint { column: 0, row: -4 })
+  expect triangle.count(grid) == Counts { interior: 3, border: 12 }
+
+  closed = triangle.points(grid, :closed)
+  expect closed.point_at(0) == tip and grid.locate(tip) == Point(0, 4)
+  expect closed.point_at(14) == GridPoint { column: 4, row: 0 } and closed.count_before(0) == 10
+
+  half_open = triangle.points(grid, :half_open)
+  expect half_open.count == 10 and half_open.point_at(0) == GridPoint { column: 0, row: -3 }
+  expect half_open.position_of(tip) is none
 }
