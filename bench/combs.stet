@@ -2,6 +2,7 @@
 // a sweep. It fails if one takes far longer than the exact check of a comb that lies on its side.
 
 import gridpoints { Point, Shape }
+import ./common { passes_in }
 
 const teeth = 1 << 19
 const most_slowdown = 20
@@ -56,6 +57,5 @@ fn main() -> u8 {
     Comb { order: :from_left, is_crossed: true },
   ]
 
-  // A second try allows for a machine that got busy partway through the first.
-  if combs.all(comb => comb.is_quick_enough() or comb.is_quick_enough()) { 0 } else { 1 }
+  if combs.all(comb => passes_in(tries: 2, () => comb.is_quick_enough())) { 0 } else { 1 }
 }

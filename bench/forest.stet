@@ -4,6 +4,7 @@
 import gridpoints { Fraction, Grid, Part, Point, Shape }
 import math { tau }
 import random { Rng }
+import ./common { exact, passes_in, to_the_millimetre, turned_grid }
 
 const corners = 50_000
 const ponds = 1_000
@@ -31,8 +32,8 @@ type Digits = whole | millimetres | floats
 fn Digits.of(self, length: F64) -> Fraction {
   match self {
     :whole => Fraction(Int(length.round()))
-    :millimetres => Fraction(Int((length * 1_000.0).round()), 1_000)
-    :floats => Fraction.from_float(length) else panic("finite")
+    :millimetres => to_the_millimetre(length)
+    :floats => exact(length)
   }
 }
 
@@ -53,12 +54,7 @@ fn Forest.length(self, metres: F64) -> Fraction {
 
 fn Forest.grid(self) -> Grid {
   if @digits is :whole { return Grid.square(@length(@spacing)) }
-  steps = [17.0, 77.0].map(degrees => {
-    step = middle.toward(degrees.to_radians(), @spacing)
-    Point { x: @length(step.east), y: @length(step.north) }
-  })
-
-  Grid(@point(Place { east: 12.346, north: -7.654 }), steps[0], steps[1])
+  turned_grid(@point(Place { east: 12.346, north: -7.654 }), @spacing, metres => @length(metres))
 }
 
 fn Forest.polygon(self, places: [Place]) -> Shape {
@@ -156,6 +152,5 @@ fn main() -> u8 {
     Forest { digits: :floats, raggedness: 300.0, spacing: 0.02 },
   ]
 
-  // A second try allows for a machine that got busy partway through the first.
-  if forests.all(forest => forest.is_quick_enough() or forest.is_quick_enough()) { 0 } else { 1 }
+  if forests.all(forest => passes_in(tries: 2, () => forest.is_quick_enough())) { 0 } else { 1 }
 }

@@ -4,6 +4,7 @@
 import gridpoints { Fraction, Grid, GridPoint, Part, Point, PointSet, Run, Shape }
 import math { tau }
 import random { Rng }
+import ./common { exact, passes_in }
 
 // What a listing gave.
 data Listed { points: Int, runs: Int, first: GridPoint, last: GridPoint }
@@ -34,19 +35,20 @@ fn list_within(name: Str, set: PointSet, most_time: Duration) -> Listed? {
   Listed(points, runs.size, (first.first_column, first.row), (last.last_column, last.row))
 }
 
-// A second try allows for a machine that got busy partway through the first.
 fn list_in_time(name: Str, set: PointSet, most_time: Duration) -> Listed {
-  list_within(name, set, most_time)
-    else list_within(name, set, most_time)
-    else panic("a listing takes too long")
+  var listed: Listed? = none
+  _ = passes_in(tries: 2, () => {
+    listed = list_within(name, set, most_time)
+    listed is not none
+  })
+
+  listed else panic("a listing takes too long")
 }
 
 fn expect_listing(name: Str, set: PointSet, most_time: Duration, wanted: Listed) {
   listed = list_in_time(name, set, most_time)
   if listed != wanted { panic("{listed} isn't {wanted}") }
 }
-
-fn exact(length: F64) -> Fraction { Fraction.from_float(length) else panic("finite") }
 
 fn box(low: Int, high: Int, denominator: Int) -> Shape {
   corners = [(low, low), (high, low), (high, high), (low, high)]

@@ -3,6 +3,7 @@
 
 import gridpoints { Counts, Fraction, Grid, GridPoint, Point, Shape, Shares }
 import random
+import ./common { exact, passes_in, turned_grid }
 
 const most_slowdown = 3
 
@@ -37,14 +38,7 @@ fn Steps.grid(self, land: Land) -> Grid {
   match self {
     :upright => Grid.square(Fraction(1, 1_000))
     :upright_from_the_land => Grid.square(Fraction(1, 1_000), land.point(0, 0))
-    :turned => Grid(Point(0, 0), turned_step(17.0), turned_step(107.0))
-  }
-}
-
-fn turned_step(degrees: F64) -> Point {
-  Point {
-    x: Fraction.from_float(0.002 * degrees.to_radians().cos()) else panic("finite"),
-    y: Fraction.from_float(0.002 * degrees.to_radians().sin()) else panic("finite"),
+    :turned => turned_grid(Point(0, 0), 0.002, exact, degrees_apart: 90.0)
   }
 }
 
@@ -105,8 +99,7 @@ fn Job.is_quick_enough(self, steps: Steps) -> Bool {
 fn main() -> u8 {
   for job in Job.all {
     for steps in Steps.all {
-      // More tries allow for a machine that got busy partway through one.
-      if not [1, 2, 3].any(_ => job.is_quick_enough(steps)) { return 1 }
+      if not passes_in(tries: 3, () => job.is_quick_enough(steps)) { return 1 }
     }
   }
 

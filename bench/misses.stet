@@ -3,6 +3,7 @@
 
 import gridpoints { Counts, Fraction, Grid, Point, Shape }
 import math { tau }
+import ./common { exact, passes_in }
 
 // An estate has 25 lines of 40 plots, each 100 m square and with cut-outs of its own.
 const across = 40
@@ -23,8 +24,6 @@ fn Digits.point(self, east: Int, north: Int) -> Point {
     :millimetres_on_the_map => Point(1_000 * (500_000 + east), 1_000 * (5_400_000 + north))
   }
 }
-
-fn exact(metres: F64) -> Fraction { Fraction.from_float(metres) else panic("finite") }
 
 fn Digits.length(self, metres: Int) -> Fraction {
   Fraction(if self is :millimetres_on_the_map { 1_000 * metres } else { metres })
@@ -116,9 +115,7 @@ fn main() -> u8 {
     for parcel in Parcel.all {
       for cut_outs in CutOuts.all {
         estate = Estate { digits, parcel, cut_outs }
-
-        // More tries allow for a machine that got busy partway through one.
-        if not [1, 2, 3].any(_ => estate.is_quick_enough()) { return 1 }
+        if not passes_in(tries: 3, () => estate.is_quick_enough()) { return 1 }
       }
     }
   }

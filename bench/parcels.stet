@@ -3,6 +3,7 @@
 
 import gridpoints { Fraction, Grid, GridPoint, Part, Point, Shape, Shares }
 import random { Rng }
+import ./common { exact, passes_in, to_the_millimetre, turned_grid }
 
 const parcels = 1_000
 const trees = 10_000
@@ -47,18 +48,6 @@ fn Layout.parcel(self, at: Int) -> Shape {
   }
 }
 
-fn turned_grid(spacing: F64, length: fn(F64) -> Fraction) -> Grid {
-  steps = [17.0, 77.0].map(degrees => {
-    angle = degrees.to_radians()
-    Point { x: length(spacing * angle.cos()), y: length(spacing * angle.sin()) }
-  })
-
-  Grid(place(0, 0), steps[0], steps[1])
-}
-
-fn rounded(metres: F64) -> Fraction { Fraction(Int((metres * 1_000.0).round()), 1_000) }
-fn exact(metres: F64) -> Fraction { Fraction.from_float(metres) else panic("finite") }
-
 // One tree in ten is on the outer fence.
 fn dead_trees(edit rng: Rng, grid: Grid) -> List<GridPoint> {
   estate = Plot { east: 0, north: 0, width: side, height: side }.polygon()
@@ -89,17 +78,14 @@ fn main() -> u8 {
   // The finest grid has too many rows for tables, and so do the strips on any.
   grids = [
     ("2.5 m, upright", Grid.square(Fraction(5, 2))),
-    ("2.5 m, turned", turned_grid(2.5, rounded)),
-    ("2.5 m, from floats", turned_grid(2.5, exact)),
-    ("2 cm, from floats", turned_grid(0.02, exact)),
+    ("2.5 m, turned", turned_grid(place(0, 0), 2.5, to_the_millimetre)),
+    ("2.5 m, from floats", turned_grid(place(0, 0), 2.5, exact)),
+    ("2 cm, from floats", turned_grid(place(0, 0), 0.02, exact)),
   ]
 
   for layout in Layout.all {
     for (name, grid) in grids {
-      // A second try allows for a machine that got busy partway through the first.
-      if not (is_quick_enough(layout, name, grid) or is_quick_enough(layout, name, grid)) {
-        return 1
-      }
+      if not passes_in(tries: 2, () => is_quick_enough(layout, name, grid)) { return 1 }
     }
   }
 

@@ -6,6 +6,7 @@
 import gridpoints { Fraction, Grid, Point, PointSet, Shape }
 import math { tau }
 import random { Rng }
+import ./common { exact, to_the_millimetre, turned_grid }
 
 const parcels = 20_000
 const ponds = 2_000
@@ -132,12 +133,7 @@ fn survey_huge_disk(grid: Grid, edit rng: Rng) -> Tally {
 }
 
 fn survey(name: Str, raggedness: F64, length: fn(F64) -> Fraction) -> Duration {
-  steps = [17.0, 77.0].map(degrees => {
-    angle = degrees.to_radians()
-    Point { x: length(2.5 * angle.cos()), y: length(2.5 * angle.sin()) }
-  })
-
-  grid = Grid(Point(499_987_654, 5_400_012_347, 1_000), steps[0], steps[1])
+  grid = turned_grid(Point(499_987_654, 5_400_012_347, 1_000), 2.5, length)
   var rng = random.new(17)
   survey_parcels(grid, edit rng).report("{name}, parcels")
     + survey_ponds(grid, edit rng).report("{name}, small disks")
@@ -147,7 +143,7 @@ fn survey(name: Str, raggedness: F64, length: fn(F64) -> Fraction) -> Duration {
 
 fn main() {
   raggedness = Env.args().first()?.to_float() else 300.0
-  rounded = survey("millimetres", raggedness, metres => Fraction(millimetres(metres), 1_000))
-  exact = survey("floats", raggedness, metres => Fraction.from_float(metres) else panic("finite"))
-  Log.line("in all: {((rounded + exact).float_seconds() * 1_000.0).to_fixed(2)} ms")
+  rounded = survey("millimetres", raggedness, to_the_millimetre)
+  floats = survey("floats", raggedness, exact)
+  Log.line("in all: {((rounded + floats).float_seconds() * 1_000.0).to_fixed(2)} ms")
 }
