@@ -2,7 +2,7 @@
 
 part proofs/arc
 
-import ./cut { Path }
+import ./stair { Path }
 import ./plane { Vector }
 import ./whole { Whole, is_root }
 

@@ -1,10 +1,10 @@
 // A disk on a grid. Its other parts differ from its closed one only by the few points that are
-// exactly on the circle, which are kept as cuts.
+// exactly on the circle, which are kept as stairs.
 
 import ./arc { Cell }
 import ./bands { Bands }
 import ./circle { Circle, cell_of, is_in_disk }
-import ./cut { Cut, add_span, negated, weight_of }
+import ./stair { Stair, add_span, negated, weight_of }
 import ./ellipse { Ellipse }
 import ./fraction { Fraction }
 import ./grid { Grid, GridPoint }
@@ -168,17 +168,19 @@ internal fn ClosedDisk.columns(self, row: Int) -> (i128, i128) {
   }
 }
 
-// Returns the cuts that take the closed disk to this part of it. For the border, they're all of it.
-internal fn ClosedDisk.border_cuts(self, part: Part) -> List<Cut> {
+// Returns the stairs that take the closed disk to this part of it. For the border, they're all of
+// it.
+internal fn ClosedDisk.border_stairs(self, part: Part) -> List<Stair> {
   claim if not @has_bands() {
     every point: GridPoint { weight_of(result, point) == @change_at(part, point) }
   }
 
-  var cuts = List<Cut>()
+  var stairs = List<Stair>()
   for at, point in @border {
     invariant if not @has_bands() {
       every other: GridPoint {
-        weight_of(cuts, other) == if @border[..at].has(other) { @change_at(part, other) } else { 0 }
+        weight_of(stairs, other)
+          == if @border[..at].has(other) { @change_at(part, other) } else { 0 }
       }
     }
 
@@ -194,15 +196,15 @@ internal fn ClosedDisk.border_cuts(self, part: Part) -> List<Cut> {
     }
 
     column = Whole(point.column)
-    add_span(edit cuts, Whole(point.row), column, column, weight)
+    add_span(edit stairs, Whole(point.row), column, column, weight)
   }
 
-  cuts
+  stairs
 }
 
-// Returns the cuts that a part of what's left needs on this circle, once the closed disk is taken
+// Returns the stairs that a part of what's left needs on this circle, once the closed disk is taken
 // out of it. Nothing is taken out of the border.
-internal fn ClosedDisk.bank_cuts(self, part: Part) -> List<Cut> {
+internal fn ClosedDisk.bank_stairs(self, part: Part) -> List<Stair> {
   // In all, the half-open part loses just the disk's half-open points, the interior loses its
   // closed ones, and the closed part loses its interior. The border gains the circle.
   claim if not @has_bands() {
@@ -221,10 +223,10 @@ internal fn ClosedDisk.bank_cuts(self, part: Part) -> List<Cut> {
     :interior => :closed
     :closed => :interior
     :half_open => :half_open
-    :border => return @border_cuts(:border)
+    :border => return @border_stairs(:border)
   }
 
-  negated(@border_cuts(lost))
+  negated(@border_stairs(lost))
 }
 
 // Bands are counted in floats, which no proof covers.

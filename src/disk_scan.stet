@@ -1,7 +1,7 @@
 // Goes up through the rows of a set's disk and ponds, and asks each only about the rows in which it
 // may have a point.
 
-import ./cut_set { CutSet }
+import ./lazy_set { LazySet }
 import ./disk { ClosedDisk, Role }
 import ./grid { GridPoint }
 import ./ponds { are_in_order, weight_of_ponds }
@@ -18,7 +18,7 @@ fn Watch.new(disk: ClosedDisk, role: Role) -> Watch {
 }
 
 internal type DiskScan {
-  internal readonly set: read CutSet,
+  internal readonly set: read LazySet,
   // The last row that was visited.
   internal readonly row: Int,
   // The ponds that haven't started, in order of their first rows.
@@ -36,7 +36,7 @@ internal type DiskScan {
     }
   }
 
-internal fn DiskScan.new(set: CutSet) -> DiskScan {
+internal fn DiskScan.new(set: LazySet) -> DiskScan {
   claim identical(result.set, set) and result.row == Int.min_value()
 
   DiskScan {

@@ -3,7 +3,7 @@
 
 import ./arc { Arc, Cell, disk_is_between, disk_is_in_its_rows, one_arc_touches }
 import ./circle { Circle, cell_of, times_listed }
-import ./cut { Path }
+import ./stair { Path }
 import ./grid { GridPoint }
 import ./hull { Hull, Touch, times_touched }
 import ./parting { parting_row }

@@ -2,7 +2,7 @@
 
 must only panic explicitly
 
-import ./cut_set { CutSet }
+import ./lazy_set { LazySet }
 import ./grid { GridPoint }
 import ./point_set {
   PointSet, counts_rise, position_is_in_its_row, row_is_there, table_has_the_sets_runs,
@@ -87,7 +87,7 @@ type RowByRow {
   claim if @scan is some(scan) { is_scan_of(scan, @set) and scan.row() == @row }
 
 spec fn is_scan_of(scan: Scan, set: PointSet) -> Bool {
-  set.layout is :cuts(cuts) and identical(scan.set, cuts.value)
+  set.layout is :lazy(lazy) and identical(scan.set, lazy.value)
 }
 
 spec fn is_rest_of_row(set: PointSet, row: Int, waiting: [Run], position: Int) -> Bool {
@@ -111,7 +111,7 @@ fn RowByRow.new(set: PointSet) -> RowByRow {
     position_is_in_its_row(set, first, 0)
   }
 
-  var scan: Scan? = if set.layout is :cuts(cuts) { Scan(cuts.value) } else { none }
+  var scan: Scan? = if set.layout is :lazy(lazy) { Scan(lazy.value) } else { none }
   waiting = go_to_row(set, edit scan, first.row).reversed()
   RowByRow { set, scan, waiting, row: first.row, position: 0 }
 }
@@ -123,7 +123,7 @@ fn go_to_row(set: PointSet, edit scan: Scan?, row: Int) -> List<Run> {
       and if set.runs_in_row(row) returns runs { result == runs }
   }
 
-  if edit scan is some(cuts) { cuts.runs_in_row(row) } else { set.runs_in_row(row) }
+  if edit scan is some(lazy) { lazy.runs_in_row(row) } else { set.runs_in_row(row) }
 }
 
 fn RowByRow.next(edit self) -> Run? {
@@ -229,14 +229,14 @@ spec fn are_at_positions(set: PointSet, run: Run, position: Int) -> Bool {
   }
 }
 
-proof fn empty_rows_add_nothing(set: PointSet, cuts: CutSet, first: Int, end: Int) {
+proof fn empty_rows_add_nothing(set: PointSet, lazy: LazySet, first: Int, end: Int) {
   require set.adds_up(), Int.min_value() <= first <= end <= Int.max_value()
-  require set.layout is :cuts(own) and identical(own.value, cuts), are_empty(cuts, first, end)
+  require set.layout is :lazy(own) and identical(own.value, lazy), are_empty(lazy, first, end)
   decreases end - first
   claim set.count_before(end) == set.count_before(first)
 
   if first < end {
-    empty_rows_add_nothing(set, cuts, first, end - 1)
+    empty_rows_add_nothing(set, lazy, first, end - 1)
     row_is_there(set, end - 1)
     prove set.row_adds_up(end - 1)
   }

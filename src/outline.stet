@@ -1,5 +1,5 @@
 // What a polygon's edges mean for one grid point, in exact numbers. The claims about a polygon's
-// cuts are stated in these terms, and so is the half-open rule.
+// stairs are stated in these terms, and so is the half-open rule.
 
 import ./geometry { Place, advance, is_between, is_same, rise, turn }
 import ./grid { Grid, GridPoint }

@@ -2,7 +2,7 @@
 
 part proofs/point_set
 
-import ./cut_set { CutSet, cuts_count_from_zero }
+import ./lazy_set { LazySet, lazy_sets_count_from_zero }
 import ./grid { GridPoint }
 import ./listing { Points, Runs }
 import ./run {
@@ -11,21 +11,21 @@ import ./run {
 import ./run_table { RunTable }
 
 // The runs are either written down, or worked out as they're asked for.
-internal type Layout = table(RunTable) | cuts(Box<CutSet>)
+internal type Layout = table(RunTable) | lazy(Box<LazySet>)
 
 // A set of grid points. Row order is by rising row, and by rising column within a row.
 pub type PointSet { internal readonly layout: Layout, pub readonly count: Int }
   claim match @layout {
     :table(table) => @count == table.count()
-    :cuts(cuts) => @count == cuts.count
+    :lazy(lazy) => @count == lazy.count
   }
 
 internal fn PointSet.of_table(take table: RunTable) -> PointSet {
   PointSet { count: table.count(), layout: :table(table) }
 }
 
-internal fn PointSet.of_cuts(take cuts: CutSet) -> PointSet {
-  PointSet { count: cuts.count, layout: :cuts(Box.of(cuts)) }
+internal fn PointSet.of_lazy(take lazy: LazySet) -> PointSet {
+  PointSet { count: lazy.count, layout: :lazy(Box.of(lazy)) }
 }
 
 // Returns the points of one row, from its lowest column to its highest. No two runs touch.
@@ -38,7 +38,7 @@ pub fn PointSet.runs_in_row(self, row: Int) -> List<Run> {
 
   match @layout {
     :table(table) => table.runs_in_row(row)
-    :cuts(cuts) => cuts.runs_in_row(row)
+    :lazy(lazy) => lazy.runs_in_row(row)
   }
 }
 
@@ -58,13 +58,13 @@ pub fn PointSet.iter(self) -> Points {
 
 pub fn PointSet.has(self, point: GridPoint) -> Bool {
   claim result == has_column(@runs_in_row(point.row), point.column)
-  claim if @layout is :cuts(cuts) and not cuts.has_unproved_rows() {
-    Int(result) == cuts.weight_at(point.column, point.row)
+  claim if @layout is :lazy(lazy) and not lazy.has_unproved_rows() {
+    Int(result) == lazy.weight_at(point.column, point.row)
   }
 
   match @layout {
     :table(table) => table.position_of(point) is not none
-    :cuts(cuts) => cuts.has(point)
+    :lazy(lazy) => lazy.has(point)
   }
 }
 
@@ -77,7 +77,7 @@ pub fn PointSet.point_at(self, position: Int) -> GridPoint? {
   if not (0 <= position < @count) { return none }
   match @layout {
     :table(table) => table.point_at(position)
-    :cuts(cuts) => cuts.point_at(position)
+    :lazy(lazy) => lazy.point_at(position)
   }
 }
 
@@ -88,7 +88,7 @@ pub fn PointSet.position_of(self, point: GridPoint) -> Int? {
 
   match @layout {
     :table(table) => table.position_of(point)
-    :cuts(cuts) => cuts.position_of(point)
+    :lazy(lazy) => lazy.position_of(point)
   }
 }
 
@@ -98,7 +98,7 @@ pub fn PointSet.count_before(self, row: Int) -> Int {
 
   match @layout {
     :table(table) => table.count_before(row)
-    :cuts(cuts) => cuts.count_before(row)
+    :lazy(lazy) => lazy.count_before(row)
   }
 }
 
@@ -124,13 +124,13 @@ pub proof fn position_comes_back(set: PointSet, position: Int) {
 
 // The set has the interior of a disk that's counted in floats, or has ponds taken out of it.
 internal spec fn PointSet.has_unproved_rows(self) -> Bool {
-  @layout is :cuts(cuts) and cuts.has_unproved_rows()
+  @layout is :lazy(lazy) and lazy.has_unproved_rows()
 }
 
 spec fn PointSet.points_before(self, row: Int) -> Int {
   match @layout {
     :table(table) => table.points_before(row)
-    :cuts(cuts) => cuts.points_before(row)
+    :lazy(lazy) => lazy.points_before(row)
   }
 }
 
@@ -169,11 +169,11 @@ pub proof fn counts_are_those_of_the_runs(set: PointSet, row: Int) {
       }
   }
 
-  if set.layout is :cuts(cuts) { cuts_count_from_zero(cuts) }
+  if set.layout is :lazy(lazy) { lazy_sets_count_from_zero(lazy) }
 }
 
 // A table always adds up. Any other set whose rows are proved does unless a row panics, as it would
-// if its cuts gave it a point twice.
+// if its stairs gave it a point twice.
 pub proof fn sets_add_up(set: PointSet) {
   require set.layout is :table(_) or (not set.has_unproved_rows() and set.has_every_row())
   claim set.adds_up()

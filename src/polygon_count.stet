@@ -1,16 +1,16 @@
-// Counts a polygon's points and makes sets of them, with floats for its clear edges and exact cuts
-// for the rest.
+// Counts a polygon's points and makes sets of them, with floats for its clear edges and exact
+// stairs for the rest.
 
 import ./crossings { Placing }
-import ./cut { Cut, count_all, weight_of }
-import ./cut_set { CutSet }
+import ./stair { Stair, count_all, weight_of }
+import ./lazy_set { LazySet }
 import ./disk { ClosedDisk }
 import ./edge_sums { EdgeSums, are_rising }
 import ./grid { Grid, GridPoint }
 import ./outline { weight_along, weight_in }
 import ./point_set { PointSet }
 import ./polygon { Polygon }
-import ./polygon_cuts { Stop, cuts_along }
+import ./polygon_stairs { Stop, stairs_along }
 import ./run_table { RunTable }
 import ./terms { Counts, Overflow, Part, Totals, checked_count }
 import ./tracks { Tracks, tracks_around, tracks_needed }
@@ -37,16 +37,16 @@ internal fn totals_of(polygon: Polygon, grid: Grid) -> Totals fails Overflow {
 
 // Counts exactly along these edges, given what all the others add to the interior.
 fn count_edges(polygon: Polygon, grid: Grid, edges: [Int], others: i128) -> Totals fails Overflow {
-  var interior = Whole(others), border = Whole(0), cuts = List<Cut>()
+  var interior = Whole(others), border = Whole(0), stairs = List<Stair>()
   var last: Stop? = none
   for at in edges {
     stop = Stop(last, polygon, grid, at)
-    stop.edge.add_cuts(edit cuts, :interior)
-    interior = interior.add(count_all(cuts))
-    cuts.clear()
-    stop.edge.add_cuts(edit cuts, :border)
-    border = border.add(count_all(cuts))
-    cuts.clear()
+    stop.edge.add_stairs(edit stairs, :interior)
+    interior = interior.add(count_all(stairs))
+    stairs.clear()
+    stop.edge.add_stairs(edit stairs, :border)
+    border = border.add(count_all(stairs))
+    stairs.clear()
     last = stop
   }
 
@@ -76,25 +76,25 @@ internal fn polygon_points(polygon: Polygon, grid: Grid, part: Part) -> PointSet
       and Tracks.of(spots, placing) is some(tracks)
       and spare_work(tracks, spots.size) is some(spare) {
     sums = EdgeSums.of(spots, placing, grid.is_mirrored)
-    var cuts = cuts_along(polygon, grid, part, sums.unclear)
-    if tracks_needed(cuts) <= spare / work_per_exact_track {
-      return points_by_table(tracks, sums, cuts)
+    var stairs = stairs_along(polygon, grid, part, sums.unclear)
+    if tracks_needed(stairs) <= spare / work_per_exact_track {
+      return points_by_table(tracks, sums, stairs)
     }
 
     unclear = Set.of(sums.unclear)
     others = all_edges(polygon).filter(at => not unclear.has(at))
-    cuts.append(cuts_along(polygon, grid, part, others))
+    stairs.append(stairs_along(polygon, grid, part, others))
     prove others == range_list(0, polygon.size()).filter(at => not sums.unclear.has(at))
     prove every point: GridPoint {
-      weight_of(cuts, point) == weight_in(polygon, grid, part, point)
+      weight_of(stairs, point) == weight_in(polygon, grid, part, point)
     } by {
       other_edges_are_the_rest(polygon, sums.unclear, polygon.size(), grid, part, point)
     }
 
-    return PointSet.of_cuts(CutSet.of(cuts, none))
+    return PointSet.of_lazy(LazySet.of(stairs, none))
   }
 
-  points_by_cuts(polygon, grid, part)
+  points_by_stairs(polygon, grid, part)
 }
 
 // Returns the work that's left for exact tracks, unless there's too much without any.
@@ -102,25 +102,25 @@ fn spare_work(tracks: Tracks, edges: Int) -> Size? {
   Size.of(work_per_edge * edges - tracks.crossings - work_per_row * tracks.extent.rows)
 }
 
-// The cuts are those of the unclear edges.
-fn points_by_table(take tracks: Tracks, take sums: EdgeSums, cuts: [Cut]) -> PointSet
+// The stairs are those of the unclear edges.
+fn points_by_table(take tracks: Tracks, take sums: EdgeSums, stairs: [Stair]) -> PointSet
     fails Overflow {
   claim if succeeds { result.layout is :table(_) }
 
-  count = checked_count(count_all(cuts).add(Whole(sums.total)))
-  tracks.replace(sums.unclear, cuts)
+  count = checked_count(count_all(stairs).add(Whole(sums.total)))
+  tracks.replace(sums.unclear, stairs)
   checked_table(tracks, count)
 }
 
-// Makes a table of the cuts less the closed disks inside them, unless that's too much work for an
+// Makes a table of the stairs less the closed disks inside them, unless that's too much work for an
 // outline of this many edges.
-internal fn table_of_cuts(cuts: [Cut], ponds: [ClosedDisk], edges: Int) -> PointSet? {
-  var tracks = try Tracks.around(cuts, ponds)
+internal fn table_of_stairs(stairs: [Stair], ponds: [ClosedDisk], edges: Int) -> PointSet? {
+  var tracks = try Tracks.around(stairs, ponds)
   spare = try spare_work(tracks, edges)
-  if tracks_needed(cuts) + tracks_around(ponds) > spare / work_per_exact_track { return none }
-  tracks.replace([], cuts)
+  if tracks_needed(stairs) + tracks_around(ponds) > spare / work_per_exact_track { return none }
+  tracks.replace([], stairs)
   for pond in ponds { tracks.add_disk(pond) }
-  checked_table(tracks, count_all(cuts).expect_int() - ponds.sum(pond => pond.count))
+  checked_table(tracks, count_all(stairs).expect_int() - ponds.sum(pond => pond.count))
 }
 
 fn checked_table(tracks: Tracks, count: Int) -> PointSet {
@@ -129,18 +129,18 @@ fn checked_table(tracks: Tracks, count: Int) -> PointSet {
   PointSet.of_table(table)
 }
 
-fn points_by_cuts(polygon: Polygon, grid: Grid, part: Part) -> PointSet fails Overflow {
+fn points_by_stairs(polygon: Polygon, grid: Grid, part: Part) -> PointSet fails Overflow {
   claim if succeeds { is_set_of(result, polygon, grid, part) }
 
-  PointSet.of_cuts(CutSet.of(cuts_along(polygon, grid, part, all_edges(polygon)), none))
+  PointSet.of_lazy(LazySet.of(stairs_along(polygon, grid, part, all_edges(polygon)), none))
 }
 
 // Unless it's a table, whose runs come from floats, the set gives each point the weight that the
 // polygon's outline does.
 internal spec fn is_set_of(set: PointSet, polygon: Polygon, grid: Grid, part: Part) -> Bool {
-  if set.layout is :cuts(cuts) {
-    not cuts.has_unproved_rows() and every point: GridPoint {
-      cuts.weight_at(point.column, point.row) == weight_in(polygon, grid, part, point)
+  if set.layout is :lazy(lazy) {
+    not lazy.has_unproved_rows() and every point: GridPoint {
+      lazy.weight_at(point.column, point.row) == weight_in(polygon, grid, part, point)
     }
   } else {
     true

@@ -3,7 +3,7 @@ import ./fraction { Fraction }
 import /tests/surveys { random_survey }
 import ./plane { Point }
 
-test "floats give the counts that exact cuts do" (seed: Int) {
+test "floats give the counts that exact stairs do" (seed: Int) {
   var rng = random.new(seed)
   for _ in 0..5 {
     survey = random_survey(edit rng, most_corners: 40, radius_bits: 18) else continue
@@ -41,17 +41,19 @@ fn expect_same_answers(edit rng: Rng, fast: PointSet, plain: PointSet) {
   }
 }
 
-test "a table gives the answers that exact cuts do" (seed: Int) {
+test "a table gives the answers that exact stairs do" (seed: Int) {
   var rng = random.new(seed)
   survey = random_survey(edit rng, most_corners: 40, radius_bits: 8) else return
   polygon = Polygon(survey.corners) catch _ { return }
   part = try rng.choice(Part.all)
-  plain = points_by_cuts(polygon, survey.grid, part)
+  plain = points_by_stairs(polygon, survey.grid, part)
   expect_same_answers(edit rng, polygon_points(polygon, survey.grid, part), plain)
 }
 
 // The columns are packed closely enough to be on either side of 2^16, and the rows of 1,024.
-test "a wide or tall table, in any number of strips, gives the answers of exact cuts" (seed: Int) {
+test "a wide or tall table, in any number of strips, gives the answers of exact stairs" (
+  seed: Int,
+) {
   var rng = random.new(seed)
   corners = List.filled_by(12, at => {
     height = 100_001 * (if at < 6 { at } else { 11 - at }) + rng.below(50_000)
@@ -65,9 +67,9 @@ test "a wide or tall table, in any number of strips, gives the answers of exact 
   placing = try Placing.of(spots, try grid.frame)
   var tracks = try Tracks.of(spots, placing)
   unclear = EdgeSums.of(spots, placing, grid.is_mirrored).unclear
-  tracks.replace(unclear, cuts_along(polygon, grid, :closed, unclear))
+  tracks.replace(unclear, stairs_along(polygon, grid, :closed, unclear))
   table = PointSet.of_table(RunTable.in_strips(tracks, rng.between(1, 16)))
-  expect_same_answers(edit rng, table, points_by_cuts(polygon, grid, :closed))
+  expect_same_answers(edit rng, table, points_by_stairs(polygon, grid, :closed))
 }
 
 test "a table has nothing in the furthest rows and columns" {
@@ -87,7 +89,7 @@ test "a comb with hundreds of edges that start in one row is put in order" {
   (polygon, grid) = (Polygon(corners), Grid.square(Fraction(1), Point(1, 1, each(1, 11))))
   set = polygon_points(polygon, grid, :half_open)
   expect set.layout is :table(_)
-  expect_same_answers(edit rng, set, points_by_cuts(polygon, grid, :half_open))
+  expect_same_answers(edit rng, set, points_by_stairs(polygon, grid, :half_open))
 }
 
 // Rule 5: the time and the memory for a table are bounded by the number of edges.
@@ -100,7 +102,7 @@ test "a table is made just when it's little work for each edge" {
   }
 }
 
-// An exact track only covers a row or so when its cut has a large divisor.
+// An exact track only covers a row or so when its stair has a large divisor.
 test "exact tracks count toward the work that a table may take" {
   (odd, rows) = (999_999_937, each(20, 500))
   corners = [Point(0, 0), Point(9, 0), Point(1, rows * odd + 1, odd)]
@@ -119,7 +121,7 @@ test "exact tracks don't drift over a column, whatever their divisor" (seed: Int
   for step in 1..20 { corners.push(Point(-40_000, rows * (20 - step), 20)) }
   polygon = Polygon(corners)
   part = try rng.choice([Part.interior, :closed, :half_open])
-  plain = points_by_cuts(polygon, Grid.integers(), part)
+  plain = points_by_stairs(polygon, Grid.integers(), part)
   expect_same_answers(edit rng, polygon_points(polygon, Grid.integers(), part), plain)
 }
 

@@ -3,7 +3,7 @@
 import ./disk { ClosedDisk }
 import ./run { Step, weight_at }
 
-// As in a CutIndex, the disks are in order of their first rows, and are read as a balanced tree.
+// As in a StairIndex, the disks are in order of their first rows, and are read as a balanced tree.
 internal type Ponds {
   internal readonly disks: List<ClosedDisk>,
   // For each disk, the last row of any disk in the range that it stands for.

@@ -3,8 +3,8 @@
 // Its outlines never cross, so their shares of any point add up. A ring is counted as a polygon is,
 // and gives a negative share if it goes around a hole.
 
-import ./cut { Cut, add_span }
-import ./cut_set { CutSet }
+import ./stair { Stair, add_span }
+import ./lazy_set { LazySet }
 import ./disk { ClosedDisk, Disk }
 import ./grid { Grid }
 import ./misses { without_misses }
@@ -12,8 +12,8 @@ import ./overlay { Ground }
 import ./plane { Vertex }
 import ./point_set { PointSet }
 import ./polygon { Polygon }
-import ./polygon_count { all_edges, table_of_cuts, totals_of }
-import ./polygon_cuts { cuts_along }
+import ./polygon_count { all_edges, table_of_stairs, totals_of }
+import ./polygon_stairs { stairs_along }
 import ./ponds { Ponds }
 import ./simplify { simplified }
 import ./strand { Figure }
@@ -102,34 +102,38 @@ internal fn Remainder.count(self, grid: Grid) -> Counts fails Overflow {
 internal fn Remainder.points(self, grid: Grid, part: Part) -> PointSet fails Overflow {
   sum = @sum_for(grid, part)
   edges = @rings.sum(ring => ring.size())
-  if sum.island is none and table_of_cuts(sum.cuts, sum.ponds, edges) is some(table) {
+  if sum.island is none and table_of_stairs(sum.stairs, sum.ponds, edges) is some(table) {
     return table
   }
 
   sum.into_set()
 }
 
-// A set, as some cuts and a closed disk, less other closed disks.
-data Sum { cuts: List<Cut>, island: ClosedDisk?, ponds: List<ClosedDisk> }
+// A set, as some stairs and a closed disk, less other closed disks.
+data Sum { stairs: List<Stair>, island: ClosedDisk?, ponds: List<ClosedDisk> }
 
 fn Sum.into_set(take self) -> PointSet fails Overflow {
-  Sum { cuts, island, ponds } = take self
-  PointSet.of_cuts(CutSet.of(cuts, island, Ponds.of(ponds)))
+  Sum { stairs, island, ponds } = take self
+  PointSet.of_lazy(LazySet.of(stairs, island, Ponds.of(ponds)))
 }
 
 fn Remainder.sum_for(self, grid: Grid, part: Part) -> Sum fails Overflow {
-  var cuts = List<Cut>()
+  var stairs = List<Stair>()
   for ring in @rings {
-    cuts.append(simplified(cuts_along(ring, grid, part, all_edges(ring))))
+    stairs.append(simplified(stairs_along(ring, grid, part, all_edges(ring))))
   }
 
   if part is :border | :closed {
-    for point in @pinched_points(grid) { add_span(edit cuts, point.y, point.x, point.x, -1) }
+    for point in @pinched_points(grid) { add_span(edit stairs, point.y, point.x, point.x, -1) }
   }
 
   island = if @island is some(disk) { ClosedDisk.of(disk, grid) } else { none }
-  if island is some(closed) { cuts.append(closed.border_cuts(part)) }
+  if island is some(closed) { stairs.append(closed.border_stairs(part)) }
   ponds = @ponds.filter_map(pond => ClosedDisk.of(pond, grid))
-  for pond in ponds { cuts.append(pond.bank_cuts(part)) }
-  if part is :border { Sum { cuts, island: none, ponds: [] } } else { Sum { cuts, island, ponds } }
+  for pond in ponds { stairs.append(pond.bank_stairs(part)) }
+  if part is :border {
+    Sum { stairs, island: none, ponds: [] }
+  } else {
+    Sum { stairs, island, ponds }
+  }
 }

@@ -23,7 +23,7 @@ internal inline fn as_count(points: i128) -> Int {
 // A run that ends in the last column steps down just past it.
 internal type StepColumn = i128 where Int.min_value() <= it <= 1 << 63
 
-// Where a cut crosses a row.
+// Where a stair crosses a row.
 internal data Step { column: StepColumn, weight: Int }
 
 // Returns the runs in which the weights add up to 1, from left to right and as long as they can be.

@@ -1,9 +1,9 @@
-// Goes up through the rows of a CutSet, for a listing. It gives the same runs as asking the set for
-// each row would, but passes over the cuts, the disks and the rows that have no points.
+// Goes up through the rows of a LazySet, for a listing. It gives the same runs as asking the set
+// for each row would, but passes over the stairs, the disks and the rows that have no points.
 
-import ./cut { weight_of }
-import ./cut_scan { CutScan }
-import ./cut_set { CutSet }
+import ./stair { weight_of }
+import ./stair_scan { StairScan }
+import ./lazy_set { LazySet }
 import ./disk_scan { DiskScan }
 import ./grid { GridPoint }
 import ./run { Run, Step, columns_fix_the_runs, has_column, runs_from_steps }
@@ -12,24 +12,24 @@ import ./run { Run, Step, columns_fix_the_runs, has_column, runs_from_steps }
 const counts_per_search = 32
 
 internal type Scan {
-  internal readonly set: read CutSet,
-  cuts: CutScan,
+  internal readonly set: read LazySet,
+  stairs: StairScan,
   disks: DiskScan,
   // This is only kept to reuse its memory.
   steps: List<Step> = [],
 }
-  claim identical(@cuts.index, @set.cuts)
+  claim identical(@stairs.index, @set.stairs)
     and identical(@disks.set, @set)
-    and @cuts.row == @disks.row
+    and @stairs.row == @disks.row
 
-internal fn Scan.new(set: CutSet) -> Scan {
+internal fn Scan.new(set: LazySet) -> Scan {
   claim identical(result.set, set) and result.row() == Int.min_value()
 
-  Scan { set, cuts: CutScan(set.cuts), disks: DiskScan(set) }
+  Scan { set, stairs: StairScan(set.stairs), disks: DiskScan(set) }
 }
 
 // The last row that was visited.
-internal fn Scan.row(self) -> Int { @cuts.row }
+internal fn Scan.row(self) -> Int { @stairs.row }
 
 // Goes on to a row that's no earlier than the last, and returns its runs.
 internal fn Scan.runs_in_row(edit self, row: Int) -> List<Run> {
@@ -37,7 +37,7 @@ internal fn Scan.runs_in_row(edit self, row: Int) -> List<Run> {
   claim if @set.runs_in_row(row) returns runs { result == runs }
 
   @steps.clear()
-  @cuts.add_steps(edit @steps, row)
+  @stairs.add_steps(edit @steps, row)
   @disks.add_steps(edit @steps, row)
   found = runs_from_steps(row, edit @steps)
   prove if @set.runs_in_row(row) returns runs { found == runs } by {
@@ -63,8 +63,10 @@ internal fn Scan.next_runs(edit self) -> List<Run> {
     next = @next_row()
     runs = @runs_in_row(Int.of(next) else panic("a set's rows have all the points of its count"))
     if not runs.is_empty() { return runs }
-    wasted += 1 + @cuts.work + @disks.work
-    if wasted > counts_per_search * (@cuts.work_to_count() + @disks.work_to_count()) { return runs }
+    wasted += 1 + @stairs.work + @disks.work
+    if wasted > counts_per_search * (@stairs.work_to_count() + @disks.work_to_count()) {
+      return runs
+    }
   }
 }
 
@@ -72,7 +74,7 @@ internal fn Scan.next_runs(edit self) -> List<Run> {
 fn Scan.next_row(self) -> i128 {
   claim result > @row() and are_empty(@set, @row() + 1, result)
 
-  next = min(@cuts.next_row(), @disks.next_row())
+  next = min(@stairs.next_row(), @disks.next_row())
   prove every row: Int {
     if @row() < row < next {
       if @set.runs_in_row(row) returns runs { runs.is_empty() }
@@ -81,7 +83,8 @@ fn Scan.next_row(self) -> i128 {
     if @set.runs_in_row(row) returns runs and runs.first() is some(run) {
       point = GridPoint { column: run.first_column, row }
       prove if @row() < row < next {
-        weight_of(@set.cuts.cuts, point) == 0 and @set.weight_of_disks(point.column, point.row) == 0
+        weight_of(@set.stairs.stairs, point) == 0
+          and @set.weight_of_disks(point.column, point.row) == 0
       }
     }
   }
@@ -90,7 +93,7 @@ fn Scan.next_row(self) -> i128 {
 }
 
 // The set has no runs in the rows from `first` up to `end`.
-internal spec fn are_empty(set: CutSet, first: Int, end: Int) -> Bool {
+internal spec fn are_empty(set: LazySet, first: Int, end: Int) -> Bool {
   every row: Int {
     if first <= row < end {
       if set.runs_in_row(row) returns runs { runs.is_empty() }

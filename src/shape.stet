@@ -1,6 +1,6 @@
 // The shapes that callers make, and what they can ask of one on a grid.
 
-import ./cut_set { CutSet }
+import ./lazy_set { LazySet }
 import ./disk { ClosedDisk, Disk }
 import ./fraction { Fraction }
 import ./grid { Grid, GridPoint }
@@ -92,17 +92,17 @@ pub fn Shape.points(self, grid: Grid, part: Part) -> PointSet fails Overflow {
   }
 
   claim if succeeds and @kind is :disk(disk) and big_gcd_is_right() and disk.is_exact_on(grid) {
-    result.layout is :cuts(cuts) and not cuts.has_unproved_rows() and every point: GridPoint {
-      cuts.weight_at(point.column, point.row) == Int(disk.has(grid, part, point))
+    result.layout is :lazy(lazy) and not lazy.has_unproved_rows() and every point: GridPoint {
+      lazy.weight_at(point.column, point.row) == Int(disk.has(grid, part, point))
     }
   }
 
   match @kind {
     :polygon(polygon) => polygon_points(polygon, grid, part)
     :disk(disk) => {
-      closed = ClosedDisk.of(disk, grid) else return PointSet.of_cuts(CutSet.of([], none))
-      cuts = closed.border_cuts(part)
-      PointSet.of_cuts(CutSet.of(cuts, if part is :border { none } else { closed }))
+      closed = ClosedDisk.of(disk, grid) else return PointSet.of_lazy(LazySet.of([], none))
+      stairs = closed.border_stairs(part)
+      PointSet.of_lazy(LazySet.of(stairs, if part is :border { none } else { closed }))
     }
     :remainder(remainder) => remainder.points(grid, part)
   }
@@ -121,8 +121,8 @@ pub proof fn neighbors_never_share_a_point(
       and yours.kind is :polygon(second)
       and mine.points(grid, :half_open) returns my_set
       and yours.points(grid, :half_open) returns your_set
-      and my_set.layout is :cuts(_)
-      and your_set.layout is :cuts(_)
+      and my_set.layout is :lazy(_)
+      and your_set.layout is :lazy(_)
       and my_set.has(point) returns true
       and your_set.has(point) returns true {
     weight_in(first, grid, :interior, point) != 0

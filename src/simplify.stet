@@ -1,19 +1,19 @@
-// Gives cuts smaller numbers that follow the same columns.
+// Gives stairs smaller numbers that follow the same columns.
 //
 // An edge that ends at a crossing has several times the digits of the caller's corners, and each
 // question about its rows would pay for them. But over n rows, any path has the columns of one
 // whose divisor is less than 2n.
 
-import ./cut { Cut, Path }
+import ./stair { Stair, Path }
 import ./search { bisect }
 import ./whole { Whole }
 
-// Also drops the pairs of cuts that cancel, as most of a border's do.
-internal fn simplified(cuts: [Cut]) -> List<Cut> {
-  var kept = List<Cut>()
-  for cut in cuts {
-    simple = Cut { ..cut, path: simple_path(cut.path, cut.first_row, cut.last_row) }
-    if kept.last() == Cut { ..simple, weight: -simple.weight } {
+// Also drops the pairs of stairs that cancel, as most of a border's do.
+internal fn simplified(stairs: [Stair]) -> List<Stair> {
+  var kept = List<Stair>()
+  for stair in stairs {
+    simple = Stair { ..stair, path: simple_path(stair.path, stair.first_row, stair.last_row) }
+    if kept.last() == Stair { ..simple, weight: -simple.weight } {
       _ = kept.pop()
     } else {
       kept.push(simple)

@@ -60,7 +60,7 @@ test "a path through all the rows keeps its columns when it's simplified" (
 
 test "the two sides of an edge cancel, unless it passes through a point" {
   last_row = each(6, 7)
-  sides = [(6, 1), (7, -1)].map(((offset, weight)) => Cut {
+  sides = [(6, 1), (7, -1)].map(((offset, weight)) => Stair {
     path: Path { slope: Whole(3), offset: Whole(offset), divisor: Whole(7) },
     first_row: 1,
     last_row,

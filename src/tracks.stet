@@ -3,7 +3,7 @@
 import masks
 import cpu/simd512
 import ./crossings { Placing, part_bits }
-import ./cut { Cut }
+import ./stair { Stair }
 import ./disk { ClosedDisk }
 import ./lanes { block, fold_lanes, larger, smaller, zeros }
 import ./spots { Spots }
@@ -99,13 +99,13 @@ internal simd fn Tracks.of(spots: Spots, placing: Placing) -> Tracks? {
   Tracks { floats: Floats { spots, placing, block_rows }, extent, crossings }
 }
 
-// Makes room to follow these cuts, and the disks that they enclose, though it has no tracks yet.
-// Returns none if there are no cuts, or they're too large for tracks.
-internal fn Tracks.around(cuts: [Cut], disks: [ClosedDisk]) -> Tracks? {
+// Makes room to follow these stairs, and the disks that they enclose, though it has no tracks yet.
+// Returns none if there are no stairs, or they're too large for tracks.
+internal fn Tracks.around(stairs: [Stair], disks: [ClosedDisk]) -> Tracks? {
   var bottom = Int.max_value(), top = Int.min_value(), left = bottom, right = top
-  for cut in cuts {
-    for row in [cut.first_row, cut.last_row] {
-      column = try Near.of(try cut.path.column(try Near.of(row)).to_int())
+  for stair in stairs {
+    for row in [stair.first_row, stair.last_row] {
+      column = try Near.of(try stair.path.column(try Near.of(row)).to_int())
       (bottom, top) = (min(bottom, row), max(top, row))
       (left, right) = (min(left, column), max(right, column))
     }
@@ -118,35 +118,36 @@ internal fn Tracks.around(cuts: [Cut], disks: [ClosedDisk]) -> Tracks? {
     columns: right - left + 1,
   }
 
-  crossings = cuts.sum(cut => cut.last_row - cut.first_row + 1) + tracks_around(disks)
+  crossings = stairs.sum(stair => stair.last_row - stair.first_row + 1) + tracks_around(disks)
   if extent.columns > most_columns or crossings > most_crossings { return none }
   Tracks { floats: none, extent, crossings: Int(crossings) }
 }
 
-// Rounding a cut's column and slope up to a part adds less than a part in each row. That can't
+// Rounding a stair's column and slope up to a part adds less than a part in each row. That can't
 // reach the next column within this many rows.
-fn rows_per_track(cut: Cut) -> Int {
-  max((1 << part_bits) / (cut.path.divisor.to_int() else Int.max_value()), 1)
+fn rows_per_track(stair: Stair) -> Int {
+  max((1 << part_bits) / (stair.path.divisor.to_int() else Int.max_value()), 1)
 }
 
-// A point's total weight is 0 or 1, so only the cuts of odd weight matter.
-fn is_odd(cut: Cut) -> Bool { cut.weight % 2 != 0 }
+// A point's total weight is 0 or 1, so only the stairs of odd weight matter.
+fn is_odd(stair: Stair) -> Bool { stair.weight % 2 != 0 }
 
-// Returns how many tracks it would take to follow these cuts.
-internal fn tracks_needed(cuts: [Cut]) -> Int {
-  cuts.sum(
-    cut => Int(is_odd(cut)) * (cut.last_row - cut.first_row + 1).ceil_div(rows_per_track(cut))
+// Returns how many tracks it would take to follow these stairs.
+internal fn tracks_needed(stairs: [Stair]) -> Int {
+  stairs.sum(
+    stair => Int(is_odd(stair))
+      * (stair.last_row - stair.first_row + 1).ceil_div(rows_per_track(stair))
   )
 }
 
-// Follows the cuts in place of these edges, which have to include all that aren't clear.
-internal fn Tracks.replace(edit self, take edges: List<Int>, cuts: [Cut]) {
+// Follows the stairs in place of these edges, which have to include all that aren't clear.
+internal fn Tracks.replace(edit self, take edges: List<Int>, stairs: [Stair]) {
   @replaced = edges
-  for cut in cuts {
-    if not is_odd(cut) { continue }
-    (path, length) = (cut.path, rows_per_track(cut))
-    for row in cut.first_row..=cut.last_row by length {
-      end = min(row + length, cut.last_row + 1)
+  for stair in stairs {
+    if not is_odd(stair) { continue }
+    (path, length) = (stair.path, rows_per_track(stair))
+    for row in stair.first_row..=stair.last_row by length {
+      end = min(row + length, stair.last_row + 1)
       start = path.slope.mul(Whole(row)).add(path.offset)
       across = start.sub(path.divisor.mul(Whole(@extent.first_column)))
       has_slope = end - row > 1

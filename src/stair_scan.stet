@@ -1,12 +1,12 @@
-// Goes up through the rows of some cuts, and passes over those that add nothing.
+// Goes up through the rows of some stairs, and passes over those that add nothing.
 //
-// Two cuts of opposite weights cancel for as long as they have the same column. That's so of the
+// Two stairs of opposite weights cancel for as long as they have the same column. That's so of the
 // two sides of an edge between its points, and of any shape that's thinner than a column. So each
 // such pair is set aside until the row where it parts. If the wrong two are paired, they only come
 // back sooner, and are paired again.
 
-import ./cut { Cut, weight_of }
-import ./cut_index { CutIndex, are_in_order }
+import ./stair { Stair, weight_of }
+import ./stair_index { StairIndex, are_in_order }
 import ./grid { GridPoint }
 import ./parting { parting_row }
 import ./run { Step, weight_at }
@@ -16,14 +16,14 @@ import ./run { Step, weight_at }
 const rows_worth_pairing = 12
 const rows_between_tries = 64
 
-// Finding where two cuts part takes about as long as finding this many columns.
+// Finding where two stairs part takes about as long as finding this many columns.
 const work_to_pair = 8
 
-// A cut that's being followed, and its column in the last row that was visited.
-data Lead { cut: read Cut, column: i128 = 0, next_try: i128 = Int.min_value() }
+// A stair that's being followed, and its column in the last row that was visited.
+data Lead { stair: read Stair, column: i128 = 0, next_try: i128 = Int.min_value() }
 
-// Two cuts that cancel in the rows from `first_row` up to `end`.
-type Pair { left: read Cut, right: read Cut, first_row: Int, end: i128 }
+// Two stairs that cancel in the rows from `first_row` up to `end`.
+type Pair { left: read Stair, right: read Stair, first_row: Int, end: i128 }
   claim @left.first_row <= @first_row and @right.first_row <= @first_row
   claim every point: GridPoint {
     if @first_row <= point.row < @end { @weight_at(point) == 0 }
@@ -31,27 +31,32 @@ type Pair { left: read Cut, right: read Cut, first_row: Int, end: i128 }
 
 // Takes two leads in this row. Returns none unless they cancel there, and are worth trying.
 inline fn Pair.of(left: Lead, right: Lead, row: Int) -> Pair? {
-  require left.cut.first_row <= row, right.cut.first_row <= row
+  require left.stair.first_row <= row, right.stair.first_row <= row
   claim if result is some(pair) {
-    identical(pair.left, left.cut) and identical(pair.right, right.cut) and pair.first_row == row
+    identical(pair.left, left.stair)
+      and identical(pair.right, right.stair)
+      and pair.first_row == row
   }
 
-  if left.column != right.column or i128(left.cut.weight) + right.cut.weight != 0 { return none }
+  if left.column != right.column or i128(left.stair.weight) + right.stair.weight != 0 {
+    return none
+  }
+
   if row < max(left.next_try, right.next_try) { return none }
-  last_row = min(left.cut.last_row, right.cut.last_row)
+  last_row = min(left.stair.last_row, right.stair.last_row)
   if i128(last_row) - row < rows_worth_pairing { return none }
-  end = parting_row(left.cut.path, right.cut.path, row, i128(last_row) + 1)
-  Pair { left: left.cut, right: right.cut, first_row: row, end }
+  end = parting_row(left.stair.path, right.stair.path, row, i128(last_row) + 1)
+  Pair { left: left.stair, right: right.stair, first_row: row, end }
 }
 
 fn parts_sooner(a: Pair, b: Pair) -> Bool { a.end < b.end }
 
-internal type CutScan {
-  internal readonly index: read CutIndex,
+internal type StairScan {
+  internal readonly index: read StairIndex,
   // The last row that was visited.
   internal readonly row: Int,
-  // Each cut that hasn't ended is in one of these three.
-  waiting: [Cut],
+  // Each stair that hasn't ended is in one of these three.
+  waiting: [Stair],
   leads: List<Lead>,
   pairs: Heap<Pair>,
   // How long the last row took, as a number of columns.
@@ -61,36 +66,36 @@ internal type CutScan {
   claim have_started(@leads, @pairs.items(), @row)
   claim every point: GridPoint {
     if point.row >= @row {
-      weight_of(@index.cuts, point)
+      weight_of(@index.stairs, point)
         == weight_of(@waiting, point)
           + weight_of_leads(@leads, point)
           + weight_of_pairs(@pairs.items(), point)
     }
   }
 
-internal fn CutScan.new(index: CutIndex) -> CutScan {
+internal fn StairScan.new(index: StairIndex) -> StairScan {
   claim identical(result.index, index) and result.row == Int.min_value()
 
-  CutScan { index, row: Int.min_value(), waiting: index.cuts, leads: [], pairs: Heap() }
+  StairScan { index, row: Int.min_value(), waiting: index.stairs, leads: [], pairs: Heap() }
 }
 
-// Goes on to a row, and adds steps that come to the same as those of all its cuts.
-internal fn CutScan.add_steps(edit self, edit steps: List<Step>, row: Int) {
+// Goes on to a row, and adds steps that come to the same as those of all its stairs.
+internal fn StairScan.add_steps(edit self, edit steps: List<Step>, row: Int) {
   require row >= @row
   claim identical(@index, old @index) and @row == row
   claim every column: Int {
     weight_at(steps, column)
-      == weight_at(old steps, column) + weight_of(@index.cuts, GridPoint { column, row })
+      == weight_at(old steps, column) + weight_of(@index.stairs, GridPoint { column, row })
   }
 
   @row = row
-  @start_cuts()
+  @start_stairs()
   @split_pairs()
   @work = @leads.size
   move_to(edit @leads, row)
   @make_pairs()
   prove every column: Int {
-    weight_of(@index.cuts, GridPoint { column, row })
+    weight_of(@index.stairs, GridPoint { column, row })
       == weight_of_leads(@leads, GridPoint { column, row })
   } by {
     only_leads_count(self, GridPoint { column, row })
@@ -99,19 +104,19 @@ internal fn CutScan.add_steps(edit self, edit steps: List<Step>, row: Int) {
   add_leads(@leads, edit steps, row)
 }
 
-inline fn CutScan.start_cuts(edit self) {
+inline fn StairScan.start_stairs(edit self) {
   claim identical(@index, old @index) and @row == old @row
-  claim every cut in @waiting { cut.first_row > @row }
+  claim every stair in @waiting { stair.first_row > @row }
 
-  while @waiting.first() is some(cut) and cut.first_row <= @row {
-    invariant are_in_order(@waiting) and every lead in @leads { lead.cut.first_row <= @row }
+  while @waiting.first() is some(stair) and stair.first_row <= @row {
+    invariant are_in_order(@waiting) and every lead in @leads { lead.stair.first_row <= @row }
 
-    if cut.last_row >= @row { @leads.push(Lead { cut }) }
+    if stair.last_row >= @row { @leads.push(Lead { stair }) }
     @waiting = @waiting[1..]
   }
 }
 
-inline fn CutScan.split_pairs(edit self) {
+inline fn StairScan.split_pairs(edit self) {
   claim identical(@index, old @index) and @row == old @row and identical(@waiting, old @waiting)
   claim every pair in @pairs.items() { pair.end > @row }
 
@@ -123,8 +128,8 @@ inline fn CutScan.split_pairs(edit self) {
     }
 
     pair = @pairs.pop(parts_sooner) else panic("there's a next pair")
-    @leads.push(Lead { cut: pair.left })
-    @leads.push(Lead { cut: pair.right })
+    @leads.push(Lead { stair: pair.left })
+    @leads.push(Lead { stair: pair.right })
   }
 
   proof first_parts_soonest(@pairs.items())
@@ -132,7 +137,7 @@ inline fn CutScan.split_pairs(edit self) {
 
 // Drops the leads that have ended, and puts the rest in order of their columns in this row.
 inline fn move_to(edit leads: List<Lead>, row: Int) {
-  claim if every lead in old leads { lead.cut.first_row <= row } { are_in_row(leads, row) }
+  claim if every lead in old leads { lead.stair.first_row <= row } { are_in_row(leads, row) }
   claim every point: GridPoint {
     if point.row >= row {
       weight_of_leads(leads, point) == weight_of_leads(old leads, point)
@@ -140,13 +145,13 @@ inline fn move_to(edit leads: List<Lead>, row: Int) {
   }
 
   if leads.is_empty() { return }
-  leads.retain(lead => lead.cut.last_row >= row)
-  for edit lead in leads { lead.column = lead.cut.path.column(row).expect_i128() }
+  leads.retain(lead => lead.stair.last_row >= row)
+  for edit lead in leads { lead.column = lead.stair.path.column(row).expect_i128() }
   leads.sort_by(lead => lead.column)
 }
 
 // The leads are in order of their columns. As with brackets, each closes the last that's open.
-inline fn CutScan.make_pairs(edit self) {
+inline fn StairScan.make_pairs(edit self) {
   claim identical(@index, old @index) and @row == old @row and identical(@waiting, old @waiting)
   claim if are_in_row(old @leads, @row) { are_in_row(@leads, @row) }
   claim if every pair in (old @pairs).items() { pair.end > @row } {
@@ -221,23 +226,23 @@ inline fn add_leads(leads: [Lead], edit steps: List<Step>, row: Int) {
       }
     }
 
-    steps.push(Step { column: lead.column, weight: lead.cut.weight })
+    steps.push(Step { column: lead.column, weight: lead.stair.weight })
   }
 }
 
-// Returns the first of the later rows to which the cuts may add anything.
-internal fn CutScan.next_row(self) -> i128 {
+// Returns the first of the later rows to which the stairs may add anything.
+internal fn StairScan.next_row(self) -> i128 {
   claim result > @row
   claim every point: GridPoint {
-    if @row < point.row < result { weight_of(@index.cuts, point) == 0 }
+    if @row < point.row < result { weight_of(@index.stairs, point) == 0 }
   }
 
-  if @leads.any(lead => lead.cut.last_row > @row) { return i128(@row) + 1 }
+  if @leads.any(lead => lead.stair.last_row > @row) { return i128(@row) + 1 }
   var next: i128 = 1 << 63
-  if @waiting.first() is some(cut) { next = min(next, cut.first_row) }
+  if @waiting.first() is some(stair) { next = min(next, stair.first_row) }
   if @pairs.peek() is some(pair) { next = min(next, pair.end) }
   prove every point: GridPoint {
-    if @row < point.row < next { weight_of(@index.cuts, point) == 0 }
+    if @row < point.row < next { weight_of(@index.stairs, point) == 0 }
   } by {
     only_leads_count(self, point)
   }
@@ -246,14 +251,14 @@ internal fn CutScan.next_row(self) -> i128 {
 }
 
 // About how long it takes to count the points before a row near here, as a number of columns.
-internal fn CutScan.work_to_count(self) -> Int { 1 + @leads.size + 2 * @pairs.size }
+internal fn StairScan.work_to_count(self) -> Int { 1 + @leads.size + 2 * @pairs.size }
 
 spec fn Pair.weight_at(self, point: GridPoint) -> Int {
   @left.weight_at(point.column, point.row) + @right.weight_at(point.column, point.row)
 }
 
 spec fn weight_of_leads(leads: [Lead], point: GridPoint) -> Int {
-  leads.sum(lead => lead.cut.weight_at(point.column, point.row))
+  leads.sum(lead => lead.stair.weight_at(point.column, point.row))
 }
 
 spec fn weight_of_pairs(pairs: [Pair], point: GridPoint) -> Int {
@@ -261,13 +266,13 @@ spec fn weight_of_pairs(pairs: [Pair], point: GridPoint) -> Int {
 }
 
 spec fn have_started(leads: [Lead], pairs: [Pair], row: Int) -> Bool {
-  (every lead in leads { lead.cut.first_row <= row })
+  (every lead in leads { lead.stair.first_row <= row })
     and every pair in pairs { pair.first_row <= row }
 }
 
 spec fn are_in_row(leads: [Lead], row: Int) -> Bool {
   every lead in leads {
-    lead.cut.is_through(row) and lead.column == lead.cut.path.exact_column(row)
+    lead.stair.is_through(row) and lead.column == lead.stair.path.exact_column(row)
   }
 }
 
@@ -276,9 +281,9 @@ proof fn first_parts_soonest(pairs: [Pair]) {
   claim every pair in pairs { pairs[0].end <= pair.end }
 }
 
-proof fn only_leads_count(scan: CutScan, point: GridPoint) {
+proof fn only_leads_count(scan: StairScan, point: GridPoint) {
   require point.row >= scan.row
-  require every cut in scan.waiting { cut.first_row > point.row }
+  require every stair in scan.waiting { stair.first_row > point.row }
   require every pair in scan.pairs.items() { pair.end > point.row }
-  claim weight_of(scan.index.cuts, point) == weight_of_leads(scan.leads, point)
+  claim weight_of(scan.index.stairs, point) == weight_of_leads(scan.leads, point)
 }

@@ -1,6 +1,6 @@
-// Why an edge's cuts give each point the weight that outline.stet says.
+// Why an edge's stairs give each point the weight that outline.stet says.
 
-part of polygon_cuts
+part of polygon_stairs
 
 spec fn Rounded.is_of(self, numerator: Int, denominator: Int) -> Bool {
   (floor, ceiling) = (@floor.value(), @ceiling.value())
@@ -54,7 +54,7 @@ internal spec fn Stop.is_on(self, polygon: Polygon, grid: Grid) -> Bool {
   @edge.is_of(bend_at(polygon, @at), grid)
 }
 
-// The point gets the weight of the edge's own cut.
+// The point gets the weight of the edge's own stair.
 spec fn is_beyond(line: Line, low: Corner, high: Corner, point: GridPoint) -> Bool {
   if line.a.value() == 0 { return false }
   if point.row == low.row.floor.value() == low.row.ceiling.value() {
@@ -76,7 +76,7 @@ spec fn is_along(line: Line, low: Corner, high: Corner, point: GridPoint) -> Boo
   }
 }
 
-// What `add_cuts` gives a point.
+// What `add_stairs` gives a point.
 spec fn Edge.weight_at(self, part: Part, point: GridPoint) -> Int {
   (low, high) = if is_before(@start.vertex.place(), @end.vertex.place()) {
     (@start, @end)
@@ -123,7 +123,7 @@ proof fn steps_give_the_turn(low: Place, high: Place, point: Place) {
     == rise(low, point) * advance(point, high) - advance(low, point) * rise(point, high)
 }
 
-proof fn cuts_follow_the_edge(line: Line, low: Corner, high: Corner, point: GridPoint) {
+proof fn stairs_follow_the_edge(line: Line, low: Corner, high: Corner, point: GridPoint) {
   spec (bottom, top, place) = (low.vertex.place(), high.vertex.place(), place_of(point))
 
   require low.is_rounded(), high.is_rounded(), not is_before(top, bottom)
@@ -184,9 +184,9 @@ proof fn edge_has_its_weight(edge: Edge, bend: Bend, grid: Grid, part: Part, poi
   corner_keeps_the_order(edge.start, point)
   steps_give_the_turn(start, end, place_of(point))
   if is_before(start, end) {
-    cuts_follow_the_edge(edge.by_grid, edge.start, edge.end, point)
+    stairs_follow_the_edge(edge.by_grid, edge.start, edge.end, point)
   } else {
-    cuts_follow_the_edge(edge.by_grid, edge.end, edge.start, point)
+    stairs_follow_the_edge(edge.by_grid, edge.end, edge.start, point)
   }
 
   prove not (bend.passes(grid, point) and bend.starts_at(grid, point))

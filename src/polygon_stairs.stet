@@ -1,12 +1,12 @@
-// Turns a polygon on a grid into cuts.
+// Turns a polygon on a grid into stairs.
 //
-// One cut for each edge, from its bottom row up to but not including its top, gives the polygon's
+// One stair for each edge, from its bottom row up to but not including its top, gives the polygon's
 // points under the half-open rule as it applies to columns and rows. Each part that a caller can
 // ask for differs from that only on the border, so each edge and corner then gets a correction.
 
-part proofs/polygon_cuts
+part proofs/polygon_stairs
 
-import ./cut { Cut, Path, add_cut, add_span, rightward, weight_of }
+import ./stair { Stair, Path, add_stair, add_span, rightward, weight_of }
 import ./geometry { Place, is_before, is_between, rise, advance, turn }
 import ./grid { Grid, GridPoint }
 import ./outline { Bend, bend_at, crosses_up_to, is_kept, is_kept_on, place_of, weight_along }
@@ -55,7 +55,7 @@ fn Corner.new(take place: Vertex, grid: Grid) -> Corner fails Overflow {
 // and rows.
 data Kept { by_caller: Bool, by_grid: Bool }
 
-// The weight that a piece of the border needs, beyond what the edges' own cuts give it.
+// The weight that a piece of the border needs, beyond what the edges' own stairs give it.
 fn Kept.correction(self, part: Part) -> Int {
   match part {
     :interior => -Int(@by_grid)
@@ -153,8 +153,8 @@ internal inline fn Stop.new(take last: Stop?, polygon: Polygon, grid: Grid, at: 
   Stop { edge: before.on_to(Corner(polygon.vertex(at + 1), grid), grid), at }
 }
 
-// Returns the cuts of the edges whose positions are given, which is quickest if they're in order.
-internal fn cuts_along(polygon: Polygon, grid: Grid, part: Part, edges: [Int]) -> List<Cut>
+// Returns the stairs of the edges whose positions are given, which is quickest if they're in order.
+internal fn stairs_along(polygon: Polygon, grid: Grid, part: Part, edges: [Int]) -> List<Stair>
     fails Overflow {
   claim if succeeds {
     every point: GridPoint {
@@ -162,7 +162,7 @@ internal fn cuts_along(polygon: Polygon, grid: Grid, part: Part, edges: [Int]) -
     }
   }
 
-  var cuts = List<Cut>(), last: Stop? = none
+  var stairs = List<Stair>(), last: Stop? = none
   for at in edges {
     stop = Stop(last, polygon, grid, at)
     prove every point: GridPoint {
@@ -171,36 +171,36 @@ internal fn cuts_along(polygon: Polygon, grid: Grid, part: Part, edges: [Int]) -
       edge_has_its_weight(stop.edge, bend_at(polygon, at), grid, part, point)
     }
 
-    stop.edge.add_cuts(edit cuts, part)
+    stop.edge.add_stairs(edit stairs, part)
     last = stop
   }
 
-  cuts
+  stairs
 }
 
-// Adds the edge's own cut, and the corrections for its start and for the points between its ends.
-internal fn Edge.add_cuts(self, edit cuts: List<Cut>, part: Part) {
+// Adds the edge's own stair, and the corrections for its start and for the points between its ends.
+internal fn Edge.add_stairs(self, edit stairs: List<Stair>, part: Part) {
   claim every point: GridPoint {
-    weight_of(cuts, point) == weight_of(old cuts, point) + @weight_at(part, point)
+    weight_of(stairs, point) == weight_of(old stairs, point) + @weight_at(part, point)
   }
 
   if @start_kept is some(kept) {
     column = @start.column.floor
-    add_span(edit cuts, @start.row.floor, column, column, kept.correction(part))
+    add_span(edit stairs, @start.row.floor, column, column, kept.correction(part))
   }
 
   weight = if part is :border { 0 } else { @by_grid.a.sign() }
   if @start.vertex.compare(@end.vertex) < 0 {
-    add_edge(edit cuts, @by_grid, @start, @end, weight, @kept().correction(part))
+    add_edge(edit stairs, @by_grid, @start, @end, weight, @kept().correction(part))
   } else {
-    add_edge(edit cuts, @by_grid, @end, @start, weight, @kept().correction(part))
+    add_edge(edit stairs, @by_grid, @end, @start, weight, @kept().correction(part))
   }
 }
 
-// Adds an edge's own cut, which has this weight, and the correction for the points between its
+// Adds an edge's own stair, which has this weight, and the correction for the points between its
 // ends. `low` is its bottom end, or its left one if it's level.
 fn add_edge(
-  edit cuts: List<Cut>,
+  edit stairs: List<Stair>,
   line: Line,
   low: Corner,
   high: Corner,
@@ -208,26 +208,26 @@ fn add_edge(
   correction: Int,
 ) {
   claim every point: GridPoint {
-    weight_of(cuts, point)
-      == weight_of(old cuts, point)
+    weight_of(stairs, point)
+      == weight_of(old stairs, point)
         + (if is_beyond(line, low, high, point) { weight } else { 0 })
         + if is_along(line, low, high, point) { correction } else { 0 }
   }
 
   if line.a.sign() == 0 {
     if low.row.is_whole() {
-      add_span(edit cuts, low.row.floor, low.column.next(), high.column.previous(), correction)
+      add_span(edit stairs, low.row.floor, low.column.next(), high.column.previous(), correction)
     }
 
     return
   }
 
   if low.row.is_whole() {
-    add_cut(edit cuts, Path.upright(low.column.ceiling), low.row.floor, low.row.floor, weight)
+    add_stair(edit stairs, Path.upright(low.column.ceiling), low.row.floor, low.row.floor, weight)
   }
 
   // These two paths only differ where the edge goes through a point.
   (first, last) = (low.row.next(), high.row.previous())
-  add_cut(edit cuts, Path.at(line), first, last, weight + correction)
-  add_cut(edit cuts, Path.after(line), first, last, -correction)
+  add_stair(edit stairs, Path.at(line), first, last, weight + correction)
+  add_stair(edit stairs, Path.after(line), first, last, -correction)
 }

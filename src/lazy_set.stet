@@ -1,7 +1,7 @@
 // A set of points of any size, whose runs are worked out as they're asked for.
 
-import ./cut { Cut, total_before, total_of, total_weight, totals_add_up, weight_of }
-import ./cut_index { CutIndex }
+import ./stair { Stair, total_before, total_of, total_weight, totals_add_up, weight_of }
+import ./stair_index { StairIndex }
 import ./disk { ClosedDisk }
 import ./grid { GridPoint }
 import ./ponds { Ponds, weight_of_ponds }
@@ -11,44 +11,44 @@ import ./terms { Overflow, checked_count }
 import ./whole { Whole }
 
 // Its methods are described at PointSet.
-internal type CutSet {
-  internal readonly cuts: CutIndex,
+internal type LazySet {
+  internal readonly stairs: StairIndex,
   internal readonly disk: ClosedDisk?,
   internal readonly ponds: Ponds?,
   internal readonly count: Int,
 }
-  claim if @ponds is none { @count == total_of(@cuts.cuts) + (@disk?.count else 0) }
+  claim if @ponds is none { @count == total_of(@stairs.stairs) + (@disk?.count else 0) }
 
-// The set is the sum of the cuts and the disk, less the ponds.
-internal fn CutSet.of(
-  take cuts: List<Cut>,
+// The set is the sum of the stairs and the disk, less the ponds.
+internal fn LazySet.of(
+  take stairs: List<Stair>,
   take disk: ClosedDisk?,
   take ponds: Ponds? = none,
-) -> CutSet fails Overflow {
+) -> LazySet fails Overflow {
   claim if succeeds and old ponds is none {
     result.has_unproved_rows() == (old disk is some(closed) and closed.has_bands())
-      and result.count == total_of(old cuts) + ((old disk)?.count else 0)
+      and result.count == total_of(old stairs) + ((old disk)?.count else 0)
   }
 
   claim if succeeds {
     every point: GridPoint {
       result.weight_at(point.column, point.row)
-        == weight_of(old cuts, point) + disk_weight(old disk, point.column, point.row)
+        == weight_of(old stairs, point) + disk_weight(old disk, point.column, point.row)
     }
   }
 
-  index = CutIndex(cuts)
+  index = StairIndex(stairs)
   in_disks = i128(disk?.count else 0) - (ponds?.count() else 0)
   count = checked_count(index.count().add(Whole(in_disks)))
-  CutSet { cuts: index, disk, ponds, count }
+  LazySet { stairs: index, disk, ponds, count }
 }
 
-internal fn CutSet.runs_in_row(self, row: Int) -> List<Run> {
+internal fn LazySet.runs_in_row(self, row: Int) -> List<Run> {
   claim are_apart(result)
   claim every run in result { run.row == row }
   claim every column: Int {
     Int(has_column(result, column))
-      == total_weight(@cuts.cuts, column, row) + @weight_of_disks(column, row)
+      == total_weight(@stairs.stairs, column, row) + @weight_of_disks(column, row)
   }
 
   claim if not @has_unproved_rows() {
@@ -56,18 +56,18 @@ internal fn CutSet.runs_in_row(self, row: Int) -> List<Run> {
       and every column: Int { Int(has_column(result, column)) == @weight_at(column, row) }
   }
 
-  var steps = @cuts.steps(row)
+  var steps = @stairs.steps(row)
   if @disk is some(disk) { disk.add_steps(edit steps, row) }
   if @ponds is some(ponds) { ponds.add_steps(edit steps, row) }
-  proof totals_add_up(@cuts.cuts, row)
+  proof totals_add_up(@stairs.stairs, row)
   runs_from_steps(row, edit steps)
 }
 
-internal fn CutSet.has(self, point: GridPoint) -> Bool {
+internal fn LazySet.has(self, point: GridPoint) -> Bool {
   offset_of(@runs_in_row(point.row), point.column) is not none
 }
 
-internal fn CutSet.point_at(self, position: Int) -> GridPoint? {
+internal fn LazySet.point_at(self, position: Int) -> GridPoint? {
   claim (result is not none) == (0 <= position < @count)
   claim if result is some(point) { @is_at_position(point, position) }
 
@@ -83,7 +83,7 @@ internal fn CutSet.point_at(self, position: Int) -> GridPoint? {
 }
 
 // Returns the point at a position, if it's in this row.
-fn CutSet.point_in_row(self, row: Int, position: Int) -> GridPoint? {
+fn LazySet.point_in_row(self, row: Int, position: Int) -> GridPoint? {
   claim if result is some(point) { @is_at_position(point, position) }
 
   before = @count_before(row)
@@ -91,7 +91,7 @@ fn CutSet.point_in_row(self, row: Int, position: Int) -> GridPoint? {
   GridPoint { column: try column_at(@runs_in_row(row), position - before), row }
 }
 
-internal fn CutSet.position_of(self, point: GridPoint) -> Int? {
+internal fn LazySet.position_of(self, point: GridPoint) -> Int? {
   claim if result is some(position) { @is_at_position(point, position) }
   claim (result is not none) == has_column(@runs_in_row(point.row), point.column)
 
@@ -99,38 +99,38 @@ internal fn CutSet.position_of(self, point: GridPoint) -> Int? {
   @count_before(point.row) + offset
 }
 
-internal fn CutSet.count_before(self, row: Int) -> Int {
+internal fn LazySet.count_before(self, row: Int) -> Int {
   claim if not @has_unproved_rows() { result == @points_before(row) }
 
   in_disks = i128(@disk?.count_before(row) else 0) - (@ponds?.count_before(row) else 0)
-  @cuts.count_before(row).add(Whole(in_disks)).expect_int()
+  @stairs.count_before(row).add(Whole(in_disks)).expect_int()
 }
 
 // Returns a first and a last row that all the points are within. The set mustn't be empty.
-fn CutSet.rows(self) -> (Int, Int) {
+fn LazySet.rows(self) -> (Int, Int) {
   if @disk is some(disk) { return (disk.first_row, disk.last_row) }
-  @cuts.rows() else panic("a set that has points has rows")
+  @stairs.rows() else panic("a set that has points has rows")
 }
 
-spec fn CutSet.is_at_position(self, point: GridPoint, position: Int) -> Bool {
+spec fn LazySet.is_at_position(self, point: GridPoint, position: Int) -> Bool {
   is_at(@runs_in_row(point.row), point.column, position - @count_before(point.row))
 }
 
 // Most disks are counted in floats, which no proof covers, so none has been written for ponds.
-internal spec fn CutSet.has_unproved_rows(self) -> Bool {
+internal spec fn LazySet.has_unproved_rows(self) -> Bool {
   @ponds is not none or (@disk is some(disk) and disk.has_bands())
 }
 
-internal spec fn CutSet.points_before(self, row: Int) -> Int {
-  total_before(@cuts.cuts, row) + if @disk is some(disk) { disk.points_before(row) } else { 0 }
+internal spec fn LazySet.points_before(self, row: Int) -> Int {
+  total_before(@stairs.stairs, row) + if @disk is some(disk) { disk.points_before(row) } else { 0 }
 }
 
-internal spec fn CutSet.weight_at(self, column: Int, row: Int) -> Int {
-  total_weight(@cuts.cuts, column, row) + disk_weight(@disk, column, row)
+internal spec fn LazySet.weight_at(self, column: Int, row: Int) -> Int {
+  total_weight(@stairs.stairs, column, row) + disk_weight(@disk, column, row)
 }
 
 // What the steps of the disk and the ponds add to a point, even if they come from floats.
-internal spec fn CutSet.weight_of_disks(self, column: Int, row: Int) -> Int {
+internal spec fn LazySet.weight_of_disks(self, column: Int, row: Int) -> Int {
   (if @disk is some(disk) { disk.weight_as(:island, column, row) } else { 0 })
     + if @ponds is some(ponds) { weight_of_ponds(ponds.disks, column, row) } else { 0 }
 }
@@ -139,7 +139,7 @@ spec fn disk_weight(disk: ClosedDisk?, column: Int, row: Int) -> Int {
   if disk is some(closed) { closed.weight_at(column, row) } else { 0 }
 }
 
-internal proof fn cuts_count_from_zero(set: CutSet) {
+internal proof fn lazy_sets_count_from_zero(set: LazySet) {
   require not set.has_unproved_rows()
   claim set.points_before(Int.min_value()) == 0
     and set.points_before(Int.max_value() + 1) == set.count
