@@ -8,7 +8,7 @@ import ./stair { Stair, add_span, negated, weight_of }
 import ./ellipse { Ellipse }
 import ./fraction { Fraction }
 import ./grid { Grid, GridPoint }
-import ./hulls { Hulls, rows_have_the_disk }
+import ./exact_disk { ExactDisk, rows_have_the_disk }
 import ./plane { Point }
 import ./run { Step, moment_of, weight_at }
 import ./terms { Counts, Overflow, Part, checked_count }
@@ -48,23 +48,24 @@ internal fn Disk.count(self, grid: Grid) -> Counts fails Overflow {
   Counts { interior: closed.count - closed.border.size, border: closed.border.size }
 }
 
-type Outline = bands(Bands) | hulls(Box<Hulls>)
+// How a disk's rows are counted.
+type Method = bands(Bands) | exact(Box<ExactDisk>)
 
 // The points that are inside or on a circle. They're all within the first and last rows.
 internal type ClosedDisk {
   internal readonly circle: Circle,
-  outline: Outline,
+  method: Method,
   border: List<GridPoint>,
   internal readonly count: Int,
   internal readonly first_row: Int,
   internal readonly last_row: Int,
 }
-  claim if @outline is :hulls(hulls) {
-    hulls.are_of(@circle)
+  claim if @method is :exact(exact) {
+    exact.are_of(@circle)
       and @circle.has_border(@border)
-      and @first_row == hulls.first_row
-      and @last_row == hulls.last_row
-      and @count == hulls.points_before(@last_row + 1)
+      and @first_row == exact.first_row
+      and @last_row == exact.last_row
+      and @count == exact.points_before(@last_row + 1)
   }
 
 // Returns none if the disk lies between two rows.
@@ -79,18 +80,18 @@ internal fn ClosedDisk.of(disk: Disk, grid: Grid) -> ClosedDisk? fails Overflow 
   }
 
   circle = Circle(disk.center, disk.radius, grid)
-  ellipse = disk.ellipse(grid) else return ClosedDisk.by_hulls(circle)
+  ellipse = disk.ellipse(grid) else return ClosedDisk.without_floats(circle)
   (first_row, end) = ellipse.rows()
   if first_row == end { return none }
   (bands, border) = Bands.of(ellipse, circle)
   count = bands.count()
-  ClosedDisk { circle, outline: :bands(bands), border, count, first_row, last_row: end - 1 }
+  ClosedDisk { circle, method: :bands(bands), border, count, first_row, last_row: end - 1 }
 }
 
-fn ClosedDisk.by_hulls(take circle: Circle) -> ClosedDisk? fails Overflow {
-  (hulls, border) = try Hulls.of(circle)
-  (count, first_row, last_row) = (checked_count(hulls.count()), hulls.first_row, hulls.last_row)
-  ClosedDisk { circle, outline: :hulls(Box.of(hulls)), border, count, first_row, last_row }
+fn ClosedDisk.without_floats(take circle: Circle) -> ClosedDisk? fails Overflow {
+  (exact, border) = try ExactDisk.of(circle)
+  (count, first_row, last_row) = (checked_count(exact.count()), exact.first_row, exact.last_row)
+  ClosedDisk { circle, method: :exact(Box.of(exact)), border, count, first_row, last_row }
 }
 
 internal fn ClosedDisk.count_before(self, row: Int) -> Int {
@@ -98,15 +99,15 @@ internal fn ClosedDisk.count_before(self, row: Int) -> Int {
 
   if row <= @first_row { return 0 }
   if row > @last_row { return @count }
-  match @outline {
+  match @method {
     :bands(bands) => bands.count_before(@circle, row)
-    :hulls(hulls) => hulls.count_before(row).expect_int()
+    :exact(exact) => exact.count_before(row).expect_int()
   }
 }
 
 // Guesses the row of a position that's in 0..count.
 internal fn ClosedDisk.likely_row(self, position: Int) -> Int? {
-  if @outline is :bands(bands) { bands.likely_row(position) } else { none }
+  if @method is :bands(bands) { bands.likely_row(position) } else { none }
 }
 
 // Whether a disk is added to a set or taken out of it.
@@ -119,8 +120,8 @@ internal fn ClosedDisk.add_steps(self, edit steps: List<Step>, row: Int, role: R
   claim every column: Int {
     weight_at(steps, column) == weight_at(old steps, column) + @weight_as(role, column, row)
   } by {
-    if @outline is :hulls(hulls) {
-      rows_have_the_disk(hulls.value, @circle, Cell { column, row })
+    if @method is :exact(exact) {
+      rows_have_the_disk(exact.value, @circle, Cell { column, row })
     }
   }
 
@@ -149,22 +150,22 @@ internal fn ClosedDisk.next_row(self, row: Int) -> i128 {
 
   if row < @first_row { return @first_row }
   if row >= @last_row { return 1 << 63 }
-  if @outline is :hulls(hulls) { hulls.next_row(row) } else { i128(row) + 1 }
+  if @method is :exact(exact) { exact.next_row(row) } else { i128(row) + 1 }
 }
 
 // About how many rows could be listed in the time that `count_before` takes.
 internal fn ClosedDisk.work_to_count(self) -> Int {
-  match @outline {
+  match @method {
     :bands(bands) => bands.work_to_count()
-    :hulls(_) => 16
+    :exact(_) => 16
   }
 }
 
 // Returns the first column of one of the disk's rows, and the column after its last.
 internal fn ClosedDisk.columns(self, row: Int) -> (i128, i128) {
-  match @outline {
+  match @method {
     :bands(bands) => bands.columns(@circle, row)
-    :hulls(hulls) => hulls.columns(row)
+    :exact(exact) => exact.columns(row)
   }
 }
 
@@ -230,11 +231,11 @@ internal fn ClosedDisk.bank_stairs(self, part: Part) -> List<Stair> {
 }
 
 // Bands are counted in floats, which no proof covers.
-internal spec fn ClosedDisk.has_bands(self) -> Bool { @outline is :bands(_) }
+internal spec fn ClosedDisk.has_bands(self) -> Bool { @method is :bands(_) }
 
 internal spec fn ClosedDisk.points_before(self, row: Int) -> Int {
   if row <= @first_row { return 0 }
-  if row <= @last_row and @outline is :hulls(hulls) { hulls.points_before(row) } else { @count }
+  if row <= @last_row and @method is :exact(exact) { exact.points_before(row) } else { @count }
 }
 
 internal spec fn ClosedDisk.weight_at(self, column: Int, row: Int) -> Int {

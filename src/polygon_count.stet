@@ -7,7 +7,7 @@ import ./lazy_set { LazySet }
 import ./disk { ClosedDisk }
 import ./edge_sums { EdgeSums, are_rising }
 import ./grid { Grid, GridPoint }
-import ./outline { weight_along, weight_in }
+import ./bend { weight_along, weight_in }
 import ./point_set { PointSet }
 import ./polygon { Polygon }
 import ./polygon_stairs { Stop, stairs_along }

@@ -9,7 +9,9 @@ part proofs/polygon_stairs
 import ./stair { Stair, Path, add_stair, add_span, rightward, weight_of }
 import ./geometry { Place, is_before, is_between, rise, advance, turn }
 import ./grid { Grid, GridPoint }
-import ./outline { Bend, bend_at, crosses_up_to, is_kept, is_kept_on, place_of, weight_along }
+import ./bend as outline {
+  Bend, bend_at, crosses_up_to, is_kept, is_kept_on, place_of, weight_along,
+}
 import ./plane { Line, Vertex, height_is_the_turn }
 import ./polygon { Polygon }
 import ./terms { Overflow, Part, check_reach }

@@ -4,7 +4,7 @@ import ./lazy_set { LazySet }
 import ./disk { ClosedDisk, Disk }
 import ./fraction { Fraction }
 import ./grid { Grid, GridPoint }
-import ./outline { claimed_points_overlap, overlap_at, weight_in }
+import ./bend { claimed_points_overlap, overlap_at, weight_in }
 import ./plane { Point }
 import ./point_set { PointSet }
 import ./polygon { BadPolygon, Polygon }

@@ -1,4 +1,4 @@
-// Why an edge's stairs give each point the weight that outline.stet says.
+// Why an edge's stairs give each point the weight that bend.stet says.
 
 part of polygon_stairs
 

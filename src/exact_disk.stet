@@ -11,7 +11,7 @@ import ./terms { Overflow, check_reach, checked_count }
 import ./whole { Whole }
 
 // `left` is mirrored, so its columns are negated.
-internal type Hulls {
+internal type ExactDisk {
   left: Hull,
   right: Hull,
   // This is none unless the disk is narrower than a column.
@@ -28,9 +28,9 @@ internal type Hulls {
 
 // Also returns the points that are exactly on the circle. Returns none if the disk lies between two
 // rows.
-internal fn Hulls.of(circle: Circle) -> (Hulls, List<GridPoint>)? fails Overflow {
-  claim if succeeds and result is some((hulls, points)) {
-    hulls.are_of(circle) and circle.has_border(points)
+internal fn ExactDisk.of(circle: Circle) -> (ExactDisk, List<GridPoint>)? fails Overflow {
+  claim if succeeds and result is some((exact, points)) {
+    exact.are_of(circle) and circle.has_border(points)
   }
 
   claim if succeeds and result is none { circle.is_empty() }
@@ -60,7 +60,7 @@ internal fn Hulls.of(circle: Circle) -> (Hulls, List<GridPoint>)? fails Overflow
     one_arc_touches(left.arc, right.arc, cell_of(point))
   }
 
-  (Hulls { sides: right.arc.narrow_sides(), left, right, first_row, last_row }, border)
+  (ExactDisk { sides: right.arc.narrow_sides(), left, right, first_row, last_row }, border)
 }
 
 fn points_of(touches: [Touch], is_mirrored: Bool) -> List<GridPoint> {
@@ -92,21 +92,21 @@ fn count_between(left_sum: Whole, right_sum: Whole, rows: i128) -> Whole {
   left_sum.add(right_sum).add(Whole(rows))
 }
 
-internal fn Hulls.count(self) -> Whole {
+internal fn ExactDisk.count(self) -> Whole {
   claim result.value() == @points_before(@last_row + 1)
 
   count_between(@left.sum, @right.sum, i128(@last_row) - @first_row + 1)
 }
 
 // The row has to meet the circle.
-internal fn Hulls.count_before(self, row: Int) -> Whole {
+internal fn ExactDisk.count_before(self, row: Int) -> Whole {
   claim result.value() == @points_before(row)
 
   count_between(@left.sum_before(row), @right.sum_before(row), i128(row) - @first_row)
 }
 
 // Returns the first column of a row that meets the circle, and the column after its last.
-internal fn Hulls.columns(self, row: Int) -> (i128, i128) {
+internal fn ExactDisk.columns(self, row: Int) -> (i128, i128) {
   claim result.0 == @first_column(row) and result.1 == @end_column(row)
 
   @right.arc.columns(row)
@@ -114,7 +114,7 @@ internal fn Hulls.columns(self, row: Int) -> (i128, i128) {
 
 // Returns the first of the later rows that may have a point. About three in four of those do, since
 // the disk fills that much of the square between its sides. The row has to meet the circle.
-internal fn Hulls.next_row(self, row: Int) -> i128 {
+internal fn ExactDisk.next_row(self, row: Int) -> i128 {
   claim result > row
   claim every cell: Cell {
     if row < cell.row < result { @right.arc.excess(cell) > 0 }
@@ -127,26 +127,26 @@ internal fn Hulls.next_row(self, row: Int) -> i128 {
   i128(row) + 1
 }
 
-internal spec fn Hulls.are_of(self, circle: Circle) -> Bool { circle.is_turned_to(@right.arc) }
+internal spec fn ExactDisk.are_of(self, circle: Circle) -> Bool { circle.is_turned_to(@right.arc) }
 
-internal spec fn Hulls.first_column(self, row: Int) -> Int { -@left.arc.edge(row) }
-internal spec fn Hulls.end_column(self, row: Int) -> Int { @right.arc.edge(row) + 1 }
+internal spec fn ExactDisk.first_column(self, row: Int) -> Int { -@left.arc.edge(row) }
+internal spec fn ExactDisk.end_column(self, row: Int) -> Int { @right.arc.edge(row) + 1 }
 
 // Each row adds its end column less its first.
-internal spec fn Hulls.points_before(self, row: Int) -> Int {
+internal spec fn ExactDisk.points_before(self, row: Int) -> Int {
   @left.arc.edges(@first_row, row) + @right.arc.edges(@first_row, row) + row - @first_row
 }
 
 // A step up at each row's first column, and one down at its end, leave just the disk's points.
-internal proof fn rows_have_the_disk(hulls: Hulls, circle: Circle, cell: Cell) {
-  require hulls.are_of(circle)
+internal proof fn rows_have_the_disk(exact: ExactDisk, circle: Circle, cell: Cell) {
+  require exact.are_of(circle)
   claim Int(circle.side_of(cell) <= 0)
-    == if hulls.first_row <= cell.row <= hulls.last_row {
-      Int(hulls.first_column(cell.row) <= cell.column)
-        - Int(hulls.end_column(cell.row) <= cell.column)
+    == if exact.first_row <= cell.row <= exact.last_row {
+      Int(exact.first_column(cell.row) <= cell.column)
+        - Int(exact.end_column(cell.row) <= cell.column)
     } else {
       0
     }
 
-  disk_is_between(hulls.left.arc, hulls.right.arc, cell)
+  disk_is_between(exact.left.arc, exact.right.arc, cell)
 }
