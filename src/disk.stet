@@ -1,14 +1,14 @@
 // A disk on a grid. Its other parts differ from its closed one only by the few points that are
 // exactly on the circle, which are kept as stairs.
 
-import ./arc { Cell }
 import ./bands { Bands }
 import ./circle { Circle, cell_of, is_in_disk }
-import ./stair { Stair, add_span, negated, weight_of }
+import ./stair { Stair, add_span, negated }
 import ./ellipse { Ellipse }
 import ./fraction { Fraction }
 import ./grid { Grid, GridPoint }
 import ./exact_disk { ExactDisk, rows_have_the_disk }
+import ./layer { Layer, weight_of }
 import ./plane { Point }
 import ./run { Step, moment_of, weight_at }
 import ./terms { Counts, Overflow, Part, checked_count }
@@ -51,9 +51,16 @@ internal fn Disk.count(self, grid: Grid) -> Counts fails Overflow {
 // How a disk's rows are counted.
 type Method = bands(Bands) | exact(Box<ExactDisk>)
 
+// Whether a disk is added to a set or taken out of it.
+internal table Role | weight: Int {
+  island            | 1
+  pond              | -1
+}
+
 // The points that are inside or on a circle. They're all within the first and last rows.
 internal type ClosedDisk {
   internal readonly circle: Circle,
+  internal readonly role: Role,
   method: Method,
   border: List<GridPoint>,
   internal readonly count: Int,
@@ -69,10 +76,12 @@ internal type ClosedDisk {
   }
 
 // Returns none if the disk lies between two rows.
-internal fn ClosedDisk.of(disk: Disk, grid: Grid) -> ClosedDisk? fails Overflow {
+internal fn ClosedDisk.of(disk: Disk, grid: Grid, role: Role = :island) -> ClosedDisk?
+    fails Overflow {
+  claim if succeeds and result is some(closed) { closed.role == role }
   claim if succeeds and big_gcd_is_right() and disk.is_exact_on(grid) {
     match result {
-      some(closed) => not closed.has_bands() and closed.circle.is_of(disk.center, disk.radius, grid)
+      some(closed) => closed.is_exact() and closed.circle.is_of(disk.center, disk.radius, grid)
       none => every point: GridPoint {
         every part: Part { not disk.has(grid, part, point) }
       }
@@ -80,22 +89,22 @@ internal fn ClosedDisk.of(disk: Disk, grid: Grid) -> ClosedDisk? fails Overflow 
   }
 
   circle = Circle(disk.center, disk.radius, grid)
-  ellipse = disk.ellipse(grid) else return ClosedDisk.without_floats(circle)
+  ellipse = disk.ellipse(grid) else return ClosedDisk.without_floats(circle, role)
   (first_row, end) = ellipse.rows()
   if first_row == end { return none }
   (bands, border) = Bands.of(ellipse, circle)
   count = bands.count()
-  ClosedDisk { circle, method: :bands(bands), border, count, first_row, last_row: end - 1 }
+  ClosedDisk { circle, role, method: :bands(bands), border, count, first_row, last_row: end - 1 }
 }
 
-fn ClosedDisk.without_floats(take circle: Circle) -> ClosedDisk? fails Overflow {
+fn ClosedDisk.without_floats(take circle: Circle, role: Role) -> ClosedDisk? fails Overflow {
   (exact, border) = try ExactDisk.of(circle)
   (count, first_row, last_row) = (checked_count(exact.count()), exact.first_row, exact.last_row)
-  ClosedDisk { circle, method: :exact(Box.of(exact)), border, count, first_row, last_row }
+  ClosedDisk { circle, role, method: :exact(Box.of(exact)), border, count, first_row, last_row }
 }
 
 internal fn ClosedDisk.count_before(self, row: Int) -> Int {
-  claim if not @has_bands() { result == @points_before(row) }
+  claim if @is_exact() { result == @points_before(row) }
 
   if row <= @first_row { return 0 }
   if row > @last_row { return @count }
@@ -110,42 +119,50 @@ internal fn ClosedDisk.likely_row(self, position: Int) -> Int? {
   if @method is :bands(bands) { bands.likely_row(position) } else { none }
 }
 
-// Whether a disk is added to a set or taken out of it.
-internal table Role | weight: Int {
-  island            | 1
-  pond              | -1
-}
+pub ClosedDisk is Layer {
+  fn first_row(self) -> Int { @first_row }
+  fn last_row(self) -> Int { @last_row }
 
-internal fn ClosedDisk.add_steps(self, edit steps: List<Step>, row: Int, role: Role = :island) {
-  claim every column: Int {
-    weight_at(steps, column) == weight_at(old steps, column) + @weight_as(role, column, row)
-  } by {
-    if @method is :exact(exact) {
-      rows_have_the_disk(exact.value, @circle, Cell { column, row })
+  fn count_from(self, row: Int) -> Whole {
+    claim if @is_exact() and @is_through(row) { result.value() == @share_from(row) }
+
+    Whole(@role.weight * (@count - @count_before(row)))
+  }
+
+  fn add_steps(self, edit steps: List<Step>, row: Int) {
+    claim if @is_exact() { moment_of(steps) == moment_of(old steps) + @share_in(row) }
+    claim every column: Int {
+      weight_at(steps, column)
+        == weight_at(old steps, column) + @weight_at(GridPoint { column, row })
     }
+
+    if not (@first_row <= row <= @last_row) { return }
+    (first, end) = @columns(row)
+    steps.push(Step { column: first, weight: @role.weight })
+    steps.push(Step { column: end, weight: -@role.weight })
   }
 
-  claim if not @has_bands() and role is :island {
-    moment_of(steps) == moment_of(old steps) + @points_before(row + 1) - @points_before(row)
-  }
-
-  claim every column: Int {
-    if not @has_bands() and role is :island {
-      weight_at(steps, column) == weight_at(old steps, column) + @weight_at(column, row)
+  // This goes by the disk's own columns, even if they come from floats. If they don't,
+  // `exact_disk_has_its_weight` shows that they're those of its circle.
+  spec fn weight_at(self, point: GridPoint) -> Int {
+    if not (@first_row <= point.row <= @last_row) { return 0 }
+    (first, end) = match @method {
+      :bands(_) => @columns(point.row)
+      :exact(exact) => (exact.first_column(point.row), exact.end_column(point.row))
     }
+
+    @signed(Int(first <= point.column) - Int(end <= point.column))
   }
 
-  if not (@first_row <= row <= @last_row) { return }
-  (first, end) = @columns(row)
-  steps.push(Step { column: first, weight: role.weight })
-  steps.push(Step { column: end, weight: -role.weight })
+  spec fn share_before(self, row: Int) -> Int { @signed(@points_before(row)) }
+  spec fn is_exact(self) -> Bool { @method is :exact(_) }
 }
 
 // Returns the first of the later rows that may have a point.
 internal fn ClosedDisk.next_row(self, row: Int) -> i128 {
   claim result > row
   claim every point: GridPoint {
-    if row < point.row < result { @steps_weight(point.column, point.row) == 0 }
+    if row < point.row < result { @weight_at(point) == 0 }
   }
 
   if row < @first_row { return @first_row }
@@ -172,20 +189,20 @@ internal fn ClosedDisk.columns(self, row: Int) -> (i128, i128) {
 // Returns the stairs that take the closed disk to this part of it. For the border, they're all of
 // it.
 internal fn ClosedDisk.border_stairs(self, part: Part) -> List<Stair> {
-  claim if not @has_bands() {
+  claim if @is_exact() {
     every point: GridPoint { weight_of(result, point) == @change_at(part, point) }
   }
 
   var stairs = List<Stair>()
   for at, point in @border {
-    invariant if not @has_bands() {
+    invariant if @is_exact() {
       every other: GridPoint {
         weight_of(stairs, other)
           == if @border[..at].has(other) { @change_at(part, other) } else { 0 }
       }
     }
 
-    prove if not @has_bands() {
+    prove if @is_exact() {
       @circle.side_of(cell_of(point)) == 0 and not @border[..at].has(point)
     }
 
@@ -208,7 +225,7 @@ internal fn ClosedDisk.border_stairs(self, part: Part) -> List<Stair> {
 internal fn ClosedDisk.bank_stairs(self, part: Part) -> List<Stair> {
   // In all, the half-open part loses just the disk's half-open points, the interior loses its
   // closed ones, and the closed part loses its interior. The border gains the circle.
-  claim if not @has_bands() {
+  claim if @is_exact() {
     every point: GridPoint {
       (change, closed) = (weight_of(result, point), Int(@circle.has(:closed, point)))
       match part {
@@ -230,30 +247,22 @@ internal fn ClosedDisk.bank_stairs(self, part: Part) -> List<Stair> {
   negated(@border_stairs(lost))
 }
 
-// Bands are counted in floats, which no proof covers.
-internal spec fn ClosedDisk.has_bands(self) -> Bool { @method is :bands(_) }
-
 internal spec fn ClosedDisk.points_before(self, row: Int) -> Int {
   if row <= @first_row { return 0 }
   if row <= @last_row and @method is :exact(exact) { exact.points_before(row) } else { @count }
 }
 
-internal spec fn ClosedDisk.weight_at(self, column: Int, row: Int) -> Int {
-  Int(@circle.side_of(Cell { column, row }) <= 0)
-}
-
-// What the disk's steps add to a point, even if they come from floats.
-internal spec fn ClosedDisk.steps_weight(self, column: Int, row: Int) -> Int {
-  if not (@first_row <= row <= @last_row) { return 0 }
-  if not @has_bands() { return @weight_at(column, row) }
-  (first, end) = @columns(row)
-  Int(first <= column) - Int(end <= column)
-}
-
-internal spec fn ClosedDisk.weight_as(self, role: Role, column: Int, row: Int) -> Int {
-  if role is :island { @steps_weight(column, row) } else { -@steps_weight(column, row) }
-}
-
 internal spec fn ClosedDisk.change_at(self, part: Part, point: GridPoint) -> Int {
   Int(@circle.has(part, point)) - Int(part is not :border and @circle.has(:closed, point))
+}
+
+spec fn ClosedDisk.signed(self, points: Int) -> Int {
+  if @role is :island { points } else { -points }
+}
+
+internal proof fn exact_disk_has_its_weight(disk: ClosedDisk, point: GridPoint) {
+  require disk.is_exact()
+  claim disk.weight_at(point) == disk.signed(Int(disk.circle.has(:closed, point)))
+
+  if disk.method is :exact(exact) { rows_have_the_disk(exact.value, disk.circle, cell_of(point)) }
 }

@@ -2,7 +2,7 @@ import random { Rng }
 import /tests/lengths { any_point }
 
 fn expect_same_as_exact(edit rng: Rng, disk: Disk, grid: Grid) {
-  plain = ClosedDisk.without_floats(Circle(disk.center, disk.radius, grid)) else {
+  plain = ClosedDisk.without_floats(Circle(disk.center, disk.radius, grid), :island) else {
     expect disk.count(grid) == Counts { interior: 0, border: 0 }
     return
   }

@@ -2,19 +2,20 @@
 // may have a point.
 
 import ./lazy_set { LazySet }
-import ./disk { ClosedDisk, Role }
+import ./disk { ClosedDisk }
 import ./grid { GridPoint }
-import ./ponds { are_in_order, weight_of_ponds }
+import ./layer { weight_of }
+import ./row_index { are_in_order }
 import ./run { Step, weight_at }
 
 // A disk that has no point between these two rows.
-type Watch { disk: read ClosedDisk, role: Role, row: Int, next_row: i128 }
+type Watch { disk: read ClosedDisk, row: Int, next_row: i128 }
   claim every point: GridPoint {
-    if @row < point.row < @next_row { @disk.steps_weight(point.column, point.row) == 0 }
+    if @row < point.row < @next_row { @disk.weight_at(point) == 0 }
   }
 
-fn Watch.new(disk: ClosedDisk, role: Role) -> Watch {
-  Watch { disk, role, row: Int.min_value(), next_row: Int.min_value() }
+fn Watch.new(disk: ClosedDisk) -> Watch {
+  Watch { disk, row: Int.min_value(), next_row: Int.min_value() }
 }
 
 internal type DiskScan {
@@ -30,9 +31,7 @@ internal type DiskScan {
   claim are_in_order(@waiting) and every watch in @watches { watch.row <= @row }
   claim every point: GridPoint {
     if point.row >= @row {
-      @set.weight_of_disks(point.column, point.row)
-        == weight_of_ponds(@waiting, point.column, point.row)
-          + weight_of_watches(@watches, point.column, point.row)
+      @set.weight_of_disks(point) == weight_of(@waiting, point) + weight_of_watches(@watches, point)
     }
   }
 
@@ -42,8 +41,8 @@ internal fn DiskScan.new(set: LazySet) -> DiskScan {
   DiskScan {
     set,
     row: Int.min_value(),
-    waiting: if set.ponds is some(ponds) { ponds.disks } else { [] },
-    watches: if set.disk is some(disk) { [Watch(disk, :island)] } else { [] },
+    waiting: set.ponds,
+    watches: if set.island is some(disk) { [Watch(disk)] } else { [] },
   }
 }
 
@@ -52,7 +51,8 @@ internal fn DiskScan.add_steps(edit self, edit steps: List<Step>, row: Int) {
   require row >= @row
   claim identical(@set, old @set) and @row == row
   claim every column: Int {
-    weight_at(steps, column) == weight_at(old steps, column) + @set.weight_of_disks(column, row)
+    weight_at(steps, column)
+      == weight_at(old steps, column) + @set.weight_of_disks(GridPoint { column, row })
   }
 
   @row = row
@@ -66,7 +66,7 @@ inline fn DiskScan.start_ponds(edit self) {
   claim every pond in @waiting { pond.first_row > @row }
 
   while @waiting.first() is some(pond) and pond.first_row <= @row {
-    @watches.push(Watch(pond, :pond))
+    @watches.push(Watch(pond))
     @waiting = @waiting[1..]
   }
 }
@@ -81,27 +81,25 @@ fn DiskScan.drop_ended(edit self) {
 // Adds the steps of the disks that may have a point in a row, and returns how many those are.
 inline fn ask_about(edit watches: [Watch], row: Int, edit steps: List<Step>) -> Int {
   claim every at, watch in watches {
-    identical(watch.disk, (old watches)[at].disk)
-      and watch.role == (old watches)[at].role
-      and watch.row <= row
+    identical(watch.disk, (old watches)[at].disk) and watch.row <= row
   }
 
   claim every column: Int {
     weight_at(steps, column)
-      == weight_at(old steps, column) + weight_of_watches(old watches, column, row)
+      == weight_at(old steps, column) + weight_of_watches(old watches, GridPoint { column, row })
   }
 
   var asked = 0
   for at in 0..watches.size {
     prove every column: Int {
-      weight_of_watches((old watches)[..at + 1], column, row)
-        == weight_of_watches((old watches)[..at], column, row)
-          + watches[at].disk.weight_as(watches[at].role, column, row)
+      weight_of_watches((old watches)[..at + 1], GridPoint { column, row })
+        == weight_of_watches((old watches)[..at], GridPoint { column, row })
+          + watches[at].disk.weight_at(GridPoint { column, row })
     }
 
     edit watch = watches[at]
     if watch.row < row < watch.next_row { continue }
-    watch.disk.add_steps(edit steps, row, watch.role)
+    watch.disk.add_steps(edit steps, row)
     watch = Watch { ..watch, row, next_row: watch.disk.next_row(row) }
     asked += 1
   }
@@ -113,7 +111,7 @@ inline fn ask_about(edit watches: [Watch], row: Int, edit steps: List<Step>) -> 
 internal fn DiskScan.next_row(self) -> i128 {
   claim result > @row
   claim every point: GridPoint {
-    if @row < point.row < result { @set.weight_of_disks(point.column, point.row) == 0 }
+    if @row < point.row < result { @set.weight_of_disks(point) == 0 }
   }
 
   var next: i128 = 1 << 63
@@ -126,10 +124,10 @@ internal fn DiskScan.next_row(self) -> i128 {
   }
 
   prove every point: GridPoint {
-    if @row < point.row < next { @set.weight_of_disks(point.column, point.row) == 0 }
+    if @row < point.row < next { @set.weight_of_disks(point) == 0 }
   } by {
-    prove weight_of_ponds(@waiting, point.column, point.row) == 0
-    prove weight_of_watches(@watches, point.column, point.row) == 0
+    prove weight_of(@waiting, point) == 0
+    prove weight_of_watches(@watches, point) == 0
   }
 
   max(next, i128(@row) + 1)
@@ -140,6 +138,6 @@ internal fn DiskScan.work_to_count(self) -> Int {
   @watches.sum(watch => watch.disk.work_to_count())
 }
 
-spec fn weight_of_watches(watches: [Watch], column: Int, row: Int) -> Int {
-  watches.sum(watch => watch.disk.weight_as(watch.role, column, row))
+spec fn weight_of_watches(watches: [Watch], point: GridPoint) -> Int {
+  watches.sum(watch => watch.disk.weight_at(point))
 }

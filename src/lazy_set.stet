@@ -1,65 +1,67 @@
 // A set of points of any size, whose runs are worked out as they're asked for.
 
-import ./stair { Stair, total_before, total_of, total_weight, totals_add_up, weight_of }
-import ./stair_index { StairIndex }
 import ./disk { ClosedDisk }
 import ./grid { GridPoint }
-import ./ponds { Ponds, weight_of_ponds }
-import ./run { Run, are_apart, column_at, has_column, is_at, offset_of, points_in, runs_from_steps }
+import ./layer { are_exact, total_before, total_of, totals_add_up, weight_of }
+import ./row_index { RowIndex }
+import ./run {
+  Run, Step, are_apart, column_at, has_column, is_at, offset_of, points_in, runs_from_steps,
+}
 import ./search { Sample, interpolate }
+import ./stair { Stair }
 import ./terms { Overflow, checked_count }
 import ./whole { Whole }
 
 // Its methods are described at PointSet.
 internal type LazySet {
-  internal readonly stairs: StairIndex,
-  internal readonly disk: ClosedDisk?,
-  internal readonly ponds: Ponds?,
+  internal readonly stairs: List<Stair>,
+  internal readonly island: ClosedDisk?,
+  internal readonly ponds: List<ClosedDisk>,
+  stair_index: RowIndex,
+  pond_index: RowIndex,
   internal readonly count: Int,
 }
-  claim if @ponds is none { @count == total_of(@stairs.stairs) + (@disk?.count else 0) }
+  claim @stair_index.is_of(@stairs) and @pond_index.is_of(@ponds)
+  claim if @island is some(island) { island.role is :island }
+  claim if not @has_unproved_rows() {
+    @count == total_of(@stairs) + (@island?.count else 0) + total_of(@ponds)
+  }
 
-// The set is the sum of the stairs and the disk, less the ponds.
 internal fn LazySet.of(
   take stairs: List<Stair>,
-  take disk: ClosedDisk?,
-  take ponds: Ponds? = none,
+  take island: ClosedDisk?,
+  take ponds: List<ClosedDisk> = [],
 ) -> LazySet fails Overflow {
-  claim if succeeds and old ponds is none {
-    result.has_unproved_rows() == (old disk is some(closed) and closed.has_bands())
-      and result.count == total_of(old stairs) + ((old disk)?.count else 0)
-  }
-
+  proved require if island is some(disk) { disk.role is :island }
   claim if succeeds {
-    every point: GridPoint {
-      result.weight_at(point.column, point.row)
-        == weight_of(old stairs, point) + disk_weight(old disk, point.column, point.row)
-    }
+    is_permutation(result.stairs, old stairs)
+      and identical(result.island, old island)
+      and is_permutation(result.ponds, old ponds)
   }
 
-  index = StairIndex(stairs)
-  in_disks = i128(disk?.count else 0) - (ponds?.count() else 0)
-  count = checked_count(index.count().add(Whole(in_disks)))
-  LazySet { stairs: index, disk, ponds, count }
+  (stair_index, pond_index) = (RowIndex(edit stairs), RowIndex(edit ponds))
+  in_lists = stair_index.count(stairs).add(pond_index.count(ponds))
+  count = checked_count(in_lists.add(Whole(island?.count else 0)))
+  LazySet { stairs, island, ponds, stair_index, pond_index, count }
 }
 
 internal fn LazySet.runs_in_row(self, row: Int) -> List<Run> {
   claim are_apart(result)
   claim every run in result { run.row == row }
   claim every column: Int {
-    Int(has_column(result, column))
-      == total_weight(@stairs.stairs, column, row) + @weight_of_disks(column, row)
+    Int(has_column(result, column)) == @weight_at(GridPoint { column, row })
   }
 
   claim if not @has_unproved_rows() {
     points_in(result) == @points_before(row + 1) - @points_before(row)
-      and every column: Int { Int(has_column(result, column)) == @weight_at(column, row) }
   }
 
-  var steps = @stairs.steps(row)
-  if @disk is some(disk) { disk.add_steps(edit steps, row) }
-  if @ponds is some(ponds) { ponds.add_steps(edit steps, row) }
-  proof totals_add_up(@stairs.stairs, row)
+  var steps = List<Step>()
+  @stair_index.add_steps(@stairs, edit steps, row)
+  if @island is some(island) { island.add_steps(edit steps, row) }
+  @pond_index.add_steps(@ponds, edit steps, row)
+  proof totals_add_up(@stairs, row)
+  proof totals_add_up(@ponds, row)
   runs_from_steps(row, edit steps)
 }
 
@@ -72,7 +74,7 @@ internal fn LazySet.point_at(self, position: Int) -> GridPoint? {
   claim if result is some(point) { @is_at_position(point, position) }
 
   if not (0 <= position < @count) { return none }
-  if @disk?.likely_row(position) is some(row) and @point_in_row(row, position) is some(point) {
+  if @island?.likely_row(position) is some(row) and @point_in_row(row, position) is some(point) {
     return point
   }
 
@@ -102,41 +104,37 @@ internal fn LazySet.position_of(self, point: GridPoint) -> Int? {
 internal fn LazySet.count_before(self, row: Int) -> Int {
   claim if not @has_unproved_rows() { result == @points_before(row) }
 
-  in_disks = i128(@disk?.count_before(row) else 0) - (@ponds?.count_before(row) else 0)
-  @stairs.count_before(row).add(Whole(in_disks)).expect_int()
+  in_lists = @stair_index.count_before(@stairs, row).add(@pond_index.count_before(@ponds, row))
+  in_lists.add(Whole(@island?.count_before(row) else 0)).expect_int()
 }
 
 // Returns a first and a last row that all the points are within. The set mustn't be empty.
 fn LazySet.rows(self) -> (Int, Int) {
-  if @disk is some(disk) { return (disk.first_row, disk.last_row) }
-  @stairs.rows() else panic("a set that has points has rows")
+  if @island is some(island) { return (island.first_row, island.last_row) }
+  @stair_index.rows(@stairs) else panic("a set that has points has rows")
 }
 
 spec fn LazySet.is_at_position(self, point: GridPoint, position: Int) -> Bool {
   is_at(@runs_in_row(point.row), point.column, position - @count_before(point.row))
 }
 
-// Most disks are counted in floats, which no proof covers, so none has been written for ponds.
+// Most disks are counted in floats, which no proof covers.
 internal spec fn LazySet.has_unproved_rows(self) -> Bool {
-  @ponds is not none or (@disk is some(disk) and disk.has_bands())
+  not are_exact(@ponds) or (@island is some(island) and not island.is_exact())
 }
 
 internal spec fn LazySet.points_before(self, row: Int) -> Int {
-  total_before(@stairs.stairs, row) + if @disk is some(disk) { disk.points_before(row) } else { 0 }
+  total_before(@stairs, row)
+    + total_before(@ponds, row)
+    + if @island is some(island) { island.share_before(row) } else { 0 }
 }
 
-internal spec fn LazySet.weight_at(self, column: Int, row: Int) -> Int {
-  total_weight(@stairs.stairs, column, row) + disk_weight(@disk, column, row)
+internal spec fn LazySet.weight_at(self, point: GridPoint) -> Int {
+  weight_of(@stairs, point) + @weight_of_disks(point)
 }
 
-// What the steps of the disk and the ponds add to a point, even if they come from floats.
-internal spec fn LazySet.weight_of_disks(self, column: Int, row: Int) -> Int {
-  (if @disk is some(disk) { disk.weight_as(:island, column, row) } else { 0 })
-    + if @ponds is some(ponds) { weight_of_ponds(ponds.disks, column, row) } else { 0 }
-}
-
-spec fn disk_weight(disk: ClosedDisk?, column: Int, row: Int) -> Int {
-  if disk is some(closed) { closed.weight_at(column, row) } else { 0 }
+internal spec fn LazySet.weight_of_disks(self, point: GridPoint) -> Int {
+  weight_of(@ponds, point) + if @island is some(island) { island.weight_at(point) } else { 0 }
 }
 
 internal proof fn lazy_sets_count_from_zero(set: LazySet) {

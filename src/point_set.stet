@@ -59,7 +59,7 @@ pub fn PointSet.iter(self) -> Points {
 pub fn PointSet.has(self, point: GridPoint) -> Bool {
   claim result == has_column(@runs_in_row(point.row), point.column)
   claim if @layout is :lazy(lazy) and not lazy.has_unproved_rows() {
-    Int(result) == lazy.weight_at(point.column, point.row)
+    Int(result) == lazy.weight_at(point)
   }
 
   match @layout {
@@ -122,7 +122,7 @@ pub proof fn position_comes_back(set: PointSet, position: Int) {
   }
 }
 
-// The set has the interior of a disk that's counted in floats, or has ponds taken out of it.
+// The set has a disk or a pond that's counted in floats.
 internal spec fn PointSet.has_unproved_rows(self) -> Bool {
   @layout is :lazy(lazy) and lazy.has_unproved_rows()
 }

@@ -2,7 +2,8 @@
 // stairs for the rest.
 
 import ./crossings { Placing }
-import ./stair { Stair, count_all, weight_of }
+import ./stair { Stair, count_all }
+import ./layer { weight_of }
 import ./lazy_set { LazySet }
 import ./disk { ClosedDisk }
 import ./edge_sums { EdgeSums, are_rising }
@@ -140,7 +141,7 @@ fn points_by_stairs(polygon: Polygon, grid: Grid, part: Part) -> PointSet fails 
 internal spec fn is_set_of(set: PointSet, polygon: Polygon, grid: Grid, part: Part) -> Bool {
   if set.layout is :lazy(lazy) {
     not lazy.has_unproved_rows() and every point: GridPoint {
-      lazy.weight_at(point.column, point.row) == weight_in(polygon, grid, part, point)
+      lazy.weight_at(point) == weight_in(polygon, grid, part, point)
     }
   } else {
     true

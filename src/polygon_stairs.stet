@@ -6,7 +6,8 @@
 
 part proofs/polygon_stairs
 
-import ./stair { Stair, Path, add_stair, add_span, rightward, weight_of }
+import ./stair { Stair, Path, add_stair, add_span, rightward }
+import ./layer { weight_of }
 import ./geometry { Place, is_before, is_between, rise, advance, turn }
 import ./grid { Grid, GridPoint }
 import ./bend as outline {

@@ -14,7 +14,6 @@ import ./point_set { PointSet }
 import ./polygon { Polygon }
 import ./polygon_count { all_edges, table_of_stairs, totals_of }
 import ./polygon_stairs { stairs_along }
-import ./ponds { Ponds }
 import ./simplify { simplified }
 import ./strand { Figure }
 import ./terms { Counts, Overflow, Part, Totals }
@@ -114,7 +113,7 @@ data Sum { stairs: List<Stair>, island: ClosedDisk?, ponds: List<ClosedDisk> }
 
 fn Sum.into_set(take self) -> PointSet fails Overflow {
   Sum { stairs, island, ponds } = take self
-  PointSet.of_lazy(LazySet.of(stairs, island, Ponds.of(ponds)))
+  PointSet.of_lazy(LazySet.of(stairs, island, ponds))
 }
 
 fn Remainder.sum_for(self, grid: Grid, part: Part) -> Sum fails Overflow {
@@ -129,7 +128,7 @@ fn Remainder.sum_for(self, grid: Grid, part: Part) -> Sum fails Overflow {
 
   island = if @island is some(disk) { ClosedDisk.of(disk, grid) } else { none }
   if island is some(closed) { stairs.append(closed.border_stairs(part)) }
-  ponds = @ponds.filter_map(pond => ClosedDisk.of(pond, grid))
+  ponds = @ponds.filter_map(pond => ClosedDisk.of(pond, grid, :pond))
   for pond in ponds { stairs.append(pond.bank_stairs(part)) }
   if part is :border {
     Sum { stairs, island: none, ponds: [] }

@@ -1,7 +1,7 @@
 // Goes up through the rows of a LazySet, for a listing. It gives the same runs as asking the set
 // for each row would, but passes over the stairs, the disks and the rows that have no points.
 
-import ./stair { weight_of }
+import ./layer { weight_of }
 import ./stair_scan { StairScan }
 import ./lazy_set { LazySet }
 import ./disk_scan { DiskScan }
@@ -18,7 +18,7 @@ internal type Scan {
   // This is only kept to reuse its memory.
   steps: List<Step> = [],
 }
-  claim identical(@stairs.index, @set.stairs)
+  claim identical(@stairs.all, @set.stairs)
     and identical(@disks.set, @set)
     and @stairs.row == @disks.row
 
@@ -83,8 +83,7 @@ fn Scan.next_row(self) -> i128 {
     if @set.runs_in_row(row) returns runs and runs.first() is some(run) {
       point = GridPoint { column: run.first_column, row }
       prove if @row() < row < next {
-        weight_of(@set.stairs.stairs, point) == 0
-          and @set.weight_of_disks(point.column, point.row) == 0
+        weight_of(@set.stairs, point) == 0 and @set.weight_of_disks(point) == 0
       }
     }
   }

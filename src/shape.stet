@@ -92,9 +92,9 @@ pub fn Shape.points(self, grid: Grid, part: Part) -> PointSet fails Overflow {
   }
 
   claim if succeeds and @kind is :disk(disk) and big_gcd_is_right() and disk.is_exact_on(grid) {
-    result.layout is :lazy(lazy) and not lazy.has_unproved_rows() and every point: GridPoint {
-      lazy.weight_at(point.column, point.row) == Int(disk.has(grid, part, point))
-    }
+    result.layout is :lazy(lazy)
+      and not lazy.has_unproved_rows()
+      and every point: GridPoint { lazy.weight_at(point) == Int(disk.has(grid, part, point)) }
   }
 
   match @kind {

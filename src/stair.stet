@@ -1,12 +1,11 @@
-// A set of grid points, as a sum of stairs. A stair is a line that's been rounded to whole columns.
-// It goes up through some rows, with a step in each, and adds its weight to each point from there
-// to the right. A point's total is 1 if it's in the set, and 0 if it isn't.
-//
-// Counts and runs are both read from the same stairs, which is what keeps them in agreement.
+// A stair is a line that's been rounded to whole columns. It goes up through some rows, with a step
+// in each, and adds its weight to each point from there to the right. A polygon is a sum of stairs.
 
 import ./floor_sum { floor_sum }
 import ./grid { GridPoint }
+import ./layer { Layer, total_of, weight_of }
 import ./plane { Line }
+import ./run { Step, moment_of, weight_at }
 import ./whole { Whole }
 
 // In each row, the column (slope * row + offset) / divisor, rounded down.
@@ -73,14 +72,38 @@ internal fn Path.sum(self, first: Int, last: Int) -> Whole {
 internal data Stair { path: Path, first_row: Int, last_row: Int, weight: Int }
   where first_row <= last_row
 
-// Returns the stair's share of the number of points in its rows from this one on. In each row the
-// weights add up to 0, so the count is the columns where runs end less those where they start.
-internal fn Stair.count_from(self, row: Int) -> Whole {
-  require row <= @last_row
-  claim result.value() == @share_of(row, @last_row + 1)
+pub Stair is Layer {
+  fn first_row(self) -> Int { @first_row }
+  fn last_row(self) -> Int { @last_row }
 
-  proof share_is_a_sum(self, row, @last_row + 1)
-  @path.sum(row, @last_row).mul(Whole(-@weight))
+  // In each row the stairs' weights add up to 0, so the count is the columns where runs end less
+  // those where they start.
+  fn count_from(self, row: Int) -> Whole {
+    claim if @is_through(row) { result.value() == @share_from(row) }
+
+    proof share_is_a_sum(self, row, @last_row + 1)
+    @path.sum(row, @last_row).mul(Whole(-@weight))
+  }
+
+  fn add_steps(self, edit steps: List<Step>, row: Int) {
+    claim moment_of(steps) == moment_of(old steps) + @share_in(row)
+    claim every column: Int {
+      weight_at(steps, column)
+        == weight_at(old steps, column) + @weight_at(GridPoint { column, row })
+    }
+
+    if not (@first_row <= row <= @last_row) { return }
+    steps.push(Step { column: @path.column(row).expect_i128(), weight: @weight })
+  }
+
+  spec fn weight_at(self, point: GridPoint) -> Int {
+    is_beyond =
+      @first_row <= point.row <= @last_row and @path.exact_column(point.row) <= point.column
+    if is_beyond { @weight } else { 0 }
+  }
+
+  spec fn share_before(self, row: Int) -> Int { @share_of(@first_row, min(row, @last_row + 1)) }
+  spec fn is_exact(self) -> Bool { true }
 }
 
 // Adds a stair through the rows from `first` to `last`, unless it would change nothing.
@@ -148,7 +171,7 @@ internal spec fn rightward(line: Line, column: Int, row: Int) -> Int {
 
 // The stair's share of the number of points in the rows from `first` up to `end`, which are its
 // own.
-internal spec fn Stair.share_of(self, first: Int, end: Int) -> Int {
+spec fn Stair.share_of(self, first: Int, end: Int) -> Int {
   decreases end - first
 
   if end <= first {
@@ -158,50 +181,6 @@ internal spec fn Stair.share_of(self, first: Int, end: Int) -> Int {
   }
 }
 
-internal spec fn Stair.is_through(self, row: Int) -> Bool { @first_row <= row <= @last_row }
-
-// What the stair adds to one point.
-internal spec fn Stair.weight_at(self, column: Int, row: Int) -> Int {
-  if @is_through(row) and @path.exact_column(row) <= column { @weight } else { 0 }
-}
-
-internal spec fn Stair.share_in(self, row: Int) -> Int {
-  if @is_through(row) { -@weight * @path.exact_column(row) } else { 0 }
-}
-
-internal spec fn Stair.share_before(self, row: Int) -> Int {
-  @share_of(@first_row, min(row, @last_row + 1))
-}
-
-internal spec fn Stair.share(self) -> Int { @share_of(@first_row, @last_row + 1) }
-
-// The share of the rows from this one on, if the stair goes through it.
-internal spec fn Stair.share_from(self, row: Int) -> Int {
-  if @is_through(row) { @share_of(row, @last_row + 1) } else { 0 }
-}
-
-internal spec fn total_of(stairs: [Stair]) -> Int { stairs.sum(stair => stair.share()) }
-
-internal spec fn total_in(stairs: [Stair], row: Int) -> Int {
-  stairs.sum(stair => stair.share_in(row))
-}
-
-internal spec fn total_before(stairs: [Stair], row: Int) -> Int {
-  stairs.sum(stair => stair.share_before(row))
-}
-
-internal spec fn total_from(stairs: [Stair], row: Int) -> Int {
-  stairs.sum(stair => stair.share_from(row))
-}
-
-internal spec fn total_weight(stairs: [Stair], column: Int, row: Int) -> Int {
-  stairs.sum(stair => stair.weight_at(column, row))
-}
-
-internal spec fn weight_of(stairs: [Stair], point: GridPoint) -> Int {
-  total_weight(stairs, point.column, point.row)
-}
-
 proof fn share_is_a_sum(stair: Stair, first: Int, end: Int) {
   require first <= end
   decreases end - first
@@ -209,23 +188,4 @@ proof fn share_is_a_sum(stair: Stair, first: Int, end: Int) {
     == -stair.weight * range_list(first, end).sum(row => stair.path.exact_column(row))
 
   if first < end { share_is_a_sum(stair, first, end - 1) }
-}
-
-// The first few stairs are those that start in the row or before it.
-internal proof fn started_stairs_give_the_total(stairs: [Stair], started: Int, row: Int) {
-  require 0 <= started <= stairs.size
-  require every at, stair in stairs { (stair.first_row <= row) == (at < started) }
-  claim total_before(stairs, row) == total_of(stairs[..started]) - total_from(stairs, row)
-
-  prove every stair in stairs[..started] {
-    stair.share_before(row) == stair.share() - stair.share_from(row)
-  }
-
-  prove total_before(stairs[started..], row) == 0 and total_from(stairs[started..], row) == 0
-}
-
-internal proof fn totals_add_up(stairs: [Stair], row: Int) {
-  claim total_before(stairs, row + 1) == total_before(stairs, row) + total_in(stairs, row)
-  claim total_before(stairs, Int.min_value()) == 0
-  claim total_before(stairs, Int.max_value() + 1) == total_of(stairs)
 }

@@ -5,8 +5,9 @@
 // such pair is set aside until the row where it parts. If the wrong two are paired, they only come
 // back sooner, and are paired again.
 
-import ./stair { Stair, weight_of }
-import ./stair_index { StairIndex, are_in_order }
+import ./stair { Stair }
+import ./layer { Layer, weight_of }
+import ./row_index { are_in_order }
 import ./grid { GridPoint }
 import ./parting { parting_row }
 import ./run { Step, weight_at }
@@ -52,7 +53,7 @@ inline fn Pair.of(left: Lead, right: Lead, row: Int) -> Pair? {
 fn parts_sooner(a: Pair, b: Pair) -> Bool { a.end < b.end }
 
 internal type StairScan {
-  internal readonly index: read StairIndex,
+  internal readonly all: [Stair],
   // The last row that was visited.
   internal readonly row: Int,
   // Each stair that hasn't ended is in one of these three.
@@ -66,26 +67,27 @@ internal type StairScan {
   claim have_started(@leads, @pairs.items(), @row)
   claim every point: GridPoint {
     if point.row >= @row {
-      weight_of(@index.stairs, point)
+      weight_of(@all, point)
         == weight_of(@waiting, point)
           + weight_of_leads(@leads, point)
           + weight_of_pairs(@pairs.items(), point)
     }
   }
 
-internal fn StairScan.new(index: StairIndex) -> StairScan {
-  claim identical(result.index, index) and result.row == Int.min_value()
+internal fn StairScan.new(all: [Stair]) -> StairScan {
+  proved require are_in_order(all)
+  claim identical(result.all, all) and result.row == Int.min_value()
 
-  StairScan { index, row: Int.min_value(), waiting: index.stairs, leads: [], pairs: Heap() }
+  StairScan { all, row: Int.min_value(), waiting: all, leads: [], pairs: Heap() }
 }
 
 // Goes on to a row, and adds steps that come to the same as those of all its stairs.
 internal fn StairScan.add_steps(edit self, edit steps: List<Step>, row: Int) {
   require row >= @row
-  claim identical(@index, old @index) and @row == row
+  claim identical(@all, old @all) and @row == row
   claim every column: Int {
     weight_at(steps, column)
-      == weight_at(old steps, column) + weight_of(@index.stairs, GridPoint { column, row })
+      == weight_at(old steps, column) + weight_of(@all, GridPoint { column, row })
   }
 
   @row = row
@@ -95,8 +97,7 @@ internal fn StairScan.add_steps(edit self, edit steps: List<Step>, row: Int) {
   move_to(edit @leads, row)
   @make_pairs()
   prove every column: Int {
-    weight_of(@index.stairs, GridPoint { column, row })
-      == weight_of_leads(@leads, GridPoint { column, row })
+    weight_of(@all, GridPoint { column, row }) == weight_of_leads(@leads, GridPoint { column, row })
   } by {
     only_leads_count(self, GridPoint { column, row })
   }
@@ -105,7 +106,7 @@ internal fn StairScan.add_steps(edit self, edit steps: List<Step>, row: Int) {
 }
 
 inline fn StairScan.start_stairs(edit self) {
-  claim identical(@index, old @index) and @row == old @row
+  claim identical(@all, old @all) and @row == old @row
   claim every stair in @waiting { stair.first_row > @row }
 
   while @waiting.first() is some(stair) and stair.first_row <= @row {
@@ -117,7 +118,7 @@ inline fn StairScan.start_stairs(edit self) {
 }
 
 inline fn StairScan.split_pairs(edit self) {
-  claim identical(@index, old @index) and @row == old @row and identical(@waiting, old @waiting)
+  claim identical(@all, old @all) and @row == old @row and identical(@waiting, old @waiting)
   claim every pair in @pairs.items() { pair.end > @row }
 
   while @pairs.peek() is some(next) and next.end <= @row {
@@ -152,7 +153,7 @@ inline fn move_to(edit leads: List<Lead>, row: Int) {
 
 // The leads are in order of their columns. As with brackets, each closes the last that's open.
 inline fn StairScan.make_pairs(edit self) {
-  claim identical(@index, old @index) and @row == old @row and identical(@waiting, old @waiting)
+  claim identical(@all, old @all) and @row == old @row and identical(@waiting, old @waiting)
   claim if are_in_row(old @leads, @row) { are_in_row(@leads, @row) }
   claim if every pair in (old @pairs).items() { pair.end > @row } {
     every pair in @pairs.items() { pair.end > @row }
@@ -186,7 +187,7 @@ inline fn StairScan.make_pairs(edit self) {
         }
 
         prove every point: GridPoint {
-          weight_of_leads(@leads[..open], point) + pair.left.weight_at(point.column, point.row)
+          weight_of_leads(@leads[..open], point) + pair.left.weight_at(point)
             == weight_of_leads(opened, point)
         }
 
@@ -234,7 +235,7 @@ inline fn add_leads(leads: [Lead], edit steps: List<Step>, row: Int) {
 internal fn StairScan.next_row(self) -> i128 {
   claim result > @row
   claim every point: GridPoint {
-    if @row < point.row < result { weight_of(@index.stairs, point) == 0 }
+    if @row < point.row < result { weight_of(@all, point) == 0 }
   }
 
   if @leads.any(lead => lead.stair.last_row > @row) { return i128(@row) + 1 }
@@ -242,7 +243,7 @@ internal fn StairScan.next_row(self) -> i128 {
   if @waiting.first() is some(stair) { next = min(next, stair.first_row) }
   if @pairs.peek() is some(pair) { next = min(next, pair.end) }
   prove every point: GridPoint {
-    if @row < point.row < next { weight_of(@index.stairs, point) == 0 }
+    if @row < point.row < next { weight_of(@all, point) == 0 }
   } by {
     only_leads_count(self, point)
   }
@@ -254,11 +255,11 @@ internal fn StairScan.next_row(self) -> i128 {
 internal fn StairScan.work_to_count(self) -> Int { 1 + @leads.size + 2 * @pairs.size }
 
 spec fn Pair.weight_at(self, point: GridPoint) -> Int {
-  @left.weight_at(point.column, point.row) + @right.weight_at(point.column, point.row)
+  @left.weight_at(point) + @right.weight_at(point)
 }
 
 spec fn weight_of_leads(leads: [Lead], point: GridPoint) -> Int {
-  leads.sum(lead => lead.stair.weight_at(point.column, point.row))
+  leads.sum(lead => lead.stair.weight_at(point))
 }
 
 spec fn weight_of_pairs(pairs: [Pair], point: GridPoint) -> Int {
@@ -285,5 +286,5 @@ proof fn only_leads_count(scan: StairScan, point: GridPoint) {
   require point.row >= scan.row
   require every stair in scan.waiting { stair.first_row > point.row }
   require every pair in scan.pairs.items() { pair.end > point.row }
-  claim weight_of(scan.index.stairs, point) == weight_of_leads(scan.leads, point)
+  claim weight_of(scan.all, point) == weight_of_leads(scan.leads, point)
 }
