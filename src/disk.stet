@@ -44,7 +44,7 @@ internal fn Disk.count(self, grid: Grid) -> Counts fails Overflow {
     }
   }
 
-  closed = ClosedDisk.of(self, grid) else return Counts { interior: 0, border: 0 }
+  closed = ClosedDisk.of(self, grid, :island) else return Counts { interior: 0, border: 0 }
   Counts { interior: closed.count - closed.border.size, border: closed.border.size }
 }
 
@@ -76,8 +76,7 @@ internal type ClosedDisk {
   }
 
 // Returns none if the disk lies between two rows.
-internal fn ClosedDisk.of(disk: Disk, grid: Grid, role: Role = :island) -> ClosedDisk?
-    fails Overflow {
+internal fn ClosedDisk.of(disk: Disk, grid: Grid, role: Role) -> ClosedDisk? fails Overflow {
   claim if succeeds and result is some(closed) { closed.role == role }
   claim if succeeds and big_gcd_is_right() and disk.is_exact_on(grid) {
     match result {

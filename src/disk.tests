@@ -7,7 +7,7 @@ fn expect_same_as_exact(edit rng: Rng, disk: Disk, grid: Grid) {
     return
   }
 
-  fast = ClosedDisk.of(disk, grid) else panic("the disk meets a row")
+  fast = ClosedDisk.of(disk, grid, :island) else panic("the disk meets a row")
   expect fast.count == plain.count and Set.of(fast.border) == Set.of(plain.border)
   expect disk.count(grid)
     == Counts { interior: plain.count - plain.border.size, border: plain.border.size }

@@ -1,12 +1,12 @@
-// Goes up through the rows of a set's disk and ponds, and asks each only about the rows in which it
+// Goes up through the rows of a sum's disk and ponds, and asks each only about the rows in which it
 // may have a point.
 
-import ./lazy_set { LazySet }
 import ./disk { ClosedDisk }
 import ./grid { GridPoint }
 import ./layer { weight_of }
 import ./row_index { are_in_order }
 import ./run { Step, weight_at }
+import ./sum { Sum }
 
 // A disk that has no point between these two rows.
 type Watch { disk: read ClosedDisk, row: Int, next_row: i128 }
@@ -19,7 +19,7 @@ fn Watch.new(disk: ClosedDisk) -> Watch {
 }
 
 internal type DiskScan {
-  internal readonly set: read LazySet,
+  internal readonly sum: read Sum,
   // The last row that was visited.
   internal readonly row: Int,
   // The ponds that haven't started, in order of their first rows.
@@ -31,28 +31,29 @@ internal type DiskScan {
   claim are_in_order(@waiting) and every watch in @watches { watch.row <= @row }
   claim every point: GridPoint {
     if point.row >= @row {
-      @set.weight_of_disks(point) == weight_of(@waiting, point) + weight_of_watches(@watches, point)
+      @sum.weight_of_disks(point) == weight_of(@waiting, point) + weight_of_watches(@watches, point)
     }
   }
 
-internal fn DiskScan.new(set: LazySet) -> DiskScan {
-  claim identical(result.set, set) and result.row == Int.min_value()
+internal fn DiskScan.new(sum: Sum) -> DiskScan {
+  proved require are_in_order(sum.ponds)
+  claim identical(result.sum, sum) and result.row == Int.min_value()
 
   DiskScan {
-    set,
+    sum,
     row: Int.min_value(),
-    waiting: set.ponds,
-    watches: if set.island is some(disk) { [Watch(disk)] } else { [] },
+    waiting: sum.ponds,
+    watches: if sum.island is some(disk) { [Watch(disk)] } else { [] },
   }
 }
 
 // Goes on to a row, and adds steps that come to the same as those of all its disks.
 internal fn DiskScan.add_steps(edit self, edit steps: List<Step>, row: Int) {
   require row >= @row
-  claim identical(@set, old @set) and @row == row
+  claim identical(@sum, old @sum) and @row == row
   claim every column: Int {
     weight_at(steps, column)
-      == weight_at(old steps, column) + @set.weight_of_disks(GridPoint { column, row })
+      == weight_at(old steps, column) + @sum.weight_of_disks(GridPoint { column, row })
   }
 
   @row = row
@@ -62,7 +63,7 @@ internal fn DiskScan.add_steps(edit self, edit steps: List<Step>, row: Int) {
 }
 
 inline fn DiskScan.start_ponds(edit self) {
-  claim identical(@set, old @set) and @row == old @row
+  claim identical(@sum, old @sum) and @row == old @row
   claim every pond in @waiting { pond.first_row > @row }
 
   while @waiting.first() is some(pond) and pond.first_row <= @row {
@@ -72,7 +73,7 @@ inline fn DiskScan.start_ponds(edit self) {
 }
 
 fn DiskScan.drop_ended(edit self) {
-  claim identical(@set, old @set) and @row == old @row and identical(@waiting, old @waiting)
+  claim identical(@sum, old @sum) and @row == old @row and identical(@waiting, old @waiting)
 
   row = @row
   @watches.retain(watch => watch.disk.last_row >= row)
@@ -111,7 +112,7 @@ inline fn ask_about(edit watches: [Watch], row: Int, edit steps: List<Step>) -> 
 internal fn DiskScan.next_row(self) -> i128 {
   claim result > @row
   claim every point: GridPoint {
-    if @row < point.row < result { @set.weight_of_disks(point) == 0 }
+    if @row < point.row < result { @sum.weight_of_disks(point) == 0 }
   }
 
   var next: i128 = 1 << 63
@@ -124,7 +125,7 @@ internal fn DiskScan.next_row(self) -> i128 {
   }
 
   prove every point: GridPoint {
-    if @row < point.row < next { @set.weight_of_disks(point) == 0 }
+    if @row < point.row < next { @sum.weight_of_disks(point) == 0 }
   } by {
     prove weight_of(@waiting, point) == 0
     prove weight_of_watches(@watches, point) == 0

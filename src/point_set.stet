@@ -9,6 +9,8 @@ import ./run {
   Run, are_apart, has_column, is_at, offset_has_one_column, offset_is_in_range, points_in,
 }
 import ./run_table { RunTable }
+import ./sum { Sum }
+import ./terms { Overflow }
 
 // The runs are either written down, or worked out as they're asked for.
 internal type Layout = table(RunTable) | lazy(Box<LazySet>)
@@ -24,7 +26,8 @@ internal fn PointSet.of_table(take table: RunTable) -> PointSet {
   PointSet { count: table.count(), layout: :table(table) }
 }
 
-internal fn PointSet.of_lazy(take lazy: LazySet) -> PointSet {
+internal fn PointSet.of_sum(take sum: Sum) -> PointSet fails Overflow {
+  lazy = LazySet.of(sum)
   PointSet { count: lazy.count, layout: :lazy(Box.of(lazy)) }
 }
 
@@ -58,8 +61,8 @@ pub fn PointSet.iter(self) -> Points {
 
 pub fn PointSet.has(self, point: GridPoint) -> Bool {
   claim result == has_column(@runs_in_row(point.row), point.column)
-  claim if @layout is :lazy(lazy) and not lazy.has_unproved_rows() {
-    Int(result) == lazy.weight_at(point)
+  claim if @layout is :lazy(lazy) and lazy.sum.is_exact() {
+    Int(result) == lazy.sum.weight_at(point)
   }
 
   match @layout {
@@ -124,13 +127,13 @@ pub proof fn position_comes_back(set: PointSet, position: Int) {
 
 // The set has a disk or a pond that's counted in floats.
 internal spec fn PointSet.has_unproved_rows(self) -> Bool {
-  @layout is :lazy(lazy) and lazy.has_unproved_rows()
+  @layout is :lazy(lazy) and not lazy.sum.is_exact()
 }
 
 spec fn PointSet.points_before(self, row: Int) -> Int {
   match @layout {
     :table(table) => table.points_before(row)
-    :lazy(lazy) => lazy.points_before(row)
+    :lazy(lazy) => lazy.sum.points_before(row)
   }
 }
 

@@ -4,7 +4,6 @@
 import ./crossings { Placing }
 import ./stair { Stair, count_all }
 import ./layer { weight_of }
-import ./lazy_set { LazySet }
 import ./disk { ClosedDisk }
 import ./edge_sums { EdgeSums, are_rising }
 import ./grid { Grid, GridPoint }
@@ -13,6 +12,7 @@ import ./point_set { PointSet }
 import ./polygon { Polygon }
 import ./polygon_stairs { Stop, stairs_along }
 import ./run_table { RunTable }
+import ./sum { Sum }
 import ./terms { Counts, Overflow, Part, Totals, checked_count }
 import ./tracks { Tracks, tracks_around, tracks_needed }
 import ./whole { Whole }
@@ -92,7 +92,7 @@ internal fn polygon_points(polygon: Polygon, grid: Grid, part: Part) -> PointSet
       other_edges_are_the_rest(polygon, sums.unclear, polygon.size(), grid, part, point)
     }
 
-    return PointSet.of_lazy(LazySet.of(stairs, none))
+    return PointSet.of_sum(Sum { stairs })
   }
 
   points_by_stairs(polygon, grid, part)
@@ -133,15 +133,15 @@ fn checked_table(tracks: Tracks, count: Int) -> PointSet {
 fn points_by_stairs(polygon: Polygon, grid: Grid, part: Part) -> PointSet fails Overflow {
   claim if succeeds { is_set_of(result, polygon, grid, part) }
 
-  PointSet.of_lazy(LazySet.of(stairs_along(polygon, grid, part, all_edges(polygon)), none))
+  PointSet.of_sum(Sum { stairs: stairs_along(polygon, grid, part, all_edges(polygon)) })
 }
 
 // Unless it's a table, whose runs come from floats, the set gives each point the weight that the
 // polygon's outline does.
 internal spec fn is_set_of(set: PointSet, polygon: Polygon, grid: Grid, part: Part) -> Bool {
   if set.layout is :lazy(lazy) {
-    not lazy.has_unproved_rows() and every point: GridPoint {
-      lazy.weight_at(point) == weight_in(polygon, grid, part, point)
+    lazy.sum.is_exact() and every point: GridPoint {
+      lazy.sum.weight_at(point) == weight_in(polygon, grid, part, point)
     }
   } else {
     true

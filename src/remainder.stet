@@ -3,9 +3,8 @@
 // Its outlines never cross, so their shares of any point add up. A ring is counted as a polygon is,
 // and gives a negative share if it goes around a hole.
 
-import ./stair { Stair, add_span }
-import ./lazy_set { LazySet }
-import ./disk { ClosedDisk, Disk }
+import ./stair { add_span }
+import ./disk { Disk }
 import ./grid { Grid }
 import ./misses { without_misses }
 import ./overlay { Ground }
@@ -16,6 +15,7 @@ import ./polygon_count { all_edges, table_of_stairs, totals_of }
 import ./polygon_stairs { stairs_along }
 import ./simplify { simplified }
 import ./strand { Figure }
+import ./sum { Sum }
 import ./terms { Counts, Overflow, Part, Totals }
 import ./whole { Whole }
 
@@ -105,34 +105,20 @@ internal fn Remainder.points(self, grid: Grid, part: Part) -> PointSet fails Ove
     return table
   }
 
-  sum.into_set()
-}
-
-// A set, as some stairs and a closed disk, less other closed disks.
-data Sum { stairs: List<Stair>, island: ClosedDisk?, ponds: List<ClosedDisk> }
-
-fn Sum.into_set(take self) -> PointSet fails Overflow {
-  Sum { stairs, island, ponds } = take self
-  PointSet.of_lazy(LazySet.of(stairs, island, ponds))
+  PointSet.of_sum(sum)
 }
 
 fn Remainder.sum_for(self, grid: Grid, part: Part) -> Sum fails Overflow {
-  var stairs = List<Stair>()
+  var sum = Sum {}
   for ring in @rings {
-    stairs.append(simplified(stairs_along(ring, grid, part, all_edges(ring))))
+    sum.stairs.append(simplified(stairs_along(ring, grid, part, all_edges(ring))))
   }
 
   if part is :border | :closed {
-    for point in @pinched_points(grid) { add_span(edit stairs, point.y, point.x, point.x, -1) }
+    for point in @pinched_points(grid) { add_span(edit sum.stairs, point.y, point.x, point.x, -1) }
   }
 
-  island = if @island is some(disk) { ClosedDisk.of(disk, grid) } else { none }
-  if island is some(closed) { stairs.append(closed.border_stairs(part)) }
-  ponds = @ponds.filter_map(pond => ClosedDisk.of(pond, grid, :pond))
-  for pond in ponds { stairs.append(pond.bank_stairs(part)) }
-  if part is :border {
-    Sum { stairs, island: none, ponds: [] }
-  } else {
-    Sum { stairs, island, ponds }
-  }
+  if @island is some(island) { sum.add_disk(island, :island, grid, part) }
+  for pond in @ponds { sum.add_disk(pond, :pond, grid, part) }
+  sum
 }

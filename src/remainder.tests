@@ -11,7 +11,7 @@ test "a set with no table has the model's points too" (seed: Int) {
   shapes = ([field.shape].list() + field.cut_outs).map(figure => shape_of(scene, figure))
   left = Remainder(figures_of(shapes))
   part = try rng.choice(Part.all)
-  set = left.sum_for(scene.grid(), part).into_set()
+  set = PointSet.of_sum(left.sum_for(scene.grid(), part))
   scenes.expect_same_points(set, scene.lattice.sites(scenes.reach), spot => {
     scenes.is_in_part(part, field.place_of(spot), field.has_nudge(spot))
   })

@@ -18,14 +18,14 @@ internal type Scan {
   // This is only kept to reuse its memory.
   steps: List<Step> = [],
 }
-  claim identical(@stairs.all, @set.stairs)
-    and identical(@disks.set, @set)
+  claim identical(@stairs.all, @set.sum.stairs)
+    and identical(@disks.sum, @set.sum)
     and @stairs.row == @disks.row
 
 internal fn Scan.new(set: LazySet) -> Scan {
   claim identical(result.set, set) and result.row() == Int.min_value()
 
-  Scan { set, stairs: StairScan(set.stairs), disks: DiskScan(set) }
+  Scan { set, stairs: StairScan(set.sum.stairs), disks: DiskScan(set.sum) }
 }
 
 // The last row that was visited.
@@ -83,7 +83,7 @@ fn Scan.next_row(self) -> i128 {
     if @set.runs_in_row(row) returns runs and runs.first() is some(run) {
       point = GridPoint { column: run.first_column, row }
       prove if @row() < row < next {
-        weight_of(@set.stairs, point) == 0 and @set.weight_of_disks(point) == 0
+        weight_of(@set.sum.stairs, point) == 0 and @set.sum.weight_of_disks(point) == 0
       }
     }
   }

@@ -1,7 +1,6 @@
 // The shapes that callers make, and what they can ask of one on a grid.
 
-import ./lazy_set { LazySet }
-import ./disk { ClosedDisk, Disk }
+import ./disk { Disk }
 import ./fraction { Fraction }
 import ./grid { Grid, GridPoint }
 import ./bend { claimed_points_overlap, overlap_at, weight_in }
@@ -11,6 +10,7 @@ import ./polygon { BadPolygon, Polygon }
 import ./polygon_count { count_polygon, is_set_of, polygon_points }
 import ./remainder { BadCutOut, Remainder }
 import ./strand { Figure }
+import ./sum { Sum }
 import ./terms { Counts, Overflow, Part }
 import ./whole { big_gcd_is_right }
 
@@ -92,17 +92,17 @@ pub fn Shape.points(self, grid: Grid, part: Part) -> PointSet fails Overflow {
   }
 
   claim if succeeds and @kind is :disk(disk) and big_gcd_is_right() and disk.is_exact_on(grid) {
-    result.layout is :lazy(lazy)
-      and not lazy.has_unproved_rows()
-      and every point: GridPoint { lazy.weight_at(point) == Int(disk.has(grid, part, point)) }
+    result.layout is :lazy(lazy) and lazy.sum.is_exact() and every point: GridPoint {
+      lazy.sum.weight_at(point) == Int(disk.has(grid, part, point))
+    }
   }
 
   match @kind {
     :polygon(polygon) => polygon_points(polygon, grid, part)
     :disk(disk) => {
-      closed = ClosedDisk.of(disk, grid) else return PointSet.of_lazy(LazySet.of([], none))
-      stairs = closed.border_stairs(part)
-      PointSet.of_lazy(LazySet.of(stairs, if part is :border { none } else { closed }))
+      var sum = Sum {}
+      sum.add_disk(disk, :island, grid, part)
+      PointSet.of_sum(sum)
     }
     :remainder(remainder) => remainder.points(grid, part)
   }
