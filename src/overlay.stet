@@ -8,13 +8,14 @@
 import ./disk { Disk }
 import ./lineup { Lineup }
 import ./plane { Vertex }
+import ./polygon { Polygon }
 import ./rings { Piece, Rings }
 import ./strand { Figure, Strand }
 
 // The outlines that have ground on one side.
 internal data Ground {
   // Each has the ground on its left. They may touch at corners, but never cross.
-  rings: List<List<Vertex>>,
+  rings: List<Polygon>,
   // Where wedges of ground meet at a corner, it's here once for each wedge after the first.
   pinches: List<Vertex>,
   // The shape, if it's a disk.
@@ -41,7 +42,7 @@ internal fn Ground.of(figures: [Figure]) -> Ground fails Clash {
     if owner == 0 { island = disk } else { ponds.push(disk) }
   }
 
-  Ground { rings: sweep.rings.corners(), pinches: sweep.rings.pinches, island, ponds }
+  Ground { rings: sweep.rings.polygons(), pinches: sweep.rings.pinches, island, ponds }
 }
 
 fn is_lower(a: Vertex, b: Vertex) -> Bool { a.compare(b) < 0 }

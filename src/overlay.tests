@@ -10,7 +10,9 @@ fn spelled(corners: [Vertex]) -> Text {
 
 fn ground_of(shapes: [Shape]) -> Ground { Ground.of(figures_of(shapes)) }
 
-fn rings_of(shapes: [Shape]) -> List<Text> { ground_of(shapes).rings.map(ring => spelled(ring)) }
+fn rings_of(shapes: [Shape]) -> List<Text> {
+  ground_of(shapes).rings.map(ring => spelled(List.filled_by(ring.size(), at => ring.vertex(at))))
+}
 
 test "a hole's ring goes the other way around" {
   expect rings_of([box(0, 0, 9, 9), box(3, 3, 6, 7)]) == ["0,0 9,0 9,9 0,9", "3,7 6,7 6,3 3,3"]

@@ -4,13 +4,11 @@
 // and gives a negative share if it goes around a hole.
 
 import ./stair { add_span }
-import ./disk { Disk }
 import ./grid { Grid }
 import ./misses { without_misses }
 import ./overlay { Ground }
 import ./plane { Vertex }
 import ./point_set { PointSet }
-import ./polygon { Polygon }
 import ./polygon_count { all_edges, table_of_stairs, totals_of }
 import ./polygon_stairs { stairs_along }
 import ./simplify { simplified }
@@ -46,20 +44,16 @@ BadCutOut is Shown {
   }
 }
 
-// The rest of its fields are described at Ground.
 internal type Remainder {
   // The shape and then its cut-outs, which are kept in case it's cut again.
   internal readonly figures: List<Figure>,
-  rings: List<Polygon>,
-  pinches: List<Vertex>,
-  island: Disk?,
-  ponds: List<Disk>,
+  ground: Ground,
 }
 
 internal fn Remainder.new(take figures: List<Figure>) -> Remainder fails BadCutOut {
   claim never fails :has_cut_outs(_)
 
-  Ground { rings, pinches, island, ponds } = if without_misses(figures) is some(fewer) {
+  ground = if without_misses(figures) is some(fewer) {
     Ground.of(fewer) catch _ {
       panic("cut-outs are only dropped if no circle meets an outline")
     }
@@ -69,7 +63,7 @@ internal fn Remainder.new(take figures: List<Figure>) -> Remainder fails BadCutO
     }
   }
 
-  Remainder { figures, rings: rings.map(ring => Polygon.of_ring(ring)), pinches, island, ponds }
+  Remainder { figures, ground }
 }
 
 fn outline_of(figure: Int) -> Outline {
@@ -79,18 +73,20 @@ fn outline_of(figure: Int) -> Outline {
 // Returns the column and row of each pinch that's a grid point. The rings give such a point to the
 // border once for each wedge of ground, so it has to be taken off again for each of these.
 fn Remainder.pinched_points(self, grid: Grid) -> List<Vertex> {
-  @pinches.map(pinch => grid.coordinates_of(pinch).reduced()).filter(at => at.scale == Whole(1))
+  @ground.pinches
+    .map(pinch => grid.coordinates_of(pinch).reduced())
+    .filter(at => at.scale == Whole(1))
 }
 
 internal fn Remainder.count(self, grid: Grid) -> Counts fails Overflow {
   var totals = Totals { interior: Whole(0), border: Whole(-@pinched_points(grid).size) }
-  for ring in @rings { totals = totals.add(totals_of(ring, grid)) }
-  if @island is some(island) {
+  for ring in @ground.rings { totals = totals.add(totals_of(ring, grid)) }
+  if @ground.island is some(island) {
     Counts { interior, border } = island.count(grid)
     totals = totals.add(Totals { interior: Whole(interior), border: Whole(border) })
   }
 
-  for pond in @ponds {
+  for pond in @ground.ponds {
     Counts { interior, border } = pond.count(grid)
     totals = totals.add(Totals { interior: Whole(-(interior + border)), border: Whole(border) })
   }
@@ -100,7 +96,7 @@ internal fn Remainder.count(self, grid: Grid) -> Counts fails Overflow {
 
 internal fn Remainder.points(self, grid: Grid, part: Part) -> PointSet fails Overflow {
   sum = @sum_for(grid, part)
-  edges = @rings.sum(ring => ring.size())
+  edges = @ground.rings.sum(ring => ring.size())
   if sum.island is none and table_of_stairs(sum.stairs, sum.ponds, edges) is some(table) {
     return table
   }
@@ -110,7 +106,7 @@ internal fn Remainder.points(self, grid: Grid, part: Part) -> PointSet fails Ove
 
 fn Remainder.sum_for(self, grid: Grid, part: Part) -> Sum fails Overflow {
   var sum = Sum {}
-  for ring in @rings {
+  for ring in @ground.rings {
     sum.stairs.append(simplified(stairs_along(ring, grid, part, all_edges(ring))))
   }
 
@@ -118,7 +114,7 @@ fn Remainder.sum_for(self, grid: Grid, part: Part) -> Sum fails Overflow {
     for point in @pinched_points(grid) { add_span(edit sum.stairs, point.y, point.x, point.x, -1) }
   }
 
-  if @island is some(island) { sum.add_disk(island, :island, grid, part) }
-  for pond in @ponds { sum.add_disk(pond, :pond, grid, part) }
+  if @ground.island is some(island) { sum.add_disk(island, :island, grid, part) }
+  for pond in @ground.ponds { sum.add_disk(pond, :pond, grid, part) }
   sum
 }

@@ -1,6 +1,7 @@
 // Joins straight pieces of border into rings, each of which has the ground on its left.
 
 import ./plane { Vertex }
+import ./polygon { Polygon }
 
 // A piece goes up if the ground is on the left of its strand.
 internal data Piece { number: Int, goes_up: Bool }
@@ -37,11 +38,12 @@ internal fn Rings.join(edit self, corner: Vertex, below: [Piece], above: [Piece]
   for _ in 1..around.size / 2 { @pinches.push(corner) }
 }
 
-// Returns each ring's corners, once every piece has been joined at both ends.
-internal fn Rings.corners(self) -> List<List<Vertex>> {
-  var rings = List<List<Vertex>>(), is_used = List.filled(@joints.size, false)
+// Returns the rings, once every piece has been joined at both ends.
+internal fn Rings.polygons(self) -> List<Polygon> {
+  var rings = List<Polygon>(), corners = List<Vertex>(), is_used = List.filled(@joints.size, false)
   for first in 0..@joints.size {
-    var corners = List<Vertex>(), at = first
+    corners.clear()
+    var at = first
     while not is_used[at] {
       joint = @joints[at] else panic("each piece has an end")
       is_used[at] = true
@@ -50,7 +52,7 @@ internal fn Rings.corners(self) -> List<List<Vertex>> {
     }
 
     if at != first { panic("a ring comes back to its start") }
-    if not corners.is_empty() { rings.push(corners) }
+    if not corners.is_empty() { rings.push(Polygon.of_ring(corners)) }
   }
 
   rings
