@@ -3,6 +3,7 @@
 import ./circle { Circle }
 import ./ellipse { Ellipse }
 import ./grid { GridPoint }
+import ./layer { Looks }
 import ./terms { Overflow }
 
 // The first row of a band, and the number of points before it.
@@ -55,10 +56,12 @@ internal fn Bands.count_before(self, circle: Circle, row: Int) -> Int {
   }
 }
 
-// About how many rows could be listed in the time that `count_before` takes. A chord that's shorter
-// than a column is seldom clear, and then half a band is tested row by row.
-internal fn Bands.work_to_count(self) -> Int {
-  if @ellipse.half_width < 1.0 { 256 } else { 1 }
+// A chord that's shorter than a column is seldom clear, and then half a band is tested row by row.
+const looks_to_count_a_thin_band = 256
+
+// About how long `count_before` takes.
+internal fn Bands.looks_to_count(self) -> Looks {
+  if @ellipse.half_width < 1.0 { looks_to_count_a_thin_band } else { 1 }
 }
 
 // Returns the first column of one of the ellipse's rows, and the column after its last.

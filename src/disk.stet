@@ -8,7 +8,7 @@ import ./ellipse { Ellipse }
 import ./fraction { Fraction }
 import ./grid { Grid, GridPoint }
 import ./exact_disk { ExactDisk, rows_have_the_disk }
-import ./layer { Layer, weight_of }
+import ./layer { Layer, Looks, no_more_rows, weight_of }
 import ./plane { Point }
 import ./run { Step, moment_of, weight_at }
 import ./terms { Counts, Overflow, Part, checked_count }
@@ -165,15 +165,18 @@ internal fn ClosedDisk.next_row(self, row: Int) -> i128 {
   }
 
   if row < @first_row { return @first_row }
-  if row >= @last_row { return 1 << 63 }
+  if row >= @last_row { return no_more_rows }
   if @method is :exact(exact) { exact.next_row(row) } else { i128(row) + 1 }
 }
 
-// About how many rows could be listed in the time that `count_before` takes.
-internal fn ClosedDisk.work_to_count(self) -> Int {
+// An exact count walks along each hull, from the last mark before the row.
+const looks_to_count_exactly = 16
+
+// About how long `count_before` takes.
+internal fn ClosedDisk.looks_to_count(self) -> Looks {
   match @method {
-    :bands(bands) => bands.work_to_count()
-    :exact(_) => 16
+    :bands(bands) => bands.looks_to_count()
+    :exact(_) => looks_to_count_exactly
   }
 }
 

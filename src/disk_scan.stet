@@ -1,14 +1,18 @@
-// Goes up through the rows of a sum's disk and ponds, and asks each only about the rows in which it
-// may have a point.
+// Goes up through the rows of a sum's island and ponds, and asks each only about the rows in which
+// it may have a point.
+//
+// A pond waits until its first row, and is then watched until its last. The island is watched from
+// the start. Whenever a disk is asked about a row, it also names the next that's worth asking
+// about.
 
 import ./disk { ClosedDisk }
 import ./grid { GridPoint }
-import ./layer { weight_of }
+import ./layer { Looks, no_more_rows, weight_of }
 import ./row_index { are_in_order }
 import ./run { Step, weight_at }
 import ./sum { Sum }
 
-// A disk that has no point between these two rows.
+// A disk that was last asked about `row`, and has no point between there and `next_row`.
 type Watch { disk: read ClosedDisk, row: Int, next_row: i128 }
   claim every point: GridPoint {
     if @row < point.row < @next_row { @disk.weight_at(point) == 0 }
@@ -26,7 +30,7 @@ internal type DiskScan {
   waiting: [ClosedDisk],
   watches: List<Watch>,
   // How many disks were asked about the last row.
-  internal readonly work: Int = 0,
+  internal readonly looks_taken: Looks = 0,
 }
   claim are_in_order(@waiting) and every watch in @watches { watch.row <= @row }
   claim every point: GridPoint {
@@ -59,9 +63,10 @@ internal fn DiskScan.add_steps(edit self, edit steps: List<Step>, row: Int) {
   @row = row
   @start_ponds()
   if @watches.any(watch => watch.disk.last_row < row) { @drop_ended() }
-  @work = ask_about(edit @watches, row, edit steps)
+  @looks_taken = ask_about(edit @watches, row, edit steps)
 }
 
+// Begins to watch the ponds that have started by this row.
 inline fn DiskScan.start_ponds(edit self) {
   claim identical(@sum, old @sum) and @row == old @row
   claim every pond in @waiting { pond.first_row > @row }
@@ -80,7 +85,7 @@ fn DiskScan.drop_ended(edit self) {
 }
 
 // Adds the steps of the disks that may have a point in a row, and returns how many those are.
-inline fn ask_about(edit watches: [Watch], row: Int, edit steps: List<Step>) -> Int {
+inline fn ask_about(edit watches: [Watch], row: Int, edit steps: List<Step>) -> Looks {
   claim every at, watch in watches {
     identical(watch.disk, (old watches)[at].disk) and watch.row <= row
   }
@@ -115,7 +120,7 @@ internal fn DiskScan.next_row(self) -> i128 {
     if @row < point.row < result { @sum.weight_of_disks(point) == 0 }
   }
 
-  var next: i128 = 1 << 63
+  var next = no_more_rows
   if @waiting.first() is some(pond) { next = pond.first_row }
   for at, watch in @watches {
     invariant (every pond in @waiting { next <= pond.first_row })
@@ -134,9 +139,9 @@ internal fn DiskScan.next_row(self) -> i128 {
   max(next, i128(@row) + 1)
 }
 
-// About how long it takes to count the points before a row near here, as a number of rows.
-internal fn DiskScan.work_to_count(self) -> Int {
-  @watches.sum(watch => watch.disk.work_to_count())
+// About how long it takes to count the points before a row near here.
+internal fn DiskScan.looks_to_count(self) -> Looks {
+  @watches.sum(watch => watch.disk.looks_to_count())
 }
 
 spec fn weight_of_watches(watches: [Watch], point: GridPoint) -> Int {

@@ -28,6 +28,15 @@ internal trait Layer: Owned {
   spec is_exact(self) -> Bool
 }
 
+// A scan's next row if it has none. It's past any row that an Int can name, so `min` passes it
+// over.
+internal const no_more_rows: i128 = 1 << 63
+
+// The unit of a listing's work. One look finds where a layer is in one row, which is a column for a
+// stair and a chord for a disk. Those take about as long as each other, so their looks are added
+// up. That's rough, but it only decides when to search for the next point, and never what's found.
+internal type Looks = Int
+
 internal spec fn Layer.is_through(self, row: Int) -> Bool { @first_row() <= row <= @last_row() }
 
 internal spec fn Layer.share(self) -> Int { @share_before(@last_row() + 1) }

@@ -1,7 +1,11 @@
 // Goes up through the rows of a LazySet, for a listing. It gives the same runs as asking the set
 // for each row would, but passes over the stairs, the disks and the rows that have no points.
+//
+// The stairs have one scan and the disks another, and the two go up together. Each can add its
+// steps for a row, name the next row in which it may add anything, and say how much work it's
+// doing.
 
-import ./layer { weight_of }
+import ./layer { Looks, weight_of }
 import ./stair_scan { StairScan }
 import ./lazy_set { LazySet }
 import ./disk_scan { DiskScan }
@@ -55,7 +59,7 @@ internal fn Scan.next_runs(edit self) -> List<Run> {
   claim if @set.runs_in_row(@row()) returns runs { result == runs }
   claim are_empty(@set, (old self).row() + 1, @row())
 
-  var wasted = 0
+  var wasted: Looks = 0
   loop {
     invariant identical(@set, old @set) and @row() >= (old self).row()
     invariant are_empty(@set, (old self).row() + 1, @row() + 1)
@@ -63,11 +67,15 @@ internal fn Scan.next_runs(edit self) -> List<Run> {
     next = @next_row()
     runs = @runs_in_row(Int.of(next) else panic("a set's rows have all the points of its count"))
     if not runs.is_empty() { return runs }
-    wasted += 1 + @stairs.work + @disks.work
-    if wasted > counts_per_search * (@stairs.work_to_count() + @disks.work_to_count()) {
-      return runs
-    }
+    wasted += 1 + @stairs.looks_taken + @disks.looks_taken
+    if wasted > @looks_to_search() { return runs }
   }
+}
+
+// About how long a search for the next point would take. Each count goes through both the stairs
+// and the disks that are near this row.
+fn Scan.looks_to_search(self) -> Looks {
+  counts_per_search * (@stairs.looks_to_count() + @disks.looks_to_count())
 }
 
 // Returns the first of the later rows that may have a point.

@@ -4,9 +4,15 @@
 // two sides of an edge between its points, and of any shape that's thinner than a column. So each
 // such pair is set aside until the row where it parts. If the wrong two are paired, they only come
 // back sooner, and are paired again.
+//
+// So a stair waits until its first row, and is then a lead, whose column is found in each row
+// that's visited. Two leads that cancel become a pair, and they're leads again once they part. A
+// row only needs a visit if it has a lead, or a stair starts or a pair parts there.
+
+part proofs/stair_scan
 
 import ./stair { Stair }
-import ./layer { Layer, weight_of }
+import ./layer { Layer, Looks, no_more_rows, weight_of }
 import ./row_index { are_in_order }
 import ./grid { GridPoint }
 import ./parting { parting_row }
@@ -17,10 +23,11 @@ import ./run { Step, weight_at }
 const rows_worth_pairing = 12
 const rows_between_tries = 64
 
-// Finding where two stairs part takes about as long as finding this many columns.
-const work_to_pair = 8
+// About how long it takes to find where two stairs part.
+const looks_to_pair = 8
 
-// A stair that's being followed, and its column in the last row that was visited.
+// A stair that's being followed, and its column in the last row that was visited. It isn't paired
+// before the row `next_try`.
 data Lead { stair: read Stair, column: i128 = 0, next_try: i128 = Int.min_value() }
 
 // Two stairs that cancel in the rows from `first_row` up to `end`.
@@ -60,8 +67,8 @@ internal type StairScan {
   waiting: [Stair],
   leads: List<Lead>,
   pairs: Heap<Pair>,
-  // How long the last row took, as a number of columns.
-  internal readonly work: Int = 0,
+  // How long the last row took.
+  internal readonly looks_taken: Looks = 0,
 }
   claim are_in_order(@waiting) and is_heap(@pairs.items(), parts_sooner)
   claim have_started(@leads, @pairs.items(), @row)
@@ -93,7 +100,7 @@ internal fn StairScan.add_steps(edit self, edit steps: List<Step>, row: Int) {
   @row = row
   @start_stairs()
   @split_pairs()
-  @work = @leads.size
+  @looks_taken = @leads.size
   move_to(edit @leads, row)
   @make_pairs()
   prove every column: Int {
@@ -105,6 +112,7 @@ internal fn StairScan.add_steps(edit self, edit steps: List<Step>, row: Int) {
   add_leads(@leads, edit steps, row)
 }
 
+// Makes a lead of each waiting stair that has started by this row, unless it has ended too.
 inline fn StairScan.start_stairs(edit self) {
   claim identical(@all, old @all) and @row == old @row
   claim every stair in @waiting { stair.first_row > @row }
@@ -117,6 +125,7 @@ inline fn StairScan.start_stairs(edit self) {
   }
 }
 
+// Makes two leads of each pair that has parted by this row.
 inline fn StairScan.split_pairs(edit self) {
   claim identical(@all, old @all) and @row == old @row and identical(@waiting, old @waiting)
   claim every pair in @pairs.items() { pair.end > @row }
@@ -151,7 +160,9 @@ inline fn move_to(edit leads: List<Lead>, row: Int) {
   leads.sort_by(lead => lead.column)
 }
 
-// The leads are in order of their columns. As with brackets, each closes the last that's open.
+// Sets aside the leads that cancel. They're in order of their columns, so as with brackets, each
+// may close the last that's still open. The open ones are moved to the front, and the rest are
+// dropped.
 inline fn StairScan.make_pairs(edit self) {
   claim identical(@all, old @all) and @row == old @row and identical(@waiting, old @waiting)
   claim if are_in_row(old @leads, @row) { are_in_row(@leads, @row) }
@@ -177,7 +188,7 @@ inline fn StairScan.make_pairs(edit self) {
     var lead = @leads[at]
     prove identical(lead, (old @leads)[at])
     if open > 0 and Pair.of(@leads[open - 1], lead, @row) is some(pair) {
-      @work += work_to_pair
+      @looks_taken += looks_to_pair
       if pair.end - @row >= rows_worth_pairing {
         @pairs.push(pair, parts_sooner)
         open -= 1
@@ -211,6 +222,7 @@ inline fn StairScan.make_pairs(edit self) {
   @leads.truncate(open)
 }
 
+// Adds a step for each lead, at the column that it has in this row.
 inline fn add_leads(leads: [Lead], edit steps: List<Step>, row: Int) {
   claim every column: Int {
     if are_in_row(leads, row) {
@@ -239,7 +251,7 @@ internal fn StairScan.next_row(self) -> i128 {
   }
 
   if @leads.any(lead => lead.stair.last_row > @row) { return i128(@row) + 1 }
-  var next: i128 = 1 << 63
+  var next = no_more_rows
   if @waiting.first() is some(stair) { next = min(next, stair.first_row) }
   if @pairs.peek() is some(pair) { next = min(next, pair.end) }
   prove every point: GridPoint {
@@ -251,40 +263,5 @@ internal fn StairScan.next_row(self) -> i128 {
   max(next, i128(@row) + 1)
 }
 
-// About how long it takes to count the points before a row near here, as a number of columns.
-internal fn StairScan.work_to_count(self) -> Int { 1 + @leads.size + 2 * @pairs.size }
-
-spec fn Pair.weight_at(self, point: GridPoint) -> Int {
-  @left.weight_at(point) + @right.weight_at(point)
-}
-
-spec fn weight_of_leads(leads: [Lead], point: GridPoint) -> Int {
-  leads.sum(lead => lead.stair.weight_at(point))
-}
-
-spec fn weight_of_pairs(pairs: [Pair], point: GridPoint) -> Int {
-  pairs.sum(pair => pair.weight_at(point))
-}
-
-spec fn have_started(leads: [Lead], pairs: [Pair], row: Int) -> Bool {
-  (every lead in leads { lead.stair.first_row <= row })
-    and every pair in pairs { pair.first_row <= row }
-}
-
-spec fn are_in_row(leads: [Lead], row: Int) -> Bool {
-  every lead in leads {
-    lead.stair.is_through(row) and lead.column == lead.stair.path.exact_column(row)
-  }
-}
-
-proof fn first_parts_soonest(pairs: [Pair]) {
-  require is_heap(pairs, parts_sooner)
-  claim every pair in pairs { pairs[0].end <= pair.end }
-}
-
-proof fn only_leads_count(scan: StairScan, point: GridPoint) {
-  require point.row >= scan.row
-  require every stair in scan.waiting { stair.first_row > point.row }
-  require every pair in scan.pairs.items() { pair.end > point.row }
-  claim weight_of(scan.all, point) == weight_of_leads(scan.leads, point)
-}
+// About how long it takes to count the points before a row near here.
+internal fn StairScan.looks_to_count(self) -> Looks { 1 + @leads.size + 2 * @pairs.size }
