@@ -10,7 +10,11 @@ import ./terms { Part }
 internal spec data Bend { before: Place, start: Place, end: Place }
 
 internal spec fn bend_at(polygon: Polygon, at: Int) -> Bend {
-  Bend { before: polygon.place(at - 1), start: polygon.place(at), end: polygon.place(at + 1) }
+  Bend {
+    before: polygon.corners.place(at - 1),
+    start: polygon.corners.place(at),
+    end: polygon.corners.place(at + 1),
+  }
 }
 
 internal spec fn Bend.turns_inward(self) -> Bool { turn(@before, @start, @end) < 0 }
@@ -102,7 +106,7 @@ internal spec fn weight_along(
 
 // This is 1 if the point is in that part of the polygon, and otherwise 0.
 internal spec fn weight_in(polygon: Polygon, grid: Grid, part: Part, point: GridPoint) -> Int {
-  weight_along(polygon, range_list(0, polygon.size()), grid, part, point)
+  weight_along(polygon, range_list(0, polygon.corners.size()), grid, part, point)
 }
 
 // A direction in the caller's x and y.
@@ -123,8 +127,8 @@ spec fn Bend.opens_toward(self, grid: Grid, point: GridPoint, heading: Heading) 
 
 // The point is on both outlines, and some one step from it leads inside both polygons.
 internal spec fn overlap_at(mine: Polygon, yours: Polygon, grid: Grid, point: GridPoint) -> Bool {
-  any my_edge in 0..mine.size() {
-    any your_edge in 0..yours.size() {
+  any my_edge in 0..mine.corners.size() {
+    any your_edge in 0..yours.corners.size() {
       bend_at(mine, my_edge).overlaps(bend_at(yours, your_edge), grid, point)
     }
   }
@@ -177,14 +181,14 @@ internal spec fn is_claimed(polygon: Polygon, grid: Grid, point: GridPoint) -> B
 }
 
 spec fn claiming_edge(polygon: Polygon, grid: Grid, point: GridPoint) -> Int? {
-  range_list(0, polygon.size()).find_where(at => bend_at(polygon, at).claims(grid, point))
+  range_list(0, polygon.corners.size()).find_where(at => bend_at(polygon, at).claims(grid, point))
 }
 
 proof fn some_edge_claims(polygon: Polygon, grid: Grid, point: GridPoint) {
   claim if is_claimed(polygon, grid, point) { claiming_edge(polygon, grid, point) is not none }
 
   if claiming_edge(polygon, grid, point) is none {
-    prove every at in range_list(0, polygon.size()) {
+    prove every at in range_list(0, polygon.corners.size()) {
       bend_at(polygon, at).weight(grid, :half_open, point)
         == bend_at(polygon, at).weight(grid, :interior, point)
     }

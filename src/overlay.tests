@@ -11,7 +11,8 @@ fn spelled(corners: [Vertex]) -> Text {
 fn ground_of(shapes: [Shape]) -> Ground { Ground.of(figures_of(shapes)) }
 
 fn rings_of(shapes: [Shape]) -> List<Text> {
-  ground_of(shapes).rings.map(ring => spelled(List.filled_by(ring.size(), at => ring.vertex(at))))
+  ground_of(shapes).rings
+    .map(ring => spelled(List.filled_by(ring.corners.size(), at => ring.corners.vertex(at))))
 }
 
 test "a hole's ring goes the other way around" {

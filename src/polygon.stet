@@ -1,9 +1,9 @@
 // Checks that a list of corners is a simple polygon, since only then do its edges enclose each
 // point once.
 
-import ./corners { Corners }
+import ./corners { ReadyCorners }
 import ./edge_pairs { direction_if_clear }
-import ./geometry { Place, following }
+import ./geometry { following }
 import ./plane { Direction, Point, Vertex }
 import ./quick_sweep { direction_if_simple }
 import ./spots { Spots }
@@ -26,14 +26,9 @@ BadPolygon is Shown {
 }
 
 // The corners go counterclockwise, so the inside is on the left of each edge.
-internal type Polygon {
-  // The corners in billionths, if they're in range.
-  internal readonly spots: Spots?,
-  // This is empty if the spots are exact.
-  vertices: List<Vertex>,
-}
-  claim @size() >= 3
-    and (@vertices.size == @size() or (@vertices.is_empty() and @spots is not none))
+internal type Polygon { internal readonly corners: ReadyCorners }
+  claim @corners.size() >= 3
+  claim if @corners is :vertices(vertices, some(rounded)) { rounded.size == vertices.size }
 
 internal fn Polygon.new(points: [Point]) -> Polygon fails BadPolygon {
   var spots = Spots.exact(points) else return Polygon.of_any_size(points)
@@ -41,7 +36,7 @@ internal fn Polygon.new(points: [Point]) -> Polygon fails BadPolygon {
   // The quick checks can only accept a polygon. The plain sweep says what's wrong with one.
   direction = direction_if_clear(spots) else direction_if_simple(spots) else plain_direction(points)
   if direction is :clockwise { spots.reverse() }
-  Polygon { spots, vertices: [] }
+  Polygon { corners: :spots(spots) }
 }
 
 fn Polygon.of_any_size(points: [Point]) -> Polygon fails BadPolygon {
@@ -54,7 +49,7 @@ fn Polygon.of_any_size(points: [Point]) -> Polygon fails BadPolygon {
     if edit spots is some(rounded) { rounded.reverse() }
   }
 
-  Polygon { spots, vertices }
+  Polygon { corners: :vertices(vertices, spots) }
 }
 
 // Makes one ring of what's left of a shape. It has the ground on its left, so it goes clockwise
@@ -62,7 +57,8 @@ fn Polygon.of_any_size(points: [Point]) -> Polygon fails BadPolygon {
 internal fn Polygon.of_ring(take vertices: List<Vertex>) -> Polygon {
   require vertices.size >= 3
 
-  Polygon { spots: Spots.rounded(vertices), vertices }
+  spots = Spots.rounded(vertices)
+  Polygon { corners: :vertices(vertices, spots) }
 }
 
 fn plain_direction(points: [Point]) -> Direction fails BadPolygon {
@@ -85,25 +81,10 @@ fn distinct_corners(points: [Point]) -> List<Int> fails BadPolygon {
   names
 }
 
-internal fn Polygon.size(self) -> Int { @spots?.size else @vertices.size }
-
-internal fn Polygon.corners(self) -> Corners {
-  if @vertices.is_empty() and @spots is some(spots) { return :spots(spots.padded[..spots.size]) }
-  :vertices(@vertices)
-}
-
-// The position goes on around the polygon, in either direction.
-internal fn Polygon.vertex(self, position: Int) -> Vertex {
-  claim result.place() == @place(position)
-
-  at = position.floor_mod(@size())
-  if @vertices.is_empty() and @spots is some(spots) { return spots.padded[at].vertex() }
-
-  @vertices[at]
-}
-
-internal spec fn Polygon.place(self, position: Int) -> Place {
-  at = position.floor_mod(@size())
-  if @vertices.is_empty() and @spots is some(spots) { return spots.padded[at].vertex().place() }
-  @vertices[at].place()
+// Returns the corners in billionths, exactly or not, if they're in range.
+internal fn Polygon.spots(self) -> read Spots? {
+  match @corners {
+    :spots(spots) => spots
+    :vertices(_, rounded) => try rounded
+  }
 }

@@ -8,8 +8,8 @@ fn polygon_of(corners: [(Int, Int)]) -> Polygon { Polygon(corners.map(((x, y)) =
 
 test "a repeated corner counts once, and either direction will do" {
   square = polygon_of([(0, 0), (0, 1), (0, 1), (1, 1), (1, 0), (0, 0)])
-  expect square.size() == 4
-  expect turn_at(List.filled_by(4, at => square.vertex(at)), each(0..4)) == 1
+  expect square.corners.size() == 4
+  expect turn_at(List.filled_by(4, at => square.corners.vertex(at)), each(0..4)) == 1
 }
 
 test "a polygon needs three corners" {
@@ -91,7 +91,7 @@ fn expect_same_as_sweep(points: [Point]) {
   polygon = Polygon(points)
   var vertices = distinct_corners(points).map(at => points[at].vertex())
   if direction is :clockwise { vertices[1..].reverse() }
-  expect List.filled_by(polygon.size(), at => polygon.vertex(at)) == vertices
+  expect List.filled_by(polygon.corners.size(), at => polygon.corners.vertex(at)) == vertices
 }
 
 test "the quick checks accept just what the plain sweep does" (seed: Int) {
@@ -120,7 +120,7 @@ test "a touch is found between any two of over a thousand level edges" {
     comb.extend([Spot { x: 4 * tooth, y: 4 }, Spot { x: 4 * tooth + 2, y: 0 }])
   }
 
-  expect polygon_of(comb.map(spot => (Int(spot.x), Int(spot.y)))).size() == comb.size
+  expect polygon_of(comb.map(spot => (Int(spot.x), Int(spot.y)))).corners.size() == comb.size
 
   // One tooth's tip is moved to the middle of the next one's side.
   bent = each(0..teeth - 1)

@@ -22,7 +22,7 @@ internal fn count_polygon(polygon: Polygon, grid: Grid) -> Counts fails Overflow
 }
 
 internal fn totals_of(polygon: Polygon, grid: Grid) -> Totals fails Overflow {
-  if polygon.spots is some(spots)
+  if polygon.spots() is some(spots)
       and grid.frame is some(frame)
       and Placing.of(spots, frame) is some(placing) {
     sums = EdgeSums.of(spots, placing, grid.is_mirrored)
@@ -55,9 +55,9 @@ fn count_edges(polygon: Polygon, grid: Grid, edges: [Int], others: i128) -> Tota
 }
 
 internal fn all_edges(polygon: Polygon) -> List<Int> {
-  claim result == range_list(0, polygon.size())
+  claim result == range_list(0, polygon.corners.size())
 
-  List.filled_by(polygon.size(), at => at)
+  List.filled_by(polygon.corners.size(), at => at)
 }
 
 // A table is only made if it takes no more work than this many crossings for each edge, so the
@@ -71,7 +71,7 @@ internal fn polygon_points(polygon: Polygon, grid: Grid, part: Part) -> PointSet
   claim if succeeds { is_set_of(result, polygon, grid, part) }
 
   if part is not :border
-      and polygon.spots is some(spots)
+      and polygon.spots() is some(spots)
       and grid.frame is some(frame)
       and Placing.of(spots, frame) is some(placing)
       and Tracks.of(spots, placing) is some(tracks)
@@ -85,11 +85,11 @@ internal fn polygon_points(polygon: Polygon, grid: Grid, part: Part) -> PointSet
     unclear = Set.of(sums.unclear)
     others = all_edges(polygon).filter(at => not unclear.has(at))
     stairs.append(stairs_along(polygon, grid, part, others))
-    prove others == range_list(0, polygon.size()).filter(at => not sums.unclear.has(at))
+    prove others == range_list(0, polygon.corners.size()).filter(at => not sums.unclear.has(at))
     prove every point: GridPoint {
       weight_of(stairs, point) == weight_in(polygon, grid, part, point)
     } by {
-      other_edges_are_the_rest(polygon, sums.unclear, polygon.size(), grid, part, point)
+      other_edges_are_the_rest(polygon, sums.unclear, polygon.corners.size(), grid, part, point)
     }
 
     return PointSet.of_sum(Sum { stairs })

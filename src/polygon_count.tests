@@ -63,7 +63,7 @@ test "a wide or tall table, in any number of strips, gives the answers of exact 
   row_step = Point(rng.below(9), if rng.chance(0.1) { 450 } else { 9_000 }, 1_000)
   grid = Grid(Point(1, 1, 7), Point(rng.between(1, 12), 0, 1_000), row_step)
   polygon = Polygon(corners)
-  spots = try polygon.spots
+  spots = try polygon.spots()
   placing = try Placing.of(spots, try grid.frame)
   var tracks = try Tracks.of(spots, placing)
   unclear = EdgeSums.of(spots, placing, grid.is_mirrored).unclear

@@ -150,10 +150,14 @@ internal inline fn Stop.new(take last: Stop?, polygon: Polygon, grid: Grid, at: 
   before = if take last is some(stop) and stop.at == at - 1 {
     stop.edge
   } else {
-    Edge(Corner(polygon.vertex(at - 1), grid), Corner(polygon.vertex(at), grid), grid)
+    Edge(
+      Corner(polygon.corners.vertex(at - 1), grid),
+      Corner(polygon.corners.vertex(at), grid),
+      grid,
+    )
   }
 
-  Stop { edge: before.on_to(Corner(polygon.vertex(at + 1), grid), grid), at }
+  Stop { edge: before.on_to(Corner(polygon.corners.vertex(at + 1), grid), grid), at }
 }
 
 // Returns the stairs of the edges whose positions are given, which is quickest if they're in order.

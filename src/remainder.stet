@@ -96,7 +96,7 @@ internal fn Remainder.count(self, grid: Grid) -> Counts fails Overflow {
 
 internal fn Remainder.points(self, grid: Grid, part: Part) -> PointSet fails Overflow {
   sum = @sum_for(grid, part)
-  edges = @ground.rings.sum(ring => ring.size())
+  edges = @ground.rings.sum(ring => ring.corners.size())
   if sum.island is none and table_of_stairs(sum.stairs, sum.ponds, edges) is some(table) {
     return table
   }

@@ -58,14 +58,14 @@ pub fn Shape.without(self, cut_outs: [Shape]) -> Shape fails BadCutOut {
 
   if cut_outs.is_empty() { return self }
   var figures: List<Figure> = match @kind {
-    :polygon(polygon) => [:polygon(polygon.corners())]
+    :polygon(polygon) => [:polygon(polygon.corners.bare())]
     :disk(disk) => [:disk(disk)]
     :remainder(remainder) => remainder.figures
   }
 
   for cut_out in cut_outs {
     figures.push(match cut_out.kind {
-      :polygon(polygon) => :polygon(polygon.corners())
+      :polygon(polygon) => :polygon(polygon.corners.bare())
       :disk(disk) => :disk(disk)
       :remainder(_) => fail :has_cut_outs(figures.size - 1)
     })

@@ -2,7 +2,7 @@
 
 pub fn figure_of(shape: Shape) -> Figure {
   match shape.kind {
-    :polygon(polygon) => :polygon(polygon.corners())
+    :polygon(polygon) => :polygon(polygon.corners.bare())
     :disk(disk) => :disk(disk)
     :remainder(_) => panic("a figure has no cut-outs")
   }

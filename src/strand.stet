@@ -1,14 +1,14 @@
 // Outlines as strands, which a sweep from the bottom up can keep in order from left to right. A
 // strand is a polygon's edge or half of a circle.
 
-import ./corners { Corners }
+import ./corners { BareCorners }
 import ./disk { Disk }
 import ./plane { Line, Vector, Vertex }
 import ./ratio { over_one_denominator }
 import ./whole { Whole }
 
 // A shape that has one outline.
-internal type Figure = polygon(Corners) | disk(Disk)
+internal type Figure = polygon(BareCorners) | disk(Disk)
 
 // A circle in whole numbers. Its radius has the same scale as its center.
 internal data Rim { center: Vertex, radius: Whole }
