@@ -160,16 +160,29 @@ internal inline fn Stop.new(take last: Stop?, polygon: Polygon, grid: Grid, at: 
   Stop { edge: before.on_to(Corner(polygon.corners.vertex(at + 1), grid), grid), at }
 }
 
+internal fn all_edges(polygon: Polygon) -> List<Int> {
+  claim result == range_list(0, polygon.corners.size())
+
+  List.filled_by(polygon.corners.size(), at => at)
+}
+
 // Returns the stairs of the edges whose positions are given, which is quickest if they're in order.
-internal fn stairs_along(polygon: Polygon, grid: Grid, part: Part, edges: [Int]) -> List<Stair>
-    fails Overflow {
+// They come after any stairs that it's given.
+internal fn stairs_along(
+  polygon: Polygon,
+  grid: Grid,
+  part: Part,
+  edges: [Int],
+  take stairs: List<Stair> = [],
+) -> List<Stair> fails Overflow {
   claim if succeeds {
     every point: GridPoint {
-      weight_of(result, point) == weight_along(polygon, edges, grid, part, point)
+      weight_of(result, point)
+        == weight_of(old stairs, point) + weight_along(polygon, edges, grid, part, point)
     }
   }
 
-  var stairs = List<Stair>(), last: Stop? = none
+  var last: Stop? = none
   for at in edges {
     stop = Stop(last, polygon, grid, at)
     prove every point: GridPoint {

@@ -9,11 +9,12 @@ import ./misses { without_misses }
 import ./overlay { Ground }
 import ./plane { Vertex }
 import ./point_set { PointSet }
-import ./polygon_count { all_edges, table_of_stairs, totals_of }
-import ./polygon_stairs { stairs_along }
+import ./polygon_count { totals_of }
+import ./polygon_stairs { all_edges, stairs_along }
 import ./simplify { simplified }
 import ./strand { Figure }
 import ./sum { Sum }
+import ./tabulate { table_of_sum }
 import ./terms { Counts, Overflow, Part, Totals }
 import ./whole { Whole }
 
@@ -97,10 +98,7 @@ internal fn Remainder.count(self, grid: Grid) -> Counts fails Overflow {
 internal fn Remainder.points(self, grid: Grid, part: Part) -> PointSet fails Overflow {
   sum = @sum_for(grid, part)
   edges = @ground.rings.sum(ring => ring.corners.size())
-  if sum.island is none and table_of_stairs(sum.stairs, sum.ponds, edges) is some(table) {
-    return table
-  }
-
+  if table_of_sum(sum, edges) is some(table) { return PointSet.of_table(table) }
   PointSet.of_sum(sum)
 }
 

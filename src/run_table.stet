@@ -1,5 +1,5 @@
-// All of a polygon's runs, for one whose edges are short enough that listing them is about as quick
-// as indexing the edges. Every question is then a search.
+// All the runs of a polygon, or of what's left of one, written down. Every question is then a
+// search. tabulate.stet decides which sets are worth it.
 
 part table_runs, proofs/run_table
 

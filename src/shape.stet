@@ -7,7 +7,8 @@ import ./bend { claimed_points_overlap, overlap_at, weight_in }
 import ./plane { Point }
 import ./point_set { PointSet }
 import ./polygon { BadPolygon, Polygon }
-import ./polygon_count { count_polygon, is_set_of, polygon_points }
+import ./polygon_count { count_polygon }
+import ./polygon_set { is_set_of, polygon_points }
 import ./remainder { BadCutOut, Remainder }
 import ./strand { Figure }
 import ./sum { Sum }

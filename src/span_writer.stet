@@ -1,4 +1,4 @@
-// Follows a polygon's tracks up through some rows, and writes down their runs.
+// Follows a set's tracks up through some rows, and writes down their runs.
 
 part proofs/span_writer
 
@@ -181,7 +181,7 @@ fn write_any_row(edit active: [Track], edit spans: Spans, columns: u32) -> Row {
   }
 
   (runs, points) = write_row(edit active, edit spans.low[first..], columns, 0, 1)
-    else panic("the tracks are within the polygon's extent")
+    else panic("the tracks are within the set's extent")
   spans.size += runs + 1
   proof ordered_columns_make_a_row(crossed, columns)
   prove spans.marks()[first..] == marks_between(crossed)

@@ -27,7 +27,7 @@ inline fn Field.of(self, span: Span) -> Int {
 internal const window = 32
 
 // `low` has a window of spare spans after the first `size`. `high` has the next 16 bits of each
-// number, and is empty if the polygon is too narrow to need them.
+// number, and is empty if the set is too narrow to need them.
 internal data Spans { size: Size = 0, low: List<Span> = [], high: List<Span> = [] }
   where size <= low.size
 

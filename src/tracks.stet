@@ -1,4 +1,6 @@
-// A polygon's edges as tracks, which give the column of each crossing by one addition.
+// The outline of a set as tracks, which give the column of each crossing by one addition. A table
+// is written from them. A polygon's clear edges are followed in floats. Its other edges have exact
+// tracks, and so have the rings and ponds of what's left of a shape.
 
 import masks
 import cpu/simd512
@@ -11,7 +13,7 @@ import ./whole { Whole }
 
 // From its column to the right, each row changes from outside the set to inside, or back. The
 // column is in the first row, and it and the slope are in parts. Rows and columns are counted from
-// the first of the polygon's Extent.
+// the first of the set's Extent.
 internal data Track {
   column: Int,
   slope: Int,
@@ -26,11 +28,11 @@ inline fn Track.from_row(self, row: Int) -> Track {
   Track { ..self, column: @column + skipped * @slope, first_row: i32(@first_row + skipped) }
 }
 
-// A box of rows and columns, with room to spare around a polygon.
+// A box of rows and columns that has all of a set's tracks.
 internal data Extent { first_row: Near, rows: RowCount, first_column: Near, columns: Int }
 
 // A table takes about 24 bytes for each row, even an empty one, so this keeps its rows to 400 MB. A
-// taller polygon within `most_crossings` has few edges in most rows, so it can do without a table.
+// taller set within `most_crossings` has few edges in most rows, so it can do without a table.
 const most_rows = 1 << 24
 
 internal type RowCount = Int where 1 <= it <= most_rows
@@ -101,7 +103,7 @@ internal simd fn Tracks.of(spots: Spots, placing: Placing) -> Tracks? {
 
 // Makes room to follow these stairs, and the disks that they enclose, though it has no tracks yet.
 // Returns none if there are no stairs, or they're too large for tracks.
-internal fn Tracks.around(stairs: [Stair], disks: [ClosedDisk]) -> Tracks? {
+internal fn Tracks.with_room_for(stairs: [Stair], disks: [ClosedDisk]) -> Tracks? {
   var bottom = Int.max_value(), top = Int.min_value(), left = bottom, right = top
   for stair in stairs {
     for row in [stair.first_row, stair.last_row] {
@@ -118,7 +120,7 @@ internal fn Tracks.around(stairs: [Stair], disks: [ClosedDisk]) -> Tracks? {
     columns: right - left + 1,
   }
 
-  crossings = stairs.sum(stair => stair.last_row - stair.first_row + 1) + tracks_around(disks)
+  crossings = stairs.sum(stair => stair.last_row - stair.first_row + 1) + tracks_for_disks(disks)
   if extent.columns > most_columns or crossings > most_crossings { return none }
   Tracks { floats: none, extent, crossings: Int(crossings) }
 }
@@ -133,7 +135,7 @@ fn rows_per_track(stair: Stair) -> Int {
 fn is_odd(stair: Stair) -> Bool { stair.weight % 2 != 0 }
 
 // Returns how many tracks it would take to follow these stairs.
-internal fn tracks_needed(stairs: [Stair]) -> Int {
+internal fn tracks_for_stairs(stairs: [Stair]) -> Int {
   stairs.sum(
     stair => Int(is_odd(stair))
       * (stair.last_row - stair.first_row + 1).ceil_div(rows_per_track(stair))
@@ -167,7 +169,7 @@ internal fn Tracks.replace(edit self, take edges: List<Int>, stairs: [Stair]) {
 }
 
 // Returns the most tracks that it could take to follow these disks.
-internal fn tracks_around(disks: [ClosedDisk]) -> i128 {
+internal fn tracks_for_disks(disks: [ClosedDisk]) -> i128 {
   disks.sum(disk => 2 * (i128(disk.last_row) - disk.first_row + 1))
 }
 
