@@ -3,13 +3,13 @@
 
 pub module
 
+import ./src/cut_outs/remainder
 import ./src/fraction
 import ./src/grid
 import ./src/listing
 import ./src/plane
 import ./src/point_set
-import ./src/polygon
-import ./src/remainder
+import ./src/polygon/polygon
 import ./src/run
 import ./src/shape
 import ./src/shares

@@ -6,11 +6,11 @@
 part proofs/fraction
 
 import big
-import ./divisors {
+import ./numbers/divisors {
   are_coprime, lowest_terms_are_unique, multiple_divides_evenly, terms_are_a_multiple,
 }
-import ./ratio { Ratio }
-import ./whole { Whole, big_gcd_is_right, equal_by_value }
+import ./numbers/ratio { Ratio }
+import ./numbers/whole { Whole, big_gcd_is_right, equal_by_value }
 
 internal const billion = 1_000_000_000
 

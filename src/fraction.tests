@@ -1,5 +1,5 @@
 import random { Rng }
-import ./ratio { over_one_denominator }
+import ./numbers/ratio { over_one_denominator }
 
 test "a fraction is kept in its lowest terms" {
   expect Fraction(6, -4) == Fraction(-3, 2) and "{Fraction(6, -4)}" == "-3/2"

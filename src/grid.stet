@@ -1,11 +1,11 @@
 // Grids, and the change of coordinates that makes any of them square.
 
 import ./fraction { Fraction, Halvings, billion, in_billionths }
-import ./frame { Frame }
-import ./geometry { Place }
+import ./numbers/frame { Frame }
+import ./numbers/geometry { Place }
+import ./numbers/ratio { over_one_denominator }
+import ./numbers/whole { Whole, big_gcd_is_right }
 import ./plane { Point, Vector, Vertex, ratios_stand_in }
-import ./ratio { over_one_denominator }
-import ./whole { Whole, big_gcd_is_right }
 
 // Names the point at `origin + column * column_step + row * row_step`.
 pub data GridPoint { column: Int, row: Int }

@@ -2,15 +2,15 @@
 
 must only panic explicitly
 
-import ./lazy_set { LazySet }
 import ./grid { GridPoint }
+import ./lazy/lazy_set { LazySet }
+import ./lazy/scan { Scan, are_empty }
+import ./numbers/search { gallop }
 import ./point_set {
   PointSet, counts_rise, position_is_in_its_row, row_is_there, table_has_the_sets_runs,
 }
 import ./run { Run, as_count, points_in }
-import ./run_table { TableRuns }
-import ./scan { Scan, are_empty }
-import ./search { gallop }
+import ./table/run_table { TableRuns }
 
 // A narrow table is read directly, and any other set is asked for one row at a time.
 type Source = table(TableRuns) | rows(Box<RowByRow>)

@@ -1,10 +1,10 @@
 // Points and lines, with no rounding.
 
 import ./fraction { Fraction }
-import ./frame { Rough }
-import ./geometry { Place, advance, is_before, is_same, rise, turn }
-import ./ratio { over_one_denominator }
-import ./whole { Whole, big_gcd_is_right }
+import ./numbers/frame { Rough }
+import ./numbers/geometry { Place, advance, is_before, is_same, rise, turn }
+import ./numbers/ratio { over_one_denominator }
+import ./numbers/whole { Whole, big_gcd_is_right }
 
 // A place in the caller's own coordinates, or a step between two places.
 pub data Point { x: Fraction, y: Fraction }

@@ -2,14 +2,14 @@
 
 part proofs/point_set
 
-import ./lazy_set { LazySet, lazy_sets_count_from_zero }
 import ./grid { GridPoint }
+import ./lazy/lazy_set { LazySet, lazy_sets_count_from_zero }
+import ./lazy/sum { Sum }
 import ./listing { Points, Runs }
 import ./run {
   Run, are_apart, has_column, is_at, offset_has_one_column, offset_is_in_range, points_in,
 }
-import ./run_table { RunTable }
-import ./sum { Sum }
+import ./table/run_table { RunTable }
 import ./terms { Overflow }
 
 // The runs are either written down, or worked out as they're asked for.

@@ -1,19 +1,19 @@
 // The shapes that callers make, and what they can ask of one on a grid.
 
-import ./disk { Disk }
+import ./cut_outs/remainder { BadCutOut, Remainder }
+import ./cut_outs/strand { Figure }
+import ./disk/disk { Disk }
 import ./fraction { Fraction }
 import ./grid { Grid, GridPoint }
-import ./bend { claimed_points_overlap, overlap_at, weight_in }
+import ./lazy/sum { Sum }
+import ./numbers/whole { big_gcd_is_right }
 import ./plane { Point }
 import ./point_set { PointSet }
-import ./polygon { BadPolygon, Polygon }
-import ./polygon_count { count_polygon }
-import ./polygon_set { is_set_of, polygon_points }
-import ./remainder { BadCutOut, Remainder }
-import ./strand { Figure }
-import ./sum { Sum }
+import ./polygon/bend { claimed_points_overlap, overlap_at, weight_in }
+import ./polygon/polygon { BadPolygon, Polygon }
+import ./polygon/polygon_count { count_polygon }
+import ./polygon/polygon_set { is_set_of, polygon_points }
 import ./terms { Counts, Overflow, Part }
-import ./whole { big_gcd_is_right }
 
 // A polygon, a disk or what's left of one, which can be laid on any number of grids.
 pub type Shape { kind: Kind }

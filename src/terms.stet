@@ -1,6 +1,6 @@
 // What callers ask for, and how that can fail, whatever the shape.
 
-import ./whole { Whole }
+import ./numbers/whole { Whole }
 
 // Which of a shape's points are wanted.
 pub type Part =

@@ -1,37 +1,0 @@
-// Decides when a set's runs are worth writing down in a table, and has them written.
-
-import ./run_table { RunTable }
-import ./stair { count_all }
-import ./sum { Sum }
-import ./tracks { Tracks, tracks_for_disks, tracks_for_stairs }
-
-// A table is only made if it takes no more work than this many crossings for each edge, so the
-// time to make a set has a bound that doesn't depend on the shape's size. A row and an exact track
-// are each as much work as several crossings.
-const work_per_edge = 2_048
-const work_per_row = 4
-const work_per_exact_track = 64
-
-// The tracks are for an outline of this many edges, and have yet to be given the exact ones.
-internal fn is_worth_a_table(tracks: Tracks, edges: Int, exact_tracks: i128) -> Bool {
-  tracks.crossings + work_per_row * tracks.extent.rows + work_per_exact_track * exact_tracks
-    <= work_per_edge * edges
-}
-
-// The count has to come from floor sums, so that it checks the tracks.
-internal fn checked_table(tracks: Tracks, count: Int) -> RunTable {
-  table = RunTable.of(tracks)
-  if table.count() != count { panic("the runs add up to the floor sums") }
-  table
-}
-
-// Returns none if the sum has an island, or is too much work for an outline of this many edges.
-internal fn table_of_sum(sum: Sum, edges: Int) -> RunTable? {
-  if sum.island is not none { return none }
-  var tracks = try Tracks.with_room_for(sum.stairs, sum.ponds)
-  exact_tracks = tracks_for_stairs(sum.stairs) + tracks_for_disks(sum.ponds)
-  if not is_worth_a_table(tracks, edges, exact_tracks) { return none }
-  tracks.replace([], sum.stairs)
-  for pond in sum.ponds { tracks.add_disk(pond) }
-  checked_table(tracks, count_all(sum.stairs).expect_int() - sum.ponds.sum(pond => pond.count))
-}
