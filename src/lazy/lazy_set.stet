@@ -29,9 +29,10 @@ pub fn LazySet.of(take sum: Sum) -> LazySet fails Overflow {
   }
 
   (stair_index, pond_index) = (RowIndex(edit sum.stairs), RowIndex(edit sum.ponds))
-  in_lists = stair_index.count(sum.stairs).add(pond_index.count(sum.ponds))
-  count = checked_count(in_lists.add(Whole(sum.island?.count else 0)))
-  LazySet { sum, stair_index, pond_index, count }
+  var count = Whole(sum.island?.count else 0)
+  stair_index.add_count(sum.stairs, edit count)
+  pond_index.add_count(sum.ponds, edit count)
+  LazySet { sum, stair_index, pond_index, count: checked_count(count) }
 }
 
 pub fn LazySet.runs_in_row(self, row: Int) -> List<Run> {
@@ -94,9 +95,10 @@ pub fn LazySet.position_of(self, point: GridPoint) -> Int? {
 pub fn LazySet.count_before(self, row: Int) -> Int {
   claim if @sum.is_exact() { result == @sum.points_before(row) }
 
-  in_lists =
-    @stair_index.count_before(@sum.stairs, row).add(@pond_index.count_before(@sum.ponds, row))
-  in_lists.add(Whole(@sum.island?.count_before(row) else 0)).expect_int()
+  var count = Whole(@sum.island?.count_before(row) else 0)
+  @stair_index.add_count_before(@sum.stairs, edit count, row)
+  @pond_index.add_count_before(@sum.ponds, edit count, row)
+  count.expect_int()
 }
 
 // Returns a first and a last row that all the points are within. The set mustn't be empty.

@@ -53,20 +53,22 @@ fn fill_reaches<T: Layer>(layers: [T], edit reaches: [Int]) -> Int {
   reaches[middle]
 }
 
-// Returns the count that the layers through a row give to it and the rows after it.
-fn count_from<T: Layer>(layers: [T], reaches: [Int], row: Int) -> Whole {
+// Takes off the count that the layers through a row give to it and the rows after it.
+fn take_off_from<T: Layer>(layers: [T], reaches: [Int], row: Int, edit count: Whole) {
   require reaches.size == layers.size
   proved require are_in_order(layers), are_reaches_of(reaches, layers)
   decreases layers.size
-  claim if are_exact(layers) { result.value() == total_from(layers, row) }
+  claim if are_exact(layers) {
+    count.value() == (old count).value() - total_from(layers, row)
+  }
 
   middle = layers.size / 2
-  if layers.is_empty() or reaches[middle] < row { return Whole(0) }
-  var total = count_from(layers[..middle], reaches[..middle], row)
+  if layers.is_empty() or reaches[middle] < row { return }
+  take_off_from(layers[..middle], reaches[..middle], row, edit count)
   layer = layers[middle]
-  if layer.first_row() > row { return total }
-  if layer.last_row() >= row { total = total.add(layer.count_from(row)) }
-  total.add(count_from(layers[middle + 1..], reaches[middle + 1..], row))
+  if layer.first_row() > row { return }
+  if layer.last_row() >= row { count = count.sub(layer.count_from(row)) }
+  take_off_from(layers[middle + 1..], reaches[middle + 1..], row, edit count)
 }
 
 fn add_steps<T: Layer>(layers: [T], reaches: [Int], row: Int, edit steps: List<Step>) {
@@ -91,26 +93,26 @@ fn add_steps<T: Layer>(layers: [T], reaches: [Int], row: Int, edit steps: List<S
   add_steps(layers[middle + 1..], reaches[middle + 1..], row, edit steps)
 }
 
-// Returns the count that the first few layers add up to.
-fn RowIndex.count_of_first(self, layers: Int) -> Whole {
-  if layers == 0 { Whole(0) } else { @totals[layers - 1] }
+// Adds the layers' share of the whole count.
+internal fn RowIndex.add_count<T: Layer>(self, layers: [T], edit count: Whole) {
+  proved require @is_of(layers)
+  claim if are_exact(layers) { count.value() == (old count).value() + total_of(layers) }
+
+  if not layers.is_empty() { count = count.add(@totals[layers.size - 1]) }
 }
 
-internal fn RowIndex.count<T: Layer>(self, layers: [T]) -> Whole {
+// Adds their share of the count in the rows that come before this one.
+internal fn RowIndex.add_count_before<T: Layer>(self, layers: [T], edit count: Whole, row: Int) {
   proved require @is_of(layers)
-  claim if are_exact(layers) { result.value() == total_of(layers) }
-
-  @count_of_first(layers.size)
-}
-
-// Returns the count in the rows that come before this one.
-internal fn RowIndex.count_before<T: Layer>(self, layers: [T], row: Int) -> Whole {
-  proved require @is_of(layers)
-  claim if are_exact(layers) { result.value() == total_before(layers, row) }
+  claim if are_exact(layers) {
+    count.value() == (old count).value() + total_before(layers, row)
+  }
 
   started = layers.partition_point(layer => layer.first_row() <= row)
   proof started_layers_give_the_total(layers, started, row)
-  @count_of_first(started).sub(count_from(layers, @reaches, row))
+  if started == 0 { return }
+  count = count.add(@totals[started - 1])
+  take_off_from(layers, @reaches, row, edit count)
 }
 
 // Returns the first and last rows that have a layer.
@@ -135,7 +137,7 @@ internal fn RowIndex.add_steps<T: Layer>(self, layers: [T], edit steps: List<Ste
       == weight_at(old steps, column) + weight_of(layers, GridPoint { column, row })
   }
 
-  add_steps(layers, @reaches, row, edit steps)
+  if not layers.is_empty() { add_steps(layers, @reaches, row, edit steps) }
 }
 
 internal spec fn RowIndex.is_of<T: Layer>(self, layers: [T]) -> Bool {

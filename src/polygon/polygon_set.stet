@@ -8,7 +8,7 @@ import /src/numbers/whole { Whole }
 import /src/point_set { PointSet }
 import /src/table/run_table { RunTable }
 import /src/table/tabulate { checked_table, is_worth_a_table }
-import /src/table/tracks { Tracks, tracks_for_stairs }
+import /src/table/tracks { Tracks }
 import /src/terms { Overflow, Part, checked_count }
 import ./bend { weight_along, weight_in }
 import ./crossings { Placing }
@@ -24,8 +24,7 @@ pub fn polygon_points(polygon: Polygon, grid: Grid, part: Part) -> PointSet fail
   draft = Draft.of(polygon, grid, part)
   unclear: [Int] = if draft is some(started) { started.sums.unclear } else { [] }
   stairs = stairs_along(polygon, grid, part, unclear)
-  if draft is some(started)
-      and is_worth_a_table(started.tracks, polygon.corners.size(), tracks_for_stairs(stairs)) {
+  if draft is some(started) and is_worth_a_table(started.tracks, polygon.corners.size(), stairs) {
     return PointSet.of_table(started.finish(stairs))
   }
 
@@ -44,7 +43,7 @@ fn Draft.of(polygon: Polygon, grid: Grid, part: Part) -> Draft? {
   spots = try polygon.spots()
   placing = try Placing.of(spots, try grid.frame)
   tracks = try Tracks.of(spots, placing)
-  if not is_worth_a_table(tracks, spots.size, exact_tracks: 0) { return none }
+  if not is_worth_a_table(tracks, spots.size) { return none }
   Draft { tracks, sums: EdgeSums.of(spots, placing, grid.is_mirrored) }
 }
 

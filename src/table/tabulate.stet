@@ -1,6 +1,7 @@
 // Decides when a set's runs are worth writing down in a table, and has them written.
 
-import /src/lazy/stair { count_all }
+import /src/disk/disk { ClosedDisk }
+import /src/lazy/stair { Stair, count_all }
 import /src/lazy/sum { Sum }
 import ./run_table { RunTable }
 import ./tracks { Tracks, tracks_for_disks, tracks_for_stairs }
@@ -12,10 +13,16 @@ const work_per_edge = 2_048
 const work_per_row = 4
 const work_per_exact_track = 64
 
-// The tracks are for an outline of this many edges, and have yet to be given the exact ones.
-pub fn is_worth_a_table(tracks: Tracks, edges: Int, exact_tracks: i128) -> Bool {
-  tracks.crossings + work_per_row * tracks.extent.rows + work_per_exact_track * exact_tracks
-    <= work_per_edge * edges
+// The tracks are for an outline of this many edges, and have yet to be given these stairs and
+// ponds.
+pub fn is_worth_a_table(
+  tracks: Tracks,
+  edges: Int,
+  stairs: [Stair] = [],
+  ponds: [ClosedDisk] = [],
+) -> Bool {
+  spare = work_per_edge * edges - tracks.crossings - work_per_row * tracks.extent.rows
+  spare >= 0 and tracks_for_stairs(stairs) + tracks_for_disks(ponds) <= spare / work_per_exact_track
 }
 
 // The count has to come from floor sums, so that it checks the tracks.
@@ -29,8 +36,7 @@ pub fn checked_table(tracks: Tracks, count: Int) -> RunTable {
 pub fn table_of_sum(sum: Sum, edges: Int) -> RunTable? {
   if sum.island is not none { return none }
   var tracks = try Tracks.with_room_for(sum.stairs, sum.ponds)
-  exact_tracks = tracks_for_stairs(sum.stairs) + tracks_for_disks(sum.ponds)
-  if not is_worth_a_table(tracks, edges, exact_tracks) { return none }
+  if not is_worth_a_table(tracks, edges, sum.stairs, sum.ponds) { return none }
   tracks.replace([], sum.stairs)
   for pond in sum.ponds { tracks.add_disk(pond) }
   checked_table(tracks, count_all(sum.stairs).expect_int() - sum.ponds.sum(pond => pond.count))

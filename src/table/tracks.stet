@@ -135,7 +135,7 @@ fn rows_per_track(stair: Stair) -> Int {
 fn is_odd(stair: Stair) -> Bool { stair.weight % 2 != 0 }
 
 // Returns how many tracks it would take to follow these stairs.
-pub fn tracks_for_stairs(stairs: [Stair]) -> Int {
+internal fn tracks_for_stairs(stairs: [Stair]) -> Int {
   stairs.sum(
     stair => Int(is_odd(stair))
       * (stair.last_row - stair.first_row + 1).ceil_div(rows_per_track(stair))
