@@ -123,7 +123,7 @@ pub ClosedDisk is Layer {
   fn last_row(self) -> Int { @last_row }
 
   fn count_from(self, row: Int) -> Whole {
-    claim if @is_exact() and @is_through(row) { result.value() == @share_from(row) }
+    claim if @is_exact() { result.value() == @share_from(row) }
 
     Whole(@role.weight * (@count - @count_before(row)))
   }
@@ -162,6 +162,8 @@ pub fn ClosedDisk.next_row(self, row: Int) -> i128 {
   claim result > row
   claim every point: GridPoint {
     if row < point.row < result { @weight_at(point) == 0 }
+  } by {
+    if @is_exact() { exact_disk_has_its_weight(self, point) }
   }
 
   if row < @first_row { return @first_row }

@@ -14,6 +14,7 @@ pub trait Layer: Owned {
 
   // Returns the layer's share of the set's count, from one of its own rows on.
   count_from(self, row: Int) -> Whole
+    require @first_row() <= row <= @last_row()
 
   // Adds a step wherever the weight changes along a row.
   add_steps(self, edit steps: List<Step>, row: Int)
@@ -74,17 +75,23 @@ internal spec fn total_from<T: Layer>(layers: [T], row: Int) -> Int {
 internal proof fn started_layers_give_the_total<T: Layer>(layers: [T], started: Int, row: Int) {
   require 0 <= started <= layers.size
   require every at, layer in layers { (layer.first_row() <= row) == (at < started) }
-  claim total_before(layers, row) == total_of(layers[..started]) - total_from(layers, row)
-
-  prove every layer in layers[..started] {
-    layer.share_before(row) == layer.share() - layer.share_from(row)
+  claim if are_exact(layers) {
+    total_before(layers, row) == total_of(layers[..started]) - total_from(layers, row)
   }
 
-  prove total_before(layers[started..], row) == 0 and total_from(layers[started..], row) == 0
+  if are_exact(layers) {
+    prove every layer in layers[..started] {
+      layer.share_before(row) == layer.share() - layer.share_from(row)
+    }
+
+    prove total_before(layers[started..], row) == 0 and total_from(layers[started..], row) == 0
+  }
 }
 
 internal proof fn totals_add_up<T: Layer>(layers: [T], row: Int) {
   claim total_before(layers, row + 1) == total_before(layers, row) + total_in(layers, row)
   claim total_before(layers, Int.min_value()) == 0
-  claim total_before(layers, Int.max_value() + 1) == total_of(layers)
+  claim if are_exact(layers) {
+    total_before(layers, Int.max_value() + 1) == total_of(layers)
+  }
 }

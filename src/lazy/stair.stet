@@ -79,7 +79,7 @@ pub Stair is Layer {
   // In each row the stairs' weights add up to 0, so the count is the columns where runs end less
   // those where they start.
   fn count_from(self, row: Int) -> Whole {
-    claim if @is_through(row) { result.value() == @share_from(row) }
+    claim result.value() == @share_from(row)
 
     proof share_is_a_sum(self, row, @last_row + 1)
     @path.sum(row, @last_row).mul(Whole(-@weight))

@@ -137,9 +137,18 @@ inline fn StairScan.split_pairs(edit self) {
         == weight_of_leads(old @leads, point) + weight_of_pairs((old @pairs).items(), point)
     }
 
+    spec (led, paired) = (@leads, @pairs.items())
     pair = @pairs.pop(parts_sooner) else panic("there's a next pair")
     @leads.push(Lead { stair: pair.left })
     @leads.push(Lead { stair: pair.right })
+    prove every point: GridPoint {
+      weight_of_pairs(@pairs.items(), point)
+        == weight_of_pairs(paired, point) - pair.weight_at(point)
+    }
+
+    prove every point: GridPoint {
+      weight_of_leads(@leads, point) == weight_of_leads(led, point) + pair.weight_at(point)
+    }
   }
 
   proof first_parts_soonest(@pairs.items())
