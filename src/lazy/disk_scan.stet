@@ -97,12 +97,6 @@ inline fn ask_about(edit watches: [Watch], row: Int, edit steps: List<Step>) -> 
 
   var asked = 0
   for at in 0..watches.size {
-    prove every column: Int {
-      weight_of_watches((old watches)[..at + 1], GridPoint { column, row })
-        == weight_of_watches((old watches)[..at], GridPoint { column, row })
-          + watches[at].disk.weight_at(GridPoint { column, row })
-    }
-
     edit watch = watches[at]
     if watch.row < row < watch.next_row { continue }
     watch.disk.add_steps(edit steps, row)
@@ -131,9 +125,6 @@ internal fn DiskScan.next_row(self) -> i128 {
 
   prove every point: GridPoint {
     if @row < point.row < next { @sum.weight_of_disks(point) == 0 }
-  } by {
-    prove weight_of(@waiting, point) == 0
-    prove weight_of_watches(@watches, point) == 0
   }
 
   max(next, i128(@row) + 1)

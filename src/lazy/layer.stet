@@ -80,10 +80,6 @@ internal proof fn started_layers_give_the_total<T: Layer>(layers: [T], started: 
   }
 
   if are_exact(layers) {
-    prove every layer in layers[..started] {
-      layer.share_before(row) == layer.share() - layer.share_from(row)
-    }
-
     prove total_before(layers[started..], row) == 0 and total_from(layers[started..], row) == 0
   }
 }

@@ -182,10 +182,6 @@ inline fn StairScan.make_pairs(edit self) {
   var open = 0
   for at in 0..@leads.size {
     invariant is_heap(@pairs.items(), parts_sooner) and have_started(@leads, @pairs.items(), @row)
-    invariant if are_in_row(old @leads, @row) { are_in_row(@leads, @row) }
-    invariant if every pair in (old @pairs).items() { pair.end > @row } {
-      every pair in @pairs.items() { pair.end > @row }
-    }
 
     invariant identical(@leads[at..], (old @leads)[at..])
     invariant every point: GridPoint {
@@ -195,7 +191,6 @@ inline fn StairScan.make_pairs(edit self) {
 
     spec (opened, paired) = (@leads[..open], @pairs.items())
     var lead = @leads[at]
-    prove identical(lead, (old @leads)[at])
     if open > 0 and Pair.of(@leads[open - 1], lead, @row) is some(pair) {
       @looks_taken += looks_to_pair
       if pair.end - @row >= rows_worth_pairing {
@@ -218,10 +213,6 @@ inline fn StairScan.make_pairs(edit self) {
       @leads[open - 1].next_try = lead.next_try
     }
 
-    prove every point: GridPoint {
-      weight_of_leads(@leads[..open], point) == weight_of_leads(opened, point)
-    }
-
     spec kept = @leads[..open]
     @leads[open] = lead
     open += 1
@@ -240,14 +231,7 @@ inline fn add_leads(leads: [Lead], edit steps: List<Step>, row: Int) {
     }
   }
 
-  for at, lead in leads {
-    invariant every column: Int {
-      if are_in_row(leads, row) {
-        weight_at(steps, column)
-          == weight_at(old steps, column) + weight_of_leads(leads[..at], GridPoint { column, row })
-      }
-    }
-
+  for lead in leads {
     steps.push(Step { column: lead.column, weight: lead.stair.weight })
   }
 }
