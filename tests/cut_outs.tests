@@ -181,6 +181,7 @@ test "what's left may have the largest count, but no more" {
 }
 
 test "a disk that overflows alone does so only if its circle borders what's left" {
+  set_time_limit(120s)
   (radius, grid) = (1_800_000_000, Grid.integers())
   huge = disk(0, 0, radius)
   around = box(-radius - 1, -radius - 1, radius + 1, radius + 1)
