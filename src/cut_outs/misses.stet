@@ -3,8 +3,8 @@
 // This is done in floats, and whatever is too close to call is left to the sweep. So is every
 // refusal, since nothing is dropped unless each circle is plainly clear of every other outline.
 
-import /src/numbers/frame { Rough, rounding }
-import /src/numbers/lanes { larger, smaller }
+import ../numbers/frame { Rough, rounding }
+import ../numbers/lanes { larger, smaller }
 import ./strand { Figure }
 
 // Work is counted in comparisons of two boxes. An edge takes several to measure, and far more than

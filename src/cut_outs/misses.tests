@@ -1,11 +1,11 @@
 import random { Rng }
-import /src/fraction { Fraction }
-import /src/plane { Point }
-import /src/shape { Shape, figures_of }
 import /tests/fields { random_polygon }
 import /tests/model { Spot }
 import /tests/scenes { random_spot }
 import /tests/shapes { box, disk, polygon }
+import ../fraction { Fraction }
+import ../plane { Point }
+import ../shape { Shape, figures_of }
 import ./overlay { Ground }
 
 // Takes the model's small whole numbers to ones that floats can't hold, and often can't tell apart.

@@ -5,10 +5,10 @@
 // how many cut-outs are there, and one more if that's outside the shape. Ground is where the cover
 // is 0, so seams, shared edges and overlaps need no rules of their own.
 
-import /src/disk/disk { Disk }
-import /src/plane { Vertex }
-import /src/polygon/lineup { Lineup }
-import /src/polygon/polygon { Polygon }
+import ../disk/disk { Disk }
+import ../plane { Vertex }
+import ../polygon/lineup { Lineup }
+import ../polygon/polygon { Polygon }
 import ./rings { Piece, Rings }
 import ./strand { Figure, Strand }
 

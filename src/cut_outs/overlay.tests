@@ -1,6 +1,6 @@
-import /src/fraction { Fraction }
-import /src/shape { Shape, figure_of, figures_of }
 import /tests/shapes { box, disk, polygon }
+import ../fraction { Fraction }
+import ../shape { Shape, figure_of, figures_of }
 
 fn spelled(corners: [Vertex]) -> Text {
   corners

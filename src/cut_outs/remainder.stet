@@ -3,16 +3,16 @@
 // Its outlines never cross, so their shares of any point add up. A ring is counted as a polygon is,
 // and gives a negative share if it goes around a hole.
 
-import /src/grid { Grid }
-import /src/lazy/stair { add_span }
-import /src/lazy/sum { Sum }
-import /src/numbers/whole { Whole }
-import /src/plane { Vertex }
-import /src/point_set { PointSet }
-import /src/polygon/polygon_count { totals_of }
-import /src/polygon/polygon_stairs { all_edges, stairs_along }
-import /src/table/tabulate { table_of_sum }
-import /src/terms { Counts, Overflow, Part, Totals }
+import ../grid { Grid }
+import ../lazy/stair { add_span }
+import ../lazy/sum { Sum }
+import ../numbers/whole { Whole }
+import ../plane { Vertex }
+import ../point_set { PointSet }
+import ../polygon/polygon_count { totals_of }
+import ../polygon/polygon_stairs { all_edges, stairs_along }
+import ../table/tabulate { table_of_sum }
+import ../terms { Counts, Overflow, Part, Totals }
 import ./misses { without_misses }
 import ./overlay { Ground }
 import ./simplify { simplified }

@@ -1,8 +1,8 @@
 import random
-import /src/shape { figures_of }
 import /tests/fields { random_field, shape_of }
 import /tests/scenes
 import /tests/shapes { box, disk }
+import ../shape { figures_of }
 
 // The tests of whole shapes are small enough to get tables, unless the shape is a disk.
 test "a set with no table has the model's points too" (seed: Int) {

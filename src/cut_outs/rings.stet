@@ -1,7 +1,7 @@
 // Joins straight pieces of border into rings, each of which has the ground on its left.
 
-import /src/plane { Vertex }
-import /src/polygon/polygon { Polygon }
+import ../plane { Vertex }
+import ../polygon/polygon { Polygon }
 
 // A piece goes up if the ground is on the left of its strand.
 internal data Piece { number: Int, goes_up: Bool }

@@ -4,9 +4,9 @@
 // question about its rows would pay for them. But over n rows, any path has the columns of one
 // whose divisor is less than 2n.
 
-import /src/lazy/stair { Stair, Path }
-import /src/numbers/search { bisect }
-import /src/numbers/whole { Whole }
+import ../lazy/stair { Stair, Path }
+import ../numbers/search { bisect }
+import ../numbers/whole { Whole }
 
 // Also drops the pairs of stairs that cancel, as most of a border's do.
 internal fn simplified(stairs: [Stair]) -> List<Stair> {

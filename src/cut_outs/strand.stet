@@ -1,11 +1,11 @@
 // Outlines as strands, which a sweep from the bottom up can keep in order from left to right. A
 // strand is a polygon's edge or half of a circle.
 
-import /src/disk/disk { Disk }
-import /src/numbers/ratio { over_one_denominator }
-import /src/numbers/whole { Whole }
-import /src/plane { Line, Vector, Vertex }
-import /src/polygon/corners { BareCorners }
+import ../disk/disk { Disk }
+import ../numbers/ratio { over_one_denominator }
+import ../numbers/whole { Whole }
+import ../plane { Line, Vector, Vertex }
+import ../polygon/corners { BareCorners }
 
 // A shape that has one outline.
 pub type Figure = polygon(BareCorners) | disk(Disk)

@@ -1,7 +1,7 @@
-import /src/fraction { Fraction }
-import /src/plane { Point }
-import /src/shape { figure_of }
 import /tests/shapes { box }
+import ../fraction { Fraction }
+import ../plane { Point }
+import ../shape { figure_of }
 
 fn place(x: Int, y: Int, denominator: Int = 1) -> Vertex { Point(x, y, denominator).vertex() }
 

@@ -2,9 +2,9 @@
 
 part proofs/arc
 
-import /src/lazy/stair { Path }
-import /src/numbers/whole { Whole, is_root }
-import /src/plane { Vector }
+import ../lazy/stair { Path }
+import ../numbers/whole { Whole, is_root }
+import ../plane { Vector }
 
 // The circle is centered on 0. A grid point is at x = origin.x + column * spacing + row * skew,
 // and y = origin.y + row * rise.

@@ -1,8 +1,8 @@
 // A disk that's counted in floats, one band of rows at a time.
 
-import /src/grid { GridPoint }
-import /src/lazy/layer { Looks }
-import /src/terms { Overflow }
+import ../grid { GridPoint }
+import ../lazy/layer { Looks }
+import ../terms { Overflow }
 import ./circle { Circle }
 import ./ellipse { Ellipse }
 

@@ -1,8 +1,8 @@
 // Counts the points of a disk that are on some parallel lines of the grid, many lines at a time.
 
 import cpu/simd512
-import /src/grid { GridPoint }
-import /src/numbers/lanes { larger, smaller }
+import ../grid { GridPoint }
+import ../numbers/lanes { larger, smaller }
 
 // A number that goes up by the same step from each line to the next.
 internal data Ramp { first: F64, step: F64 }

@@ -2,13 +2,13 @@
 
 part proofs/circle
 
-import /src/fraction { Fraction, ratio_stands_in }
-import /src/grid { Grid, GridPoint }
-import /src/numbers/geometry { Place }
-import /src/numbers/ratio { over_one_denominator }
-import /src/numbers/whole { Whole, big_gcd_is_right }
-import /src/plane { Point, Vector, ratios_stand_in }
-import /src/terms { Part }
+import ../fraction { Fraction, ratio_stands_in }
+import ../grid { Grid, GridPoint }
+import ../numbers/geometry { Place }
+import ../numbers/ratio { over_one_denominator }
+import ../numbers/whole { Whole, big_gcd_is_right }
+import ../plane { Point, Vector, ratios_stand_in }
+import ../terms { Part }
 import ./arc { Arc, Cell }
 import ./chords { Stretch }
 

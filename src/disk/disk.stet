@@ -1,14 +1,14 @@
 // A disk on a grid. Its other parts differ from its closed one only by the few points that are
 // exactly on the circle, which are kept as stairs.
 
-import /src/fraction { Fraction }
-import /src/grid { Grid, GridPoint }
-import /src/lazy/layer { Layer, Looks, no_more_rows, weight_of }
-import /src/lazy/stair { Stair, add_span, negated }
-import /src/numbers/whole { Whole, big_gcd_is_right }
-import /src/plane { Point }
-import /src/run { Step, moment_of, weight_at }
-import /src/terms { Counts, Overflow, Part, checked_count }
+import ../fraction { Fraction }
+import ../grid { Grid, GridPoint }
+import ../lazy/layer { Layer, Looks, no_more_rows, weight_of }
+import ../lazy/stair { Stair, add_span, negated }
+import ../numbers/whole { Whole, big_gcd_is_right }
+import ../plane { Point }
+import ../run { Step, moment_of, weight_at }
+import ../terms { Counts, Overflow, Part, checked_count }
 import ./bands { Bands }
 import ./circle { Circle, cell_of, is_in_disk }
 import ./ellipse { Ellipse }

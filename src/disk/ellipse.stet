@@ -1,9 +1,9 @@
 // A disk as it looks in columns and rows, in floats.
 
-import /src/grid { Grid, GridPoint }
-import /src/numbers/frame { Frame, Rough, float_reach, rounding }
-import /src/numbers/whole { Whole }
-import /src/plane { Point }
+import ../grid { Grid, GridPoint }
+import ../numbers/frame { Frame, Rough, float_reach, rounding }
+import ../numbers/whole { Whole }
+import ../plane { Point }
 import ./chords { Chords, Ramp, Tally }
 import ./flank { Flank }
 

@@ -1,7 +1,7 @@
 import random { Rng }
-import /src/fraction { Fraction }
 import /tests/exact { Exact, Pair, Steps }
 import /tests/lengths { any_form, any_grid, any_point }
+import ../fraction { Fraction }
 
 // A disk in floats, and as the caller gave it.
 data Sample { ellipse: Ellipse, steps: Steps, center: Pair, radius: Exact }

@@ -1,11 +1,11 @@
 // A disk that's counted wholly in exact arithmetic, as the rows between two arcs. It's for those
 // whose numbers don't suit floats.
 
-import /src/grid { GridPoint }
-import /src/lazy/parting { parting_row }
-import /src/lazy/stair { Path }
-import /src/numbers/whole { Whole }
-import /src/terms { Overflow, check_reach, checked_count }
+import ../grid { GridPoint }
+import ../lazy/parting { parting_row }
+import ../lazy/stair { Path }
+import ../numbers/whole { Whole }
+import ../terms { Overflow, check_reach, checked_count }
 import ./arc { Arc, Cell, disk_is_between, disk_is_in_its_rows, one_arc_touches }
 import ./circle { Circle, cell_of, times_listed }
 import ./hull { Hull, Touch, times_touched }

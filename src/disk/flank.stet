@@ -5,9 +5,9 @@
 // outline, and each is counted as one chord. The rest are behind a base line, which a floor sum
 // counts. For a radius of r, that's about r^(2/3) chords in all.
 
-import /src/grid { GridPoint }
-import /src/numbers/floor_sum { short_floor_sum }
-import /src/numbers/frame { rounding }
+import ../grid { GridPoint }
+import ../numbers/floor_sum { short_floor_sum }
+import ../numbers/frame { rounding }
 import ./chords { Chords, Ramp }
 import ./ellipse { Ellipse }
 

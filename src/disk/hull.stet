@@ -6,11 +6,11 @@
 
 part proofs/hull
 
-import /src/numbers/divisors { Mix, mix_makes_one }
-import /src/numbers/floor_sum { floor_sum, plain_sum, whole_steps_have_a_formula }
-import /src/numbers/search { gallop }
-import /src/numbers/whole { Whole }
-import /src/plane { Vector }
+import ../numbers/divisors { Mix, mix_makes_one }
+import ../numbers/floor_sum { floor_sum, plain_sum, whole_steps_have_a_formula }
+import ../numbers/search { gallop }
+import ../numbers/whole { Whole }
+import ../plane { Vector }
 import ./arc {
   Arc, Cell, edge_is_the_limit, line_stays_outside, mean_is_held, steps_add_up, touch_ends_its_row,
 }

@@ -5,9 +5,9 @@
 // the start. Whenever a disk is asked about a row, it also names the next that's worth asking
 // about.
 
-import /src/disk/disk { ClosedDisk }
-import /src/grid { GridPoint }
-import /src/run { Step, weight_at }
+import ../disk/disk { ClosedDisk }
+import ../grid { GridPoint }
+import ../run { Step, weight_at }
 import ./layer { Looks, no_more_rows, weight_of }
 import ./row_index { are_in_order }
 import ./sum { Sum }

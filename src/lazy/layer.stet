@@ -4,9 +4,9 @@
 //
 // Counts and runs are both read from the same layers, which is what keeps them in agreement.
 
-import /src/grid { GridPoint }
-import /src/numbers/whole { Whole }
-import /src/run { Step }
+import ../grid { GridPoint }
+import ../numbers/whole { Whole }
+import ../run { Step }
 
 pub trait Layer: Owned {
   first_row(self) -> Int

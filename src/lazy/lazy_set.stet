@@ -1,12 +1,12 @@
 // A set of points of any size, whose runs are worked out as they're asked for.
 
-import /src/grid { GridPoint }
-import /src/numbers/search { Sample, interpolate }
-import /src/numbers/whole { Whole }
-import /src/run {
+import ../grid { GridPoint }
+import ../numbers/search { Sample, interpolate }
+import ../numbers/whole { Whole }
+import ../run {
   Run, Step, are_apart, column_at, has_column, is_at, offset_of, points_in, runs_from_steps,
 }
-import /src/terms { Overflow, checked_count }
+import ../terms { Overflow, checked_count }
 import ./layer { totals_add_up }
 import ./row_index { RowIndex }
 import ./sum { Sum }

@@ -4,7 +4,7 @@
 // shallow. They part just before the first column that they don't reach in the same row. That's the
 // same question seen from the side, so as in a floor sum, the numbers shrink by Euclid's algorithm.
 
-import /src/numbers/whole { Whole }
+import ../numbers/whole { Whole }
 import ./stair { Path }
 
 // Returns the first row from `first` up to `end` in which the paths differ, or else `end`.

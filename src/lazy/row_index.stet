@@ -1,9 +1,9 @@
 // Finds the layers that go through a row, so that a question about one row of a set with many edges
 // or ponds doesn't look at them all.
 
-import /src/grid { GridPoint }
-import /src/numbers/whole { Whole }
-import /src/run { Step, moment_of, weight_at }
+import ../grid { GridPoint }
+import ../numbers/whole { Whole }
+import ../run { Step, moment_of, weight_at }
 import ./layer {
   Layer, are_exact, started_layers_give_the_total, total_before, total_from, total_in, total_of,
   weight_of,

@@ -5,8 +5,8 @@
 // steps for a row, name the next row in which it may add anything, and say how much work it's
 // doing.
 
-import /src/grid { GridPoint }
-import /src/run { Run, Step, columns_fix_the_runs, has_column, runs_from_steps }
+import ../grid { GridPoint }
+import ../run { Run, Step, columns_fix_the_runs, has_column, runs_from_steps }
 import ./disk_scan { DiskScan }
 import ./layer { Looks, weight_of }
 import ./lazy_set { LazySet }

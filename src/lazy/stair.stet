@@ -1,11 +1,11 @@
 // A stair is a line that's been rounded to whole columns. It goes up through some rows, with a step
 // in each, and adds its weight to each point from there to the right. A polygon is a sum of stairs.
 
-import /src/grid { GridPoint }
-import /src/numbers/floor_sum { floor_sum }
-import /src/numbers/whole { Whole }
-import /src/plane { Line }
-import /src/run { Step, moment_of, weight_at }
+import ../grid { GridPoint }
+import ../numbers/floor_sum { floor_sum }
+import ../numbers/whole { Whole }
+import ../plane { Line }
+import ../run { Step, moment_of, weight_at }
 import ./layer { Layer, total_of, weight_of }
 
 // In each row, the column (slope * row + offset) / divisor, rounded down.

@@ -11,8 +11,8 @@
 
 part proofs/stair_scan
 
-import /src/grid { GridPoint }
-import /src/run { Step, weight_at }
+import ../grid { GridPoint }
+import ../run { Step, weight_at }
 import ./layer { Layer, Looks, no_more_rows, weight_of }
 import ./parting { parting_row }
 import ./row_index { are_in_order }

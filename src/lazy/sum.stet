@@ -1,10 +1,10 @@
 // One part of a shape on a grid, as the layers that add up to it. Every set is made from one of
 // these, but for a polygon's table.
 
-import /src/disk/disk { ClosedDisk, Disk, Role, exact_disk_has_its_weight }
-import /src/grid { Grid, GridPoint }
-import /src/numbers/whole { big_gcd_is_right }
-import /src/terms { Overflow, Part }
+import ../disk/disk { ClosedDisk, Disk, Role, exact_disk_has_its_weight }
+import ../grid { Grid, GridPoint }
+import ../numbers/whole { big_gcd_is_right }
+import ../terms { Overflow, Part }
 import ./layer { are_exact, total_before, total_of, weight_of }
 import ./stair { Stair }
 

@@ -4,7 +4,7 @@
 // bound on its error. A point that's closer than that is left to exact arithmetic, so rounding can
 // cost time but never changes an answer.
 
-import /src/plane { Vector }
+import ../plane { Vector }
 import ./whole { Whole }
 
 // The most that one operation on floats is out by, as a share of its result.

@@ -1,9 +1,9 @@
 // What a polygon's edges mean for one grid point, in exact numbers. The claims about a polygon's
 // stairs are stated in these terms, and so is the half-open rule.
 
-import /src/grid { Grid, GridPoint }
-import /src/numbers/geometry { Place, advance, is_between, is_same, rise, turn }
-import /src/terms { Part }
+import ../grid { Grid, GridPoint }
+import ../numbers/geometry { Place, advance, is_between, is_same, rise, turn }
+import ../terms { Part }
 import ./polygon { Polygon }
 
 // An edge from `start` to `end` that has the polygon on its left, and the corner before it.

@@ -1,9 +1,9 @@
 // A polygon's corners, in whichever of two forms holds them exactly.
 
-import /src/fraction { rough_billionths }
-import /src/numbers/frame { Rough }
-import /src/numbers/geometry { Place }
-import /src/plane { Vertex }
+import ../fraction { rough_billionths }
+import ../numbers/frame { Rough }
+import ../numbers/geometry { Place }
+import ../plane { Vertex }
 import ./spots { Spot, Spots }
 
 // They go counterclockwise.

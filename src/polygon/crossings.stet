@@ -1,6 +1,6 @@
 // Where a polygon's edges cross the grid's rows, in fixed point, with a bound on the error.
 
-import /src/numbers/frame { Axis, Frame, Rough, float_reach }
+import ../numbers/frame { Axis, Frame, Rough, float_reach }
 import ./spots { Spot, Spots }
 
 // A column is divided into this many parts.

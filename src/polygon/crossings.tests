@@ -1,9 +1,9 @@
 import random
-import /src/fraction { Fraction, billion }
-import /src/grid { GridPoint }
-import /src/plane { Point }
 import /tests/exact { Pair }
 import /tests/lengths { any_form, any_grid, any_point }
+import ../fraction { Fraction, billion }
+import ../grid { GridPoint }
+import ../plane { Point }
 
 fn spots_of(corners: [Point]) -> Spots? {
   Spots.exact(corners) else Spots.rounded(corners.map(corner => corner.vertex()))

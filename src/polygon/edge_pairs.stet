@@ -2,8 +2,8 @@
 // 16 pairs at a time and nothing to sort, that's quicker than a sweep.
 
 import cpu/simd512
-import /src/numbers/lanes { block }
-import /src/plane { Direction }
+import ../numbers/lanes { block }
+import ../plane { Direction }
 import ./spots { Spots }
 
 const most_corners = 128

@@ -6,7 +6,7 @@
 // grid point lies between the two, so the sum is exact, and the edge has no points on its border.
 
 import cpu/simd512
-import /src/numbers/lanes { Lanes, block, fold_lanes, larger, zeros }
+import ../numbers/lanes { Lanes, block, fold_lanes, larger, zeros }
 import ./crossings { Placing, parts }
 import ./spots { Spots }
 

@@ -1,6 +1,6 @@
 import random
-import /src/numbers/floor_sum { floor_sum }
-import /src/numbers/whole { Whole }
+import ../numbers/floor_sum { floor_sum }
+import ../numbers/whole { Whole }
 import ./crossings { part_bits, too_many_rows }
 
 fn exact_sum(count: F64, slope: F64, offset: Int) -> Whole {

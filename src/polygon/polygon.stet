@@ -1,8 +1,8 @@
 // Checks that a list of corners is a simple polygon, since only then do its edges enclose each
 // point once.
 
-import /src/numbers/geometry { following }
-import /src/plane { Direction, Point, Vertex }
+import ../numbers/geometry { following }
+import ../plane { Direction, Point, Vertex }
 import ./corners { ReadyCorners }
 import ./edge_pairs { direction_if_clear }
 import ./quick_sweep { direction_if_simple }

@@ -1,9 +1,9 @@
 // Counts a polygon's points, with floats for its clear edges and exact stairs for the rest.
 
-import /src/grid { Grid }
-import /src/lazy/stair { Stair, count_all }
-import /src/numbers/whole { Whole }
-import /src/terms { Counts, Overflow, Totals }
+import ../grid { Grid }
+import ../lazy/stair { Stair, count_all }
+import ../numbers/whole { Whole }
+import ../terms { Counts, Overflow, Totals }
 import ./crossings { Placing }
 import ./edge_sums { EdgeSums }
 import ./polygon { Polygon }

@@ -1,6 +1,6 @@
 import random
-import /src/plane { Point }
 import /tests/surveys { random_survey }
+import ../plane { Point }
 
 test "floats give the counts that exact stairs do" (seed: Int) {
   var rng = random.new(seed)

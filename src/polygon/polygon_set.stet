@@ -1,15 +1,15 @@
 // Makes a set of a polygon's points. It's a table if that's little work, and otherwise a lazy set.
 
-import /src/grid { Grid, GridPoint }
-import /src/lazy/layer { weight_of }
-import /src/lazy/stair { Stair, count_all }
-import /src/lazy/sum { Sum }
-import /src/numbers/whole { Whole }
-import /src/point_set { PointSet }
-import /src/table/run_table { RunTable }
-import /src/table/tabulate { checked_table, is_worth_a_table }
-import /src/table/tracks { Tracks }
-import /src/terms { Overflow, Part, checked_count }
+import ../grid { Grid, GridPoint }
+import ../lazy/layer { weight_of }
+import ../lazy/stair { Stair, count_all }
+import ../lazy/sum { Sum }
+import ../numbers/whole { Whole }
+import ../point_set { PointSet }
+import ../table/run_table { RunTable }
+import ../table/tabulate { checked_table, is_worth_a_table }
+import ../table/tracks { Tracks }
+import ../terms { Overflow, Part, checked_count }
 import ./bend { weight_along, weight_in }
 import ./crossings { Placing }
 import ./edge_sums { EdgeSums, are_rising }

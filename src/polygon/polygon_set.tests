@@ -1,7 +1,7 @@
 import random { Rng }
-import /src/fraction { Fraction }
-import /src/plane { Point }
 import /tests/surveys { random_survey }
+import ../fraction { Fraction }
+import ../plane { Point }
 
 fn lazy_points(polygon: Polygon, grid: Grid, part: Part) -> PointSet {
   PointSet.of_sum(Sum { stairs: stairs_along(polygon, grid, part, all_edges(polygon)) })

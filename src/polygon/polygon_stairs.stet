@@ -6,13 +6,13 @@
 
 part proofs/polygon_stairs
 
-import /src/grid { Grid, GridPoint }
-import /src/lazy/layer { weight_of }
-import /src/lazy/stair { Stair, Path, add_stair, add_span, rightward }
-import /src/numbers/geometry { Place, is_before, is_between, rise, advance, turn }
-import /src/numbers/whole { Whole, equal_by_value }
-import /src/plane { Line, Vertex, height_is_the_turn }
-import /src/terms { Overflow, Part, check_reach }
+import ../grid { Grid, GridPoint }
+import ../lazy/layer { weight_of }
+import ../lazy/stair { Stair, Path, add_stair, add_span, rightward }
+import ../numbers/geometry { Place, is_before, is_between, rise, advance, turn }
+import ../numbers/whole { Whole, equal_by_value }
+import ../plane { Line, Vertex, height_is_the_turn }
+import ../terms { Overflow, Part, check_reach }
 import ./bend as outline {
   Bend, bend_at, crosses_up_to, is_kept, is_kept_on, place_of, weight_along,
 }

@@ -4,7 +4,7 @@
 // be put in order so long as none have met further down, and if some have, a lower strip says so.
 
 import parallel
-import /src/plane { Direction }
+import ../plane { Direction }
 import ./spots { Spot, Spots }
 
 const corners_per_strip = 4_096

@@ -1,10 +1,10 @@
 // A polygon's corners in machine integers.
 
-import /src/fraction { billion }
-import /src/numbers/frame { rounding }
-import /src/numbers/lanes { block }
-import /src/numbers/whole { Whole }
-import /src/plane { Point, Vertex }
+import ../fraction { billion }
+import ../numbers/frame { rounding }
+import ../numbers/lanes { block }
+import ../numbers/whole { Whole }
+import ../plane { Point, Vertex }
 
 // The range keeps the difference of two within an Int.
 internal type Billionths = Int where -(1 << 62) < it < 1 << 62

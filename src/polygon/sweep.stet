@@ -3,8 +3,8 @@
 
 part proofs/sweep
 
-import /src/numbers/geometry { Place, edges_meet, following, is_before, is_simple, turn }
-import /src/plane { Direction, Line, Vertex, height_is_the_turn }
+import ../numbers/geometry { Place, edges_meet, following, is_before, is_simple, turn }
+import ../plane { Direction, Line, Vertex, height_is_the_turn }
 import ./lineup { Lineup }
 import ./polygon { BadPolygon }
 

@@ -4,9 +4,9 @@
 part table_runs, proofs/run_table
 
 import parallel
-import /src/grid { GridPoint }
-import /src/numbers/search { last_passing }
-import /src/run { Run, are_apart, points_in }
+import ../grid { GridPoint }
+import ../numbers/search { last_passing }
+import ../run { Run, are_apart, points_in }
 import ./span_writer { write_spans }
 import ./spans {
   Mark, Row, Span, Spans, are_written, before_of, column_of, end_of, has_row, is_row, window,

@@ -2,7 +2,7 @@
 
 part proofs/span_writer
 
-import /src/polygon/crossings { part_bits }
+import ../polygon/crossings { part_bits }
 import ./spans {
   Mark, Row, Span, Spans, are_written, end_of, is_row, keeps_16_bits, span_of, window,
 }

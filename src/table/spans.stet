@@ -1,7 +1,7 @@
 // The runs of some rows, written down in four bytes each.
 
 import masks
-import /src/numbers/search { last_passing }
+import ../numbers/search { last_passing }
 
 // A run's first column is in the lower 16 bits, and the upper ones say how many of its row's points
 // come before it. Each row ends with one more span, which only has the row's count.

@@ -1,8 +1,8 @@
 // Decides when a set's runs are worth writing down in a table, and has them written.
 
-import /src/disk/disk { ClosedDisk }
-import /src/lazy/stair { Stair, count_all }
-import /src/lazy/sum { Sum }
+import ../disk/disk { ClosedDisk }
+import ../lazy/stair { Stair, count_all }
+import ../lazy/sum { Sum }
 import ./run_table { RunTable }
 import ./tracks { Tracks, tracks_for_disks, tracks_for_stairs }
 

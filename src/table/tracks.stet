@@ -4,12 +4,12 @@
 
 import masks
 import cpu/simd512
-import /src/disk/disk { ClosedDisk }
-import /src/lazy/stair { Stair }
-import /src/numbers/lanes { block, fold_lanes, larger, smaller, zeros }
-import /src/numbers/whole { Whole }
-import /src/polygon/crossings { Placing, part_bits }
-import /src/polygon/spots { Spots }
+import ../disk/disk { ClosedDisk }
+import ../lazy/stair { Stair }
+import ../numbers/lanes { block, fold_lanes, larger, smaller, zeros }
+import ../numbers/whole { Whole }
+import ../polygon/crossings { Placing, part_bits }
+import ../polygon/spots { Spots }
 
 // From its column to the right, each row changes from outside the set to inside, or back. The
 // column is in the first row, and it and the slope are in parts. Rows and columns are counted from
