@@ -7,22 +7,23 @@ These go for what's left of a shape as much as for a polygon or a disk.
    I'd get by listing them, or else I'm told of an overflow. It's never rounded or wrapped.
 2. Under the half-open rule, two polygons that share an edge never both claim a point on it. That
    goes for parcels too, with or without cut-outs, and for the ends of the edge.
-3. If I find a point by its position and ask for its position, I get the same one back, and the other
-   way around.
+3. If I find a point by its position and ask for its position, I get the same one back, and the
+   other way around.
 4. Size alone never keeps me waiting. Counting a polygon, with or without polygons cut out of it,
-   never visits its points or its rows, so a huge one takes only microseconds for each edge. A listing
-   starts at once on a set that's far larger than memory, and gets past billions of empty rows at once.
+   never visits its points or its rows, so a huge one takes only microseconds for each edge. A
+   listing starts at once on a set that's far larger than memory, and gets past billions of empty
+   rows at once.
 5. What's left never has a point that's strictly inside a cut-out or outside the shape, and never
-   loses one that's inside the shape and clear of every cut-out. Under the half-open rule, each point
-   of the shape belongs either to what's left or to some cut-out, never to both.
-6. A parcel claims every given point of its half-open part, and none outside its closed part. A point
-   that's on a border, and in no parcel's half-open part, is claimed by exactly one parcel. So no point
-   of a parcel is left unclaimed, and if no two parcels overlap, the shares and the unclaimed points
-   add up to just the points that I gave.
+   loses one that's inside the shape and clear of every cut-out. Under the half-open rule, each
+   point of the shape belongs either to what's left or to some cut-out, never to both.
+6. A parcel claims every given point of its half-open part, and none outside its closed part. A
+   point that's on a border, and in no parcel's half-open part, is claimed by exactly one parcel. So
+   no point of a parcel is left unclaimed, and if no two parcels overlap, the shares and the
+   unclaimed points add up to just the points that I gave.
 
 ## Other rules
-- The half-open rule goes by the caller's x and y, and not by the grid's rows. So describing the same
-  grid by other steps never moves a point from one polygon to its neighbor.
+- The half-open rule goes by the caller's x and y, and not by the grid's rows. So describing the
+  same grid by other steps never moves a point from one polygon to its neighbor.
 - Rows and columns are the grid's own, so row order goes down the page if `row_step` does.
 - A corner may repeat the one before it, the first may be repeated at the end, and a corner may lie
   on a straight stretch. A polygon with no area is refused.

@@ -1,7 +1,8 @@
 # A map of the code
-Start with shape.stet, which has each call that a user makes on a shape, and point_set.stet, which has
-what they can ask of a set. Then read lazy/layer.stet, lazy/stair.stet and polygon/polygon_stairs.stet,
-which show how a polygon is counted exactly. Most of the rest does that job quicker, or for other shapes.
+Start with shape.stet, which has each call that a user makes on a shape, and point_set.stet, which
+has what they can ask of a set. Then read lazy/layer.stet, lazy/stair.stet and
+polygon/polygon_stairs.stet, which show how a polygon is counted exactly. Most of the rest does that
+job quicker, or for other shapes.
 
 | Folder | What's in it | Start at |
 |-|-|-|
@@ -13,19 +14,22 @@ which show how a polygon is counted exactly. Most of the rest does that job quic
 | table/ | A set whose runs are all written down. | tabulate.stet |
 | numbers/ | Integers of any size, floor sums, searches, and floats with bounds on their errors. | whole.stet |
 
-A module's tests are beside it, and its longer lemmas are in the proofs/ folder beside it. The tests in
-../tests use the package as a caller does, and compare it with the slow models in model.tests and
+A module's tests are beside it, and its longer lemmas are in the proofs/ folder beside it. The tests
+in ../tests use the package as a caller does, and compare it with the slow models in model.tests and
 exact.tests. The scripts in ../test build and run the benchmarks in ../bench.
+
+Import a module by a relative path, since one from the project's root fails once the package is
+installed. ../slow/install.sh checks that. The gate doesn't run it, so run it after moving files.
 
 In a subfolder, `pub` only means that another folder may use the name. Users get just the types that
 ../gridpoints.stet lists.
 
 ## Words
 - A **run** is some points that are side by side in a row.
-- A **layer** adds a weight to points in some rows, and a **sum** of layers gives 1 to each point of a
-  set. A layer is a stair or a closed disk.
-- A **stair** is a line that's been rounded to whole columns. Its **step** in a row adds its weight to
-  each point from there to the right.
+- A **layer** adds a weight to points in some rows, and a **sum** of layers gives 1 to each point of
+  a set. A layer is a stair or a closed disk.
+- A **stair** is a line that's been rounded to whole columns. Its **step** in a row adds its weight
+  to each point from there to the right.
 - An **island** is a disk that's the shape itself, and a **pond** is one that's cut out.
 - To **cut** is only ever to take cut-outs from a shape, which leaves its **ground**.
 - A **spot** is a corner in billionths, and a **vertex** is an exact place of any size.
