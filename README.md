@@ -6,8 +6,9 @@ roads may be cut out. Counting a polygon never visits its points, so a triangle 
 them takes microseconds.
 
 ## Counting points, and finding one
-Add the package to your program with `stet add PATH/TO/THIS/FOLDER local/gridpoints`. Then make a
-grid and a shape, and ask the shape for its count or for its set of points.
+Add the package to your program with `stet add PATH/TO/THIS/FOLDER local/gridpoints`, which takes a
+few minutes the first time. Then make a grid and a shape, and ask the shape for its count or for its
+set of points.
 
 ```stet
 import local/gridpoints { Grid, Point, Shape }
@@ -167,10 +168,10 @@ table, and nor has a plain polygon's `:border`.
 
 | Job | It usually takes | It's slower in these cases |
 |-|-|-|
-| Making a polygon | About 0.1 µs for each corner. | Over 128 corners take ten times as long if they aren't decimals of up to nine places. A great many edges that are level with each other take up to 5 µs each. |
+| Making a polygon | About 0.1 µs for each corner. | A polygon of over 128 corners takes ten times as long if they aren't decimals of up to nine places. A great many edges that are level with each other take up to 5 µs each. |
 | Counting a polygon, or what's left of one | About 10 ns for each edge. | An edge takes 0.5 to 10 µs if it passes through a grid point, ends on a row, crosses 32,768 rows or more, or is over about 10^9 steps or units from the origin. |
 | Counting a disk or a pond | A time that grows as the cube root of its count. | It takes 100 to 1,000 times as long if it's extremely thin or slanted in columns and rows, is over 2^62 steps from the origin, or has over 45 digits in its grid or 90 in its radius. More digits are never refused, but take longer still: with 50, a radius of 10^7 takes 2 s. |
-| Finding a position without a table | About 0.5 to 1.5 µs for each edge or pond in its row. | A huge polygon's takes 10 µs or more. It takes milliseconds if a row has thousands of edges or ponds, or if the polygon has a million corners. |
+| Finding a position without a table | About 0.5 to 1.5 µs for each edge or pond in its row. | In a huge polygon it takes 10 µs or more. It takes milliseconds if a row has thousands of edges or ponds, or if the polygon has a million corners. |
 | Listing without a table | Up to 1 µs for each corner and 0.04 to 10 µs for each run. It starts at once, however large the set. | It skips empty rows, but visits those whose points are all in a pond, or in a cut-out of a disk. After a stretch of them it searches past the rest, which can take a millisecond or more. |
 | Cutting | 1 to 4 µs for each corner and each crossing of two edges. | It takes longer where many edges lie along each other. Each call starts again from the first shape, so give many cut-outs in one list. |
 | Passing over a cut-out that misses | 10 to 50 ns for each corner. | It may cost a full cut if it and the shape are both long and pass close by each other. So may the whole list, if a circle all but touches an outline, or if hundreds of circles nest or lie beside a polygon of thousands of corners. |
@@ -210,8 +211,8 @@ the same way.
   row on its left add up to inside, with a rule for a point that's on an edge or a corner. That this
   sum is the usual meaning of inside is only tested.
 - **If two such polygons both have a point by the half-open rule,** it's in the interior of one, or
-  one short step from it leads inside both. So neighbors never both claim a point of an edge or a
-  corner. For polygons that have tables, that's only tested.
+  one short step from it leads inside both, so they overlap there. For polygons that have tables,
+  it's only tested that neighbors never both claim a point of an edge or a corner.
 
 ### Numbers, grids and polygons
 - A `Fraction` that's made from integers is that number, its denominator is positive, and two are
